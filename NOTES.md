@@ -1,0 +1,19 @@
+# Notes
+
+## Open questions about the spec
+- **What do a block's new bytes hold?** Whatever was in that memory, which may be a freed block's
+  data, as with `malloc` and `realloc`. Clearing them would be the very pause that this heap avoids.
+- **When is "can grow where it stands" judged?** At each resize. Freeing a neighbor doesn't call off
+  a move that has begun, but the next resize, even to the same size, sends the block back if that
+  takes less copying.
+- **What is a deadline?** A number on the caller's own clock, which only orders the moves. A deadline
+  that can't be met isn't refused. The caller sees that from the forecast, and can grant more.
+
+## Rules that must always hold
+1. I read back the latest bytes that I wrote, at every stage of a move, whatever other blocks do.
+2. No tick copies more than the budget that I gave it, and no other call moves any of my bytes.
+3. The move with the earliest deadline goes first.
+4. A block that can grow where it stands is never moved.
+5. A block is contiguous again on the very tick that I was told.
+6. A call that's refused changes nothing, and I'm never told "no room" when there is room.
+7. Once the heap is made, no call asks the system for memory.
