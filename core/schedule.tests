@@ -1,0 +1,38 @@
+// Finishes every job, and returns their slots in the order that they came up.
+fn Schedule.drain(edit self) -> List<u32> {
+  var slots = List<u32>()
+  loop {
+    job = @most_urgent() else return slots
+    slots.push(job.slot)
+    @record_work(job.work)
+  }
+}
+
+fn with_deadlines(deadlines: [Int]) -> Schedule {
+  var schedule = Schedule.new(deadlines.size)
+  for slot, deadline in deadlines { schedule.put(Job { slot: u32(slot), deadline, work: 10 }) }
+  schedule
+}
+
+test "jobs come up by deadline, and ties in the order that they were added" (deadlines: [Int]) {
+  var schedule = with_deadlines(deadlines)
+  slots = List.filled_by(deadlines.size, slot => u32(slot))
+  expect schedule.drain() == slots.sorted_by(slot => deadlines[slot])
+}
+
+test "a job's deadline can be brought forward, but not put off" {
+  var schedule = with_deadlines([5, 5, 7, 9])
+  schedule.put(Job { slot: 0, deadline: Int.max_value(), work: 1 })
+  schedule.put(Job { slot: 3, deadline: Int.min_value(), work: 2 })
+  expect schedule.work_through(0) == 3
+  expect schedule.drain() == [3, 0, 1, 2]
+}
+
+test "a job waits only for the work that's left ahead of it" {
+  var schedule = with_deadlines([3, 1, 2])
+  schedule.record_work(4)
+  expect schedule.work_through(1) == 6 and schedule.work_through(0) == 26
+
+  schedule.remove(2)
+  expect schedule.work_through(0) == 16 and schedule.work_through(2) == 0
+}
