@@ -1,0 +1,129 @@
+// Says where each byte of a moving block is at the moment.
+//
+// An *offset* counts from the start of the block, and an *address* from the start of the heap. The
+// block's *home* is the span of addresses that it will have when the move is over.
+
+import ./holes { Span }
+
+const piece_capacity = 4
+
+// The most separate spans of memory that a block can hold.
+pub const max_spans = piece_capacity + 1
+
+// A run of the block's bytes that lie side by side in memory.
+pub data Piece { offset: Int, address: Int, size: Int }
+
+pub fn Piece.addresses(self) -> Span { Span { start: @address, end: @address + @size } }
+
+pub fn Piece.first_bytes(self, size: Int) -> Piece { Piece { ..self, size: min(size, @size) } }
+
+// The part of the piece that has these offsets, if any of it does.
+pub fn Piece.at_offsets(self, offsets: Span) -> Piece? {
+  start = max(offsets.start, @offset)
+  end = min(offsets.end, @offset + @size)
+  if start >= end { return none }
+  Piece { offset: start, address: @address + (start - @offset), size: end - start }
+}
+
+// The first `count` pieces are in order of offset, and cover the block. None is empty, no two share
+// an address, and two that could be one have been joined.
+pub type Layout { pub readonly home: Span, slots: [Piece; piece_capacity], count: Size }
+  where count <= piece_capacity
+
+// The layout of a block that's at home.
+pub fn Layout.contiguous(home: Span) -> Layout {
+  var slots = [Piece { offset: 0, address: 0, size: 0 }; piece_capacity]
+  slots[0] = Piece { offset: 0, address: home.start, size: home.size() }
+  Layout { home, slots, count: if home.size() > 0 { 1 } else { 0 } }
+}
+
+pub fn Layout.pieces(self) -> [Piece] { @slots[..@count] }
+
+pub fn Layout.read(self, memory: [u8], offset: Int, edit out: [u8]) {
+  for piece in @pieces() {
+    part = piece.at_offsets(Span { start: offset, end: offset + out.size }) else continue
+    out[part.offset - offset..][..part.size].copy_from(memory[part.address..][..part.size])
+  }
+}
+
+pub fn Layout.write(self, edit memory: [u8], offset: Int, bytes: [u8]) {
+  for piece in @pieces() {
+    part = piece.at_offsets(Span { start: offset, end: offset + bytes.size }) else continue
+    memory[part.address..][..part.size].copy_from(bytes[part.offset - offset..][..part.size])
+  }
+}
+
+// Visits all the memory that the block holds, which is its home and the pieces outside it.
+pub fn Layout.each_span(self, visit: fn(Span)) {
+  visit(@home)
+  for piece in @pieces() { visit(@outside_home(piece)) }
+}
+
+// The addresses of a piece that aren't in the home, which may be none. A piece is no larger than
+// the home, so it can't stick out at both ends.
+pub fn Layout.outside_home(self, piece: Piece) -> Span {
+  span = piece.addresses()
+  if span.start < @home.start { return Span { ..span, end: min(span.end, @home.start) } }
+  Span { ..span, start: @home.end.clamp(span.start, span.end) }
+}
+
+pub fn Layout.home_of(self, piece: Piece) -> Int { @home.start + piece.offset }
+
+// The piece with the lowest offset that isn't at home.
+pub fn Layout.first_stray(self) -> Piece? {
+  @pieces().first_where(piece => piece.address != @home_of(piece))
+}
+
+// Records that a piece, or a part of one, is now at another address.
+pub fn Layout.relocate(edit self, part: Piece, address: Int) {
+  @slots[@isolate(part)].address = address
+  @join_pieces()
+}
+
+// Gives the block a larger home that it doesn't overlap. The new bytes start out there.
+pub fn Layout.retargeted(self, home: Span) -> Layout {
+  var layout = Layout { ..self, home }
+  offset = @home.size()
+  layout.insert(@count, Piece { offset, address: home.start + offset, size: home.size() - offset })
+  layout
+}
+
+// Cuts a part of a piece out as a piece of its own, and returns its position.
+fn Layout.isolate(edit self, part: Piece) -> Int {
+  at = @cut(part.offset)
+  _ = @cut(part.offset + part.size)
+  at
+}
+
+// Makes a piece start at this offset, and returns its position. The block's end comes after all.
+fn Layout.cut(edit self, offset: Int) -> Int {
+  at = @pieces().find_where(piece => offset < piece.offset + piece.size) else return @count
+  piece = @slots[at]
+  kept = offset - piece.offset
+  if kept == 0 { return at }
+
+  @slots[at].size = kept
+  @insert(at + 1, Piece { offset, address: piece.address + kept, size: piece.size - kept })
+  at + 1
+}
+
+fn Layout.insert(edit self, at: Int, piece: Piece) {
+  @slots.copy_items(at, at + 1, @count - at)
+  @slots[at] = piece
+  @count += 1
+}
+
+fn Layout.join_pieces(edit self) {
+  var kept = 0
+  for at in 0..@count {
+    piece = @slots[at]
+    if kept > 0 and @slots[kept - 1].addresses().end == piece.address {
+      @slots[kept - 1].size += piece.size
+    } else {
+      @slots[kept] = piece
+      kept += 1
+    }
+  }
+
+  @count = kept
+}

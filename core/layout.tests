@@ -1,0 +1,42 @@
+fn span(start: Int, end: Int) -> Span { Span { start, end } }
+
+fn Layout.text(self, memory: [u8]) -> Text {
+  var out = List.filled(@home.size(), u8(0))
+  @read(memory, 0, edit out)
+  out.utf8_lossy()
+}
+
+fn Layout.spans(self) -> List<Span> {
+  var spans = List<Span>()
+  @each_span(held => if held.size() > 0 { spans.push(held) })
+  spans
+}
+
+// A block that has grown from 4 bytes at 0 to 6 bytes at 6, and has had one byte copied.
+fn just_begun() -> Layout {
+  var layout = Layout.contiguous(span(0, 4)).retargeted(span(6, 12))
+  layout.relocate(Piece { offset: 0, address: 0, size: 1 }, 6)
+  layout
+}
+
+test "each byte is read and written where it is now" {
+  var memory = copy "............".bytes
+  layout = just_begun()
+  layout.write(edit memory, 0, "abcdef")
+  expect memory.utf8_lossy() == ".bcd..a...ef"
+
+  layout.write(edit memory, 3, "DE")
+  expect layout.text(memory) == "abcDEf"
+}
+
+test "a block holds its home and the pieces that haven't come yet" {
+  expect just_begun().spans() == [span(6, 12), span(1, 4)]
+}
+
+test "the pieces become one when the last stray comes home" {
+  var layout = just_begun()
+  stray = try layout.first_stray()
+  layout.relocate(stray, layout.home_of(stray))
+  expect layout.pieces() == [Piece { offset: 0, address: 6, size: 6 }]
+  expect layout.first_stray() is none
+}
