@@ -3,6 +3,9 @@
 pub module
 
 import ./core/holes { Holes, Span }
+import ./core/layout { max_spans }
+import ./core/move { Move }
+import ./core/schedule { Job, Schedule }
 
 // The upper limit lets the heap number its records in 32 bits.
 pub type BlockCount = Int where 1 <= it <= 1 << 26
@@ -11,7 +14,7 @@ pub type BlockCount = Int where 1 <= it <= 1 << 26
 pub type Block { slot: u32, generation: Int }
 
 // A call that's refused has changed nothing.
-pub type Refusal = no_room | too_many_blocks | unknown_block | out_of_range
+pub type Refusal = no_room | too_many_blocks | unknown_block | out_of_range | still_moving
 
 pub Refusal is Shown {
   fn text(self) -> Text {
@@ -20,28 +23,35 @@ pub Refusal is Shown {
       :too_many_blocks => "the heap already has max_blocks blocks"
       :unknown_block => "the block has been freed, or isn't from this heap"
       :out_of_range => "the bytes aren't all inside the block"
+      :still_moving => "the block hasn't finished its last move"
     }
   }
 }
 
 // The generation goes up when a slot is taken and again when it's freed, so no handle matches a
 // vacant slot.
-type Slot { generation: Int = 0, home: Span = Span { start: 0, end: 0 }, next_vacant: u32 }
+type Slot { generation: Int = 0, home: Span = nowhere, is_moving: Bool = false, next_vacant: u32 }
+
+const nowhere = Span { start: 0, end: 0 }
 
 pub type LiveHeap {
   memory: List<u8>,
   holes: Holes,
   slots: List<Slot>,
   first_vacant: u32,  // This is slots.size if there's no vacant slot.
+  moves: List<Move>,  // Each slot has one, which only means something while its block is moving.
+  schedule: Schedule,
 }
 
 // Makes a heap with `capacity` bytes for its blocks. This is the only call that allocates.
 pub fn LiveHeap.new(capacity: Size, max_blocks: BlockCount = 1024) -> LiveHeap {
   LiveHeap {
     memory: List.filled(capacity, u8(0)),
-    holes: Holes.new(capacity, max_blocks + 1),
+    holes: Holes.new(capacity, max_blocks * max_spans + 1),
     slots: List.filled_by(max_blocks, slot => Slot { next_vacant: u32(slot + 1) }),
     first_vacant: 0,
+    moves: List.filled(max_blocks, Move.at_rest(nowhere)),
+    schedule: Schedule.new(max_blocks),
   }
 }
 
@@ -59,10 +69,16 @@ pub fn LiveHeap.allocate(edit self, size: Size) -> Block fails Refusal {
   Block { slot, generation: entry.generation }
 }
 
-// Gives a block's memory back.
+// Gives a block's memory back, and drops its move if it has one.
 pub fn LiveHeap.free(edit self, block: Block) fails Refusal {
   slot = @slot_of(block)
-  @holes.release(@slots[slot].home)
+  if @slots[slot].is_moving {
+    @moves[slot].layout.each_span(span => @holes.release(span))
+    @schedule.remove(slot)
+  } else {
+    @holes.release(@slots[slot].home)
+  }
+
   @slots[slot] = Slot { generation: block.generation + 1, next_vacant: @first_vacant }
   @first_vacant = slot
 }
@@ -73,27 +89,79 @@ pub fn LiveHeap.size_of(self, block: Block) -> Int fails Refusal {
 
 // Fills `out` with the block's bytes from `offset` on.
 pub fn LiveHeap.read(self, block: Block, offset: Int, edit out: [u8]) fails Refusal {
-  home = @slots[@slot_of(block)].home
-  if not 0 <= offset <= home.size() - out.size { fail :out_of_range }
-  out.copy_from(@memory[home.start + offset..][..out.size])
+  entry = @slots[@slot_of(block)]
+  if not 0 <= offset <= entry.home.size() - out.size { fail :out_of_range }
+  if entry.is_moving {
+    @moves[block.slot].read(@memory, offset, edit out)
+  } else {
+    out.copy_from(@memory[entry.home.start + offset..][..out.size])
+  }
 }
 
 // Overwrites the block's bytes from `offset` on.
 pub fn LiveHeap.write(edit self, block: Block, offset: Int, bytes: [u8]) fails Refusal {
-  home = @slots[@slot_of(block)].home
-  if not 0 <= offset <= home.size() - bytes.size { fail :out_of_range }
-  @memory[home.start + offset..][..bytes.size].copy_from(bytes)
+  entry = @slots[@slot_of(block)]
+  if not 0 <= offset <= entry.home.size() - bytes.size { fail :out_of_range }
+  if entry.is_moving {
+    @moves[block.slot].write(edit @memory, offset, bytes)
+  } else {
+    @memory[entry.home.start + offset..][..bytes.size].copy_from(bytes)
+  }
 }
 
-// Lends all of a block's bytes, to read or change in place.
+// Lends all of a block's bytes, to read or change in place. It's none while the block is moving.
 pub fn LiveHeap.view(self, block: Block) -> edit [u8]? fails Refusal {
-  home = @slots[@slot_of(block)].home
-  @memory[home.start..home.end]
+  entry = @slots[@slot_of(block)]
+  if entry.is_moving { none } else { @memory[entry.home.start..entry.home.end] }
 }
 
 // Changes a block's size, and keeps the bytes that still fit. New bytes aren't cleared.
-pub fn LiveHeap.resize(edit self, block: Block, size: Size) fails Refusal {
-  if not @resize_in_place(@slot_of(block), size) { fail :no_room }
+//
+// The block has its new size at once, and this call copies nothing. If the block can't grow where
+// it stands, later ticks move it, ahead of any move with a later deadline. The deadline can be on
+// any clock, such as a count of ticks or of samples, as long as all the heap's are on the same one.
+pub fn LiveHeap.resize(edit self, block: Block, size: Size, deadline: Int) fails Refusal {
+  slot = @slot_of(block)
+  if @slots[slot].is_moving { fail :still_moving }
+  if @resize_in_place(slot, size) { return }
+
+  hole = @holes.widest_fit(size) else fail :no_room
+  home = Span { start: hole.start, end: hole.start + size }
+  @holes.reserve(home)
+  @start_move(slot, Move.at_rest(@slots[slot].home).retargeted(home), deadline)
+}
+
+// Carries the moves on, the most urgent first, and copies at most `budget` bytes. Returns how much
+// of the budget it used, which is all of it unless every block is now contiguous.
+pub fn LiveHeap.tick(edit self, budget: Size) -> ignorable Int {
+  var used = 0
+  while used < budget {
+    job = @schedule.most_urgent() else break
+    allowance = min(job.work, budget - used)
+    @moves[job.slot].advance(edit @memory, edit @holes, allowance)
+    @schedule.record_work(allowance)
+    @slots[job.slot].is_moving = allowance < job.work
+    used += allowance
+  }
+
+  used
+}
+
+// Returns how many more ticks with this budget will make a block contiguous, or 0 if it is now.
+// That's exact, until a resize or a free changes the block's move or those ahead of it.
+pub fn LiveHeap.ticks_left(self, block: Block, budget: Size) -> Int fails Refusal {
+  require budget > 0
+
+  slot = @slot_of(block)
+  if @slots[slot].is_moving { @schedule.work_through(slot).ceil_div(budget) } else { 0 }
+}
+
+// The memory that the move needs has to be reserved already. A move with no work is over at once.
+fn LiveHeap.start_move(edit self, slot: u32, move: Move, deadline: Int) {
+  @moves[slot] = move
+  @slots[slot].home = move.layout.home
+  @slots[slot].is_moving = move.work > 0
+  if move.work > 0 { @schedule.put(Job { slot, deadline, work: move.work }) }
 }
 
 // Returns false, and changes nothing, if the block would run into memory that isn't free.

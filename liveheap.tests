@@ -40,7 +40,7 @@ test "a freed block isn't mistaken for the one that takes its place" {
   second = heap.store("harp")
   expect heap.read(first, 0, edit out) fails :unknown_block
   expect heap.write(first, 0, "x") fails :unknown_block
-  expect heap.resize(first, 1) fails :unknown_block
+  expect heap.resize(first, 1, deadline: 0) fails :unknown_block
   expect heap.text(second) == "harp"
 }
 
@@ -57,11 +57,69 @@ test "a block grows and shrinks where it stands" {
   var heap = LiveHeap.new(10)
   _ = heap.store("..")
   block = heap.store("bass")
-  heap.resize(block, 8)
+  heap.resize(block, 8, deadline: 0)
   heap.write(block, 4, "line")
   expect heap.address(block) == 2 and heap.text(block) == "bassline"
-  expect heap.resize(block, 9) fails :no_room
+  expect heap.resize(block, 9, deadline: 0) fails :no_room
 
-  heap.resize(block, 2)
+  heap.resize(block, 2, deadline: 0)
   expect heap.text(block) == "ba" and heap.address(heap.allocate(6)) == 4
+}
+
+test "a block that's hemmed in moves a few bytes a tick, and can be used all the while" {
+  var heap = LiveHeap.new(20)
+  block = heap.store("guitar")
+  _ = heap.store("|")
+  heap.resize(block, 8, deadline: 0)
+  heap.write(block, 6, "ra")
+  expect heap.text(block) == "guitarra" and heap.view(block) is none
+  expect heap.ticks_left(block, 4) == 2
+
+  expect heap.tick(4) == 4
+  heap.write(block, 3, "TA")
+  expect heap.text(block) == "guiTArra" and heap.ticks_left(block, 4) == 1
+
+  expect heap.tick(4) == 2
+  expect heap.view(block) is some(bytes) and bytes.utf8_lossy() == "guiTArra"
+  expect heap.ticks_left(block, 4) == 0 and heap.tick(4) == 0
+}
+
+test "an urgent move overtakes one that has begun" {
+  var heap = LiveHeap.new(100)
+  slow = heap.allocate(10)
+  urgent = heap.allocate(6)
+  _ = heap.allocate(1)
+  heap.resize(slow, 11, deadline: 9)
+  heap.tick(4)
+  heap.resize(urgent, 7, deadline: 3)
+  expect heap.ticks_left(urgent, 4) == 2 and heap.ticks_left(slow, 4) == 3
+
+  // The urgent move ends halfway through the second tick, and the other gets the rest.
+  heap.tick(4)
+  heap.tick(4)
+  expect heap.view(urgent) is not none and heap.ticks_left(slow, 1) == 4
+}
+
+test "a neighbor can grow into the memory that a move has left so far" {
+  var heap = LiveHeap.new(30)
+  neighbor = heap.allocate(2)
+  block = heap.store("guitar")
+  _ = heap.allocate(1)
+  heap.resize(block, 7, deadline: 0)
+  heap.tick(3)
+  heap.resize(neighbor, 5, deadline: 0)
+  heap.write(neighbor, 0, "drums")
+  expect heap.address(neighbor) == 0 and heap.text(block).starts_with("guitar")
+}
+
+test "freeing a block in the middle of its move frees both places" {
+  var heap = LiveHeap.new(20)
+  block = heap.allocate(6)
+  wall = heap.allocate(1)
+  heap.resize(block, 8, deadline: 0)
+  heap.tick(3)
+  heap.free(block)
+  heap.free(wall)
+  expect heap.tick(3) == 0
+  expect heap.allocate(20) succeeds
 }
