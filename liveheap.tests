@@ -1,3 +1,5 @@
+import random
+
 // Makes a block that holds the text.
 fn LiveHeap.store(edit self, text: Str) -> Block {
   block = @allocate(text.size)
@@ -122,4 +124,168 @@ test "freeing a block in the middle of its move frees both places" {
   heap.free(wall)
   expect heap.tick(3) == 0
   expect heap.allocate(20) succeeds
+}
+
+// The rest of this file runs the heap beside a plain version, in which each block is a list.
+
+// The turn says when the block's move got its deadline, which settles ties.
+data PlainBlock { block: Block, bytes: List<u8>, deadline: Int = 0, turn: Int = 0 }
+
+type Trial { heap: LiveHeap, plain: List<PlainBlock> = [], rng: random.Rng, turns: Int = 0 }
+
+// Says which block holds each byte of memory, and checks that no byte is held twice or lost.
+fn Trial.owners(self) -> List<Block?> {
+  var owners = List<Block?>.filled(@heap.memory.size, none)
+  for plain in @plain {
+    entry = @heap.slots[plain.block.slot]
+    move = if entry.is_moving { @heap.moves[plain.block.slot] } else { Move.at_rest(entry.home) }
+    move.layout.each_span(span => {
+      for at in span.start..span.end {
+        expect owners[at] is none
+        owners[at] = plain.block
+      }
+    })
+  }
+
+  for at, owner in owners {
+    expect @heap.holes.is_free(Span { start: at, end: at + 1 }) == (owner is none)
+  }
+
+  owners
+}
+
+fn has_run(flags: [Bool], size: Int) -> Bool {
+  size == 0 or flags.split_where(flag => not flag).any(run => run.size >= size)
+}
+
+fn Trial.is_moving(self, block: Block) -> Bool { @heap.view(block) is none }
+
+fn Trial.contents(self, block: Block, offset: Int, size: Int) -> List<u8> {
+  var bytes = List.filled(size, u8(0))
+  @heap.read(block, offset, edit bytes)
+  bytes
+}
+
+// Each block's address, and the ticks that it has left at one byte a tick.
+fn Trial.outlook(self) -> List<(Int, Int)> {
+  @plain.map(plain => (@heap.address(plain.block), @heap.ticks_left(plain.block, 1)))
+}
+
+fn Trial.allocate(edit self, size: Size) {
+  fits = has_run(@owners().map(owner => owner is none), size)
+  block = @heap.allocate(size) catch refusal {
+    expect refusal == if @plain.size == @heap.slots.size { :too_many_blocks } else { :no_room }
+    expect refusal == :too_many_blocks or not fits
+    return
+  }
+
+  @plain.push(PlainBlock { block, bytes: @rng.bytes(size) })
+  @heap.write(block, 0, @plain[@plain.size - 1].bytes)
+}
+
+fn Trial.write(edit self, index: Int) {
+  edit plain = @plain[index]
+  offset = @rng.between(0, plain.bytes.size)
+  bytes = @rng.bytes(@rng.between(0, plain.bytes.size - offset))
+  @heap.write(plain.block, offset, bytes)
+  plain.bytes[offset..][..bytes.size].copy_from(bytes)
+}
+
+fn Trial.resize(edit self, index: Int, size: Size, deadline: Int) {
+  block = @plain[index].block
+  was_moving = @is_moving(block)
+  address = @heap.address(block)
+  is_usable = @owners().map(owner => owner is none or owner == block)
+  fits_in_place = address + size <= is_usable.size and not is_usable[address..][..size].has(false)
+  memory = copy @heap.memory
+  outlook = @outlook()
+
+  @heap.resize(block, size, deadline) catch refusal {
+    expect refusal == if was_moving { :still_moving } else { :no_room }
+    expect was_moving or not has_run(@owners().map(owner => owner is none), size)
+    expect @heap.memory == memory and @outlook() == outlook
+    return
+  }
+
+  expect @heap.memory == memory
+  if fits_in_place and not was_moving {
+    expect @heap.address(block) == address and not @is_moving(block)
+  }
+
+  // The new bytes may start out as anything, but from now on only a write may change them.
+  kept = min(size, @plain[index].bytes.size)
+  @plain[index].bytes = @plain[index].bytes[..kept] + @contents(block, kept, size - kept)
+  if not was_moving or deadline < @plain[index].deadline {
+    @turns += 1
+    @plain[index].deadline = deadline
+    @plain[index].turn = @turns
+  }
+}
+
+fn Trial.tick(edit self, budget: Size) {
+  before = copy self
+  used = @heap.tick(budget)
+
+  var changed = 0
+  for at, byte in @heap.memory { changed += Int(byte != before.heap.memory[at]) }
+  expect changed <= used <= budget
+  expect used == budget or not @plain.any(plain => @is_moving(plain.block))
+
+  for plain in @plain {
+    block = plain.block
+    expect @heap.address(block) == before.heap.address(block)
+    if budget > 0 {
+      expect @heap.ticks_left(block, budget) == max(before.heap.ticks_left(block, budget) - 1, 0)
+    }
+
+    // If this block's move has got anywhere, then every move that's more urgent is over.
+    if @heap.moves[block.slot] != before.heap.moves[block.slot] {
+      urgent = @plain.filter(other => (other.deadline, other.turn) < (plain.deadline, plain.turn))
+      expect not urgent.any(other => @is_moving(other.block))
+    }
+  }
+}
+
+fn Trial.check(edit self) {
+  _ = @owners()
+  for plain in @plain {
+    size = @heap.size_of(plain.block)
+    expect @contents(plain.block, 0, size) == plain.bytes
+    expect @is_moving(plain.block) == (@heap.ticks_left(plain.block, 1) > 0)
+    if @heap.view(plain.block) is some(bytes) { expect bytes == plain.bytes }
+
+    start = @rng.between(0, size)
+    end = @rng.between(start, size)
+    expect @contents(plain.block, start, end - start) == plain.bytes[start..end]
+  }
+}
+
+fn Trial.take_any_step(edit self, max_budget: Int) {
+  scale = @heap.memory.size / 8
+  if @plain.is_empty() { return @allocate(@rng.between(0, scale)) }
+
+  index = @rng.below(@plain.size)
+  size = @plain[index].bytes.size
+  match @rng.below(16) {
+    0..=1 => @allocate(@rng.between(0, 2 * scale))
+    2 => @heap.free(@plain.remove(index).block)
+    3..=4 => @write(index)
+    5 => @resize(index, @rng.between(0, size), @rng.below(4))
+    6..=7 => @resize(index, size + @rng.between(0, scale), @rng.below(4))
+    8..=9 => @resize(index, size + @rng.between(0, 3), @rng.below(4))
+    else => @tick(@rng.between(0, max_budget))
+  }
+}
+
+test "the heap keeps its rules through any mix of calls" (seed: u32) {
+  var rng = random.new(seed)
+  max_budget = [1, 4, 12, 60][rng.below(4)]
+  var trial = Trial { heap: LiveHeap.new(rng.between(16, 120), max_blocks: 6), rng }
+  for _ in 0..250 {
+    trial.take_any_step(max_budget)
+    trial.check()
+  }
+
+  trial.tick(1 << 56)
+  trial.check()
 }
