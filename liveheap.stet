@@ -125,10 +125,17 @@ pub fn LiveHeap.resize(edit self, block: Block, size: Size, deadline: Int) fails
   if @slots[slot].is_moving { fail :still_moving }
   if @resize_in_place(slot, size) { return }
 
-  hole = @holes.widest_fit(size) else fail :no_room
-  home = Span { start: hole.start, end: hole.start + size }
-  @holes.reserve(home)
-  @start_move(slot, Move.at_rest(@slots[slot].home).retargeted(home), deadline)
+  // For as long as it takes to choose, the block's own memory counts as free.
+  current = Move.at_rest(@slots[slot].home)
+  separate_hole = @holes.widest_fit(size)
+  current.layout.each_span(span => @holes.release(span))
+  move = @choose_move(current, size, separate_hole) catch refusal {
+    current.layout.each_span(span => @holes.reserve(span))
+    fail refusal
+  }
+
+  move.layout.each_span(span => @holes.reserve(span))
+  @start_move(slot, move, deadline)
 }
 
 // Carries the moves on, the most urgent first, and copies at most `budget` bytes. Returns how much
@@ -154,6 +161,13 @@ pub fn LiveHeap.ticks_left(self, block: Block, budget: Size) -> Int fails Refusa
 
   slot = @slot_of(block)
   if @slots[slot].is_moving { @schedule.work_through(slot).ceil_div(budget) } else { 0 }
+}
+
+// A hole that's separate from the block is better than a slide, which copies up to twice as much.
+fn LiveHeap.choose_move(self, current: Move, size: Size, separate_hole: Span?) -> Move
+    fails Refusal {
+  hole = separate_hole else @holes.widest_fit(size) else fail :no_room
+  current.retargeted(Span { start: hole.start, end: hole.start + size })
 }
 
 // The memory that the move needs has to be reserved already. A move with no work is over at once.

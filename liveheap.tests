@@ -126,6 +126,38 @@ test "freeing a block in the middle of its move frees both places" {
   expect heap.allocate(20) succeeds
 }
 
+test "a block slides into the hole before it, with not a byte to spare" {
+  budget = each(1, 2, 3, 100)
+  var heap = LiveHeap.new(9)
+  hole = heap.allocate(3)
+  block = heap.store("guitar")
+  heap.free(hole)
+  heap.resize(block, 9, deadline: 0)
+  heap.write(block, 6, "ist")
+
+  // Each of the six old bytes is swapped with a new one.
+  expect heap.ticks_left(block, 1) == 12
+  for _ in 0..heap.ticks_left(block, budget) {
+    expect heap.text(block) == "guitarist" and heap.view(block) is none
+    heap.tick(budget)
+  }
+
+  expect heap.memory.utf8_lossy() == "guitarist" and heap.view(block) is not none
+}
+
+test "a byte can be written while it's halfway through a swap" {
+  var heap = LiveHeap.new(3)
+  hole = heap.allocate(1)
+  block = heap.store("ab")
+  heap.free(hole)
+  heap.resize(block, 3, deadline: 0)
+  heap.tick(1)
+  heap.write(block, 2, "c")
+  expect heap.text(block) == "abc"
+  heap.tick(100)
+  expect heap.memory.utf8_lossy() == "abc"
+}
+
 // The rest of this file runs the heap beside a plain version, in which each block is a list.
 
 // The turn says when the block's move got its deadline, which settles ties.
@@ -202,7 +234,7 @@ fn Trial.resize(edit self, index: Int, size: Size, deadline: Int) {
 
   @heap.resize(block, size, deadline) catch refusal {
     expect refusal == if was_moving { :still_moving } else { :no_room }
-    expect was_moving or not has_run(@owners().map(owner => owner is none), size)
+    expect was_moving or not has_run(is_usable, size)
     expect @heap.memory == memory and @outlook() == outlook
     return
   }

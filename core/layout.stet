@@ -5,7 +5,7 @@
 
 import ./holes { Span }
 
-const piece_capacity = 4
+const piece_capacity = 10
 
 // The most separate spans of memory that a block can hold.
 pub const max_spans = piece_capacity + 1
@@ -25,6 +25,12 @@ pub fn Piece.at_offsets(self, offsets: Span) -> Piece? {
   Piece { offset: start, address: @address + (start - @offset), size: end - start }
 }
 
+// The part of the piece that has these addresses, if any of it does.
+pub fn Piece.at_addresses(self, addresses: Span) -> Piece? {
+  shift = @offset - @address
+  @at_offsets(Span { start: addresses.start + shift, end: addresses.end + shift })
+}
+
 // The first `count` pieces are in order of offset, and cover the block. None is empty, no two share
 // an address, and two that could be one have been joined.
 pub type Layout { pub readonly home: Span, slots: [Piece; piece_capacity], count: Size }
@@ -39,7 +45,13 @@ pub fn Layout.contiguous(home: Span) -> Layout {
 
 pub fn Layout.pieces(self) -> [Piece] { @slots[..@count] }
 
+pub fn Layout.lies_within(self, capacity: Int) -> Bool {
+  @pieces().all(piece => piece.addresses().end <= capacity)
+}
+
 pub fn Layout.read(self, memory: [u8], offset: Int, edit out: [u8]) {
+  require @lies_within(memory.size)
+
   for piece in @pieces() {
     part = piece.at_offsets(Span { start: offset, end: offset + out.size }) else continue
     out[part.offset - offset..][..part.size].copy_from(memory[part.address..][..part.size])
@@ -47,6 +59,8 @@ pub fn Layout.read(self, memory: [u8], offset: Int, edit out: [u8]) {
 }
 
 pub fn Layout.write(self, edit memory: [u8], offset: Int, bytes: [u8]) {
+  require @lies_within(memory.size)
+
   for piece in @pieces() {
     part = piece.at_offsets(Span { start: offset, end: offset + bytes.size }) else continue
     memory[part.address..][..part.size].copy_from(bytes[part.offset - offset..][..part.size])
@@ -74,18 +88,60 @@ pub fn Layout.first_stray(self) -> Piece? {
   @pieces().first_where(piece => piece.address != @home_of(piece))
 }
 
+// The piece that has this address, without its bytes before it. It's none at a vacant address.
+pub fn Layout.piece_from(self, address: Int) -> Piece? {
+  piece = try @pieces().first_where(piece => piece.address <= address < piece.addresses().end)
+  piece.at_addresses(Span { ..piece.addresses(), start: address })
+}
+
+// How many vacant bytes the home has in a row, from a vacant address on.
+pub fn Layout.vacancy_from(self, address: Int) -> Int {
+  var end = @home.end
+  for piece in @pieces() {
+    if piece.address > address { end = min(end, piece.address) }
+  }
+
+  end - address
+}
+
 // Records that a piece, or a part of one, is now at another address.
 pub fn Layout.relocate(edit self, part: Piece, address: Int) {
   @slots[@isolate(part)].address = address
   @join_pieces()
 }
 
-// Gives the block a larger home that it doesn't overlap. The new bytes start out there.
+// Gives the block a larger home, which may overlap its pieces, and finds places for the new bytes.
 pub fn Layout.retargeted(self, home: Span) -> Layout {
-  var layout = Layout { ..self, home }
-  offset = @home.size()
-  layout.insert(@count, Piece { offset, address: home.start + offset, size: home.size() - offset })
+  var layout = Layout { ..self, home }, size = @home.size()
+  shelter = Span { start: home.start, end: home.start + size }
+  while size < home.size() {
+    piece = layout.next_new_piece(size, shelter)
+    layout.insert(layout.count, piece)
+    layout.join_pieces()
+    size += piece.size
+  }
+
   layout
+}
+
+// New bytes start out at home if they can. In a slide, old bytes may still be in their places. But
+// each of those leaves a vacancy in the shelter, which is the old bytes' own part of the home.
+fn Layout.next_new_piece(self, offset: Int, shelter: Span) -> Piece {
+  place = @home.start + offset
+  blocker = @piece_from(place)
+    else return Piece { offset, address: place, size: @vacancy_from(place) }
+
+  vacancy = @first_vacancy(shelter) else panic("the home has room for every byte")
+  size = min(min(blocker.size, vacancy.size()), @home.end - place)
+  Piece { offset, address: vacancy.start, size }
+}
+
+// The first run of vacant addresses in a part of the home.
+fn Layout.first_vacancy(self, span: Span) -> Span? {
+  var start = span.start
+  while @piece_from(start) is some(piece) { start += piece.size }
+  if start >= span.end { return none }
+  Span { start, end: min(start + @vacancy_from(start), span.end) }
 }
 
 // Cuts a part of a piece out as a piece of its own, and returns its position.

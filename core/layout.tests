@@ -40,3 +40,11 @@ test "the pieces become one when the last stray comes home" {
   expect layout.pieces() == [Piece { offset: 0, address: 6, size: 6 }]
   expect layout.first_stray() is none
 }
+
+test "in a slide, new bytes wait in the hole until the old ones are out of their places" {
+  var memory = copy "........".bytes
+  layout = Layout.contiguous(span(2, 7)).retargeted(span(0, 8))
+  layout.write(edit memory, 0, "abcdeXYZ")
+  expect memory.utf8_lossy() == "XYabcdeZ"
+  expect layout.spans() == [span(0, 8)]
+}

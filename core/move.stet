@@ -1,35 +1,67 @@
 // A block on its way to a new home.
 
 import ./holes { Holes, Span }
-import ./layout { Layout }
+import ./layout { Layout, Piece }
+import ./step { next_step, work_to_finish }
+
+// When a tick's budget runs out halfway through swapping two bytes, the second is kept here until
+// the next tick stores it. Without this, a budget of 1 could never finish a slide.
+data CarriedByte { offset: Int, value: u8 }
 
 // The work is how many bytes of budget it will take to finish.
-pub type Move { pub readonly layout: Layout, pub readonly work: Int }
+pub type Move { pub readonly layout: Layout, pub readonly work: Int, carried: CarriedByte? = none }
 
 // A block that's at home, as the starting point for `retargeted`.
 pub fn Move.at_rest(home: Span) -> Move { Move { layout: Layout.contiguous(home), work: 0 } }
 
 // The move that would take the block from wherever its bytes are now to this home.
 pub fn Move.retargeted(self, home: Span) -> Move {
-  Move { layout: @layout.retargeted(home), work: @layout.home.size() }
+  layout = @layout.retargeted(home)
+  Move { layout, work: work_to_finish(layout) }
 }
 
 pub fn Move.read(self, memory: [u8], offset: Int, edit out: [u8]) {
   @layout.read(memory, offset, edit out)
+  if @carried is some(byte) and offset <= byte.offset < offset + out.size {
+    out[byte.offset - offset] = byte.value
+  }
 }
 
 pub fn Move.write(edit self, edit memory: [u8], offset: Int, bytes: [u8]) {
   @layout.write(edit memory, offset, bytes)
+  if edit @carried is some(byte) and offset <= byte.offset < offset + bytes.size {
+    byte.value = bytes[byte.offset - offset]
+  }
 }
 
 // Does exactly this much of the work, and frees the memory that the block leaves behind.
 pub fn Move.advance(edit self, edit memory: [u8], edit holes: Holes, allowance: Int) {
   require 0 < allowance <= @work
 
-  stray = @layout.first_stray() else panic("a move that has work left has a stray piece")
-  part = stray.first_bytes(allowance)
-  memory.copy_items(part.address, @layout.home_of(part), part.size)
-  @layout.relocate(part, @layout.home_of(part))
-  holes.release(@layout.outside_home(part))
+  var left = allowance
+  if @carried.take() is some(byte) {
+    @layout.write(edit memory, byte.offset, [byte.value])
+    left -= 1
+  }
+
+  while left > 0 {
+    step = next_step(@layout, left) else panic("a move that has work left has a stray piece")
+    if step is :swap(piece, blocker) and left == 1 {
+      @begin_swap(edit memory, piece, blocker)
+      left = 0
+    } else {
+      step.carry_out(@layout, edit memory, edit holes)
+      left -= step.cost()
+    }
+
+    step.record(edit @layout)
+  }
+
   @work -= allowance
+}
+
+// Does the first half of a swap of one byte.
+fn Move.begin_swap(edit self, edit memory: [u8], piece: Piece, blocker: Piece) {
+  @carried = CarriedByte { offset: blocker.offset, value: memory[blocker.address] }
+  memory[blocker.address] = memory[piece.address]
 }
