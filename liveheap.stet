@@ -3,7 +3,7 @@
 pub module
 
 import ./core/holes { Holes, Span }
-import ./core/layout { max_spans }
+import ./core/layout { max_pieces, max_spans }
 import ./core/move { Move }
 import ./core/schedule { Job, Schedule }
 
@@ -14,7 +14,7 @@ pub type BlockCount = Int where 1 <= it <= 1 << 26
 pub type Block { slot: u32, generation: Int }
 
 // A call that's refused has changed nothing.
-pub type Refusal = no_room | too_many_blocks | unknown_block | out_of_range | still_moving
+pub type Refusal = no_room | too_many_blocks | unknown_block | out_of_range | too_scattered
 
 pub Refusal is Shown {
   fn text(self) -> Text {
@@ -23,7 +23,8 @@ pub Refusal is Shown {
       :too_many_blocks => "the heap already has max_blocks blocks"
       :unknown_block => "the block has been freed, or isn't from this heap"
       :out_of_range => "the bytes aren't all inside the block"
-      :still_moving => "the block hasn't finished its last move"
+      :too_scattered =>
+        "the block would be in over {max_pieces} pieces, so its move has to go first"
     }
   }
 }
@@ -63,7 +64,7 @@ pub fn LiveHeap.allocate(edit self, size: Size) -> Block fails Refusal {
 
   edit entry = @slots[slot]
   entry.generation += 1
-  entry.home = Span { start, end: start + size }
+  entry.home = Span.at(start, size)
   @holes.reserve(entry.home)
   @first_vacant = entry.next_vacant
   Block { slot, generation: entry.generation }
@@ -120,13 +121,14 @@ pub fn LiveHeap.view(self, block: Block) -> edit [u8]? fails Refusal {
 // The block has its new size at once, and this call copies nothing. If the block can't grow where
 // it stands, later ticks move it, ahead of any move with a later deadline. The deadline can be on
 // any clock, such as a count of ticks or of samples, as long as all the heap's are on the same one.
+// A block that's already moving keeps the earlier of its two deadlines.
 pub fn LiveHeap.resize(edit self, block: Block, size: Size, deadline: Int) fails Refusal {
   slot = @slot_of(block)
-  if @slots[slot].is_moving { fail :still_moving }
-  if @resize_in_place(slot, size) { return }
+  entry = @slots[slot]
+  if not entry.is_moving and @resize_in_place(slot, size) { return }
 
   // For as long as it takes to choose, the block's own memory counts as free.
-  current = Move.at_rest(@slots[slot].home)
+  current = if entry.is_moving { @moves[slot] } else { Move.at_rest(entry.home) }
   separate_hole = @holes.widest_fit(size)
   current.layout.each_span(span => @holes.release(span))
   move = @choose_move(current, size, separate_hole) catch refusal {
@@ -163,11 +165,32 @@ pub fn LiveHeap.ticks_left(self, block: Block, budget: Size) -> Int fails Refusa
   if @slots[slot].is_moving { @schedule.work_through(slot).ceil_div(budget) } else { 0 }
 }
 
-// A hole that's separate from the block is better than a slide, which copies up to twice as much.
+// Chooses a block's new home, while its own memory counts as free.
 fn LiveHeap.choose_move(self, current: Move, size: Size, separate_hole: Span?) -> Move
     fails Refusal {
-  hole = separate_hole else @holes.widest_fit(size) else fail :no_room
-  current.retargeted(Span { start: hole.start, end: hole.start + size })
+  // A block that's moving carries on or turns back, if there's room, whichever is less work.
+  onward = Span.at(current.layout.home.start, size)
+  back = Span.at(current.origin, size)
+  move = match (@holes.is_free(onward), back != onward and @holes.is_free(back)) {
+    (true, true) => lesser(current.retargeted(onward), current.retargeted(back))
+    (true, false) => current.retargeted(onward)
+    (false, true) => current.retargeted(back)
+    (false, false) => {
+      // A hole that's separate from the block is better than a slide, which has to swap bytes.
+      hole = separate_hole else @holes.widest_fit(size) else fail :no_room
+      current.retargeted(Span.at(hole.start, size))
+    }
+  }
+
+  move else fail :too_scattered
+}
+
+fn lesser(first: Move?, second: Move?) -> Move? {
+  if first is some(a) and second is some(b) and b.work < a.work {
+    second
+  } else {
+    first else second
+  }
 }
 
 // The memory that the move needs has to be reserved already. A move with no work is over at once.
@@ -175,7 +198,11 @@ fn LiveHeap.start_move(edit self, slot: u32, move: Move, deadline: Int) {
   @moves[slot] = move
   @slots[slot].home = move.layout.home
   @slots[slot].is_moving = move.work > 0
-  if move.work > 0 { @schedule.put(Job { slot, deadline, work: move.work }) }
+  if move.work > 0 {
+    @schedule.put(Job { slot, deadline, work: move.work })
+  } else {
+    @schedule.remove(slot)
+  }
 }
 
 // Returns false, and changes nothing, if the block would run into memory that isn't free.

@@ -15,6 +15,8 @@ fn LiveHeap.text(self, block: Block) -> Text {
 
 fn LiveHeap.address(self, block: Block) -> Int { @slots[block.slot].home.start }
 
+fn LiveHeap.piece_count(self, block: Block) -> Int { @moves[block.slot].layout.pieces().size }
+
 test "blocks keep their own bytes, and can fill the heap exactly" {
   var heap = LiveHeap.new(8)
   drums = heap.store("drums")
@@ -158,6 +160,99 @@ test "a byte can be written while it's halfway through a swap" {
   expect heap.memory.utf8_lossy() == "abc"
 }
 
+// Takes the byte after a block's home, so that the block can't grow there.
+fn LiveHeap.hem_in(edit self, block: Block) {
+  @holes.reserve(Span.at(@slots[block.slot].home.end, 1))
+}
+
+test "a move goes on undisturbed if its new home can grow" {
+  var heap = LiveHeap.new(40)
+  block = heap.store("guitar")
+  heap.hem_in(block)
+  heap.resize(block, 7, deadline: 0)
+  heap.tick(4)
+  address = heap.address(block)
+  heap.resize(block, 9, deadline: 0)
+  expect heap.address(block) == address and heap.ticks_left(block, 1) == 2
+}
+
+test "a retargeted move takes each byte straight to the last home" {
+  var heap = LiveHeap.new(60)
+  block = heap.store("guitar")
+  heap.hem_in(block)
+  heap.resize(block, 7, deadline: 0)
+  heap.write(block, 6, "i")
+  heap.tick(2)
+  heap.hem_in(block)
+  heap.resize(block, 9, deadline: 0)
+  heap.write(block, 7, "st")
+  expect heap.text(block) == "guitarist"
+  expect heap.tick(100) == 7
+  expect heap.view(block) is some(bytes) and bytes.utf8_lossy() == "guitarist"
+}
+
+test "a block turns back if it can grow where it stood after all" {
+  var heap = LiveHeap.new(40)
+  block = heap.store("guitar")
+  neighbor = heap.allocate(1)
+  heap.resize(block, 7, deadline: 0)
+  heap.write(block, 6, "s")
+  heap.free(neighbor)
+  heap.resize(block, 7, deadline: 0)
+  expect heap.tick(100) == 1
+  expect heap.address(block) == 0 and heap.text(block) == "guitars"
+}
+
+test "shrinking a block calls off a move that it no longer needs" {
+  size = each(0, 4, 6)
+  var heap = LiveHeap.new(40)
+  block = heap.store("guitar")
+  heap.hem_in(block)
+  heap.resize(block, 7, deadline: 0)
+  heap.resize(block, size, deadline: 0)
+  expect heap.view(block) is some(bytes) and bytes.utf8_lossy() == "guitar".first_bytes(size)
+  expect heap.tick(100) == 0
+}
+
+test "a block that grows on every tick of a slide stays in a few pieces" {
+  budget = each(5, 31)
+  var heap = LiveHeap.new(4000), rng = random.new(1), plain = rng.bytes(3000)
+  hole = heap.allocate(each(37, 400, 900))
+  block = heap.allocate(plain.size)
+  heap.write(block, 0, plain)
+  heap.free(hole)
+  plain.append(rng.bytes(4000 - heap.address(block) - plain.size + 1))
+  while plain.size <= 4000 {
+    from = heap.size_of(block)
+    heap.resize(block, plain.size, deadline: 0)
+    heap.write(block, from, plain[from..])
+    heap.tick(budget)
+    expect heap.piece_count(block) <= 8
+    plain.push(u8(rng.below(256)))
+  }
+
+  heap.tick(1 << 20)
+  expect heap.view(block) is some(bytes) and bytes == plain[..4000]
+}
+
+test "a block that's retargeted too often is refused until its move catches up" {
+  var heap = LiveHeap.new(100_000)
+  block = heap.store("a")
+  for size in 2..=max_pieces {
+    heap.hem_in(block)
+    heap.resize(block, size, deadline: 0)
+    heap.write(block, size - 1, "b")
+  }
+
+  heap.hem_in(block)
+  expect heap.resize(block, max_pieces + 1, deadline: 0) fails :too_scattered
+  expect heap.text(block) == "a" + "b".repeat(max_pieces - 1)
+  expect heap.resize(block, max_pieces, deadline: 0) succeeds
+
+  heap.tick(2)
+  expect heap.resize(block, max_pieces + 1, deadline: 0) succeeds
+}
+
 // The rest of this file runs the heap beside a plain version, in which each block is a list.
 
 // The turn says when the block's move got its deadline, which settles ties.
@@ -227,14 +322,15 @@ fn Trial.resize(edit self, index: Int, size: Size, deadline: Int) {
   block = @plain[index].block
   was_moving = @is_moving(block)
   address = @heap.address(block)
+  origin = @heap.moves[block.slot].origin
   is_usable = @owners().map(owner => owner is none or owner == block)
   fits_in_place = address + size <= is_usable.size and not is_usable[address..][..size].has(false)
   memory = copy @heap.memory
   outlook = @outlook()
 
   @heap.resize(block, size, deadline) catch refusal {
-    expect refusal == if was_moving { :still_moving } else { :no_room }
-    expect was_moving or not has_run(is_usable, size)
+    expect refusal == if has_run(is_usable, size) { :too_scattered } else { :no_room }
+    expect refusal == :no_room or @heap.piece_count(block) > max_pieces / 2
     expect @heap.memory == memory and @outlook() == outlook
     return
   }
@@ -243,6 +339,9 @@ fn Trial.resize(edit self, index: Int, size: Size, deadline: Int) {
   if fits_in_place and not was_moving {
     expect @heap.address(block) == address and not @is_moving(block)
   }
+
+  // A moving block that has room at its new home stays bound for it, unless it turns back.
+  if fits_in_place { expect [address, origin].has(@heap.address(block)) }
 
   // The new bytes may start out as anything, but from now on only a write may change them.
   kept = min(size, @plain[index].bytes.size)

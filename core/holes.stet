@@ -6,6 +6,8 @@
 // The addresses from start up to, but not including, end.
 pub data Span { start: Int, end: Int }
 
+pub fn Span.at(start: Int, size: Int) -> Span { Span { start, end: start + size } }
+
 pub fn Span.size(self) -> Int { @end - @start }
 
 type NodeId = u32

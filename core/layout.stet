@@ -5,7 +5,13 @@
 
 import ./holes { Span }
 
-const piece_capacity = 10
+// Each retarget of an unfinished move leaves the block in about two more pieces. The limit is what
+// bounds the time of a call, and lets a layout be stored without allocating.
+pub const max_pieces = 32
+
+// Carrying a move out adds at most three: what's done so far, a piece that's cut where the home
+// starts, and one that's partly swapped. The rest is room for cuts that are about to be joined.
+const piece_capacity = max_pieces + 8
 
 // The most separate spans of memory that a block can hold.
 pub const max_spans = piece_capacity + 1
@@ -110,18 +116,23 @@ pub fn Layout.relocate(edit self, part: Piece, address: Int) {
   @join_pieces()
 }
 
-// Gives the block a larger home, which may overlap its pieces, and finds places for the new bytes.
-pub fn Layout.retargeted(self, home: Span) -> Layout {
-  var layout = Layout { ..self, home }, size = @home.size()
-  shelter = Span { start: home.start, end: home.start + size }
-  while size < home.size() {
+// Gives the block a home of any size, which may overlap its pieces. It drops the bytes that no
+// longer fit, and finds places for new ones. It's none if that would make too many pieces.
+pub fn Layout.retargeted(self, home: Span) -> Layout? {
+  var layout = Layout { ..self, home }, size = min(@home.size(), home.size())
+  layout.count = layout.cut(size)
+
+  shelter = Span.at(home.start, size)
+  limit = if home.start == @home.start { max(max_pieces, @count) } else { max_pieces }
+  while layout.count <= limit {
+    if size == home.size() { return layout }
     piece = layout.next_new_piece(size, shelter)
     layout.insert(layout.count, piece)
     layout.join_pieces()
     size += piece.size
   }
 
-  layout
+  none
 }
 
 // New bytes start out at home if they can. In a slide, old bytes may still be in their places. But
@@ -131,7 +142,10 @@ fn Layout.next_new_piece(self, offset: Int, shelter: Span) -> Piece {
   blocker = @piece_from(place)
     else return Piece { offset, address: place, size: @vacancy_from(place) }
 
-  vacancy = @first_vacancy(shelter) else panic("the home has room for every byte")
+  // Going on from the last piece keeps a block that grows on every tick from being scattered.
+  last_end = @slots[@count - 1].addresses().end
+  onward = Span { ..shelter, start: max(last_end, shelter.start) }
+  vacancy = @first_vacancy(onward) else @first_vacancy(shelter) else panic("the home has room")
   size = min(min(blocker.size, vacancy.size()), @home.end - place)
   Piece { offset, address: vacancy.start, size }
 }

@@ -14,7 +14,7 @@ fn Layout.spans(self) -> List<Span> {
 
 // A block that has grown from 4 bytes at 0 to 6 bytes at 6, and has had one byte copied.
 fn just_begun() -> Layout {
-  var layout = Layout.contiguous(span(0, 4)).retargeted(span(6, 12))
+  var layout = Layout.contiguous(span(0, 4)).retargeted(span(6, 12)) else panic("it has 2 pieces")
   layout.relocate(Piece { offset: 0, address: 0, size: 1 }, 6)
   layout
 }
@@ -43,7 +43,7 @@ test "the pieces become one when the last stray comes home" {
 
 test "in a slide, new bytes wait in the hole until the old ones are out of their places" {
   var memory = copy "........".bytes
-  layout = Layout.contiguous(span(2, 7)).retargeted(span(0, 8))
+  layout = try Layout.contiguous(span(2, 7)).retargeted(span(0, 8))
   layout.write(edit memory, 0, "abcdeXYZ")
   expect memory.utf8_lossy() == "XYabcdeZ"
   expect layout.spans() == [span(0, 8)]

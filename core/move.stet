@@ -8,16 +8,24 @@ import ./step { next_step, work_to_finish }
 // the next tick stores it. Without this, a budget of 1 could never finish a slide.
 data CarriedByte { offset: Int, value: u8 }
 
-// The work is how many bytes of budget it will take to finish.
-pub type Move { pub readonly layout: Layout, pub readonly work: Int, carried: CarriedByte? = none }
+pub type Move {
+  pub readonly layout: Layout,
+  pub readonly origin: Int,  // The address at which the block was last contiguous.
+  pub readonly work: Int,    // How many bytes of budget it will take to finish.
+  carried: CarriedByte? = none,
+}
 
 // A block that's at home, as the starting point for `retargeted`.
-pub fn Move.at_rest(home: Span) -> Move { Move { layout: Layout.contiguous(home), work: 0 } }
+pub fn Move.at_rest(home: Span) -> Move {
+  Move { layout: Layout.contiguous(home), origin: home.start, work: 0 }
+}
 
-// The move that would take the block from wherever its bytes are now to this home.
-pub fn Move.retargeted(self, home: Span) -> Move {
-  layout = @layout.retargeted(home)
-  Move { layout, work: work_to_finish(layout) }
+// The move that would take the block from wherever its bytes are now straight to this home. It's
+// none if the block would be in too many pieces.
+pub fn Move.retargeted(self, home: Span) -> Move? {
+  layout = try @layout.retargeted(home)
+  carried = if @carried is some(byte) and byte.offset < home.size() { @carried } else { none }
+  Move { layout, origin: @origin, work: work_to_finish(layout) + Int(carried is not none), carried }
 }
 
 pub fn Move.read(self, memory: [u8], offset: Int, edit out: [u8]) {
