@@ -177,12 +177,24 @@ fn LiveHeap.choose_move(self, current: Move, size: Size, separate_hole: Span?) -
     (false, true) => current.retargeted(back)
     (false, false) => {
       // A hole that's separate from the block is better than a slide, which has to swap bytes.
-      hole = separate_hole else @holes.widest_fit(size) else fail :no_room
-      current.retargeted(Span.at(hole.start, size))
+      home = match separate_hole {
+        some(hole) => roomy_place(hole, size)
+        none => Span.at(@holes.widest_fit(size)?.start else fail :no_room, size)
+      }
+
+      current.retargeted(home)
     }
   }
 
   move else fail :too_scattered
+}
+
+// A block that has grown is likely to grow again, and so is the one before the hole, which may have
+// just moved there. If they were side by side, two tracks that record at once would drive each
+// other out on every tick. So this leaves a gap, but keeps at least as much room after the block.
+fn roomy_place(hole: Span, size: Size) -> Span {
+  gap = if hole.start == 0 { 0 } else { min(size, (hole.size() - size) / 2) }
+  Span.at(hole.start + gap, size)
 }
 
 fn lesser(first: Move?, second: Move?) -> Move? {

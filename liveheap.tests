@@ -253,6 +253,18 @@ test "a block that's retargeted too often is refused until its move catches up" 
   expect heap.resize(block, max_pieces + 1, deadline: 0) succeeds
 }
 
+test "two blocks that grow in turn don't keep chasing each other out" {
+  var heap = LiveHeap.new(100_000), used = 0
+  blocks = [heap.allocate(1000), heap.allocate(1000)]
+  heap.hem_in(blocks[1])
+  for size in 1001..=1900 {
+    for block in blocks { heap.resize(block, size, deadline: 0) }
+    used += heap.tick(10)
+  }
+
+  expect used == 2000
+}
+
 // The rest of this file runs the heap beside a plain version, in which each block is a list.
 
 // The turn says when the block's move got its deadline, which settles ties.
