@@ -110,9 +110,44 @@ pub fn Layout.vacancy_from(self, address: Int) -> Int {
   end - address
 }
 
+// How many of these addresses have one of the block's bytes.
+pub fn Layout.bytes_in(self, addresses: Span) -> Int {
+  claim result >= 0
+
+  var total = 0
+  for piece in @pieces() {
+    if piece.at_addresses(addresses) is some(part) { total += part.size }
+  }
+
+  total
+}
+
 // Records that a piece, or a part of one, is now at another address.
 pub fn Layout.relocate(edit self, part: Piece, address: Int) {
   @slots[@isolate(part)].address = address
+  @join_pieces()
+}
+
+// Records that the bytes at some addresses are now further up. No piece may cross the span's end.
+pub fn Layout.shift(edit self, addresses: Span, distance: Int) {
+  if @piece_from(addresses.start) is some(part) { _ = @cut(part.offset) }
+  for edit piece in @slots[..@count] {
+    if addresses.start <= piece.address < addresses.end { piece.address += distance }
+  }
+
+  @join_pieces()
+}
+
+// Records that the addresses of a piece, or of a part of one, now have the bytes from an earlier
+// offset on. The addresses that had the offsets in between have the bytes that follow those.
+pub fn Layout.reorder(edit self, part: Piece, offset: Int) {
+  first = @cut(offset)
+  last = @isolate(part)
+  for at in reverse first..last {
+    @slots[at + 1] = Piece { ..@slots[at], offset: @slots[at].offset + part.size }
+  }
+
+  @slots[first] = Piece { ..part, offset }
   @join_pieces()
 }
 

@@ -2,7 +2,7 @@
 
 import ./holes { Holes, Span }
 import ./layout { Layout, Piece }
-import ./step { next_step, work_to_finish }
+import ./step { next_step, stash_size, work_to_finish }
 
 // When a tick's budget runs out halfway through swapping two bytes, the second is kept here until
 // the next tick stores it. Without this, a budget of 1 could never finish a slide.
@@ -53,7 +53,7 @@ pub fn Move.advance(edit self, edit memory: [u8], edit holes: Holes, allowance: 
   }
 
   while left > 0 {
-    step = next_step(@layout, left) else panic("a move that has work left has a stray piece")
+    step = next_step(@layout, left, stash_size) else panic("there is a stray while there is work")
     if step is :swap(piece, blocker) and left == 1 {
       @begin_swap(edit memory, piece, blocker)
       left = 0

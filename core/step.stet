@@ -3,37 +3,83 @@
 // If a byte's place at home is vacant, the byte is copied there, which costs one byte of budget.
 // When a block slides, another of its bytes may be in the way, with no spare memory to put it in.
 // Then the two are swapped, which costs two. Either way, a byte that's home is never moved again.
+//
+// A long piece that's a short way from home would take a great many small swaps, which repeat in
+// *laps* of that length. So a step can also be many laps at once, at the cost that they'd have had.
 
-import ./holes { Holes }
+import ./holes { Holes, Span }
 import ./layout { Layout, Piece }
+
+// Laps that are carried out at once keep one lap's bytes on the stack. Longer laps are quick enough
+// one at a time.
+pub const stash_size = 4096
 
 pub type Step =
   // Copies a piece to its place at home, which is vacant.
   | fetch(Piece)
   // Swaps a piece with the one of the same size that's in its place at home.
   | swap(Piece, Piece)
+  // Takes a piece down to its place. What's in the lap before it ends up in the piece's last lap.
+  | roll_down(Laps)
+  // Takes a piece up to its place, apart from its last lap. That trades places with the strays that
+  // belong in its first.
+  | roll_up(Laps)
+
+// The piece is a whole number of laps long, and one lap away from home. There are at least two
+// laps, since with fewer, going through the stash would copy more than the cost.
+pub data Laps { piece: Piece, length: Int, cost: Int }
 
 pub fn Step.cost(self) -> Int {
   match self {
     :fetch(piece) => piece.size
     :swap(piece, _) => 2 * piece.size
+    :roll_down(laps) | :roll_up(laps) => laps.cost
   }
 }
 
 // The longest next step that the allowance pays for, or none if the block is contiguous. If the
 // allowance is 1 and a swap comes next, the step is a swap of one byte, which costs 2.
-pub fn next_step(layout: Layout, allowance: Int) -> Step? {
+pub fn next_step(layout: Layout, allowance: Int, max_lap: Int) -> Step? {
   require allowance > 0
 
   stray = try layout.first_stray()
+  if laps_down(layout, stray, allowance, max_lap) is some(laps) { return :roll_down(laps) }
+
   place = layout.home_of(stray)
   blocker = layout.piece_from(place)
     else return :fetch(stray.first_bytes(min(layout.vacancy_from(place), allowance)))
+
+  if laps_up(layout, blocker, allowance, max_lap) is some(laps) { return :roll_up(laps) }
 
   // The stray may reach into its own place, and a swap's two sides mustn't overlap.
   distance = (stray.address - place).abs()
   size = min(min(stray.size, blocker.size), min(distance, max(allowance / 2, 1)))
   :swap(stray.first_bytes(size), blocker.first_bytes(size))
+}
+
+fn laps_down(layout: Layout, stray: Piece, allowance: Int, max_lap: Int) -> Laps? {
+  ahead = Span { start: layout.home_of(stray), end: stray.address }
+  length = ahead.size()
+
+  // The laps stay inside the home, so they leave no memory to be freed.
+  size = min(stray.size, layout.home.end - stray.address)
+  if not 0 < length <= min(max_lap, size / 2) { return none }
+  laps_within(stray.first_bytes(size), length, length + layout.bytes_in(ahead), allowance)
+}
+
+fn laps_up(layout: Layout, blocker: Piece, allowance: Int, max_lap: Int) -> Laps? {
+  length = layout.home_of(blocker) - blocker.address
+  if not 0 < length <= min(max_lap, blocker.size / 2) { return none }
+  laps_within(blocker, length, 2 * length, allowance)
+}
+
+// As many of a piece's laps as the allowance pays for.
+fn laps_within(piece: Piece, length: Int, lap_cost: Int, allowance: Int) -> Laps? {
+  require 0 < length <= lap_cost, allowance > 0
+
+  count = min(piece.size / length, allowance / lap_cost)
+  if count < 2 { return none }
+  Laps { piece: piece.first_bytes(count * length), length, cost: count * lap_cost }
 }
 
 // Moves the step's bytes, and frees what they leave behind. The layout is the one before the step.
@@ -48,6 +94,8 @@ pub fn Step.carry_out(self, layout: Layout, edit memory: [u8], edit holes: Holes
       high = max(piece.address, blocker.address)
       swap_bytes(edit memory[..high][low..][..piece.size], edit memory[high..][..piece.size])
     }
+    :roll_down(laps) => roll_down(laps, layout, edit memory)
+    :roll_up(laps) => roll_up(laps, layout, edit memory)
   }
 }
 
@@ -59,19 +107,56 @@ pub fn Step.record(self, edit layout: Layout) {
       layout.relocate(piece, blocker.address)
       layout.relocate(blocker, piece.address)
     }
+    :roll_down(Laps { piece, length, .. }) => {
+      layout.shift(Span.at(layout.home_of(piece), length), piece.size)
+      layout.relocate(piece, layout.home_of(piece))
+    }
+    :roll_up(Laps { piece, length, .. }) => layout.reorder(piece, piece.offset - length)
   }
 }
 
 // How much budget it takes to make the block contiguous, found by a dry run that moves no bytes.
-// The cost goes by the byte, so it's the same however the ticks cut the steps up.
+// The cost goes by the byte, so it's the same however the ticks cut the steps up. With laps of any
+// length, this goes much as Euclid's algorithm does, so the block's size hardly adds to its time.
 pub fn work_to_finish(layout: Layout) -> Int {
   var rest = layout, work = 0
-  while next_step(rest, Int.max_value()) is some(step) {
+  while next_step(rest, Int.max_value(), max_lap: Int.max_value()) is some(step) {
     work += step.cost()
     step.record(edit rest)
   }
 
   work
+}
+
+fn roll_down(laps: Laps, layout: Layout, edit memory: [u8]) {
+  var stash = [u8(0); stash_size]
+  ahead = Span.at(layout.home_of(laps.piece), laps.length)
+  for piece in layout.pieces() {
+    part = piece.at_addresses(ahead) else continue
+    stash[part.address - ahead.start..][..part.size].copy_from(memory[part.address..][..part.size])
+  }
+
+  memory.copy_items(laps.piece.address, ahead.start, laps.piece.size)
+  for piece in layout.pieces() {
+    part = piece.at_addresses(ahead) else continue
+    stashed = stash[part.address - ahead.start..][..part.size]
+    memory[part.address + laps.piece.size..][..part.size].copy_from(stashed)
+  }
+}
+
+fn roll_up(laps: Laps, layout: Layout, edit memory: [u8]) {
+  var stash = [u8(0); stash_size]
+  start = laps.piece.address
+  rolled = laps.piece.size - laps.length
+  stash[..laps.length].copy_from(memory[start + rolled..][..laps.length])
+  memory.copy_items(start, start + laps.length, rolled)
+
+  strays = Span.at(laps.piece.offset - laps.length, laps.length)
+  for piece in layout.pieces() {
+    part = piece.at_offsets(strays) else continue
+    memory.copy_items(part.address, layout.home_of(part), part.size)
+    memory[part.address..][..part.size].copy_from(stash[part.offset - strays.start..][..part.size])
+  }
 }
 
 simd fn swap_bytes(edit a: [u8], edit b: [u8]) {
