@@ -60,12 +60,11 @@ pub fn LiveHeap.new(capacity: Size, max_blocks: BlockCount = 1024) -> LiveHeap {
 pub fn LiveHeap.allocate(edit self, size: Size) -> Block fails Refusal {
   slot = @first_vacant
   if slot == @slots.size { fail :too_many_blocks }
-  start = if size == 0 { 0 } else { @holes.first_fit(size)?.start else fail :no_room }
+  home = if size == 0 { nowhere } else { @holes.reserve_first_fit(size) else fail :no_room }
 
   edit entry = @slots[slot]
   entry.generation += 1
-  entry.home = Span.at(start, size)
-  @holes.reserve(entry.home)
+  entry.home = home
   @first_vacant = entry.next_vacant
   Block { slot, generation: entry.generation }
 }

@@ -12,7 +12,7 @@ pub fn Span.size(self) -> Int { @end - @start }
 
 type NodeId = u32
 
-// Node 0 stands for an empty subtree. Its height and its largest hole stay at 0.
+// Node 0 stands for an empty subtree. Its hole stays empty, and its height stays at 0.
 const nil: NodeId = 0
 
 type Node {
@@ -20,6 +20,7 @@ type Node {
   largest: Int = 0,
   left: NodeId = nil,
   right: NodeId = nil,
+  parent: NodeId = nil,
   height: u8 = 0,
 }
 
@@ -40,18 +41,68 @@ pub fn Holes.new(capacity: Size, max_holes: Size) -> Holes {
 
 // Whether all of a span is free, as an empty one always is.
 pub fn Holes.is_free(self, span: Span) -> Bool {
-  span.size() == 0 or @hole_at(span.start) is some(hole) and span.end <= hole.end
+  span.size() == 0 or span.end <= @nodes[@neighbors(span.start).0].hole.end
 }
 
-// The hole with the lowest address that has at least `size` bytes.
-pub fn Holes.first_fit(self, size: Int) -> Span? {
+// The largest hole, if it has at least `size` bytes.
+pub fn Holes.widest_fit(self, size: Int) -> Span? {
+  @nodes[try @first_fit(max(size, @nodes[@root].largest))].hole
+}
+
+// Reserves the start of the first hole that has at least `size` bytes, if there is one.
+pub fn Holes.reserve_first_fit(edit self, size: Int) -> Span? {
+  require size > 0
+
+  id = try @first_fit(size)
+  span = Span.at(@nodes[id].hole.start, size)
+  @carve(id, span)
+  span
+}
+
+// Marks a span as used. All of it has to be free.
+pub fn Holes.reserve(edit self, span: Span) {
+  if span.size() > 0 { @carve(@neighbors(span.start).0, span) }
+}
+
+// Marks a span as free, and joins it to the holes that it touches. All of it has to be in use.
+pub fn Holes.release(edit self, span: Span) {
+  if span.size() == 0 { return }
+  (before, after) = @neighbors(span.start)
+  low = @nodes[before].hole
+  high = @nodes[after].hole
+  match (before != nil and low.end == span.start, after != nil and high.start == span.end) {
+    (true, true) => {
+      @reshape(before, Span { ..low, end: high.end })
+      @remove(after)
+    }
+    (true, false) => @reshape(before, Span { ..low, end: span.end })
+    (false, true) => @reshape(after, Span { ..high, start: span.start })
+    (false, false) => @insert(span)
+  }
+}
+
+// The last hole that starts at or before an address, and the first after it. Either may be nil.
+fn Holes.neighbors(self, address: Int) -> (NodeId, NodeId) {
+  var id = @root, before = nil, after = nil
+  while id != nil {
+    node = @nodes[id]
+    is_before = node.hole.start <= address
+    before = if is_before { id } else { before }
+    after = if is_before { after } else { id }
+    id = if is_before { node.right } else { node.left }
+  }
+
+  (before, after)
+}
+
+fn Holes.first_fit(self, size: Int) -> NodeId? {
   var id = @root
   while id != nil {
     node = @nodes[id]
     if node.left != nil and @nodes[node.left].largest >= size {
       id = node.left
     } else if node.hole.size() >= size {
-      return node.hole
+      return id
     } else {
       id = node.right
     }
@@ -60,104 +111,89 @@ pub fn Holes.first_fit(self, size: Int) -> Span? {
   none
 }
 
-// The largest hole, if it has at least `size` bytes.
-pub fn Holes.widest_fit(self, size: Int) -> Span? { @first_fit(max(size, @nodes[@root].largest)) }
+// Takes a span out of a node's hole.
+fn Holes.carve(edit self, id: NodeId, span: Span) {
+  before = Span { ..@nodes[id].hole, end: span.start }
+  after = Span { ..@nodes[id].hole, start: span.end }
+  if before.size() < 0 or after.size() < 0 { panic("only free memory is reserved") }
 
-// Marks a span as used. All of it has to be free.
-pub fn Holes.reserve(edit self, span: Span) {
-  if span.size() == 0 { return }
-  hole = @hole_at(span.start) else panic("only free memory is reserved")
-  if span.end > hole.end { panic("only free memory is reserved") }
-
-  before = Span { start: hole.start, end: span.start }
-  after = Span { start: span.end, end: hole.end }
   if before.size() > 0 {
-    @reshape(@root, hole.start, before)
-    if after.size() > 0 { @root = @insert(@root, after) }
+    @reshape(id, before)
+    if after.size() > 0 { @insert(after) }
   } else if after.size() > 0 {
-    @reshape(@root, hole.start, after)
+    @reshape(id, after)
   } else {
-    @root = @remove(@root, hole.start)
+    @remove(id)
   }
 }
 
-// Marks a span as free, and joins it to the holes that it touches. All of it has to be in use.
-pub fn Holes.release(edit self, span: Span) {
-  if span.size() == 0 { return }
-  match (@hole_at(span.start - 1), @hole_at(span.end)) {
-    (some(before), some(after)) => {
-      @root = @remove(@root, after.start)
-      @reshape(@root, before.start, Span { start: before.start, end: after.end })
-    }
-    (some(before), none) => @reshape(@root, before.start, Span { ..before, end: span.end })
-    (none, some(after)) => @reshape(@root, after.start, Span { ..after, start: span.start })
-    (none, none) => @root = @insert(@root, span)
-  }
-}
-
-fn Holes.hole_at(self, address: Int) -> Span? {
-  var id = @root
-  while id != nil {
-    node = @nodes[id]
-    if node.hole.start <= address < node.hole.end { return node.hole }
-    id = if address < node.hole.start { node.left } else { node.right }
-  }
-
-  none
-}
-
-// Replaces the hole that begins at `start` with one that has the same place in the order.
-fn Holes.reshape(edit self, id: NodeId, start: Int, hole: Span) {
-  if id == nil { panic("only a hole that's in the tree is reshaped") }
-  node = @nodes[id]
-  if start == node.hole.start {
-    @nodes[id].hole = hole
-  } else {
-    @reshape(if start < node.hole.start { node.left } else { node.right }, start, hole)
-  }
-
-  @refresh(id)
-}
-
-// This and the functions below take the root of a subtree, and return its new root.
-fn Holes.insert(edit self, id: NodeId, hole: Span) -> NodeId {
-  if id == nil {
-    leaf = @unused
-    if leaf == nil { panic("there are never more than max_holes holes") }
-    @unused = @nodes[leaf].left
-    @nodes[leaf] = Node { hole, largest: hole.size(), height: 1 }
-    return leaf
-  }
-
-  node = @nodes[id]
-  if hole.start < node.hole.start {
-    @join(@insert(node.left, hole), id, node.right)
-  } else {
-    @join(node.left, id, @insert(node.right, hole))
-  }
-}
-
-fn Holes.remove(edit self, id: NodeId, start: Int) -> NodeId {
-  if id == nil { panic("only a hole that's in the tree is removed") }
-  node = @nodes[id]
-  if start < node.hole.start { return @join(@remove(node.left, start), id, node.right) }
-  if start > node.hole.start { return @join(node.left, id, @remove(node.right, start)) }
-
-  if node.left == nil or node.right == nil {
-    @nodes[id].left = @unused
-    @unused = id
-    return if node.left == nil { node.right } else { node.left }
-  }
-
-  // The node has two children, so it takes over the next hole, whose own node is removed instead.
-  var next = node.right
-  while @nodes[next].left != nil { next = @nodes[next].left }
-  hole = @nodes[next].hole
+// Replaces a node's hole with one that has the same place in the order.
+fn Holes.reshape(edit self, id: NodeId, hole: Span) {
   @nodes[id].hole = hole
-  @join(node.left, id, @remove(node.right, hole.start))
+  @repair(id)
+}
+
+fn Holes.insert(edit self, hole: Span) {
+  leaf = @unused
+  if leaf == nil { panic("there are never more than max_holes holes") }
+  @unused = @nodes[leaf].left
+
+  // One of a new hole's two neighbors always has no child on the side that faces it.
+  (before, after) = @neighbors(hole.start)
+  parent = if before != nil and @nodes[before].right == nil { before } else { after }
+  @nodes[leaf] = Node { hole, largest: hole.size(), parent, height: 1 }
+  if parent == nil {
+    @root = leaf
+  } else if parent == before {
+    @nodes[parent].right = leaf
+  } else {
+    @nodes[parent].left = leaf
+  }
+
+  @repair(parent)
+}
+
+fn Holes.remove(edit self, id: NodeId) {
+  // A node that has two children takes over the next hole, whose own node is removed instead.
+  var gone = id
+  if @nodes[id].left != nil and @nodes[id].right != nil {
+    gone = @nodes[id].right
+    while @nodes[gone].left != nil { gone = @nodes[gone].left }
+    @reshape(id, @nodes[gone].hole)
+  }
+
+  Node { left, right, parent, .. } = @nodes[gone]
+  @replace_child(parent, gone, if left == nil { right } else { left })
+  @nodes[gone].left = @unused
+  @unused = gone
+  @repair(parent)
+}
+
+// Mends the balance and the summaries from a node that has changed, for as far up as they differ.
+fn Holes.repair(edit self, changed: NodeId) {
+  var id = changed
+  while id != nil {
+    Node { left, right, parent, height, largest, .. } = @nodes[id]
+    top = @join(left, id, right)
+    if top != id { @replace_child(parent, id, top) }
+    if @nodes[top].height == height and @nodes[top].largest == largest { return }
+    id = parent
+  }
+}
+
+fn Holes.replace_child(edit self, parent: NodeId, child: NodeId, replacement: NodeId) {
+  @nodes[replacement].parent = parent
+  if parent == nil {
+    @root = replacement
+  } else if @nodes[parent].left == child {
+    @nodes[parent].left = replacement
+  } else {
+    @nodes[parent].right = replacement
+  }
 }
 
 // Gives a node two subtrees whose heights differ by at most 2, and rotates to balance them.
+// Returns the node that ends up on top.
 fn Holes.join(edit self, left: NodeId, id: NodeId, right: NodeId) -> NodeId {
   if @height(left) > @height(right) + 1 {
     (outer, inner) = @children(left)
@@ -176,20 +212,14 @@ fn Holes.join(edit self, left: NodeId, id: NodeId, right: NodeId) -> NodeId {
   @link(left, id, right)
 }
 
+// Gives a node its children, and works out its height and its largest hole from theirs.
 fn Holes.link(edit self, left: NodeId, id: NodeId, right: NodeId) -> NodeId {
-  @nodes[id].left = left
-  @nodes[id].right = right
-  @refresh(id)
+  @nodes[left].parent = id
+  @nodes[right].parent = id
+  height = max(@nodes[left].height, @nodes[right].height) + 1
+  largest = max(@nodes[id].hole.size(), max(@nodes[left].largest, @nodes[right].largest))
+  @nodes[id] = Node { ..@nodes[id], left, right, height, largest }
   id
-}
-
-// Works out a node's height and largest hole again, from those of its children.
-fn Holes.refresh(edit self, id: NodeId) {
-  left = @nodes[@nodes[id].left]
-  right = @nodes[@nodes[id].right]
-  edit node = @nodes[id]
-  node.height = max(left.height, right.height) + 1
-  node.largest = max(node.hole.size(), max(left.largest, right.largest))
 }
 
 fn Holes.height(self, id: NodeId) -> Int { @nodes[id].height }

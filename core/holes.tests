@@ -5,6 +5,7 @@ fn checked_holes(holes: Holes, id: NodeId) -> List<Span> {
   if id == nil { return [] }
   node = holes.nodes[id]
   spans = checked_holes(holes, node.left) + [node.hole] + checked_holes(holes, node.right)
+  expect [node.left, node.right].all(child => child == nil or holes.nodes[child].parent == id)
   expect (holes.height(node.left) - holes.height(node.right)).abs() <= 1
   expect node.height == max(holes.height(node.left), holes.height(node.right)) + 1
   expect spans.map(span => span.size()).max() == node.largest
@@ -43,8 +44,10 @@ test "the tree agrees with a flag for each byte" (seed: u32) {
 
     size = rng.between(1, 20)
     fits = runs.filter(run => run.size() >= size)
-    expect holes.first_fit(size) == fits.first()
     expect holes.widest_fit(size) == fits.min_by(run => -run.size())
+    taken = holes.reserve_first_fit(size)
+    expect taken == fits.first().map(run => Span.at(run.start, size))
+    if taken is some(reserved) { holes.release(reserved) }
   }
 }
 
@@ -59,5 +62,5 @@ test "holes that are made in order leave a shallow tree, and join up again" {
 
 test "memory of no size has no holes" {
   holes = Holes.new(0, 1)
-  expect holes.first_fit(0) is none and holes.widest_fit(1) is none
+  expect holes.widest_fit(0) is none and holes.widest_fit(1) is none
 }
