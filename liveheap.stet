@@ -44,10 +44,15 @@ pub type LiveHeap {
   schedule: Schedule,
 }
 
+// The system hands out zeros lazily, so a tick that first touched a page would stall for as long as
+// milliseconds. Filling the memory with anything else takes those page faults up front. Samples
+// that are made of this byte are all but silent, as floats or as signed integers.
+const unwritten: u8 = 1
+
 // Makes a heap with `capacity` bytes for its blocks. This is the only call that allocates.
 pub fn LiveHeap.new(capacity: Size, max_blocks: BlockCount = 1024) -> LiveHeap {
   LiveHeap {
-    memory: List.filled(capacity, u8(0)),
+    memory: List.filled(capacity, unwritten),
     holes: Holes.new(capacity, max_blocks * max_spans + 1),
     slots: List.filled_by(max_blocks, slot => Slot { next_vacant: u32(slot + 1) }),
     first_vacant: 0,

@@ -8,7 +8,9 @@ pub data Job { slot: u32, deadline: Int, work: Int }
 pub type Schedule { jobs: List<Job>, pub readonly size: Size } where size <= jobs.size
 
 pub fn Schedule.new(max_jobs: Size) -> Schedule {
-  Schedule { jobs: List.filled(max_jobs, Job { slot: 0, deadline: 0, work: 0 }), size: 0 }
+  // The filler isn't all zeros, so the list's pages are touched now and not in a later call.
+  filler = Job { slot: 0, deadline: Int.max_value(), work: 0 }
+  Schedule { jobs: List.filled(max_jobs, filler), size: 0 }
 }
 
 // The job with the earliest deadline. Of several, it's the one that was given that deadline first.
