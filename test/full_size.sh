@@ -1,0 +1,7 @@
+#!/bin/sh
+# Moves a recording of ten minutes in each way that the heap can, in optimized code. The benchmark
+# fails if a byte is wrong afterward, or if the block isn't contiguous when it was forecast to be.
+set -e
+
+stet build bench/main.stet -o tmp/full_size
+tmp/full_size
