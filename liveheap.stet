@@ -63,6 +63,11 @@ pub fn LiveHeap.new(capacity: Size, max_blocks: BlockCount = 1024) -> LiveHeap {
 
 // Makes a block in the first hole that's large enough. Its bytes aren't cleared.
 pub fn LiveHeap.allocate(edit self, size: Size) -> Block fails Refusal {
+  claim never allocates
+  claim never frees
+  claim @memory == old @memory
+  claim if fails { identical(self, old self) }
+
   slot = @first_vacant
   if slot == @slots.size { fail :too_many_blocks }
   home = if size == 0 { nowhere } else { @holes.reserve_first_fit(size) else fail :no_room }
@@ -76,6 +81,11 @@ pub fn LiveHeap.allocate(edit self, size: Size) -> Block fails Refusal {
 
 // Gives a block's memory back, and drops its move if it has one.
 pub fn LiveHeap.free(edit self, block: Block) fails Refusal {
+  claim never allocates
+  claim never frees
+  claim @memory == old @memory
+  claim if fails { identical(self, old self) }
+
   slot = @slot_of(block)
   if @slots[slot].is_moving {
     @moves[slot].layout.each_span(span => @holes.release(span))
@@ -89,11 +99,17 @@ pub fn LiveHeap.free(edit self, block: Block) fails Refusal {
 }
 
 pub fn LiveHeap.size_of(self, block: Block) -> Int fails Refusal {
+  claim never allocates
+  claim never frees
+
   @slots[@slot_of(block)].home.size()
 }
 
 // Fills `out` with the block's bytes from `offset` on.
 pub fn LiveHeap.read(self, block: Block, offset: Int, edit out: [u8]) fails Refusal {
+  claim never allocates
+  claim never frees
+
   entry = @slots[@slot_of(block)]
   if not 0 <= offset <= entry.home.size() - out.size { fail :out_of_range }
   if entry.is_moving {
@@ -105,6 +121,10 @@ pub fn LiveHeap.read(self, block: Block, offset: Int, edit out: [u8]) fails Refu
 
 // Overwrites the block's bytes from `offset` on.
 pub fn LiveHeap.write(edit self, block: Block, offset: Int, bytes: [u8]) fails Refusal {
+  claim never allocates
+  claim never frees
+  claim if fails { identical(self, old self) }
+
   entry = @slots[@slot_of(block)]
   if not 0 <= offset <= entry.home.size() - bytes.size { fail :out_of_range }
   if entry.is_moving {
@@ -127,6 +147,23 @@ pub fn LiveHeap.view(self, block: Block) -> edit [u8]? fails Refusal {
 // any clock, such as a count of ticks or of samples, as long as all the heap's are on the same one.
 // A block that's already moving keeps the earlier of its two deadlines.
 pub fn LiveHeap.resize(edit self, block: Block, size: Size, deadline: Int) fails Refusal {
+  claim never allocates
+  claim never frees
+  claim @memory == old @memory
+  claim if fails { identical(self, LiveHeap { ..old self, holes: @holes }) }
+
+  // A contiguous block that shrinks, or that has free memory to grow into, stays where it stands.
+  spec before = old @slots[block.slot]
+  spec growth = Span { start: before.home.end, end: before.home.start + size }
+  claim if (old self).has(block) and not before.is_moving {
+    if size <= before.home.size() or (old @holes).is_free(growth) {
+      succeeds
+        and @slots[block.slot].home == Span.at(before.home.start, size)
+        and not @slots[block.slot].is_moving
+        and identical(@schedule, old @schedule)
+    }
+  }
+
   slot = @slot_of(block)
   entry = @slots[slot]
   if not entry.is_moving and @resize_in_place(slot, size) { return }
@@ -147,8 +184,16 @@ pub fn LiveHeap.resize(edit self, block: Block, size: Size, deadline: Int) fails
 // Carries the moves on, the most urgent first, and copies at most `budget` bytes. Returns how much
 // of the budget it used, which is all of it unless every block is now contiguous.
 pub fn LiveHeap.tick(edit self, budget: Size) -> ignorable Int {
+  claim never allocates
+  claim never frees
+  claim 0 <= result <= budget
+  claim result == budget or @schedule.size == 0
+  claim is_served_in_order(old self, self)
+
   var used = 0
   while used < budget {
+    invariant is_served_in_order(old self, self)
+
     job = @schedule.most_urgent() else break
     allowance = min(job.work, budget - used)
     @moves[job.slot].advance(edit @memory, edit @holes, allowance)
@@ -163,6 +208,8 @@ pub fn LiveHeap.tick(edit self, budget: Size) -> ignorable Int {
 // Returns how many more ticks with this budget will make a block contiguous, or 0 if it is now.
 // That's exact, until a resize or a free changes the block's move or those ahead of it.
 pub fn LiveHeap.ticks_left(self, block: Block, budget: Size) -> Int fails Refusal {
+  claim never allocates
+  claim never frees
   require budget > 0
 
   slot = @slot_of(block)
@@ -238,6 +285,27 @@ fn LiveHeap.resize_in_place(edit self, slot: u32, size: Size) -> Bool {
 }
 
 fn LiveHeap.slot_of(self, block: Block) -> u32 fails Refusal {
-  if @slots.get(block.slot)?.generation != block.generation { fail :unknown_block }
+  if not @has(block) { fail :unknown_block }
   block.slot
+}
+
+fn LiveHeap.has(self, block: Block) -> Bool {
+  @slots.get(block.slot)?.generation == block.generation
+}
+
+// Only the most urgent jobs have ended, and a move has only changed if it's one of those or the
+// next in line. So no move has got anywhere while one with an earlier deadline still waits.
+spec fn is_served_in_order(before: LiveHeap, after: LiveHeap) -> Bool {
+  jobs = before.schedule.pending()
+  waiting = after.schedule.pending()
+  waiting.size <= jobs.size
+    and after.moves.size == before.moves.size
+    and (every at, job in waiting {
+      job.slot == jobs[at].slot and job.deadline == jobs[at].deadline
+    })
+    and every slot, move in after.moves {
+      identical(move, before.moves[slot]) or any job in jobs {
+        job.slot == slot and every other in waiting { job.deadline <= other.deadline }
+      }
+    }
 }

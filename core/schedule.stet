@@ -6,6 +6,9 @@ pub data Job { slot: u32, deadline: Int, work: Int }
 // Only the first `size` jobs are in use. The most urgent is the last of them, so that finishing it
 // doesn't shift the others.
 pub type Schedule { jobs: List<Job>, pub readonly size: Size } where size <= jobs.size
+  claim every i in 0..@size {
+    every j in 0..i { @jobs[j].deadline >= @jobs[i].deadline }
+  }
 
 pub fn Schedule.new(max_jobs: Size) -> Schedule {
   // The filler isn't all zeros, so the list's pages are touched now and not in a later call.
@@ -13,8 +16,17 @@ pub fn Schedule.new(max_jobs: Size) -> Schedule {
   Schedule { jobs: List.filled(max_jobs, filler), size: 0 }
 }
 
+pub spec fn Schedule.pending(self) -> [Job] { @jobs[..@size] }
+
 // The job with the earliest deadline. Of several, it's the one that was given that deadline first.
-pub fn Schedule.most_urgent(self) -> Job? { @jobs[..@size].last() }
+pub fn Schedule.most_urgent(self) -> Job? {
+  claim (result is none) == (@size == 0)
+  claim if result is some(first) {
+    @pending().has(first) and every job in @pending() { first.deadline <= job.deadline }
+  }
+
+  @jobs[..@size].last()
+}
 
 // Adds a job, or replaces the work of the one that its slot already has. A job keeps the earlier
 // of its deadlines, or a block that grew on every tick could put its own move off forever.

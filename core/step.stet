@@ -41,6 +41,9 @@ pub fn Step.cost(self) -> Int {
 // allowance is 1 and a swap comes next, the step is a swap of one byte, which costs 2.
 pub fn next_step(layout: Layout, allowance: Int, max_lap: Int) -> Step? {
   require allowance > 0
+  claim if result is some(step) {
+    step.cost() <= allowance or allowance == 1 and step is :swap(piece, _) and piece.size == 1
+  }
 
   stray = try layout.first_stray()
   if laps_down(layout, stray, allowance, max_lap) is some(laps) { return :roll_down(laps) }
