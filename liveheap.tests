@@ -57,6 +57,19 @@ test "bytes outside a block can't be reached" {
   expect heap.text(block) == "bass"
 }
 
+test "the largest sizes are refused, and don't overflow" {
+  var heap = LiveHeap.new(each(0, 16))
+  block = heap.allocate(0)
+  expect heap.allocate(1 << 56) fails :no_room
+  expect heap.resize(block, 1 << 56, deadline: 0) fails :no_room
+  expect heap.size_of(block) == 0
+}
+
+test "a refusal for a limit names it" {
+  expect "{Refusal.too_many_blocks}".contains("max_blocks")
+  expect "{Refusal.too_scattered}".contains("32 pieces")
+}
+
 test "a block grows and shrinks where it stands" {
   var heap = LiveHeap.new(10)
   _ = heap.store("..")

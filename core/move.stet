@@ -29,6 +29,8 @@ pub fn Move.retargeted(self, home: Span) -> Move? {
 }
 
 pub fn Move.read(self, memory: [u8], offset: Int, edit out: [u8]) {
+  require @layout.lies_within(memory.size)
+
   @layout.read(memory, offset, edit out)
   if @carried is some(byte) and offset <= byte.offset < offset + out.size {
     out[byte.offset - offset] = byte.value
@@ -36,6 +38,8 @@ pub fn Move.read(self, memory: [u8], offset: Int, edit out: [u8]) {
 }
 
 pub fn Move.write(edit self, edit memory: [u8], offset: Int, bytes: [u8]) {
+  require @layout.lies_within(memory.size)
+
   @layout.write(edit memory, offset, bytes)
   if edit @carried is some(byte) and offset <= byte.offset < offset + bytes.size {
     byte.value = bytes[byte.offset - offset]

@@ -29,10 +29,11 @@ fn plain_work(layout: Layout) -> Int {
 }
 
 // Sends one block all over a memory of its own, mostly by short hops, which take the most laps.
-fn tangle(seed: u32, capacity: Int, rounds: Int) {
+// Returns the most pieces that it was in.
+fn tangle(seed: u32, capacity: Int, rounds: Int, max_allowance: Int) -> ignorable Int {
   var rng = random.new(seed), memory = rng.bytes(capacity)
   var holes = Holes.new(capacity, max_spans + 1), move = Move.at_rest(Span.at(0, capacity / 2))
-  var plain = copy memory[..capacity / 2]
+  var plain = copy memory[..capacity / 2], most_pieces = 0
   holes.reserve(move.layout.home)
   for _ in 0..rounds {
     reach = [2, 9, capacity / 8, capacity / 2][rng.below(4)]
@@ -50,9 +51,10 @@ fn tangle(seed: u32, capacity: Int, rounds: Int) {
     }
 
     pieces = move.layout.pieces().size
+    most_pieces = max(most_pieces, pieces)
     for _ in 0..rng.below(4) {
       if move.work == 0 { break }
-      allowance = rng.between(1, min(move.work, [3, 40, 2 * capacity][rng.below(3)]))
+      allowance = rng.between(1, min(move.work, [3, 40, max_allowance][rng.below(3)]))
       before = copy memory
       move.advance(edit memory, edit holes, allowance)
 
@@ -70,14 +72,25 @@ fn tangle(seed: u32, capacity: Int, rounds: Int) {
       expect memory[move.layout.home.start..move.layout.home.end] == plain
     }
   }
+
+  while move.work > 0 {
+    move.advance(edit memory, edit holes, min(move.work, capacity / 7))
+  }
+
+  expect memory[move.layout.home.start..move.layout.home.end] == plain
+  most_pieces
 }
 
 test "a tangled move keeps its bytes, and costs what it would byte by byte" (seed: u32) {
-  tangle(seed, capacity: 300, rounds: 80)
+  tangle(seed, capacity: 300, rounds: 80, max_allowance: 600)
 }
 
 test "so does one whose laps may be too long for the stash" {
-  tangle(each(1, 2, 3), capacity: 16 * stash_size, rounds: 16)
+  tangle(each(1, 2, 3), capacity: 16 * stash_size, rounds: 16, max_allowance: 32 * stash_size)
+}
+
+test "so does one that's given so little that it reaches the limit on pieces" {
+  expect tangle(u32(each(0..12)), capacity: 1000, rounds: 300, max_allowance: 3) >= max_pieces
 }
 
 test "the work of a slide is found at once, however large the block" {
