@@ -17,3 +17,16 @@
 5. A block is contiguous again on the very tick that I was told.
 6. A call that's refused changes nothing, and I'm never told "no room" when there is room.
 7. Once the heap is made, no call asks the system for memory.
+
+## Other rules
+- Moves with the same deadline go in the order that they were given it.
+- A block that's resized in mid-move keeps the earlier of its two deadlines.
+- A block that's resized in mid-move goes back to where it stood, if there's room there now and
+  either that's less work or its new place can't grow. So shrinking a block can call its move off.
+- A move frees the old place as it goes, and other blocks can use that memory at once.
+- `allocate` takes the first hole that fits. A moving block is put up to its own size into its
+  hole, so that the block before the hole can still grow. A slide goes to the very start of its hole.
+- Blocks have no alignment and no headers, so they can fill the capacity exactly. A block may be empty.
+- A tick with a budget of 0 does nothing, and a budget of 1 is enough to finish any move.
+- A handle isn't tied to its heap. Given to another heap, it may name one of that heap's blocks.
+- A negative size or budget, or a forecast for a budget of 0, is the caller's bug, and panics.
