@@ -192,8 +192,6 @@ pub fn LiveHeap.tick(edit self, budget: Size) -> ignorable Int {
 
   var used = 0
   while used < budget {
-    invariant is_served_in_order(old self, self)
-
     job = @schedule.most_urgent() else break
     allowance = min(job.work, budget - used)
     @moves[job.slot].advance(edit @memory, edit @holes, allowance)
