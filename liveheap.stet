@@ -113,6 +113,7 @@ pub fn LiveHeap.read(self, block: Block, offset: Int, edit out: [u8]) fails Refu
   entry = @slots[@slot_of(block)]
   if not 0 <= offset <= entry.home.size() - out.size { fail :out_of_range }
   if entry.is_moving {
+    // allow(slow-guard): it looks at the same few pieces as the call itself does.
     @moves[block.slot].read(@memory, offset, edit out)
   } else {
     out.copy_from(@memory[entry.home.start + offset..][..out.size])
@@ -128,6 +129,7 @@ pub fn LiveHeap.write(edit self, block: Block, offset: Int, bytes: [u8]) fails R
   entry = @slots[@slot_of(block)]
   if not 0 <= offset <= entry.home.size() - bytes.size { fail :out_of_range }
   if entry.is_moving {
+    // allow(slow-guard): it looks at the same few pieces as the call itself does.
     @moves[block.slot].write(edit @memory, offset, bytes)
   } else {
     @memory[entry.home.start + offset..][..bytes.size].copy_from(bytes)
