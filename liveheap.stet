@@ -196,7 +196,7 @@ pub fn LiveHeap.tick(edit self, budget: Size) -> ignorable Int {
   while used < budget {
     job = @schedule.most_urgent() else break
     allowance = min(job.work, budget - used)
-    @moves[job.slot].advance(edit @memory, edit @holes, allowance)
+    @moves[job.slot].advance(edit @memory, allowance, span => @holes.release(span))
     @schedule.record_work(allowance)
     @slots[job.slot].is_moving = allowance < job.work
     used += allowance

@@ -1,6 +1,6 @@
 // A block on its way to a new home.
 
-import ./holes { Holes, Span }
+import ./holes { Span }
 import ./layout { Layout, Piece }
 import ./step { next_step, stash_size, work_to_finish }
 
@@ -46,8 +46,8 @@ pub fn Move.write(edit self, edit memory: [u8], offset: Int, bytes: [u8]) {
   }
 }
 
-// Does exactly this much of the work, and frees the memory that the block leaves behind.
-pub fn Move.advance(edit self, edit memory: [u8], edit holes: Holes, allowance: Int) {
+// Does exactly this much of the work, and reports the memory that the block leaves behind.
+pub fn Move.advance(edit self, edit memory: [u8], allowance: Int, vacate: fn(Span)) {
   require 0 < allowance <= @work
 
   var left = allowance
@@ -62,7 +62,7 @@ pub fn Move.advance(edit self, edit memory: [u8], edit holes: Holes, allowance: 
       @begin_swap(edit memory, piece, blocker)
       left = 0
     } else {
-      step.carry_out(@layout, edit memory, edit holes)
+      step.carry_out(@layout, edit memory, vacate)
       left -= step.cost()
     }
 

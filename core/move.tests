@@ -1,4 +1,5 @@
 import random
+import ./holes { Holes }
 import ./layout { max_pieces, max_spans }
 
 // The plain version has an address for each byte, and brings them home one at a time.
@@ -56,7 +57,7 @@ fn tangle(seed: u32, capacity: Int, rounds: Int, max_allowance: Int) -> ignorabl
       if move.work == 0 { break }
       allowance = rng.between(1, min(move.work, [3, 40, max_allowance][rng.below(3)]))
       before = copy memory
-      move.advance(edit memory, edit holes, allowance)
+      move.advance(edit memory, allowance, span => holes.release(span))
 
       var changed = 0
       for at, byte in memory { changed += Int(byte != before[at]) }
@@ -74,7 +75,7 @@ fn tangle(seed: u32, capacity: Int, rounds: Int, max_allowance: Int) -> ignorabl
   }
 
   while move.work > 0 {
-    move.advance(edit memory, edit holes, min(move.work, capacity / 7))
+    move.advance(edit memory, min(move.work, capacity / 7), span => holes.release(span))
   }
 
   expect memory[move.layout.home.start..move.layout.home.end] == plain

@@ -7,7 +7,7 @@
 // A long piece that's a short way from home would take a great many small swaps, which repeat in
 // *laps* of that length. So a step can also be many laps at once, at the cost that they'd have had.
 
-import ./holes { Holes, Span }
+import ./holes { Span }
 import ./layout { Layout, Piece }
 
 // Laps that are carried out at once keep one lap's bytes on the stack. Longer laps are quick enough
@@ -85,12 +85,12 @@ fn laps_within(piece: Piece, length: Int, lap_cost: Int, allowance: Int) -> Laps
   Laps { piece: piece.first_bytes(count * length), length, cost: count * lap_cost }
 }
 
-// Moves the step's bytes, and frees what they leave behind. The layout is the one before the step.
-pub fn Step.carry_out(self, layout: Layout, edit memory: [u8], edit holes: Holes) {
+// Moves the step's bytes, and reports what they vacate. The layout is the one before the step.
+pub fn Step.carry_out(self, layout: Layout, edit memory: [u8], vacate: fn(Span)) {
   match self {
     :fetch(piece) => {
       memory.copy_items(piece.address, layout.home_of(piece), piece.size)
-      holes.release(layout.outside_home(piece))
+      vacate(layout.outside_home(piece))
     }
     :swap(piece, blocker) => {
       low = min(piece.address, blocker.address)
