@@ -189,8 +189,8 @@ pub fn LiveHeap.tick(edit self, budget: Size) -> ignorable Int {
   claim never allocates
   claim never frees
   claim 0 <= result <= budget
-  claim result == budget or @schedule.size == 0
-  claim is_served_in_order(old self, self)
+  tested claim result == budget or @schedule.size == 0
+  tested claim is_served_in_order(old self, self)
 
   var used = 0
   while used < budget {

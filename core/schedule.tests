@@ -1,3 +1,5 @@
+import random
+
 // Finishes every job, and returns their slots in the order that they came up.
 fn Schedule.drain(edit self) -> List<u32> {
   var slots = List<u32>()
@@ -35,4 +37,24 @@ test "a job waits only for the work that's left ahead of it" {
 
   schedule.remove(2)
   expect schedule.work_through(0) == 16 and schedule.work_through(2) == 0
+}
+
+test "each forecast is the sum of the work up to its job, through any changes" (seed: u32) {
+  var rng = random.new(seed), schedule = Schedule.new(12)
+  for _ in 0..200 {
+    slot = u32(rng.below(12))
+    match rng.below(4) {
+      0 => schedule.remove(slot)
+      1 => if schedule.most_urgent() is some(job) { schedule.record_work(rng.between(1, job.work)) }
+      else => schedule.put(Job { slot, deadline: rng.below(5), work: rng.between(1, 4) })
+    }
+
+    var expected = List.filled(12, 0), total = 0
+    for job in reverse schedule.jobs[..schedule.size] {
+      total += job.work
+      expected[job.slot] = total
+    }
+
+    expect List.filled_by(12, each_slot => schedule.work_through(u32(each_slot))) == expected
+  }
 }
