@@ -274,10 +274,8 @@ fn LiveHeap.resize_in_place(edit self, slot: u32, size: Size) -> Bool {
   end = home.start + size
   if end <= home.end {
     @holes.release(Span { start: end, end: home.end })
-  } else {
-    growth = Span { start: home.end, end }
-    if not @holes.is_free(growth) { return false }
-    @holes.reserve(growth)
+  } else if not @holes.reserve_if_free(Span { start: home.end, end }) {
+    return false
   }
 
   @slots[slot].home.end = end

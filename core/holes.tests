@@ -1,46 +1,63 @@
 import random
 
-// Lists a subtree's holes in order, and checks that it's balanced and its summaries are right.
-fn checked_holes(holes: Holes, id: NodeId) -> List<Span> {
-  if id == nil { return [] }
-  node = holes.nodes[id]
-  spans = checked_holes(holes, node.left) + [node.hole] + checked_holes(holes, node.right)
-  expect [node.left, node.right].all(child => child == nil or holes.nodes[child].parent == id)
-  expect (holes.height(node.left) - holes.height(node.right)).abs() <= 1
-  expect node.height == max(holes.height(node.left), holes.height(node.right)) + 1
-  expect spans.map(span => span.size()).max() == node.largest
-  spans
+fn listed<W: Word>(tree: Tree<W>, capacity: Int) -> List<Span> {
+  var spans = List<Span>(), address = capacity
+  while address >= 0 {
+    hole = tree.locate(address)
+    if hole.at < 0 { break }
+    spans.push(Span { start: tree.start(hole), end: tree.end(hole) })
+    address = tree.start(hole) - 1
+  }
+
+  spans.reversed()
+}
+
+fn Holes.list(self) -> List<Span> {
+  match @tree {
+    :narrow(tree) => listed(tree, @capacity)
+    :wide(tree) => listed(tree, @capacity)
+  }
+}
+
+// Has 200 bytes free at the end of the memory, and returns where they start.
+fn free_at_end(capacity: Size) -> (Holes, Int) {
+  var holes = Holes.new(capacity, 100)
+  holes.reserve(Span.at(0, capacity - 200))
+  (holes, capacity - 200)
 }
 
 // The plain version has a flag for each byte, and finds its holes by looking at them all.
-fn free_runs(is_free: [Bool]) -> List<Span> {
+fn free_runs(is_free: [Bool], base: Int) -> List<Span> {
   var runs = List<Span>()
   for at, free in is_free {
     if not free { continue }
-    if at == 0 or not is_free[at - 1] { runs.push(Span { start: at, end: at }) }
-    runs[runs.size - 1].end = at + 1
+    if at == 0 or not is_free[at - 1] { runs.push(Span.at(base + at, 0)) }
+    runs[runs.size - 1].end = base + at + 1
   }
 
   runs
 }
 
-test "the tree agrees with a flag for each byte" (seed: u32) {
-  var rng = random.new(seed), holes = Holes.new(200, 100), is_free = List.filled(200, true)
+test "the tree agrees with a flag for each byte, in words of either width" (seed: u32) {
+  var rng = random.new(seed), is_free = List.filled(200, true)
+  (fresh, base) = free_at_end([200, (1 << 32) - 2, (1 << 32) - 1, 1 << 56][rng.below(4)])
+  var holes = fresh
   for _ in 0..300 {
     start = rng.below(200)
-    span = Span { start, end: min(start + rng.between(1, 4), 200) }
-    flags = copy is_free[span.start..span.end]
+    end = min(start + rng.between(1, 4), 200)
+    span = Span { start: base + start, end: base + end }
+    flags = copy is_free[start..end]
     expect holes.is_free(span) == not flags.has(false)
+    expect holes.reserve_if_free(span) == not flags.has(false)
     if not flags.has(false) {
-      holes.reserve(span)
-      is_free[span.start..span.end].fill(false)
+      is_free[start..end].fill(false)
     } else if not flags.has(true) {
       holes.release(span)
-      is_free[span.start..span.end].fill(true)
+      is_free[start..end].fill(true)
     }
 
-    runs = free_runs(is_free)
-    expect checked_holes(holes, holes.root) == runs
+    runs = free_runs(is_free, base)
+    expect holes.list() == runs
 
     size = rng.between(1, 20)
     fits = runs.filter(run => run.size() >= size)
@@ -51,16 +68,22 @@ test "the tree agrees with a flag for each byte" (seed: u32) {
   }
 }
 
-test "holes that are made in order leave a shallow tree, and join up again" {
+test "holes that are made in order all fit, and join up again" {
   var holes = Holes.new(2000, 1000)
   for at in 0..2000 by 2 { holes.reserve(Span { start: at, end: at + 1 }) }
-  expect checked_holes(holes, holes.root).size == 1000 and holes.height(holes.root) == 10
+  expect holes.list() == List.filled_by(1000, at => Span.at(2 * at + 1, 1))
 
   for at in 0..2000 by 2 { holes.release(Span { start: at, end: at + 1 }) }
-  expect checked_holes(holes, holes.root) == [Span { start: 0, end: 2000 }]
+  expect holes.list() == [Span { start: 0, end: 2000 }]
 }
 
 test "memory of no size has no holes" {
   holes = Holes.new(0, 1)
   expect holes.widest_fit(0) is none and holes.widest_fit(1) is none
+}
+
+test "a size that's too large for a narrow word is just not free" {
+  var holes = Holes.new(100, 1)
+  expect not holes.is_free(Span.at(0, 1 << 40)) and not holes.reserve_if_free(Span.at(5, 1 << 40))
+  expect holes.widest_fit(1 << 40) is none and holes.reserve_first_fit(1 << 40) is none
 }
