@@ -6,6 +6,7 @@ import ./core/holes { Holes, Span }
 import ./core/layout { max_pieces, max_spans }
 import ./core/move { Move }
 import ./core/schedule { Job, Schedule }
+import ./core/stream
 
 // The upper limit lets the heap number its records in 32 bits.
 pub type BlockCount = Int where 1 <= it <= 1 << 26
@@ -116,7 +117,7 @@ pub fn LiveHeap.read(self, block: Block, offset: Int, edit out: [u8]) fails Refu
     // allow(slow-guard): it looks at the same few pieces as the call itself does.
     @moves[block.slot].read(@memory, offset, edit out)
   } else {
-    out.copy_from(@memory[entry.home.start + offset..][..out.size])
+    stream.read_ahead(@memory[entry.home.start..entry.home.end], offset, edit out)
   }
 }
 

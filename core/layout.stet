@@ -4,6 +4,7 @@
 // block's *home* is the span of addresses that it will have when the move is over.
 
 import ./holes { Span }
+import ./stream
 
 // Each retarget of an unfinished move leaves the block in about two more pieces. The limit is what
 // bounds the time of a call, and lets a layout be stored without allocating.
@@ -37,6 +38,16 @@ pub fn Piece.at_addresses(self, addresses: Span) -> Piece? {
   @at_offsets(Span { start: addresses.start + shift, end: addresses.end + shift })
 }
 
+// Fills in what this piece has of the block's bytes from `offset` on.
+pub fn Piece.read(self, memory: [u8], offset: Int, edit out: [u8]) {
+  part = @at_offsets(Span.at(offset, out.size)) else return
+  stream.read_ahead(
+    memory[@address..][..@size],
+    part.offset - @offset,
+    edit out[part.offset - offset..][..part.size],
+  )
+}
+
 // The first `count` pieces are in order of offset, and cover the block. None is empty, no two share
 // an address, and two that could be one have been joined.
 pub type Layout { pub readonly home: Span, slots: [Piece; piece_capacity], count: Size }
@@ -58,10 +69,7 @@ pub fn Layout.lies_within(self, capacity: Int) -> Bool {
 pub fn Layout.read(self, memory: [u8], offset: Int, edit out: [u8]) {
   require @lies_within(memory.size)
 
-  for piece in @pieces() {
-    part = piece.at_offsets(Span { start: offset, end: offset + out.size }) else continue
-    out[part.offset - offset..][..part.size].copy_from(memory[part.address..][..part.size])
-  }
+  for piece in @pieces() { piece.read(memory, offset, edit out) }
 }
 
 pub fn Layout.write(self, edit memory: [u8], offset: Int, bytes: [u8]) {
