@@ -3,8 +3,9 @@
 pub module
 
 import ./core/holes { Holes, Span }
-import ./core/layout { max_pieces, max_spans }
+import ./core/layout { Layout, max_pieces, max_spans }
 import ./core/move { Move }
+import ./core/placement { has_room, separate_place, sliding_place }
 import ./core/schedule { Job, Schedule }
 import ./core/stream
 
@@ -153,12 +154,12 @@ pub fn LiveHeap.resize(edit self, block: Block, size: Size, deadline: Int) fails
   claim never allocates
   claim never frees
   claim @memory == old @memory
-  claim if fails { identical(self, LiveHeap { ..old self, holes: @holes }) }
+  tested claim if fails { identical(self, old self) }
 
   // A contiguous block that shrinks, or that has free memory to grow into, stays where it stands.
   spec before = old @slots[block.slot]
   spec growth = Span { start: before.home.end, end: before.home.start + size }
-  claim if (old self).has(block) and not before.is_moving {
+  tested claim if (old self).has(block) and not before.is_moving {
     if size <= before.home.size() or (old @holes).is_free(growth) {
       succeeds
         and @slots[block.slot].home == Span.at(before.home.start, size)
@@ -171,16 +172,9 @@ pub fn LiveHeap.resize(edit self, block: Block, size: Size, deadline: Int) fails
   entry = @slots[slot]
   if not entry.is_moving and @resize_in_place(slot, size) { return }
 
-  // For as long as it takes to choose, the block's own memory counts as free.
   current = if entry.is_moving { @moves[slot] } else { Move.at_rest(entry.home) }
-  separate_hole = @holes.widest_fit(size)
-  current.layout.each_span(span => @holes.release(span))
-  move = @choose_move(current, size, separate_hole) catch refusal {
-    current.layout.each_span(span => @holes.reserve(span))
-    fail refusal
-  }
-
-  move.layout.each_span(span => @holes.reserve(span))
+  move = @choose_move(current, size)
+  @trade_memory(current.layout, move.layout)
   @start_move(slot, move, deadline)
 }
 
@@ -217,23 +211,20 @@ pub fn LiveHeap.ticks_left(self, block: Block, budget: Size) -> Int fails Refusa
   if @slots[slot].is_moving { @schedule.work_through(slot).ceil_div(budget) } else { 0 }
 }
 
-// Chooses a block's new home, while its own memory counts as free.
-fn LiveHeap.choose_move(self, current: Move, size: Size, separate_hole: Span?) -> Move
-    fails Refusal {
+fn LiveHeap.choose_move(self, current: Move, size: Size) -> Move fails Refusal {
   // A block that's moving carries on or turns back, if there's room, whichever is less work.
-  onward = Span.at(current.layout.home.start, size)
+  layout = current.layout
+  onward = Span.at(layout.home.start, size)
   back = Span.at(current.origin, size)
-  move = match (@holes.is_free(onward), back != onward and @holes.is_free(back)) {
+  can_turn_back = back != onward and has_room(@holes, layout, back)
+  move = match (has_room(@holes, layout, onward), can_turn_back) {
     (true, true) => lesser(current.retargeted(onward), current.retargeted(back))
     (true, false) => current.retargeted(onward)
     (false, true) => current.retargeted(back)
     (false, false) => {
       // A hole that's separate from the block is better than a slide, which has to swap bytes.
-      home = match separate_hole {
-        some(hole) => roomy_place(hole, size)
-        none => Span.at(@holes.widest_fit(size)?.start else fail :no_room, size)
-      }
-
+      home =
+        separate_place(@holes, size) else sliding_place(@holes, layout, size) else fail :no_room
       current.retargeted(home)
     }
   }
@@ -241,12 +232,15 @@ fn LiveHeap.choose_move(self, current: Move, size: Size, separate_hole: Span?) -
   move else fail :too_scattered
 }
 
-// A block that has grown is likely to grow again, and so is the one before the hole, which may have
-// just moved there. If they were side by side, two tracks that record at once would drive each
-// other out on every tick. So this leaves a gap, but keeps at least as much room after the block.
-fn roomy_place(hole: Span, size: Size) -> Span {
-  gap = if hole.start == 0 { 0 } else { min(size, (hole.size() - size) / 2) }
-  Span.at(hole.start + gap, size)
+// Gives up the memory that a block held, and takes what it holds now.
+fn LiveHeap.trade_memory(edit self, before: Layout, after: Layout) {
+  // If its home has only grown, and into free memory, then it still holds all the rest.
+  growth = Span { start: before.home.end, end: after.home.end }
+  has_grown = after.home.start == before.home.start and growth.size() >= 0
+  if has_grown and @holes.reserve_if_free(growth) { return }
+
+  before.each_span(span => @holes.release(span))
+  after.each_span(span => @holes.reserve(span))
 }
 
 fn lesser(first: Move?, second: Move?) -> Move? {

@@ -27,13 +27,18 @@ pub fn Holes.new(capacity: Size, max_holes: Size) -> Holes {
   holes
 }
 
+// The hole that has this address, which is none if it's in use or outside the memory.
+pub fn Holes.hole_at(self, address: Int) -> Span? {
+  if not 0 <= address < @capacity { return none }
+  match @tree {
+    :narrow(tree) => hole_at(tree, address)
+    :wide(tree) => hole_at(tree, address)
+  }
+}
+
 // Whether all of a span is free, as an empty one always is.
 pub fn Holes.is_free(self, span: Span) -> Bool {
-  if span.size() == 0 { return true }
-  span.end <= @capacity and match @tree {
-    :narrow(tree) => hole_around(tree, span) is not none
-    :wide(tree) => hole_around(tree, span) is not none
-  }
+  span.size() == 0 or @hole_at(span.start) is some(hole) and span.end <= hole.end
 }
 
 // The first of the largest holes, if it has at least `size` bytes.
@@ -77,9 +82,10 @@ pub fn Holes.release(edit self, span: Span) {
   }
 }
 
-fn hole_around<W: Word>(tree: Tree<W>, span: Span) -> Position? {
-  hole = tree.locate(span.start)
-  if hole.at >= 0 and span.end <= tree.end(hole) { hole } else { none }
+fn hole_at<W: Word>(tree: Tree<W>, address: Int) -> Span? {
+  hole = tree.locate(address)
+  if hole.at < 0 or tree.end(hole) <= address { return none }
+  Span { start: tree.start(hole), end: tree.end(hole) }
 }
 
 fn widest_fit<W: Word>(tree: Tree<W>, size: Int) -> Span? {
@@ -96,7 +102,8 @@ fn reserve_first_fit<W: Word>(edit tree: Tree<W>, size: Int) -> Span? {
 }
 
 fn reserve_if_free<W: Word>(edit tree: Tree<W>, span: Span) -> Bool {
-  hole = hole_around(tree, span) else return false
+  hole = tree.locate(span.start)
+  if hole.at < 0 or tree.end(hole) < span.end { return false }
   carve(edit tree, hole, span)
   true
 }

@@ -87,6 +87,11 @@ pub fn Layout.each_span(self, visit: fn(Span)) {
   for piece in @pieces() { visit(@outside_home(piece)) }
 }
 
+// Where the home or the piece that has this address ends. It's none if the block doesn't hold it.
+pub fn Layout.held_until(self, address: Int) -> Int? {
+  if @home.start <= address < @home.end { @home.end } else { @piece_from(address)?.addresses().end }
+}
+
 // The addresses of a piece that aren't in the home, which may be none. A piece is no larger than
 // the home, so it can't stick out at both ends.
 pub fn Layout.outside_home(self, piece: Piece) -> Span {

@@ -24,6 +24,13 @@ pub fn Move.at_rest(home: Span) -> Move {
 // none if the block would be in too many pieces.
 pub fn Move.retargeted(self, home: Span) -> Move? {
   layout = try @layout.retargeted(home)
+
+  // New bytes that start out at home are in nobody's way, so they make no more work.
+  growth = Span { start: @layout.home.end, end: home.end }
+  if home.start == @layout.home.start and growth.size() >= 0 and @layout.bytes_in(growth) == 0 {
+    return Move { ..self, layout }
+  }
+
   carried = if @carried is some(byte) and byte.offset < home.size() { @carried } else { none }
   Move { layout, origin: @origin, work: work_to_finish(layout) + Int(carried is not none), carried }
 }

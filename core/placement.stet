@@ -1,0 +1,45 @@
+// Finds where a block could go. Its *room* is the memory that's free or that it holds itself.
+
+import ./holes { Holes, Span }
+import ./layout { Layout }
+
+pub fn has_room(holes: Holes, layout: Layout, home: Span) -> Bool {
+  room_from(holes, layout, home.start, home.size()) >= home.size()
+}
+
+// A place in the largest hole, if that's large enough.
+//
+// A block that has grown is likely to grow again, and so is the one before the hole, which may have
+// just moved there. If they were side by side, two tracks that record at once would drive each
+// other out on every tick. So this leaves a gap, but keeps at least as much room after the block.
+pub fn separate_place(holes: Holes, size: Size) -> Span? {
+  hole = try holes.widest_fit(size)
+  gap = if hole.start == 0 { 0 } else { min(size, (hole.size() - size) / 2) }
+  Span.at(hole.start + gap, size)
+}
+
+// The start of the largest stretch of room that has some of the block, if that's large enough.
+pub fn sliding_place(holes: Holes, layout: Layout, size: Size) -> Span? {
+  var best = Span.at(0, 0)
+  layout.each_span(held => {
+    if held.size() == 0 { return }
+    start = holes.hole_at(held.start - 1)?.start else held.start
+
+    // Each stretch is measured once, from the first span that the block holds in it.
+    if layout.held_until(start - 1) is not none { return }
+    room = held.end - start + room_from(holes, layout, held.end, Int.max_value())
+    if (room, -start) > (best.size(), -best.start) { best = Span.at(start, room) }
+  })
+
+  if best.size() >= size { Span.at(best.start, size) } else { none }
+}
+
+// How much room there is in a row from an address on. It stops counting once there's enough.
+fn room_from(holes: Holes, layout: Layout, start: Int, enough: Int) -> Int {
+  var end = start
+  while end - start < enough {
+    end = layout.held_until(end) else holes.hole_at(end)?.end else break
+  }
+
+  end - start
+}
