@@ -5,6 +5,7 @@ pub module
 import ./core/holes { Holes, Span }
 import ./core/layout { Layout, max_pieces, max_spans }
 import ./core/move { Move }
+import ./core/moves { Moves }
 import ./core/placement { has_room, separate_place, sliding_place }
 import ./core/schedule { Job, Schedule }
 import ./core/stream
@@ -42,7 +43,7 @@ pub type LiveHeap {
   holes: Holes,
   slots: List<Slot>,
   first_vacant: u32,  // This is slots.size if there's no vacant slot.
-  moves: List<Move>,  // Each slot has one, which only means something while its block is moving.
+  moves: Moves,
   schedule: Schedule,
 }
 
@@ -58,7 +59,7 @@ pub fn LiveHeap.new(capacity: Size, max_blocks: BlockCount = 1024) -> LiveHeap {
     holes: Holes.new(capacity, max_blocks * max_spans + 1),
     slots: List.filled_by(max_blocks, slot => Slot { next_vacant: u32(slot + 1) }),
     first_vacant: 0,
-    moves: List.filled(max_blocks, Move.at_rest(nowhere)),
+    moves: Moves.new(capacity, max_blocks),
     schedule: Schedule.new(max_blocks),
   }
 }
@@ -90,7 +91,7 @@ pub fn LiveHeap.free(edit self, block: Block) fails Refusal {
 
   slot = @slot_of(block)
   if @slots[slot].is_moving {
-    @moves[slot].layout.each_span(span => @holes.release(span))
+    @move_of(slot).layout.each_span(span => @holes.release(span))
     @schedule.remove(slot)
   } else {
     @holes.release(@slots[slot].home)
@@ -115,8 +116,7 @@ pub fn LiveHeap.read(self, block: Block, offset: Int, edit out: [u8]) fails Refu
   entry = @slots[@slot_of(block)]
   if not 0 <= offset <= entry.home.size() - out.size { fail :out_of_range }
   if entry.is_moving {
-    // allow(slow-guard): it looks at the same few pieces as the call itself does.
-    @moves[block.slot].read(@memory, offset, edit out)
+    @moves.read(block.slot, entry.home, @memory, offset, edit out)
   } else {
     stream.read_ahead(@memory[entry.home.start..entry.home.end], offset, edit out)
   }
@@ -131,8 +131,7 @@ pub fn LiveHeap.write(edit self, block: Block, offset: Int, bytes: [u8]) fails R
   entry = @slots[@slot_of(block)]
   if not 0 <= offset <= entry.home.size() - bytes.size { fail :out_of_range }
   if entry.is_moving {
-    // allow(slow-guard): it looks at the same few pieces as the call itself does.
-    @moves[block.slot].write(edit @memory, offset, bytes)
+    @moves.write(block.slot, entry.home, edit @memory, offset, bytes)
   } else {
     @memory[entry.home.start + offset..][..bytes.size].copy_from(bytes)
   }
@@ -169,13 +168,18 @@ pub fn LiveHeap.resize(edit self, block: Block, size: Size, deadline: Int) fails
   }
 
   slot = @slot_of(block)
-  entry = @slots[slot]
-  if not entry.is_moving and @resize_in_place(slot, size) { return }
+  if not @slots[slot].is_moving {
+    if @resize_in_place(slot, size) { return }
+    if separate_place(@holes, size) is some(home) {
+      return @start_direct_move(slot, home, deadline)
+    }
+  }
 
-  current = if entry.is_moving { @moves[slot] } else { Move.at_rest(entry.home) }
+  current = @move_of(slot)
   move = @choose_move(current, size)
   @trade_memory(current.layout, move.layout)
-  @start_move(slot, move, deadline)
+  @moves.put(slot, move)
+  @send(slot, move.layout.home, move.work, deadline)
 }
 
 // Carries the moves on, the most urgent first, and copies at most `budget` bytes. Returns how much
@@ -191,7 +195,8 @@ pub fn LiveHeap.tick(edit self, budget: Size) -> ignorable Int {
   while used < budget {
     job = @schedule.most_urgent() else break
     allowance = min(job.work, budget - used)
-    @moves[job.slot].advance(edit @memory, allowance, span => @holes.release(span))
+    home = @slots[job.slot].home
+    @moves.advance(job.slot, home, edit @memory, allowance, span => @holes.release(span))
     @schedule.record_work(allowance)
     @slots[job.slot].is_moving = allowance < job.work
     used += allowance
@@ -251,16 +256,24 @@ fn lesser(first: Move?, second: Move?) -> Move? {
   }
 }
 
-// The memory that the move needs has to be reserved already. A move with no work is over at once.
-fn LiveHeap.start_move(edit self, slot: u32, move: Move, deadline: Int) {
-  @moves[slot] = move
-  @slots[slot].home = move.layout.home
-  @slots[slot].is_moving = move.work > 0
-  if move.work > 0 {
-    @schedule.put(Job { slot, deadline, work: move.work })
-  } else {
-    @schedule.remove(slot)
-  }
+// Sends a contiguous block to a larger home that's all free.
+fn LiveHeap.start_direct_move(edit self, slot: u32, home: Span, deadline: Int) {
+  from = @slots[slot].home
+  @holes.reserve(home)
+  @moves.begin_direct(slot, from)
+  @send(slot, home, work: from.size(), deadline)
+}
+
+// The move has to be stored, and its memory reserved. A move with no work is over at once.
+fn LiveHeap.send(edit self, slot: u32, home: Span, work: Int, deadline: Int) {
+  @slots[slot].home = home
+  @slots[slot].is_moving = work > 0
+  if work > 0 { @schedule.put(Job { slot, deadline, work }) } else { @schedule.remove(slot) }
+}
+
+fn LiveHeap.move_of(self, slot: u32) -> Move {
+  entry = @slots[slot]
+  if entry.is_moving { @moves.get(slot, entry.home) } else { Move.at_rest(entry.home) }
 }
 
 // Returns false, and changes nothing, if the block would run into memory that isn't free.
@@ -292,12 +305,11 @@ spec fn is_served_in_order(before: LiveHeap, after: LiveHeap) -> Bool {
   jobs = before.schedule.pending()
   waiting = after.schedule.pending()
   waiting.size <= jobs.size
-    and after.moves.size == before.moves.size
     and (every at, job in waiting {
       job.slot == jobs[at].slot and job.deadline == jobs[at].deadline
     })
-    and every slot, move in after.moves {
-      identical(move, before.moves[slot]) or any job in jobs {
+    and every slot in 0..before.slots.size {
+      after.moves.is_unchanged(before.moves, slot) or any job in jobs {
         job.slot == slot and every other in waiting { job.deadline <= other.deadline }
       }
     }

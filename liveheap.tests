@@ -15,7 +15,7 @@ fn LiveHeap.text(self, block: Block) -> Text {
 
 fn LiveHeap.address(self, block: Block) -> Int { @slots[block.slot].home.start }
 
-fn LiveHeap.piece_count(self, block: Block) -> Int { @moves[block.slot].layout.pieces().size }
+fn LiveHeap.piece_count(self, block: Block) -> Int { @move_of(block.slot).layout.pieces().size }
 
 test "blocks keep their own bytes, and can fill the heap exactly" {
   var heap = LiveHeap.new(8)
@@ -289,9 +289,7 @@ type Trial { heap: LiveHeap, plain: List<PlainBlock> = [], rng: random.Rng, turn
 fn Trial.owners(self) -> List<Block?> {
   var owners = List<Block?>.filled(@heap.memory.size, none)
   for plain in @plain {
-    entry = @heap.slots[plain.block.slot]
-    move = if entry.is_moving { @heap.moves[plain.block.slot] } else { Move.at_rest(entry.home) }
-    move.layout.each_span(span => {
+    @heap.move_of(plain.block.slot).layout.each_span(span => {
       for at in span.start..span.end {
         expect owners[at] is none
         owners[at] = plain.block
@@ -347,7 +345,7 @@ fn Trial.resize(edit self, index: Int, size: Size, deadline: Int) {
   block = @plain[index].block
   was_moving = @is_moving(block)
   address = @heap.address(block)
-  origin = @heap.moves[block.slot].origin
+  origin = @heap.move_of(block.slot).origin
   is_usable = @owners().map(owner => owner is none or owner == block)
   fits_in_place = address + size <= is_usable.size and not is_usable[address..][..size].has(false)
   memory = copy @heap.memory
@@ -395,7 +393,7 @@ fn Trial.tick(edit self, budget: Size) {
     }
 
     // If this block's move has got anywhere, then every move that's more urgent is over.
-    if @heap.moves[block.slot] != before.heap.moves[block.slot] {
+    if @heap.move_of(block.slot) != before.heap.move_of(block.slot) {
       urgent = @plain.filter(other => (other.deadline, other.turn) < (plain.deadline, plain.turn))
       expect not urgent.any(other => @is_moving(other.block))
     }

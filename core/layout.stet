@@ -12,7 +12,7 @@ pub const max_pieces = 32
 
 // Carrying a move out adds at most three: what's done so far, a piece that's cut where the home
 // starts, and one that's partly swapped. The rest is room for cuts that are about to be joined.
-const piece_capacity = max_pieces + 8
+pub const piece_capacity = max_pieces + 8
 
 // The most separate spans of memory that a block can hold.
 pub const max_spans = piece_capacity + 1
@@ -23,6 +23,12 @@ pub data Piece { offset: Int, address: Int, size: Int }
 pub fn Piece.addresses(self) -> Span { Span { start: @address, end: @address + @size } }
 
 pub fn Piece.first_bytes(self, size: Int) -> Piece { Piece { ..self, size: min(size, @size) } }
+
+pub fn Piece.without_first_bytes(self, size: Int) -> Piece {
+  require size <= @size
+
+  Piece { offset: @offset + size, address: @address + size, size: @size - size }
+}
 
 // The part of the piece that has these offsets, if any of it does.
 pub fn Piece.at_offsets(self, offsets: Span) -> Piece? {
@@ -41,11 +47,14 @@ pub fn Piece.at_addresses(self, addresses: Span) -> Piece? {
 // Fills in what this piece has of the block's bytes from `offset` on.
 pub fn Piece.read(self, memory: [u8], offset: Int, edit out: [u8]) {
   part = @at_offsets(Span.at(offset, out.size)) else return
-  stream.read_ahead(
-    memory[@address..][..@size],
-    part.offset - @offset,
-    edit out[part.offset - offset..][..part.size],
-  )
+  edit wanted = out[part.offset - offset..][..part.size]
+  stream.read_ahead(memory[@address..][..@size], part.offset - @offset, edit wanted)
+}
+
+// Overwrites what this piece has of the block's bytes from `offset` on.
+pub fn Piece.write(self, edit memory: [u8], offset: Int, bytes: [u8]) {
+  part = @at_offsets(Span.at(offset, bytes.size)) else return
+  memory[part.address..][..part.size].copy_from(bytes[part.offset - offset..][..part.size])
 }
 
 // The first `count` pieces are in order of offset, and cover the block. None is empty, no two share
@@ -55,30 +64,28 @@ pub type Layout { pub readonly home: Span, slots: [Piece; piece_capacity], count
 
 // The layout of a block that's at home.
 pub fn Layout.contiguous(home: Span) -> Layout {
-  var slots = [Piece { offset: 0, address: 0, size: 0 }; piece_capacity]
-  slots[0] = Piece { offset: 0, address: home.start, size: home.size() }
-  Layout { home, slots, count: if home.size() > 0 { 1 } else { 0 } }
+  var layout = Layout.without_pieces(home)
+  if home.size() > 0 {
+    layout.push(Piece { offset: 0, address: home.start, size: home.size() })
+  }
+
+  layout
+}
+
+// Starts a layout, whose pieces are then to be pushed in order.
+pub fn Layout.without_pieces(home: Span) -> Layout {
+  Layout { home, slots: [Piece { offset: 0, address: 0, size: 0 }; piece_capacity], count: 0 }
+}
+
+pub fn Layout.push(edit self, piece: Piece) {
+  @slots[@count] = piece
+  @count += 1
 }
 
 pub fn Layout.pieces(self) -> [Piece] { @slots[..@count] }
 
-pub fn Layout.lies_within(self, capacity: Int) -> Bool {
-  @pieces().all(piece => piece.addresses().end <= capacity)
-}
-
-pub fn Layout.read(self, memory: [u8], offset: Int, edit out: [u8]) {
-  require @lies_within(memory.size)
-
-  for piece in @pieces() { piece.read(memory, offset, edit out) }
-}
-
 pub fn Layout.write(self, edit memory: [u8], offset: Int, bytes: [u8]) {
-  require @lies_within(memory.size)
-
-  for piece in @pieces() {
-    part = piece.at_offsets(Span { start: offset, end: offset + bytes.size }) else continue
-    memory[part.address..][..part.size].copy_from(bytes[part.offset - offset..][..part.size])
-  }
+  for piece in @pieces() { piece.write(edit memory, offset, bytes) }
 }
 
 // Visits all the memory that the block holds, which is its home and the pieces outside it.
@@ -175,7 +182,7 @@ pub fn Layout.retargeted(self, home: Span) -> Layout? {
   while layout.count <= limit {
     if size == home.size() { return layout }
     piece = layout.next_new_piece(size, shelter)
-    layout.insert(layout.count, piece)
+    layout.push(piece)
     layout.join_pieces()
     size += piece.size
   }

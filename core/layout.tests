@@ -2,7 +2,7 @@ fn span(start: Int, end: Int) -> Span { Span { start, end } }
 
 fn Layout.text(self, memory: [u8]) -> Text {
   var out = List.filled(@home.size(), u8(0))
-  @read(memory, 0, edit out)
+  for piece in @pieces() { piece.read(memory, 0, edit out) }
   out.utf8_lossy()
 }
 

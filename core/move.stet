@@ -6,12 +6,12 @@ import ./step { next_step, stash_size, work_to_finish }
 
 // When a tick's budget runs out halfway through swapping two bytes, the second is kept here until
 // the next tick stores it. Without this, a budget of 1 could never finish a slide.
-data CarriedByte { offset: Int, value: u8 }
+pub data CarriedByte { offset: Int, value: u8 }
 
-pub type Move {
-  pub readonly layout: Layout,
-  pub readonly origin: Int,  // The address at which the block was last contiguous.
-  pub readonly work: Int,    // How many bytes of budget it will take to finish.
+pub data Move {
+  layout: Layout,
+  origin: Int,  // The address at which the block was last contiguous.
+  work: Int,    // How many bytes of budget it will take to finish.
   carried: CarriedByte? = none,
 }
 
@@ -35,21 +35,13 @@ pub fn Move.retargeted(self, home: Span) -> Move? {
   Move { layout, origin: @origin, work: work_to_finish(layout) + Int(carried is not none), carried }
 }
 
-pub fn Move.read(self, memory: [u8], offset: Int, edit out: [u8]) {
-  require @layout.lies_within(memory.size)
-
-  @layout.read(memory, offset, edit out)
-  if @carried is some(byte) and offset <= byte.offset < offset + out.size {
-    out[byte.offset - offset] = byte.value
-  }
-}
-
-pub fn Move.write(edit self, edit memory: [u8], offset: Int, bytes: [u8]) {
-  require @layout.lies_within(memory.size)
-
-  @layout.write(edit memory, offset, bytes)
-  if edit @carried is some(byte) and offset <= byte.offset < offset + bytes.size {
-    byte.value = bytes[byte.offset - offset]
+// The one piece that isn't at home, if it's all outside the home and there's nothing else to do.
+pub fn Move.direct_stray(self) -> Piece? {
+  stray = try @layout.first_stray()
+  if @work == stray.size and @layout.outside_home(stray).size() == stray.size {
+    stray
+  } else {
+    none
   }
 }
 

@@ -1,6 +1,7 @@
 import random
 import ./holes { Holes }
 import ./layout { max_pieces, max_spans }
+import ./plain_bytes { read_all, write_at }
 
 // The plain version has an address for each byte, and brings them home one at a time.
 fn plain_work(layout: Layout) -> Int {
@@ -48,7 +49,7 @@ fn tangle(seed: u32, capacity: Int, rounds: Int, max_allowance: Int) -> ignorabl
       plain.truncate(size)
       kept = plain.size
       plain.append(rng.bytes(size - kept))
-      move.write(edit memory, kept, plain[kept..])
+      write_at(edit move, edit memory, kept, plain[kept..])
     }
 
     pieces = move.layout.pieces().size
@@ -65,9 +66,7 @@ fn tangle(seed: u32, capacity: Int, rounds: Int, max_allowance: Int) -> ignorabl
       expect move.layout.pieces().size <= min(pieces, max_pieces + 1) + 3
     }
 
-    var out = List.filled(plain.size, u8(0))
-    move.read(memory, 0, edit out)
-    expect out == plain
+    expect read_all(move, memory) == plain
     expect move.work == plain_work(move.layout) + Int(move.carried is not none)
     if move.work == 0 {
       expect memory[move.layout.home.start..move.layout.home.end] == plain

@@ -5,6 +5,7 @@ import liveheap { Block, LiveHeap, Refusal }
 import random
 import /core/holes { Span }
 import /core/move { Move }
+import /core/plain_bytes { read_all, write_at }
 
 // The turn says when the block's move got its deadline, which settles ties.
 type PlainBlock { move: Move, deadline: Int = 0, turn: Int = 0 }
@@ -140,7 +141,7 @@ fn Pair.write(edit self, index: Int) {
   offset = @rng.between(0, size)
   bytes = @rng.bytes(@rng.between(0, size - offset))
   @fast.write(@blocks[index], offset, bytes)
-  @plain.blocks[index].move.write(edit @plain.memory, offset, bytes)
+  write_at(edit @plain.blocks[index].move, edit @plain.memory, offset, bytes)
 }
 
 fn Pair.tick(edit self, budget: Size) { expect @fast.tick(budget) == @plain.tick(budget) }
@@ -148,9 +149,9 @@ fn Pair.tick(edit self, budget: Size) { expect @fast.tick(budget) == @plain.tick
 fn Pair.compare(self) {
   for index, block in @blocks {
     size = @plain.blocks[index].size()
-    var heard = List.filled(size, u8(0)), expected = List.filled(size, u8(0))
+    var heard = List.filled(size, u8(0))
     @fast.read(block, 0, edit heard)
-    @plain.blocks[index].move.read(@plain.memory, 0, edit expected)
+    expected = read_all(@plain.blocks[index].move, @plain.memory)
     expect @fast.size_of(block) == size and heard == expected
     expect @fast.ticks_left(block, 1) == @plain.work_through(index)
   }
