@@ -6,7 +6,7 @@ import ./core/holes { Holes, Span }
 import ./core/layout { Layout, max_pieces, max_spans }
 import ./core/move { Move }
 import ./core/moves { Moves }
-import ./core/placement { has_room, separate_place, sliding_place }
+import ./core/placement { has_room, room_around, separate_place, sliding_place }
 import ./core/schedule { Job, Schedule }
 import ./core/stream
 
@@ -38,6 +38,9 @@ type Slot { generation: Int = 0, home: Span = nowhere, is_moving: Bool = false, 
 
 const nowhere = Span { start: 0, end: 0 }
 
+const slots_in_a_cache_line = 2
+const slots_warmed_by_a_tick = 64
+
 pub type LiveHeap {
   memory: List<u8>,
   holes: Holes,
@@ -45,6 +48,7 @@ pub type LiveHeap {
   first_vacant: u32,  // This is slots.size if there's no vacant slot.
   moves: Moves,
   schedule: Schedule,
+  next_to_warm: Size = 0,
 }
 
 // The system hands out zeros lazily, so a tick that first touched a page would stall for as long as
@@ -173,6 +177,8 @@ pub fn LiveHeap.resize(edit self, block: Block, size: Size, deadline: Int) fails
     if separate_place(@holes, size) is some(home) {
       return @start_direct_move(slot, home, deadline)
     }
+
+    if room_around(@holes, @slots[slot].home) < size { fail :no_room }
   }
 
   current = @move_of(slot)
@@ -191,6 +197,7 @@ pub fn LiveHeap.tick(edit self, budget: Size) -> ignorable Int {
   tested claim result == budget or @schedule.size == 0
   tested claim is_served_in_order(old self, self)
 
+  @warm_slots()
   var used = 0
   while used < budget {
     job = @schedule.most_urgent() else break
@@ -214,6 +221,14 @@ pub fn LiveHeap.ticks_left(self, block: Block, budget: Size) -> Int fails Refusa
 
   slot = @slot_of(block)
   if @slots[slot].is_moving { @schedule.work_through(slot).ceil_div(budget) } else { 0 }
+}
+
+// The audio that streams through the cache pushes the slots out of it, and then a call on a block
+// has to wait for memory before it can even begin. So each tick touches the next few, in turn.
+fn LiveHeap.warm_slots(edit self) {
+  end = min(@next_to_warm + slots_warmed_by_a_tick, @slots.size)
+  for slot in @next_to_warm..end by slots_in_a_cache_line { @slots.prefetch(slot) }
+  @next_to_warm = if end == @slots.size { 0 } else { end }
 }
 
 fn LiveHeap.choose_move(self, current: Move, size: Size) -> Move fails Refusal {

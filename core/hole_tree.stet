@@ -64,7 +64,7 @@ pub simd fn Tree.locate(self, address: Int) -> Position {
     starts = @nodes[id].starts
     at = masks.bitmask_x32(lane => starts[lane] <= key).count_ones() - 1
     if @is_leaf(id) { return Position { leaf: id, at } }
-    id = @children[id][max(at, 0)]
+    id = @descend(id, max(at, 0))
   }
 }
 
@@ -78,7 +78,7 @@ pub simd fn Tree.first_fit(self, size: Int) -> Position {
     sizes = @nodes[id].sizes
     at = masks.bitmask_x32(lane => sizes[lane] >= key).trailing_zeros()
     if @is_leaf(id) { return Position { leaf: id, at } }
-    id = @children[id][at]
+    id = @descend(id, at)
   }
 }
 
@@ -97,6 +97,14 @@ pub fn Tree.insert_after(edit self, hole: Position, start: Int, end: Int) {
 pub fn Tree.remove(edit self, hole: Position) { @remove_entry(hole.leaf, hole.at) }
 
 inline fn Tree.is_leaf(self, id: NodeId) -> Bool { id >= @children.size }
+
+// A search looks at half of a leaf and its caller at the rest, so this fetches them together.
+inline fn Tree.descend(self, id: NodeId, at: Int) -> NodeId {
+  child = @children[id][at]
+  @nodes.prefetch(child)
+  @headers.prefetch(child)
+  child
+}
 
 inline fn Tree.count(self, id: NodeId) -> Int { @headers[id].count }
 

@@ -7,6 +7,13 @@ pub fn has_room(holes: Holes, layout: Layout, home: Span) -> Bool {
   room_from(holes, layout, home.start, home.size()) >= home.size()
 }
 
+// How much room a contiguous block has, counting the holes on both sides of it.
+pub fn room_around(holes: Holes, home: Span) -> Int {
+  start = holes.hole_at(home.start - 1)?.start else home.start
+  end = holes.hole_at(home.end)?.end else home.end
+  end - start
+}
+
 // A place in the largest hole, if that's large enough.
 //
 // A block that has grown is likely to grow again, and so is the one before the hole, which may have
