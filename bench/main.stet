@@ -105,6 +105,36 @@ fn time_turnover(block_count: Int) {
   Console.print("free and allocate among {block_count} blocks: {micros_since(start) / 1000} ns")
 }
 
+// Makes a heap of a few bytes, and takes one block through a move.
+fn time_tiny_heaps() {
+  var out = [u8(0); 8], sum = 0
+  start = Clock.monotonic_micros()
+  for turn in 0..1_000_000 {
+    var heap = LiveHeap.new(64, max_blocks: 2)
+    block = heap.allocate(6)
+    _ = heap.allocate(1)
+    heap.resize(block, 8, deadline: 0)
+    heap.write(block, 0, "guitarra")
+    while heap.tick(4) > 0 { heap.read(block, 0, edit out) }
+    sum += out[turn % 8]
+  }
+
+  Console.print("the life of a tiny heap: {micros_since(start) / 1000} ns (sum {sum})")
+}
+
+// Starts a move for every block before any ends, with the deadlines in no order.
+fn time_crowded_schedule(block_count: Int) {
+  var rng = random.new(4), heap = LiveHeap.new(block_count * 256, max_blocks: block_count), sum = 0
+  blocks = List.filled_by(block_count, _ => heap.allocate(16))
+  start = Clock.monotonic_micros()
+  for block in blocks { heap.resize(block, 24, deadline: rng.below(1000)) }
+  for block in blocks { sum += heap.ticks_left(block, 100) }
+  heap.tick(1 << 30)
+
+  each_move = micros_since(start) * 1000 / block_count
+  Console.print("start, forecast and end one of {block_count} moves: {each_move} ns (sum {sum})")
+}
+
 fn time_reads(title: Str, heap: LiveHeap, block: Block) {
   var out = [u8(0); 512], sum = 0
   start = Clock.monotonic_micros()
@@ -126,6 +156,8 @@ fn main() {
   time_tangled_resizes()
   time_turnover(1000)
   time_turnover(100_000)
+  time_tiny_heaps()
+  time_crowded_schedule(20_000)
 
   var heap = LiveHeap.new(1 << 16)
   block = heap.allocate(10_000)
