@@ -157,12 +157,12 @@ pub fn LiveHeap.resize(edit self, block: Block, size: Size, deadline: Int) fails
   claim never allocates
   claim never frees
   claim @memory == old @memory
-  tested claim if fails { identical(self, old self) }
+  claim if fails { identical(self, old self) }
 
   // A contiguous block that shrinks, or that has free memory to grow into, stays where it stands.
   spec before = old @slots[block.slot]
   spec growth = Span { start: before.home.end, end: before.home.start + size }
-  tested claim if (old self).has(block) and not before.is_moving {
+  claim if (old self).has(block) and not before.is_moving {
     if size <= before.home.size() or (old @holes).is_free(growth) {
       succeeds
         and @slots[block.slot].home == Span.at(before.home.start, size)
@@ -194,8 +194,8 @@ pub fn LiveHeap.tick(edit self, budget: Size) -> ignorable Int {
   claim never allocates
   claim never frees
   claim 0 <= result <= budget
-  tested claim result == budget or @schedule.size == 0
-  tested claim is_served_in_order(old self, self)
+  claim result == budget or @schedule.size == 0
+  claim is_served_in_order(old self, self)
 
   @warm_slots()
   var used = 0

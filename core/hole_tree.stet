@@ -138,6 +138,7 @@ simd fn Tree.refresh(edit self, changed: NodeId) {
 
 fn Tree.insert(edit self, id: NodeId, at: Int, start: W, size: W, child: NodeId) {
   if @count(id) == width {
+    // allow(may-not-terminate): a split inserts into the level above, and stops at the root.
     upper = @split(id)
     if at > min_count { return @insert(upper, at - min_count, start, size, child) }
   }
@@ -166,6 +167,8 @@ fn Tree.split(edit self, id: NodeId) -> NodeId {
 
 fn Tree.remove_entry(edit self, id: NodeId, at: Int) {
   @close_gap(id, at, 1)
+
+  // allow(may-not-terminate): a join removes from the level above, and stops at the root.
   if id != @root and @count(id) < min_count { return @refill(id) }
 
   if not @is_leaf(id) and @count(id) == 1 {

@@ -62,7 +62,7 @@ pub fn Holes.reserve_first_fit(edit self, size: Int) -> Span? {
 // Marks a span as used if all of it is free, and says whether it was.
 pub fn Holes.reserve_if_free(edit self, span: Span) -> Bool {
   if span.size() == 0 { return true }
-  span.end <= @capacity and match edit @tree {
+  span.start < @capacity and match edit @tree {
     :narrow(tree) => reserve_if_free(edit tree, span)
     :wide(tree) => reserve_if_free(edit tree, span)
   }

@@ -11,7 +11,7 @@ pub type Schedule {
   done: Int = 0,      // The work that's been done since the schedule was last empty.
   finish: List<Int>,  // For each slot, what `done` will be when its job ends, or else `no_job`.
 } where size <= jobs.size
-  tested claim every i in 0..@size {
+  claim every i in 0..@size {
     every j in 0..i { @jobs[j].deadline >= @jobs[i].deadline }
   }
 
