@@ -32,7 +32,7 @@ demo/main.stet is a looper whose tracks grow while they play. Build and run it w
 
 | Call | What it does |
 |-|-|
-| `LiveHeap.new(capacity, max_blocks)` | Takes all the memory that the heap will use. `max_blocks` is 1024 unless you give it, and each costs 2.7 KB on top of the capacity. |
+| `LiveHeap.new(capacity, max_blocks)` | Takes all the memory that the heap will use. `max_blocks` is 1024 unless you give it, and each costs 1.2 KB on top of the capacity, or 2.2 KB in a heap of 4 GB or more. |
 | `allocate(size)`, `free(block)`, `size_of(block)` | Make, free and measure a block. New bytes aren't cleared, here or in `resize`. |
 | `read(block, offset, edit out)`, `write(block, offset, bytes)` | Copy bytes out or in, wherever they are now. |
 | `view(block)` | Lends the whole block as one slice that you can change, or returns none while it's moving. |
@@ -61,15 +61,26 @@ A block that grows again in mid-move enlarges its new place if it can. Otherwise
 and each byte goes from wherever it is to the new place, without finishing the old move first.
 
 ## Speed
-bench/main.stet moves a recording of ten minutes (230 MB), which takes 35 ms to copy in one go. On
-one x86-64 machine, it measured these times.
+bench/live_set.stet plays an hour's set in a heap of 1 GB, with 16 tracks and 10,000 clips. On one
+x86-64 machine that takes about 11 s, or 8 µs a callback, most of it waiting for the audio itself to
+come from memory. A `read` starts fetching the bytes that follow it, so playing blocks through is
+quicker than reading them at random places, which takes 15 µs a callback. The peak is 1,037 MB.
+
+**That set doesn't get the room that it asks for.** Clips that move cut the largest holes up, and
+three in four of the tracks' resizes are refused with `:no_room`. NOTES.md has the question.
+
+bench/main.stet moves a recording of ten minutes (230 MB), which takes 20 ms or more to copy in one
+go. It measured these times.
 
 | Call | Time |
 |-|-|
-| A `resize` that starts a move or a slide | 10 to 30 µs, and 50 µs for the most tangled retarget |
-| A `tick` of 64 KB | 3 to 9 µs typically, and under 30 µs for 99% of ticks |
-| A `read` of 512 cached bytes | 5 ns, or 12 ns in mid-move |
-| A `free` and an `allocate` | 0.2 µs among 1,000 blocks, and 0.9 µs among 100,000 |
+| A `resize` that starts a move or a slide | 3 to 30 µs, and 50 µs for the most tangled retarget |
+| A `tick` of 64 KB | 2 to 5 µs typically, and under 40 µs for 99% of ticks |
+| A `read` of 512 cached bytes | 8 ns, or 13 ns in mid-move |
+| A `free` and an `allocate` | 0.1 µs among 1,000 blocks, and 0.2 to 0.4 µs among 100,000 |
+
+`ticks_left` takes constant time. Starting or dropping a move takes longer the more moves there are,
+and comes to about 4 µs when 20,000 blocks are moving at once.
 
 ## What's proved, and what's tested
 These are proved, for every call that returns:
@@ -82,10 +93,10 @@ These are proved, for every call that returns:
   copies no more than it reports is only tested.
 - A contiguous block that shrinks, or grows into memory that's recorded as free, stays where it is.
   That the record of free memory is right is only tested.
-- A refused `allocate`, `free` or `write` changes nothing. A refused `resize` changes no block and no
-  move. That it leaves the same memory free is only tested.
+- A refused `allocate`, `free`, `write` or `resize` changes nothing.
 
 **That reads return the latest bytes written is only tested,** and so are the forecast's exactness
-and when `:no_room` is given. The tests run random calls beside a plain version, and tangled moves
-beside one that goes byte by byte. A script moves the 230 MB recording in five ways. Indexes,
-arithmetic and the room for a block's pieces are checked at run time.
+and when `:no_room` is given. The tests run random calls beside a plain heap that has to give every
+answer the same, and tangled moves beside a version that goes byte by byte. One script moves the
+230 MB recording in five ways, and another checks the answers in five minutes of the live set.
+Indexes, arithmetic and the room for a block's pieces and for the holes are checked at run time.
