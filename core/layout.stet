@@ -46,6 +46,8 @@ pub fn Piece.at_addresses(self, addresses: Span) -> Piece? {
 
 // Fills in what this piece has of the block's bytes from `offset` on.
 pub fn Piece.read(self, memory: [u8], offset: Int, edit out: [u8]) {
+  require @address + @size <= memory.size
+
   part = @at_offsets(Span.at(offset, out.size)) else return
   edit wanted = out[part.offset - offset..][..part.size]
   stream.read_ahead(memory[@address..][..@size], part.offset - @offset, edit wanted)
@@ -53,6 +55,8 @@ pub fn Piece.read(self, memory: [u8], offset: Int, edit out: [u8]) {
 
 // Overwrites what this piece has of the block's bytes from `offset` on.
 pub fn Piece.write(self, edit memory: [u8], offset: Int, bytes: [u8]) {
+  require @address + @size <= memory.size
+
   part = @at_offsets(Span.at(offset, bytes.size)) else return
   memory[part.address..][..part.size].copy_from(bytes[part.offset - offset..][..part.size])
 }
