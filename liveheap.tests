@@ -431,10 +431,10 @@ fn Trial.take_any_step(edit self, max_budget: Int) {
   }
 }
 
-test "the heap keeps its rules through any mix of calls" (seed: u32) {
+fn try_any_mix(seed: u32, new_heap: fn(Size) -> LiveHeap) {
   var rng = random.new(seed)
   max_budget = [1, 4, 12, 60][rng.below(4)]
-  var trial = Trial { heap: LiveHeap.new(rng.between(16, 120), max_blocks: 6), rng }
+  var trial = Trial { heap: new_heap(rng.between(16, 120)), rng }
   for _ in 0..250 {
     trial.take_any_step(max_budget)
     trial.check()
@@ -443,3 +443,16 @@ test "the heap keeps its rules through any mix of calls" (seed: u32) {
   trial.tick(1 << 56)
   trial.check()
 }
+
+test "the heap keeps its rules through any mix of calls" (seed: u32) {
+  try_any_mix(seed, capacity => LiveHeap.new(capacity, max_blocks: 6))
+}
+
+// Has the records of a very large heap, of which all but the first few bytes are in use.
+fn wide_heap(capacity: Size) -> LiveHeap {
+  var holes = Holes.new(1 << 40, 6 * max_spans + 1)
+  holes.reserve(Span { start: capacity, end: 1 << 40 })
+  LiveHeap { ..LiveHeap.new(capacity, max_blocks: 6), holes, moves: Moves.new(1 << 40, 6) }
+}
+
+test "so does a heap with wide records" (seed: u32) { try_any_mix(seed, wide_heap) }
