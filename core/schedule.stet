@@ -10,17 +10,71 @@ pub type Schedule {
   pub readonly size: Size,
   done: Int = 0,      // The work that's been done since the schedule was last empty.
   finish: List<Int>,  // For each slot, what `done` will be when its job ends, or else `no_job`.
+  pub readonly by_slot: ProofOnly<List<Job?>>,
 } where size <= jobs.size
+  claim @done >= 0 and @by_slot.size == @finish.size
+
+  // The jobs are just those in `by_slot`.
+  claim every at in 0..@size {
+    job = @jobs[at]
+    job.slot < @finish.size and job.work > 0 and @by_slot[job.slot] == job
+  }
+
+  claim every slot in 0..@finish.size {
+    if @by_slot[slot] is none { @finish[slot] == no_job } else { has_job(@jobs[..@size], slot) }
+  }
+
   claim every i in 0..@size {
-    every j in 0..i { @jobs[j].deadline >= @jobs[i].deadline }
+    every j in 0..i {
+      @jobs[j].deadline >= @jobs[i].deadline
+        and @finish[@jobs[j].slot] - @jobs[j].work >= @finish[@jobs[i].slot]
+    }
+  }
+
+  // Each job starts just as the one ahead of it finishes.
+  claim every at in 0..@size {
+    start = @finish[@jobs[at].slot] - @jobs[at].work
+    start >= @done and start == if at + 1 == @size { @done } else { @finish[@jobs[at + 1].slot] }
   }
 
 const no_job = -1
 
+spec fn has_job(jobs: [Job], slot: Int) -> Bool {
+  any job in jobs { job.slot == slot }
+}
+
 pub fn Schedule.new(max_jobs: Size) -> Schedule {
+  claim result.by_slot.size == max_jobs and every job in result.by_slot { job is none }
+
   // The fillers aren't all zeros, so the lists' pages are touched now and not in a later call.
   filler = Job { slot: 0, deadline: Int.max_value(), work: 0 }
-  Schedule { jobs: List.filled(max_jobs, filler), size: 0, finish: List.filled(max_jobs, no_job) }
+  Schedule {
+    jobs: List.filled(max_jobs, filler),
+    size: 0,
+    finish: List.filled(max_jobs, no_job),
+    by_slot: proof_only(range_list(0, max_jobs).map(_ => none)),
+  }
+}
+
+// The work that a slot's job has left, or 0 if it has no job.
+pub spec fn Schedule.work_of(self, slot: Int) -> Int {
+  if @by_slot.get(slot) is some(some(job)) { job.work } else { 0 }
+}
+
+// How much work will have been done when a slot's job ends, or 0 if it has no job.
+pub spec fn Schedule.wait_of(self, slot: Int) -> Int {
+  if @work_of(slot) > 0 { @finish[slot] - @done } else { 0 }
+}
+
+// A job that has an earlier deadline ends before one that has a later deadline gets any work done.
+pub proof fn earlier_deadlines_end_first(schedule: Schedule) {
+  claim every first, a in schedule.by_slot {
+    every second, b in schedule.by_slot {
+      if a is some(urgent) and b is some(other) and urgent.deadline < other.deadline {
+        schedule.wait_of(first) <= schedule.wait_of(second) - other.work
+      }
+    }
+  }
 }
 
 pub spec fn Schedule.pending(self) -> [Job] { @jobs[..@size] }
@@ -28,8 +82,16 @@ pub spec fn Schedule.pending(self) -> [Job] { @jobs[..@size] }
 // The job with the earliest deadline. Of several, it's the one that was given that deadline first.
 pub fn Schedule.most_urgent(self) -> Job? {
   claim (result is none) == (@size == 0)
+  claim if result is none {
+    every job in @by_slot { job is none }
+  }
+
   claim if result is some(first) {
-    @pending().has(first) and every job in @pending() { first.deadline <= job.deadline }
+    @by_slot.get(first.slot) == some(first)
+      and 0 < first.work == @wait_of(first.slot)
+      and every other in @by_slot {
+        if other is some(job) { first.deadline <= job.deadline }
+      }
   }
 
   @jobs[..@size].last()
@@ -38,15 +100,12 @@ pub fn Schedule.most_urgent(self) -> Job? {
 // Adds a job, or replaces the work of the one that its slot already has. A job keeps the earlier
 // of its deadlines, or a block that grew on every tick could put its own move off forever.
 pub fn Schedule.put(edit self, job: Job) {
-  require job.work > 0
+  require job.work > 0, job.slot < @finish.size
+  spec deadline = min((old @by_slot)[job.slot]?.deadline else job.deadline, job.deadline)
+  claim @by_slot == (old @by_slot).with_item_at(job.slot, Job { ..job, deadline })
 
   if @position(job.slot) is some(at) {
-    if @jobs[at].deadline <= job.deadline {
-      @delay(at + 1, job.work - @jobs[at].work)
-      @jobs[at].work = job.work
-      return
-    }
-
+    if @jobs[at].deadline <= job.deadline { return @set_work(at, job.work) }
     @remove_at(at)
   }
 
@@ -55,17 +114,29 @@ pub fn Schedule.put(edit self, job: Job) {
 
 // Drops a slot's job, if it has one.
 pub fn Schedule.remove(edit self, slot: u32) {
+  require slot < @finish.size
+  claim @by_slot == (old @by_slot).with_item_at(slot, none)
+
   if @position(slot) is some(at) { @remove_at(at) }
 }
 
 // Counts work as done on the most urgent job, and drops the job if that finishes it.
 pub fn Schedule.record_work(edit self, work: Int) {
-  require @size > 0, work <= @jobs[@size - 1].work
+  require @size > 0, 0 <= work <= @jobs[@size - 1].work
+  claim (old self).most_urgent() is some(job)
+    and @by_slot == (old @by_slot).with_item_at(
+      job.slot,
+      if work < job.work { Job { ..job, work: job.work - work } } else { none },
+    )
+
+  claim every slot in 0..@by_slot.size { @wait_of(slot) == max((old self).wait_of(slot) - work, 0) }
 
   @done += work
   @jobs[@size - 1].work -= work
-  if @jobs[@size - 1].work == 0 {
-    @finish[@jobs[@size - 1].slot] = no_job
+  job = @jobs[@size - 1]
+  @by_slot = proof_only(@by_slot.with_item_at(job.slot, if job.work > 0 { job } else { none }))
+  if job.work == 0 {
+    @finish[job.slot] = no_job
     @size -= 1
     if @size == 0 { @done = 0 }
   }
@@ -73,35 +144,75 @@ pub fn Schedule.record_work(edit self, work: Int) {
 
 // The work of a slot's job and of all that come before it, or 0 if the slot has no job.
 pub fn Schedule.work_through(self, slot: u32) -> Int {
+  require slot < @finish.size
+  claim result == @wait_of(slot) and result >= @work_of(slot) >= 0
+
   if @finish[slot] == no_job { 0 } else { @finish[slot] - @done }
 }
 
 // Every job has some work, so no two finish together.
 fn Schedule.position(self, slot: u32) -> Int? {
+  require slot < @finish.size
+  claim (result is none) == (@by_slot[slot] is none)
+  claim if result is some(at) { 0 <= at < @size and @jobs[at].slot == slot }
+
   finish = @finish[slot]
   if finish == no_job { return none }
   @jobs[..@size].partition_point(job => @finish[job.slot] > finish)
 }
 
+fn Schedule.set_work(edit self, at: Int, work: Int) {
+  proved require 0 <= at < @size and work > 0
+  spec job = (old @jobs)[at]
+  claim @by_slot == (old @by_slot).with_item_at(job.slot, Job { ..job, work })
+
+  delay(edit @finish, @jobs[..at + 1], work - @jobs[at].work)
+  @jobs[at].work = work
+  @by_slot = proof_only(@by_slot.with_item_at(@jobs[at].slot, @jobs[at]))
+}
+
 fn Schedule.insert(edit self, job: Job) {
+  proved require job.work > 0 and job.slot < @finish.size and @by_slot[job.slot] is none
+  claim @by_slot == (old @by_slot).with_item_at(job.slot, job)
+
   at = @jobs[..@size].partition_point(other => other.deadline > job.deadline)
   start = if at == @size { @done } else { @finish[@jobs[at].slot] }
   @finish[job.slot] = start + job.work
-  @delay(at, job.work)
+  delay(edit @finish, @jobs[..at], job.work)
   @jobs.copy_items(at, at + 1, @size - at)
   @jobs[at] = job
   @size += 1
+  @by_slot = proof_only(@by_slot.with_item_at(job.slot, job))
 }
 
 fn Schedule.remove_at(edit self, at: Int) {
-  @finish[@jobs[at].slot] = no_job
-  @delay(at, -@jobs[at].work)
+  proved require 0 <= at < @size
+  claim @by_slot == (old @by_slot).with_item_at((old @jobs)[at].slot, none)
+
+  job = @jobs[at]
+  @finish[job.slot] = no_job
+  delay(edit @finish, @jobs[..at], -job.work)
   @jobs.copy_items(at + 1, at, @size - at - 1)
   @size -= 1
+  @by_slot = proof_only(@by_slot.with_item_at(job.slot, none))
 }
 
-// Puts the least urgent `count` jobs off by this much work, which may be negative.
-fn Schedule.delay(edit self, count: Int, work: Int) {
+// Puts some jobs off by this much work, which may be negative.
+fn delay(edit finish: [Int], jobs: [Job], work: Int) {
+  proved require every i in 0..jobs.size {
+    jobs[i].slot < finish.size and every j in 0..i { jobs[j].slot != jobs[i].slot }
+  }
+
+  claim every slot in 0..finish.size {
+    finish[slot] == (old finish)[slot] + if has_job(jobs, slot) { work } else { 0 }
+  }
+
   if work == 0 { return }
-  for job in @jobs[..count] { @finish[job.slot] += work }
+  for at, job in jobs {
+    invariant every slot in 0..finish.size {
+      finish[slot] == (old finish)[slot] + if has_job(jobs[..at], slot) { work } else { 0 }
+    }
+
+    finish[job.slot] += work
+  }
 }
