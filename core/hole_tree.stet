@@ -91,10 +91,24 @@ pub fn Tree.reshape(edit self, hole: Position, start: Int, end: Int) {
 
 // Adds a hole just after the one that `locate` finds for its start.
 pub fn Tree.insert_after(edit self, hole: Position, start: Int, end: Int) {
-  @insert(hole.leaf, hole.at + 1, W.from_int(start), W.from_int(end - start), child: nil)
+  var leaf = hole.leaf, at = hole.at + 1
+  if @count(leaf) == width {
+    upper = @split(leaf)
+    if at > min_count { (leaf, at) = (upper, at - min_count) }
+  }
+
+  @add_hole(leaf, at, start, end)
+  @refresh(leaf)
 }
 
-pub fn Tree.remove(edit self, hole: Position) { @remove_entry(hole.leaf, hole.at) }
+pub fn Tree.remove(edit self, hole: Position) {
+  @drop_hole(hole)
+  @refresh(hole.leaf)
+
+  var id = hole.leaf
+  while id != @root and @count(id) < min_count { id = @refill(id) }
+  if id == @root and not @is_leaf(id) and @count(id) == 1 { @drop_root() }
+}
 
 inline fn Tree.is_leaf(self, id: NodeId) -> Bool { id >= @children.size }
 
@@ -136,69 +150,102 @@ simd fn Tree.refresh(edit self, changed: NodeId) {
   @largest = @largest_in(id).to_number()
 }
 
-fn Tree.insert(edit self, id: NodeId, at: Int, start: W, size: W, child: NodeId) {
-  if @count(id) == width {
-    // allow(may-not-terminate): a split inserts into the level above, and stops at the root.
-    upper = @split(id)
-    if at > min_count { return @insert(upper, at - min_count, start, size, child) }
-  }
-
-  @open_gap(id, at, 1)
-  @nodes[id].starts[at] = start
-  @nodes[id].sizes[at] = size
-  if not @is_leaf(id) { @adopt(id, at, child) }
-  @refresh(id)
+// The leaf has to have room.
+inline fn Tree.add_hole(edit self, leaf: NodeId, at: Int, start: Int, end: Int) {
+  @open_gap(leaf, at, 1)
+  @nodes[leaf].starts[at] = W.from_int(start)
+  @nodes[leaf].sizes[at] = W.from_int(end - start)
 }
 
-// Moves the upper half of a full node to a new one, and returns that.
+inline fn Tree.drop_hole(edit self, hole: Position) { @close_gap(hole.leaf, hole.at, 1) }
+
+// Moves the upper half of a full node to a new one, and returns that. It makes room above first, so
+// that the tree is whole between one level's split and the next.
 fn Tree.split(edit self, id: NodeId) -> NodeId {
   if id == @root {
-    @root = @take_node(is_leaf: false)
-    @insert(@root, 0, @nodes[id].starts[0], @largest_in(id), id)
+    @add_root()
+  } else if @count(@headers[id].parent) == width {
+    // allow(may-not-terminate): each split is a level higher, and they stop at the root.
+    _ = @split(@headers[id].parent)
   }
 
-  upper = @take_node(@is_leaf(id))
-  @transfer(id, min_count, upper, 0, min_count)
-  parent = @headers[id].parent
-  @insert(parent, @place_in(parent, id) + 1, @nodes[upper].starts[0], @largest_in(upper), upper)
-  @refresh(id)
+  upper = @halve(id)
+  @refresh(@headers[id].parent)
   upper
 }
 
-fn Tree.remove_entry(edit self, id: NodeId, at: Int) {
-  @close_gap(id, at, 1)
-
-  // allow(may-not-terminate): a join removes from the level above, and stops at the root.
-  if id != @root and @count(id) < min_count { return @refill(id) }
-
-  if not @is_leaf(id) and @count(id) == 1 {
-    @root = @children[id][0]
-    @close_gap(id, 0, 1)
-    @give_back(id)
-    @refresh(@root)
-  } else {
-    @refresh(id)
-  }
+// Puts a new root above the old one, which is its only child.
+fn Tree.add_root(edit self) {
+  child = @root
+  @root = @take_node(is_leaf: false)
+  @add_child(@root, 0, child)
 }
 
-// Joins a node that's too small to a sibling, or shares their entries out evenly.
-fn Tree.refill(edit self, id: NodeId) {
+// The root has to have only one child, which takes its place.
+fn Tree.drop_root(edit self) {
+  id = @root
+  @root = @children[id][0]
+  @close_gap(id, 0, 1)
+  @give_back(id)
+}
+
+// Splits a node whose parent has room.
+fn Tree.halve(edit self, id: NodeId) -> NodeId {
+  parent = @headers[id].parent
+  at = @place_in(parent, id)
+  upper = @take_node(@is_leaf(id))
+  @transfer(id, min_count, upper, 0, min_count)
+  @summarize(parent, at)
+  @add_child(parent, at + 1, upper)
+  upper
+}
+
+// Joins a node that's too small to a sibling, or shares their entries out evenly. Returns their
+// parent, which may now be too small itself.
+fn Tree.refill(edit self, id: NodeId) -> NodeId {
   parent = @headers[id].parent
   at = max(@place_in(parent, id), 1)
+  total = @count(@children[parent][at - 1]) + @count(@children[parent][at])
+  if total < width { @join(parent, at) } else { @share(parent, at, total / 2) }
+  @refresh(parent)
+  parent
+}
+
+// Moves all of a child's entries to the child before it.
+fn Tree.join(edit self, parent: NodeId, at: Int) {
   lower = @children[parent][at - 1]
   upper = @children[parent][at]
-  total = @count(lower) + @count(upper)
-  kept = if total < width { total } else { total / 2 }
+  @transfer(upper, 0, lower, @count(lower), @count(upper))
+  @summarize(parent, at - 1)
+  @close_gap(parent, at, 1)
+  @give_back(upper)
+}
+
+// Moves entries between a child and the child before it, which is left with `kept` of them.
+fn Tree.share(edit self, parent: NodeId, at: Int, kept: Int) {
+  lower = @children[parent][at - 1]
+  upper = @children[parent][at]
   if kept > @count(lower) {
     @transfer(upper, 0, lower, @count(lower), kept - @count(lower))
   } else {
     @transfer(lower, kept, upper, 0, @count(lower) - kept)
   }
 
-  @refresh(lower)
-  if kept < total { return @refresh(upper) }
-  @give_back(upper)
-  @remove_entry(parent, at)
+  @summarize(parent, at - 1)
+  @summarize(parent, at)
+}
+
+fn Tree.add_child(edit self, parent: NodeId, at: Int, child: NodeId) {
+  @open_gap(parent, at, 1)
+  @adopt(parent, at, child)
+  @summarize(parent, at)
+}
+
+// Brings a branch's entry up to date with its child.
+fn Tree.summarize(edit self, parent: NodeId, at: Int) {
+  child = @children[parent][at]
+  @nodes[parent].starts[at] = @nodes[child].starts[0]
+  @nodes[parent].sizes[at] = @largest_in(child)
 }
 
 // Moves entries from one node to another of the same kind.
