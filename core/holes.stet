@@ -1,6 +1,6 @@
 // The free parts of the heap's memory. Every call takes logarithmic time, even at its worst.
 
-import ./hole_tree { Position, Tree }
+import ./hole_tree { Position, Tree, is_in_order, largest_is_right }
 import ./word { Word, is_narrow }
 
 // The addresses from start up to, but not including, end.
@@ -10,14 +10,68 @@ pub fn Span.at(start: Int, size: Int) -> Span { Span { start, end: start + size 
 
 pub fn Span.size(self) -> Int { @end - @start }
 
+pub spec fn Span.has(self, address: Int) -> Bool { @start <= address < @end }
+
 type AnyTree = narrow(Tree<u32>) | wide(Tree<Int>)
 
+spec fn AnyTree.spans(self) -> [Span] {
+  match self {
+    :narrow(tree) => tree.holes
+    :wide(tree) => tree.holes
+  }
+}
+
 // No two holes touch.
-pub type Holes { tree: AnyTree, capacity: Size }
+pub type Holes { tree: AnyTree, pub readonly capacity: Size }
+  claim match @tree {
+    :narrow(tree) => is_sound(tree) and @capacity < u32.max_value()
+    :wide(tree) => is_sound(tree)
+  }
+
+  claim every address: Int {
+    if covers(@tree.spans(), address) { 0 <= address < @capacity }
+  }
+
+spec fn is_sound<W: Word>(tree: Tree<W>) -> Bool { tree.is_valid() and is_in_order(tree.holes) }
+
+spec fn covers(holes: [Span], address: Int) -> Bool {
+  any hole in holes { hole.has(address) }
+}
+
+// Whether an address is recorded as free. Every call is proved to keep to this record.
+pub spec fn Holes.has(self, address: Int) -> Bool {
+  opaque
+
+  claim if result { 0 <= address < @capacity }
+
+  covers(@tree.spans(), address)
+}
+
+pub spec fn Holes.has_all(self, span: Span) -> Bool {
+  every address in span.start..span.end { @has(address) }
+}
+
+pub spec fn Holes.has_run(self, start: Int, size: Int) -> Bool {
+  every address in start..start + size { @has(address) }
+}
+
+// Whether this many free bytes lie in a row anywhere.
+pub spec fn Holes.has_room_for(self, size: Int) -> Bool {
+  opaque
+
+  any start in 0..@capacity { @has_run(start, size) }
+}
+
+pub spec fn Holes.is_without(self, before: Holes, span: Span) -> Bool {
+  @capacity == before.capacity and every address: Int {
+    @has(address) == (before.has(address) and not span.has(address))
+  }
+}
 
 // Starts with all the memory free. The caller must never make more than max_holes holes.
 pub fn Holes.new(capacity: Size, max_holes: Size) -> Holes {
   require max_holes >= 1
+  claim result.capacity == capacity and result.has_all(Span { start: 0, end: capacity })
 
   // There's a byte in use between each hole and the next.
   room = min(max_holes, capacity / 2 + 1)
@@ -29,6 +83,11 @@ pub fn Holes.new(capacity: Size, max_holes: Size) -> Holes {
 
 // The hole that has this address, which is none if it's in use or outside the memory.
 pub fn Holes.hole_at(self, address: Int) -> Span? {
+  claim (result is not none) == @has(address)
+  claim if result is some(hole) {
+    hole.has(address) and @has_all(hole) and not @has(hole.start - 1) and not @has(hole.end)
+  }
+
   if not 0 <= address < @capacity { return none }
   match @tree {
     :narrow(tree) => hole_at(tree, address)
@@ -38,11 +97,17 @@ pub fn Holes.hole_at(self, address: Int) -> Span? {
 
 // Whether all of a span is free, as an empty one always is.
 pub fn Holes.is_free(self, span: Span) -> Bool {
+  claim if span.start <= span.end { result == @has_all(span) }
+
   span.size() == 0 or @hole_at(span.start) is some(hole) and span.end <= hole.end
 }
 
 // The first of the largest holes, if it has at least `size` bytes.
 pub fn Holes.widest_fit(self, size: Int) -> Span? {
+  claim if result is none and size > 0 { not @has_room_for(size) }
+  claim if result is some(hole) { hole.end - hole.start >= max(size, 1) and @has_all(hole) }
+
+  proof room_is_in_one_hole(self, size)
   match @tree {
     :narrow(tree) => widest_fit(tree, size)
     :wide(tree) => widest_fit(tree, size)
@@ -52,7 +117,15 @@ pub fn Holes.widest_fit(self, size: Int) -> Span? {
 // Reserves the start of the first hole that has at least `size` bytes, if there is one.
 pub fn Holes.reserve_first_fit(edit self, size: Int) -> Span? {
   require size > 0
+  claim if result is none { not (old self).has_room_for(size) }
 
+  claim if result is some(span) {
+    span.end - span.start == size and (old self).has_all(span) and @is_without(old self, span)
+  } else {
+    identical(self, old self)
+  }
+
+  proof room_is_in_one_hole(self, size)
   match edit @tree {
     :narrow(tree) => reserve_first_fit(edit tree, size)
     :wide(tree) => reserve_first_fit(edit tree, size)
@@ -61,6 +134,10 @@ pub fn Holes.reserve_first_fit(edit self, size: Int) -> Span? {
 
 // Marks a span as used if all of it is free, and says whether it was.
 pub fn Holes.reserve_if_free(edit self, span: Span) -> Bool {
+  proved require span.start <= span.end
+  claim result == (old self).has_all(span)
+  claim if result { @is_without(old self, span) } else { identical(self, old self) }
+
   if span.size() == 0 { return true }
   span.start < @capacity and match edit @tree {
     :narrow(tree) => reserve_if_free(edit tree, span)
@@ -70,11 +147,21 @@ pub fn Holes.reserve_if_free(edit self, span: Span) -> Bool {
 
 // Marks a span as used. All of it has to be free.
 pub fn Holes.reserve(edit self, span: Span) {
+  proved require span.start <= span.end
+  claim (old self).has_all(span) and @is_without(old self, span)
+
   if not @reserve_if_free(span) { panic("only free memory is reserved") }
 }
 
 // Marks a span as free, and joins it to the holes that it touches. All of it has to be in use.
 pub fn Holes.release(edit self, span: Span) {
+  proved require span.start == span.end or 0 <= span.start < span.end <= @capacity
+  proved require every address in span.start..span.end { not @has(address) }
+  claim @capacity == old @capacity
+  claim every address: Int {
+    @has(address) == ((old self).has(address) or span.has(address))
+  }
+
   if span.size() == 0 { return }
   match edit @tree {
     :narrow(tree) => release(edit tree, span)
@@ -83,17 +170,46 @@ pub fn Holes.release(edit self, span: Span) {
 }
 
 fn hole_at<W: Word>(tree: Tree<W>, address: Int) -> Span? {
+  proved require is_sound(tree) and address < W.beyond().to_number()
+  claim if result is some(hole) {
+    hole.has(address) and tree.holes.has(hole)
+  } else {
+    not covers(tree.holes, address)
+  }
+
   hole = tree.locate(address)
   if hole.at < 0 or tree.end(hole) <= address { return none }
   Span { start: tree.start(hole), end: tree.end(hole) }
 }
 
 fn widest_fit<W: Word>(tree: Tree<W>, size: Int) -> Span? {
+  claim if result is none {
+    every hole in tree.holes { hole.end - hole.start < max(size, 1) }
+  }
+
+  proved require tree.is_valid()
+  claim if result is some(hole) {
+    tree.holes.has(hole) and hole.end - hole.start >= max(size, 1)
+  }
+
+  proof largest_is_right(tree)
   if tree.largest < max(size, 1) { return none }
   Span.at(tree.start(tree.first_fit(tree.largest)), tree.largest)
 }
 
 fn reserve_first_fit<W: Word>(edit tree: Tree<W>, size: Int) -> Span? {
+  claim if result is none {
+    every hole in tree.holes { hole.end - hole.start < size }
+  }
+
+  proved require is_sound(tree) and size > 0
+  claim if result is some(span) {
+    span.end - span.start == size and is_carved(tree, old tree, span)
+  } else {
+    identical(tree, old tree)
+  }
+
+  proof largest_is_right(tree)
   if tree.largest < size { return none }
   hole = tree.first_fit(size)
   span = Span.at(tree.start(hole), size)
@@ -102,7 +218,20 @@ fn reserve_first_fit<W: Word>(edit tree: Tree<W>, size: Int) -> Span? {
 }
 
 fn reserve_if_free<W: Word>(edit tree: Tree<W>, span: Span) -> Bool {
+  proved require is_sound(tree) and span.start < span.end and span.start < W.beyond().to_number()
+  claim if result {
+    is_carved(tree, old tree, span)
+  } else {
+    identical(tree, old tree)
+      and any address in span.start..span.end { not covers(tree.holes, address) }
+  }
+
   hole = tree.locate(span.start)
+  prove if hole.at >= 0 {
+    not covers(tree.holes, max(span.start, tree.holes[tree.index_of(hole)].end))
+  }
+
+  prove if hole.at < 0 { not covers(tree.holes, span.start) }
   if hole.at < 0 or tree.end(hole) < span.end { return false }
   carve(edit tree, hole, span)
   true
@@ -110,6 +239,11 @@ fn reserve_if_free<W: Word>(edit tree: Tree<W>, span: Span) -> Bool {
 
 // Takes a span out of a hole.
 fn carve<W: Word>(edit tree: Tree<W>, hole: Position, span: Span) {
+  proved require is_sound(tree) and tree.has_position(hole) and hole.at >= 0
+  proved require tree.holes.get(tree.index_of(hole)) is some(it)
+    and it.start <= span.start < span.end <= it.end
+  claim is_carved(tree, old tree, span)
+
   start = tree.start(hole)
   end = tree.end(hole)
   if start < span.start {
@@ -123,6 +257,17 @@ fn carve<W: Word>(edit tree: Tree<W>, hole: Position, span: Span) {
 }
 
 fn release<W: Word>(edit tree: Tree<W>, span: Span) {
+  proved require is_sound(tree) and span.start < span.end < W.beyond().to_number()
+  proved require every address in span.start..span.end { not covers(tree.holes, address) }
+  claim is_sound(tree)
+  claim every address: Int {
+    covers(tree.holes, address) == (covers(old tree.holes, address) or span.has(address))
+  }
+
+  prove every hole in tree.holes { hole.end <= span.start or span.end <= hole.start } by {
+    prove covers(tree.holes, max(hole.start, span.start))
+  }
+
   last = tree.locate(span.end)
   if last.at < 0 or tree.end(last) < span.start {
     return tree.insert_after(last, span.start, span.end)
@@ -137,5 +282,30 @@ fn release<W: Word>(edit tree: Tree<W>, span: Span) {
     tree.remove(last)
   } else {
     tree.reshape(last, span.start, tree.end(last))
+  }
+}
+
+spec fn is_carved<W: Word>(tree: Tree<W>, before: Tree<W>, span: Span) -> Bool {
+  is_sound(tree) and every address: Int {
+    if span.has(address) {
+      covers(before.holes, address) and not covers(tree.holes, address)
+    } else {
+      covers(tree.holes, address) == covers(before.holes, address)
+    }
+  }
+}
+
+proof fn room_is_in_one_hole(holes: Holes, size: Int) {
+  claim if size > 0 and holes.has_room_for(size) {
+    any hole in holes.tree.spans() { hole.end - hole.start >= size }
+  }
+
+  if size > 0
+      and range_list(0, holes.capacity).first_where(start => holes.has_run(start, size))
+        is some(start) {
+    prove holes.has(start)
+    if holes.tree.spans().first_where(hole => hole.has(start)) is some(hole) {
+      prove not holes.has(hole.end)
+    }
   }
 }
