@@ -4,6 +4,7 @@ pub module
 
 import ./core/holes { Holes, Span }
 import ./core/layout { Layout, max_pieces, max_spans }
+import ./core/memory { Memory }
 import ./core/move { Move }
 import ./core/moves { Moves }
 import ./core/placement { has_room, room_around, separate_place, sliding_place }
@@ -42,7 +43,7 @@ const slots_in_a_cache_line = 2
 const slots_warmed_by_a_tick = 64
 
 pub type LiveHeap {
-  memory: List<u8>,
+  memory: Memory,
   holes: Holes,
   slots: List<Slot>,
   first_vacant: u32,  // This is slots.size if there's no vacant slot.
@@ -59,7 +60,7 @@ const unwritten: u8 = 1
 // Makes a heap with `capacity` bytes for its blocks. This is the only call that allocates.
 pub fn LiveHeap.new(capacity: Size, max_blocks: BlockCount = 1024) -> LiveHeap {
   LiveHeap {
-    memory: List.filled(capacity, unwritten),
+    memory: Memory.new(List.filled(capacity, unwritten)),
     holes: Holes.new(capacity, max_blocks * max_spans + 1),
     slots: List.filled_by(max_blocks, slot => Slot { next_vacant: u32(slot + 1) }),
     first_vacant: 0,
@@ -72,7 +73,7 @@ pub fn LiveHeap.new(capacity: Size, max_blocks: BlockCount = 1024) -> LiveHeap {
 pub fn LiveHeap.allocate(edit self, size: Size) -> Block fails Refusal {
   claim never allocates
   claim never frees
-  claim @memory == old @memory
+  claim identical(@memory, old @memory)
   claim if fails { identical(self, old self) }
 
   slot = @first_vacant
@@ -90,7 +91,7 @@ pub fn LiveHeap.allocate(edit self, size: Size) -> Block fails Refusal {
 pub fn LiveHeap.free(edit self, block: Block) fails Refusal {
   claim never allocates
   claim never frees
-  claim @memory == old @memory
+  claim identical(@memory, old @memory)
   claim if fails { identical(self, old self) }
 
   slot = @slot_of(block)
@@ -120,9 +121,9 @@ pub fn LiveHeap.read(self, block: Block, offset: Int, edit out: [u8]) fails Refu
   entry = @slots[@slot_of(block)]
   if not 0 <= offset <= entry.home.size() - out.size { fail :out_of_range }
   if entry.is_moving {
-    @moves.read(block.slot, entry.home, @memory, offset, edit out)
+    @moves.read(block.slot, entry.home, @memory.bytes, offset, edit out)
   } else {
-    stream.read_ahead(@memory[entry.home.start..entry.home.end], offset, edit out)
+    stream.read_ahead(@memory.bytes[entry.home.start..entry.home.end], offset, edit out)
   }
 }
 
@@ -137,14 +138,14 @@ pub fn LiveHeap.write(edit self, block: Block, offset: Int, bytes: [u8]) fails R
   if entry.is_moving {
     @moves.write(block.slot, entry.home, edit @memory, offset, bytes)
   } else {
-    @memory[entry.home.start + offset..][..bytes.size].copy_from(bytes)
+    @memory.store(entry.home.start + offset, bytes)
   }
 }
 
 // Lends all of a block's bytes, to read or change in place. It's none while the block is moving.
 pub fn LiveHeap.view(self, block: Block) -> edit [u8]? fails Refusal {
   entry = @slots[@slot_of(block)]
-  if entry.is_moving { none } else { @memory[entry.home.start..entry.home.end] }
+  if entry.is_moving { none } else { @memory.lend(entry.home) }
 }
 
 // Changes a block's size, and keeps the bytes that still fit. New bytes aren't cleared.
@@ -156,7 +157,7 @@ pub fn LiveHeap.view(self, block: Block) -> edit [u8]? fails Refusal {
 pub fn LiveHeap.resize(edit self, block: Block, size: Size, deadline: Int) fails Refusal {
   claim never allocates
   claim never frees
-  claim @memory == old @memory
+  claim identical(@memory, old @memory)
   claim if fails { identical(self, old self) }
 
   // A contiguous block that shrinks, or that has free memory to grow into, stays where it stands.
@@ -203,7 +204,7 @@ pub fn LiveHeap.tick(edit self, budget: Size) -> ignorable Int {
     job = @schedule.most_urgent() else break
     allowance = min(job.work, budget - used)
     home = @slots[job.slot].home
-    @moves.advance(job.slot, home, edit @memory, allowance, span => @holes.release(span))
+    @moves.advance(job.slot, home, edit @memory, allowance, edit @holes)
     @schedule.record_work(allowance)
     @slots[job.slot].is_moving = allowance < job.work
     used += allowance

@@ -157,7 +157,7 @@ test "a block slides into the hole before it, with not a byte to spare" {
     heap.tick(budget)
   }
 
-  expect heap.memory.utf8_lossy() == "guitarist" and heap.view(block) is not none
+  expect heap.memory.bytes.utf8_lossy() == "guitarist" and heap.view(block) is not none
 }
 
 test "a byte can be written while it's halfway through a swap" {
@@ -170,7 +170,7 @@ test "a byte can be written while it's halfway through a swap" {
   heap.write(block, 2, "c")
   expect heap.text(block) == "abc"
   heap.tick(100)
-  expect heap.memory.utf8_lossy() == "abc"
+  expect heap.memory.bytes.utf8_lossy() == "abc"
 }
 
 // Takes the byte after a block's home, so that the block can't grow there.
@@ -287,7 +287,7 @@ type Trial { heap: LiveHeap, plain: List<PlainBlock> = [], rng: random.Rng, turn
 
 // Says which block holds each byte of memory, and checks that no byte is held twice or lost.
 fn Trial.owners(self) -> List<Block?> {
-  var owners = List<Block?>.filled(@heap.memory.size, none)
+  var owners = List<Block?>.filled(@heap.memory.bytes.size, none)
   for plain in @plain {
     @heap.move_of(plain.block.slot).layout.each_span(span => {
       for at in span.start..span.end {
@@ -348,17 +348,17 @@ fn Trial.resize(edit self, index: Int, size: Size, deadline: Int) {
   origin = @heap.move_of(block.slot).origin
   is_usable = @owners().map(owner => owner is none or owner == block)
   fits_in_place = address + size <= is_usable.size and not is_usable[address..][..size].has(false)
-  memory = copy @heap.memory
+  memory = copy @heap.memory.bytes
   outlook = @outlook()
 
   @heap.resize(block, size, deadline) catch refusal {
     expect refusal == if has_run(is_usable, size) { :too_scattered } else { :no_room }
     expect refusal == :no_room or @heap.piece_count(block) > max_pieces / 2
-    expect @heap.memory == memory and @outlook() == outlook
+    expect @heap.memory.bytes == memory and @outlook() == outlook
     return
   }
 
-  expect @heap.memory == memory
+  expect @heap.memory.bytes == memory
   if fits_in_place and not was_moving {
     expect @heap.address(block) == address and not @is_moving(block)
   }
@@ -381,7 +381,7 @@ fn Trial.tick(edit self, budget: Size) {
   used = @heap.tick(budget)
 
   var changed = 0
-  for at, byte in @heap.memory { changed += Int(byte != before.heap.memory[at]) }
+  for at, byte in @heap.memory.bytes { changed += Int(byte != before.heap.memory.bytes[at]) }
   expect changed <= used <= budget
   expect used == budget or not @plain.any(plain => @is_moving(plain.block))
 
@@ -415,7 +415,7 @@ fn Trial.check(edit self) {
 }
 
 fn Trial.take_any_step(edit self, max_budget: Int) {
-  scale = @heap.memory.size / 8
+  scale = @heap.memory.bytes.size / 8
   if @plain.is_empty() { return @allocate(@rng.between(0, scale)) }
 
   index = @rng.below(@plain.size)

@@ -4,6 +4,7 @@
 // block's *home* is the span of addresses that it will have when the move is over.
 
 import ./holes { Span }
+import ./memory { Memory }
 import ./stream
 
 // Each retarget of an unfinished move leaves the block in about two more pieces. The limit is what
@@ -54,11 +55,11 @@ pub fn Piece.read(self, memory: [u8], offset: Int, edit out: [u8]) {
 }
 
 // Overwrites what this piece has of the block's bytes from `offset` on.
-pub fn Piece.write(self, edit memory: [u8], offset: Int, bytes: [u8]) {
-  require @address + @size <= memory.size
+pub fn Piece.write(self, edit memory: Memory, offset: Int, bytes: [u8]) {
+  require @address + @size <= memory.bytes.size
 
   part = @at_offsets(Span.at(offset, bytes.size)) else return
-  memory[part.address..][..part.size].copy_from(bytes[part.offset - offset..][..part.size])
+  memory.store(part.address, bytes[part.offset - offset..][..part.size])
 }
 
 // The first `count` pieces are in order of offset, and cover the block. None is empty, no two share
@@ -88,7 +89,7 @@ pub fn Layout.push(edit self, piece: Piece) {
 
 pub fn Layout.pieces(self) -> [Piece] { @slots[..@count] }
 
-pub fn Layout.write(self, edit memory: [u8], offset: Int, bytes: [u8]) {
+pub fn Layout.write(self, edit memory: Memory, offset: Int, bytes: [u8]) {
   for piece in @pieces() { piece.write(edit memory, offset, bytes) }
 }
 

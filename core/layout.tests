@@ -1,8 +1,8 @@
 fn span(start: Int, end: Int) -> Span { Span { start, end } }
 
-fn Layout.text(self, memory: [u8]) -> Text {
+fn Layout.text(self, memory: Memory) -> Text {
   var out = List.filled(@home.size(), u8(0))
-  for piece in @pieces() { piece.read(memory, 0, edit out) }
+  for piece in @pieces() { piece.read(memory.bytes, 0, edit out) }
   out.utf8_lossy()
 }
 
@@ -20,10 +20,10 @@ fn just_begun() -> Layout {
 }
 
 test "each byte is read and written where it is now" {
-  var memory = copy "............".bytes
+  var memory = Memory.new(copy "............".bytes)
   layout = just_begun()
   layout.write(edit memory, 0, "abcdef")
-  expect memory.utf8_lossy() == ".bcd..a...ef"
+  expect memory.bytes.utf8_lossy() == ".bcd..a...ef"
 
   layout.write(edit memory, 3, "DE")
   expect layout.text(memory) == "abcDEf"
@@ -42,9 +42,9 @@ test "the pieces become one when the last stray comes home" {
 }
 
 test "in a slide, new bytes wait in the hole until the old ones are out of their places" {
-  var memory = copy "........".bytes
+  var memory = Memory.new(copy "........".bytes)
   layout = try Layout.contiguous(span(2, 7)).retargeted(span(0, 8))
   layout.write(edit memory, 0, "abcdeXYZ")
-  expect memory.utf8_lossy() == "XYabcdeZ"
+  expect memory.bytes.utf8_lossy() == "XYabcdeZ"
   expect layout.spans() == [span(0, 8)]
 }

@@ -1,7 +1,8 @@
 // A block on its way to a new home.
 
-import ./holes { Span }
+import ./holes { Holes, Span }
 import ./layout { Layout, Piece }
+import ./memory { Memory }
 import ./step { next_step, stash_size, work_to_finish }
 
 // When a tick's budget runs out halfway through swapping two bytes, the second is kept here until
@@ -45,8 +46,8 @@ pub fn Move.direct_stray(self) -> Piece? {
   }
 }
 
-// Does exactly this much of the work, and reports the memory that the block leaves behind.
-pub fn Move.advance(edit self, edit memory: [u8], allowance: Int, vacate: fn(Span)) {
+// Does exactly this much of the work, and releases the memory that the block leaves behind.
+pub fn Move.advance(edit self, edit memory: Memory, allowance: Int, edit holes: Holes) {
   require 0 < allowance <= @work
 
   var left = allowance
@@ -61,7 +62,7 @@ pub fn Move.advance(edit self, edit memory: [u8], allowance: Int, vacate: fn(Spa
       @begin_swap(edit memory, piece, blocker)
       left = 0
     } else {
-      step.carry_out(@layout, edit memory, vacate)
+      step.carry_out(@layout, edit memory, edit holes)
       left -= step.cost()
     }
 
@@ -72,7 +73,7 @@ pub fn Move.advance(edit self, edit memory: [u8], allowance: Int, vacate: fn(Spa
 }
 
 // Does the first half of a swap of one byte.
-fn Move.begin_swap(edit self, edit memory: [u8], piece: Piece, blocker: Piece) {
-  @carried = CarriedByte { offset: blocker.offset, value: memory[blocker.address] }
-  memory[blocker.address] = memory[piece.address]
+fn Move.begin_swap(edit self, edit memory: Memory, piece: Piece, blocker: Piece) {
+  @carried = CarriedByte { offset: blocker.offset, value: memory.bytes[blocker.address] }
+  memory.move_bytes(piece.address, blocker.address, 1)
 }

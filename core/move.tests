@@ -1,5 +1,4 @@
 import random
-import ./holes { Holes }
 import ./layout { max_pieces, max_spans }
 import ./plain_bytes { read_all, write_at }
 
@@ -33,9 +32,9 @@ fn plain_work(layout: Layout) -> Int {
 // Sends one block all over a memory of its own, mostly by short hops, which take the most laps.
 // Returns the most pieces that it was in.
 fn tangle(seed: u32, capacity: Int, rounds: Int, max_allowance: Int) -> ignorable Int {
-  var rng = random.new(seed), memory = rng.bytes(capacity)
+  var rng = random.new(seed), memory = Memory.new(rng.bytes(capacity))
   var holes = Holes.new(capacity, max_spans + 1), move = Move.at_rest(Span.at(0, capacity / 2))
-  var plain = copy memory[..capacity / 2], most_pieces = 0
+  var plain = copy memory.bytes[..capacity / 2], most_pieces = 0
   holes.reserve(move.layout.home)
   for _ in 0..rounds {
     reach = [2, 9, capacity / 8, capacity / 2][rng.below(4)]
@@ -57,11 +56,11 @@ fn tangle(seed: u32, capacity: Int, rounds: Int, max_allowance: Int) -> ignorabl
     for _ in 0..rng.below(4) {
       if move.work == 0 { break }
       allowance = rng.between(1, min(move.work, [3, 40, max_allowance][rng.below(3)]))
-      before = copy memory
-      move.advance(edit memory, allowance, span => holes.release(span))
+      before = copy memory.bytes
+      move.advance(edit memory, allowance, edit holes)
 
       var changed = 0
-      for at, byte in memory { changed += Int(byte != before[at]) }
+      for at, byte in memory.bytes { changed += Int(byte != before[at]) }
       expect changed <= allowance
       expect move.layout.pieces().size <= min(pieces, max_pieces + 1) + 3
     }
@@ -69,15 +68,15 @@ fn tangle(seed: u32, capacity: Int, rounds: Int, max_allowance: Int) -> ignorabl
     expect read_all(move, memory) == plain
     expect move.work == plain_work(move.layout) + Int(move.carried is not none)
     if move.work == 0 {
-      expect memory[move.layout.home.start..move.layout.home.end] == plain
+      expect memory.bytes[move.layout.home.start..move.layout.home.end] == plain
     }
   }
 
   while move.work > 0 {
-    move.advance(edit memory, min(move.work, capacity / 7), span => holes.release(span))
+    move.advance(edit memory, min(move.work, capacity / 7), edit holes)
   }
 
-  expect memory[move.layout.home.start..move.layout.home.end] == plain
+  expect memory.bytes[move.layout.home.start..move.layout.home.end] == plain
   most_pieces
 }
 

@@ -3,8 +3,9 @@
 // Nearly every move is *direct*: one stray piece, outside the home, has to be copied into it. That
 // takes a small record, and needs none of the work that a `Move` does.
 
-import ./holes { Span }
+import ./holes { Holes, Span }
 import ./layout { Layout, Piece, piece_capacity }
+import ./memory { Memory }
 import ./move { CarriedByte, Move }
 import ./word { Word, is_narrow }
 
@@ -86,29 +87,36 @@ pub fn Moves.read(self, slot: u32, home: Span, memory: [u8], offset: Int, edit o
   }
 }
 
-pub fn Moves.write(edit self, slot: u32, home: Span, edit memory: [u8], offset: Int, bytes: [u8]) {
+pub fn Moves.write(
+  edit self,
+  slot: u32,
+  home: Span,
+  edit memory: Memory,
+  offset: Int,
+  bytes: [u8],
+) {
   @each_piece(slot, home, piece => piece.write(edit memory, offset, bytes))
   if edit @records[slot].route is :tangled(tangle) and edit tangle.carried is some(byte) {
     if offset <= byte.offset < offset + bytes.size { byte.value = bytes[byte.offset - offset] }
   }
 }
 
-// Does exactly this much of a move's work, and reports the memory that the block leaves behind.
+// Does exactly this much of a move's work, and releases the memory that the block leaves behind.
 pub fn Moves.advance(
   edit self,
   slot: u32,
   home: Span,
-  edit memory: [u8],
+  edit memory: Memory,
   allowance: Int,
-  vacate: fn(Span),
+  edit holes: Holes,
 ) {
   if edit @records[slot].route is :direct(stray) {
-    memory.copy_items(stray.address, home.start + stray.offset, allowance)
-    vacate(Span.at(stray.address, allowance))
+    memory.move_bytes(stray.address, home.start + stray.offset, allowance)
+    holes.release(Span.at(stray.address, allowance))
     stray = stray.without_first_bytes(allowance)
   } else {
     var move = @get(slot, home)
-    move.advance(edit memory, allowance, vacate)
+    move.advance(edit memory, allowance, edit holes)
     @put(slot, move)
   }
 }

@@ -1,5 +1,5 @@
 import random
-import ./plain_bytes { read_all, write_at }
+import ./plain_bytes { holes_around, read_all, write_at }
 
 fn summary(move: Move) -> (List<Piece>, Span, Int, Int, CarriedByte?) {
   (move.layout.pieces().list(), move.layout.home, move.origin, move.work, move.carried)
@@ -20,7 +20,7 @@ test "a move comes back as it was stored, in words of either width" (seed: u32) 
 
 test "a stored move does to memory just what the move itself would" (seed: u32) {
   var rng = random.new(seed), moves = Moves.new([60, 1 << 40][rng.below(2)], 1)
-  var memory = rng.bytes(60), move = Move.at_rest(Span.at(0, 10))
+  var memory = Memory.new(rng.bytes(60)), move = Move.at_rest(Span.at(0, 10))
   var plain_memory = copy memory
   for _ in 0..40 {
     home = Span.at(rng.below(40), rng.between(1, 20))
@@ -33,14 +33,15 @@ test "a stored move does to memory just what the move itself would" (seed: u32) 
       write_at(edit move, edit plain_memory, offset, bytes)
 
       var out = List.filled(home.size(), u8(0))
-      moves.read(0, home, memory, 0, edit out)
+      moves.read(0, home, memory.bytes, 0, edit out)
       expect out == read_all(move, plain_memory)
 
       allowance = rng.between(1, move.work)
-      var vacated = List<Span>(), plain_vacated = List<Span>()
-      moves.advance(0, home, edit memory, allowance, span => vacated.push(span))
-      move.advance(edit plain_memory, allowance, span => plain_vacated.push(span))
-      expect memory == plain_memory and vacated == plain_vacated
+      var holes = holes_around(move, memory), plain_holes = holes_around(move, memory)
+      moves.advance(0, home, edit memory, allowance, edit holes)
+      move.advance(edit plain_memory, allowance, edit plain_holes)
+      expect memory.bytes == plain_memory.bytes
+      expect every at in 0..60 { holes.hole_at(at) == plain_holes.hole_at(at) }
       if move.work > 0 { expect summary(moves.get(0, home)) == summary(move) }
     }
   }

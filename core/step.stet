@@ -7,8 +7,9 @@
 // A long piece that's a short way from home would take a great many small swaps, which repeat in
 // *laps* of that length. So a step can also be many laps at once, at the cost that they'd have had.
 
-import ./holes { Span }
+import ./holes { Holes, Span }
 import ./layout { Layout, Piece }
+import ./memory { Memory }
 
 // Laps that are carried out at once keep one lap's bytes on the stack. Longer laps are quick enough
 // one at a time.
@@ -85,18 +86,14 @@ fn laps_within(piece: Piece, length: Int, lap_cost: Int, allowance: Int) -> Laps
   Laps { piece: piece.first_bytes(count * length), length, cost: count * lap_cost }
 }
 
-// Moves the step's bytes, and reports what they vacate. The layout is the one before the step.
-pub fn Step.carry_out(self, layout: Layout, edit memory: [u8], vacate: fn(Span)) {
+// Moves the step's bytes, and releases what they vacate. The layout is the one before the step.
+pub fn Step.carry_out(self, layout: Layout, edit memory: Memory, edit holes: Holes) {
   match self {
     :fetch(piece) => {
-      memory.copy_items(piece.address, layout.home_of(piece), piece.size)
-      vacate(layout.outside_home(piece))
+      memory.move_bytes(piece.address, layout.home_of(piece), piece.size)
+      holes.release(layout.outside_home(piece))
     }
-    :swap(piece, blocker) => {
-      low = min(piece.address, blocker.address)
-      high = max(piece.address, blocker.address)
-      swap_bytes(edit memory[..high][low..][..piece.size], edit memory[high..][..piece.size])
-    }
+    :swap(piece, blocker) => memory.swap_bytes(piece.address, blocker.address, piece.size)
     :roll_down(laps) => roll_down(laps, layout, edit memory)
     :roll_up(laps) => roll_up(laps, layout, edit memory)
   }
@@ -131,39 +128,32 @@ pub fn work_to_finish(layout: Layout) -> Int {
   work
 }
 
-fn roll_down(laps: Laps, layout: Layout, edit memory: [u8]) {
+fn roll_down(laps: Laps, layout: Layout, edit memory: Memory) {
   var stash = [u8(0); stash_size]
   ahead = Span.at(layout.home_of(laps.piece), laps.length)
   for piece in layout.pieces() {
     part = piece.at_addresses(ahead) else continue
-    stash[part.address - ahead.start..][..part.size].copy_from(memory[part.address..][..part.size])
+    memory.stash(part.address, edit stash[part.address - ahead.start..][..part.size])
   }
 
-  memory.copy_items(laps.piece.address, ahead.start, laps.piece.size)
+  memory.move_bytes(laps.piece.address, ahead.start, laps.piece.size)
   for piece in layout.pieces() {
     part = piece.at_addresses(ahead) else continue
-    stashed = stash[part.address - ahead.start..][..part.size]
-    memory[part.address + laps.piece.size..][..part.size].copy_from(stashed)
+    memory.store(part.address + laps.piece.size, stash[part.address - ahead.start..][..part.size])
   }
 }
 
-fn roll_up(laps: Laps, layout: Layout, edit memory: [u8]) {
+fn roll_up(laps: Laps, layout: Layout, edit memory: Memory) {
   var stash = [u8(0); stash_size]
   start = laps.piece.address
   rolled = laps.piece.size - laps.length
-  stash[..laps.length].copy_from(memory[start + rolled..][..laps.length])
-  memory.copy_items(start, start + laps.length, rolled)
+  memory.stash(start + rolled, edit stash[..laps.length])
+  memory.move_bytes(start, start + laps.length, rolled)
 
   strays = Span.at(laps.piece.offset - laps.length, laps.length)
   for piece in layout.pieces() {
     part = piece.at_offsets(strays) else continue
-    memory.copy_items(part.address, layout.home_of(part), part.size)
-    memory[part.address..][..part.size].copy_from(stash[part.offset - strays.start..][..part.size])
+    memory.move_bytes(part.address, layout.home_of(part), part.size)
+    memory.store(part.address, stash[part.offset - strays.start..][..part.size])
   }
-}
-
-simd fn swap_bytes(edit a: [u8], edit b: [u8]) {
-  require a.size == b.size
-
-  for at in 0..a.size { (a[at], b[at]) = (b[at], a[at]) }
 }

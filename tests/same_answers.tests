@@ -4,8 +4,9 @@
 import liveheap { Block, LiveHeap, Refusal }
 import random
 import /core/holes { Span }
+import /core/memory { Memory }
 import /core/move { Move }
-import /core/plain_bytes { read_all, write_at }
+import /core/plain_bytes { holes_around, read_all, write_at }
 
 // The turn says when the block's move got its deadline, which settles ties.
 type PlainBlock { move: Move, deadline: Int = 0, turn: Int = 0 }
@@ -13,11 +14,11 @@ type PlainBlock { move: Move, deadline: Int = 0, turn: Int = 0 }
 fn PlainBlock.size(self) -> Int { @move.layout.home.size() }
 
 // It keeps no record of free memory and no schedule, but works them out from the blocks.
-type PlainHeap { memory: List<u8>, max_blocks: Int, blocks: List<PlainBlock> = [], turns: Int = 0 }
+type PlainHeap { memory: Memory, max_blocks: Int, blocks: List<PlainBlock> = [], turns: Int = 0 }
 
 // The free memory, counting that of the block at `own`.
 fn PlainHeap.holes(self, own: Int? = none) -> List<Span> {
-  var held = [Span.at(@memory.size, 1)].list(), holes = List<Span>(), start = 0
+  var held = [Span.at(@memory.bytes.size, 1)].list(), holes = List<Span>(), start = 0
   for index, block in @blocks {
     if own == index { continue }
     block.move.layout.each_span(span => if span.size() > 0 { held.push(span) })
@@ -85,7 +86,8 @@ fn PlainHeap.tick(edit self, budget: Int) -> Int {
   for index in @blocks.sorted_indexes((a, b) => (a.deadline, a.turn) < (b.deadline, b.turn)) {
     allowance = min(@blocks[index].move.work, budget - used)
     if allowance > 0 {
-      @blocks[index].move.advance(edit @memory, allowance, _ => {})
+      var unused = holes_around(@blocks[index].move, @memory)
+      @blocks[index].move.advance(edit @memory, allowance, edit unused)
     }
 
     used += allowance
@@ -106,7 +108,7 @@ fn PlainHeap.work_through(self, index: Int) -> Int {
 type Pair { fast: LiveHeap, plain: PlainHeap, blocks: List<Block> = [], rng: random.Rng }
 
 fn Pair.new(capacity: Size, max_blocks: Int, seed: u32) -> Pair {
-  plain = PlainHeap { memory: List.filled(capacity, u8(1)), max_blocks }
+  plain = PlainHeap { memory: Memory.new(List.filled(capacity, u8(1))), max_blocks }
   Pair { fast: LiveHeap.new(capacity, max_blocks), plain, rng: random.new(seed) }
 }
 
