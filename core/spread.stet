@@ -1,0 +1,160 @@
+// The plain model of a move, for claims. It has an address for each of a block's bytes, and brings
+// them home one at a time, in order of offset. The real steps are proved to do just the same.
+
+part proofs/spread
+
+import ./holes { Span }
+
+// The block's home starts at `start`. A byte that isn't at its place there is a *stray*.
+pub spec data Spread { start: Int, addresses: List<Int> }
+
+pub spec fn Spread.at_home(home: Span) -> Spread {
+  Spread { start: home.start, addresses: range_list(home.start, home.end) }
+}
+
+pub spec fn Spread.size(self) -> Int { @addresses.size }
+
+// Whether one of the block's bytes is at this address.
+pub spec fn Spread.has(self, address: Int) -> Bool { @addresses.has(address) }
+
+// Whether an address is the block's, either for a byte or as a part of its home.
+pub spec fn Spread.holds(self, address: Int) -> Bool {
+  @start <= address < @start + @size() or @has(address)
+}
+
+// No two bytes have the same address.
+pub spec fn Spread.is_distinct(self) -> Bool {
+  every first in 0..@size() {
+    every second in 0..first { @addresses[first] != @addresses[second] }
+  }
+}
+
+pub spec fn Spread.is_home_before(self, end: Int) -> Bool {
+  0 <= end <= @size() and every offset in 0..end { @addresses[offset] == @start + offset }
+}
+
+// Whether `size` bytes from `first` on lie side by side, from `address` on.
+pub spec fn Spread.has_run(self, first: Int, address: Int, size: Int) -> Bool {
+  0 <= first <= first + size <= @size()
+    and every offset in first..first + size { @addresses[offset] == address + offset - first }
+}
+
+// How many of `size` addresses in a row have one of the block's bytes.
+pub spec fn Spread.occupied(self, address: Int, size: Int) -> Int {
+  decreases size
+  claim 0 <= result <= max(size, 0)
+
+  if size <= 0 { 0 } else { @occupied(address, size - 1) + Int(@has(address + size - 1)) }
+}
+
+// Brings some bytes home. Any that's in the way goes to where the byte that displaces it was.
+pub spec fn Spread.settled(self, first: Int, size: Int) -> Spread {
+  opaque
+
+  require 0 <= first <= first + size <= @size()
+  claim result.start == @start and result.size() == @size()
+  claim every offset in 0..@size() {
+    place = @addresses[offset] - @start
+    result.addresses[offset]
+      == if first <= offset < first + size {
+        @start + offset
+      } else if first <= place < first + size {
+        @addresses[place]
+      } else {
+        @addresses[offset]
+      }
+  }
+
+  addresses = range_list(0, @size()).map(offset => {
+    place = @addresses[offset] - @start
+    if first <= offset < first + size {
+      @start + offset
+    } else {
+      @addresses[if first <= place < first + size { place } else { offset }]
+    }
+  })
+
+  Spread { ..self, addresses }
+}
+
+// The budget that it takes to bring every byte home: one for each that's copied to a vacant place,
+// and two for each that's swapped.
+pub spec fn Spread.work(self) -> Int {
+  opaque
+
+  claim result >= 0
+
+  @work_from(0)
+}
+
+spec fn Spread.work_from(self, first: Int) -> Int {
+  opaque
+
+  require first >= 0
+  decreases @size() - first
+  claim result >= 0
+
+  if first >= @size() { return 0 }
+  if @addresses[first] == @start + first { return @work_from(first + 1) }
+  1 + Int(@has(@start + first)) + @settled(first, 1).work_from(first + 1)
+}
+
+// The bytes from `first` on, which lie one lap above their places, have come down. Whatever was in
+// their way has gone up past them.
+pub spec fn Spread.rolled_down(self, first: Int, size: Int, lap: Int) -> Spread {
+  opaque
+
+  claim result.start == @start and result.size() == @size()
+  claim every offset in 0..@size() {
+    address = @addresses[offset]
+    result.addresses[offset]
+      == if first <= offset < first + size {
+        @start + offset
+      } else if @start + first <= address < @start + first + lap {
+        address + size
+      } else {
+        address
+      }
+  }
+
+  addresses = range_list(0, @size()).map(offset => {
+    address = @addresses[offset]
+    if first <= offset < first + size {
+      @start + offset
+    } else {
+      address + if @start + first <= address < @start + first + lap { size } else { 0 }
+    }
+  })
+
+  Spread { ..self, addresses }
+}
+
+// The lap of bytes from `first` on has traded addresses with the `size` bytes that follow it.
+pub spec fn Spread.rolled_up(self, first: Int, size: Int, lap: Int) -> Spread {
+  opaque
+
+  require 0 <= first, 0 <= size, 0 <= lap, first + size + lap <= @size()
+  claim result.start == @start and result.size() == @size()
+  claim every offset in 0..@size() {
+    result.addresses[offset]
+      == if first <= offset < first + size {
+        @addresses[offset + lap]
+      } else if first + size <= offset < first + size + lap {
+        @addresses[offset - size]
+      } else {
+        @addresses[offset]
+      }
+  }
+
+  end = first + size + lap
+  rolled = @addresses[first + lap..end] + @addresses[first..first + lap]
+  Spread { ..self, addresses: @addresses[..first] + rolled + @addresses[end..] }
+}
+
+// Whether this is where the plain model would have the bytes once it had spent `cost`.
+pub spec fn Spread.follows(self, before: Spread, cost: Int) -> Bool {
+  @start == before.start
+    and @size() == before.size()
+    and @is_distinct()
+    and @work() == before.work() - cost
+}
