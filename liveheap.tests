@@ -1,4 +1,5 @@
 import random
+import ./core/plain_bytes { summary }
 
 // Makes a block that holds the text.
 fn LiveHeap.store(edit self, text: Str) -> Block {
@@ -393,7 +394,7 @@ fn Trial.tick(edit self, budget: Size) {
     }
 
     // If this block's move has got anywhere, then every move that's more urgent is over.
-    if @heap.move_of(block.slot) != before.heap.move_of(block.slot) {
+    if summary(@heap.move_of(block.slot)) != summary(before.heap.move_of(block.slot)) {
       urgent = @plain.filter(other => (other.deadline, other.turn) < (plain.deadline, plain.turn))
       expect not urgent.any(other => @is_moving(other.block))
     }

@@ -3,8 +3,11 @@
 // An *offset* counts from the start of the block, and an *address* from the start of the heap. The
 // block's *home* is the span of addresses that it will have when the move is over.
 
+part proofs/layout
+
 import ./holes { Span }
 import ./memory { Memory }
+import ./spread { Spread, all_vacant, same_addresses }
 import ./stream
 
 // Each retarget of an unfinished move leaves the block in about two more pieces. The limit is what
@@ -22,6 +25,11 @@ pub const max_spans = piece_capacity + 1
 pub data Piece { offset: Int, address: Int, size: Int }
 
 pub fn Piece.addresses(self) -> Span { Span { start: @address, end: @address + @size } }
+
+pub spec fn Piece.has(self, address: Int) -> Bool { @address <= address < @address + @size }
+
+// Whether the piece says truly where its bytes are.
+pub spec fn Piece.is_in(self, spread: Spread) -> Bool { spread.has_run(@offset, @address, @size) }
 
 pub fn Piece.first_bytes(self, size: Int) -> Piece { Piece { ..self, size: min(size, @size) } }
 
@@ -48,6 +56,14 @@ pub fn Piece.at_addresses(self, addresses: Span) -> Piece? {
 // Fills in what this piece has of the block's bytes from `offset` on.
 pub fn Piece.read(self, memory: [u8], offset: Int, edit out: [u8]) {
   require @address + @size <= memory.size
+  claim every at in 0..out.size {
+    into = offset + at - @offset
+    if 0 <= into < @size {
+      memory.get(@address + into) == out[at]
+    } else {
+      out[at] == (old out)[at]
+    }
+  }
 
   part = @at_offsets(Span.at(offset, out.size)) else return
   edit wanted = out[part.offset - offset..][..part.size]
@@ -57,6 +73,19 @@ pub fn Piece.read(self, memory: [u8], offset: Int, edit out: [u8]) {
 // Overwrites what this piece has of the block's bytes from `offset` on.
 pub fn Piece.write(self, edit memory: Memory, offset: Int, bytes: [u8]) {
   require @address + @size <= memory.bytes.size
+  claim memory.bytes.size == old memory.bytes.size
+  claim memory.copied()
+    == (old memory).copied()
+      + max(min(@offset + @size, offset + bytes.size) - max(@offset, offset), 0)
+  claim every address in 0..memory.bytes.size {
+    at = address - @address + @offset - offset
+    memory.bytes[address]
+      == if @has(address) and 0 <= at < bytes.size {
+        bytes[at]
+      } else {
+        (old memory.bytes)[address]
+      }
+  }
 
   part = @at_offsets(Span.at(offset, bytes.size)) else return
   memory.store(part.address, bytes[part.offset - offset..][..part.size])
@@ -64,12 +93,23 @@ pub fn Piece.write(self, edit memory: Memory, offset: Int, bytes: [u8]) {
 
 // The first `count` pieces are in order of offset, and cover the block. None is empty, no two share
 // an address, and two that could be one have been joined.
-pub type Layout { pub readonly home: Span, slots: [Piece; piece_capacity], count: Size }
-  where count <= piece_capacity
+pub type Layout {
+  pub readonly home: Span,
+  slots: [Piece; piece_capacity],
+  count: Size,
+  pub readonly spread: ProofOnly<Spread>,
+} where count <= piece_capacity
+
+pub spec fn Layout.is_valid(self) -> Bool {
+  @is_tidy() and @spread.is_distinct() and @spread.has_home(@home)
+}
 
 // The layout of a block that's at home.
 pub fn Layout.contiguous(home: Span) -> Layout {
-  var layout = Layout.without_pieces(home)
+  proved require home.start <= home.end
+  claim result.is_valid() and result.home == home and identical(result.spread, Spread.at_home(home))
+
+  var layout = Layout.without_pieces(home, proof_only(Spread.at_home(home)))
   if home.size() > 0 {
     layout.push(Piece { offset: 0, address: home.start, size: home.size() })
   }
@@ -78,11 +118,18 @@ pub fn Layout.contiguous(home: Span) -> Layout {
 }
 
 // Starts a layout, whose pieces are then to be pushed in order.
-pub fn Layout.without_pieces(home: Span) -> Layout {
-  Layout { home, slots: [Piece { offset: 0, address: 0, size: 0 }; piece_capacity], count: 0 }
+pub fn Layout.without_pieces(home: Span, spread: ProofOnly<Spread>) -> Layout {
+  Layout {
+    home,
+    slots: [Piece { offset: 0, address: 0, size: 0 }; piece_capacity],
+    count: 0,
+    spread,
+  }
 }
 
 pub fn Layout.push(edit self, piece: Piece) {
+  claim @pieces() == (old self).pieces() + [piece]
+
   @slots[@count] = piece
   @count += 1
 }
@@ -90,7 +137,18 @@ pub fn Layout.push(edit self, piece: Piece) {
 pub fn Layout.pieces(self) -> [Piece] { @slots[..@count] }
 
 pub fn Layout.write(self, edit memory: Memory, offset: Int, bytes: [u8]) {
-  for piece in @pieces() { piece.write(edit memory, offset, bytes) }
+  proved require @is_valid() and 0 <= offset <= @spread.size() - bytes.size
+  claim @spread.is_written(memory.bytes, old memory.bytes, offset, bytes, end: @spread.size())
+  claim memory.copied() == (old memory).copied() + bytes.size
+
+  for at, piece in @pieces() {
+    spec done = bytes_before(@pieces(), at)
+
+    invariant @spread.is_written(memory.bytes, old memory.bytes, offset, bytes, end: done)
+    invariant memory.copied() == (old memory).copied() + max(min(done - offset, bytes.size), 0)
+
+    piece.write(edit memory, offset, bytes)
+  }
 }
 
 // Visits all the memory that the block holds, which is its home and the pieces outside it.
@@ -101,12 +159,24 @@ pub fn Layout.each_span(self, visit: fn(Span)) {
 
 // Where the home or the piece that has this address ends. It's none if the block doesn't hold it.
 pub fn Layout.held_until(self, address: Int) -> Int? {
+  proved require @is_valid()
+  claim (result is not none) == @spread.holds(address)
+  claim if result is some(end) {
+    address < end and every at in address..end { @spread.holds(at) }
+  }
+
   if @home.start <= address < @home.end { @home.end } else { @piece_from(address)?.addresses().end }
 }
 
 // The addresses of a piece that aren't in the home, which may be none. A piece is no larger than
 // the home, so it can't stick out at both ends.
 pub fn Layout.outside_home(self, piece: Piece) -> Span {
+  claim if 0 <= piece.size <= @home.end - @home.start {
+    result.start <= result.end and every address: Int {
+      result.has(address) == (piece.has(address) and not @home.has(address))
+    }
+  }
+
   span = piece.addresses()
   if span.start < @home.start { return Span { ..span, end: min(span.end, @home.start) } }
   Span { ..span, start: @home.end.clamp(span.start, span.end) }
@@ -116,17 +186,44 @@ pub fn Layout.home_of(self, piece: Piece) -> Int { @home.start + piece.offset }
 
 // The piece with the lowest offset that isn't at home.
 pub fn Layout.first_stray(self) -> Piece? {
+  proved require @is_valid()
+  claim if result is some(stray) {
+    @pieces().has(stray)
+      and @spread.is_home_before(stray.offset)
+      and stray.address != @home.start + stray.offset
+  } else {
+    @spread.is_home_before(@spread.size())
+  }
+
+  proof pieces_cover(@pieces(), @spread, @spread.size())
   @pieces().first_where(piece => piece.address != @home_of(piece))
 }
 
 // The piece that has this address, without its bytes before it. It's none at a vacant address.
 pub fn Layout.piece_from(self, address: Int) -> Piece? {
+  proved require @is_described()
+  claim (result is not none) == @spread.has(address)
+  claim if result is some(part) {
+    part.address == address and part.size > 0 and part.is_in(@spread)
+  }
+
+  claim if result is some(part) {
+    every at in address..address + part.size { @spread.has(at) }
+  }
+
+  proof pieces_cover(@pieces(), @spread, @spread.size())
   piece = try @pieces().first_where(piece => piece.address <= address < piece.addresses().end)
   piece.at_addresses(Span { ..piece.addresses(), start: address })
 }
 
 // How many vacant bytes the home has in a row, from a vacant address on.
 pub fn Layout.vacancy_from(self, address: Int) -> Int {
+  proved require @is_described() and not @spread.has(address) and address < @home.end
+  claim 0 < result <= @home.end - address
+    and every at in address..address + result { not @spread.has(at) }
+  claim address + result == @home.end or @spread.has(address + result)
+
+  proof pieces_cover(@pieces(), @spread, @spread.size())
   var end = @home.end
   for piece in @pieces() {
     if piece.address > address { end = min(end, piece.address) }
@@ -137,10 +234,17 @@ pub fn Layout.vacancy_from(self, address: Int) -> Int {
 
 // How many of these addresses have one of the block's bytes.
 pub fn Layout.bytes_in(self, addresses: Span) -> Int {
-  claim result >= 0
+  proved require @is_valid()
+  claim result == @spread.occupied(addresses.start, addresses.end - addresses.start)
 
+  spec size = addresses.end - addresses.start
+  proof all_vacant(@spread.first(0), addresses.start, size)
+  proof same_addresses(@spread.first(@spread.size()), @spread)
   var total = 0
-  for piece in @pieces() {
+  for at, piece in @pieces() {
+    invariant total == @spread.first(bytes_before(@pieces(), at)).occupied(addresses.start, size)
+
+    proof piece_occupies(@spread, piece, addresses.start, size)
     if piece.at_addresses(addresses) is some(part) { total += part.size }
   }
 
@@ -149,55 +253,173 @@ pub fn Layout.bytes_in(self, addresses: Span) -> Int {
 
 // Records that a piece, or a part of one, is now at another address.
 pub fn Layout.relocate(edit self, part: Piece, address: Int) {
+  proved require @is_tidy() and part.size > 0 and part.is_in(@spread)
+  claim @is_tidy() and identical(@spread, (old @spread).with_run(part.offset, address, part.size))
+
   @slots[@isolate(part)].address = address
+  @spread = proof_only(@spread.with_run(part.offset, address, part.size))
   @join_pieces()
 }
 
 // Records that the bytes at some addresses are now further up. No piece may cross the span's end.
 pub fn Layout.shift(edit self, addresses: Span, distance: Int) {
+  proved require @is_valid() and addresses.start < addresses.end
+  proved require every offset, address in @spread.addresses {
+    address != addresses.end or @spread.starts_a_run(offset)
+  }
+
+  claim @is_tidy() and identical(@spread, (old @spread).shifted(addresses, distance))
+
   if @piece_from(addresses.start) is some(part) { _ = @cut(part.offset) }
-  for edit piece in @slots[..@count] {
+  spec before = @pieces()
+  prove every piece in before {
+    not piece.address < addresses.start < piece.address + piece.size
+  } by {
+    prove @spread.addresses[piece.offset + addresses.start - piece.address] == addresses.start
+  }
+
+  prove every piece in before {
+    not piece.address < addresses.end < piece.address + piece.size
+  } by {
+    inside = piece.offset + addresses.end - piece.address
+    prove @spread.addresses[inside] == addresses.end and not @spread.starts_a_run(inside)
+  }
+
+  for at, edit piece in @slots[..@count] {
+    invariant every index, was in before {
+      is_shifted = index < at and addresses.has(was.address)
+      @slots[index].offset == was.offset
+        and @slots[index].size == was.size
+        and @slots[index].address == was.address + if is_shifted { distance } else { 0 }
+    }
+
     if addresses.start <= piece.address < addresses.end { piece.address += distance }
   }
 
+  @spread = proof_only(@spread.shifted(addresses, distance))
   @join_pieces()
 }
 
 // Records that the addresses of a piece, or of a part of one, now have the bytes from an earlier
 // offset on. The addresses that had the offsets in between have the bytes that follow those.
 pub fn Layout.reorder(edit self, part: Piece, offset: Int) {
+  proved require @is_tidy() and part.size > 0 and part.is_in(@spread) and 0 <= offset < part.offset
+  claim @is_tidy()
+    and identical(@spread, (old @spread).rolled_up(offset, part.size, part.offset - offset))
+
   first = @cut(offset)
   last = @isolate(part)
+  spec before = @pieces()
   for at in reverse first..last {
+    invariant every index in 0..before.size {
+      if at < index <= last {
+        was = before[index - 1]
+        @slots[index].offset == was.offset + part.size
+          and @slots[index].size == was.size
+          and @slots[index].address == was.address
+      } else {
+        @slots[index] == before[index]
+      }
+    }
+
     @slots[at + 1] = Piece { ..@slots[at], offset: @slots[at].offset + part.size }
   }
 
   @slots[first] = Piece { ..part, offset }
+  @spread = proof_only(@spread.rolled_up(offset, part.size, part.offset - offset))
+  prove before[first].offset == offset and before[last] == part and first < last
+  prove every index in 0..@count { @slots[index].is_in(@spread) } by {
+    cases index < first, index == first, index <= last
+  }
+
+  prove every index in 1..@count {
+    @slots[index].offset == @slots[index - 1].offset + @slots[index - 1].size
+  } by {
+    cases index < first, index == first, index == first + 1, index <= last, index == last + 1
+  }
+
   @join_pieces()
+}
+
+// Whether a home is the same one or a longer one, with none of the block's bytes in the new part.
+pub spec fn Layout.has_room_to_grow(self, home: Span) -> Bool {
+  home.start == @home.start
+    and home.end >= @home.end
+    and every address in @home.end..home.end { not @spread.has(address) }
 }
 
 // Gives the block a home of any size, which may overlap its pieces. It drops the bytes that no
 // longer fit, and finds places for new ones. It's none if that would make too many pieces.
 pub fn Layout.retargeted(self, home: Span) -> Layout? {
+  proved require @is_valid() and home.start <= home.end
+  claim if result is some(layout) {
+    layout.is_valid() and layout.home == home and layout.spread.continues(@spread)
+  }
+
+  claim if result is some(layout) and @has_room_to_grow(home) {
+    layout.spread.has_run(@spread.size(), @home.end, home.end - @home.end)
+  }
+
   var layout = Layout { ..self, home }, size = min(@home.size(), home.size())
   layout.count = layout.cut(size)
+  layout.spread = proof_only(Spread { ..@spread.first(size), start: home.start })
 
   shelter = Span.at(home.start, size)
   limit = if home.start == @home.start { max(max_pieces, @count) } else { max_pieces }
   while layout.count <= limit {
+    invariant layout.is_tidy() and layout.spread.is_distinct() and layout.home == home
+    invariant layout.spread.start == home.start and layout.spread.size() == size
+    invariant shelter.end - home.start <= size <= home.end - home.start
+    invariant every offset, address in layout.spread.addresses {
+      if offset < @spread.size() { address == @spread.addresses[offset] } else { home.has(address) }
+    }
+
+    invariant if @has_room_to_grow(home) {
+      size == @spread.size()
+        or size == home.end - home.start
+          and layout.spread.has_run(@spread.size(), @home.end, home.end - @home.end)
+    }
+
     if size == home.size() { return layout }
     piece = layout.next_new_piece(size, shelter)
-    layout.push(piece)
-    layout.join_pieces()
+    layout.append(piece)
     size += piece.size
   }
 
   none
 }
 
+fn Layout.append(edit self, piece: Piece) {
+  proved require @is_tidy()
+    and @spread.is_distinct()
+    and piece.offset == @spread.size()
+    and piece.size > 0
+  proved require every at in piece.address..piece.address + piece.size { not @spread.has(at) }
+  spec added = range_list(piece.address, piece.address + piece.size)
+  claim @is_tidy() and @spread.is_distinct() and @spread.start == old @spread.start
+  claim @spread.addresses == old @spread.addresses + added
+
+  @push(piece)
+  @spread = proof_only(Spread { ..@spread, addresses: @spread.addresses + added })
+  prove every offset in 0..piece.offset { not piece.has(@spread.addresses[offset]) } by {
+    prove (old @spread).has((old @spread).addresses[offset])
+  }
+
+  @join_pieces()
+}
+
 // New bytes start out at home if they can. In a slide, old bytes may still be in their places. But
 // each of those leaves a vacancy in the shelter, which is the old bytes' own part of the home.
 fn Layout.next_new_piece(self, offset: Int, shelter: Span) -> Piece {
+  proved require @is_described() and 0 <= offset < @home.end - @home.start
+  proved require shelter.start == @home.start and shelter.end <= @home.end
+  claim result.offset == offset and 0 < result.size <= @home.end - @home.start - offset
+  claim @home.start <= result.address <= @home.end - result.size
+  claim every at in result.address..result.address + result.size { not @spread.has(at) }
+  claim if every at in @home.start + offset..@home.end { not @spread.has(at) } {
+    result.address == @home.start + offset and result.address + result.size == @home.end
+  }
+
   place = @home.start + offset
   blocker = @piece_from(place)
     else return Piece { offset, address: place, size: @vacancy_from(place) }
@@ -212,6 +434,12 @@ fn Layout.next_new_piece(self, offset: Int, shelter: Span) -> Piece {
 
 // The first run of vacant addresses in a part of the home.
 fn Layout.first_vacancy(self, span: Span) -> Span? {
+  proved require @is_described() and span.end <= @home.end
+  claim if result is some(vacancy) {
+    span.start <= vacancy.start < vacancy.end <= span.end
+      and every at in vacancy.start..vacancy.end { not @spread.has(at) }
+  }
+
   var start = span.start
   while @piece_from(start) is some(piece) { start += piece.size }
   if start >= span.end { return none }
@@ -220,6 +448,14 @@ fn Layout.first_vacancy(self, span: Span) -> Span? {
 
 // Cuts a part of a piece out as a piece of its own, and returns its position.
 fn Layout.isolate(edit self, part: Piece) -> Int {
+  proved require @is_described() and part.size > 0 and part.is_in(@spread)
+  proved require every piece in @pieces() {
+    not part.offset < piece.offset < part.offset + part.size
+  }
+
+  claim @is_described() and @pieces().get(result) == part
+  claim every at in 0..result { (old self).pieces().get(at)?.offset == @slots[at].offset }
+
   at = @cut(part.offset)
   _ = @cut(part.offset + part.size)
   at
@@ -227,6 +463,11 @@ fn Layout.isolate(edit self, part: Piece) -> Int {
 
 // Makes a piece start at this offset, and returns its position. The block's end comes after all.
 fn Layout.cut(edit self, offset: Int) -> Int {
+  proved require @is_described() and 0 <= offset <= @spread.size()
+  claim @is_described() and 0 <= result <= @count and bytes_before(@pieces(), result) == offset
+  claim every piece in @pieces() { piece.offset == offset or (old self).has_cut(piece.offset) }
+  claim every at in 0..result { (old self).pieces().get(at)?.offset == @slots[at].offset }
+
   at = @pieces().find_where(piece => offset < piece.offset + piece.size) else return @count
   piece = @slots[at]
   kept = offset - piece.offset
@@ -244,8 +485,15 @@ fn Layout.insert(edit self, at: Int, piece: Piece) {
 }
 
 fn Layout.join_pieces(edit self) {
+  proved require @is_described()
+  claim @is_tidy()
+
   var kept = 0
   for at in 0..@count {
+    invariant 0 <= kept <= at and every later in at..@count { @slots[later] == (old @slots)[later] }
+    invariant describes(@slots[..kept], @spread, bytes_before((old self).pieces(), at))
+    invariant is_joined(@slots[..kept], @spread)
+
     piece = @slots[at]
     if kept > 0 and @slots[kept - 1].addresses().end == piece.address {
       @slots[kept - 1].size += piece.size

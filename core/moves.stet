@@ -7,6 +7,7 @@ import ./holes { Holes, Span }
 import ./layout { Layout, Piece, piece_capacity }
 import ./memory { Memory }
 import ./move { CarriedByte, Move }
+import ./spread { Spread }
 import ./word { Word, is_narrow }
 
 type Route = direct(Piece) | tangled(Tangle)
@@ -50,7 +51,7 @@ pub fn Moves.begin_direct(edit self, slot: u32, from: Span) {
 }
 
 pub fn Moves.get(self, slot: u32, home: Span) -> Move {
-  var layout = Layout.without_pieces(home)
+  var layout = Layout.without_pieces(home, proof_only(Spread.at_home(home)))
   @each_piece(slot, home, piece => layout.push(piece))
   Record { origin, route } = @records[slot]
   match route {

@@ -1,9 +1,5 @@
 import random
-import ./plain_bytes { holes_around, read_all, write_at }
-
-fn summary(move: Move) -> (List<Piece>, Span, Int, Int, CarriedByte?) {
-  (move.layout.pieces().list(), move.layout.home, move.origin, move.work, move.carried)
-}
+import ./plain_bytes { holes_around, read_all, summary, write_at }
 
 test "a move comes back as it was stored, in words of either width" (seed: u32) {
   var rng = random.new(seed)

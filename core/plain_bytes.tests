@@ -1,9 +1,9 @@
 // The plain way to reach a moving block's bytes, which tests compare the heap's way with.
 
 import ./holes { Holes, Span }
-import ./layout { max_spans }
+import ./layout { Piece, max_spans }
 import ./memory { Memory }
-import ./move { Move }
+import ./move { CarriedByte, Move }
 
 pub fn read_all(move: Move, memory: Memory) -> List<u8> {
   var bytes = List<u8>()
@@ -28,4 +28,9 @@ pub fn holes_around(move: Move, memory: Memory) -> Holes {
   var holes = Holes.new(memory.bytes.size, max_spans + 1)
   move.layout.each_span(span => holes.reserve(span))
   holes
+}
+
+// All of a move that tests can compare.
+pub fn summary(move: Move) -> (List<Piece>, Span, Int, Int, CarriedByte?) {
+  (move.layout.pieces().list(), move.layout.home, move.origin, move.work, move.carried)
 }

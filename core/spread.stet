@@ -3,7 +3,7 @@
 
 part proofs/spread
 
-import ./holes { Span }
+import ./holes { Holes, Span }
 
 // The block's home starts at `start`. A byte that isn't at its place there is a *stray*.
 pub spec data Spread { start: Int, addresses: List<Int> }
@@ -13,6 +13,10 @@ pub spec fn Spread.at_home(home: Span) -> Spread {
 }
 
 pub spec fn Spread.size(self) -> Int { @addresses.size }
+
+pub spec fn Spread.has_home(self, home: Span) -> Bool {
+  @start == home.start and @size() == home.end - home.start
+}
 
 // Whether one of the block's bytes is at this address.
 pub spec fn Spread.has(self, address: Int) -> Bool { @addresses.has(address) }
@@ -37,6 +41,38 @@ pub spec fn Spread.is_home_before(self, end: Int) -> Bool {
 pub spec fn Spread.has_run(self, first: Int, address: Int, size: Int) -> Bool {
   0 <= first <= first + size <= @size()
     and every offset in first..first + size { @addresses[offset] == address + offset - first }
+}
+
+// Whether a byte is the first, or isn't just after the one before it.
+pub spec fn Spread.starts_a_run(self, offset: Int) -> Bool {
+  not 0 < offset < @size() or @addresses[offset] != @addresses[offset - 1] + 1
+}
+
+// Just the first few bytes.
+pub spec fn Spread.first(self, size: Int) -> Spread {
+  Spread { ..self, addresses: @addresses[..max(min(size, @size()), 0)] }
+}
+
+// The same, but with a run of bytes at other addresses.
+pub spec fn Spread.with_run(self, first: Int, address: Int, size: Int) -> Spread {
+  opaque
+
+  claim result.start == @start and result.size() == @size()
+  claim every offset in 0..@size() {
+    result.addresses[offset]
+      == if first <= offset < first + size { address + offset - first } else { @addresses[offset] }
+  }
+
+  addresses = range_list(0, @size()).map(offset => {
+    if first <= offset < first + size { address + offset - first } else { @addresses[offset] }
+  })
+
+  Spread { ..self, addresses }
+}
+
+// The same, but with the bytes at some addresses further up.
+pub spec fn Spread.shifted(self, span: Span, distance: Int) -> Spread {
+  Spread { ..self, addresses: @addresses.map(at => if span.has(at) { at + distance } else { at }) }
 }
 
 // How many of `size` addresses in a row have one of the block's bytes.
@@ -157,4 +193,38 @@ pub spec fn Spread.follows(self, before: Spread, cost: Int) -> Bool {
     and @size() == before.size()
     and @is_distinct()
     and @work() == before.work() - cost
+}
+
+// Whether the memory differs only in that those of `bytes` which come before `end` are in place.
+pub spec fn Spread.is_written(
+  self,
+  memory: [u8],
+  before: [u8],
+  offset: Int,
+  bytes: [u8],
+  end: Int,
+) -> Bool {
+  memory.size == before.size
+    and (every at, address in @addresses {
+      if 0 <= address < memory.size {
+        memory[address]
+          == if offset <= at < min(offset + bytes.size, end) {
+            bytes[at - offset]
+          } else {
+            before[address]
+          }
+      }
+    })
+    and every address in 0..memory.size { @has(address) or memory[address] == before[address] }
+}
+
+// Whether the bytes that still fit are where they were, and any new ones are somewhere in the home.
+pub spec fn Spread.continues(self, before: Spread) -> Bool {
+  every offset, address in @addresses {
+    if offset < before.size() {
+      address == before.addresses[offset]
+    } else {
+      @start <= address < @start + @size()
+    }
+  }
 }
