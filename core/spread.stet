@@ -228,3 +228,43 @@ pub spec fn Spread.continues(self, before: Spread) -> Bool {
     }
   }
 }
+
+// The byte at an address. Claims only ask for one that's inside the memory.
+pub spec fn byte_at(memory: [u8], address: Int) -> u8 { memory.get(address) else 0 }
+
+// All that the block holds is inside the memory, and isn't recorded as free.
+pub spec fn Spread.is_reserved_in(self, holes: Holes) -> Bool {
+  0 <= @start <= @start + @size() <= holes.capacity
+    and (every address in @addresses { 0 <= address < holes.capacity })
+    and every address in 0..holes.capacity { not (@holds(address) and holes.has(address)) }
+}
+
+// Whether the holes have gained just what the block has given up, and lost just what it has taken.
+pub spec fn Spread.has_traded(self, before: Spread, holes: Holes, holes_before: Holes) -> Bool {
+  holes.capacity == holes_before.capacity
+    and @is_reserved_in(holes)
+    and every address in 0..holes.capacity {
+      (holes.has(address) or @holds(address))
+        == (holes_before.has(address) or before.holds(address))
+    }
+}
+
+// Whether the block holds nothing that it didn't before.
+pub spec fn Spread.is_within(self, before: Spread) -> Bool {
+  @start == before.start
+    and @size() == before.size()
+    and every address in @addresses { before.holds(address) }
+}
+
+// Whether memory that the block doesn't hold is as it was.
+pub spec fn Spread.spares_the_rest(self, memory: [u8], before: [u8]) -> Bool {
+  memory.size == before.size
+    and every address in 0..memory.size { @holds(address) or memory[address] == before[address] }
+}
+
+// Whether each byte has kept its value, now that it's here.
+pub spec fn Spread.has_bytes_of(self, memory: [u8], before: Spread, memory_before: [u8]) -> Bool {
+  @size() == before.size() and every offset in 0..@size() {
+    byte_at(memory, @addresses[offset]) == byte_at(memory_before, before.addresses[offset])
+  }
+}
