@@ -276,7 +276,7 @@ fn lesser(first: Move?, second: Move?) -> Move? {
 fn LiveHeap.start_direct_move(edit self, slot: u32, home: Span, deadline: Int) {
   from = @slots[slot].home
   @holes.reserve(home)
-  @moves.begin_direct(slot, from)
+  @moves.begin_direct(slot, from, home)
   @send(slot, home, work: from.size(), deadline)
 }
 

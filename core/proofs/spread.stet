@@ -69,6 +69,14 @@ pub proof fn all_vacant(spread: Spread, address: Int, size: Int) {
   if size > 0 { all_vacant(spread, address, size - 1) }
 }
 
+pub proof fn none_occupied(spread: Spread, address: Int, size: Int) {
+  require spread.occupied(address, size) == 0
+  decreases size
+  claim every at in address..address + size { not spread.has(at) }
+
+  if size > 0 { none_occupied(spread, address, size - 1) }
+}
+
 pub proof fn all_occupied(spread: Spread, first: Int, address: Int, size: Int) {
   require spread.has_run(first, address, size)
   decreases size

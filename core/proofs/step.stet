@@ -80,7 +80,7 @@ spec fn is_only_run(spread: Spread, piece: Piece) -> Bool {
   }) and every address in piece.address..piece.address + piece.size { spread.has(address) }
 }
 
-proof fn only_a_run_has_its_addresses(spread: Spread, piece: Piece) {
+pub proof fn only_a_run_has_its_addresses(spread: Spread, piece: Piece) {
   require spread.is_distinct(), piece.is_in(spread)
   claim is_only_run(spread, piece)
 
@@ -96,7 +96,7 @@ proof fn only_a_run_has_its_addresses(spread: Spread, piece: Piece) {
 }
 
 // A fetch moves one run of bytes, and a swap moves two.
-proof fn runs_that_move(step: Step, spread: Spread) {
+pub proof fn runs_that_move(step: Step, spread: Spread) {
   require spread.is_distinct(), step.fits(spread)
   claim if step is :fetch(piece) {
     place = spread.start + piece.offset
@@ -160,7 +160,7 @@ proof fn a_step_follows_the_model(step: Step, spread: Spread) {
 }
 
 // Only a fetch leaves memory outside the home.
-proof fn what_a_step_gives_up(step: Step, spread: Spread) {
+pub proof fn what_a_step_gives_up(step: Step, spread: Spread) {
   require spread.is_distinct(), step.fits(spread)
 
   spec outcome = step.outcome(spread)
