@@ -2,13 +2,16 @@
 
 pub module
 
+part core/proofs/liveheap
+
 import ./core/holes { Holes, Span }
 import ./core/layout { Layout, max_pieces, max_spans }
 import ./core/memory { Memory }
-import ./core/move { Move }
+import ./core/move { Contents, Move }
 import ./core/moves { Moves }
 import ./core/placement { has_room, room_around, separate_place, sliding_place }
 import ./core/schedule { Job, Schedule }
+import ./core/spread as model { Spread }
 import ./core/stream
 
 // The upper limit lets the heap number its records in 32 bits.
@@ -16,6 +19,7 @@ pub type BlockCount = Int where 1 <= it <= 1 << 26
 
 // Names a block, wherever its bytes are, until it's freed. Use it only with the heap that made it.
 pub type Block { slot: u32, generation: Int }
+  claim @generation % 2 == 1
 
 // A call that's refused has changed nothing.
 pub type Refusal = no_room | too_many_blocks | unknown_block | out_of_range | too_scattered
@@ -50,7 +54,17 @@ pub type LiveHeap {
   moves: Moves,
   schedule: Schedule,
   next_to_warm: Size = 0,
+  vacant: ProofOnly<List<u32>>,
 }
+  claim @has_shape()
+
+  // A moving block is in the schedule, with just the work that its move has left. No other is.
+  claim every slot in 0..@slots.size { @is_scheduled(slot) }
+
+  // Each byte of memory is either recorded as free, or is held by exactly one block.
+  claim is_shared_out(@spreads(), @holes)
+
+  claim @has_vacancies()
 
 // The system hands out zeros lazily, so a tick that first touched a page would stall for as long as
 // milliseconds. Filling the memory with anything else takes those page faults up front. Samples
@@ -66,6 +80,7 @@ pub fn LiveHeap.new(capacity: Size, max_blocks: BlockCount = 1024) -> LiveHeap {
     first_vacant: 0,
     moves: Moves.new(capacity, max_blocks),
     schedule: Schedule.new(max_blocks),
+    vacant: proof_only(range_list(0, max_blocks).map(at => u32.wrap(max_blocks - 1 - at))),
   }
 }
 
@@ -75,15 +90,26 @@ pub fn LiveHeap.allocate(edit self, size: Size) -> Block fails Refusal {
   claim never frees
   claim identical(@memory, old @memory)
   claim if fails { identical(self, old self) }
+  claim if succeeds {
+    @has(result) and not (old self).has(result) and @bytes_of(result).size == size
+  }
+
+  claim if succeeds {
+    @keeps_others(old self, result) and identical(@schedule, old @schedule)
+  }
 
   slot = @first_vacant
   if slot == @slots.size { fail :too_many_blocks }
+  proof is_reserved(self, slot)
   home = if size == 0 { nowhere } else { @holes.reserve_first_fit(size) else fail :no_room }
 
   edit entry = @slots[slot]
   entry.generation += 1
   entry.home = home
   @first_vacant = entry.next_vacant
+  @vacant = proof_only(@vacant[..@vacant.size - 1])
+  proof one_block_trades((old self).spreads(), old @holes, @spreads(), @holes, slot)
+  proof others_keep_their_bytes(old self, self, slot)
   Block { slot, generation: entry.generation }
 }
 
@@ -93,10 +119,13 @@ pub fn LiveHeap.free(edit self, block: Block) fails Refusal {
   claim never frees
   claim identical(@memory, old @memory)
   claim if fails { identical(self, old self) }
+  claim succeeds == (old self).has(block)
+  claim not @has(block) and @keeps_others(old self, block) and @keeps_other_jobs(old self, block)
 
   slot = @slot_of(block)
+  proof is_reserved(self, slot)
   if @slots[slot].is_moving {
-    @move_of(slot).layout.each_span(span => @holes.release(span))
+    @move_of(slot).layout.release_from(edit @holes)
     @schedule.remove(slot)
   } else {
     @holes.release(@slots[slot].home)
@@ -104,11 +133,15 @@ pub fn LiveHeap.free(edit self, block: Block) fails Refusal {
 
   @slots[slot] = Slot { generation: block.generation + 1, next_vacant: @first_vacant }
   @first_vacant = slot
+  @vacant = proof_only(@vacant + [slot])
+  proof one_block_trades((old self).spreads(), old @holes, @spreads(), @holes, slot)
+  proof others_keep_their_bytes(old self, self, slot)
 }
 
 pub fn LiveHeap.size_of(self, block: Block) -> Int fails Refusal {
   claim never allocates
   claim never frees
+  claim succeeds == @has(block) and if succeeds { result == @bytes_of(block).size }
 
   @slots[@slot_of(block)].home.size()
 }
@@ -117,6 +150,8 @@ pub fn LiveHeap.size_of(self, block: Block) -> Int fails Refusal {
 pub fn LiveHeap.read(self, block: Block, offset: Int, edit out: [u8]) fails Refusal {
   claim never allocates
   claim never frees
+  claim succeeds == @has_range(block, offset, out.size)
+  claim if succeeds { out == @bytes_of(block)[offset..offset + out.size] }
 
   entry = @slots[@slot_of(block)]
   if not 0 <= offset <= entry.home.size() - out.size { fail :out_of_range }
@@ -132,14 +167,25 @@ pub fn LiveHeap.write(edit self, block: Block, offset: Int, bytes: [u8]) fails R
   claim never allocates
   claim never frees
   claim if fails { identical(self, old self) }
+  claim succeeds == (old self).has_range(block, offset, bytes.size)
+  claim if succeeds {
+    was = (old self).bytes_of(block)
+    @has(block) and @bytes_of(block) == was[..offset] + bytes + was[offset + bytes.size..]
+  }
+
+  claim @keeps_others(old self, block) and identical(@schedule, old @schedule)
 
   entry = @slots[@slot_of(block)]
   if not 0 <= offset <= entry.home.size() - bytes.size { fail :out_of_range }
+  proof is_reserved(self, block.slot)
   if entry.is_moving {
     @moves.write(block.slot, entry.home, edit @memory, offset, bytes)
   } else {
     @memory.store(entry.home.start + offset, bytes)
   }
+
+  proof one_block_trades((old self).spreads(), old @holes, @spreads(), @holes, block.slot)
+  proof others_keep_their_bytes(old self, self, block.slot)
 }
 
 // Lends all of a block's bytes, to read or change in place. It's none while the block is moving.
@@ -159,12 +205,28 @@ pub fn LiveHeap.resize(edit self, block: Block, size: Size, deadline: Int) fails
   claim never frees
   claim identical(@memory, old @memory)
   claim if fails { identical(self, old self) }
+  claim @keeps_others(old self, block) and @keeps_other_jobs(old self, block)
 
-  // A contiguous block that shrinks, or that has free memory to grow into, stays where it stands.
+  // The block keeps the bytes that still fit.
+  claim if succeeds {
+    was = (old self).bytes_of(block)
+    @has(block)
+      and @bytes_of(block).size == size
+      and @bytes_of(block)[..min(size, was.size)] == was[..min(size, was.size)]
+  }
+
+  // Its move has this deadline, unless it already had an earlier one.
+  claim if succeeds and @deadline_of(block) is some(due) {
+    due == min((old self).deadline_of(block) else deadline, deadline)
+  }
+
+  // A contiguous block that shrinks, or that no other block is in the way of, stays where it
+  // stands.
   spec before = old @slots[block.slot]
-  spec growth = Span { start: before.home.end, end: before.home.start + size }
   claim if (old self).has(block) and not before.is_moving {
-    if size <= before.home.size() or (old @holes).is_free(growth) {
+    if every address in before.home.end..before.home.start + size {
+      (old self).is_unused(address)
+    } {
       succeeds
         and @slots[block.slot].home == Span.at(before.home.start, size)
         and not @slots[block.slot].is_moving
@@ -183,10 +245,7 @@ pub fn LiveHeap.resize(edit self, block: Block, size: Size, deadline: Int) fails
   }
 
   current = @move_of(slot)
-  move = @choose_move(current, size)
-  @trade_memory(current.layout, move.layout)
-  @moves.put(slot, move)
-  @send(slot, move.layout.home, move.work, deadline)
+  @retarget(slot, current, @choose_move(current, size), deadline)
 }
 
 // Carries the moves on, the most urgent first, and copies at most `budget` bytes. Returns how much
@@ -197,16 +256,28 @@ pub fn LiveHeap.tick(edit self, budget: Size) -> ignorable Int {
   claim 0 <= result <= budget
   claim result == budget or @schedule.size == 0
   claim is_served_in_order(old self, self)
+  claim @memory.copied() - (old @memory).copied() <= result
+  claim every block: Block {
+    if (old self).has(block) { @keeps(old self, block) }
+  }
+
+  claim every slot in 0..@slots.size {
+    @schedule.wait_of(slot) == max((old @schedule).wait_of(slot) - budget, 0)
+  }
 
   @warm_slots()
   var used = 0
   while used < budget {
+    invariant @slots.size == old @slots.size and is_served_in_order(old self, self)
+    invariant @memory.copied() - (old @memory).copied() <= used
+    invariant every slot in 0..@slots.size { @keeps_slot(old self, slot) }
+    invariant every slot in 0..@slots.size {
+      @schedule.wait_of(slot) == max((old @schedule).wait_of(slot) - used, 0)
+    }
+
     job = @schedule.most_urgent() else break
     allowance = min(job.work, budget - used)
-    home = @slots[job.slot].home
-    @moves.advance(job.slot, home, edit @memory, allowance, edit @holes)
-    @schedule.record_work(allowance)
-    @slots[job.slot].is_moving = allowance < job.work
+    @work_on(job, allowance)
     used += allowance
   }
 
@@ -218,10 +289,34 @@ pub fn LiveHeap.tick(edit self, budget: Size) -> ignorable Int {
 pub fn LiveHeap.ticks_left(self, block: Block, budget: Size) -> Int fails Refusal {
   claim never allocates
   claim never frees
+  claim succeeds == @has(block)
+  claim if succeeds { result == @schedule.wait_of(block.slot).ceil_div(budget) }
   require budget > 0
 
   slot = @slot_of(block)
   if @slots[slot].is_moving { @schedule.work_through(slot).ceil_div(budget) } else { 0 }
+}
+
+fn LiveHeap.work_on(edit self, job: Job, allowance: Int) {
+  proved require @schedule.most_urgent() == job and 0 < allowance <= job.work
+  claim @memory.copied() - (old @memory).copied() <= allowance
+  claim @slots.size == old @slots.size
+    and every slot in 0..@slots.size { @keeps_slot(old self, slot) }
+  claim @slots == (old @slots).with_item_at(job.slot, Slot {
+    ..(old @slots)[job.slot],
+    is_moving: allowance < job.work,
+  })
+
+  claim @moves.differs_only_in(old @moves, job.slot)
+  claim @schedule.has_worked(old @schedule, allowance)
+
+  proof is_reserved(self, job.slot)
+  @moves.advance(job.slot, @slots[job.slot].home, edit @memory, allowance, edit @holes)
+  @schedule.record_work(allowance)
+  @slots[job.slot].is_moving = allowance < job.work
+  proof at_rest_when_done(@moves.contents(job.slot), @slots[job.slot].home)
+  proof one_block_trades((old self).spreads(), old @holes, @spreads(), @holes, job.slot)
+  proof others_keep_their_bytes(old self, self, job.slot)
 }
 
 // The audio that streams through the cache pushes the slots out of it, and then a call on a block
@@ -233,6 +328,15 @@ fn LiveHeap.warm_slots(edit self) {
 }
 
 fn LiveHeap.choose_move(self, current: Move, size: Size) -> Move fails Refusal {
+  proved require current.is_valid()
+  claim if succeeds {
+    home = result.layout.home
+    result.is_valid()
+      and result.continues(current)
+      and home.end - home.start == size
+      and current.layout.spread.has_room(@holes, home.start, home.end)
+  }
+
   // A block that's moving carries on or turns back, if there's room, whichever is less work.
   layout = current.layout
   onward = Span.at(layout.home.start, size)
@@ -253,15 +357,39 @@ fn LiveHeap.choose_move(self, current: Move, size: Size) -> Move fails Refusal {
   move else fail :too_scattered
 }
 
+fn LiveHeap.retarget(edit self, slot: u32, current: Move, move: Move, deadline: Int) {
+  proved require @is_live(slot)
+    and current.is_valid()
+    and identical(current.contents(), @contents_of(slot))
+  proved require move.is_valid() and move.continues(current)
+  proved require current.layout.spread.has_room(
+    @holes, move.layout.home.start, move.layout.home.end,
+  )
+  claim @is_resized(old self, slot, move.layout.spread.size(), deadline)
+
+  proof is_reserved(self, slot)
+  trade_memory(edit @holes, current.layout, move.layout)
+  @moves.put(slot, move)
+  send(edit @slots[slot], move.layout.home, edit @schedule, Job { slot, deadline, work: move.work })
+  proof at_rest_when_done(move.contents(), move.layout.home)
+  proof one_block_trades((old self).spreads(), old @holes, @spreads(), @holes, slot)
+  proof others_keep_their_bytes(old self, self, slot)
+}
+
 // Gives up the memory that a block held, and takes what it holds now.
-fn LiveHeap.trade_memory(edit self, before: Layout, after: Layout) {
+fn trade_memory(edit holes: Holes, before: Layout, after: Layout) {
+  proved require before.is_valid() and before.spread.is_reserved_in(holes)
+  proved require after.is_valid() and after.spread.continues(before.spread)
+  proved require before.spread.has_room(holes, after.home.start, after.home.end)
+  claim after.spread.has_traded(before.spread, holes, old holes)
+
   // If its home has only grown, and into free memory, then it still holds all the rest.
   growth = Span { start: before.home.end, end: after.home.end }
   has_grown = after.home.start == before.home.start and growth.size() >= 0
-  if has_grown and @holes.reserve_if_free(growth) { return }
+  if has_grown and holes.reserve_if_free(growth) { return }
 
-  before.each_span(span => @holes.release(span))
-  after.each_span(span => @holes.reserve(span))
+  before.release_from(edit holes)
+  after.reserve_in(edit holes)
 }
 
 fn lesser(first: Move?, second: Move?) -> Move? {
@@ -274,26 +402,55 @@ fn lesser(first: Move?, second: Move?) -> Move? {
 
 // Sends a contiguous block to a larger home that's all free.
 fn LiveHeap.start_direct_move(edit self, slot: u32, home: Span, deadline: Int) {
+  proved require @is_live(slot) and not @slots[slot].is_moving and @holes.has_all(home)
+  proved require home.end - home.start > @slots[slot].home.end - @slots[slot].home.start
+  claim @is_resized(old self, slot, home.end - home.start, deadline)
+
+  proof is_reserved(self, slot)
   from = @slots[slot].home
+  prove from.start == from.end
+    or not from.has(max(from.start, home.start))
+    or not home.has(max(from.start, home.start))
   @holes.reserve(home)
   @moves.begin_direct(slot, from, home)
-  @send(slot, home, work: from.size(), deadline)
+  send(edit @slots[slot], home, edit @schedule, Job { slot, deadline, work: from.size() })
+  proof at_rest_when_done(@moves.contents(slot), home)
+  proof one_block_trades((old self).spreads(), old @holes, @spreads(), @holes, slot)
+  proof others_keep_their_bytes(old self, self, slot)
 }
 
 // The move has to be stored, and its memory reserved. A move with no work is over at once.
-fn LiveHeap.send(edit self, slot: u32, home: Span, work: Int, deadline: Int) {
-  @slots[slot].home = home
-  @slots[slot].is_moving = work > 0
-  if work > 0 { @schedule.put(Job { slot, deadline, work }) } else { @schedule.remove(slot) }
+fn send(edit entry: Slot, home: Span, edit schedule: Schedule, job: Job) {
+  entry.home = home
+  entry.is_moving = job.work > 0
+  if entry.is_moving { schedule.put(job) } else { schedule.remove(job.slot) }
 }
 
 fn LiveHeap.move_of(self, slot: u32) -> Move {
+  require slot < @slots.size
+  claim result.is_valid() and identical(result.contents(), @contents_of(slot))
+  claim result.layout.home == @slots[slot].home
+
   entry = @slots[slot]
   if entry.is_moving { @moves.get(slot, entry.home) } else { Move.at_rest(entry.home) }
 }
 
 // Returns false, and changes nothing, if the block would run into memory that isn't free.
 fn LiveHeap.resize_in_place(edit self, slot: u32, size: Size) -> Bool {
+  proved require @is_live(slot) and not @slots[slot].is_moving
+  spec before = (old @slots)[slot].home
+  claim result == every address in before.end..before.start + size { (old self).is_unused(address) }
+  claim if result {
+    @is_resized(old self, slot, size, deadline: 0)
+      and identical(@schedule, old @schedule)
+      and @slots[slot].home.start == before.start
+      and not @slots[slot].is_moving
+  } else {
+    identical(self, old self)
+  }
+
+  proof is_reserved(self, slot)
+  proof free_means_unused(self)
   home = @slots[slot].home
   end = home.start + size
   if end <= home.end {
@@ -303,6 +460,8 @@ fn LiveHeap.resize_in_place(edit self, slot: u32, size: Size) -> Bool {
   }
 
   @slots[slot].home.end = end
+  proof one_block_trades((old self).spreads(), old @holes, @spreads(), @holes, slot)
+  proof others_keep_their_bytes(old self, self, slot)
   true
 }
 
@@ -315,6 +474,43 @@ fn LiveHeap.has(self, block: Block) -> Bool {
   @slots.get(block.slot)?.generation == block.generation
 }
 
+// A block's bytes, wherever they are. The claims on `read` and `write` tie this to what a user
+// sees.
+spec fn LiveHeap.bytes_of(self, block: Block) -> List<u8> {
+  if @has(block) { @bytes_in(block.slot) } else { [] }
+}
+
+spec fn LiveHeap.has_range(self, block: Block, offset: Int, size: Int) -> Bool {
+  @has(block) and 0 <= offset <= @bytes_of(block).size - size
+}
+
+// Whether a block is still there, with the same bytes.
+spec fn LiveHeap.keeps(self, before: LiveHeap, block: Block) -> Bool {
+  @has(block) and @bytes_of(block) == before.bytes_of(block)
+}
+
+spec fn LiveHeap.keeps_others(self, before: LiveHeap, block: Block) -> Bool {
+  every other: Block {
+    if other != block and before.has(other) { @keeps(before, other) }
+  }
+}
+
+// Whether the other blocks' moves have the deadlines and the work that they had.
+spec fn LiveHeap.keeps_other_jobs(self, before: LiveHeap, block: Block) -> Bool {
+  every slot, job in before.schedule.by_slot {
+    slot == block.slot or @schedule.by_slot.get(slot) == some(job)
+  }
+}
+
+spec fn LiveHeap.deadline_of(self, block: Block) -> Int? {
+  if @schedule.by_slot.get(block.slot) is some(some(job)) { job.deadline } else { none }
+}
+
+// Whether an address is inside the memory, and no block holds it.
+spec fn LiveHeap.is_unused(self, address: Int) -> Bool {
+  0 <= address < @memory.bytes.size and not @is_held(address)
+}
+
 // Only the most urgent jobs have ended, and a move has only changed if it's one of those or the
 // next in line. So no move has got anywhere while one with an earlier deadline still waits.
 spec fn is_served_in_order(before: LiveHeap, after: LiveHeap) -> Bool {
@@ -325,8 +521,9 @@ spec fn is_served_in_order(before: LiveHeap, after: LiveHeap) -> Bool {
       job.slot == jobs[at].slot and job.deadline == jobs[at].deadline
     })
     and every slot in 0..before.slots.size {
-      after.moves.is_unchanged(before.moves, slot) or any job in jobs {
-        job.slot == slot and every other in waiting { job.deadline <= other.deadline }
-      }
+      after.slots.get(slot) == before.slots[slot] and after.moves.is_unchanged(before.moves, slot)
+        or any job in jobs {
+          job.slot == slot and every other in waiting { job.deadline <= other.deadline }
+        }
     }
 }

@@ -147,8 +147,8 @@ pub fn Holes.reserve_if_free(edit self, span: Span) -> Bool {
 
 // Marks a span as used. All of it has to be free.
 pub fn Holes.reserve(edit self, span: Span) {
-  proved require span.start <= span.end
-  claim (old self).has_all(span) and @is_without(old self, span)
+  proved require span.start <= span.end and @has_all(span)
+  claim @is_without(old self, span)
 
   if not @reserve_if_free(span) { panic("only free memory is reserved") }
 }

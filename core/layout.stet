@@ -5,7 +5,7 @@
 
 part proofs/layout
 
-import ./holes { Span }
+import ./holes { Holes, Span }
 import ./memory { Memory }
 import ./spread { Spread, all_vacant, same_addresses }
 import ./stream
@@ -155,6 +155,53 @@ pub fn Layout.write(self, edit memory: Memory, offset: Int, bytes: [u8]) {
 pub fn Layout.each_span(self, visit: fn(Span)) {
   visit(@home)
   for piece in @pieces() { visit(@outside_home(piece)) }
+}
+
+// Gives up all the memory that the block holds.
+pub fn Layout.release_from(self, edit holes: Holes) {
+  proved require @is_valid() and @spread.is_reserved_in(holes)
+  claim holes.capacity == old holes.capacity
+  claim every address: Int {
+    holes.has(address) == ((old holes).has(address) or @spread.holds(address))
+  }
+
+  holes.release(@home)
+  for at, piece in @pieces() {
+    spec done = @spread.first(bytes_before(@pieces(), at))
+
+    invariant holes.capacity == old holes.capacity
+    invariant every address: Int {
+      holes.has(address) == ((old holes).has(address) or @home.has(address) or done.has(address))
+    }
+
+    proof piece_adds(@spread, piece)
+    holes.release(@outside_home(piece))
+  }
+}
+
+// Takes all the memory that the block holds.
+pub fn Layout.reserve_in(self, edit holes: Holes) {
+  proved require @is_valid()
+    and holes.has_all(@home)
+    and every address in @spread.addresses { holes.has(address) }
+  claim holes.capacity == old holes.capacity
+  claim every address: Int {
+    holes.has(address) == ((old holes).has(address) and not @spread.holds(address))
+  }
+
+  holes.reserve(@home)
+  for at, piece in @pieces() {
+    spec done = @spread.first(bytes_before(@pieces(), at))
+
+    invariant holes.capacity == old holes.capacity
+    invariant every address: Int {
+      holes.has(address)
+        == ((old holes).has(address) and not @home.has(address) and not done.has(address))
+    }
+
+    proof piece_adds(@spread, piece)
+    holes.reserve(@outside_home(piece))
+  }
 }
 
 // Where the home or the piece that has this address ends. It's none if the block doesn't hold it.

@@ -76,11 +76,15 @@ pub fn Moves.begin_direct(edit self, slot: u32, from: Span, home: Span) {
   spec spread = Spread.at_home(home).with_run(0, from.start, from.end - from.start)
   claim @differs_only_in(old self, slot) and identical(@contents(slot), Contents { spread })
   claim spread.work() == from.end - from.start
+  claim every address: Int {
+    spread.holds(address) == (home.has(address) or from.has(address))
+  }
 
   stray = Piece { offset: 0, address: from.start, size: from.size() }
   @records[slot] = Record { origin: from.start, route: :direct(stray) }
   @plans = proof_only(@plans.with_item_at(slot, Plan { spread }))
   proof a_direct_move_costs_its_size(spread, stray)
+  proof only_a_run_has_its_addresses(spread, stray)
 }
 
 pub fn Moves.get(self, slot: u32, home: Span) -> Move {

@@ -120,16 +120,26 @@ pub fn Schedule.remove(edit self, slot: u32) {
   if @position(slot) is some(at) { @remove_at(at) }
 }
 
-// Counts work as done on the most urgent job, and drops the job if that finishes it.
-pub fn Schedule.record_work(edit self, work: Int) {
-  require @size > 0, 0 <= work <= @jobs[@size - 1].work
-  claim (old self).most_urgent() is some(job)
-    and @by_slot == (old @by_slot).with_item_at(
+// Whether this much of the most urgent job's work has been done, and every job is that much nearer.
+pub spec fn Schedule.has_worked(self, before: Schedule, work: Int) -> Bool {
+  require work >= 0
+
+  before.pending().last() is some(job)
+    and @by_slot == before.by_slot.with_item_at(
       job.slot,
       if work < job.work { Job { ..job, work: job.work - work } } else { none },
     )
+    and @size == before.size - Int(work >= job.work)
+    and (every at, now in @pending() {
+      now.slot == before.pending()[at].slot and now.deadline == before.pending()[at].deadline
+    })
+    and every slot in 0..@by_slot.size { @wait_of(slot) == max(before.wait_of(slot) - work, 0) }
+}
 
-  claim every slot in 0..@by_slot.size { @wait_of(slot) == max((old self).wait_of(slot) - work, 0) }
+// Counts work as done on the most urgent job, and drops the job if that finishes it.
+pub fn Schedule.record_work(edit self, work: Int) {
+  require @size > 0, 0 <= work <= @jobs[@size - 1].work
+  claim @has_worked(old self, work)
 
   @done += work
   @jobs[@size - 1].work -= work

@@ -234,9 +234,14 @@ pub spec fn byte_at(memory: [u8], address: Int) -> u8 { memory.get(address) else
 
 // All that the block holds is inside the memory, and isn't recorded as free.
 pub spec fn Spread.is_reserved_in(self, holes: Holes) -> Bool {
-  0 <= @start <= @start + @size() <= holes.capacity
+  (@size() == 0 or 0 <= @start <= holes.capacity - @size())
     and (every address in @addresses { 0 <= address < holes.capacity })
     and every address in 0..holes.capacity { not (@holds(address) and holes.has(address)) }
+}
+
+// The block's *room* is the memory that's free or that it holds itself.
+pub spec fn Spread.has_room(self, holes: Holes, start: Int, end: Int) -> Bool {
+  every address in start..end { holes.has(address) or @holds(address) }
 }
 
 // Whether the holes have gained just what the block has given up, and lost just what it has taken.

@@ -58,6 +58,27 @@ pub proof fn pieces_cover(pieces: [Piece], spread: Spread, end: Int) {
   }
 }
 
+// One more piece adds just its own addresses, which no earlier piece has.
+proof fn piece_adds(spread: Spread, piece: Piece) {
+  require spread.is_distinct(), piece.is_in(spread)
+
+  spec before = spread.first(piece.offset)
+  spec after = spread.first(piece.offset + piece.size)
+  claim every address: Int {
+    after.has(address) == (before.has(address) or piece.has(address))
+  }
+
+  claim every address in piece.address..piece.address + piece.size {
+    spread.has(address) and not before.has(address)
+  }
+
+  prove every address in piece.address..piece.address + piece.size {
+    after.has(address) and spread.has(address) and not before.has(address)
+  } by {
+    prove after.addresses[piece.offset + address - piece.address] == address
+  }
+}
+
 // What one more piece adds to the count of occupied addresses.
 pub proof fn piece_occupies(spread: Spread, piece: Piece, address: Int, size: Int) {
   require spread.is_distinct(), piece.is_in(spread)

@@ -29,7 +29,7 @@ spec fn has_pieces<W: Word>(shelf: Shelf<W>, pieces: [Piece]) -> Bool {
   }
 }
 
-proof fn contents_are_valid(moves: Moves, slot: Int) {
+pub proof fn contents_are_valid(moves: Moves, slot: Int) {
   require 0 <= slot < moves.size()
   claim moves.contents(slot).is_valid()
   claim if moves.records[slot].route is :direct(stray) { moves.contents(slot).work() == stray.size }

@@ -1,0 +1,176 @@
+// What the heap's parts have to agree on, and why a call on one block leaves the others alone.
+
+part of liveheap
+
+spec fn LiveHeap.has_shape(self) -> Bool {
+  @holes.capacity == @memory.bytes.size
+    and @moves.size() == @slots.size
+    and @schedule.by_slot.size == @slots.size
+    and @slots.size < 1 << 32
+}
+
+spec fn LiveHeap.is_live(self, slot: Int) -> Bool {
+  @slots.get(slot) is some(entry) and entry.generation % 2 == 1
+}
+
+spec fn LiveHeap.contents_of(self, slot: Int) -> Contents {
+  entry = @slots.get(slot) else return Contents { spread: Spread.at_home(nowhere) }
+  if entry.is_moving and slot < @moves.size() { return @moves.contents(slot) }
+  Contents { spread: Spread.at_home(entry.home) }
+}
+
+spec fn LiveHeap.spread_of(self, slot: Int) -> Spread { @contents_of(slot).spread }
+
+spec fn LiveHeap.bytes_in(self, slot: Int) -> List<u8> {
+  contents = @contents_of(slot)
+  range_list(0, contents.spread.size()).map(offset => contents.byte(@memory.bytes, offset))
+}
+
+spec fn LiveHeap.is_held(self, address: Int) -> Bool {
+  any slot in 0..@slots.size { @spread_of(slot).holds(address) }
+}
+
+spec fn LiveHeap.is_scheduled(self, slot: Int) -> Bool {
+  require 0 <= slot < @slots.size
+
+  entry = @slots[slot]
+  work = @schedule.work_of(slot)
+  @spread_of(slot).has_home(entry.home)
+    and entry.generation >= 0
+    and (@is_live(slot) or entry.home.start == entry.home.end and not entry.is_moving)
+    and if entry.is_moving {
+      0 < work == @contents_of(slot).work()
+    } else {
+      @schedule.by_slot.get(slot) == some(none)
+    }
+}
+
+spec fn LiveHeap.spreads(self) -> List<Spread> {
+  range_list(0, @slots.size).map(slot => @spread_of(slot))
+}
+
+spec fn is_shared_out(spreads: [Spread], holes: Holes) -> Bool {
+  opaque
+
+  (every spread in spreads { spread.is_reserved_in(holes) })
+    and (every address in 0..holes.capacity {
+      holes.has(address) or any spread in spreads { spread.holds(address) }
+    })
+    and every first, a in spreads {
+      every second, b in spreads {
+        every address in 0..holes.capacity {
+          first == second or not (a.holds(address) and b.holds(address))
+        }
+      }
+    }
+}
+
+// The vacant slots are all on one chain, from `first_vacant` on.
+spec fn LiveHeap.has_vacancies(self) -> Bool {
+  @first_vacant == (@vacant.last() else @slots.size)
+    and (every at, slot in @vacant {
+      slot < @slots.size
+        and not @is_live(slot)
+        and @slots[slot].next_vacant == if at == 0 { @slots.size } else { @vacant[at - 1] }
+    })
+    and every at in 0..@vacant.size {
+      every before in 0..at { @vacant[before] != @vacant[at] }
+    }
+}
+
+spec fn LiveHeap.keeps_slot(self, before: LiveHeap, slot: Int) -> Bool {
+  @slots.get(slot)?.generation == before.slots.get(slot)?.generation
+    and @bytes_in(slot) == before.bytes_in(slot)
+}
+
+// All that `resize` has to do, whichever way it takes.
+spec fn LiveHeap.is_resized(self, before: LiveHeap, slot: u32, size: Int, deadline: Int) -> Bool {
+  require slot < before.slots.size, before.has_shape()
+
+  job = before.schedule.by_slot[slot]
+  identical(@memory, before.memory)
+    and @slots.size == before.slots.size
+    and @has_shape()
+    and @slots[slot].generation == before.slots[slot].generation
+    and @spread_of(slot).size() == size
+    and @contents_of(slot).has_bytes_of(@memory.bytes, before.contents_of(slot), @memory.bytes)
+    and (if @schedule.by_slot[slot] is some(now) {
+      now.deadline == min(job?.deadline else deadline, deadline)
+    })
+    and every other in 0..@slots.size {
+      other == slot
+        or @keeps_slot(before, other) and @schedule.by_slot[other] == before.schedule.by_slot[other]
+    }
+}
+
+proof fn at_rest_when_done(contents: Contents, home: Span) {
+  require contents.spread.has_home(home)
+  claim if contents.work() == 0 {
+    identical(contents, Contents { spread: Spread.at_home(home) })
+  }
+
+  model.no_work_means_home(contents.spread)
+  if contents.work() == 0 { model.same_addresses(contents.spread, Spread.at_home(home)) }
+}
+
+proof fn is_reserved(heap: LiveHeap, slot: Int) {
+  require 0 <= slot < heap.slots.size
+  claim heap.spread_of(slot).is_reserved_in(heap.holes) and heap.is_scheduled(slot)
+
+  prove heap.spreads()[slot].is_reserved_in(heap.holes) by {
+    unfold is_shared_out(heap.spreads(), heap.holes)
+  }
+}
+
+// The record of free memory is right.
+proof fn free_means_unused(heap: LiveHeap) {
+  claim every address: Int { heap.holes.has(address) == heap.is_unused(address) }
+
+  unfold is_shared_out(heap.spreads(), heap.holes)
+  prove every slot in 0..heap.slots.size { identical(heap.spreads()[slot], heap.spread_of(slot)) }
+}
+
+proof fn one_block_trades(
+  before: [Spread],
+  holes_before: Holes,
+  after: [Spread],
+  holes: Holes,
+  slot: Int,
+) {
+  require is_shared_out(before, holes_before), 0 <= slot < before.size == after.size
+  require every other in 0..after.size { other == slot or identical(after[other], before[other]) }
+  require after[slot].has_traded(before[slot], holes, holes_before)
+  claim is_shared_out(after, holes)
+
+  unfold is_shared_out(before, holes_before)
+  unfold is_shared_out(after, holes)
+}
+
+// Whether only one slot has changed, and only the memory that its block held.
+spec fn LiveHeap.differs_only_in(self, before: LiveHeap, slot: Int) -> Bool {
+  @slots.size == before.slots.size
+    and before.spread_of(slot).spares_the_rest(@memory.bytes, before.memory.bytes)
+    and every other in 0..@slots.size {
+      other == slot
+        or @slots[other].generation == before.slots[other].generation
+          and identical(@contents_of(other), before.contents_of(other))
+    }
+}
+
+proof fn others_keep_their_bytes(before: LiveHeap, after: LiveHeap, slot: Int) {
+  require 0 <= slot < before.slots.size, after.differs_only_in(before, slot)
+  claim every other in 0..before.slots.size {
+    other == slot or after.keeps_slot(before, other)
+  } by {
+    spread = before.spread_of(other)
+    prove identical(before.spreads()[other], spread)
+      and identical(before.spreads()[slot], before.spread_of(slot))
+    prove every address in spread.addresses {
+      spread.holds(address)
+        and 0 <= address < before.holes.capacity
+        and not before.spread_of(slot).holds(address)
+    } by {
+      unfold is_shared_out(before.spreads(), before.holes)
+    }
+  }
+}
