@@ -290,7 +290,7 @@ pub fn LiveHeap.ticks_left(self, block: Block, budget: Size) -> Int fails Refusa
   claim never allocates
   claim never frees
   claim succeeds == @has(block)
-  claim if succeeds { result == @schedule.wait_of(block.slot).ceil_div(budget) }
+  claim if succeeds { result == @wait_of(block).ceil_div(budget) }
   require budget > 0
 
   slot = @slot_of(block)
@@ -474,22 +474,28 @@ fn LiveHeap.has(self, block: Block) -> Bool {
   @slots.get(block.slot)?.generation == block.generation
 }
 
+// Whether a block has been allocated, and not yet freed.
+pub spec fn LiveHeap.holds(self, block: Block) -> Bool { @has(block) }
+
+// How much budget the ticks have to use before a block is contiguous.
+pub spec fn LiveHeap.wait_of(self, block: Block) -> Int { @schedule.wait_of(block.slot) }
+
 // A block's bytes, wherever they are. The claims on `read` and `write` tie this to what a user
 // sees.
-spec fn LiveHeap.bytes_of(self, block: Block) -> List<u8> {
+pub spec fn LiveHeap.bytes_of(self, block: Block) -> List<u8> {
   if @has(block) { @bytes_in(block.slot) } else { [] }
 }
 
-spec fn LiveHeap.has_range(self, block: Block, offset: Int, size: Int) -> Bool {
+pub spec fn LiveHeap.has_range(self, block: Block, offset: Int, size: Int) -> Bool {
   @has(block) and 0 <= offset <= @bytes_of(block).size - size
 }
 
 // Whether a block is still there, with the same bytes.
-spec fn LiveHeap.keeps(self, before: LiveHeap, block: Block) -> Bool {
+pub spec fn LiveHeap.keeps(self, before: LiveHeap, block: Block) -> Bool {
   @has(block) and @bytes_of(block) == before.bytes_of(block)
 }
 
-spec fn LiveHeap.keeps_others(self, before: LiveHeap, block: Block) -> Bool {
+pub spec fn LiveHeap.keeps_others(self, before: LiveHeap, block: Block) -> Bool {
   every other: Block {
     if other != block and before.has(other) { @keeps(before, other) }
   }

@@ -1,12 +1,96 @@
-// Rules that can't be written on one of the heap's methods. Each is claimed of a function that
-// makes the calls as a user would.
+// Rules that take several calls, or that are about `view`, which lends a place and so can't have
+// claims of its own. Each is claimed of a function that makes the calls as a user would.
 
 import ./liveheap { Block, LiveHeap, Refusal }
 
-// `view` lends a place, so it can't have claims of its own.
-pub fn fill_through_a_view(edit heap: LiveHeap, block: Block, byte: u8) fails Refusal {
+pub type Call =
+  | allocate(Size)
+  | free(Block)
+  | write(Block, Int, List<u8>)
+  | resize(Block, Size, Int)
+  | tick(Size)
+
+fn Call.make(self, edit heap: LiveHeap) fails Refusal {
+  match self {
+    :allocate(size) => _ = heap.allocate(size)
+    :free(block) => heap.free(block)
+    :write(block, offset, bytes) => heap.write(block, offset, bytes)
+    :resize(block, size, deadline) => heap.resize(block, size, deadline)
+    :tick(budget) => heap.tick(budget)
+  }
+}
+
+// Whether a call frees this byte, overwrites it or cuts it off.
+spec fn Call.discards(self, block: Block, offset: Int) -> Bool {
+  match self {
+    :free(freed) => freed == block
+    :write(written, from, bytes) => written == block and from <= offset < from + bytes.size
+    :resize(resized, size, _) => resized == block and size <= offset
+    else => false
+  }
+}
+
+// A byte that I wrote is there to read after any calls, unless one of them was meant to discard it.
+pub fn write_and_read_later(
+  edit heap: LiveHeap,
+  block: Block,
+  offset: Int,
+  byte: u8,
+  calls: [Call],
+) -> u8 fails Refusal {
+  spec is_kept = every call in calls { not call.discards(block, offset) }
+  claim if is_kept and (old heap).has_range(block, offset, 1) { succeeds and result == byte }
+
+  heap.write(block, offset, [byte])
+  for call in calls {
+    invariant if is_kept { heap.bytes_of(block).get(offset) == byte }
+
+    call.make(edit heap) catch _ {}
+  }
+
+  var out = [u8(0)]
+  heap.read(block, offset, edit out)
+  out[0]
+}
+
+// A block is contiguous again on the very tick that I was told, and not before.
+pub fn tick_until_contiguous(edit heap: LiveHeap, block: Block, budget: Size) -> Int fails Refusal {
+  require budget > 0
+  claim if (old heap).holds(block) { succeeds and result == (old heap).ticks_left(block, budget) }
+
+  spec told = heap.wait_of(block).ceil_div(budget)
+  var ticks = 0
+  while heap.view(block) is none {
+    invariant heap.holds(block) == (old heap).holds(block)
+    invariant if heap.holds(block) { ticks + heap.wait_of(block).ceil_div(budget) == told }
+
+    heap.tick(budget)
+    ticks += 1
+  }
+
+  ticks
+}
+
+// A view has the bytes that a read would return.
+pub fn copy_a_view(heap: LiveHeap, block: Block) -> List<u8>? fails Refusal {
+  claim succeeds == heap.holds(block)
+  claim if succeeds { (result is none) == (heap.wait_of(block) > 0) }
+  claim if succeeds and result is some(bytes) { bytes == heap.bytes_of(block) }
+
+  copy try heap.view(block)
+}
+
+// What's written through a view is read back, and no other block's bytes change.
+pub fn write_through_a_view(edit heap: LiveHeap, block: Block, bytes: [u8]) -> Bool fails Refusal {
   claim never allocates
   claim never frees
+  claim if (old heap).holds(block) { succeeds and result == ((old heap).wait_of(block) == 0) }
+  claim if succeeds and result { heap.bytes_of(block) == bytes }
+  claim heap.keeps_others(old heap, block)
 
-  if edit heap.view(block) is some(bytes) { bytes.fill(byte) }
+  spec before = heap
+  edit view = heap.view(block) else return false
+  view.copy_from(bytes)
+  proof liveheap.lending_spares_others(before, heap, block)
+  true
 }

@@ -174,3 +174,15 @@ proof fn others_keep_their_bytes(before: LiveHeap, after: LiveHeap, slot: Int) {
     }
   }
 }
+
+// What's written through a view is in no other block.
+pub proof fn lending_spares_others(before: LiveHeap, after: LiveHeap, block: Block) {
+  require before.holds(block), after.is_lent_by(before, block)
+  claim after.keeps_others(before, block)
+
+  others_keep_their_bytes(before, after, block.slot)
+}
+
+pub spec fn LiveHeap.is_lent_by(self, before: LiveHeap, block: Block) -> Bool {
+  @differs_only_in(before, block.slot)
+}
