@@ -7,7 +7,7 @@ part proofs/layout
 
 import ./holes { Holes, Span }
 import ./memory { Memory }
-import ./spread { Spread, all_vacant, same_addresses }
+import ./spread as model { Spread }
 import ./stream
 
 // Each retarget of an unfinished move leaves the block in about two more pieces. The limit is what
@@ -101,7 +101,10 @@ pub type Layout {
 } where count <= piece_capacity
 
 pub spec fn Layout.is_valid(self) -> Bool {
-  @is_tidy() and @spread.is_distinct() and @spread.has_home(@home)
+  @is_tidy()
+    and @spread.is_distinct()
+    and @spread.has_home(@home)
+    and @spread.tangle() <= max_pieces
 }
 
 // The layout of a block that's at home.
@@ -114,6 +117,8 @@ pub fn Layout.contiguous(home: Span) -> Layout {
     layout.push(Piece { offset: 0, address: home.start, size: home.size() })
   }
 
+  proof model.runs_of_a_piece(layout.spread, 0, home.start, home.end - home.start)
+  proof model.tangle_is_near_runs(layout.spread)
   layout
 }
 
@@ -128,6 +133,7 @@ pub fn Layout.without_pieces(home: Span, spread: ProofOnly<Spread>) -> Layout {
 }
 
 pub fn Layout.push(edit self, piece: Piece) {
+  proved require @pieces().size < piece_capacity
   claim @pieces() == (old self).pieces() + [piece]
 
   @slots[@count] = piece
@@ -285,8 +291,8 @@ pub fn Layout.bytes_in(self, addresses: Span) -> Int {
   claim result == @spread.occupied(addresses.start, addresses.end - addresses.start)
 
   spec size = addresses.end - addresses.start
-  proof all_vacant(@spread.first(0), addresses.start, size)
-  proof same_addresses(@spread.first(@spread.size()), @spread)
+  proof model.all_vacant(@spread.first(0), addresses.start, size)
+  proof model.same_addresses(@spread.first(@spread.size()), @spread)
   var total = 0
   for at, piece in @pieces() {
     invariant total == @spread.first(bytes_before(@pieces(), at)).occupied(addresses.start, size)
@@ -301,6 +307,8 @@ pub fn Layout.bytes_in(self, addresses: Span) -> Int {
 // Records that a piece, or a part of one, is now at another address.
 pub fn Layout.relocate(edit self, part: Piece, address: Int) {
   proved require @is_tidy() and part.size > 0 and part.is_in(@spread)
+  proved require @pieces().size + 2 <= piece_capacity
+  claim @pieces().size <= (old self).pieces().size + 2
   claim @is_tidy() and identical(@spread, (old @spread).with_run(part.offset, address, part.size))
 
   @slots[@isolate(part)].address = address
@@ -315,6 +323,8 @@ pub fn Layout.shift(edit self, addresses: Span, distance: Int) {
     address != addresses.end or @spread.starts_a_run(offset)
   }
 
+  proved require @pieces().size + 1 <= piece_capacity
+  claim @pieces().size <= (old self).pieces().size + 1
   claim @is_tidy() and identical(@spread, (old @spread).shifted(addresses, distance))
 
   if @piece_from(addresses.start) is some(part) { _ = @cut(part.offset) }
@@ -351,6 +361,7 @@ pub fn Layout.shift(edit self, addresses: Span, distance: Int) {
 // offset on. The addresses that had the offsets in between have the bytes that follow those.
 pub fn Layout.reorder(edit self, part: Piece, offset: Int) {
   proved require @is_tidy() and part.size > 0 and part.is_in(@spread) and 0 <= offset < part.offset
+  proved require @pieces().size + 3 <= piece_capacity
   claim @is_tidy()
     and identical(@spread, (old @spread).rolled_up(offset, part.size, part.offset - offset))
 
@@ -407,6 +418,7 @@ pub fn Layout.retargeted(self, home: Span) -> Layout? {
     layout.spread.has_run(@spread.size(), @home.end, home.end - @home.end)
   }
 
+  proof a_layout_has_room(self)
   var layout = Layout { ..self, home }, size = min(@home.size(), home.size())
   layout.count = layout.cut(size)
   layout.spread = proof_only(Spread { ..@spread.first(size), start: home.start })
@@ -427,7 +439,12 @@ pub fn Layout.retargeted(self, home: Span) -> Layout? {
           and layout.spread.has_run(@spread.size(), @home.end, home.end - @home.end)
     }
 
-    if size == home.size() { return layout }
+    if size == home.size() {
+      proof pieces_are_runs(layout.pieces(), layout.spread, size)
+      proof model.resizing_keeps_the_limit(@spread, layout.spread, max_pieces)
+      return layout
+    }
+
     piece = layout.next_new_piece(size, shelter)
     layout.append(piece)
     size += piece.size
@@ -442,6 +459,7 @@ fn Layout.append(edit self, piece: Piece) {
     and piece.offset == @spread.size()
     and piece.size > 0
   proved require every at in piece.address..piece.address + piece.size { not @spread.has(at) }
+  proved require @pieces().size + 1 <= piece_capacity
   spec added = range_list(piece.address, piece.address + piece.size)
   claim @is_tidy() and @spread.is_distinct() and @spread.start == old @spread.start
   claim @spread.addresses == old @spread.addresses + added
@@ -500,6 +518,8 @@ fn Layout.isolate(edit self, part: Piece) -> Int {
     not part.offset < piece.offset < part.offset + part.size
   }
 
+  proved require @pieces().size + 2 <= piece_capacity
+  claim @pieces().size <= (old self).pieces().size + 2
   claim @is_described() and @pieces().get(result) == part
   claim every at in 0..result { (old self).pieces().get(at)?.offset == @slots[at].offset }
 
@@ -511,6 +531,8 @@ fn Layout.isolate(edit self, part: Piece) -> Int {
 // Makes a piece start at this offset, and returns its position. The block's end comes after all.
 fn Layout.cut(edit self, offset: Int) -> Int {
   proved require @is_described() and 0 <= offset <= @spread.size()
+  proved require @pieces().size + 1 <= piece_capacity
+  claim @pieces().size <= (old self).pieces().size + 1
   claim @is_described() and 0 <= result <= @count and bytes_before(@pieces(), result) == offset
   claim every piece in @pieces() { piece.offset == offset or (old self).has_cut(piece.offset) }
   claim every at in 0..result { (old self).pieces().get(at)?.offset == @slots[at].offset }
@@ -526,6 +548,8 @@ fn Layout.cut(edit self, offset: Int) -> Int {
 }
 
 fn Layout.insert(edit self, at: Int, piece: Piece) {
+  proved require @count < piece_capacity
+
   @slots.copy_items(at, at + 1, @count - at)
   @slots[at] = piece
   @count += 1
@@ -533,6 +557,7 @@ fn Layout.insert(edit self, at: Int, piece: Piece) {
 
 fn Layout.join_pieces(edit self) {
   proved require @is_described()
+  claim @pieces().size <= (old self).pieces().size
   claim @is_tidy()
 
   var kept = 0

@@ -106,11 +106,16 @@ pub spec fn is_direct(spread: Spread, stray: Piece) -> Bool {
 
 pub proof fn a_direct_move_costs_its_size(spread: Spread, stray: Piece) {
   require is_direct(spread, stray)
-  claim spread.is_distinct() and spread.work() == stray.size
+  claim spread.is_distinct() and spread.work() == stray.size and spread.tangle() <= 3
 
   model.all_vacant(spread, spread.start + stray.offset, stray.size)
   model.settling(spread, stray.offset, stray.size)
   model.no_work_means_home(spread.settled(stray.offset, stray.size))
+  rest = stray.offset + stray.size
+  model.runs_of_a_piece(spread, 0, spread.start, stray.offset)
+  model.runs_of_a_piece(spread, stray.offset, stray.address, stray.size)
+  model.runs_of_a_piece(spread, rest, spread.start + rest, spread.size() - rest)
+  model.tangle_is_near_runs(spread)
 }
 
 // A block that's at home, as the starting point for `retargeted`.

@@ -6,10 +6,12 @@
 part proofs/moves
 
 import ./holes { Holes, Span }
-import ./layout { Layout, Piece, bytes_before, describes, is_joined, piece_capacity }
+import ./layout {
+  Layout, Piece, bytes_before, describes, is_joined, max_pieces, piece_capacity, pieces_are_runs,
+}
 import ./memory { Memory }
 import ./move { CarriedByte, Contents, Move, a_direct_move_costs_its_size, is_direct }
-import ./spread { Spread }
+import ./spread as model { Spread }
 import ./step { only_a_run_has_its_addresses }
 import ./word { Word, is_narrow }
 
@@ -95,10 +97,13 @@ pub fn Moves.get(self, slot: u32, home: Span) -> Move {
 
   var layout = Layout.without_pieces(home, proof_only(@plans[slot].spread))
   proof contents_are_valid(self, slot)
+  proof model.tangle_is_near_runs(layout.spread)
   @each_piece(slot, home, (done, piece) => {
     invariant describes(layout.pieces(), layout.spread, done)
       and is_joined(layout.pieces(), layout.spread)
 
+    proof pieces_are_runs(layout.pieces(), layout.spread, done)
+    proof model.more_bytes_more_runs(layout.spread, done, layout.spread.size())
     layout.push(piece)
   })
 

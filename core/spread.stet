@@ -1,7 +1,7 @@
 // The plain model of a move, for claims. It has an address for each of a block's bytes, and brings
 // them home one at a time, in order of offset. The real steps are proved to do just the same.
 
-part proofs/spread
+part proofs/spread, proofs/tangle
 
 import ./holes { Holes, Span }
 
@@ -46,6 +46,23 @@ pub spec fn Spread.has_run(self, first: Int, address: Int, size: Int) -> Bool {
 // Whether a byte is the first, or isn't just after the one before it.
 pub spec fn Spread.starts_a_run(self, offset: Int) -> Bool {
   not 0 < offset < @size() or @addresses[offset] != @addresses[offset - 1] + 1
+}
+
+pub spec fn Spread.runs_before(self, end: Int) -> Int {
+  decreases end
+  claim result >= 0
+
+  if end <= 0 { 0 } else { @runs_before(end - 1) + Int(@starts_a_run(end - 1)) }
+}
+
+// How many pieces the block is in.
+pub spec fn Spread.runs(self) -> Int { @runs_before(@size()) }
+
+// This is at most three less than `runs`, and no step makes it larger.
+pub spec fn Spread.tangle(self) -> Int {
+  opaque
+
+  if @first_stray() == 0 { @runs() } else { @cuts(@first_stray(), @size()) }
 }
 
 // Just the first few bytes.
@@ -193,6 +210,7 @@ pub spec fn Spread.follows(self, before: Spread, cost: Int) -> Bool {
     and @size() == before.size()
     and @is_distinct()
     and @work() == before.work() - cost
+    and @tangle() <= before.tangle()
 }
 
 // Whether the memory differs only in that those of `bytes` which come before `end` are in place.

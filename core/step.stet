@@ -10,7 +10,7 @@
 part proofs/step
 
 import ./holes { Holes, Span }
-import ./layout { Layout, Piece, bytes_before, piece_occupies, pieces_cover }
+import ./layout { Layout, Piece, a_layout_has_room, bytes_before, piece_occupies, pieces_cover }
 import ./memory { Memory }
 import ./spread as model { Spread, byte_at }
 
@@ -140,6 +140,7 @@ pub fn Step.record(self, edit layout: Layout) {
 
   proof a_step_follows_the_model(self, layout.spread)
   proof runs_that_move(self, layout.spread)
+  proof a_layout_has_room(layout)
   match self {
     :fetch(piece) => layout.relocate(piece, layout.home_of(piece))
     :swap(piece, blocker) => {

@@ -100,3 +100,23 @@ pub proof fn piece_occupies(spread: Spread, piece: Piece, address: Int, size: In
     }
   }
 }
+
+pub proof fn pieces_are_runs(pieces: [Piece], spread: Spread, end: Int) {
+  require describes(pieces, spread, end), is_joined(pieces, spread)
+  decreases pieces.size
+  claim pieces.size == spread.runs_before(end)
+
+  if pieces.last() is some(last) {
+    pieces_are_runs(pieces[..pieces.size - 1], spread, last.offset)
+    model.runs_of_a_piece(spread, last.offset, last.address, last.size)
+  }
+}
+
+// Between steps, a block is in at most three pieces more than the limit.
+pub proof fn a_layout_has_room(layout: Layout) {
+  require layout.is_valid()
+  claim layout.pieces().size == layout.spread.runs() <= max_pieces + 3
+
+  pieces_are_runs(layout.pieces(), layout.spread, layout.spread.size())
+  model.tangle_is_near_runs(layout.spread)
+}

@@ -12,6 +12,7 @@ spec fn is_stored(plan: Plan, route: Route, shelves: Shelves, slot: Int) -> Bool
       contents = Contents { spread: plan.spread, carried }
       contents.is_valid()
         and work == contents.work()
+        and plan.spread.tangle() <= max_pieces
         and count == plan.pieces.size
         and describes(plan.pieces, plan.spread, plan.spread.size())
         and is_joined(plan.pieces, plan.spread)
@@ -31,7 +32,7 @@ spec fn has_pieces<W: Word>(shelf: Shelf<W>, pieces: [Piece]) -> Bool {
 
 pub proof fn contents_are_valid(moves: Moves, slot: Int) {
   require 0 <= slot < moves.size()
-  claim moves.contents(slot).is_valid()
+  claim moves.contents(slot).is_valid() and moves.contents(slot).spread.tangle() <= max_pieces
   claim if moves.records[slot].route is :direct(stray) { moves.contents(slot).work() == stray.size }
 
   if moves.records[slot].route is :direct(stray) {

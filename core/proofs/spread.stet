@@ -22,8 +22,7 @@ proof fn work_starts_at(spread: Spread, first: Int) {
 pub proof fn no_work_means_home(spread: Spread) {
   claim (spread.work() == 0) == spread.is_home_before(spread.size())
 
-  first = range_list(0, spread.size()).find_where(at => spread.addresses[at] != spread.start + at)
-    else spread.size()
+  first = spread.first_stray()
   work_starts_at(spread, first)
   unfold spread.work_from(first)
 }
@@ -36,6 +35,7 @@ proof fn settling_a_byte(spread: Spread, first: Int) {
   work_starts_at(spread, first)
   work_starts_at(spread.settled(first, 1), first + 1)
   unfold spread.work_from(first)
+  settling_a_byte_untangles(spread, first)
 }
 
 // The strays may be anywhere but in their own places.
