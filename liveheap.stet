@@ -4,11 +4,11 @@ pub module
 
 part core/proofs/liveheap
 
-import ./core/holes { Holes, Span }
+import ./core/holes { Holes, Span, count_by_ends }
 import ./core/layout { Layout, max_pieces, max_spans }
 import ./core/memory { Memory }
 import ./core/move { Contents, Move }
-import ./core/moves { Moves }
+import ./core/moves { Moves, contents_are_valid }
 import ./core/placement { has_room, room_around, separate_place, sliding_place }
 import ./core/schedule { Job, Schedule }
 import ./core/spread as model { Spread }
@@ -71,11 +71,15 @@ pub type LiveHeap {
 // that are made of this byte are all but silent, as floats or as signed integers.
 const unwritten: u8 = 1
 
+// Each hole but the last ends where a block's span starts. The rest is room for the holes that come
+// and go while one block gives up its spans and takes others.
+fn max_holes(max_blocks: Int) -> Int { (max_blocks + 2) * max_spans + 1 }
+
 // Makes a heap with `capacity` bytes for its blocks. This is the only call that allocates.
 pub fn LiveHeap.new(capacity: Size, max_blocks: BlockCount = 1024) -> LiveHeap {
   LiveHeap {
     memory: Memory.new(List.filled(capacity, unwritten)),
-    holes: Holes.new(capacity, max_blocks * max_spans + 1),
+    holes: Holes.new(capacity, max_holes(max_blocks)),
     slots: List.filled_by(max_blocks, slot => Slot { next_vacant: u32(slot + 1) }),
     first_vacant: 0,
     moves: Moves.new(capacity, max_blocks),
@@ -381,6 +385,7 @@ fn trade_memory(edit holes: Holes, before: Layout, after: Layout) {
   proved require before.is_valid() and before.spread.is_reserved_in(holes)
   proved require after.is_valid() and after.spread.continues(before.spread)
   proved require before.spread.has_room(holes, after.home.start, after.home.end)
+  proved require holes.spare() >= 2 * max_spans
   claim after.spread.has_traded(before.spread, holes, old holes)
 
   // If its home has only grown, and into free memory, then it still holds all the rest.

@@ -451,7 +451,7 @@ test "the heap keeps its rules through any mix of calls" (seed: u32) {
 
 // Has the records of a very large heap, of which all but the first few bytes are in use.
 fn wide_heap(capacity: Size) -> LiveHeap {
-  var holes = Holes.new(1 << 40, 6 * max_spans + 1)
+  var holes = Holes.new(1 << 40, max_holes(6))
   holes.reserve(Span { start: capacity, end: 1 << 40 })
   LiveHeap { ..LiveHeap.new(capacity, max_blocks: 6), holes, moves: Moves.new(1 << 40, 6) }
 }

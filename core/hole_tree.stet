@@ -36,6 +36,7 @@ pub type Tree<W: Word> {
   unused_leaf: NodeId,
   pub readonly largest: Int = 0,
   pub readonly holes: ProofOnly<List<Span>> = proof_only([]),
+  pub readonly max_holes: ProofOnly<Int>,
   extents: ProofOnly<List<Extent>>,
   spare_branches: ProofOnly<List<NodeId>>,
   spare_leaves: ProofOnly<List<NodeId>>,
@@ -76,7 +77,7 @@ pub spec fn Tree.index_of(self, hole: Position) -> Int {
 
 // Starts with no holes.
 pub fn Tree.new(max_holes: Size) -> Tree<W> {
-  claim result.is_valid() and result.holes.size == 0
+  claim result.is_valid() and result.holes.size == 0 and result.max_holes == max_holes
 
   leaves = max(max_holes / min_count, 1)
   branches = leaves / (min_count - 1) + 1
@@ -95,6 +96,7 @@ pub fn Tree.new(max_holes: Size) -> Tree<W> {
     root: NodeId(branches),
     unused_branch: 0,
     unused_leaf,
+    max_holes: proof_only(max_holes),
     extents: proof_only(
       range_list(0, total).map(id => Extent { from: 0, to: 0, height: Int(id == branches) })
     ),
@@ -102,6 +104,8 @@ pub fn Tree.new(max_holes: Size) -> Tree<W> {
     spare_leaves: proof_only(range_list(0, leaves - 1).map(at => NodeId.wrap(total - 1 - at))),
   }
 
+  proof no_entries(tree.headers, 0, branches)
+  proof no_entries(tree.headers, branches, total)
   prove every id in 0..branches { tree.spare_branches[branches - 1 - id] == id }
   prove every id in branches + 1..total { tree.spare_leaves[total - 1 - id] == id }
   tree
@@ -179,6 +183,7 @@ pub fn Tree.reshape(edit self, hole: Position, start: Int, end: Int) {
 
 // Adds a hole just after the one that `locate` finds for its start.
 pub fn Tree.insert_after(edit self, hole: Position, start: Int, end: Int) {
+  proved require @holes.size < @max_holes
   proved require @is_valid() and @has_position(hole)
   spec index = (old self).index_of(hole) + 1
   claim @is_valid()
@@ -298,6 +303,7 @@ inline fn Tree.add_hole(edit self, leaf: NodeId, at: Int, start: Int, end: Int) 
   @nodes[leaf].sizes[at] = W.from_int(end - start)
   @holes = proof_only(@holes[..index] + [Span { start, end }] + @holes[index..])
   @extents = proof_only(shifted(@extents, leaf, 1))
+  proof recount(old @headers, @headers, leaf, nil, nil, @children.size)
 }
 
 inline fn Tree.drop_hole(edit self, hole: Position) {
@@ -311,11 +317,13 @@ inline fn Tree.drop_hole(edit self, hole: Position) {
   @close_gap(hole.leaf, hole.at, 1)
   @holes = proof_only(@holes.without(@index_of(hole)))
   @extents = proof_only(shifted(@extents, hole.leaf, -1))
+  proof recount(old @headers, @headers, hole.leaf, nil, nil, @children.size)
 }
 
 // Moves the upper half of a full node to a new one, and returns that. It makes room above first, so
 // that the tree is whole between one level's split and the next.
 fn Tree.split(edit self, id: NodeId) -> NodeId {
+  proved require @holes.size < @max_holes
   proved require @is_whole(stale: nil) and @is_balanced(short: nil)
   proved require @is_used(id) and @count(id) == width
   claim @is_whole(stale: nil) and @is_balanced(short: nil)
@@ -335,11 +343,13 @@ fn Tree.split(edit self, id: NodeId) -> NodeId {
 
 // Puts a new root above the old one, which is its only child.
 fn Tree.add_root(edit self) {
+  proved require @holes.size < @max_holes
   proved require @is_whole(stale: nil) and @is_balanced(short: nil) and @count(@root) == width
   claim @is_whole(stale: nil) and @is_balanced(short: @root)
   claim @count(@root) == 1 and @root != old @root and @headers[old @root].parent == @root
   claim @keeps(old self, (old @extents)[old @root].height)
 
+  proof nodes_never_run_out(self, @root)
   child = @root
   @root = @take_node(is_leaf: false)
   @add_child(@root, 0, child)
@@ -349,6 +359,7 @@ fn Tree.add_root(edit self) {
       .with_item_at(child, Extent { ..extent, place: 0 })
       .with_item_at(@root, Extent { ..extent, height: extent.height + 1 })
   )
+  proof recount(old @headers, @headers, @root, nil, nil, @children.size)
 }
 
 // The root has to have only one child, which takes its place.
@@ -362,16 +373,19 @@ fn Tree.drop_root(edit self) {
   @close_gap(id, 0, 1)
   @give_back(id)
   @extents = proof_only(@extents.with_item_at(id, Extent { from: 0, to: 0, height: 0 }))
+  proof recount(old @headers, @headers, id, nil, nil, @children.size)
 }
 
 // Splits a node whose parent has room.
 fn Tree.halve(edit self, id: NodeId) -> NodeId {
+  proved require @holes.size < @max_holes
   proved require @is_whole(stale: nil) and @is_used(id) and id != @root and @count(id) == width
   proved require @count(@headers[id].parent) < width
-  proved require @is_balanced(short: @headers[id].parent)
+  proved require @is_balanced(short: @headers[id].parent) and @is_balanced(short: @root)
   claim @is_whole(stale: @headers[id].parent) and @is_balanced(short: nil)
   claim @is_halved(old self, id, result) and id != @root
 
+  proof nodes_never_run_out(self, id)
   parent = @headers[id].parent
   at = @place_in(parent, id)
   upper = @take_node(@is_leaf(id))
@@ -381,6 +395,7 @@ fn Tree.halve(edit self, id: NodeId) -> NodeId {
   @extents = proof_only((old self).regrouped(id, upper, min_count, change: 1))
   proof regrouping_keeps_it_whole(old self, self, id, upper, change: 1)
   prove @has_spares()
+  proof recount(old @headers, @headers, id, upper, parent, @children.size)
   upper
 }
 
@@ -423,6 +438,7 @@ fn Tree.join(edit self, parent: NodeId, at: Int) {
   @give_back(upper)
   proof regrouping_keeps_it_whole(old self, self, lower, upper, change: -1)
   prove @has_spares()
+  proof recount(old @headers, @headers, lower, upper, parent, @children.size)
 }
 
 // Moves a child's first entries to the child before it.
@@ -440,6 +456,7 @@ fn Tree.pass_down(edit self, parent: NodeId, at: Int, count: Int) {
   @summarize(parent, at)
   @extents = proof_only((old self).regrouped(lower, upper, @count(lower), change: 0))
   proof regrouping_keeps_it_whole(old self, self, lower, upper, change: 0)
+  proof recount(old @headers, @headers, lower, upper, nil, @children.size)
 }
 
 // Gives a child the last entries of the child before it.
@@ -457,6 +474,7 @@ fn Tree.pass_up(edit self, parent: NodeId, at: Int, count: Int) {
   @summarize(parent, at)
   @extents = proof_only((old self).regrouped(lower, upper, @count(lower), change: 0))
   proof regrouping_keeps_it_whole(old self, self, lower, upper, change: 0)
+  proof recount(old @headers, @headers, lower, upper, nil, @children.size)
 }
 
 fn Tree.add_child(edit self, parent: NodeId, at: Int, child: NodeId) {
@@ -591,12 +609,12 @@ inline fn Tree.shift(edit self, id: NodeId, from: Int, to: Int) {
 
 fn Tree.take_node(edit self, is_leaf: Bool) -> NodeId {
   proved require @has_shape() and @has_spares()
+  proved require (if is_leaf { @unused_leaf } else { @unused_branch }) != nil
   claim result < @nodes.size and not @is_used(result) and @is_leaf(result) == is_leaf
-  claim @has_chains()
+  claim @has_chains() and @spare_count() == (old self).spare_count() - 1
   claim every id in 0..@nodes.size { @is_spare(id) == (not @is_used(id) and id != result) }
 
   edit unused = if is_leaf { @unused_leaf } else { @unused_branch }
-  if unused == nil { panic("there are never more than max_holes holes") }
   id = replace(edit unused, @headers[unused].parent)
   edit spares = if is_leaf { @spare_leaves } else { @spare_branches }
   spares = proof_only(spares[..spares.size - 1])
@@ -606,6 +624,7 @@ fn Tree.take_node(edit self, is_leaf: Bool) -> NodeId {
 // The node has to be empty.
 fn Tree.give_back(edit self, id: NodeId) {
   proved require @has_shape() and @has_chains() and id < @nodes.size and not @is_spare(id)
+  claim @spare_count() == (old self).spare_count() + 1
   claim @has_chains() and @differs_only_in(old self, nil, nil)
   claim every other in 0..@nodes.size {
     @is_spare(other) == (other == id or (old self).is_spare(other))

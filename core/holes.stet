@@ -21,8 +21,19 @@ spec fn AnyTree.spans(self) -> [Span] {
   }
 }
 
+spec fn AnyTree.max_holes(self) -> Int {
+  match self {
+    :narrow(tree) => tree.max_holes
+    :wide(tree) => tree.max_holes
+  }
+}
+
 // No two holes touch.
-pub type Holes { tree: AnyTree, pub readonly capacity: Size }
+pub type Holes {
+  tree: AnyTree,
+  pub readonly capacity: Size,
+  pub readonly max_holes: ProofOnly<Int>,
+}
   claim match @tree {
     :narrow(tree) => is_sound(tree) and @capacity < u32.max_value()
     :wide(tree) => is_sound(tree)
@@ -31,6 +42,8 @@ pub type Holes { tree: AnyTree, pub readonly capacity: Size }
   claim every address: Int {
     if covers(@tree.spans(), address) { 0 <= address < @capacity }
   }
+
+  claim @tree.max_holes() == min(@max_holes, @capacity / 2 + 2)
 
 spec fn is_sound<W: Word>(tree: Tree<W>) -> Bool { tree.is_valid() and is_in_order(tree.holes) }
 
@@ -68,15 +81,28 @@ pub spec fn Holes.is_without(self, before: Holes, span: Span) -> Bool {
   }
 }
 
-// Starts with all the memory free. The caller must never make more than max_holes holes.
+// How many more holes there's room for. A call that changes the holes needs room for one.
+pub spec fn Holes.spare(self) -> Int {
+  opaque
+
+  @max_holes - @tree.spans().size
+}
+
+// Whether the holes have used up room for this many more at most.
+pub spec fn Holes.has_spent(self, before: Holes, count: Int) -> Bool {
+  @max_holes == before.max_holes and @spare() >= before.spare() - count
+}
+
+// Starts with all the memory free.
 pub fn Holes.new(capacity: Size, max_holes: Size) -> Holes {
   require max_holes >= 1
+  claim result.max_holes == max_holes
   claim result.capacity == capacity and result.has_all(Span { start: 0, end: capacity })
 
   // There's a byte in use between each hole and the next.
-  room = min(max_holes, capacity / 2 + 1)
+  room = min(max_holes, capacity / 2 + 2)
   tree: AnyTree = if is_narrow(capacity) { :narrow(Tree.new(room)) } else { :wide(Tree.new(room)) }
-  var holes = Holes { tree, capacity }
+  var holes = Holes { tree, capacity, max_holes: proof_only(max_holes) }
   holes.release(Span { start: 0, end: capacity })
   holes
 }
@@ -117,6 +143,8 @@ pub fn Holes.widest_fit(self, size: Int) -> Span? {
 // Reserves the start of the first hole that has at least `size` bytes, if there is one.
 pub fn Holes.reserve_first_fit(edit self, size: Int) -> Span? {
   require size > 0
+  proved require @spare() > 0
+  claim @has_spent(old self, 1)
   claim if result is none { not (old self).has_room_for(size) }
 
   claim if result is some(span) {
@@ -126,6 +154,7 @@ pub fn Holes.reserve_first_fit(edit self, size: Int) -> Span? {
   }
 
   proof room_is_in_one_hole(self, size)
+  proof the_tree_has_room(self)
   match edit @tree {
     :narrow(tree) => reserve_first_fit(edit tree, size)
     :wide(tree) => reserve_first_fit(edit tree, size)
@@ -135,10 +164,13 @@ pub fn Holes.reserve_first_fit(edit self, size: Int) -> Span? {
 // Marks a span as used if all of it is free, and says whether it was.
 pub fn Holes.reserve_if_free(edit self, span: Span) -> Bool {
   proved require span.start <= span.end
+  proved require @spare() > 0
+  claim @has_spent(old self, 1)
   claim result == (old self).has_all(span)
   claim if result { @is_without(old self, span) } else { identical(self, old self) }
 
   if span.size() == 0 { return true }
+  proof the_tree_has_room(self)
   span.start < @capacity and match edit @tree {
     :narrow(tree) => reserve_if_free(edit tree, span)
     :wide(tree) => reserve_if_free(edit tree, span)
@@ -148,6 +180,8 @@ pub fn Holes.reserve_if_free(edit self, span: Span) -> Bool {
 // Marks a span as used. All of it has to be free.
 pub fn Holes.reserve(edit self, span: Span) {
   proved require span.start <= span.end and @has_all(span)
+  proved require @spare() > 0
+  claim @has_spent(old self, 1)
   claim @is_without(old self, span)
 
   if not @reserve_if_free(span) { panic("only free memory is reserved") }
@@ -157,12 +191,15 @@ pub fn Holes.reserve(edit self, span: Span) {
 pub fn Holes.release(edit self, span: Span) {
   proved require span.start == span.end or 0 <= span.start < span.end <= @capacity
   proved require every address in span.start..span.end { not @has(address) }
+  proved require @spare() > 0
+  claim @has_spent(old self, 1)
   claim @capacity == old @capacity
   claim every address: Int {
     @has(address) == ((old self).has(address) or span.has(address))
   }
 
   if span.size() == 0 { return }
+  proof the_tree_has_room(self)
   match edit @tree {
     :narrow(tree) => release(edit tree, span)
     :wide(tree) => release(edit tree, span)
@@ -198,6 +235,8 @@ fn widest_fit<W: Word>(tree: Tree<W>, size: Int) -> Span? {
 }
 
 fn reserve_first_fit<W: Word>(edit tree: Tree<W>, size: Int) -> Span? {
+  proved require tree.holes.size < tree.max_holes
+  claim has_grown_by_one_at_most(tree, old tree)
   claim if result is none {
     every hole in tree.holes { hole.end - hole.start < size }
   }
@@ -219,6 +258,8 @@ fn reserve_first_fit<W: Word>(edit tree: Tree<W>, size: Int) -> Span? {
 
 fn reserve_if_free<W: Word>(edit tree: Tree<W>, span: Span) -> Bool {
   proved require is_sound(tree) and span.start < span.end and span.start < W.beyond().to_number()
+  proved require tree.holes.size < tree.max_holes
+  claim has_grown_by_one_at_most(tree, old tree)
   claim if result {
     is_carved(tree, old tree, span)
   } else {
@@ -242,6 +283,8 @@ fn carve<W: Word>(edit tree: Tree<W>, hole: Position, span: Span) {
   proved require is_sound(tree) and tree.has_position(hole) and hole.at >= 0
   proved require tree.holes.get(tree.index_of(hole)) is some(it)
     and it.start <= span.start < span.end <= it.end
+  proved require tree.holes.size < tree.max_holes
+  claim has_grown_by_one_at_most(tree, old tree)
   claim is_carved(tree, old tree, span)
 
   start = tree.start(hole)
@@ -259,6 +302,8 @@ fn carve<W: Word>(edit tree: Tree<W>, hole: Position, span: Span) {
 fn release<W: Word>(edit tree: Tree<W>, span: Span) {
   proved require is_sound(tree) and span.start < span.end < W.beyond().to_number()
   proved require every address in span.start..span.end { not covers(tree.holes, address) }
+  proved require tree.holes.size < tree.max_holes
+  claim has_grown_by_one_at_most(tree, old tree)
   claim is_sound(tree)
   claim every address: Int {
     covers(tree.holes, address) == (covers(old tree.holes, address) or span.has(address))
@@ -308,4 +353,47 @@ proof fn room_is_in_one_hole(holes: Holes, size: Int) {
       prove not holes.has(hole.end)
     }
   }
+}
+
+spec fn has_grown_by_one_at_most<W: Word>(tree: Tree<W>, before: Tree<W>) -> Bool {
+  tree.max_holes == before.max_holes and tree.holes.size <= before.holes.size + 1
+}
+
+// There's a byte in use between each hole and the next, so a small memory needs a smaller tree.
+proof fn the_tree_has_room(holes: Holes) {
+  require holes.spare() > 0
+  claim holes.tree.spans().size < holes.tree.max_holes()
+
+  spans = holes.tree.spans()
+  if spans.last() is some(last) {
+    prove covers(spans, spans[0].start) and covers(spans, last.end - 1)
+    prove every at in 0..spans.size { spans[at].start >= 2 * at }
+  }
+}
+
+// Whether a hole ends just before this address.
+pub spec fn Holes.ends_at(self, address: Int) -> Bool { @has(address - 1) and not @has(address) }
+
+pub spec fn Holes.ends(self) -> List<Int> {
+  opaque
+
+  claim result.size == @max_holes - @spare()
+  claim every address: Int {
+    if @ends_at(address) { result.has(address) }
+  }
+
+  @tree.spans().map(hole => hole.end)
+}
+
+// There are no more holes than places where they may end.
+pub proof fn count_by_ends(holes: Holes, places: [Int]) {
+  require every address in 1..holes.capacity + 1 {
+    if holes.ends_at(address) { places.has(address) }
+  }
+
+  claim holes.spare() >= holes.max_holes - places.size
+
+  spans = holes.tree.spans()
+  prove every hole in spans { places.has(hole.end) } by { prove holes.ends_at(hole.end) }
+  pigeonhole(spans, hole => hole.end, places)
 }

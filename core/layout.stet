@@ -166,7 +166,8 @@ pub fn Layout.each_span(self, visit: fn(Span)) {
 // Gives up all the memory that the block holds.
 pub fn Layout.release_from(self, edit holes: Holes) {
   proved require @is_valid() and @spread.is_reserved_in(holes)
-  claim holes.capacity == old holes.capacity
+  proved require holes.spare() >= max_spans
+  claim holes.capacity == old holes.capacity and holes.has_spent(old holes, max_spans)
   claim every address: Int {
     holes.has(address) == ((old holes).has(address) or @spread.holds(address))
   }
@@ -175,7 +176,7 @@ pub fn Layout.release_from(self, edit holes: Holes) {
   for at, piece in @pieces() {
     spec done = @spread.first(bytes_before(@pieces(), at))
 
-    invariant holes.capacity == old holes.capacity
+    invariant holes.capacity == old holes.capacity and holes.has_spent(old holes, at + 1)
     invariant every address: Int {
       holes.has(address) == ((old holes).has(address) or @home.has(address) or done.has(address))
     }
@@ -190,7 +191,8 @@ pub fn Layout.reserve_in(self, edit holes: Holes) {
   proved require @is_valid()
     and holes.has_all(@home)
     and every address in @spread.addresses { holes.has(address) }
-  claim holes.capacity == old holes.capacity
+  proved require holes.spare() >= max_spans
+  claim holes.capacity == old holes.capacity and holes.has_spent(old holes, max_spans)
   claim every address: Int {
     holes.has(address) == ((old holes).has(address) and not @spread.holds(address))
   }
@@ -199,7 +201,7 @@ pub fn Layout.reserve_in(self, edit holes: Holes) {
   for at, piece in @pieces() {
     spec done = @spread.first(bytes_before(@pieces(), at))
 
-    invariant holes.capacity == old holes.capacity
+    invariant holes.capacity == old holes.capacity and holes.has_spent(old holes, at + 1)
     invariant every address: Int {
       holes.has(address)
         == ((old holes).has(address) and not @home.has(address) and not done.has(address))

@@ -7,7 +7,8 @@ part proofs/moves
 
 import ./holes { Holes, Span }
 import ./layout {
-  Layout, Piece, bytes_before, describes, is_joined, max_pieces, piece_capacity, pieces_are_runs,
+  Layout, Piece, bytes_before, describes, is_joined, max_pieces, max_spans, piece_capacity,
+  pieces_are_runs,
 }
 import ./memory { Memory }
 import ./move { CarriedByte, Contents, Move, a_direct_move_costs_its_size, is_direct }
@@ -205,6 +206,7 @@ pub fn Moves.advance(
   proved require @is_moving_to(slot, home) and allowance > 0
   proved require @contents(slot).spread.is_reserved_in(holes)
     and holes.capacity == memory.bytes.size
+  proved require holes.spare() >= 2 * max_spans
   spec before = (old self).contents(slot)
   claim @differs_only_in(old self, slot)
   claim @contents(slot).has_advanced(memory, before, old memory, allowance)
@@ -239,6 +241,7 @@ inline fn advance_directly(
   require 0 < allowance <= stray.size
   proved require is_direct(before, stray) and before.has_home(home)
   proved require before.is_reserved_in(holes) and holes.capacity == memory.bytes.size
+  proved require holes.spare() > 0
   spec spread = before.with_run(old stray.offset, home.start + old stray.offset, allowance)
   claim is_direct(spread, stray) and spread.has_traded(before, holes, old holes)
   claim Contents { spread }.has_advanced(memory, Contents { spread: before }, old memory, allowance)

@@ -3,7 +3,7 @@
 
 part proofs/spread, proofs/tangle
 
-import ./holes { Holes, Span }
+import ./holes { Holes, Span, count_by_ends }
 
 // The block's home starts at `start`. A byte that isn't at its place there is a *stray*.
 pub spec data Spread { start: Int, addresses: List<Int> }
@@ -265,6 +265,7 @@ pub spec fn Spread.has_room(self, holes: Holes, start: Int, end: Int) -> Bool {
 // Whether the holes have gained just what the block has given up, and lost just what it has taken.
 pub spec fn Spread.has_traded(self, before: Spread, holes: Holes, holes_before: Holes) -> Bool {
   holes.capacity == holes_before.capacity
+    and holes.max_holes == holes_before.max_holes
     and @is_reserved_in(holes)
     and every address in 0..holes.capacity {
       (holes.has(address) or @holds(address))

@@ -113,6 +113,7 @@ fn laps_within(piece: Piece, length: Int, lap_cost: Int, allowance: Int) -> Laps
 // Moves the step's bytes, and releases what they vacate. The layout is the one before the step.
 pub fn Step.carry_out(self, layout: Layout, edit memory: Memory, edit holes: Holes) {
   proved require layout.is_valid() and @fits(layout.spread) and layout.spread.is_reserved_in(holes)
+  proved require holes.spare() > 0
   spec outcome = @outcome(layout.spread)
   claim outcome.has_bytes_of(memory.bytes, layout.spread, old memory.bytes)
   claim layout.spread.spares_the_rest(memory.bytes, old memory.bytes)

@@ -195,10 +195,33 @@ spec fn Tree.is_spare(self, id: Int) -> Bool {
   if id < @children.size { @spare_branches.has(id) } else { @spare_leaves.has(id) }
 }
 
+spec fn Tree.spare_count(self) -> Int { @spare_branches.size + @spare_leaves.size }
+
 spec fn Tree.has_spares(self) -> Bool {
   require @has_shape()
 
   @has_chains() and every id in 0..@nodes.size { @is_spare(id) == not @is_used(id) }
+}
+
+// How many entries some nodes have in all.
+spec fn entries(headers: [Header], from: Int, to: Int) -> Int {
+  require from >= 0, to <= headers.size
+  decreases to - from
+
+  if to <= from { 0 } else { entries(headers, from, to - 1) + headers[to - 1].count }
+}
+
+// The leaves have an entry for each hole, and the branches one for each node in use but the root.
+// There are enough nodes for the most holes, even if each is only half full.
+spec fn Tree.is_counted(self) -> Bool {
+  require @has_shape()
+
+  branches = @children.size
+  leaves = @nodes.size - branches
+  entries(@headers, branches, @nodes.size) == @holes.size
+    and entries(@headers, 0, branches) == @nodes.size - @spare_count() - 1
+    and min_count * (leaves + 1) > @max_holes
+    and (min_count - 1) * branches > leaves
 }
 
 // The tree is valid, except that nodes may lack entries, and one's summary may be stale.
@@ -209,6 +232,7 @@ spec fn Tree.is_whole(self, stale: NodeId) -> Bool {
     and @has_its_holes()
     and @is_summarized(stale)
     and @has_spares()
+    and @is_counted()
 }
 
 // The extents after a hole is added or dropped in the leaf that ends at `end`.
@@ -653,5 +677,100 @@ proof fn regrouping_keeps_summaries<W: Word>(
     cases before.headers[id].parent == lower,
       before.headers[id].parent == upper,
       before.headers[id].parent == parent
+  }
+}
+
+proof fn no_entries(headers: [Header], from: Int, to: Int) {
+  require from >= 0, to <= headers.size, every id in from..to { headers[id].count == 0 }
+  decreases to - from
+  claim entries(headers, from, to) == 0
+
+  if from < to { no_entries(headers, from, to - 1) }
+}
+
+spec fn gained(before: [Header], after: [Header], id: Int, from: Int, to: Int) -> Int {
+  require from >= 0, to <= before.size, to <= after.size
+
+  if from <= id < to { Int(after[id].count) - Int(before[id].count) } else { 0 }
+}
+
+// Any of the three nodes may be nil.
+spec fn differ_in_counts(before: [Header], after: [Header], a: Int, b: Int, c: Int) -> Bool {
+  before.size == after.size <= nil
+    and (a != b or a == nil)
+    and (a != c or a == nil)
+    and (b != c or b == nil)
+    and every id in 0..after.size {
+      id == a or id == b or id == c or before[id].count == after[id].count
+    }
+}
+
+proof fn entries_change(
+  before: [Header],
+  after: [Header],
+  a: Int,
+  b: Int,
+  c: Int,
+  from: Int,
+  to: Int,
+) {
+  require differ_in_counts(before, after, a, b, c), from >= 0, to <= after.size
+  decreases to - from
+  claim entries(after, from, to) - entries(before, from, to)
+    == gained(before, after, a, from, to)
+      + gained(before, after, b, from, to)
+      + gained(before, after, c, from, to)
+
+  if from < to { entries_change(before, after, a, b, c, from, to - 1) }
+}
+
+// The totals change by just what three nodes have gained.
+proof fn recount(before: [Header], after: [Header], a: Int, b: Int, c: Int, branches: Int) {
+  require differ_in_counts(before, after, a, b, c), 0 <= branches <= after.size
+  claim every (from, to) in [(0, branches), (branches, after.size)] {
+    entries(after, from, to) - entries(before, from, to)
+      == gained(before, after, a, from, to)
+        + gained(before, after, b, from, to)
+        + gained(before, after, c, from, to)
+  }
+
+  entries_change(before, after, a, b, c, 0, branches)
+  entries_change(before, after, a, b, c, branches, after.size)
+}
+
+proof fn half_full_at_least(headers: [Header], root: Int, full: Int, from: Int, to: Int) {
+  require 0 <= from <= to <= headers.size
+  require every id in from..to {
+    headers[id].count >= if id == full { width } else if id == root { 1 } else { min_count }
+  }
+
+  decreases to - from
+  claim entries(headers, from, to)
+    >= min_count * (to - from + Int(from <= full < to))
+      - if from <= root < to and root != full { min_count - 1 } else { 0 }
+
+  if from < to { half_full_at_least(headers, root, full, from, to - 1) }
+}
+
+// There's a spare node to split a full one with, and to put above a full root.
+proof fn nodes_never_run_out<W: Word>(tree: Tree<W>, full: NodeId) {
+  require tree.is_whole(stale: nil),
+    tree.is_balanced(short: tree.root),
+    tree.holes.size < tree.max_holes
+  require tree.is_used(full), tree.headers[full].count == width
+  claim if full >= tree.children.size { tree.unused_leaf != nil }
+  claim if full < tree.children.size or full == tree.root { tree.unused_branch != nil }
+
+  if full >= tree.children.size and tree.unused_leaf == nil {
+    prove every id in tree.children.size..tree.nodes.size {
+      not tree.is_spare(id) and tree.is_used(id)
+    }
+
+    half_full_at_least(tree.headers, tree.root, full, tree.children.size, tree.nodes.size)
+  }
+
+  if tree.unused_branch == nil {
+    prove every id in 0..tree.children.size { not tree.is_spare(id) and tree.is_used(id) }
+    half_full_at_least(tree.headers, tree.root, full, 0, tree.children.size)
   }
 }

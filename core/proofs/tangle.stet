@@ -161,3 +161,66 @@ pub proof fn more_bytes_more_runs(spread: Spread, end: Int, later: Int) {
 
   if end < later { more_bytes_more_runs(spread, end, later - 1) }
 }
+
+// Where each of the first few bytes' runs starts.
+spec fn Spread.starts_before(self, end: Int) -> List<Int> {
+  require 0 <= end <= @size()
+  decreases end
+  claim result.size == @runs_before(end)
+  claim every offset in 0..end {
+    if @starts_a_run(offset) { result.has(@addresses[offset]) }
+  }
+
+  if end == 0 { return [] }
+  @starts_before(end - 1) + if @starts_a_run(end - 1) { [@addresses[end - 1]] } else { [] }
+}
+
+// Where each of those runs ends, apart from the last.
+spec fn Spread.ends_before(self, end: Int) -> List<Int> {
+  require 0 <= end <= @size()
+  decreases end
+  claim result.size == @runs_before(end) - Int(end > 0)
+  claim every offset in 1..end {
+    if @starts_a_run(offset) { result.has(@addresses[offset - 1] + 1) }
+  }
+
+  if end <= 1 { return [] }
+  @ends_before(end - 1) + if @starts_a_run(end - 1) { [@addresses[end - 2] + 1] } else { [] }
+}
+
+// Every address at which a stretch of the block's memory starts, and perhaps a few others.
+pub spec fn Spread.starts(self) -> List<Int> {
+  opaque
+
+  claim result.size == @runs() + 1
+  claim every address: Int {
+    if @holds(address) and not @holds(address - 1) { result.has(address) }
+  }
+
+  @starts_before(@size()) + [@start]
+}
+
+spec fn Spread.ends(self) -> List<Int> {
+  opaque
+
+  claim result.size == @runs() + 1
+  claim every address: Int {
+    if @holds(address - 1) and not @holds(address) { result.has(address) }
+  }
+
+  last = if @addresses.last() is some(address) { [address + 1] } else { [] }
+  @ends_before(@size()) + last + [@start + @size()]
+}
+
+// A hole can only have come to end where the block's memory now starts, or where it used to end.
+pub proof fn a_trade_makes_few_holes(
+  before: Spread,
+  holes_before: Holes,
+  after: Spread,
+  holes: Holes,
+) {
+  require after.has_traded(before, holes, holes_before), before.is_reserved_in(holes_before)
+  claim holes.has_spent(holes_before, before.runs() + after.runs() + 2)
+
+  count_by_ends(holes, holes_before.ends() + before.ends() + after.starts())
+}
