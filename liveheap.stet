@@ -9,7 +9,7 @@ import ./core/layout { Layout, max_pieces, max_spans }
 import ./core/memory { Memory }
 import ./core/move { Contents, Move }
 import ./core/moves { Moves, contents_are_valid }
-import ./core/placement { has_room, room_around, separate_place, sliding_place }
+import ./core/placement { fits_anywhere, has_room, room_around, separate_place, sliding_place }
 import ./core/schedule { Job, Schedule }
 import ./core/spread as model { Spread }
 import ./core/stream
@@ -77,6 +77,11 @@ fn max_holes(max_blocks: Int) -> Int { (max_blocks + 2) * max_spans + 1 }
 
 // Makes a heap with `capacity` bytes for its blocks. This is the only call that allocates.
 pub fn LiveHeap.new(capacity: Size, max_blocks: BlockCount = 1024) -> LiveHeap {
+  claim result.memory.bytes.size == capacity and result.slots.size == max_blocks
+  claim every slot in 0..max_blocks { not result.is_live(slot) }
+
+  spec vacant = range_list(0, max_blocks).map(at => u32.wrap(max_blocks - 1 - at))
+  prove every slot in 0..max_blocks { vacant[max_blocks - 1 - slot] == slot }
   LiveHeap {
     memory: Memory.new(List.filled(capacity, unwritten)),
     holes: Holes.new(capacity, max_holes(max_blocks)),
@@ -84,7 +89,7 @@ pub fn LiveHeap.new(capacity: Size, max_blocks: BlockCount = 1024) -> LiveHeap {
     first_vacant: 0,
     moves: Moves.new(capacity, max_blocks),
     schedule: Schedule.new(max_blocks),
-    vacant: proof_only(range_list(0, max_blocks).map(at => u32.wrap(max_blocks - 1 - at))),
+    vacant: proof_only(vacant),
   }
 }
 
@@ -94,6 +99,14 @@ pub fn LiveHeap.allocate(edit self, size: Size) -> Block fails Refusal {
   claim never frees
   claim identical(@memory, old @memory)
   claim if fails { identical(self, old self) }
+  claim if (old self).is_full() {
+    fails :too_many_blocks
+  } else if size > 0 and not (old self).has_room(size, own: none) {
+    fails :no_room
+  } else {
+    succeeds
+  }
+
   claim if succeeds {
     @has(result) and not (old self).has(result) and @bytes_of(result).size == size
   }
@@ -105,7 +118,13 @@ pub fn LiveHeap.allocate(edit self, size: Size) -> Block fails Refusal {
   slot = @first_vacant
   if slot == @slots.size { fail :too_many_blocks }
   proof is_reserved(self, slot)
+  proof free_means_unused(self)
   home = if size == 0 { nowhere } else { @holes.reserve_first_fit(size) else fail :no_room }
+  prove if size > 0 {
+    (old @holes).has(home.start) and (old @holes).has(home.end - 1)
+  }
+
+  prove if size > 0 { (old self).has_room_at(home.start, size, own: none) }
 
   edit entry = @slots[slot]
   entry.generation += 1
@@ -211,6 +230,9 @@ pub fn LiveHeap.resize(edit self, block: Block, size: Size, deadline: Int) fails
   claim if fails { identical(self, old self) }
   claim @keeps_others(old self, block) and @keeps_other_jobs(old self, block)
 
+  claim (fails :unknown_block) == not (old self).has(block)
+  claim if fails :no_room { not (old self).has_room(size, own: block) }
+
   // The block keeps the bytes that still fit.
   claim if succeeds {
     was = (old self).bytes_of(block)
@@ -239,6 +261,8 @@ pub fn LiveHeap.resize(edit self, block: Block, size: Size, deadline: Int) fails
   }
 
   slot = @slot_of(block)
+  proof is_reserved(self, slot)
+  proof free_means_unused(self)
   if not @slots[slot].is_moving {
     if @resize_in_place(slot, size) { return }
     if separate_place(@holes, size) is some(home) {
@@ -332,7 +356,12 @@ fn LiveHeap.warm_slots(edit self) {
 }
 
 fn LiveHeap.choose_move(self, current: Move, size: Size) -> Move fails Refusal {
-  proved require current.is_valid()
+  proved require current.is_valid() and current.layout.spread.is_reserved_in(@holes)
+  claim if fails :no_room {
+    size > 0 and not fits_anywhere(current.layout.spread, @holes, size)
+  }
+
+  claim if fails { fails :no_room or fails :too_scattered }
   claim if succeeds {
     home = result.layout.home
     result.is_valid()
@@ -515,6 +544,21 @@ spec fn LiveHeap.keeps_other_jobs(self, before: LiveHeap, block: Block) -> Bool 
 
 spec fn LiveHeap.deadline_of(self, block: Block) -> Int? {
   if @schedule.by_slot.get(block.slot) is some(some(job)) { job.deadline } else { none }
+}
+
+spec fn LiveHeap.is_full(self) -> Bool {
+  every slot in 0..@slots.size { @is_live(slot) }
+}
+
+// Whether this many bytes in a row are unused, or else held by the block `own`.
+spec fn LiveHeap.has_room(self, size: Int, own: Block?) -> Bool {
+  any start in 0..@memory.bytes.size { @has_room_at(start, size, own) }
+}
+
+spec fn LiveHeap.has_room_at(self, start: Int, size: Int, own: Block?) -> Bool {
+  every address in start..start + size {
+    @is_unused(address) or own is some(block) and @spread_of(block.slot).holds(address)
+  }
 }
 
 // Whether an address is inside the memory, and no block holds it.

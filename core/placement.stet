@@ -1,7 +1,15 @@
 // Finds where a block could go. Its *room* is the memory that's free or that it holds itself.
 
+part proofs/placement
+
 import ./holes { Holes, Span }
 import ./layout { Layout, pieces_cover }
+import ./spread { Spread }
+
+// Whether the block has this much room in a row, anywhere.
+pub spec fn fits_anywhere(spread: Spread, holes: Holes, size: Int) -> Bool {
+  any start in 0..holes.capacity { spread.has_room(holes, start, start + size) }
+}
 
 pub fn has_room(holes: Holes, layout: Layout, home: Span) -> Bool {
   proved require layout.is_valid()
@@ -12,6 +20,14 @@ pub fn has_room(holes: Holes, layout: Layout, home: Span) -> Bool {
 
 // How much room a contiguous block has, counting the holes on both sides of it.
 pub fn room_around(holes: Holes, home: Span) -> Int {
+  claim every from: Int {
+    every size: Size {
+      if size > result and Spread.at_home(home).has_room(holes, from, from + size) {
+        holes.has_run(from, size)
+      }
+    }
+  }
+
   start = holes.hole_at(home.start - 1)?.start else home.start
   end = holes.hole_at(home.end)?.end else home.end
   end - start
@@ -33,26 +49,52 @@ pub fn separate_place(holes: Holes, size: Size) -> Span? {
 
 // The start of the largest stretch of room that has some of the block, if that's large enough.
 pub fn sliding_place(holes: Holes, layout: Layout, size: Size) -> Span? {
-  proved require layout.is_valid()
+  proved require layout.is_valid() and layout.spread.is_reserved_in(holes)
   claim if result is some(home) {
     home.end - home.start == size and layout.spread.has_room(holes, home.start, home.end)
   }
 
+  claim if result is none and not holes.has_room_for(size) {
+    not fits_anywhere(layout.spread, holes, size)
+  }
+
   proof pieces_cover(layout.pieces(), layout.spread, layout.spread.size())
-  var best = Span.at(0, 0)
-  layout.each_span(held => {
-    invariant layout.spread.has_room(holes, best.start, best.end)
+  var best = stretch_from(holes, layout, layout.home)
+  for at, piece in layout.pieces() {
+    invariant layout.spread.has_room(holes, best.start, best.end) and best.start <= best.end
+    invariant is_measured(layout.spread, holes, layout.home, best.end - best.start)
+    invariant every earlier in layout.pieces()[..at] {
+      is_measured(layout.spread, holes, layout.outside_home(earlier), best.end - best.start)
+    }
 
-    if held.size() == 0 { return }
-    start = holes.hole_at(held.start - 1)?.start else held.start
+    stretch = stretch_from(holes, layout, layout.outside_home(piece))
+    if (stretch.size(), -stretch.start) > (best.size(), -best.start) { best = stretch }
+  }
 
-    // Each stretch is measured once, from the first span that the block holds in it.
-    if layout.held_until(start - 1) is not none { return }
-    room = held.end - start + room_from(holes, layout, held.end, Int.max_value())
-    if (room, -start) > (best.size(), -best.start) { best = Span.at(start, room) }
-  })
+  if best.size() >= size { return Span.at(best.start, size) }
+  prove every start in 0..holes.capacity {
+    holes.has_room_for(size) or not layout.spread.has_room(holes, start, start + size)
+  } by {
+    no_stretch_is_missed(layout, holes, best.end - best.start, start, size)
+  }
 
-  if best.size() >= size { Span.at(best.start, size) } else { none }
+  none
+}
+
+// Each stretch is measured once, from the first span that the block holds in it. From any other,
+// this is empty.
+fn stretch_from(holes: Holes, layout: Layout, held: Span) -> Span {
+  proved require layout.is_valid()
+    and layout.spread.is_reserved_in(holes)
+    and held.start <= held.end
+  proved require every address in held.start..held.end { layout.spread.holds(address) }
+  claim result.start <= result.end and layout.spread.has_room(holes, result.start, result.end)
+  claim is_measured(layout.spread, holes, held, result.end - result.start)
+
+  if held.size() == 0 { return Span.at(0, 0) }
+  start = holes.hole_at(held.start - 1)?.start else held.start
+  if layout.held_until(start - 1) is not none { return Span.at(0, 0) }
+  Span { start, end: held.end + room_from(holes, layout, held.end, Int.max_value()) }
 }
 
 // How much room there is in a row from an address on. It stops counting once there's enough.

@@ -69,6 +69,7 @@ spec fn is_shared_out(spreads: [Spread], holes: Holes) -> Bool {
 // The vacant slots are all on one chain, from `first_vacant` on.
 spec fn LiveHeap.has_vacancies(self) -> Bool {
   @first_vacant == (@vacant.last() else @slots.size)
+    and (every slot in 0..@slots.size { @is_live(slot) or @vacant.has(u32.wrap(slot)) })
     and (every at, slot in @vacant {
       slot < @slots.size
         and not @is_live(slot)
