@@ -233,6 +233,11 @@ pub fn LiveHeap.resize(edit self, block: Block, size: Size, deadline: Int) fails
   claim (fails :unknown_block) == not (old self).has(block)
   claim if fails :no_room { not (old self).has_room(size, own: block) }
 
+  // A contiguous block is never refused if there's that much free memory in a row.
+  claim if (old self).has(block) and (old self).wait_of(block) == 0 {
+    succeeds or not (old self).has_room(size, own: none)
+  }
+
   // The block keeps the bytes that still fit.
   claim if succeeds {
     was = (old self).bytes_of(block)

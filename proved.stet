@@ -64,11 +64,17 @@ pub fn tick_until_contiguous(edit heap: LiveHeap, block: Block, budget: Size) ->
     invariant heap.holds(block) == (old heap).holds(block)
     invariant if heap.holds(block) { ticks + heap.wait_of(block).ceil_div(budget) == told }
 
+    proof one_tick_fewer(heap.wait_of(block), budget)
     heap.tick(budget)
     ticks += 1
   }
 
   ticks
+}
+
+proof fn one_tick_fewer(wait: Int, budget: Int) {
+  require 0 <= wait <= Int.max_value(), 0 < budget <= Int.max_value()
+  claim wait == 0 or max(wait - budget, 0).ceil_div(budget) == wait.ceil_div(budget) - 1
 }
 
 // A view has the bytes that a read would return.
