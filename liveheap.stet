@@ -19,7 +19,7 @@ pub type BlockCount = Int where 1 <= it <= 1 << 26
 
 // Names a block, wherever its bytes are, until it's freed. Use it only with the heap that made it.
 pub type Block { slot: u32, generation: Int }
-  claim @generation % 2 == 1
+  claim @generation % 2 == 1  // A vacant slot's is even.
 
 // A call that's refused has changed nothing.
 pub type Refusal = no_room | too_many_blocks | unknown_block | out_of_range | too_scattered
@@ -54,7 +54,7 @@ pub type LiveHeap {
   moves: Moves,
   schedule: Schedule,
   next_to_warm: Size = 0,
-  vacant: ProofOnly<List<u32>>,
+  vacant: ProofOnly<List<u32>>,  // The vacant slots, with `first_vacant` last.
 }
   claim @has_shape()
 
@@ -117,7 +117,7 @@ pub fn LiveHeap.allocate(edit self, size: Size) -> Block fails Refusal {
 
   slot = @first_vacant
   if slot == @slots.size { fail :too_many_blocks }
-  proof is_reserved(self, slot)
+  proof what_a_block_holds(self, slot)
   proof free_means_unused(self)
   home = if size == 0 { nowhere } else { @holes.reserve_first_fit(size) else fail :no_room }
   prove if size > 0 {
@@ -146,7 +146,7 @@ pub fn LiveHeap.free(edit self, block: Block) fails Refusal {
   claim not @has(block) and @keeps_others(old self, block) and @keeps_other_jobs(old self, block)
 
   slot = @slot_of(block)
-  proof is_reserved(self, slot)
+  proof what_a_block_holds(self, slot)
   if @slots[slot].is_moving {
     @move_of(slot).layout.release_from(edit @holes)
     @schedule.remove(slot)
@@ -200,7 +200,7 @@ pub fn LiveHeap.write(edit self, block: Block, offset: Int, bytes: [u8]) fails R
 
   entry = @slots[@slot_of(block)]
   if not 0 <= offset <= entry.home.size() - bytes.size { fail :out_of_range }
-  proof is_reserved(self, block.slot)
+  proof what_a_block_holds(self, block.slot)
   if entry.is_moving {
     @moves.write(block.slot, entry.home, edit @memory, offset, bytes)
   } else {
@@ -266,7 +266,7 @@ pub fn LiveHeap.resize(edit self, block: Block, size: Size, deadline: Int) fails
   }
 
   slot = @slot_of(block)
-  proof is_reserved(self, slot)
+  proof what_a_block_holds(self, slot)
   proof free_means_unused(self)
   if not @slots[slot].is_moving {
     if @resize_in_place(slot, size) { return }
@@ -289,11 +289,14 @@ pub fn LiveHeap.tick(edit self, budget: Size) -> ignorable Int {
   claim 0 <= result <= budget
   claim result == budget or @schedule.size == 0
   claim is_served_in_order(old self, self)
+
+  // It copies no more than it reports, counting a byte each time that it's copied.
   claim @memory.copied() - (old @memory).copied() <= result
   claim every block: Block {
     if (old self).has(block) { @keeps(old self, block) }
   }
 
+  // Every forecast comes down by just this budget.
   claim every slot in 0..@slots.size {
     @schedule.wait_of(slot) == max((old @schedule).wait_of(slot) - budget, 0)
   }
@@ -320,16 +323,17 @@ pub fn LiveHeap.tick(edit self, budget: Size) -> ignorable Int {
 // Returns how many more ticks with this budget will make a block contiguous, or 0 if it is now.
 // That's exact, until a resize or a free changes the block's move or those ahead of it.
 pub fn LiveHeap.ticks_left(self, block: Block, budget: Size) -> Int fails Refusal {
+  require budget > 0
   claim never allocates
   claim never frees
   claim succeeds == @has(block)
   claim if succeeds { result == @wait_of(block).ceil_div(budget) }
-  require budget > 0
 
   slot = @slot_of(block)
   if @slots[slot].is_moving { @schedule.work_through(slot).ceil_div(budget) } else { 0 }
 }
 
+// Does some or all of the most urgent job.
 fn LiveHeap.work_on(edit self, job: Job, allowance: Int) {
   proved require @schedule.most_urgent() == job and 0 < allowance <= job.work
   claim @memory.copied() - (old @memory).copied() <= allowance
@@ -343,7 +347,7 @@ fn LiveHeap.work_on(edit self, job: Job, allowance: Int) {
   claim @moves.differs_only_in(old @moves, job.slot)
   claim @schedule.has_worked(old @schedule, allowance)
 
-  proof is_reserved(self, job.slot)
+  proof what_a_block_holds(self, job.slot)
   @moves.advance(job.slot, @slots[job.slot].home, edit @memory, allowance, edit @holes)
   @schedule.record_work(allowance)
   @slots[job.slot].is_moving = allowance < job.work
@@ -395,6 +399,7 @@ fn LiveHeap.choose_move(self, current: Move, size: Size) -> Move fails Refusal {
   move else fail :too_scattered
 }
 
+// Replaces the move that a block is on, which is one with no work if the block is contiguous.
 fn LiveHeap.retarget(edit self, slot: u32, current: Move, move: Move, deadline: Int) {
   proved require @is_live(slot)
     and current.is_valid()
@@ -405,7 +410,7 @@ fn LiveHeap.retarget(edit self, slot: u32, current: Move, move: Move, deadline: 
   )
   claim @is_resized(old self, slot, move.layout.spread.size(), deadline)
 
-  proof is_reserved(self, slot)
+  proof what_a_block_holds(self, slot)
   trade_memory(edit @holes, current.layout, move.layout)
   @moves.put(slot, move)
   send(edit @slots[slot], move.layout.home, edit @schedule, Job { slot, deadline, work: move.work })
@@ -445,7 +450,7 @@ fn LiveHeap.start_direct_move(edit self, slot: u32, home: Span, deadline: Int) {
   proved require home.end - home.start > @slots[slot].home.end - @slots[slot].home.start
   claim @is_resized(old self, slot, home.end - home.start, deadline)
 
-  proof is_reserved(self, slot)
+  proof what_a_block_holds(self, slot)
   from = @slots[slot].home
   prove from.start == from.end
     or not from.has(max(from.start, home.start))
@@ -488,7 +493,7 @@ fn LiveHeap.resize_in_place(edit self, slot: u32, size: Size) -> Bool {
     identical(self, old self)
   }
 
-  proof is_reserved(self, slot)
+  proof what_a_block_holds(self, slot)
   proof free_means_unused(self)
   home = @slots[slot].home
   end = home.start + size
@@ -571,8 +576,9 @@ spec fn LiveHeap.is_unused(self, address: Int) -> Bool {
   0 <= address < @memory.bytes.size and not @is_held(address)
 }
 
-// Only the most urgent jobs have ended, and a move has only changed if it's one of those or the
-// next in line. So no move has got anywhere while one with an earlier deadline still waits.
+// Only the most urgent jobs have ended, and a slot or its move has only changed if it's one of
+// those or the next in line. So no move has got anywhere while one with an earlier deadline still
+// waits.
 spec fn is_served_in_order(before: LiveHeap, after: LiveHeap) -> Bool {
   jobs = before.schedule.pending()
   waiting = after.schedule.pending()

@@ -1,5 +1,5 @@
 import random
-import ./core/plain_bytes { summary }
+import ./core/plain_bytes { held_spans, summary }
 
 // Makes a block that holds the text.
 fn LiveHeap.store(edit self, text: Str) -> Block {
@@ -290,16 +290,16 @@ type Trial { heap: LiveHeap, plain: List<PlainBlock> = [], rng: random.Rng, turn
 fn Trial.owners(self) -> List<Block?> {
   var owners = List<Block?>.filled(@heap.memory.bytes.size, none)
   for plain in @plain {
-    @heap.move_of(plain.block.slot).layout.each_span(span => {
+    for span in held_spans(@heap.move_of(plain.block.slot).layout) {
       for at in span.start..span.end {
         expect owners[at] is none
         owners[at] = plain.block
       }
-    })
+    }
   }
 
   for at, owner in owners {
-    expect @heap.holes.is_free(Span { start: at, end: at + 1 }) == (owner is none)
+    expect (@heap.holes.hole_at(at) is not none) == (owner is none)
   }
 
   owners

@@ -35,6 +35,8 @@ pub type Tree<W: Word> {
   unused_branch: NodeId,
   unused_leaf: NodeId,
   pub readonly largest: Int = 0,
+
+  // The rest is only for proofs. The tree stands for this list.
   pub readonly holes: ProofOnly<List<Span>> = proof_only([]),
   pub readonly max_holes: ProofOnly<Int>,
   extents: ProofOnly<List<Extent>>,

@@ -121,13 +121,6 @@ pub fn Holes.hole_at(self, address: Int) -> Span? {
   }
 }
 
-// Whether all of a span is free, as an empty one always is.
-pub fn Holes.is_free(self, span: Span) -> Bool {
-  claim if span.start <= span.end { result == @has_all(span) }
-
-  span.size() == 0 or @hole_at(span.start) is some(hole) and span.end <= hole.end
-}
-
 // The first of the largest holes, if it has at least `size` bytes.
 pub fn Holes.widest_fit(self, size: Int) -> Span? {
   claim if result is none and size > 0 { not @has_room_for(size) }

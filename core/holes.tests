@@ -19,6 +19,10 @@ fn Holes.list(self) -> List<Span> {
   }
 }
 
+fn Holes.is_free(self, span: Span) -> Bool {
+  @hole_at(span.start) is some(hole) and span.end <= hole.end
+}
+
 // Has 200 bytes free at the end of the memory, and returns where they start.
 fn free_at_end(capacity: Size) -> (Holes, Int) {
   var holes = Holes.new(capacity, 100)

@@ -97,7 +97,7 @@ pub type Layout {
   pub readonly home: Span,
   slots: [Piece; piece_capacity],
   count: Size,
-  pub readonly spread: ProofOnly<Spread>,
+  pub readonly spread: ProofOnly<Spread>,  // The address of each byte, which the pieces stand for.
 } where count <= piece_capacity
 
 pub spec fn Layout.is_valid(self) -> Bool {
@@ -157,13 +157,7 @@ pub fn Layout.write(self, edit memory: Memory, offset: Int, bytes: [u8]) {
   }
 }
 
-// Visits all the memory that the block holds, which is its home and the pieces outside it.
-pub fn Layout.each_span(self, visit: fn(Span)) {
-  visit(@home)
-  for piece in @pieces() { visit(@outside_home(piece)) }
-}
-
-// Gives up all the memory that the block holds.
+// Gives up all the memory that the block holds, which is its home and the pieces outside it.
 pub fn Layout.release_from(self, edit holes: Holes) {
   proved require @is_valid() and @spread.is_reserved_in(holes)
   proved require holes.spare() >= max_spans

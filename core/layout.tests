@@ -1,15 +1,11 @@
+import ./plain_bytes { held_spans }
+
 fn span(start: Int, end: Int) -> Span { Span { start, end } }
 
 fn Layout.text(self, memory: Memory) -> Text {
   var out = List.filled(@home.size(), u8(0))
   for piece in @pieces() { piece.read(memory.bytes, 0, edit out) }
   out.utf8_lossy()
-}
-
-fn Layout.spans(self) -> List<Span> {
-  var spans = List<Span>()
-  @each_span(held => if held.size() > 0 { spans.push(held) })
-  spans
 }
 
 // A block that has grown from 4 bytes at 0 to 6 bytes at 6, and has had one byte copied.
@@ -30,7 +26,7 @@ test "each byte is read and written where it is now" {
 }
 
 test "a block holds its home and the pieces that haven't come yet" {
-  expect just_begun().spans() == [span(6, 12), span(1, 4)]
+  expect held_spans(just_begun()) == [span(6, 12), span(1, 4)]
 }
 
 test "the pieces become one when the last stray comes home" {
@@ -46,5 +42,5 @@ test "in a slide, new bytes wait in the hole until the old ones are out of their
   layout = try Layout.contiguous(span(2, 7)).retargeted(span(0, 8))
   layout.write(edit memory, 0, "abcdeXYZ")
   expect memory.bytes.utf8_lossy() == "XYabcdeZ"
-  expect layout.spans() == [span(0, 8)]
+  expect held_spans(layout) == [span(0, 8)]
 }

@@ -41,9 +41,9 @@ fn tangle(seed: u32, capacity: Int, rounds: Int, max_allowance: Int) -> ignorabl
     size = (plain.size + rng.between(-reach, reach)).clamp(capacity / 4, capacity)
     start = (move.layout.home.start + rng.between(-reach, reach)).clamp(0, capacity - size)
     if move.retargeted(Span.at(start, size)) is some(next) {
-      move.layout.each_span(span => holes.release(span))
+      move.layout.release_from(edit holes)
       move = copy next
-      move.layout.each_span(span => holes.reserve(span))
+      move.layout.reserve_in(edit holes)
 
       plain.truncate(size)
       kept = plain.size

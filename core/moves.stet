@@ -271,7 +271,8 @@ pub spec fn Moves.differs_only_in(self, before: Moves, slot: Int) -> Bool {
   }
 }
 
-// Visits a block's pieces in order of offset.
+// Visits a block's pieces in order of offset. It also passes how many bytes come before each, which
+// only invariants need.
 inline fn Moves.each_piece(self, slot: u32, home: Span, visit: fn(Int, Piece)) {
   match @records[slot].route {
     :direct(stray) => {

@@ -1,7 +1,7 @@
 // The plain way to reach a moving block's bytes, which tests compare the heap's way with.
 
 import ./holes { Holes, Span }
-import ./layout { Piece, max_spans }
+import ./layout { Layout, Piece, max_spans }
 import ./memory { Memory }
 import ./move { CarriedByte, Move }
 
@@ -26,11 +26,17 @@ pub fn write_at(edit move: Move, edit memory: Memory, offset: Int, bytes: [u8]) 
 // The holes of a memory that has only this block.
 pub fn holes_around(move: Move, memory: Memory) -> Holes {
   var holes = Holes.new(memory.bytes.size, max_spans + 1)
-  move.layout.each_span(span => holes.reserve(span))
+  move.layout.reserve_in(edit holes)
   holes
 }
 
 // All of a move that tests can compare.
 pub fn summary(move: Move) -> (List<Piece>, Span, Int, Int, CarriedByte?) {
   (move.layout.pieces().list(), move.layout.home, move.origin, move.work, move.carried)
+}
+
+// All the memory that a block holds.
+pub fn held_spans(layout: Layout) -> List<Span> {
+  spans = [layout.home].list() + layout.pieces().map(piece => layout.outside_home(piece))
+  spans.filter(span => span.size() > 0)
 }

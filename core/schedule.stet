@@ -8,9 +8,9 @@ pub data Job { slot: u32, deadline: Int, work: Int }
 pub type Schedule {
   jobs: List<Job>,
   pub readonly size: Size,
-  done: Int = 0,      // The work that's been done since the schedule was last empty.
+  done: Int = 0,  // The work that's been done since the schedule was last empty.
   finish: List<Int>,  // For each slot, what `done` will be when its job ends, or else `no_job`.
-  pub readonly by_slot: ProofOnly<List<Job?>>,
+  pub readonly by_slot: ProofOnly<List<Job?>>,  // Each slot's job, for claims.
 } where size <= jobs.size
   claim @done >= 0 and @by_slot.size == @finish.size
 

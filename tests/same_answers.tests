@@ -6,7 +6,7 @@ import random
 import /core/holes { Span }
 import /core/memory { Memory }
 import /core/move { Move }
-import /core/plain_bytes { holes_around, read_all, write_at }
+import /core/plain_bytes { held_spans, holes_around, read_all, write_at }
 
 // The turn says when the block's move got its deadline, which settles ties.
 type PlainBlock { move: Move, deadline: Int = 0, turn: Int = 0 }
@@ -21,7 +21,7 @@ fn PlainHeap.holes(self, own: Int? = none) -> List<Span> {
   var held = [Span.at(@memory.bytes.size, 1)].list(), holes = List<Span>(), start = 0
   for index, block in @blocks {
     if own == index { continue }
-    block.move.layout.each_span(span => if span.size() > 0 { held.push(span) })
+    held.append(held_spans(block.move.layout))
   }
 
   for span in held.sorted_by(span => span.start) {

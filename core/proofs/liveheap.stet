@@ -115,7 +115,8 @@ proof fn at_rest_when_done(contents: Contents, home: Span) {
   if contents.work() == 0 { model.same_addresses(contents.spread, Spread.at_home(home)) }
 }
 
-proof fn is_reserved(heap: LiveHeap, slot: Int) {
+// What a call needs to know before it changes a block.
+proof fn what_a_block_holds(heap: LiveHeap, slot: Int) {
   require 0 <= slot < heap.slots.size
   claim heap.spread_of(slot).is_reserved_in(heap.holes) and heap.is_scheduled(slot)
   claim heap.holes.spare() >= 2 * max_spans
