@@ -305,9 +305,10 @@ pub fn LiveHeap.tick(edit self, budget: Size) -> ignorable Int {
   var used = 0
   while used < budget {
     invariant @slots.size == old @slots.size and is_served_in_order(old self, self)
-    invariant @memory.copied() - (old @memory).copied() <= used
-    invariant every slot in 0..@slots.size { @keeps_slot(old self, slot) }
-    invariant every slot in 0..@slots.size {
+
+    // Each byte of budget pays for one byte's copying, and brings every job one byte nearer its
+    // end.
+    invariant @memory.copied() - (old @memory).copied() <= used and every slot in 0..@slots.size {
       @schedule.wait_of(slot) == max((old @schedule).wait_of(slot) - used, 0)
     }
 
@@ -416,7 +417,6 @@ fn LiveHeap.retarget(edit self, slot: u32, current: Move, move: Move, deadline: 
   send(edit @slots[slot], move.layout.home, edit @schedule, Job { slot, deadline, work: move.work })
   proof at_rest_when_done(move.contents(), move.layout.home)
   proof one_block_trades((old self).spreads(), old @holes, @spreads(), @holes, slot)
-  proof others_keep_their_bytes(old self, self, slot)
 }
 
 // Gives up the memory that a block held, and takes what it holds now.
@@ -504,6 +504,15 @@ fn LiveHeap.resize_in_place(edit self, slot: u32, size: Size) -> Bool {
   }
 
   @slots[slot].home.end = end
+
+  // The block holds just its home, before and after, and that's inside the memory.
+  prove every address: Int {
+    (old self).spread_of(slot).holds(address) == home.has(address)
+      and @spread_of(slot).holds(address) == (home.start <= address < end)
+  }
+
+  // Its first and last bytes show that.
+  prove end <= home.end or (old @holes).has(home.end) and (old @holes).has(end - 1)
   proof one_block_trades((old self).spreads(), old @holes, @spreads(), @holes, slot)
   proof others_keep_their_bytes(old self, self, slot)
   true

@@ -61,7 +61,6 @@ pub fn tick_until_contiguous(edit heap: LiveHeap, block: Block, budget: Size) ->
   spec told = heap.wait_of(block).ceil_div(budget)
   var ticks = 0
   while heap.view(block) is none {
-    invariant heap.holds(block) == (old heap).holds(block)
     invariant if heap.holds(block) { ticks + heap.wait_of(block).ceil_div(budget) == told }
 
     proof one_tick_fewer(heap.wait_of(block), budget)

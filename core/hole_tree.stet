@@ -137,7 +137,6 @@ pub simd fn Tree.locate(self, address: Int) -> Position {
   key = W.from_int(address)
   var id = @root
   loop {
-    invariant @is_used(id)
     invariant every at, hole in @holes { at < @extents[id].to or hole.start > address }
     invariant @extents[id].from == 0
       or @holes.get(@extents[id].from) is some(first) and first.start <= address
@@ -211,6 +210,7 @@ pub fn Tree.remove(edit self, hole: Position) {
 
   var id = hole.leaf
   while id != @root and @count(id) < min_count {
+    // Only this node may be short of entries.
     invariant @is_whole(stale: nil) and @is_balanced(short: id) and @is_used(id)
 
     id = @refill(id)
@@ -545,19 +545,12 @@ fn Tree.transfer(edit self, from: NodeId, from_at: Int, to: NodeId, to_at: Int, 
   @open_gap(to, to_at, count)
   spec opened = self
   for step in 0..count {
-    invariant @differs_only_in(opened, to, to) and @count(to) == opened.count(to)
     invariant every at in 0..@count(to) {
       if to_at <= at < to_at + step {
         @has_entry(to, at, opened, from, at - to_at + from_at)
       } else {
         @has_entry(to, at, opened, to, at)
       }
-    }
-
-    invariant every id in 0..@nodes.size {
-      is_moved = not @is_leaf(from)
-        and any at in from_at..from_at + step { (old @children)[from][at] == id }
-      @headers[id].parent == if is_moved { to } else { (old @headers)[id].parent }
     }
 
     @nodes[to].starts[to_at + step] = @nodes[from].starts[from_at + step]

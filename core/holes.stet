@@ -261,11 +261,6 @@ fn reserve_if_free<W: Word>(edit tree: Tree<W>, span: Span) -> Bool {
   }
 
   hole = tree.locate(span.start)
-  prove if hole.at >= 0 {
-    not covers(tree.holes, max(span.start, tree.holes[tree.index_of(hole)].end))
-  }
-
-  prove if hole.at < 0 { not covers(tree.holes, span.start) }
   if hole.at < 0 or tree.end(hole) < span.end { return false }
   carve(edit tree, hole, span)
   true
@@ -341,7 +336,6 @@ proof fn room_is_in_one_hole(holes: Holes, size: Int) {
   if size > 0
       and range_list(0, holes.capacity).first_where(start => holes.has_run(start, size))
         is some(start) {
-    prove holes.has(start)
     if holes.tree.spans().first_where(hole => hole.has(start)) is some(hole) {
       prove not holes.has(hole.end)
     }

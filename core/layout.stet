@@ -117,8 +117,6 @@ pub fn Layout.contiguous(home: Span) -> Layout {
     layout.push(Piece { offset: 0, address: home.start, size: home.size() })
   }
 
-  proof model.runs_of_a_piece(layout.spread, 0, home.start, home.end - home.start)
-  proof model.tangle_is_near_runs(layout.spread)
   layout
 }
 
@@ -244,7 +242,6 @@ pub fn Layout.first_stray(self) -> Piece? {
     @spread.is_home_before(@spread.size())
   }
 
-  proof pieces_cover(@pieces(), @spread, @spread.size())
   @pieces().first_where(piece => piece.address != @home_of(piece))
 }
 
@@ -287,8 +284,6 @@ pub fn Layout.bytes_in(self, addresses: Span) -> Int {
   claim result == @spread.occupied(addresses.start, addresses.end - addresses.start)
 
   spec size = addresses.end - addresses.start
-  proof model.all_vacant(@spread.first(0), addresses.start, size)
-  proof model.same_addresses(@spread.first(@spread.size()), @spread)
   var total = 0
   for at, piece in @pieces() {
     invariant total == @spread.first(bytes_before(@pieces(), at)).occupied(addresses.start, size)
@@ -325,6 +320,12 @@ pub fn Layout.shift(edit self, addresses: Span, distance: Int) {
 
   if @piece_from(addresses.start) is some(part) { _ = @cut(part.offset) }
   spec before = @pieces()
+
+  // Only one byte has the first address, and a piece now starts with it.
+  prove every offset, address in @spread.addresses {
+    address != addresses.start or @has_cut(offset)
+  }
+
   prove every piece in before {
     not piece.address < addresses.start < piece.address + piece.size
   } by {
@@ -382,14 +383,10 @@ pub fn Layout.reorder(edit self, part: Piece, offset: Int) {
   @slots[first] = Piece { ..part, offset }
   @spread = proof_only(@spread.rolled_up(offset, part.size, part.offset - offset))
   prove before[first].offset == offset and before[last] == part and first < last
-  prove every index in 0..@count { @slots[index].is_in(@spread) } by {
-    cases index < first, index == first, index <= last
-  }
+  prove every index in 0..@count { @slots[index].is_in(@spread) }
 
   prove every index in 1..@count {
     @slots[index].offset == @slots[index - 1].offset + @slots[index - 1].size
-  } by {
-    cases index < first, index == first, index == first + 1, index <= last, index == last + 1
   }
 
   @join_pieces()
@@ -560,7 +557,6 @@ fn Layout.join_pieces(edit self) {
   for at in 0..@count {
     invariant 0 <= kept <= at and every later in at..@count { @slots[later] == (old @slots)[later] }
     invariant describes(@slots[..kept], @spread, bytes_before((old self).pieces(), at))
-    invariant is_joined(@slots[..kept], @spread)
 
     piece = @slots[at]
     if kept > 0 and @slots[kept - 1].addresses().end == piece.address {

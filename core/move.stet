@@ -115,7 +115,6 @@ pub proof fn a_direct_move_costs_its_size(spread: Spread, stray: Piece) {
   model.runs_of_a_piece(spread, 0, spread.start, stray.offset)
   model.runs_of_a_piece(spread, stray.offset, stray.address, stray.size)
   model.runs_of_a_piece(spread, rest, spread.start + rest, spread.size() - rest)
-  model.tangle_is_near_runs(spread)
 }
 
 // A block that's at home, as the starting point for `retargeted`.
@@ -155,7 +154,6 @@ pub fn Move.retargeted(self, home: Span) -> Move? {
   // New bytes that start out at home are in nobody's way, so they make no more work.
   growth = Span { start: @layout.home.end, end: home.end }
   if home.start == @layout.home.start and growth.size() >= 0 and @layout.bytes_in(growth) == 0 {
-    proof model.none_occupied(@layout.spread, growth.start, growth.size())
     proof model.growing_at_home(@layout.spread, layout.spread)
     return Move { ..self, layout }
   }

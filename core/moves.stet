@@ -103,7 +103,6 @@ pub fn Moves.get(self, slot: u32, home: Span) -> Move {
     invariant describes(layout.pieces(), layout.spread, done)
       and is_joined(layout.pieces(), layout.spread)
 
-    proof pieces_are_runs(layout.pieces(), layout.spread, done)
     proof model.more_bytes_more_runs(layout.spread, done, layout.spread.size())
     layout.push(piece)
   })
@@ -150,7 +149,6 @@ pub fn Moves.read(self, slot: u32, home: Span, memory: [u8], offset: Int, edit o
   claim every at in 0..out.size { out[at] == @contents(slot).byte(memory, offset + at) }
 
   spec spread = @plans[slot].spread
-  proof contents_are_valid(self, slot)
   @each_piece(slot, home, (done, piece) => {
     invariant every at in 0..min(out.size, done - offset) {
       memory.get(spread.addresses[offset + at]) == out[at]
@@ -182,7 +180,6 @@ pub fn Moves.write(
   claim @differs_only_in(old self, slot)
     and @contents(slot).is_written(memory.bytes, before, old memory.bytes, offset, bytes)
 
-  proof contents_are_valid(self, slot)
   @each_piece(slot, home, (done, piece) => {
     invariant before.spread.is_written(memory.bytes, old memory.bytes, offset, bytes, end: done)
 
@@ -251,8 +248,6 @@ inline fn advance_directly(
   memory.move_bytes(stray.address, home.start + stray.offset, allowance)
   holes.release(Span.at(stray.address, allowance))
   stray = stray.without_first_bytes(allowance)
-  proof a_direct_move_costs_its_size(spread, stray)
-  proof only_a_run_has_its_addresses(spread, stray)
 }
 
 // Whether all that's stored for a slot is as it was.

@@ -61,8 +61,9 @@ pub fn sliding_place(holes: Holes, layout: Layout, size: Size) -> Span? {
   proof pieces_cover(layout.pieces(), layout.spread, layout.spread.size())
   var best = stretch_from(holes, layout, layout.home)
   for at, piece in layout.pieces() {
-    invariant layout.spread.has_room(holes, best.start, best.end) and best.start <= best.end
-    invariant is_measured(layout.spread, holes, layout.home, best.end - best.start)
+    // The best is all room, and no shorter than any stretch that has been measured.
+    invariant layout.spread.has_room(holes, best.start, best.end)
+      and is_measured(layout.spread, holes, layout.home, best.end - best.start)
     invariant every earlier in layout.pieces()[..at] {
       is_measured(layout.spread, holes, layout.outside_home(earlier), best.end - best.start)
     }

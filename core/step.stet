@@ -154,8 +154,6 @@ pub fn Step.record(self, edit layout: Layout) {
     }
     :roll_up(Laps { piece, length, .. }) => layout.reorder(piece, piece.offset - length)
   }
-
-  proof model.same_addresses(layout.spread, @outcome(old layout.spread))
 }
 
 // How much budget it takes to make the block contiguous, found by a dry run that moves no bytes.
@@ -191,7 +189,6 @@ fn roll_down(laps: Laps, layout: Layout, edit memory: Memory) {
   for at, piece in layout.pieces() {
     spec done = bytes_before(layout.pieces(), at)
 
-    invariant memory.bytes == old memory.bytes
     invariant memory.copied()
       == (old memory).copied() + spread.first(done).occupied(ahead.start, laps.length)
     invariant has_stashed(stash, spread, done, ahead, memory.bytes, distance: 0)
@@ -244,7 +241,6 @@ fn roll_up(laps: Laps, layout: Layout, edit memory: Memory) {
     spec done = max(min(bytes_before(layout.pieces(), at), strays.end), strays.start)
 
     invariant memory.copied() == before.copied() + 2 * (done - strays.start)
-    invariant spread.spares_the_rest(memory.bytes, before.bytes)
     invariant every offset, address in spread.addresses {
       byte_at(memory.bytes, address)
         == if strays.start <= offset < done {

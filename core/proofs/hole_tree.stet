@@ -535,16 +535,11 @@ proof fn regrouping_keeps_links<W: Word>(
   require after.is_regrouped(before, lower, upper, change)
   claim after.is_linked()
 
-  parent = before.headers[lower].parent
   prove every id in 0..after.nodes.size { after.has_right_height(id) }
-  prove every id in 0..after.children.size { after.has_its_children(id) } by {
-    cases id == lower, id == upper, id == parent
-  }
+  prove every id in 0..after.children.size { after.has_its_children(id) }
 
   prove every id in 0..after.nodes.size {
     if after.has_parent(id) { after.is_a_child(id) }
-  } by {
-    cases id == lower, id == upper
   }
 }
 
@@ -563,7 +558,6 @@ proof fn regrouping_keeps_tiles<W: Word>(
     if after.has_parent(id) { after.has_flush_ends(id) }
   }
 
-  parent = before.headers[lower].parent
   had = Int(before.headers[lower].count)
   kept = Int(after.headers[lower].count)
   prove every id in 0..after.nodes.size {
@@ -593,9 +587,6 @@ proof fn regrouping_keeps_tiles<W: Word>(
       and before.is_a_child(id)
       and before.has_flush_ends(id)
       and after.is_a_child(id)
-    cases before.headers[id].parent == lower,
-      before.headers[id].parent == upper,
-      before.headers[id].parent == parent
   }
 
   prove every id in 0..after.nodes.size {
@@ -603,12 +594,8 @@ proof fn regrouping_keeps_tiles<W: Word>(
       if after.is_just_before(id, next) { after.extents[id].to == after.extents[next].from }
     }
   } by {
-    prove after.is_a_child(id) and after.is_a_child(next)
     prove id == upper or before.is_a_child(id) and before.has_flush_ends(id)
     prove next == upper or before.is_a_child(next) and before.has_flush_ends(next)
-    cases after.headers[id].parent == lower,
-      after.headers[id].parent == upper,
-      after.headers[id].parent == parent
   }
 }
 
@@ -662,7 +649,6 @@ proof fn regrouping_keeps_summaries<W: Word>(
   require after.is_regrouped(before, lower, upper, change), after.is_linked()
   claim after.is_summarized(stale: before.headers[lower].parent)
 
-  parent = before.headers[lower].parent
   prove every id in 0..after.nodes.size {
     if after.has_parent(id) and id != lower and id != upper {
       after.has_entry(
@@ -673,10 +659,6 @@ proof fn regrouping_keeps_summaries<W: Word>(
         before.extents[id].place,
       )
     }
-  } by {
-    cases before.headers[id].parent == lower,
-      before.headers[id].parent == upper,
-      before.headers[id].parent == parent
   }
 }
 
@@ -734,6 +716,7 @@ proof fn recount(before: [Header], after: [Header], a: Int, b: Int, c: Int, bran
         + gained(before, after, c, from, to)
   }
 
+  // These count the branches, and then the leaves.
   entries_change(before, after, a, b, c, 0, branches)
   entries_change(before, after, a, b, c, branches, after.size)
 }
@@ -762,15 +745,10 @@ proof fn nodes_never_run_out<W: Word>(tree: Tree<W>, full: NodeId) {
   claim if full < tree.children.size or full == tree.root { tree.unused_branch != nil }
 
   if full >= tree.children.size and tree.unused_leaf == nil {
-    prove every id in tree.children.size..tree.nodes.size {
-      not tree.is_spare(id) and tree.is_used(id)
-    }
-
     half_full_at_least(tree.headers, tree.root, full, tree.children.size, tree.nodes.size)
   }
 
   if tree.unused_branch == nil {
-    prove every id in 0..tree.children.size { not tree.is_spare(id) and tree.is_used(id) }
     half_full_at_least(tree.headers, tree.root, full, 0, tree.children.size)
   }
 }

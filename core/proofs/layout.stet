@@ -93,10 +93,6 @@ pub proof fn piece_occupies(spread: Spread, piece: Piece, address: Int, size: In
     if piece.has(last) {
       prove spread.first(piece.offset + piece.size).addresses[piece.offset + last - piece.address]
         == last
-      prove not spread.first(piece.offset).has(last)
-    } else {
-      prove spread.first(piece.offset + piece.size).has(last)
-        == spread.first(piece.offset).has(last)
     }
   }
 }
@@ -108,7 +104,6 @@ pub proof fn pieces_are_runs(pieces: [Piece], spread: Spread, end: Int) {
 
   if pieces.last() is some(last) {
     pieces_are_runs(pieces[..pieces.size - 1], spread, last.offset)
-    model.runs_of_a_piece(spread, last.offset, last.address, last.size)
   }
 }
 

@@ -112,7 +112,6 @@ proof fn at_rest_when_done(contents: Contents, home: Span) {
   }
 
   model.no_work_means_home(contents.spread)
-  if contents.work() == 0 { model.same_addresses(contents.spread, Spread.at_home(home)) }
 }
 
 // What a call needs to know before it changes a block.
@@ -122,17 +121,12 @@ proof fn what_a_block_holds(heap: LiveHeap, slot: Int) {
   claim heap.holes.spare() >= 2 * max_spans
 
   the_holes_fit(heap)
-  prove heap.spreads()[slot].is_reserved_in(heap.holes) by {
-    unfold is_shared_out(heap.spreads(), heap.holes)
-  }
+  prove heap.spreads()[slot].is_reserved_in(heap.holes)
 }
 
 // The record of free memory is right.
 proof fn free_means_unused(heap: LiveHeap) {
   claim every address: Int { heap.holes.has(address) == heap.is_unused(address) }
-
-  unfold is_shared_out(heap.spreads(), heap.holes)
-  prove every slot in 0..heap.slots.size { identical(heap.spreads()[slot], heap.spread_of(slot)) }
 }
 
 proof fn one_block_trades(
@@ -146,9 +140,6 @@ proof fn one_block_trades(
   require every other in 0..after.size { other == slot or identical(after[other], before[other]) }
   require after[slot].has_traded(before[slot], holes, holes_before)
   claim is_shared_out(after, holes)
-
-  unfold is_shared_out(before, holes_before)
-  unfold is_shared_out(after, holes)
 }
 
 // Whether only one slot has changed, and only the memory that its block held.
@@ -174,8 +165,6 @@ proof fn others_keep_their_bytes(before: LiveHeap, after: LiveHeap, slot: Int) {
       spread.holds(address)
         and 0 <= address < before.holes.capacity
         and not before.spread_of(slot).holds(address)
-    } by {
-      unfold is_shared_out(before.spreads(), before.holes)
     }
   }
 }

@@ -13,10 +13,7 @@ proof fn work_starts_at(spread: Spread, first: Int) {
   decreases first
   claim spread.work() == spread.work_from(first)
 
-  if first > 0 {
-    work_starts_at(spread, first - 1)
-    unfold spread.work_from(first - 1)
-  }
+  if first > 0 { work_starts_at(spread, first - 1) }
 }
 
 pub proof fn no_work_means_home(spread: Spread) {
@@ -24,7 +21,6 @@ pub proof fn no_work_means_home(spread: Spread) {
 
   first = spread.first_stray()
   work_starts_at(spread, first)
-  unfold spread.work_from(first)
 }
 
 proof fn settling_a_byte(spread: Spread, first: Int) {
@@ -33,8 +29,6 @@ proof fn settling_a_byte(spread: Spread, first: Int) {
   claim spread.settled(first, 1).follows(spread, 1 + Int(spread.has(spread.start + first)))
 
   work_starts_at(spread, first)
-  work_starts_at(spread.settled(first, 1), first + 1)
-  unfold spread.work_from(first)
   settling_a_byte_untangles(spread, first)
 }
 
@@ -49,9 +43,7 @@ pub proof fn settling(spread: Spread, first: Int, size: Int) {
   claim spread.settled(first, size)
     .follows(spread, size + spread.occupied(spread.start + first, size))
 
-  if size == 0 {
-    same_addresses(spread.settled(first, 0), spread)
-  } else {
+  if size > 0 {
     last = first + size - 1
     almost = spread.settled(first, size - 1)
     settling(spread, first, size - 1)
@@ -82,10 +74,7 @@ pub proof fn all_occupied(spread: Spread, first: Int, address: Int, size: Int) {
   decreases size
   claim spread.occupied(address, size) == size
 
-  if size > 0 {
-    all_occupied(spread, first, address, size - 1)
-    prove spread.addresses[first + size - 1] == address + size - 1
-  }
+  if size > 0 { all_occupied(spread, first, address, size - 1) }
 }
 
 proof fn equally_occupied(a: Spread, a_start: Int, b: Spread, b_start: Int, size: Int) {
@@ -106,11 +95,8 @@ pub proof fn rolling_down(spread: Spread, first: Int, lap: Int, laps: Int) {
   place = spread.start + first
   next = spread.settled(first, lap)
   settling(spread, first, lap)
-  if laps == 1 {
-    same_addresses(next, spread.rolled_down(first, lap, lap))
-  } else {
+  if laps > 1 {
     rest = (laps - 1) * lap
-    prove rest >= lap and laps * lap == rest + lap
     prove every offset in 0..spread.size() {
       address = spread.addresses[offset]
       if place + lap <= address < place + 2 * lap { offset == address - lap - spread.start }
@@ -136,7 +122,6 @@ pub proof fn rolling_up(spread: Spread, first: Int, lap: Int, laps: Int) {
 
   next = spread.settled(first, lap)
   rest = (laps - 1) * lap
-  prove rest >= 0 and laps * lap == rest + lap
   prove every offset in 0..spread.size() {
     place = spread.addresses[offset] - spread.start
     if first <= place < first + lap { offset == place + lap }
@@ -147,9 +132,7 @@ pub proof fn rolling_up(spread: Spread, first: Int, lap: Int, laps: Int) {
 
   settling(spread, first, lap)
   all_occupied(spread, first + lap, spread.start + first, lap)
-  if laps == 1 {
-    same_addresses(next, spread.rolled_up(first, lap, lap))
-  } else {
+  if laps > 1 {
     rolling_up(next, first + lap, lap, laps - 1)
     same_addresses(next.rolled_up(first + lap, rest, lap), spread.rolled_up(first, laps * lap, lap))
   }
@@ -173,14 +156,10 @@ proof fn growing_from(spread: Spread, grown: Spread, first: Int) {
   decreases grown.size() - first
   claim grown.work_from(first) == spread.work_from(first)
 
-  unfold grown.work_from(first)
-  unfold spread.work_from(first)
   if first < grown.size() {
     if grown.addresses[first] == grown.start + first {
-      unfold spread.work_from(first + 1)
       growing_from(spread, grown, first + 1)
     } else {
-      prove grown.has(spread.start + first) == spread.has(spread.start + first)
       growing_from(spread.settled(first, 1), grown.settled(first, 1), first + 1)
     }
   }

@@ -119,19 +119,6 @@ pub proof fn runs_that_move(step: Step, spread: Spread) {
     prove every address in spread.addresses { not place <= address < place + piece.size } by {
       prove spread.has(address)
     }
-
-    model.same_addresses(step.outcome(spread), spread.with_run(piece.offset, place, piece.size))
-  }
-
-  if step is :swap(piece, blocker) {
-    halfway = spread.with_run(piece.offset, blocker.address, piece.size)
-    only_a_run_has_its_addresses(spread, piece)
-    only_a_run_has_its_addresses(spread, blocker)
-    prove spread.addresses[blocker.offset] == blocker.address
-    model.same_addresses(
-      step.outcome(spread),
-      halfway.with_run(blocker.offset, piece.address, piece.size),
-    )
   }
 }
 
@@ -147,6 +134,8 @@ proof fn a_step_follows_the_model(step: Step, spread: Spread) {
 
   if step is :swap(piece, blocker) {
     model.all_occupied(spread, blocker.offset, blocker.address, piece.size)
+
+    // A swap is the same as a fetch, but for every place being occupied.
     model.settling(spread, piece.offset, piece.size)
   }
 
@@ -175,12 +164,6 @@ pub proof fn what_a_step_gives_up(step: Step, spread: Spread) {
   if step is :swap(piece, blocker) {
     prove every offset in piece.offset..piece.offset + piece.size {
       outcome.addresses[offset - piece.offset + blocker.offset] == spread.addresses[offset]
-    }
-  }
-
-  if step is :roll_up(laps) {
-    prove every offset in laps.piece.offset - laps.length..laps.piece.offset {
-      outcome.addresses[offset + laps.piece.size] == spread.addresses[offset]
     }
   }
 }

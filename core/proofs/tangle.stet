@@ -56,9 +56,9 @@ proof fn later_has_fewer_cuts(spread: Spread, first: Int, later: Int) {
   decreases later - first
   claim spread.cuts(later, spread.size()) <= spread.cuts(first, spread.size())
 
+  // Passing over a byte that's at home is a swap with itself.
   if first < later {
     later_has_fewer_cuts(spread, first + 1, later)
-    same_addresses(spread.settled(first, 1), spread)
     if first + 2 <= spread.size() { a_swap_adds_no_cut(spread, first, spread.size()) }
   }
 }
@@ -79,7 +79,6 @@ pub proof fn tangle_is_near_runs(spread: Spread) {
   claim spread.tangle() <= spread.runs() <= spread.tangle() + 3
 
   cuts_are_near_runs(spread, spread.first_stray(), spread.size())
-  unfold spread.tangle()
 }
 
 proof fn settling_a_byte_untangles(spread: Spread, first: Int) {
@@ -88,12 +87,9 @@ proof fn settling_a_byte_untangles(spread: Spread, first: Int) {
   claim spread.settled(first, 1).tangle() <= spread.tangle()
 
   next = spread.settled(first, 1)
-  prove spread.first_stray() == first and next.first_stray() > first
   cuts_are_near_runs(spread, first, spread.size())
   later_has_fewer_cuts(next, first + 1, next.first_stray())
   if first + 2 <= spread.size() { a_swap_adds_no_cut(spread, first, spread.size()) }
-  unfold spread.tangle()
-  unfold next.tangle()
 }
 
 // The shorter block has the longer one's first bytes.
@@ -129,16 +125,9 @@ pub proof fn resizing_keeps_the_limit(before: Spread, after: Spread, limit: Int)
     <= if after.start == before.start { max(limit, before.runs()) } else { limit }
   claim after.tangle() <= limit
 
-  tangle_is_near_runs(before)
   tangle_is_near_runs(after)
-  unfold before.tangle()
-  unfold after.tangle()
   if after.start == before.start {
-    if after.size() <= before.size() {
-      counts_of_a_longer_block(after, before, before.first_stray(), before.size())
-      prove after.first_stray() == min(before.first_stray(), after.size())
-    } else if before.first_stray() < before.size() {
-      prove after.first_stray() == before.first_stray()
+    if after.size() <= before.size() {} else if before.first_stray() < before.size() {
       counts_of_a_longer_block(before, after, after.first_stray(), after.size())
     }
   }
