@@ -83,20 +83,45 @@ go. It measured these times.
 and comes to about 4 µs when 20,000 blocks are moving at once.
 
 ## What's proved, and what's tested
-These are proved, for every call that returns:
-- `allocate`, `free`, `size_of`, `read`, `write`, `resize`, `tick` and `ticks_left` never allocate or
-  free system memory.
-- `allocate`, `free` and `resize` change no byte of the heap's memory.
-- A tick advances no move while one with an earlier deadline is still in the schedule. That a move
-  is scheduled under the right deadline, and stays there until it's done, is only tested.
-- A tick reports using no more than its budget, and all of it unless the schedule is empty. That it
-  copies no more than it reports is only tested.
-- A contiguous block that shrinks, or grows into memory that's recorded as free, stays where it is.
-  That the record of free memory is right is only tested.
-- A refused `allocate`, `free`, `write` or `resize` changes nothing.
+These are proved for every call that returns, in heaps of any size, and at every stage of a direct
+move, a slide or a retargeted move:
+- **A read returns the latest bytes written.** A tick changes no block's bytes, a resize keeps those
+  that still fit, and no call on one block changes another's. A view has the same bytes, and what's
+  written through it is read back.
+- **A tick copies no more than it reports,** counting a byte each time that it's copied. It reports
+  no more than its budget, and all of it unless every block is contiguous. `allocate`, `free` and
+  `resize` change no byte of the heap's memory.
+- **A tick advances no move while one with an earlier deadline is unfinished.** A move is scheduled
+  under the earliest deadline that it has been given, until it's done.
+- **A contiguous block stays where it is** if it shrinks, or if it grows within the heap and no other
+  block is in its way. Each byte is either held by exactly one block or recorded as free.
+- **A block is contiguous again on the very tick that `ticks_left` said,** if the budget stays the
+  same and nothing is resized or freed meanwhile.
+- **`:no_room` is only given when there's no room.** `allocate` succeeds whenever there's room and a
+  vacant slot, and so does a contiguous block's `resize` whenever a hole is large enough. `read` and
+  `write` succeed whenever the bytes are in the block. A refused `allocate`, `free`, `write` or
+  `resize` changes nothing.
+- **A block's pieces and the holes always fit** in the room that the heap set aside for them.
+- **No call but `new` allocates or frees** system memory.
 
-**That reads return the latest bytes written is only tested,** and so are the forecast's exactness
-and when `:no_room` is given. The tests run random calls beside a plain heap that has to give every
-answer the same, and tangled moves beside a version that goes byte by byte. One script moves the
-230 MB recording in five ways, and another checks the answers in five minutes of the live set.
-Indexes, arithmetic and the room for a block's pieces and for the holes are checked at run time.
+The claims are on the calls in liveheap.stet, and proved.stet has those about several calls or a
+view. The count of copied bytes is kept by core/memory.stet, through which a tick makes all of its
+copies. It leaves out the one byte that's set aside when a budget ends in mid-swap, until that's
+stored again. A program that adds this package proves some of the claims again, which takes about
+40 s the first time.
+
+**These are only tested:**
+- Which of the places with room a block goes to, including whether one that's resized in mid-move
+  carries on or turns back.
+- That moves with the same deadline go in turn, and what a `resize` or a `free` does to the other
+  blocks' forecasts.
+- When a slide or a retarget is refused with `:too_scattered`.
+- That a new heap has touched all of its pages, so that no later call takes a page fault.
+
+The tests run random calls beside a plain heap that has to give every answer the same, and tangled
+moves beside a version that goes byte by byte. Scripts move the 230 MB recording in five ways, check
+the answers in five minutes of the live set, count page faults, and run whole heaps of just under
+and just over 4 GB. That last one is skipped on a machine with less than 6 GB free.
+
+**It isn't proved that every call returns.** Indexes and arithmetic are checked at run time, where a
+failure would be a panic, and some loops are only tested to end.
