@@ -105,10 +105,10 @@ move, a slide or a retargeted move:
 - **No call but `new` allocates or frees** system memory.
 
 The claims are on the calls in liveheap.stet, and proved.stet has those about several calls or a
-view. The count of copied bytes is kept by core/memory.stet, through which a tick makes all of its
-copies. It leaves out the one byte that's set aside when a budget ends in mid-swap, until that's
-stored again. A program that adds this package proves some of the claims again, which takes about
-40 s the first time.
+view. The count of copied bytes is kept by core/memory.stet. It leaves out the one byte that's set
+aside when a budget ends in mid-swap, until that's stored again. It also leaves out what's written
+through `Memory.lend`, which only `view` calls, though no claim says so. A program that adds this
+package proves some of the claims again, which takes about 40 s the first time.
 
 **These are only tested:**
 - Which of the places with room a block goes to, including whether one that's resized in mid-move
