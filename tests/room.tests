@@ -31,3 +31,17 @@ test "a track can record while clips change, in a heap that's about a quarter fu
     clips.change(edit heap)
   }
 }
+
+// Four times what the clips could ever hold is enough for them and for the holes between them.
+test "however long clips change, the rest of the heap stays in one piece" (seed: u32) {
+  var rng = random.new(seed)
+  count = rng.between(1, 40)
+  max_size = rng.between(1, 60)
+  rest = rng.between(1, 20_000)
+  var heap = LiveHeap.new(4 * count * max_size + rest)
+  var clips = Clips.new(edit heap, count, max_size, seed)
+  for _ in 0..500 {
+    clips.change(edit heap)
+    heap.free(heap.allocate(rest))
+  }
+}
