@@ -1,11 +1,6 @@
 # Notes
 
 ## Open questions about the spec
-- **Should a small block that moves still go to the largest hole?** It does now, so many moving clips
-  cut up the holes that tracks need. In bench/live_set.stet, 6.5 million of the tracks' 8.5 million
-  resizes are refused with `:no_room`. In a trial that sent moves of up to 64 KB to the first hole
-  that fits, none was refused, and ticks copied a third as much. That changes forecasts and refusals,
-  so tuning left it alone. The choice is made in `separate_place`, in core/placement.stet.
 - **What do a block's new bytes hold?** Whatever was in that memory, which may be a freed block's
   data, as with `malloc` and `realloc`. Clearing them would be the very pause that this heap avoids.
 - **When is "can grow where it stands" judged?** At each resize. Freeing a neighbor doesn't call off

@@ -52,7 +52,8 @@ A call can fail with a `Refusal`, and then it has changed nothing.
 
 ## How a block grows
 1. **Where it stands,** if the memory after it is free.
-2. **In the largest hole,** if that's large enough. The move costs one byte of budget for each old byte.
+2. **In a separate hole:** the first that's twice the new size, or else the largest, if that's large
+   enough. The move costs one byte of budget for each old byte.
 3. **By sliding** into the hole before it, even with no byte to spare. The new bytes wait in the hole,
    and are swapped along as the old ones come down. A swap copies two bytes, so a slide costs up to
    two for each byte of the block.
@@ -66,8 +67,9 @@ x86-64 machine that takes about 11 s, or 8 µs a callback, most of it waiting fo
 come from memory. A `read` starts fetching the bytes that follow it, so playing blocks through is
 quicker than reading them at random places, which takes 15 µs a callback. The peak is 1,037 MB.
 
-**That set doesn't get the room that it asks for.** Clips that move cut the largest holes up, and
-three in four of the tracks' resizes are refused with `:no_room`. NOTES.md has the question.
+No resize in that set is refused. Other blocks are never moved to make room, though, so a heap can
+still be too cut up for a large block. Of ten such sets with other seeds, two had refusals: 372 and
+49, out of about 10 million resizes each.
 
 bench/main.stet moves a recording of ten minutes (230 MB), which takes 20 ms or more to copy in one
 go. It measured these times.

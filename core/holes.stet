@@ -121,15 +121,16 @@ pub fn Holes.hole_at(self, address: Int) -> Span? {
   }
 }
 
-// The first of the largest holes, if it has at least `size` bytes.
-pub fn Holes.widest_fit(self, size: Int) -> Span? {
+// The first hole that has `wanted` bytes, or else the first of the largest, if that has `size`.
+pub fn Holes.roomy_fit(self, size: Int, wanted: Int) -> Span? {
+  proved require wanted >= size
   claim if result is none and size > 0 { not @has_room_for(size) }
   claim if result is some(hole) { hole.end - hole.start >= max(size, 1) and @has_all(hole) }
 
   proof room_is_in_one_hole(self, size)
   match @tree {
-    :narrow(tree) => widest_fit(tree, size)
-    :wide(tree) => widest_fit(tree, size)
+    :narrow(tree) => roomy_fit(tree, size, wanted)
+    :wide(tree) => roomy_fit(tree, size, wanted)
   }
 }
 
@@ -212,19 +213,20 @@ fn hole_at<W: Word>(tree: Tree<W>, address: Int) -> Span? {
   Span { start: tree.start(hole), end: tree.end(hole) }
 }
 
-fn widest_fit<W: Word>(tree: Tree<W>, size: Int) -> Span? {
+fn roomy_fit<W: Word>(tree: Tree<W>, size: Int, wanted: Int) -> Span? {
   claim if result is none {
     every hole in tree.holes { hole.end - hole.start < max(size, 1) }
   }
 
-  proved require tree.is_valid()
+  proved require tree.is_valid() and wanted >= size
   claim if result is some(hole) {
     tree.holes.has(hole) and hole.end - hole.start >= max(size, 1)
   }
 
   proof largest_is_right(tree)
   if tree.largest < max(size, 1) { return none }
-  Span.at(tree.start(tree.first_fit(tree.largest)), tree.largest)
+  hole = tree.first_fit(wanted.clamp(1, tree.largest))
+  Span { start: tree.start(hole), end: tree.end(hole) }
 }
 
 fn reserve_first_fit<W: Word>(edit tree: Tree<W>, size: Int) -> Span? {

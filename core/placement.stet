@@ -33,7 +33,8 @@ pub fn room_around(holes: Holes, home: Span) -> Int {
   end - start
 }
 
-// A place in the largest hole, if that's large enough.
+// A place in the first hole that's twice the size, or else in the largest, if that's large enough.
+// If small blocks went to the largest hole, they'd soon leave none that a large block could use.
 //
 // A block that has grown is likely to grow again, and so is the one before the hole, which may have
 // just moved there. If they were side by side, two tracks that record at once would drive each
@@ -42,7 +43,7 @@ pub fn separate_place(holes: Holes, size: Size) -> Span? {
   claim if result is some(home) { home.end - home.start == size and holes.has_all(home) }
   claim if result is none and size > 0 { not holes.has_room_for(size) }
 
-  hole = try holes.widest_fit(size)
+  hole = try holes.roomy_fit(size, wanted: 2 * size)
   gap = if hole.start == 0 { 0 } else { min(size, (hole.size() - size) / 2) }
   Span.at(hole.start + gap, size)
 }

@@ -87,7 +87,7 @@ fn main() {
   looper.play(100)
 
   // No hole is large enough for this, so the guitar slides over the one before it.
-  looper.lengthen(guitar, 14, callbacks: 200)
+  looper.lengthen(guitar, 17, callbacks: 200)
   looper.play(1000)
   looper.log("{looper.glitches} bytes were played wrong")
 }

@@ -13,7 +13,7 @@ test "every track plays without a glitch, and arrives when its latest forecast s
     "  20    drums will be contiguous at 44",
     "  44  drums is contiguous",
     "  81  guitar is contiguous",
-    " 120  guitar grows to 14 s and is moving",
+    " 120  guitar grows to 17 s and is moving",
     " 120    guitar will be contiguous at 261",
     " 261  guitar is contiguous",
     "1120  0 bytes were played wrong",

@@ -58,7 +58,8 @@ fn near_homes(move: Move, size: Int) -> List<Span> {
 }
 
 fn PlainHeap.new_home(self, index: Int, size: Int) -> Span? {
-  hole = widest_fit(@holes(), size)
+  hole = @holes().first_where(free => free.size() >= 2 * size)
+    else widest_fit(@holes(), size)
     else return Span.at((try widest_fit(@holes(index), size)).start, size)
   gap = if hole.start == 0 { 0 } else { min(size, (hole.size() - size) / 2) }
   Span.at(hole.start + gap, size)
