@@ -228,6 +228,22 @@ test "shrinking a block calls off a move that it no longer needs" {
   expect heap.tick(100) == 0
 }
 
+test "a retargeted block that's cut down to its first piece stays there, and grows there" {
+  var heap = LiveHeap.new(60)
+  block = heap.store("guitar")
+  heap.hem_in(block)
+  heap.resize(block, 7, deadline: 0)
+  heap.tick(4)
+  address = heap.address(block)
+  heap.hem_in(block)
+  heap.resize(block, 9, deadline: 0)
+
+  heap.resize(block, 4, deadline: 0)
+  heap.resize(block, 6, deadline: 0)
+  expect heap.tick(100) == 0
+  expect heap.address(block) == address and heap.text(block).starts_with("guit")
+}
+
 test "a block that grows on every tick of a slide stays in a few pieces" {
   budget = each(5, 31)
   var heap = LiveHeap.new(4000), rng = random.new(1), plain = rng.bytes(3000)
