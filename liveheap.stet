@@ -265,6 +265,14 @@ pub fn LiveHeap.resize(edit self, block: Block, size: Size, deadline: Int) fails
     }
   }
 
+  // So does any block whose bytes that still fit lie in a row, whatever move it was on.
+  claim if (old self).has(block)
+      and (old self).spread_of(block.slot).stands_at(size) is some(start) {
+    if (old self).has_room_at(start, size, own: block) {
+      succeeds and identical(@spread_of(block.slot), Spread.at_home(Span.at(start, size)))
+    }
+  }
+
   slot = @slot_of(block)
   proof what_a_block_holds(self, slot)
   proof free_means_unused(self)

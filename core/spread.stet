@@ -43,6 +43,12 @@ pub spec fn Spread.has_run(self, first: Int, address: Int, size: Int) -> Bool {
     and every offset in first..first + size { @addresses[offset] == address + offset - first }
 }
 
+// Where the bytes that would be kept at this size start, if there are any and they lie in a row.
+pub spec fn Spread.stands_at(self, size: Int) -> Int? {
+  kept = min(size, @size())
+  if kept > 0 and @has_run(0, @addresses[0], kept) { @addresses[0] } else { none }
+}
+
 // Whether a byte is the first, or isn't just after the one before it.
 pub spec fn Spread.starts_a_run(self, offset: Int) -> Bool {
   not 0 < offset < @size() or @addresses[offset] != @addresses[offset - 1] + 1
