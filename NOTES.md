@@ -21,8 +21,9 @@
 ## Other rules
 - Moves with the same deadline go in the order that they were given it.
 - A block that's resized in mid-move keeps the earlier of its two deadlines.
-- A block that's resized in mid-move goes back to where it stood, if there's room there now and
-  either that's less work or its new place can't grow. So shrinking a block can call its move off.
+- A block that's resized in mid-move stays where its bytes are, if those that it keeps are in one
+  piece and it has room there. So shrinking a block can call its move off. Otherwise it goes back to
+  where it stood, if there's room there now and either that's less work or its new place can't grow.
 - A move frees the old place as it goes, and other blocks can use that memory at once.
 - `allocate` takes the first hole that fits. A moving block is put up to its own size into its
   hole, so that the block before the hole can still grow. A slide goes to the very start of its hole.

@@ -96,7 +96,8 @@ move, a slide or a retargeted move:
 - **A tick advances no move while one with an earlier deadline is unfinished.** A move is scheduled
   under the earliest deadline that it has been given, until it's done.
 - **A contiguous block stays where it is** if it shrinks, or if it grows within the heap and no other
-  block is in its way. Each byte is either held by exactly one block or recorded as free.
+  block is in its way. So does a moving block, if the bytes that it keeps lie in a row. Each byte is
+  either held by exactly one block or recorded as free.
 - **A block is contiguous again on the very tick that `ticks_left` said,** if the budget stays the
   same and nothing is resized or freed meanwhile.
 - **`:no_room` is only given when there's no room.** `allocate` succeeds whenever there's room and a

@@ -9,7 +9,9 @@ import ./core/layout { Layout, max_pieces, max_spans }
 import ./core/memory { Memory }
 import ./core/move { Contents, Move }
 import ./core/moves { Moves, contents_are_valid }
-import ./core/placement { fits_anywhere, has_room, room_around, separate_place, sliding_place }
+import ./core/placement {
+  fits_anywhere, has_room, room_around, separate_place, sliding_place, standing_place,
+}
 import ./core/schedule { Job, Schedule }
 import ./core/spread as model { Spread }
 import ./core/stream
@@ -388,8 +390,15 @@ fn LiveHeap.choose_move(self, current: Move, size: Size) -> Move fails Refusal {
       and current.layout.spread.has_room(@holes, home.start, home.end)
   }
 
-  // A block that's moving carries on or turns back, if there's room, whichever is less work.
+  claim if current.layout.spread.stands_at(size) is some(start)
+      and current.layout.spread.has_room(@holes, start, start + size) {
+    succeeds and identical(result.layout.spread, Spread.at_home(Span.at(start, size)))
+  }
+
   layout = current.layout
+  if standing_place(@holes, layout, size) is some(home) { return current.called_off(home) }
+
+  // A block that's moving carries on or turns back, if there's room, whichever is less work.
   onward = Span.at(layout.home.start, size)
   back = Span.at(current.origin, size)
   can_turn_back = back != onward and has_room(@holes, layout, back)
@@ -418,6 +427,7 @@ fn LiveHeap.retarget(edit self, slot: u32, current: Move, move: Move, deadline: 
     @holes, move.layout.home.start, move.layout.home.end,
   )
   claim @is_resized(old self, slot, move.layout.spread.size(), deadline)
+  claim identical(@spread_of(slot), move.layout.spread)
 
   proof what_a_block_holds(self, slot)
   trade_memory(edit @holes, current.layout, move.layout)

@@ -244,6 +244,25 @@ test "a retargeted block that's cut down to its first piece stays there, and gro
   expect heap.address(block) == address and heap.text(block).starts_with("guit")
 }
 
+test "so does one whose last swap is half done, once that byte is stored" {
+  var heap = LiveHeap.new(12)
+  hole = heap.allocate(1)
+  block = heap.store("ab")
+  heap.hem_in(block)
+  spare = heap.allocate(8)
+  heap.free(hole)
+  heap.resize(block, 3, deadline: 0)
+  heap.write(block, 2, "c")
+  heap.tick(3)
+  heap.free(spare)
+  heap.resize(block, 4, deadline: 0)
+  expect heap.address(block) > 0
+
+  heap.resize(block, 3, deadline: 0)
+  expect heap.text(block) == "abc" and heap.tick(100) == 1
+  expect heap.address(block) == 0 and heap.text(block) == "abc"
+}
+
 test "a block that grows on every tick of a slide stays in a few pieces" {
   budget = each(5, 31)
   var heap = LiveHeap.new(4000), rng = random.new(1), plain = rng.bytes(3000)
@@ -325,6 +344,10 @@ fn has_run(flags: [Bool], size: Int) -> Bool {
   size == 0 or flags.split_where(flag => not flag).any(run => run.size >= size)
 }
 
+fn fits_at(flags: [Bool], start: Int, size: Int) -> Bool {
+  start + size <= flags.size and not flags[start..][..size].has(false)
+}
+
 fn Trial.is_moving(self, block: Block) -> Bool { @heap.view(block) is none }
 
 fn Trial.contents(self, block: Block, offset: Int, size: Int) -> List<u8> {
@@ -364,7 +387,8 @@ fn Trial.resize(edit self, index: Int, size: Size, deadline: Int) {
   address = @heap.address(block)
   origin = @heap.move_of(block.slot).origin
   is_usable = @owners().map(owner => owner is none or owner == block)
-  fits_in_place = address + size <= is_usable.size and not is_usable[address..][..size].has(false)
+  fits_in_place = fits_at(is_usable, address, size)
+  kept_pieces = @heap.move_of(block.slot).layout.pieces().filter(piece => piece.offset < size)
   memory = copy @heap.memory.bytes
   outlook = @outlook()
 
@@ -380,8 +404,13 @@ fn Trial.resize(edit self, index: Int, size: Size, deadline: Int) {
     expect @heap.address(block) == address and not @is_moving(block)
   }
 
-  // A moving block that has room at its new home stays bound for it, unless it turns back.
-  if fits_in_place { expect [address, origin].has(@heap.address(block)) }
+  // A block that's left in one piece stays there if it has room. Otherwise one that has room at its
+  // new home stays bound for it, unless it turns back.
+  if kept_pieces is [piece] and fits_at(is_usable, piece.address, size) {
+    expect @heap.address(block) == piece.address
+  } else if fits_in_place {
+    expect [address, origin].has(@heap.address(block))
+  }
 
   // The new bytes may start out as anything, but from now on only a write may change them.
   kept = min(size, @plain[index].bytes.size)

@@ -158,8 +158,23 @@ pub fn Move.retargeted(self, home: Span) -> Move? {
     return Move { ..self, layout }
   }
 
-  carried = if @carried is some(byte) and byte.offset < home.size() { @carried } else { none }
+  carried = @carried_within(home.size())
   Move { layout, origin: @origin, work: work_to_finish(layout) + Int(carried is not none), carried }
+}
+
+// Calls the move off, for a home that already has all the bytes that fit. The only work that can be
+// left is to store a carried byte.
+pub fn Move.called_off(self, home: Span) -> Move {
+  proved require @is_valid() and @layout.spread.stands_at(home.end - home.start) == home.start
+  claim result.is_valid() and result.layout.home == home and result.continues(self)
+  claim identical(result.layout.spread, Spread.at_home(home))
+
+  carried = @carried_within(home.size())
+  Move { ..Move.at_rest(home), work: Int(carried is not none), carried }
+}
+
+fn Move.carried_within(self, size: Int) -> CarriedByte? {
+  if @carried is some(byte) and byte.offset < size { @carried } else { none }
 }
 
 // The one piece that isn't at home, if it's all outside the home and there's nothing else to do.

@@ -33,6 +33,25 @@ pub fn room_around(holes: Holes, home: Span) -> Int {
   end - start
 }
 
+// Where the block stands, if the bytes that it keeps are all in one piece and it has room there.
+pub fn standing_place(holes: Holes, layout: Layout, size: Size) -> Span? {
+  proved require layout.is_valid()
+  claim (result is not none)
+    == (layout.spread.stands_at(size) is some(start)
+      and layout.spread.has_room(holes, start, start + size))
+  claim if result is some(home) {
+    layout.spread.stands_at(size) == home.start and home.end - home.start == size
+  }
+
+  first = try layout.pieces().first()
+  home = Span.at(first.address, size)
+  if 0 < min(size, layout.home.size()) <= first.size and has_room(holes, layout, home) {
+    home
+  } else {
+    none
+  }
+}
+
 // A place in the first hole that's twice the size, or else in the largest, if that's large enough.
 // If small blocks went to the largest hole, they'd soon leave none that a large block could use.
 //

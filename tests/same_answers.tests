@@ -57,6 +57,12 @@ fn near_homes(move: Move, size: Int) -> List<Span> {
   if move.work == 0 { [onward] } else { [onward, Span.at(move.origin, size)] }
 }
 
+// The place that already has all the bytes that a block keeps, if there is one.
+fn standing_home(move: Move, size: Int) -> Span? {
+  [kept] = move.layout.pieces().filter(piece => piece.offset < size) else return none
+  Span.at(kept.address, size)
+}
+
 fn PlainHeap.new_home(self, index: Int, size: Int) -> Span? {
   hole = @holes().first_where(free => free.size() >= 2 * size)
     else widest_fit(@holes(), size)
@@ -69,6 +75,7 @@ fn PlainHeap.resize(edit self, index: Int, size: Int, deadline: Int) -> Refusal?
   before = copy @blocks[index].move
   current = if before.work == 0 { Move.at_rest(before.layout.home) } else { before }
   var homes = near_homes(current, size).filter(home => has_room(@holes(index), home))
+  if standing_home(current, size) is some(home) and has_room(@holes(index), home) { homes = [home] }
   if homes.is_empty() { homes.push(@new_home(index, size) else return :no_room) }
 
   moves = homes.filter_map(home => current.retargeted(home))
