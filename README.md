@@ -92,7 +92,7 @@ move, a slide or a retargeted move:
   written through it is read back.
 - **A tick copies no more than it reports,** counting a byte each time that it's copied. It reports
   no more than its budget, and all of it unless every block is contiguous. `allocate`, `free` and
-  `resize` change no byte of the heap's memory.
+  `resize` change no byte of the heap's memory, and `write` copies no more than it's given.
 - **A tick advances no move while one with an earlier deadline is unfinished.** A move is scheduled
   under the earliest deadline that it has been given, until it's done.
 - **A contiguous block stays where it is** if it shrinks, or if it grows within the heap and no other
@@ -109,9 +109,8 @@ move, a slide or a retargeted move:
 
 The claims are on the calls in liveheap.stet, and proved.stet has those about several calls or a
 view. The count of copied bytes is kept by core/memory.stet. It leaves out the one byte that's set
-aside when a budget ends in mid-swap, until that's stored again. It also leaves out what's written
-through `Memory.lend`, which only `view` calls, though no claim says so. A program that adds this
-package proves some of the claims again, which takes about 40 s the first time.
+aside when a budget ends in mid-swap, until that's stored again. A program that adds this package
+proves some of the claims again, which takes about 40 s the first time.
 
 **These are only tested:**
 - Which of the places with room a block goes to, including whether one that's resized in mid-move

@@ -6,7 +6,7 @@ part core/proofs/liveheap
 
 import ./core/holes { Holes, Span, count_by_ends }
 import ./core/layout { Layout, max_pieces, max_spans }
-import ./core/memory { Memory }
+import ./core/memory { Memory, skip_the_count }
 import ./core/move { Contents, Move }
 import ./core/moves { Moves, contents_are_valid }
 import ./core/placement {
@@ -200,6 +200,10 @@ pub fn LiveHeap.write(edit self, block: Block, offset: Int, bytes: [u8]) fails R
 
   claim @keeps_others(old self, block) and identical(@schedule, old @schedule)
 
+  // It copies the bytes that it's given, and no others.
+  claim @memory.copied() - (old @memory).copied() <= bytes.size
+  claim skip_the_count never called
+
   entry = @slots[@slot_of(block)]
   if not 0 <= offset <= entry.home.size() - bytes.size { fail :out_of_range }
   proof what_a_block_holds(self, block.slot)
@@ -302,6 +306,7 @@ pub fn LiveHeap.tick(edit self, budget: Size) -> ignorable Int {
 
   // It copies no more than it reports, counting a byte each time that it's copied.
   claim @memory.copied() - (old @memory).copied() <= result
+  claim skip_the_count never called
   claim every block: Block {
     if (old self).has(block) { @keeps(old self, block) }
   }

@@ -72,7 +72,13 @@ pub fn Memory.stash(edit self, address: Int, edit out: [u8]) {
 }
 
 // This is only for `view`, since what's written through it isn't counted.
-pub fn Memory.lend(self, span: Span) -> edit [u8] { @bytes[span.start..span.end] }
+pub fn Memory.lend(self, span: Span) -> edit [u8] {
+  skip_the_count()
+  @bytes[span.start..span.end]
+}
+
+// A claim can't name `lend`, which returns a place. So one that relies on the count rules this out.
+pub fn skip_the_count() {}
 
 simd fn swap_all(edit a: [u8], edit b: [u8]) {
   require a.size == b.size

@@ -179,9 +179,11 @@ pub fn Moves.write(
   spec before = (old self).contents(slot)
   claim @differs_only_in(old self, slot)
     and @contents(slot).is_written(memory.bytes, before, old memory.bytes, offset, bytes)
+  claim memory.copied() == (old memory).copied() + bytes.size
 
   @each_piece(slot, home, (done, piece) => {
     invariant before.spread.is_written(memory.bytes, old memory.bytes, offset, bytes, end: done)
+    invariant memory.copied() == (old memory).copied() + max(min(done - offset, bytes.size), 0)
 
     piece.write(edit memory, offset, bytes)
   })
