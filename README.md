@@ -104,6 +104,7 @@ move, a slide or a retargeted move:
   vacant slot, and so does a contiguous block's `resize` whenever a hole is large enough. `read` and
   `write` succeed whenever the bytes are in the block. A refused `allocate`, `free`, `write` or
   `resize` changes nothing.
+- **A freed block's handle is refused for good,** even once another block has taken its slot.
 - **A block's pieces and the holes always fit** in the room that the heap set aside for them.
 - **No call but `new` allocates or frees** system memory.
 

@@ -68,6 +68,13 @@ pub type LiveHeap {
 
   claim @has_vacancies()
 
+  // No call brings a freed block's handle back into use.
+  claim every pub method except [view] {
+    every block: Block {
+      if (old self).has_freed(block) { @has_freed(block) }
+    }
+  }
+
 // The system hands out zeros lazily, so a tick that first touched a page would stall for as long as
 // milliseconds. Filling the memory with anything else takes those page faults up front. Samples
 // that are made of this byte are all but silent, as floats or as signed integers.
@@ -145,6 +152,7 @@ pub fn LiveHeap.free(edit self, block: Block) fails Refusal {
   claim identical(@memory, old @memory)
   claim if fails { identical(self, old self) }
   claim succeeds == (old self).has(block)
+  claim if succeeds { @has_freed(block) }
   claim not @has(block) and @keeps_others(old self, block) and @keeps_other_jobs(old self, block)
 
   slot = @slot_of(block)
@@ -552,6 +560,11 @@ fn LiveHeap.has(self, block: Block) -> Bool {
 
 // Whether a block has been allocated, and not yet freed.
 pub spec fn LiveHeap.holds(self, block: Block) -> Bool { @has(block) }
+
+// Whether a block has been allocated, and then freed.
+pub spec fn LiveHeap.has_freed(self, block: Block) -> Bool {
+  @slots.get(block.slot) is some(entry) and entry.generation > block.generation
+}
 
 // How much budget the ticks have to use before a block is contiguous.
 pub spec fn LiveHeap.wait_of(self, block: Block) -> Int { @schedule.wait_of(block.slot) }

@@ -53,6 +53,18 @@ pub fn write_and_read_later(
   out[0]
 }
 
+// Once I've freed a block, its handle never reaches another, whatever calls come in between.
+pub fn free_and_carry_on(edit heap: LiveHeap, block: Block, calls: [Call]) fails Refusal {
+  claim if (old heap).holds(block) { not heap.holds(block) }
+
+  heap.free(block)
+  for call in calls {
+    invariant heap.has_freed(block)
+
+    call.make(edit heap) catch _ {}
+  }
+}
+
 // A block is contiguous again on the very tick that I was told, and not before.
 pub fn tick_until_contiguous(edit heap: LiveHeap, block: Block, budget: Size) -> Int fails Refusal {
   require budget > 0
