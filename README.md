@@ -101,9 +101,9 @@ move, a slide or a retargeted move:
 - **A block is contiguous again on the very tick that `ticks_left` said,** if the budget stays the
   same and nothing is resized or freed meanwhile.
 - **`:no_room` is only given when there's no room.** `allocate` succeeds whenever there's room and a
-  vacant slot, and so does a contiguous block's `resize` whenever a hole is large enough. `read` and
-  `write` succeed whenever the bytes are in the block. A refused `allocate`, `free`, `write` or
-  `resize` changes nothing.
+  vacant slot, and so does a contiguous block's `resize` whenever a hole is large enough. Any block
+  can shrink or keep its size. `read` and `write` succeed whenever the bytes are in the block. A
+  refused `allocate`, `free`, `write` or `resize` changes nothing.
 - **A freed block's handle is refused for good,** even once another block has taken its slot.
 - **A block's pieces and the holes always fit** in the room that the heap set aside for them.
 - **No call but `new` allocates or frees** system memory.

@@ -247,6 +247,9 @@ pub fn LiveHeap.resize(edit self, block: Block, size: Size, deadline: Int) fails
   claim (fails :unknown_block) == not (old self).has(block)
   claim if fails :no_room { not (old self).has_room(size, own: block) }
 
+  // A block can always shrink, or be given an earlier deadline at the size that it has.
+  claim if (old self).has(block) and size <= (old self).bytes_of(block).size { succeeds }
+
   // A contiguous block is never refused if there's that much free memory in a row.
   claim if (old self).has(block) and (old self).wait_of(block) == 0 {
     succeeds or not (old self).has_room(size, own: none)
@@ -395,6 +398,7 @@ fn LiveHeap.choose_move(self, current: Move, size: Size) -> Move fails Refusal {
   }
 
   claim if fails { fails :no_room or fails :too_scattered }
+  claim if size <= current.layout.spread.size() { succeeds }
   claim if succeeds {
     home = result.layout.home
     result.is_valid()

@@ -411,6 +411,8 @@ pub fn Layout.retargeted(self, home: Span) -> Layout? {
     layout.spread.has_run(@spread.size(), @home.end, home.end - @home.end)
   }
 
+  claim if home.start == @home.start and home.end <= @home.end { result is not none }
+
   proof a_layout_has_room(self)
   var layout = Layout { ..self, home }, size = min(@home.size(), home.size())
   layout.count = layout.cut(size)
@@ -426,6 +428,7 @@ pub fn Layout.retargeted(self, home: Span) -> Layout? {
       if offset < @spread.size() { address == @spread.addresses[offset] } else { home.has(address) }
     }
 
+    invariant if home.end - home.start <= @spread.size() { layout.count <= @count }
     invariant if @has_room_to_grow(home) {
       size == @spread.size()
         or size == home.end - home.start
@@ -526,6 +529,7 @@ fn Layout.cut(edit self, offset: Int) -> Int {
   proved require @is_described() and 0 <= offset <= @spread.size()
   proved require @pieces().size + 1 <= piece_capacity
   claim @pieces().size <= (old self).pieces().size + 1
+  claim result <= old @count
   claim @is_described() and 0 <= result <= @count and bytes_before(@pieces(), result) == offset
   claim every piece in @pieces() { piece.offset == offset or (old self).has_cut(piece.offset) }
   claim every at in 0..result { (old self).pieces().get(at)?.offset == @slots[at].offset }

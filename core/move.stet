@@ -149,6 +149,8 @@ pub fn Move.retargeted(self, home: Span) -> Move? {
     move.is_valid() and move.layout.home == home and move.continues(self)
   }
 
+  claim if home.start == @layout.home.start and home.end <= @layout.home.end { result is not none }
+
   layout = try @layout.retargeted(home)
 
   // New bytes that start out at home are in nobody's way, so they make no more work.
