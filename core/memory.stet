@@ -50,13 +50,12 @@ pub fn Memory.swap_bytes(edit self, first: Int, second: Int, size: Int) {
 }
 
 pub fn Memory.store(edit self, address: Int, bytes: [u8]) {
+  require 0 <= address <= @bytes.size - bytes.size
   claim @copied() == (old self).copied() + bytes.size and @bytes.size == old @bytes.size
   claim every at in 0..@bytes.size {
     @bytes[at]
       == if address <= at < address + bytes.size { bytes[at - address] } else { (old @bytes)[at] }
   }
-
-  claim 0 <= address <= @bytes.size - bytes.size
 
   @bytes[address..][..bytes.size].copy_from(bytes)
   @count = proof_only(Count { bytes: @copied() + bytes.size })
