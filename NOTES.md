@@ -5,7 +5,15 @@
   data, as with `malloc` and `realloc`. Clearing them would be the very pause that this heap avoids.
 - **When is "can grow where it stands" judged?** At each resize. Freeing a neighbor doesn't call off
   a move that has begun, but the next resize, even to the same size, sends the block back if that
-  takes less copying.
+  takes less copying. The new bytes count too, since they may have been written at the new place.
+  So a block that has at least doubled carries on, even if none of its bytes has been copied yet.
+  Sending it back regardless would keep rule 4 more strictly, and copy more.
+- **Should a handle from another heap be refused?** It isn't now: if it matches one of this heap's
+  blocks, as any two heaps' first handles do, a call reads, overwrites or frees that block. To refuse
+  it, `new` would need a number for each heap, from the caller or from a port such as `Random`.
+- **Should a budget also limit how many moves a tick ends?** It counts only bytes now, as the spec
+  says, so thousands of moves of a few bytes each make a slow tick (README.md has the times). A charge
+  for each move would bound that, and would change every forecast.
 - **What is a deadline?** A number on the caller's own clock, which only orders the moves. A deadline
   that can't be met isn't refused. The caller sees that from the forecast, and can grant more.
 
@@ -29,5 +37,5 @@
   hole, so that the block before the hole can still grow. A slide goes to the very start of its hole.
 - Blocks have no alignment and no headers, so they can fill the capacity exactly. A block may be empty.
 - A tick with a budget of 0 does nothing, and a budget of 1 is enough to finish any move.
-- A handle isn't tied to its heap. Given to another heap, it may name one of that heap's blocks.
-- A negative size or budget, or a forecast for a budget of 0, is the caller's bug, and panics.
+- A size or a budget that's negative or over 2^56, or a forecast for a budget of 0, is the caller's
+  bug, and panics.

@@ -76,13 +76,14 @@ go. It measured these times.
 
 | Call | Time |
 |-|-|
-| A `resize` that starts a move or a slide | 3 to 30 µs, and 50 µs for the most tangled retarget |
+| A `resize` that starts a move or a slide | 3 to 30 µs, and 50 µs for a tangled retarget, though a wider search found one of 260 µs |
 | A `tick` of 64 KB | 2 to 5 µs typically, and under 40 µs for 99% of ticks |
 | A `read` of 512 cached bytes | 8 ns, or 13 ns in mid-move |
 | A `free` and an `allocate` | 0.1 µs among 1,000 blocks, and 0.2 to 0.4 µs among 100,000 |
 
-`ticks_left` takes constant time. Starting or dropping a move takes longer the more moves there are,
-and comes to about 4 µs when 20,000 blocks are moving at once.
+`ticks_left` takes constant time. Starting or dropping a move takes time in proportion to the moves
+that are waiting, up to about 9 µs among 20,000 and 65 µs among 100,000. A budget counts only bytes,
+and a tick also takes 0.1 µs for each move that it ends, so one that ends 20,000 tiny moves takes 2 ms.
 
 ## What's proved, and what's tested
 These are proved for every call that returns, in heaps of any size, and at every stage of a direct
@@ -118,7 +119,9 @@ proves some of the claims again, which takes about 40 s the first time.
   carries on or turns back.
 - That moves with the same deadline go in turn, and what a `resize` or a `free` does to the other
   blocks' forecasts.
-- When a slide or a retarget is refused with `:too_scattered`.
+- When a block that needs a slide, or that grows in mid-move, is refused with `:too_scattered`. The
+  claims would let every one of them be.
+- That the last tick reports no more than it used, and which refusal a `read` or a `write` gives.
 - That a new heap has touched all of its pages, so that no later call takes a page fault.
 
 The tests run random calls beside a plain heap that has to give every answer the same, and tangled
