@@ -168,7 +168,7 @@ pub fn LiveHeap.free(edit self, block: Block) fails Refusal {
   @first_vacant = slot
   @vacant = proof_only(@vacant + [slot])
   proof one_block_trades((old self).spreads(), old @holes, @spreads(), @holes, slot)
-  proof others_keep_their_bytes(old self, self, slot)
+  proof others_keep_their_bytes(old self, self, slot)  // Only this slot has changed.
 }
 
 pub fn LiveHeap.size_of(self, block: Block) -> Int fails Refusal {
@@ -549,7 +549,7 @@ fn LiveHeap.resize_in_place(edit self, slot: u32, size: Size) -> Bool {
   // Its first and last bytes show that.
   prove end <= home.end or (old @holes).has(home.end) and (old @holes).has(end - 1)
   proof one_block_trades((old self).spreads(), old @holes, @spreads(), @holes, slot)
-  proof others_keep_their_bytes(old self, self, slot)
+  proof others_keep_their_bytes(old self, self, slot)  // Only this slot has changed.
   true
 }
 

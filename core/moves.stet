@@ -98,11 +98,12 @@ pub fn Moves.get(self, slot: u32, home: Span) -> Move {
 
   var layout = Layout.without_pieces(home, proof_only(@plans[slot].spread))
   proof contents_are_valid(self, slot)
-  proof model.tangle_is_near_runs(layout.spread)
+  proof model.tangle_is_near_runs(layout.spread)  // So all of the pieces fit in a layout.
   @each_piece(slot, home, (done, piece) => {
     invariant describes(layout.pieces(), layout.spread, done)
       and is_joined(layout.pieces(), layout.spread)
 
+    // The pieces so far are no more than all of them.
     proof model.more_bytes_more_runs(layout.spread, done, layout.spread.size())
     layout.push(piece)
   })
