@@ -82,7 +82,7 @@ go. It measured these times.
 | A `free` and an `allocate` | 0.1 µs among 1,000 blocks, and 0.2 to 0.4 µs among 100,000 |
 
 `ticks_left` takes constant time. Starting or dropping a move takes time in proportion to the moves
-that are waiting, up to about 9 µs among 20,000 and 65 µs among 100,000. A budget counts only bytes,
+that are waiting, up to about 20 µs among 20,000 and 120 µs among 100,000. A budget counts only bytes,
 and a tick also takes 0.1 µs for each move that it ends, so one that ends 20,000 tiny moves takes 2 ms.
 
 ## What's proved, and what's tested
