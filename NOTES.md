@@ -1,32 +1,33 @@
 # Notes
 
 ## Open questions about the spec
-- **What do a block's new bytes hold?** Whatever was in that memory, which may be a freed block's
-  data, as with `malloc` and `realloc`. Clearing them would be the very pause that this heap avoids.
-- **When is "can grow where it stands" judged?** At each resize. Freeing a neighbor doesn't call off
-  a move that has begun, but the next resize, even to the same size, sends the block back if that
-  takes less copying. The new bytes count too, since they may have been written at the new place.
-  So a block that has at least doubled carries on, even if none of its bytes has been copied yet.
-  Sending it back regardless would keep rule 4 more strictly, and copy more.
-- **Should a handle from another heap be refused?** It isn't now: if it matches one of this heap's
-  blocks, as any two heaps' first handles do, a call reads, overwrites or frees that block. To refuse
-  it, `new` would need a number for each heap, from the caller or from a port such as `Random`.
-- **Should a budget also limit how many moves a tick ends?** It counts only bytes now, as the spec
-  says, so thousands of moves of a few bytes each make a slow tick (README.md has the times). A charge
-  for each move would bound that, and would change every forecast.
-- **What is a deadline?** A number on the caller's own clock, which only orders the moves. A deadline
-  that can't be met isn't refused. The caller sees that from the forecast, and can grant more.
+- **Does giving room back count as a change to a forecast?** It does now, as a shrink or a free
+  would. If the block is moving, its move gets shorter or is called off, so it and those behind it
+  can be contiguous sooner than I was told, and never later. Asking for more changes no forecast.
 
 ## Rules that must always hold
 1. I read back the latest bytes that I wrote, at every stage of a move, whatever other blocks do.
 2. No tick copies more than the budget that I gave it, and no other call moves any of my bytes.
 3. The move with the earliest deadline goes first.
-4. A block that can grow where it stands is never moved.
-5. A block is contiguous again on the very tick that I was told.
-6. A call that's refused changes nothing, and I'm never told "no room" when there is room.
+4. A block that can grow where it stands is never moved, except by the shifts that a request needs.
+5. A block is contiguous again on the very tick that I was told, even if it's next to be shifted.
+6. A call that's refused changes nothing, and I'm never told "no room" when there is room that
+   isn't promised to another block.
 7. Once the heap is made, no call asks the system for memory.
+8. Once room is ready, growing within it is never refused and starts no move, whatever other blocks do.
+9. Room is granted whenever the bytes add up, and ticks then make it ready, in the order asked, however
+   other blocks come and go. The spare bytes never go below 0.
+10. Making room changes no block's bytes, overruns no budget, and delays no move that has a deadline.
+11. If nothing else changes, a request shifts no block twice, for at most two bytes of budget per byte
+    of that block's size or room. Once it's withdrawn, no new shift begins for it.
 
 ## Other rules
+- A block's new bytes hold whatever was in that memory, which may be a freed block's data.
+- "Can grow where it stands" is judged at each resize. Freeing a neighbor doesn't call off a move, and
+  a block that has at least doubled carries on even at its next resize, since turning back would copy
+  as much.
+- A deadline only orders the moves. One that can't be met isn't refused.
+- A budget counts only bytes, and doesn't limit how many moves a tick ends.
 - Moves with the same deadline go in the order that they were given it.
 - A block that's resized in mid-move keeps the earlier of its two deadlines.
 - A block that's resized in mid-move stays where its bytes are, if those that it keeps are in one
@@ -37,5 +38,13 @@
   hole, so that the block before the hole can still grow. A slide goes to the very start of its hole.
 - Blocks have no alignment and no headers, so they can fill the capacity exactly. A block may be empty.
 - A tick with a budget of 0 does nothing, and a budget of 1 is enough to finish any move.
-- A size or a budget that's negative or over 2^56, or a forecast for a budget of 0, is the caller's
-  bug, and panics.
+- A size, a room or a budget that's negative or over 2^56, or a forecast for a budget of 0, is the
+  caller's bug, and panics.
+- A shift comes after every move with a deadline, even the latest that an Int can hold. Shifts go in
+  the order that they began.
+- A request that's ready at once goes ahead of those that wait. That includes one that was waiting,
+  if I ask again and a resize would now succeed.
+- A block that's moving waits for any room beyond what it has, until its move is over.
+- Ready room can rise in stages while a request waits.
+- Memory that's been cleared for a block is that block's to resize into, and no other's. Any other
+  hole can be used while a request waits.

@@ -50,6 +50,9 @@ A call can fail with a `Refusal`, and then it has changed nothing.
 | `:unknown_block` | The block has been freed. |
 | `:out_of_range` | A read or a write isn't all inside the block. |
 
+**A handle from another heap isn't detected.** If it matches one of this heap's blocks, as any two
+heaps' first handles do, a call reads, overwrites or frees that block.
+
 ## How a block grows
 1. **Where it stands,** if the memory after it is free.
 2. **In a separate hole:** the first that's twice the new size, or else the largest, if that's large
