@@ -12,7 +12,7 @@ import ./core/moves { Moves, contents_are_valid }
 import ./core/placement {
   fits_anywhere, has_room, room_around, separate_place, sliding_place, standing_place,
 }
-import ./core/schedule { Job, Schedule }
+import ./core/schedule { Due, Job, Schedule }
 import ./core/spread as model { Spread }
 import ./core/stream
 
@@ -601,8 +601,8 @@ spec fn LiveHeap.keeps_other_jobs(self, before: LiveHeap, block: Block) -> Bool 
   }
 }
 
-spec fn LiveHeap.deadline_of(self, block: Block) -> Int? {
-  if @schedule.by_slot.get(block.slot) is some(some(job)) { job.deadline } else { none }
+spec fn LiveHeap.deadline_of(self, block: Block) -> Due? {
+  if @schedule.by_slot.get(block.slot) is some(some(job)) { job.due() } else { none }
 }
 
 spec fn LiveHeap.is_full(self) -> Bool {
@@ -632,13 +632,11 @@ spec fn is_served_in_order(before: LiveHeap, after: LiveHeap) -> Bool {
   jobs = before.schedule.pending()
   waiting = after.schedule.pending()
   waiting.size <= jobs.size
-    and (every at, job in waiting {
-      job.slot == jobs[at].slot and job.deadline == jobs[at].deadline
-    })
+    and (every at, job in waiting { job.slot == jobs[at].slot and job.due() == jobs[at].due() })
     and every slot in 0..before.slots.size {
       after.slots.get(slot) == before.slots[slot] and after.moves.is_unchanged(before.moves, slot)
         or any job in jobs {
-          job.slot == slot and every other in waiting { job.deadline <= other.deadline }
+          job.slot == slot and every other in waiting { job.due() <= other.due() }
         }
     }
 }

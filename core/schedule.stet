@@ -1,7 +1,21 @@
 // The order in which moves are carried out, and how much copying each has left.
 
 // The move of the block in one of the heap's slots. Its work is counted in bytes of budget.
-pub data Job { slot: u32, deadline: Int, work: Int }
+pub data Job { slot: u32, has_deadline: Bool = true, deadline: Int, work: Int }
+
+// When a job is due. An i128 in each job would be simpler, but would make the schedule slower.
+pub type Due = i128
+
+// A job that has no deadline comes after all those that have one.
+pub const whenever: Due = 1 << 63
+
+pub fn Job.new(slot: u32, deadline: Int?, work: Int) -> Job {
+  Job { slot, has_deadline: deadline is not none, deadline: deadline else 0, work }
+}
+
+pub fn Job.due(self) -> Due {
+  if @has_deadline { @deadline } else { whenever }
+}
 
 // Only the first `size` jobs are in use. The most urgent is the last of them, so that finishing it
 // doesn't shift the others.
@@ -26,7 +40,7 @@ pub type Schedule {
 
   claim every i in 0..@size {
     every j in 0..i {
-      @jobs[j].deadline >= @jobs[i].deadline
+      @jobs[j].due() >= @jobs[i].due()
         and @finish[@jobs[j].slot] - @jobs[j].work >= @finish[@jobs[i].slot]
     }
   }
@@ -70,7 +84,7 @@ pub spec fn Schedule.wait_of(self, slot: Int) -> Int {
 pub proof fn earlier_deadlines_end_first(schedule: Schedule) {
   claim every first, a in schedule.by_slot {
     every second, b in schedule.by_slot {
-      if a is some(urgent) and b is some(other) and urgent.deadline < other.deadline {
+      if a is some(urgent) and b is some(other) and urgent.due() < other.due() {
         schedule.wait_of(first) <= schedule.wait_of(second) - other.work
       }
     }
@@ -90,7 +104,7 @@ pub fn Schedule.most_urgent(self) -> Job? {
     @by_slot.get(first.slot) == some(first)
       and 0 < first.work == @wait_of(first.slot)
       and every other in @by_slot {
-        if other is some(job) { first.deadline <= job.deadline }
+        if other is some(job) { first.due() <= job.due() }
       }
   }
 
@@ -101,11 +115,16 @@ pub fn Schedule.most_urgent(self) -> Job? {
 // of its deadlines, or a block that grew on every tick could put its own move off forever.
 pub fn Schedule.put(edit self, job: Job) {
   require job.work > 0, job.slot < @finish.size
-  spec deadline = min((old @by_slot)[job.slot]?.deadline else job.deadline, job.deadline)
-  claim @by_slot == (old @by_slot).with_item_at(job.slot, Job { ..job, deadline })
+  spec earlier = if (old @by_slot)[job.slot] is some(was) and was.due() <= job.due() {
+    was
+  } else {
+    job
+  }
+
+  claim @by_slot == (old @by_slot).with_item_at(job.slot, Job { ..earlier, work: job.work })
 
   if @position(job.slot) is some(at) {
-    if @jobs[at].deadline <= job.deadline { return @set_work(at, job.work) }
+    if @jobs[at].due() <= job.due() { return @set_work(at, job.work) }
     @remove_at(at)
   }
 
@@ -131,7 +150,7 @@ pub spec fn Schedule.has_worked(self, before: Schedule, work: Int) -> Bool {
     )
     and @size == before.size - Int(work >= job.work)
     and (every at, now in @pending() {
-      now.slot == before.pending()[at].slot and now.deadline == before.pending()[at].deadline
+      now.slot == before.pending()[at].slot and now.due() == before.pending()[at].due()
     })
     and every slot in 0..@by_slot.size { @wait_of(slot) == max(before.wait_of(slot) - work, 0) }
 }
@@ -185,7 +204,7 @@ fn Schedule.insert(edit self, job: Job) {
   proved require job.work > 0 and job.slot < @finish.size and @by_slot[job.slot] is none
   claim @by_slot == (old @by_slot).with_item_at(job.slot, job)
 
-  at = @jobs[..@size].partition_point(other => other.deadline > job.deadline)
+  at = @jobs[..@size].partition_point(other => other.due() > job.due())
   start = if at == @size { @done } else { @finish[@jobs[at].slot] }
   @finish[job.slot] = start + job.work
   delay(edit @finish, @jobs[..at], job.work)

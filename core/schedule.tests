@@ -30,6 +30,16 @@ test "a job's deadline can be brought forward, but not put off" {
   expect schedule.drain() == [3, 0, 1, 2]
 }
 
+test "jobs with no deadline come last, in turn, until they're given one" {
+  var schedule = Schedule.new(5)
+  for slot in 0..3 { schedule.put(Job.new(u32(slot), deadline: none, work: 10)) }
+  schedule.put(Job.new(3, deadline: Int.max_value(), work: 10))
+  schedule.put(Job.new(4, deadline: 5, work: 10))
+  schedule.put(Job.new(4, deadline: none, work: 10))
+  schedule.put(Job.new(2, deadline: 7, work: 10))
+  expect schedule.drain() == [4, 2, 3, 0, 1]
+}
+
 test "a job waits only for the work that's left ahead of it" {
   var schedule = with_deadlines([3, 1, 2])
   schedule.record_work(4)

@@ -97,7 +97,7 @@ spec fn LiveHeap.is_resized(self, before: LiveHeap, slot: u32, size: Int, deadli
     and @spread_of(slot).size() == size
     and @contents_of(slot).has_bytes_of(@memory.bytes, before.contents_of(slot), @memory.bytes)
     and (if @schedule.by_slot[slot] is some(now) {
-      now.deadline == min(job?.deadline else deadline, deadline)
+      now.due() == min(job?.due() else deadline, deadline)
     })
     and every other in 0..@slots.size {
       other == slot
