@@ -12,7 +12,7 @@ import ./core/moves { Moves, contents_are_valid }
 import ./core/placement {
   fits_anywhere, has_room, room_around, separate_place, sliding_place, standing_place,
 }
-import ./core/schedule { Due, Job, Schedule }
+import ./core/schedule { Due, Job, Schedule, whenever }
 import ./core/spread as model { Spread }
 import ./core/stream
 
@@ -29,7 +29,8 @@ pub type Refusal = no_room | too_many_blocks | unknown_block | out_of_range | to
 pub Refusal is Shown {
   fn text(self) -> Text {
     match self {
-      :no_room => "the heap has no stretch of free memory that's large enough"
+      :no_room =>
+        "the heap has too few spare bytes, or no stretch of free memory that's large enough"
       :too_many_blocks => "the heap already has max_blocks blocks"
       :unknown_block => "the block has been freed, or isn't from this heap"
       :out_of_range => "the bytes aren't all inside the block"
@@ -41,11 +42,25 @@ pub Refusal is Shown {
 
 // The generation goes up when a slot is taken and again when it's freed, so no handle matches a
 // vacant slot.
-type Slot { generation: Int = 0, home: Span = nowhere, is_moving: Bool = false, next_vacant: u32 }
+//
+// A block's home is as long as its ready room, and only the first `size` bytes of it are in use. A
+// move doesn't know that, and takes them all along.
+type Slot {
+  generation: Int = 0,
+  home: Span = nowhere,
+  size: Size = 0,
+  room: Size = 0,
+  is_moving: Bool = false,
+  next_vacant: u32,
+}
+
+fn Slot.ready(self) -> Int { @home.size() }
+
+// What a block takes from the spare bytes.
+fn Slot.share(self) -> Int { max(@size, @room) }
 
 const nowhere = Span { start: 0, end: 0 }
 
-const slots_in_a_cache_line = 2
 const slots_warmed_by_a_tick = 64
 
 pub type LiveHeap {
@@ -55,6 +70,7 @@ pub type LiveHeap {
   first_vacant: u32,  // This is slots.size if there's no vacant slot.
   moves: Moves,
   schedule: Schedule,
+  spare: Size,
   next_to_warm: Size = 0,
   vacant: ProofOnly<List<u32>>,  // The vacant slots, with `first_vacant` last.
 }
@@ -67,6 +83,9 @@ pub type LiveHeap {
   claim is_shared_out(@spreads(), @holes)
 
   claim @has_vacancies()
+
+  // No byte is promised twice.
+  claim @spare == @memory.bytes.size - shares(@slots)
 
   // No call brings a freed block's handle back into use.
   claim every pub method except [view] {
@@ -98,6 +117,7 @@ pub fn LiveHeap.new(capacity: Size, max_blocks: BlockCount = 1024) -> LiveHeap {
     first_vacant: 0,
     moves: Moves.new(capacity, max_blocks),
     schedule: Schedule.new(max_blocks),
+    spare: capacity,
     vacant: proof_only(vacant),
   }
 }
@@ -110,7 +130,7 @@ pub fn LiveHeap.allocate(edit self, size: Size) -> Block fails Refusal {
   claim if fails { identical(self, old self) }
   claim if (old self).is_full() {
     fails :too_many_blocks
-  } else if size > 0 and not (old self).has_room(size, own: none) {
+  } else if size > old @spare or size > 0 and not (old self).has_room(size, own: none) {
     fails :no_room
   } else {
     succeeds
@@ -126,6 +146,7 @@ pub fn LiveHeap.allocate(edit self, size: Size) -> Block fails Refusal {
 
   slot = @first_vacant
   if slot == @slots.size { fail :too_many_blocks }
+  if size > @spare { fail :no_room }
   proof what_a_block_holds(self, slot)
   proof free_means_unused(self)
   home = if size == 0 { nowhere } else { @holes.reserve_first_fit(size) else fail :no_room }
@@ -138,6 +159,8 @@ pub fn LiveHeap.allocate(edit self, size: Size) -> Block fails Refusal {
   edit entry = @slots[slot]
   entry.generation += 1
   entry.home = home
+  entry.size = size
+  @spare -= size
   @first_vacant = entry.next_vacant
   @vacant = proof_only(@vacant[..@vacant.size - 1])
   proof one_block_trades((old self).spreads(), old @holes, @spreads(), @holes, slot)
@@ -145,7 +168,7 @@ pub fn LiveHeap.allocate(edit self, size: Size) -> Block fails Refusal {
   Block { slot, generation: entry.generation }
 }
 
-// Gives a block's memory back, and drops its move if it has one.
+// Gives a block's memory and its room back, and drops its move if it has one.
 pub fn LiveHeap.free(edit self, block: Block) fails Refusal {
   claim never allocates
   claim never frees
@@ -164,6 +187,7 @@ pub fn LiveHeap.free(edit self, block: Block) fails Refusal {
     @holes.release(@slots[slot].home)
   }
 
+  @spare += @slots[slot].share()
   @slots[slot] = Slot { generation: block.generation + 1, next_vacant: @first_vacant }
   @first_vacant = slot
   @vacant = proof_only(@vacant + [slot])
@@ -176,7 +200,7 @@ pub fn LiveHeap.size_of(self, block: Block) -> Int fails Refusal {
   claim never frees
   claim succeeds == @has(block) and if succeeds { result == @bytes_of(block).size }
 
-  @slots[@slot_of(block)].home.size()
+  @slots[@slot_of(block)].size
 }
 
 // Fills `out` with the block's bytes from `offset` on.
@@ -187,11 +211,15 @@ pub fn LiveHeap.read(self, block: Block, offset: Int, edit out: [u8]) fails Refu
   claim if succeeds { out == @bytes_of(block)[offset..offset + out.size] }
 
   entry = @slots[@slot_of(block)]
-  if not 0 <= offset <= entry.home.size() - out.size { fail :out_of_range }
+  if not 0 <= offset <= entry.size - out.size { fail :out_of_range }
   if entry.is_moving {
     @moves.read(block.slot, entry.home, @memory.bytes, offset, edit out)
   } else {
-    stream.read_ahead(@memory.bytes[entry.home.start..entry.home.end], offset, edit out)
+    stream.read_ahead(
+      @memory.bytes[entry.home.start..entry.home.start + entry.size],
+      offset,
+      edit out,
+    )
   }
 }
 
@@ -213,7 +241,7 @@ pub fn LiveHeap.write(edit self, block: Block, offset: Int, bytes: [u8]) fails R
   claim skip_the_count never called
 
   entry = @slots[@slot_of(block)]
-  if not 0 <= offset <= entry.home.size() - bytes.size { fail :out_of_range }
+  if not 0 <= offset <= entry.size - bytes.size { fail :out_of_range }
   proof what_a_block_holds(self, block.slot)
   if entry.is_moving {
     @moves.write(block.slot, entry.home, edit @memory, offset, bytes)
@@ -228,7 +256,7 @@ pub fn LiveHeap.write(edit self, block: Block, offset: Int, bytes: [u8]) fails R
 // Lends all of a block's bytes, to read or change in place. It's none while the block is moving.
 pub fn LiveHeap.view(self, block: Block) -> edit [u8]? fails Refusal {
   entry = @slots[@slot_of(block)]
-  if entry.is_moving { none } else { @memory.lend(entry.home) }
+  if entry.is_moving { none } else { @memory.lend(Span.at(entry.home.start, entry.size)) }
 }
 
 // Changes a block's size, and keeps the bytes that still fit. New bytes aren't cleared.
@@ -236,7 +264,8 @@ pub fn LiveHeap.view(self, block: Block) -> edit [u8]? fails Refusal {
 // The block has its new size at once, and this call copies nothing. If the block can't grow where
 // it stands, later ticks move it, ahead of any move with a later deadline. The deadline can be on
 // any clock, such as a count of ticks or of samples, as long as all the heap's are on the same one.
-// A block that's already moving keeps the earlier of its two deadlines.
+// A block that's already moving keeps the earlier of its two deadlines. A size within the block's
+// ready room is never refused, and starts no move.
 pub fn LiveHeap.resize(edit self, block: Block, size: Size, deadline: Int) fails Refusal {
   claim never allocates
   claim never frees
@@ -244,14 +273,25 @@ pub fn LiveHeap.resize(edit self, block: Block, size: Size, deadline: Int) fails
   claim if fails { identical(self, old self) }
   claim @keeps_others(old self, block) and @keeps_other_jobs(old self, block)
 
+  spec before = old @slots[block.slot]
+  spec adds_up = max(size, before.room) - before.share() <= old @spare
   claim (fails :unknown_block) == not (old self).has(block)
-  claim if fails :no_room { not (old self).has_room(size, own: block) }
+  claim if fails :no_room { not adds_up or not (old self).has_room(size, own: block) }
+  claim if succeeds { @slots[block.slot].room == before.room }
 
-  // A block can always shrink, or be given an earlier deadline at the size that it has.
-  claim if (old self).has(block) and size <= (old self).bytes_of(block).size { succeeds }
+  // A block can always shrink, be given an earlier deadline at the size that it has, or grow within
+  // its ready room. None of those starts a move.
+  claim if (old self).has(block) and size <= before.ready() {
+    succeeds and (before.is_moving or not @slots[block.slot].is_moving)
+  }
+
+  // It gives up none of its room.
+  claim if succeeds {
+    @slots[block.slot].ready() == max(size, min(before.room, before.ready()))
+  }
 
   // A contiguous block is never refused if there's that much free memory in a row.
-  claim if (old self).has(block) and (old self).wait_of(block) == 0 {
+  claim if (old self).has(block) and (old self).wait_of(block) == 0 and adds_up {
     succeeds or not (old self).has_room(size, own: none)
   }
 
@@ -270,20 +310,22 @@ pub fn LiveHeap.resize(edit self, block: Block, size: Size, deadline: Int) fails
 
   // A contiguous block that shrinks, or that no other block is in the way of, stays where it
   // stands.
-  spec before = old @slots[block.slot]
-  claim if (old self).has(block) and not before.is_moving {
+  claim if (old self).has(block) and not before.is_moving and adds_up {
     if every address in before.home.end..before.home.start + size {
       (old self).is_unused(address)
     } {
       succeeds
-        and @slots[block.slot].home == Span.at(before.home.start, size)
+        and @slots[block.slot].home.start == before.home.start
         and not @slots[block.slot].is_moving
         and identical(@schedule, old @schedule)
     }
   }
 
-  // So does any block whose bytes that still fit lie in a row, whatever move it was on.
+  // So does any block whose bytes that still fit lie in a row, whatever move it was on, unless
+  // that move is what gives it its room.
   claim if (old self).has(block)
+      and adds_up
+      and size > min(before.room, before.ready())
       and (old self).spread_of(block.slot).stands_at(size) is some(start) {
     if (old self).has_room_at(start, size, own: block) {
       succeeds and identical(@spread_of(block.slot), Spread.at_home(Span.at(start, size)))
@@ -291,19 +333,82 @@ pub fn LiveHeap.resize(edit self, block: Block, size: Size, deadline: Int) fails
   }
 
   slot = @slot_of(block)
-  proof what_a_block_holds(self, slot)
-  proof free_means_unused(self)
-  if not @slots[slot].is_moving {
-    if @resize_in_place(slot, size) { return }
-    if separate_place(@holes, size) is some(home) {
-      return @start_direct_move(slot, home, deadline)
-    }
+  entry = @slots[slot]
+  if max(size, entry.room) - entry.share() > @spare { fail :no_room }
+  if size > entry.ready() {
+    @reshape(slot, size, deadline)
+    @set_share(slot, size, entry.room)
+  } else if entry.ready() > entry.room {
+    @set_share(slot, size, entry.room)
+    @reshape(slot, max(size, entry.room), deadline)
+  } else {
+    @set_share(slot, size, entry.room)
+    @schedule.hurry(slot, deadline)
+  }
+}
 
-    if room_around(@holes, @slots[slot].home) < size { fail :no_room }
+// Promises that a block may grow to this size, until another room is set or the block is freed.
+// It's only refused if too few bytes are spare. This call copies nothing, and leaves the block's
+// size alone.
+//
+// The room is ready at once if the block is contiguous and a resize would succeed. Otherwise the
+// request waits its turn, and ticks shift blocks until `ready_room` has reached it.
+pub fn LiveHeap.set_room(edit self, block: Block, room: Size) fails Refusal {
+  claim never allocates
+  claim never frees
+  claim identical(@memory, old @memory)
+  claim if fails { identical(self, old self) }
+  claim @keeps_others(old self, block) and @keeps_other_jobs(old self, block)
+
+  // Room is granted whenever the bytes add up.
+  spec before = old @slots[block.slot]
+  claim if not (old self).has(block) {
+    fails :unknown_block
+  } else if max(before.size, room) - before.share() > old @spare {
+    fails :no_room
+  } else {
+    succeeds
   }
 
-  current = @move_of(slot)
-  @retarget(slot, current, @choose_move(current, size), deadline)
+  claim if succeeds {
+    now = @slots[block.slot]
+    @has(block)
+      and @bytes_of(block) == (old self).bytes_of(block)
+      and now.room == room
+      and min(before.ready(), now.share()) <= now.ready() <= now.share()
+  }
+
+  slot = @slot_of(block)
+  entry = @slots[slot]
+  share = max(entry.size, room)
+  if share - entry.share() > @spare { fail :no_room }
+  @set_share(slot, entry.size, room)
+  if share < entry.ready() {
+    @reshape(slot, share, deadline: none)
+  } else if not entry.is_moving {
+    _ = @reshape_at_rest(slot, share, deadline: none)
+  }
+}
+
+// The size that a block can surely reach now, which is never less than its size.
+pub fn LiveHeap.ready_room(self, block: Block) -> Int fails Refusal {
+  claim never allocates
+  claim never frees
+  claim succeeds == @has(block)
+  claim if succeeds {
+    result == @ready_of(block) and result >= @bytes_of(block).size
+  }
+
+  @slots[@slot_of(block)].ready()
+}
+
+// The capacity less, for each block, the larger of its size and its room.
+pub fn LiveHeap.spare_bytes(self) -> Int {
+  claim never allocates
+  claim never frees
+  claim 0 <= result == @memory.bytes.size - @slots.sum(entry => max(entry.size, entry.room))
+
+  @spare
 }
 
 // Carries the moves on, the most urgent first, and copies at most `budget` bytes. Returns how much
@@ -348,7 +453,7 @@ pub fn LiveHeap.tick(edit self, budget: Size) -> ignorable Int {
 }
 
 // Returns how many more ticks with this budget will make a block contiguous, or 0 if it is now.
-// That's exact, until a resize or a free changes the block's move or those ahead of it.
+// That's exact, until a resize, a free or a smaller room changes the block's move or those ahead.
 pub fn LiveHeap.ticks_left(self, block: Block, budget: Size) -> Int fails Refusal {
   require budget > 0
   claim never allocates
@@ -387,8 +492,70 @@ fn LiveHeap.work_on(edit self, job: Job, allowance: Int) {
 // has to wait for memory before it can even begin. So each tick touches the next few, in turn.
 fn LiveHeap.warm_slots(edit self) {
   end = min(@next_to_warm + slots_warmed_by_a_tick, @slots.size)
-  for slot in @next_to_warm..end by slots_in_a_cache_line { @slots.prefetch(slot) }
+  for slot in @next_to_warm..end { @slots.prefetch(slot) }
   @next_to_warm = if end == @slots.size { 0 } else { end }
+}
+
+fn LiveHeap.set_share(edit self, slot: u32, size: Size, room: Size) {
+  proved require @is_live(slot) and size <= @slots[slot].ready()
+  proved require max(size, room) - @slots[slot].share() <= @spare
+
+  @spare -= max(size, room) - @slots[slot].share()
+  @slots[slot].size = size
+  @slots[slot].room = room
+}
+
+// Gives a block a home of this size, which is no less than the block's.
+fn LiveHeap.reshape(edit self, slot: u32, size: Size, deadline: Int?) fails Refusal {
+  proved require @is_live(slot) and size >= @slots[slot].size
+
+  proof what_a_block_holds(self, slot)
+  proof free_means_unused(self)
+  if @slots[slot].is_moving {
+    current = @move_of(slot)
+    @retarget(slot, current, @choose_move(current, size), deadline)
+  } else if not @reshape_at_rest(slot, size, deadline) {
+    fail :no_room
+  }
+}
+
+// The same for a contiguous block. Returns false, and changes nothing, if there's no room.
+fn LiveHeap.reshape_at_rest(edit self, slot: u32, size: Size, deadline: Int?) -> Bool {
+  proved require @is_live(slot) and not @slots[slot].is_moving and size >= @slots[slot].size
+
+  proof what_a_block_holds(self, slot)
+  proof free_means_unused(self)
+  if @resize_in_place(slot, size) { return true }
+  if separate_place(@holes, size) is some(home) {
+    @drop_unused_room(slot)
+    @start_direct_move(slot, home, deadline)
+    return true
+  }
+
+  if room_around(@holes, @slots[slot].home) < size { return false }
+  home = sliding_place(@holes, Layout.contiguous(@slots[slot].home), size) else return false
+  @drop_unused_room(slot)
+  @start_move(slot, home, deadline)
+  true
+}
+
+// A block that's about to be sent to a larger home needn't copy the bytes beyond its size.
+fn LiveHeap.drop_unused_room(edit self, slot: u32) {
+  proved require @is_live(slot) and not @slots[slot].is_moving
+
+  size = @slots[slot].size
+  if size < @slots[slot].ready() { _ = @resize_in_place(slot, size) }
+}
+
+// Sends a contiguous block to a home that may overlap it.
+fn LiveHeap.start_move(edit self, slot: u32, home: Span, deadline: Int?) {
+  proved require @is_live(slot)
+  require home.size() >= @slots[slot].size
+
+  current = @move_of(slot)
+  if not has_room(@holes, current.layout, home) { panic("a block is only sent where it has room") }
+  move = current.retargeted(home) else panic("a block's first move has only a few pieces")
+  @retarget(slot, current, move, deadline)
 }
 
 fn LiveHeap.choose_move(self, current: Move, size: Size) -> Move fails Refusal {
@@ -435,11 +602,12 @@ fn LiveHeap.choose_move(self, current: Move, size: Size) -> Move fails Refusal {
 }
 
 // Replaces the move that a block is on, which is one with no work if the block is contiguous.
-fn LiveHeap.retarget(edit self, slot: u32, current: Move, move: Move, deadline: Int) {
+fn LiveHeap.retarget(edit self, slot: u32, current: Move, move: Move, deadline: Int?) {
   proved require @is_live(slot)
     and current.is_valid()
     and identical(current.contents(), @contents_of(slot))
   proved require move.is_valid() and move.continues(current)
+  proved require move.layout.spread.size() >= @slots[slot].size
   proved require current.layout.spread.has_room(
     @holes, move.layout.home.start, move.layout.home.end,
   )
@@ -449,7 +617,7 @@ fn LiveHeap.retarget(edit self, slot: u32, current: Move, move: Move, deadline: 
   proof what_a_block_holds(self, slot)
   trade_memory(edit @holes, current.layout, move.layout)
   @moves.put(slot, move)
-  send(edit @slots[slot], move.layout.home, edit @schedule, Job { slot, deadline, work: move.work })
+  send(edit @slots[slot], move.layout.home, edit @schedule, Job.new(slot, deadline, move.work))
   proof at_rest_when_done(move.contents(), move.layout.home)
   proof one_block_trades((old self).spreads(), old @holes, @spreads(), @holes, slot)
 }
@@ -480,7 +648,7 @@ fn lesser(first: Move?, second: Move?) -> Move? {
 }
 
 // Sends a contiguous block to a larger home that's all free.
-fn LiveHeap.start_direct_move(edit self, slot: u32, home: Span, deadline: Int) {
+fn LiveHeap.start_direct_move(edit self, slot: u32, home: Span, deadline: Int?) {
   proved require @is_live(slot) and not @slots[slot].is_moving and @holes.has_all(home)
   proved require home.end - home.start > @slots[slot].home.end - @slots[slot].home.start
   claim @is_resized(old self, slot, home.end - home.start, deadline)
@@ -492,7 +660,7 @@ fn LiveHeap.start_direct_move(edit self, slot: u32, home: Span, deadline: Int) {
     or not home.has(max(from.start, home.start))
   @holes.reserve(home)
   @moves.begin_direct(slot, from, home)
-  send(edit @slots[slot], home, edit @schedule, Job { slot, deadline, work: from.size() })
+  send(edit @slots[slot], home, edit @schedule, Job.new(slot, deadline, from.size()))
   proof at_rest_when_done(@moves.contents(slot), home)
   proof one_block_trades((old self).spreads(), old @holes, @spreads(), @holes, slot)
   proof others_keep_their_bytes(old self, self, slot)
@@ -516,11 +684,11 @@ fn LiveHeap.move_of(self, slot: u32) -> Move {
 
 // Returns false, and changes nothing, if the block would run into memory that isn't free.
 fn LiveHeap.resize_in_place(edit self, slot: u32, size: Size) -> Bool {
-  proved require @is_live(slot) and not @slots[slot].is_moving
+  proved require @is_live(slot) and not @slots[slot].is_moving and size >= @slots[slot].size
   spec before = (old @slots)[slot].home
   claim result == every address in before.end..before.start + size { (old self).is_unused(address) }
   claim if result {
-    @is_resized(old self, slot, size, deadline: 0)
+    @is_resized(old self, slot, size, deadline: none)
       and identical(@schedule, old @schedule)
       and @slots[slot].home.start == before.start
       and not @slots[slot].is_moving
@@ -573,6 +741,10 @@ pub spec fn LiveHeap.has_freed(self, block: Block) -> Bool {
 // How much budget the ticks have to use before a block is contiguous.
 pub spec fn LiveHeap.wait_of(self, block: Block) -> Int { @schedule.wait_of(block.slot) }
 
+pub spec fn LiveHeap.ready_of(self, block: Block) -> Int {
+  if @has(block) { @slots[block.slot].ready() } else { 0 }
+}
+
 // A block's bytes, wherever they are. The claims on `read` and `write` tie this to what a user
 // sees.
 pub spec fn LiveHeap.bytes_of(self, block: Block) -> List<u8> {
@@ -583,9 +755,12 @@ pub spec fn LiveHeap.has_range(self, block: Block, offset: Int, size: Int) -> Bo
   @has(block) and 0 <= offset <= @bytes_of(block).size - size
 }
 
-// Whether a block is still there, with the same bytes.
+// Whether a block is still there, with the same bytes and the same room, and no less of it ready.
 pub spec fn LiveHeap.keeps(self, before: LiveHeap, block: Block) -> Bool {
-  @has(block) and @bytes_of(block) == before.bytes_of(block)
+  @has(block)
+    and @bytes_of(block) == before.bytes_of(block)
+    and @slots[block.slot].room == before.slots.get(block.slot)?.room
+    and @ready_of(block) >= before.ready_of(block)
 }
 
 pub spec fn LiveHeap.keeps_others(self, before: LiveHeap, block: Block) -> Bool {

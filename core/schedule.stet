@@ -131,6 +131,14 @@ pub fn Schedule.put(edit self, job: Job) {
   @insert(job)
 }
 
+// Gives a slot's job this deadline, if it has a job and no earlier one.
+pub fn Schedule.hurry(edit self, slot: u32, deadline: Int) {
+  require slot < @finish.size
+
+  at = @position(slot) else return
+  @put(Job { slot, deadline, work: @jobs[at].work })
+}
+
 // Drops a slot's job, if it has one.
 pub fn Schedule.remove(edit self, slot: u32) {
   require slot < @finish.size

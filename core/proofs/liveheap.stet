@@ -24,8 +24,11 @@ spec fn LiveHeap.spread_of(self, slot: Int) -> Spread { @contents_of(slot).sprea
 
 spec fn LiveHeap.bytes_in(self, slot: Int) -> List<u8> {
   contents = @contents_of(slot)
-  range_list(0, contents.spread.size()).map(offset => contents.byte(@memory.bytes, offset))
+  size = min(@slots.get(slot)?.size else 0, contents.spread.size())
+  range_list(0, size).map(offset => contents.byte(@memory.bytes, offset))
 }
+
+spec fn shares(slots: [Slot]) -> Int { slots.sum(entry => max(entry.size, entry.room)) }
 
 spec fn LiveHeap.is_held(self, address: Int) -> Bool {
   any slot in 0..@slots.size { @spread_of(slot).holds(address) }
@@ -38,7 +41,9 @@ spec fn LiveHeap.is_scheduled(self, slot: Int) -> Bool {
   work = @schedule.work_of(slot)
   @spread_of(slot).has_home(entry.home)
     and entry.generation >= 0
-    and (@is_live(slot) or entry.home.start == entry.home.end and not entry.is_moving)
+    and entry.size <= entry.home.end - entry.home.start
+    and (@is_live(slot)
+      or entry.home.start == entry.home.end and entry.room == 0 and not entry.is_moving)
     and if entry.is_moving {
       0 < work == @contents_of(slot).work()
     } else {
@@ -86,19 +91,18 @@ spec fn LiveHeap.keeps_slot(self, before: LiveHeap, slot: Int) -> Bool {
 }
 
 // All that `resize` has to do, whichever way it takes.
-spec fn LiveHeap.is_resized(self, before: LiveHeap, slot: u32, size: Int, deadline: Int) -> Bool {
+spec fn LiveHeap.is_resized(self, before: LiveHeap, slot: u32, size: Int, deadline: Int?) -> Bool {
   require slot < before.slots.size, before.has_shape()
 
   job = before.schedule.by_slot[slot]
+  due: Due = if deadline is some(given) { given } else { whenever }
   identical(@memory, before.memory)
     and @slots.size == before.slots.size
     and @has_shape()
     and @slots[slot].generation == before.slots[slot].generation
     and @spread_of(slot).size() == size
     and @contents_of(slot).has_bytes_of(@memory.bytes, before.contents_of(slot), @memory.bytes)
-    and (if @schedule.by_slot[slot] is some(now) {
-      now.due() == min(job?.due() else deadline, deadline)
-    })
+    and (if @schedule.by_slot[slot] is some(now) { now.due() == min(job?.due() else due, due) })
     and every other in 0..@slots.size {
       other == slot
         or @keeps_slot(before, other) and @schedule.by_slot[other] == before.schedule.by_slot[other]

@@ -1,0 +1,70 @@
+// A heap whose blocks are filled with bytes of their own, and are read back after every call.
+
+import liveheap { Block, LiveHeap }
+import random
+
+pub data Kept { block: Block, bytes: List<u8> }
+
+pub data Stage { heap: LiveHeap, kept: List<Kept> = [], rng: random.Rng = random.new(1) }
+
+// Allocates blocks of these sizes in order, and then frees those whose size is given as negative.
+pub fn Stage.of(sizes: [Int], capacity: Size = 1000) -> Stage {
+  var stage = Stage { heap: LiveHeap.new(capacity, max_blocks: sizes.size + 8) }
+  blocks = sizes.map(size => stage.allocate(size.abs()))
+  for at, size in sizes {
+    if size < 0 { stage.free(blocks[at]) }
+  }
+
+  stage
+}
+
+pub fn Stage.allocate(edit self, size: Size) -> Block {
+  block = @heap.allocate(size)
+  bytes = @rng.bytes(size)
+  @heap.write(block, 0, bytes)
+  @kept.push(Kept { block, bytes })
+  @check()
+  block
+}
+
+pub fn Stage.free(edit self, block: Block) {
+  @heap.free(block)
+  @kept.retain(kept => kept.block != block)
+  @check()
+}
+
+// Fills any new bytes too.
+pub fn Stage.resize(edit self, block: Block, size: Size, deadline: Int = 0) {
+  @heap.resize(block, size, deadline)
+  edit kept = @kept.first_where(each_kept => each_kept.block == block) else panic("it's kept")
+  from = min(size, kept.bytes.size)
+  kept.bytes = kept.bytes[..from] + @rng.bytes(size - from)
+  @heap.write(block, from, kept.bytes[from..])
+  @check()
+}
+
+pub fn Stage.set_room(edit self, block: Block, room: Size) {
+  @heap.set_room(block, room)
+  @check()
+}
+
+pub fn Stage.tick(edit self, budget: Size) -> ignorable Int {
+  used = @heap.tick(budget)
+  expect used == budget or used < budget and @moving().is_empty()
+  @check()
+  used
+}
+
+// The blocks that haven't been freed, in the order that they were allocated.
+pub fn Stage.blocks(self) -> List<Block> { @kept.map(kept => kept.block) }
+
+pub fn Stage.moving(self) -> List<Block> { @blocks().filter(block => @heap.view(block) is none) }
+
+fn Stage.check(self) {
+  for kept in @kept {
+    var bytes = List.filled(@heap.size_of(kept.block), u8(0))
+    @heap.read(kept.block, 0, edit bytes)
+    expect bytes == kept.bytes and @heap.ready_room(kept.block) >= bytes.size
+    if @heap.view(kept.block) is some(view) { expect view == kept.bytes }
+  }
+}
