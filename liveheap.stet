@@ -4,7 +4,7 @@ pub module
 
 part core/proofs/liveheap
 
-import ./core/holes { Holes, Span, count_by_ends }
+import ./core/holes { Holes, Span, count_by_ends, nowhere }
 import ./core/layout { Layout, max_pieces, max_spans }
 import ./core/memory { Memory, skip_the_count }
 import ./core/move { Contents, Move }
@@ -58,8 +58,6 @@ fn Slot.ready(self) -> Int { @home.size() }
 
 // What a block takes from the spare bytes.
 fn Slot.share(self) -> Int { max(@size, @room) }
-
-const nowhere = Span { start: 0, end: 0 }
 
 const slots_warmed_by_a_tick = 64
 

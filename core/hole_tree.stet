@@ -155,8 +155,31 @@ pub simd fn Tree.first_fit(self, size: Int) -> Position {
   claim @has_position(result) and result.at >= 0 and 0 <= @index_of(result) < @holes.size
   claim @holes[@index_of(result)].end - @holes[@index_of(result)].start >= size
 
+  @first_fit_under(@root, W.from_int(size))
+}
+
+// The first hole after a position that has at least `size` bytes.
+pub simd fn Tree.next_fit(self, hole: Position, size: Int) -> Position? {
+  require 0 < size <= @largest
+  proved require @is_valid() and @has_position(hole)
+
   key = W.from_int(size)
-  var id = @root
+  var id = hole.leaf, at = hole.at
+  loop {
+    if @nodes[id].next_at_least(at, key) is some(next) {
+      if @is_leaf(id) { return Position { leaf: id, at: next } }
+      return @first_fit_under(@descend(id, next), key)
+    }
+
+    if id == @root { return none }
+    parent = @headers[id].parent
+    at = @place_in(parent, id)
+    id = parent
+  }
+}
+
+inline fn Tree.first_fit_under(self, top: NodeId, key: W) -> Position {
+  var id = top
   loop {
     invariant @is_used(id) and @nodes[id].largest() >= key
 
@@ -257,6 +280,14 @@ inline fn Node.first_at_least<W: Word>(self, size: W) -> Int {
   claim 0 <= result < width and @sizes[result] >= size
 
   masks.bitmask_x32(lane => @sizes[lane] >= size).trailing_zeros()
+}
+
+inline fn Node.next_at_least<W: Word>(self, after: Int, size: W) -> Int? {
+  for at in after + 1..width {
+    if @sizes[at] >= size { return at }
+  }
+
+  none
 }
 
 inline fn Tree.place_in(self, parent: NodeId, child: NodeId) -> Int {

@@ -12,6 +12,11 @@ pub fn Span.size(self) -> Int { @end - @start }
 
 pub spec fn Span.has(self, address: Int) -> Bool { @start <= address < @end }
 
+pub const nowhere = Span { start: 0, end: 0 }
+
+// Whether two spans have an address in common.
+pub fn Span.meets(self, other: Span) -> Bool { max(@start, other.start) < min(@end, other.end) }
+
 type AnyTree = narrow(Tree<u32>) | wide(Tree<Int>)
 
 spec fn AnyTree.spans(self) -> [Span] {
@@ -134,6 +139,16 @@ pub fn Holes.roomy_fit(self, size: Int, wanted: Int) -> Span? {
   }
 }
 
+// The first hole that has `size` bytes once the fence is cut out of the holes.
+pub fn Holes.fit_outside(self, size: Int, fence: Span) -> Span? {
+  require size > 0
+
+  match @tree {
+    :narrow(tree) => fit_outside(tree, size, fence, @capacity)
+    :wide(tree) => fit_outside(tree, size, fence, @capacity)
+  }
+}
+
 // Reserves the start of the first hole that has at least `size` bytes, if there is one.
 pub fn Holes.reserve_first_fit(edit self, size: Int) -> Span? {
   require size > 0
@@ -210,7 +225,7 @@ fn hole_at<W: Word>(tree: Tree<W>, address: Int) -> Span? {
 
   hole = tree.locate(address)
   if hole.at < 0 or tree.end(hole) <= address { return none }
-  Span { start: tree.start(hole), end: tree.end(hole) }
+  span_of(tree, hole)
 }
 
 fn roomy_fit<W: Word>(tree: Tree<W>, size: Int, wanted: Int) -> Span? {
@@ -226,6 +241,27 @@ fn roomy_fit<W: Word>(tree: Tree<W>, size: Int, wanted: Int) -> Span? {
   proof largest_is_right(tree)
   if tree.largest < max(size, 1) { return none }
   hole = tree.first_fit(wanted.clamp(1, tree.largest))
+  span_of(tree, hole)
+}
+
+fn fit_outside<W: Word>(tree: Tree<W>, size: Int, fence: Span, capacity: Int) -> Span? {
+  proved require is_sound(tree) and size > 0 and capacity < W.beyond().to_number()
+
+  if tree.largest < size { return none }
+  first = span_of(tree, tree.first_fit(size))
+  if not first.meets(fence) { return first }
+  if fence.start - first.start >= size { return Span { ..first, end: fence.start } }
+
+  // Any other is after the fence, and may start inside it.
+  last = tree.locate(min(fence.end, capacity))
+  if tree.end(last) - fence.end >= size { return Span { start: fence.end, end: tree.end(last) } }
+  span_of(tree, try tree.next_fit(last, size))
+}
+
+inline fn span_of<W: Word>(tree: Tree<W>, hole: Position) -> Span {
+  proved require tree.is_valid() and tree.has_position(hole) and hole.at >= 0
+  claim tree.holes.get(tree.index_of(hole)) == result
+
   Span { start: tree.start(hole), end: tree.end(hole) }
 }
 

@@ -71,6 +71,12 @@ test "the tree agrees with a flag for each byte, in words of either width" (seed
     expect holes.roomy_fit(size, wanted)
       == (fits.first_where(run => run.size() >= wanted) else widest)
 
+    fence = Span { start: base + start, end: base + rng.between(start, 200) }
+    var is_open = copy is_free
+    is_open[start..fence.end - base].fill(false)
+    expect holes.fit_outside(size, fence)
+      == free_runs(is_open, base).first_where(run => run.size() >= size)
+
     taken = holes.reserve_first_fit(size)
     expect taken == fits.first().map(run => Span.at(run.start, size))
     if taken is some(reserved) { holes.release(reserved) }
@@ -84,6 +90,19 @@ test "holes that are made in order all fit, and join up again" {
 
   for at in 0..2000 by 2 { holes.release(Span { start: at, end: at + 1 }) }
   expect holes.list() == [Span { start: 0, end: 2000 }]
+}
+
+test "the first fit beyond a fence is found, however far up the tree the search has to go" {
+  // Every 700th hole has three bytes, and the rest have one.
+  var holes = Holes.new(8400, 2100)
+  for at in 0..2100 {
+    holes.reserve(Span.at(4 * at, if at % 700 == 0 { 1 } else { 3 }))
+  }
+
+  for end in 0..=8400 by 7 {
+    expect holes.fit_outside(3, Span { start: 0, end })?.start
+      == [1, 2801, 5601].first_where(start => start >= end)
+  }
 }
 
 test "memory of no size has no holes" {
