@@ -1,0 +1,36 @@
+// The slots whose requests are waiting, in the order that they asked. Every call takes constant
+// time.
+
+// The links make a ring, through one more link that stands for both of its ends. A slot that isn't
+// waiting is linked to itself.
+type Link { before: u32, after: u32 }
+
+pub type Queue { links: List<Link> }
+
+pub fn Queue.new(slots: Size) -> Queue {
+  Queue { links: List.filled_by(slots + 1, at => Link { before: u32(at), after: u32(at) }) }
+}
+
+fn Queue.ends(self) -> u32 { u32(@links.size - 1) }
+
+pub fn Queue.first(self) -> u32? {
+  first = @links[@ends()].after
+  if first == @ends() { none } else { first }
+}
+
+// A slot that's already waiting keeps its turn.
+pub fn Queue.join(edit self, slot: u32) {
+  if @links[slot].after != slot { return }
+  last = @links[@ends()].before
+  @links[slot] = Link { before: last, after: @ends() }
+  @links[last].after = slot
+  @links[@ends()].before = slot
+}
+
+// Does nothing if the slot isn't waiting.
+pub fn Queue.leave(edit self, slot: u32) {
+  link = @links[slot]
+  @links[link.before].after = link.after
+  @links[link.after].before = link.before
+  @links[slot] = Link { before: slot, after: slot }
+}
