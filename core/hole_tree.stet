@@ -178,6 +178,24 @@ pub simd fn Tree.next_fit(self, hole: Position, size: Int) -> Position? {
   }
 }
 
+// Fills `out` with the holes from one on, in order, and returns how many it listed.
+pub fn Tree.list_from(self, first: Position, edit out: [Span]) -> Int {
+  proved require @is_valid() and @has_position(first)
+
+  var hole = first, count = 0
+  loop {
+    for at in max(hole.at, 0)..@count(hole.leaf) {
+      if count == out.size { return count }
+      node = @nodes[hole.leaf]
+      out[count] = Span.at(node.starts[at].to_number(), node.sizes[at].to_number())
+      count += 1
+    }
+
+    if count == 0 { return 0 }
+    hole = @next_fit(Position { ..hole, at: @count(hole.leaf) - 1 }, 1) else return count
+  }
+}
+
 inline fn Tree.first_fit_under(self, top: NodeId, key: W) -> Position {
   var id = top
   loop {

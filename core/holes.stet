@@ -149,6 +149,16 @@ pub fn Holes.fit_outside(self, size: Int, fence: Span) -> Span? {
   }
 }
 
+// Fills `out` with holes in order, up to half of them from before an address. Returns how many.
+pub fn Holes.list_around(self, address: Int, edit out: [Span]) -> Int {
+  require 0 <= address <= @capacity
+
+  match @tree {
+    :narrow(tree) => list_around(tree, address, edit out)
+    :wide(tree) => list_around(tree, address, edit out)
+  }
+}
+
 // Reserves the start of the first hole that has at least `size` bytes, if there is one.
 pub fn Holes.reserve_first_fit(edit self, size: Int) -> Span? {
   require size > 0
@@ -256,6 +266,22 @@ fn fit_outside<W: Word>(tree: Tree<W>, size: Int, fence: Span, capacity: Int) ->
   last = tree.locate(min(fence.end, capacity))
   if tree.end(last) - fence.end >= size { return Span { start: fence.end, end: tree.end(last) } }
   span_of(tree, try tree.next_fit(last, size))
+}
+
+fn list_around<W: Word>(tree: Tree<W>, address: Int, edit out: [Span]) -> Int {
+  proved require is_sound(tree) and address < W.beyond().to_number()
+
+  var first = tree.locate(address)
+  for _ in 1..out.size / 2 {
+    if first.at < 0 or tree.start(first) == 0 { break }
+    first = if first.at > 0 {
+      Position { ..first, at: first.at - 1 }
+    } else {
+      tree.locate(tree.start(first) - 1)
+    }
+  }
+
+  tree.list_from(first, edit out)
 }
 
 inline fn span_of<W: Word>(tree: Tree<W>, hole: Position) -> Span {

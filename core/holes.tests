@@ -63,6 +63,11 @@ test "the tree agrees with a flag for each byte, in words of either width" (seed
     runs = free_runs(is_free, base)
     expect holes.list() == runs
 
+    var near = [nowhere; 12]
+    count = holes.list_around(base + start, edit near)
+    expect near[..count]
+      == runs[max(runs.count(run => run.start <= base + start) - 6, 0)..].first_items(12)
+
     size = rng.between(1, 20)
     fits = runs.filter(run => run.size() >= size)
     widest = fits.min_by(run => -run.size())
@@ -87,6 +92,10 @@ test "holes that are made in order all fit, and join up again" {
   var holes = Holes.new(2000, 1000)
   for at in 0..2000 by 2 { holes.reserve(Span { start: at, end: at + 1 }) }
   expect holes.list() == List.filled_by(1000, at => Span.at(2 * at + 1, 1))
+
+  var listed = List.filled(2000, nowhere)
+  expect holes.list_around(each(0, 1001, 2000), edit listed) == 1000
+    and listed[..1000] == holes.list()
 
   for at in 0..2000 by 2 { holes.release(Span { start: at, end: at + 1 }) }
   expect holes.list() == [Span { start: 0, end: 2000 }]

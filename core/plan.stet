@@ -1,0 +1,144 @@
+// Chooses which holes to gather for a request.
+//
+// Holes are gathered by a *sweep*: a gap sets off from the farthest of them toward the block that
+// waits. Each block in its way is shifted across it, once, and it takes in each hole that it meets.
+
+import ./holes { Holes, Span }
+
+// The block whose request is being served. Its home is shorter than its room.
+pub data Waiter { home: Span, size: Int, room: Int }
+
+// An empty home is in no particular place. It counts as being at the top of the heap, because
+// blocks are then shifted down, which costs half as much as up.
+pub fn Waiter.new(home: Span, size: Int, room: Int, capacity: Int) -> Waiter {
+  Waiter { home: if home.size() > 0 { home } else { Span.at(capacity, 0) }, size, room }
+}
+
+pub fn Waiter.shortfall(self) -> Int { @room - @home.size() }
+
+pub type Goal =
+  // The gap goes all the way to the waiter, and has all that it lacks.
+  | join
+  // The same from above, but another sweep will have to bring the rest from below.
+  | join_in_part
+  // The gap stops once it has the whole room, and the waiter moves into it.
+  | new_home
+
+// The cost is roughly the budget that it will take.
+pub data Plan { start: Int, goal: Goal, cost: Int }
+
+pub fn cheaper(first: Plan?, second: Plan?) -> Plan? {
+  if first is some(a) and second is some(b) and b.cost < a.cost {
+    second
+  } else {
+    first else second
+  }
+}
+
+// How many holes on each side of an address are looked at, before the whole heap is.
+const nearby = 128
+
+// It only has somewhere to list the holes.
+pub type Planner { spans: List<Span>, count: Int = 0 }
+
+pub fn Planner.new(max_blocks: Size) -> Planner {
+  holes = max_blocks + 1
+
+  // The filler isn't all zeros, so the list's pages are touched now and not in a later call.
+  Planner { spans: List.filled(holes + min(holes, nearby), Span.at(1, 0)) }
+}
+
+// The cheapest plan among the holes that are near the waiter or the largest hole, or else among
+// them all. It's none if too few bytes are free.
+pub fn Planner.choose(edit self, holes: Holes, waiter: Waiter) -> Plan? {
+  largest = try holes.roomy_fit(1, wanted: holes.capacity)
+  @list_around(holes, largest.start)
+  by_largest = to_new_home(@listed(), waiter)
+  @list_around(holes, waiter.home.start)
+  if cheaper(among(@listed(), waiter), by_largest) is some(plan) { return plan }
+  @list_all(holes)
+  among(@listed(), waiter)
+}
+
+// The plan that follows one to `join_in_part`. It leaves alone the blocks that have been shifted.
+pub fn Planner.choose_from_below(edit self, holes: Holes, waiter: Waiter) -> Plan? {
+  @list_around(holes, waiter.home.start)
+  if to_join(below(@listed(), waiter), waiter) is some(plan) { return plan }
+  @list_all(holes)
+  to_join(below(@listed(), waiter), waiter)
+}
+
+fn Planner.list_around(edit self, holes: Holes, address: Int) {
+  few = min(2 * nearby, @spans.size)
+  @count = holes.list_around(address, edit @spans[..few])
+}
+
+fn Planner.list_all(edit self, holes: Holes) { @count = holes.list_around(0, edit @spans) }
+
+fn Planner.listed(self) -> [Span] { @spans[..@count] }
+
+fn below(holes: [Span], waiter: Waiter) -> [Span] {
+  holes[..holes.partition_point(hole => hole.end <= waiter.home.start)]
+}
+
+fn among(holes: [Span], waiter: Waiter) -> Plan? {
+  cheaper(to_new_home(holes, waiter), to_join(holes, waiter))
+}
+
+// A byte costs one to shift down. It costs two to shift up, or to slide as its block grows.
+fn to_join(holes: [Span], waiter: Waiter) -> Plan? {
+  used_below = waiter.home.start - below(holes, waiter).sum(hole => hole.size())
+  cheapest_run(holes, waiter.shortfall(), run => {
+    from_below = used_below - run.used_below_first + 2 * waiter.size
+    from_above = 2 * (run.used_below_last - used_below - waiter.home.size())
+    if run.last.end <= waiter.home.start {
+      Plan { start: run.first.end, goal: :join, cost: from_below }
+    } else if run.first.start >= waiter.home.end {
+      Plan { start: run.last.start, goal: :join, cost: from_above }
+    } else {
+      Plan { start: run.last.start, goal: :join_in_part, cost: from_below + from_above }
+    }
+  })
+}
+
+fn to_new_home(holes: [Span], waiter: Waiter) -> Plan? {
+  cheapest_run(holes, waiter.room, run => {
+    between = run.used_below_last - run.used_below_first
+    if run.last.end <= waiter.home.start {
+      Plan { start: run.first.end, goal: :new_home, cost: between + waiter.size }
+    } else if run.first.start >= waiter.home.end {
+      Plan { start: run.last.start, goal: :new_home, cost: 2 * between + waiter.size }
+    } else {
+      none
+    }
+  })
+}
+
+// Some holes in a row, and how many bytes are in use below the first and the last. Holes that
+// aren't listed count as being in use.
+data Run { first: Span, last: Span, used_below_first: Int, used_below_last: Int }
+
+// Tries the shortest run that has `wanted` bytes and ends at each hole.
+inline fn cheapest_run(holes: [Span], wanted: Int, plan_for: fn(Run) -> Plan?) -> Plan? {
+  require wanted > 0
+
+  var best: Plan? = none, first = 0, free_below = 0, free = 0
+  for last in holes {
+    free += last.size()
+    while free - holes[first].size() >= wanted {
+      free -= holes[first].size()
+      free_below += holes[first].size()
+      first += 1
+    }
+
+    if free < wanted { continue }
+    best = cheaper(best, plan_for(Run {
+      first: holes[first],
+      last,
+      used_below_first: holes[first].start - free_below,
+      used_below_last: last.end - free_below - free,
+    }))
+  }
+
+  best
+}
