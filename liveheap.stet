@@ -12,7 +12,9 @@ import ./core/moves { Moves, contents_are_valid }
 import ./core/placement {
   fits_anywhere, has_room, room_around, separate_place, sliding_place, standing_place,
 }
+import ./core/plan { Waiter }
 import ./core/schedule { Due, Job, Schedule, whenever }
+import ./core/shifter { Shifter }
 import ./core/spread as model { Spread }
 import ./core/stream
 
@@ -51,6 +53,7 @@ type Slot {
   size: Size = 0,
   room: Size = 0,
   is_moving: Bool = false,
+  last_worked_on: Int = 0,  // The number of the tick.
   next_vacant: u32,
 }
 
@@ -68,7 +71,9 @@ pub type LiveHeap {
   first_vacant: u32,  // This is slots.size if there's no vacant slot.
   moves: Moves,
   schedule: Schedule,
+  shifter: Shifter,
   spare: Size,
+  ticks: Int = 0,
   next_to_warm: Size = 0,
   vacant: ProofOnly<List<u32>>,  // The vacant slots, with `first_vacant` last.
 }
@@ -115,6 +120,7 @@ pub fn LiveHeap.new(capacity: Size, max_blocks: BlockCount = 1024) -> LiveHeap {
     first_vacant: 0,
     moves: Moves.new(capacity, max_blocks),
     schedule: Schedule.new(max_blocks),
+    shifter: Shifter.new(max_blocks),
     spare: capacity,
     vacant: proof_only(vacant),
   }
@@ -161,6 +167,7 @@ pub fn LiveHeap.allocate(edit self, size: Size) -> Block fails Refusal {
   @spare -= size
   @first_vacant = entry.next_vacant
   @vacant = proof_only(@vacant[..@vacant.size - 1])
+  @shifter.note(slot, home, room: 0)
   proof one_block_trades((old self).spreads(), old @holes, @spreads(), @holes, slot)
   proof others_keep_their_bytes(old self, self, slot)
   Block { slot, generation: entry.generation }
@@ -189,6 +196,7 @@ pub fn LiveHeap.free(edit self, block: Block) fails Refusal {
   @slots[slot] = Slot { generation: block.generation + 1, next_vacant: @first_vacant }
   @first_vacant = slot
   @vacant = proof_only(@vacant + [slot])
+  @shifter.note(slot, nowhere, room: 0)
   proof one_block_trades((old self).spreads(), old @holes, @spreads(), @holes, slot)
   proof others_keep_their_bytes(old self, self, slot)  // Only this slot has changed.
 }
@@ -343,6 +351,8 @@ pub fn LiveHeap.resize(edit self, block: Block, size: Size, deadline: Int) fails
     @set_share(slot, size, entry.room)
     @schedule.hurry(slot, deadline)
   }
+
+  @tell_shifter(slot)
 }
 
 // Promises that a block may grow to this size, until another room is set or the block is freed.
@@ -386,6 +396,8 @@ pub fn LiveHeap.set_room(edit self, block: Block, room: Size) fails Refusal {
   } else if not entry.is_moving {
     _ = @reshape_at_rest(slot, share, deadline: none)
   }
+
+  @tell_shifter(slot)
 }
 
 // The size that a block can surely reach now, which is never less than its size.
@@ -409,14 +421,19 @@ pub fn LiveHeap.spare_bytes(self) -> Int {
   @spare
 }
 
-// Carries the moves on, the most urgent first, and copies at most `budget` bytes. Returns how much
-// of the budget it used, which is all of it unless every block is now contiguous.
+// Carries the moves on, the most urgent first, and then shifts blocks for the waiting requests. It
+// copies at most `budget` bytes. Returns how much of the budget it used, which is all of it unless
+// every block is now contiguous.
 pub fn LiveHeap.tick(edit self, budget: Size) -> ignorable Int {
   claim never allocates
   claim never frees
   claim 0 <= result <= budget
   claim result == budget or @schedule.size == 0
-  claim is_served_in_order(old self, self)
+
+  // Nothing is shifted while a move that has a deadline is unfinished.
+  claim if (old @shifter).first() is none or (old @schedule).is_urgent_after(budget) {
+    is_served_in_order(old self, self)
+  }
 
   // It copies no more than it reports, counting a byte each time that it's copied.
   claim @memory.copied() - (old @memory).copied() <= result
@@ -425,12 +442,56 @@ pub fn LiveHeap.tick(edit self, budget: Size) -> ignorable Int {
     if (old self).has(block) { @keeps(old self, block) }
   }
 
-  // Every forecast comes down by just this budget.
+  // Every forecast comes down by just this budget. Only a request can set a contiguous block
+  // moving.
+  claim every slot in 0..@slots.size {
+    if (old @slots)[slot].is_moving or (old @shifter).first() is none {
+      @schedule.wait_of(slot) == max((old @schedule).wait_of(slot) - budget, 0)
+    }
+  }
+
+  @warm_slots()
+  @ticks += 1
+  var used = @carry_on(budget)
+  if @shifter.first() is none { return used }
+
+  @shifter.begin_tick(budget, slot => if @slots[slot].generation > 0 {
+    @slots[slot].home
+  } else {
+    none
+  })
+
+  while used < budget and (used == 0 or @shifter.has_time()) {
+    if not @make_room() { break }
+    used += @carry_on(budget - used)
+  }
+
+  used
+}
+
+// Returns how many more ticks with this budget will make a block contiguous, or 0 if it is now.
+// That's exact, until a resize, a free or a smaller room changes the block's move or those ahead.
+pub fn LiveHeap.ticks_left(self, block: Block, budget: Size) -> Int fails Refusal {
+  require budget > 0
+  claim never allocates
+  claim never frees
+  claim succeeds == @has(block)
+  claim if succeeds { result == @wait_of(block).ceil_div(budget) }
+
+  slot = @slot_of(block)
+  if @slots[slot].is_moving { @schedule.work_through(slot).ceil_div(budget) } else { 0 }
+}
+
+// Works on the moves that have begun, and returns how much of the budget that took.
+fn LiveHeap.carry_on(edit self, budget: Size) -> Int {
+  claim 0 <= result <= budget
+  claim result == budget or @schedule.size == 0
+  claim is_served_in_order(old self, self)
+  claim @memory.copied() - (old @memory).copied() <= result
   claim every slot in 0..@slots.size {
     @schedule.wait_of(slot) == max((old @schedule).wait_of(slot) - budget, 0)
   }
 
-  @warm_slots()
   var used = 0
   while used < budget {
     invariant @slots.size == old @slots.size and is_served_in_order(old self, self)
@@ -450,17 +511,39 @@ pub fn LiveHeap.tick(edit self, budget: Size) -> ignorable Int {
   used
 }
 
-// Returns how many more ticks with this budget will make a block contiguous, or 0 if it is now.
-// That's exact, until a resize, a free or a smaller room changes the block's move or those ahead.
-pub fn LiveHeap.ticks_left(self, block: Block, budget: Size) -> Int fails Refusal {
-  require budget > 0
-  claim never allocates
-  claim never frees
-  claim succeeds == @has(block)
-  claim if succeeds { result == @wait_of(block).ceil_div(budget) }
+// Takes one step for the first waiting request, and copies nothing. Returns false if there's none
+// to take in this tick.
+fn LiveHeap.make_room(edit self) -> Bool {
+  slot = @shifter.first() else return false
+  if not is_settled(@slots[slot], @ticks) { return false }
+  entry = @slots[slot]
+  if not @reshape_at_rest(slot, entry.room, deadline: none) {
+    waiter = Waiter.new(entry.home, entry.size, entry.room, @holes.capacity)
+    step = @shifter.next_step(@holes, waiter, other => is_settled(@slots[other], @ticks))
+      else return false
+    match step {
+      :shift(other, home) => {
+        @start_move(other, home, deadline: none)
+        @tell_shifter(other)
+      }
+      :grow(home) => {
+        @drop_unused_room(slot)
+        @start_move(slot, home, deadline: none)
+      }
+    }
+  }
 
-  slot = @slot_of(block)
-  if @slots[slot].is_moving { @schedule.work_through(slot).ceil_div(budget) } else { 0 }
+  @tell_shifter(slot)
+  true
+}
+
+// A block whose move has ended in this tick has to be contiguous when it returns, as was forecast.
+fn is_settled(entry: Slot, tick: Int) -> Bool {
+  not entry.is_moving and entry.last_worked_on != tick
+}
+
+inline fn LiveHeap.tell_shifter(edit self, slot: u32) {
+  @shifter.note(slot, @slots[slot].home, @slots[slot].room)
 }
 
 // Does some or all of the most urgent job.
@@ -472,6 +555,7 @@ fn LiveHeap.work_on(edit self, job: Job, allowance: Int) {
   claim @slots == (old @slots).with_item_at(job.slot, Slot {
     ..(old @slots)[job.slot],
     is_moving: allowance < job.work,
+    last_worked_on: @ticks,
   })
 
   claim @moves.differs_only_in(old @moves, job.slot)
@@ -481,6 +565,7 @@ fn LiveHeap.work_on(edit self, job: Job, allowance: Int) {
   @moves.advance(job.slot, @slots[job.slot].home, edit @memory, allowance, edit @holes)
   @schedule.record_work(allowance)
   @slots[job.slot].is_moving = allowance < job.work
+  @slots[job.slot].last_worked_on = @ticks
   proof at_rest_when_done(@moves.contents(job.slot), @slots[job.slot].home)
   proof one_block_trades((old self).spreads(), old @holes, @spreads(), @holes, job.slot)
   proof others_keep_their_bytes(old self, self, job.slot)

@@ -8,6 +8,7 @@ pub type Call =
   | free(Block)
   | write(Block, Int, List<u8>)
   | resize(Block, Size, Int)
+  | set_room(Block, Size)
   | tick(Size)
 
 fn Call.make(self, edit heap: LiveHeap) fails Refusal {
@@ -16,6 +17,7 @@ fn Call.make(self, edit heap: LiveHeap) fails Refusal {
     :free(block) => heap.free(block)
     :write(block, offset, bytes) => heap.write(block, offset, bytes)
     :resize(block, size, deadline) => heap.resize(block, size, deadline)
+    :set_room(block, room) => heap.set_room(block, room)
     :tick(budget) => heap.tick(budget)
   }
 }

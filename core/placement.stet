@@ -28,9 +28,14 @@ pub fn room_around(holes: Holes, home: Span) -> Int {
     }
   }
 
-  start = holes.hole_at(home.start - 1)?.start else home.start
-  end = holes.hole_at(home.end)?.end else home.end
-  end - start
+  stretch_around(holes, home).size()
+}
+
+// A span, with the holes on both sides of it.
+pub fn stretch_around(holes: Holes, span: Span) -> Span {
+  start = holes.hole_at(span.start - 1)?.start else span.start
+  end = holes.hole_at(span.end)?.end else span.end
+  Span { start, end }
 }
 
 // Where the block stands, if the bytes that it keeps are all in one piece and it has room there.

@@ -24,6 +24,11 @@ pub type Goal =
   // The gap stops once it has the whole room, and the waiter moves into it.
   | new_home
 
+// The most that a gap needs to gather. It leaves any more behind.
+pub fn Goal.limit(self, waiter: Waiter) -> Int {
+  if self == :new_home { waiter.room } else { waiter.shortfall() }
+}
+
 // The cost is roughly the budget that it will take.
 pub data Plan { start: Int, goal: Goal, cost: Int }
 

@@ -93,6 +93,13 @@ pub proof fn earlier_deadlines_end_first(schedule: Schedule) {
 
 pub spec fn Schedule.pending(self) -> [Job] { @jobs[..@size] }
 
+// Whether a job that has a deadline will still be unfinished after this much work.
+pub spec fn Schedule.is_urgent_after(self, work: Int) -> Bool {
+  any slot, entry in @by_slot {
+    entry is some(job) and job.has_deadline and @wait_of(slot) > work
+  }
+}
+
 // The job with the earliest deadline. Of several, it's the one that was given that deadline first.
 pub fn Schedule.most_urgent(self) -> Job? {
   claim (result is none) == (@size == 0)

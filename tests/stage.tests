@@ -55,6 +55,23 @@ pub fn Stage.tick(edit self, budget: Size) -> ignorable Int {
   used
 }
 
+// Ticks until there's nothing more to do, and returns the budget that was used.
+pub fn Stage.settle(edit self, budget: Size) -> ignorable Int {
+  var total = 0
+  loop {
+    used = @tick(budget)
+    if used == 0 { return total }
+    total += used
+  }
+}
+
+// The last tick may use nothing, if all that's left is to hand the room over.
+pub fn Stage.tick_until_ready(edit self, block: Block, room: Size, budget: Size) {
+  while @heap.ready_room(block) < room {
+    expect @tick(budget) > 0 or @heap.ready_room(block) == room
+  }
+}
+
 // The blocks that haven't been freed, in the order that they were allocated.
 pub fn Stage.blocks(self) -> List<Block> { @kept.map(kept => kept.block) }
 

@@ -1,0 +1,124 @@
+// Making room for a request that has to wait.
+
+import ./stage { Stage }
+
+// Case 1.
+test "a neighbor is shifted to make room, and the other blocks are left alone" {
+  var stage = Stage.of([100, 100, -50, 100, -50, 600])
+  [a, b, _, _] = stage.blocks() else panic("four are left")
+  expect stage.heap.spare_bytes() == 100
+  expect stage.resize(a, 140) fails :no_room
+
+  stage.set_room(a, 140)
+  expect stage.heap.spare_bytes() == 60 and stage.heap.size_of(a) == 100
+  var used = 0
+  expect stage.heap.ready_room(a) < 140
+  while stage.heap.ready_room(a) < 140 {
+    used += stage.tick(16)
+    expect used <= 200 and [a, b].has(stage.moving().first() else a) and stage.moving().size <= 1
+  }
+
+  for size in 101..=140 {
+    stage.resize(a, size)
+    expect stage.moving().is_empty()
+  }
+
+  expect stage.heap.ready_room(a) == 140 and stage.tick(16) == 0
+}
+
+// Case 2.
+test "room is gathered from both sides, to the last byte" {
+  var stage = Stage.of([-100, 200, 200, 200, -100, 200])
+  [_, b, c, _] = stage.blocks() else panic("four are left")
+  expect stage.set_room(b, 401) fails :no_room
+  expect stage.heap.spare_bytes() == 200
+
+  stage.set_room(b, 400)
+  expect stage.heap.spare_bytes() == 0
+  expect stage.allocate(1) fails :no_room
+  expect stage.resize(c, 201) fails :no_room
+
+  stage.tick_until_ready(b, 400, budget: 1)
+  stage.resize(b, 400)
+  stage.settle(1)
+  expect stage.blocks().sum(block => stage.heap.size_of(block)) == 1000
+}
+
+// Case 4.
+test "a move with a deadline goes first, and ends on time even if its block is next to be shifted" {
+  var stage = Stage.of([100, 100, -50, 20, 80, -50, 600])
+  [a, _, e, _, _] = stage.blocks() else panic("five are left")
+  stage.resize(e, 30, deadline: each(99, Int.max_value()))
+  expect stage.heap.ticks_left(e, 8) == 3
+
+  stage.set_room(a, 140)
+  expect stage.heap.spare_bytes() == 50 and stage.heap.ticks_left(e, 8) == 3
+  for _ in 0..2 {
+    stage.tick(8)
+    expect stage.moving() == [e]
+  }
+
+  stage.tick(8)
+  expect not stage.moving().has(e)
+  stage.settle(8)
+  expect stage.heap.ready_room(a) == 140
+}
+
+// Case 5.
+test "a block records into its own room while it's shifted for another" {
+  var stage = Stage.of([100, 100])
+  [a, b] = stage.blocks() else panic("there are two")
+  stage.set_room(b, 300)
+  expect stage.heap.ready_room(b) == 300
+  x = stage.allocate(100)
+  _ = stage.allocate(400)
+  stage.free(x)
+
+  stage.set_room(a, 300)
+  expect stage.heap.spare_bytes() == 0
+  for size in 101..=300 {
+    stage.tick(7)
+    expect stage.heap.ready_room(b) == 300
+    stage.resize(b, size)
+    expect stage.heap.ready_room(b) == 300
+  }
+
+  stage.settle(7)
+  expect stage.heap.ready_room(a) == 300
+}
+
+fn five_holes() -> Stage {
+  Stage.of(List.filled_by(10, at => if at % 2 == 0 { 100 } else { -100 }))
+}
+
+// Case 6, and the same with amounts that change.
+test "requests are served in the order asked, and one that changes keeps its turn" {
+  var stage = five_holes()
+  expect stage.allocate(300) fails :no_room
+  p = stage.allocate(0)
+  q = stage.allocate(0)
+  stage.set_room(p, each(300, 250))
+  stage.set_room(q, 200)
+  stage.set_room(p, 300)
+  stage.tick_until_ready(q, 200, budget: 10)
+  expect stage.heap.ready_room(p) == 300
+
+  stage.resize(p, 300)
+  stage.resize(q, 200)
+  expect stage.heap.spare_bytes() == 0
+}
+
+// Case 7.
+test "once a request is withdrawn, no new shift begins for it" {
+  var stage = five_holes()
+  p = stage.allocate(0)
+  stage.set_room(p, 500)
+  stage.tick(10)
+  if each(true, false) { stage.free(p) } else { stage.set_room(p, 0) }
+  expect stage.heap.spare_bytes() == 500
+
+  begun = stage.moving()
+  expect begun.size == 1
+  while stage.tick(10) > 0 { expect stage.moving().all(block => begun.has(block)) }
+  expect stage.moving().is_empty()
+}
