@@ -4,7 +4,7 @@ pub module
 
 part core/proofs/liveheap
 
-import ./core/holes { Holes, Span, count_by_ends, nowhere }
+import ./core/holes { Holes, Span, count_by_ends, is_clear, nowhere }
 import ./core/layout { Layout, max_pieces, max_spans }
 import ./core/memory { Memory, skip_the_count }
 import ./core/move { Contents, Move }
@@ -153,7 +153,12 @@ pub fn LiveHeap.allocate(edit self, size: Size) -> Block fails Refusal {
   if size > @spare { fail :no_room }
   proof what_a_block_holds(self, slot)
   proof free_means_unused(self)
-  home = if size == 0 { nowhere } else { @holes.reserve_first_fit(size) else fail :no_room }
+  home = if size == 0 {
+    nowhere
+  } else {
+    reserve_outside(edit @holes, size, @shifter.fence()) else fail :no_room
+  }
+
   prove if size > 0 {
     (old @holes).has(home.start) and (old @holes).has(home.end - 1)
   }
@@ -171,6 +176,16 @@ pub fn LiveHeap.allocate(edit self, size: Size) -> Block fails Refusal {
   proof one_block_trades((old self).spreads(), old @holes, @spreads(), @holes, slot)
   proof others_keep_their_bytes(old self, self, slot)
   Block { slot, generation: entry.generation }
+}
+
+inline fn reserve_outside(edit holes: Holes, size: Int, fence: Span) -> Span? {
+  require size > 0
+  proved require holes.spare() > 0
+
+  if fence.size() == 0 { return holes.reserve_first_fit(size) }
+  home = Span.at((try holes.fit_outside(size, fence)).start, size)
+  holes.reserve(home)
+  home
 }
 
 // Gives a block's memory and its room back, and drops its move if it has one.
@@ -318,7 +333,7 @@ pub fn LiveHeap.resize(edit self, block: Block, size: Size, deadline: Int) fails
   // stands.
   claim if (old self).has(block) and not before.is_moving and adds_up {
     if every address in before.home.end..before.home.start + size {
-      (old self).is_unused(address)
+      (old self).is_unused(address) and not (old self).fence_for(block).has(address)
     } {
       succeeds
         and @slots[block.slot].home.start == before.home.start
@@ -461,7 +476,7 @@ pub fn LiveHeap.tick(edit self, budget: Size) -> ignorable Int {
     none
   })
 
-  while used < budget and (used == 0 or @shifter.has_time()) {
+  while used < budget and @shifter.take_step(has_copied: used > 0) {
     if not @make_room() { break }
     used += @carry_on(budget - used)
   }
@@ -596,7 +611,7 @@ fn LiveHeap.reshape(edit self, slot: u32, size: Size, deadline: Int?) fails Refu
   proof free_means_unused(self)
   if @slots[slot].is_moving {
     current = @move_of(slot)
-    @retarget(slot, current, @choose_move(current, size), deadline)
+    @retarget(slot, current, @choose_move(current, size, @shifter.fence_for(slot)), deadline)
   } else if not @reshape_at_rest(slot, size, deadline) {
     fail :no_room
   }
@@ -608,15 +623,18 @@ fn LiveHeap.reshape_at_rest(edit self, slot: u32, size: Size, deadline: Int?) ->
 
   proof what_a_block_holds(self, slot)
   proof free_means_unused(self)
-  if @resize_in_place(slot, size) { return true }
-  if separate_place(@holes, size) is some(home) {
+  fence = @shifter.fence_for(slot)
+  stood = @slots[slot].home
+  growth = Span { start: stood.end, end: stood.start + size }
+  if not growth.meets(fence) and @resize_in_place(slot, size) { return true }
+  if separate_place(@holes, size, fence) is some(home) {
     @drop_unused_room(slot)
     @start_direct_move(slot, home, deadline)
     return true
   }
 
-  if room_around(@holes, @slots[slot].home) < size { return false }
-  home = sliding_place(@holes, Layout.contiguous(@slots[slot].home), size) else return false
+  if room_around(@holes, stood) < size { return false }
+  home = sliding_place(@holes, Layout.contiguous(stood), size, fence) else return false
   @drop_unused_room(slot)
   @start_move(slot, home, deadline)
   true
@@ -641,10 +659,10 @@ fn LiveHeap.start_move(edit self, slot: u32, home: Span, deadline: Int?) {
   @retarget(slot, current, move, deadline)
 }
 
-fn LiveHeap.choose_move(self, current: Move, size: Size) -> Move fails Refusal {
+fn LiveHeap.choose_move(self, current: Move, size: Size, fence: Span) -> Move fails Refusal {
   proved require current.is_valid() and current.layout.spread.is_reserved_in(@holes)
   claim if fails :no_room {
-    size > 0 and not fits_anywhere(current.layout.spread, @holes, size)
+    size > 0 and not fits_anywhere(current.layout.spread, @holes, size, fence)
   }
 
   claim if fails { fails :no_room or fails :too_scattered }
@@ -658,25 +676,29 @@ fn LiveHeap.choose_move(self, current: Move, size: Size) -> Move fails Refusal {
   }
 
   claim if current.layout.spread.stands_at(size) is some(start)
-      and current.layout.spread.has_room(@holes, start, start + size) {
+      and current.layout.spread.has_room(@holes, start, start + size)
+      and is_clear(start, size, fence) {
     succeeds and identical(result.layout.spread, Spread.at_home(Span.at(start, size)))
   }
 
   layout = current.layout
-  if standing_place(@holes, layout, size) is some(home) { return current.called_off(home) }
+  if standing_place(@holes, layout, size, fence) is some(home) { return current.called_off(home) }
 
   // A block that's moving carries on or turns back, if there's room, whichever is less work.
   onward = Span.at(layout.home.start, size)
   back = Span.at(current.origin, size)
-  can_turn_back = back != onward and has_room(@holes, layout, back)
-  move = match (has_room(@holes, layout, onward), can_turn_back) {
+  growth = Span { start: layout.home.end, end: onward.end }
+  can_go_on = not growth.meets(fence) and has_room(@holes, layout, onward)
+  can_turn_back = back != onward and not back.meets(fence) and has_room(@holes, layout, back)
+  move = match (can_go_on, can_turn_back) {
     (true, true) => lesser(current.retargeted(onward), current.retargeted(back))
     (true, false) => current.retargeted(onward)
     (false, true) => current.retargeted(back)
     (false, false) => {
       // A hole that's separate from the block is better than a slide, which has to swap bytes.
-      home =
-        separate_place(@holes, size) else sliding_place(@holes, layout, size) else fail :no_room
+      home = separate_place(@holes, size, fence)
+        else sliding_place(@holes, layout, size, fence)
+        else fail :no_room
       current.retargeted(home)
     }
   }
@@ -867,15 +889,21 @@ spec fn LiveHeap.is_full(self) -> Bool {
   every slot in 0..@slots.size { @is_live(slot) }
 }
 
-// Whether this many bytes in a row are unused, or else held by the block `own`.
+// Whether this many bytes in a row are unused, or else held by the block `own`, and haven't been
+// cleared for another block.
 spec fn LiveHeap.has_room(self, size: Int, own: Block?) -> Bool {
   any start in 0..@memory.bytes.size { @has_room_at(start, size, own) }
 }
 
 spec fn LiveHeap.has_room_at(self, start: Int, size: Int, own: Block?) -> Bool {
-  every address in start..start + size {
+  is_clear(start, size, @fence_for(own)) and every address in start..start + size {
     @is_unused(address) or own is some(block) and @spread_of(block.slot).holds(address)
   }
+}
+
+// It's empty unless another block's request is waiting.
+spec fn LiveHeap.fence_for(self, own: Block?) -> Span {
+  if own is some(block) { @shifter.fence_for(block.slot) } else { @shifter.fence() }
 }
 
 // Whether an address is inside the memory, and no block holds it.

@@ -17,6 +17,19 @@ pub const nowhere = Span { start: 0, end: 0 }
 // Whether two spans have an address in common.
 pub fn Span.meets(self, other: Span) -> Bool { max(@start, other.start) < min(@end, other.end) }
 
+// Whether this many addresses in a row are all outside the fence.
+pub spec fn is_clear(start: Int, size: Int, fence: Span) -> Bool {
+  max(start, fence.start) >= min(start + size, fence.end)
+}
+
+// The larger of the parts that are left when the fence is cut out.
+pub fn Span.outside(self, fence: Span) -> Span {
+  if not @meets(fence) { return self }
+  below = Span { ..self, end: max(fence.start, @start) }
+  above = Span { ..self, start: min(fence.end, @end) }
+  if above.size() > below.size() { above } else { below }
+}
+
 type AnyTree = narrow(Tree<u32>) | wide(Tree<Int>)
 
 spec fn AnyTree.spans(self) -> [Span] {
@@ -78,6 +91,10 @@ pub spec fn Holes.has_room_for(self, size: Int) -> Bool {
   opaque
 
   any start in 0..@capacity { @has_run(start, size) }
+}
+
+pub spec fn Holes.has_room_outside(self, size: Int, fence: Span) -> Bool {
+  any start in 0..@capacity { @has_run(start, size) and is_clear(start, size, fence) }
 }
 
 pub spec fn Holes.is_without(self, before: Holes, span: Span) -> Bool {

@@ -1,14 +1,18 @@
 // Finds where a block could go. Its *room* is the memory that's free or that it holds itself.
+//
+// The *fence* is memory that's kept for another block. A new home mustn't meet it.
 
 part proofs/placement
 
-import ./holes { Holes, Span }
+import ./holes { Holes, Span, is_clear }
 import ./layout { Layout, pieces_cover }
 import ./spread { Spread }
 
-// Whether the block has this much room in a row, anywhere.
-pub spec fn fits_anywhere(spread: Spread, holes: Holes, size: Int) -> Bool {
-  any start in 0..holes.capacity { spread.has_room(holes, start, start + size) }
+// Whether the block has this much room in a row, anywhere outside the fence.
+pub spec fn fits_anywhere(spread: Spread, holes: Holes, size: Int, fence: Span) -> Bool {
+  any start in 0..holes.capacity {
+    spread.has_room(holes, start, start + size) and is_clear(start, size, fence)
+  }
 }
 
 pub fn has_room(holes: Holes, layout: Layout, home: Span) -> Bool {
@@ -39,18 +43,21 @@ pub fn stretch_around(holes: Holes, span: Span) -> Span {
 }
 
 // Where the block stands, if the bytes that it keeps are all in one piece and it has room there.
-pub fn standing_place(holes: Holes, layout: Layout, size: Size) -> Span? {
+pub fn standing_place(holes: Holes, layout: Layout, size: Size, fence: Span) -> Span? {
   proved require layout.is_valid()
   claim (result is not none)
     == (layout.spread.stands_at(size) is some(start)
-      and layout.spread.has_room(holes, start, start + size))
+      and layout.spread.has_room(holes, start, start + size)
+      and is_clear(start, size, fence))
   claim if result is some(home) {
     layout.spread.stands_at(size) == home.start and home.end - home.start == size
   }
 
   first = try layout.pieces().first()
   home = Span.at(first.address, size)
-  if 0 < min(size, layout.home.size()) <= first.size and has_room(holes, layout, home) {
+  if 0 < min(size, layout.home.size()) <= first.size
+      and not home.meets(fence)
+      and has_room(holes, layout, home) {
     home
   } else {
     none
@@ -63,28 +70,32 @@ pub fn standing_place(holes: Holes, layout: Layout, size: Size) -> Span? {
 // A block that has grown is likely to grow again, and so is the one before the hole, which may have
 // just moved there. If they were side by side, two tracks that record at once would drive each
 // other out on every tick. So this leaves a gap, but keeps at least as much room after the block.
-pub fn separate_place(holes: Holes, size: Size) -> Span? {
+pub fn separate_place(holes: Holes, size: Size, fence: Span) -> Span? {
   claim if result is some(home) { home.end - home.start == size and holes.has_all(home) }
-  claim if result is none and size > 0 { not holes.has_room_for(size) }
+  claim if result is none and size > 0 { not holes.has_room_outside(size, fence) }
 
-  hole = try holes.roomy_fit(size, wanted: 2 * size)
+  var hole = try holes.roomy_fit(size, wanted: 2 * size)
+  if size > 0 and hole.meets(fence) {
+    hole = try (holes.fit_outside(2 * size, fence) else holes.fit_outside(size, fence))
+  }
+
   gap = if hole.start == 0 { 0 } else { min(size, (hole.size() - size) / 2) }
   Span.at(hole.start + gap, size)
 }
 
 // The start of the largest stretch of room that has some of the block, if that's large enough.
-pub fn sliding_place(holes: Holes, layout: Layout, size: Size) -> Span? {
+pub fn sliding_place(holes: Holes, layout: Layout, size: Size, fence: Span) -> Span? {
   proved require layout.is_valid() and layout.spread.is_reserved_in(holes)
   claim if result is some(home) {
     home.end - home.start == size and layout.spread.has_room(holes, home.start, home.end)
   }
 
-  claim if result is none and not holes.has_room_for(size) {
-    not fits_anywhere(layout.spread, holes, size)
+  claim if result is none and not holes.has_room_outside(size, fence) {
+    not fits_anywhere(layout.spread, holes, size, fence)
   }
 
   proof pieces_cover(layout.pieces(), layout.spread, layout.spread.size())
-  var best = stretch_from(holes, layout, layout.home)
+  var best = stretch_from(holes, layout, layout.home).outside(fence)
   for at, piece in layout.pieces() {
     // The best is all room, and no shorter than any stretch that has been measured.
     invariant layout.spread.has_room(holes, best.start, best.end)
@@ -93,7 +104,7 @@ pub fn sliding_place(holes: Holes, layout: Layout, size: Size) -> Span? {
       is_measured(layout.spread, holes, layout.outside_home(earlier), best.end - best.start)
     }
 
-    stretch = stretch_from(holes, layout, layout.outside_home(piece))
+    stretch = stretch_from(holes, layout, layout.outside_home(piece)).outside(fence)
     if (stretch.size(), -stretch.start) > (best.size(), -best.start) { best = stretch }
   }
 

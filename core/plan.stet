@@ -25,8 +25,8 @@ pub type Goal =
   | new_home
 
 // The most that a gap needs to gather. It leaves any more behind.
-pub fn Goal.limit(self, waiter: Waiter) -> Int {
-  if self == :new_home { waiter.room } else { waiter.shortfall() }
+pub fn Goal.limit(self, home: Span, room: Int) -> Int {
+  if self == :new_home { room } else { room - home.size() }
 }
 
 // The cost is roughly the budget that it will take.

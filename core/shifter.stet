@@ -4,7 +4,7 @@
 // move like any other, so a mistake here can't lose a byte.
 
 import ./directory { Directory }
-import ./holes { Holes, Span }
+import ./holes { Holes, Span, nowhere }
 import ./placement { stretch_around }
 import ./plan { Goal, Planner, Waiter }
 import ./queue { Queue }
@@ -15,14 +15,34 @@ pub type Step =
   // Gives the waiter a larger home, which has a part of what it lacks.
   | grow(Span)
 
-// The gap is where the free bytes will be once the latest shift is over.
-type Sweep { gap: Span, goal: Goal }
+type Sweep {
+  gap: Span,  // Where the free bytes will be once the latest shift is over.
+  goal: Goal,
+  is_rising: Bool,
+  shortfall: Int,            // The waiter's, when this was planned.
+  is_held_up: Bool = false,  // Whether the next block couldn't be shifted yet.
+}
 
-// A budget counts only bytes, and a step takes time however few it copies. So a tick that has
-// copied anything also stops at a number of steps, which goes by its budget.
+// If the next block holds the sweep up, the fence has its first byte too. Otherwise a new block
+// could take its place before every tick, and hold the sweep up for ever.
+fn Sweep.fence(self) -> Span {
+  extra = Int(@is_held_up)
+  if @is_rising {
+    Span { ..@gap, end: @gap.end + extra }
+  } else {
+    Span { ..@gap, start: @gap.start - extra }
+  }
+}
+
+fn Sweep.distance_to(self, home: Span) -> Int { max(home.start - @gap.end, @gap.start - home.end) }
+
+// A budget counts only bytes, and a step takes time however few it copies. So a tick also stops at
+// a number of steps, which goes by its budget. It gets more while it has copied nothing, since
+// those are quick, and a caller is likely to take a tick that uses nothing for the last.
 const steps_in_any_tick = 24
 const budget_for_a_step = 2048
 const steps_for_a_plan = 8
+const extra_steps_before_copying = 1000
 
 const slots_filled_in_by_a_tick = 12_000
 
@@ -45,7 +65,21 @@ pub fn Shifter.first(self) -> u32? {
   if @is_in_use { @queue.first() } else { none }
 }
 
-pub fn Shifter.has_time(self) -> Bool { @steps_left > 0 }
+// Counts a step, and says whether this tick has time for it.
+pub fn Shifter.take_step(edit self, has_copied: Bool) -> Bool {
+  @steps_left -= 1
+  @steps_left + (if has_copied { 0 } else { extra_steps_before_copying }) >= 0
+}
+
+// The memory that's been cleared for the first waiter, or soon will be. No other block may take it.
+// It stays in the record of holes, so that it needn't be reserved bit by bit as a shift vacates it.
+pub fn Shifter.fence(self) -> Span {
+  if @sweep is some(sweep) { sweep.fence() } else { nowhere }
+}
+
+pub fn Shifter.fence_for(self, slot: u32) -> Span {
+  if @first() == slot { nowhere } else { @fence() }
+}
 
 // This has to be told of each change to a slot's home or its room.
 pub inline fn Shifter.note(edit self, slot: u32, home: Span, room: Int) {
@@ -55,13 +89,21 @@ pub inline fn Shifter.note(edit self, slot: u32, home: Span, room: Int) {
 fn Shifter.keep_up(edit self, slot: u32, home: Span, room: Int) {
   @is_in_use = true
   @directory.note(slot, home)
-  if room > home.size() { return @queue.join(slot) }
-  if @first() == slot {
-    @sweep = none
-    @is_next_from_below = false
+  is_first = @first() == slot
+  if room > home.size() {
+    @queue.join(slot)
+    if is_first { @adjust_sweep(home, room) }
+  } else {
+    @queue.leave(slot)
+    if is_first { (@sweep, @is_next_from_below) = (none, false) }
   }
+}
 
-  @queue.leave(slot)
+// The waiter may have resized into the gap, or may now need less of it.
+fn Shifter.adjust_sweep(edit self, home: Span, room: Int) {
+  edit sweep = @sweep else return
+  sweep.gap = leading_part(sweep.gap, sweep.goal.limit(home, room), sweep.is_rising)
+  if home.meets(sweep.gap) { @sweep = none }
 }
 
 // `home_of` is none for a slot that has never been used.
@@ -79,16 +121,16 @@ pub fn Shifter.next_step(
   is_settled: fn(u32) -> Bool,
 ) -> Step? {
   if not @directory.is_complete() { return none }
-  @steps_left -= 1
-  if not (@sweep is some(begun) and is_free(holes, begun.gap)) {
-    @sweep = @new_sweep(holes, waiter)
-  }
-
+  @replan(holes, waiter)
   edit sweep = try @sweep
 
   is_rising = sweep.gap.end <= waiter.home.start
-  gap = leading_part(stretch_around(holes, sweep.gap), sweep.goal.limit(waiter), is_rising)
-  sweep.gap = gap
+  gap = leading_part(
+    stretch_around(holes, sweep.gap),
+    sweep.goal.limit(waiter.home, waiter.room),
+    is_rising,
+  )
+  sweep = Sweep { ..sweep, gap, is_rising, is_held_up: false }
   if gap.end == waiter.home.start or gap.start == waiter.home.end {
     @is_next_from_below = sweep.goal == :join_in_part
     @sweep = none
@@ -101,7 +143,10 @@ pub fn Shifter.next_step(
     @directory.find(:end, gap.start)
   }
 
-  if not is_settled(next.slot) { return none }
+  if not is_settled(next.slot) {
+    sweep.is_held_up = true
+    return none
+  }
 
   // The block and the gap trade places.
   both = hull(gap, next.home)
@@ -109,15 +154,29 @@ pub fn Shifter.next_step(
   :shift(next.slot, leading_part(both, next.home.size(), not is_rising))
 }
 
-fn Shifter.new_sweep(edit self, holes: Holes, waiter: Waiter) -> Sweep? {
+// A waiter that has come to need less may find it nearer. A sweep only gives way to one that's
+// nearer, so that it gets there however often the amount changes.
+fn Shifter.replan(edit self, holes: Holes, waiter: Waiter) {
+  if edit @sweep is some(sweep)
+      and replace(edit sweep.shortfall, waiter.shortfall()) <= waiter.shortfall() {
+    return
+  }
+
   @steps_left -= steps_for_a_plan
   from_below = if @is_next_from_below { @planner.choose_from_below(holes, waiter) } else { none }
-  plan = try (from_below else @planner.choose(holes, waiter))
-  Sweep { gap: Span.at(plan.start, 0), goal: plan.goal }
-}
+  plan = from_below else @planner.choose(holes, waiter) else return
+  fresh = Sweep {
+    gap: Span.at(plan.start, 0),
+    goal: plan.goal,
+    is_rising: plan.start <= waiter.home.start,
+    shortfall: waiter.shortfall(),
+  }
 
-fn is_free(holes: Holes, span: Span) -> Bool {
-  span.size() == 0 or holes.hole_at(span.start) is some(hole) and span.end <= hole.end
+  if @sweep is some(begun) and begun.distance_to(waiter.home) <= fresh.distance_to(waiter.home) {
+    return
+  }
+
+  @sweep = fresh
 }
 
 // At most `size` bytes from the end of a span that's nearer the waiter.

@@ -1,0 +1,97 @@
+// A request has to be served whatever other blocks do meanwhile.
+
+import ./stage { Stage }
+
+test "memory that's been cleared for one block isn't room for another, and the rest is" {
+  // The gap takes 40 of the last hole's bytes, and is on its way down to the first block.
+  var stage = Stage.of([100, 100, 100, -50, 650])
+  [a, _, c, _] = stage.blocks() else panic("four are left")
+  stage.set_room(a, 140)
+  stage.tick(160)
+  stage.free(c)
+  expect stage.heap.spare_bytes() == 110
+  expect stage.allocate(111) fails :no_room
+  _ = stage.allocate(110)
+  expect stage.settle(7) == 160 and stage.heap.ready_room(a) == 140
+}
+
+test "asking for less gives back what had been cleared, and asking for more keeps it" {
+  var stage = Stage.of([100, 100, 100, -50, 650])
+  a = stage.blocks()[0]
+  stage.set_room(a, 150)
+  expect stage.tick(150) == 150
+  stage.set_room(a, 110)
+  _ = stage.allocate(30)
+  stage.set_room(a, 120)
+  stage.tick_until_ready(a, 120, budget: 7)
+}
+
+test "a request that's made smaller turns to a nearer hole" {
+  var stage = Stage.of([100, 10, -10, 300, 300, 200, -80])
+  a = stage.blocks()[0]
+  stage.set_room(a, 190)
+  stage.tick(1)
+  begun = stage.heap.ticks_left(stage.moving()[0], 1)
+  stage.set_room(a, 110)
+  expect stage.settle(7) == begun + 10 and stage.heap.ready_room(a) == 110
+}
+
+test "a waiter can resize into the memory that's been cleared for it" {
+  var stage = Stage.of([10, 100, 100, -50, 740])
+  a = stage.blocks()[0]
+  stage.set_room(a, 60)
+  expect stage.tick(150) == 150
+  stage.resize(a, 50)
+  stage.tick_until_ready(a, 60, budget: 7)
+}
+
+test "resizing a block gives its shift a deadline, and doesn't call it off" {
+  var stage = Stage.of([100, 100, -40, 20, 1, -30, 709])
+  [a, b, e, _, _] = stage.blocks() else panic("five are left")
+  stage.set_room(a, 140)
+  stage.tick(1)
+  expect stage.moving() == [b] and stage.heap.ticks_left(b, 1) == 159
+
+  stage.resize(e, 21, deadline: 9)
+  expect stage.heap.ticks_left(b, 1) == 179
+  stage.resize(b, 100, deadline: 3)
+  expect stage.heap.ticks_left(b, 1) == 159 and stage.heap.ticks_left(e, 1) == 179
+}
+
+test "a block that grows and shrinks on every tick can't take the gap that it's crossing" {
+  sizes = [-30, 100, 100, 1, -5, 764]
+  is_mirrored = each(false, true)
+  var stage = Stage.of(if is_mirrored { sizes.reversed() } else { sizes.list() })
+  a = stage.blocks()[if is_mirrored { 2 } else { 1 }]
+  stage.set_room(a, 130)
+  for _ in 0..200 {
+    stage.tick(3)
+    for block in stage.moving() {
+      size = stage.heap.size_of(block)
+      if block != a {
+        stage.resize(block, size + 5) catch :no_room {}
+      }
+
+      stage.resize(block, size)
+    }
+  }
+
+  expect stage.heap.ready_room(a) == 130
+}
+
+// A new block moves into the same place before every tick, so it has always only just arrived.
+test "blocks that keep arriving in the gap's way don't hold it up for ever" {
+  var stage = Stage.of([-1, 9, 100, 100, 10, 5, -30, 745])
+  a = stage.blocks()[1]
+  var visitor = stage.blocks()[3]
+  stage.set_room(a, 130)
+  stage.tick(5)
+  for _ in 0..5 {
+    stage.free(visitor)
+    visitor = stage.allocate(1)
+    stage.resize(visitor, 10) catch :no_room {}
+    stage.tick(1000)
+  }
+
+  expect stage.heap.ready_room(a) == 130
+}
