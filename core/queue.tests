@@ -4,7 +4,7 @@ test "slots come up in the order that they joined, whichever leave" (steps: List
     slot = u32(number % 5)
     if joins {
       queue.join(slot)
-      _ = plain.push_unique(slot)
+      plain.push_unique(slot)
     } else {
       queue.leave(slot)
       plain.retain(other => other != slot)

@@ -1,0 +1,167 @@
+// Makes random calls, and checks each answer against the rules for rooms. The model knows each
+// block's room and who is waiting, and nothing about where any block is.
+
+import liveheap { Block, LiveHeap, Refusal }
+import random
+import ./stage { Stage }
+
+const capacity = 200
+
+type Trial {
+  stage: Stage,
+  rng: random.Rng,
+  rooms: List<(Block, Int)> = [],
+  waiting: List<Block> = [],
+}
+
+fn Trial.new(seed: u32) -> Trial {
+  Trial { stage: Stage { heap: LiveHeap.new(capacity, max_blocks: 16) }, rng: random.new(seed) }
+}
+
+fn Trial.room(self, block: Block) -> Int { @rooms.last_where(set => set.0 == block)?.1 else 0 }
+
+fn Trial.size(self, block: Block) -> Int { @stage.heap.size_of(block) }
+
+fn Trial.share(self, block: Block) -> Int { max(@size(block), @room(block)) }
+
+fn Trial.spare(self) -> Int { capacity - @stage.blocks().sum(block => @share(block)) }
+
+fn Trial.is_ready(self, block: Block) -> Bool { @stage.heap.ready_room(block) == @share(block) }
+
+fn forecast(heap: LiveHeap, block: Block) -> Int { heap.ticks_left(block, 1) }
+
+fn Trial.allocate(edit self, size: Size) {
+  if @stage.blocks().size == 16 { return }
+  if size > @spare() { expect @stage.allocate(size) fails :no_room }
+  _ = @stage.allocate(size) catch :no_room { return }
+}
+
+fn Trial.resize(edit self, block: Block, size: Size) {
+  before = copy @stage
+  if max(size, @room(block)) - @share(block) > @spare() {
+    expect @stage.resize(block, size) fails :no_room
+  } else if size <= before.heap.ready_room(block) {
+    expect @stage.resize(block, size, deadline: @rng.below(4)) succeeds
+    expect @stage.moving().all(moving => before.moving().has(moving))
+  } else {
+    @stage.resize(block, size, deadline: @rng.below(4)) catch :no_room {}
+  }
+}
+
+fn Trial.set_room(edit self, block: Block, room: Size) {
+  size = @size(block)
+  if max(size, room) - @share(block) > @spare() {
+    expect @stage.set_room(block, room) fails :no_room
+    return
+  }
+
+  before = copy @stage.heap
+  @stage.set_room(block, room)
+  @rooms.push((block, room))
+  heap = @stage.heap
+  expect heap.size_of(block) == size
+
+  // Only giving room back may change a forecast, and only for the better.
+  for other in @stage.blocks() {
+    if room < before.ready_room(block) {
+      expect forecast(heap, other) <= forecast(before, other)
+    } else if other != block or forecast(before, block) > 0 {
+      expect forecast(heap, other) == forecast(before, other)
+    }
+  }
+
+  if room > before.ready_room(block) and forecast(before, block) == 0 {
+    var resized = copy before
+    refusal: Refusal? = {
+      resized.resize(block, room, deadline: Int.max_value())
+      none
+    } catch e {
+      e
+    }
+
+    expect @is_ready(block) == (refusal is none)
+    expect (forecast(heap, block) > 0) == (forecast(resized, block) > 0)
+  }
+
+  if not @is_ready(block) { @waiting.push_unique(block) }
+}
+
+fn Trial.tick(edit self, budget: Size) -> ignorable Int {
+  before = copy @stage.heap
+  used = @stage.tick(budget)
+  for block in @stage.blocks() {
+    if forecast(before, block) > 0 or @waiting.is_empty() or budget == 0 {
+      expect forecast(@stage.heap, block) == max(forecast(before, block) - budget, 0)
+    }
+  }
+
+  // Those that have been served are the first in line, and a tick with nothing to do has served
+  // all.
+  served = @waiting.count(block => @is_ready(block))
+  expect @waiting[..served].all(block => @is_ready(block))
+  expect used > 0 or budget == 0 or served == @waiting.size
+  used
+}
+
+fn Trial.take_any_step(edit self, max_budget: Int) {
+  before = copy @stage
+  block = @rng.choice(before.blocks()) else return @allocate(@rng.between(0, 30))
+  match @rng.below(16) {
+    0..=3 => @allocate(@rng.between(0, 30))
+    4..=5 => @stage.free(block)
+    6 => @resize(block, @rng.between(0, @share(block)))
+    7 => @resize(block, @size(block) + @rng.between(0, 10))
+    8 => @set_room(block, @rng.between(0, @share(block)))
+    9..=10 => @set_room(block, @share(block) + @rng.between(@spare() / 2, @spare() + 1))
+    else => @tick(@rng.between(0, max_budget))
+  }
+
+  @waiting = @waiting.filter(waiter => @stage.blocks().has(waiter) and not @is_ready(waiter))
+  expect @stage.heap.spare_bytes() == @spare() >= 0
+  for kept in before.blocks().filter(other => @stage.blocks().has(other)) {
+    expect min(before.heap.ready_room(kept), @share(kept))
+      <= @stage.heap.ready_room(kept)
+      <= @share(kept)
+  }
+}
+
+test "rooms keep their rules through any mix of calls, and ticks then make them all ready" (
+  seed: u32,
+) {
+  var trial = Trial.new(seed)
+  max_budget = [1, 6, 40, 500][trial.rng.below(4)]
+  for _ in 0..200 { trial.take_any_step(max_budget) }
+  while trial.tick(max_budget + 6) > 0 {}
+  expect trial.stage.blocks().all(block => trial.is_ready(block))
+}
+
+// Every block has at least two bytes, so that a tick of 1 can't hide its shift.
+test "if nothing else changes, a request shifts no block twice, or for too much" (seed: u32) {
+  var rng = random.new(seed)
+  largest = [4, 12, 40][rng.below(3)]
+  sizes = List.filled_by(rng.between(2, 14), at => {
+    if at > 0 and rng.below(5) < 2 { -rng.between(1, largest) } else { rng.between(2, largest) }
+  })
+
+  var stage = Stage.of(sizes, capacity: sizes.sum(size => size.abs())), shifted = List<Block>()
+  _ = stage.allocate(0)
+  waiter = rng.choice(stage.blocks()) else panic("there's a block")
+  room = stage.heap.size_of(waiter) + rng.between(0, stage.heap.spare_bytes())
+  stage.set_room(waiter, room)
+
+  var moving = List<Block>(), has_ticked = false
+  loop {
+    for block in stage.moving().filter(now => not moving.has(now)) {
+      expect not shifted.has(block)
+      shifted.push(block)
+      expect forecast(stage.heap, block) + Int(has_ticked)
+        <= 2 * if block == waiter { room } else { stage.heap.size_of(block) }
+    }
+
+    moving = stage.moving()
+    if stage.tick(1) == 0 { break }
+    has_ticked = true
+  }
+
+  expect stage.heap.ready_room(waiter) == room
+}
