@@ -545,6 +545,7 @@ fn LiveHeap.make_room(edit self) -> Bool {
         @drop_unused_room(slot)
         @start_move(slot, home, deadline: none)
       }
+      :start_over => {}
     }
   }
 

@@ -5,7 +5,7 @@
 
 import ./holes { Span, nowhere }
 
-pub type Edge = start | end
+type Edge = start | end
 
 const nil = u32.max_value()
 
@@ -52,7 +52,12 @@ pub fn Directory.note(edit self, slot: u32, home: Span) {
 
 pub data Resident { slot: u32, home: Span }
 
-pub fn Directory.find(self, edge: Edge, address: Int) -> Resident? {
+// The block whose home touches a span, on one side.
+pub fn Directory.beside(self, span: Span, is_above: Bool) -> Resident? {
+  if is_above { @find(:start, span.end) } else { @find(:end, span.start) }
+}
+
+fn Directory.find(self, edge: Edge, address: Int) -> Resident? {
   var slot = @entries[@bucket(address)].first[Int(edge)]
   while slot != nil {
     home = @entries[slot].home

@@ -17,6 +17,11 @@ pub const nowhere = Span { start: 0, end: 0 }
 // Whether two spans have an address in common.
 pub fn Span.meets(self, other: Span) -> Bool { max(@start, other.start) < min(@end, other.end) }
 
+// The shortest span that has both.
+pub fn Span.hull(self, other: Span) -> Span {
+  Span { start: min(@start, other.start), end: max(@end, other.end) }
+}
+
 // Whether this many addresses in a row are all outside the fence.
 pub spec fn is_clear(start: Int, size: Int, fence: Span) -> Bool {
   max(start, fence.start) >= min(start + size, fence.end)

@@ -3,6 +3,8 @@
 // Holes are gathered by a *sweep*: a gap sets off from the farthest of them toward the block that
 // waits. Each block in its way is shifted across it, once, and it takes in each hole that it meets.
 
+import ./directory { Directory }
+import ./eviction { Refuges, eviction }
 import ./holes { Holes, Span }
 
 // The block whose request is being served. Its home is shorter than its room.
@@ -29,10 +31,10 @@ pub fn Goal.limit(self, home: Span, room: Int) -> Int {
   if self == :new_home { room } else { room - home.size() }
 }
 
-// The cost is roughly the budget that it will take.
-pub data Plan { start: Int, goal: Goal, cost: Int }
+// The cost is roughly the budget that it will take. With refuges, the blocks in the way go there.
+pub data Plan { start: Int, goal: Goal, cost: Int, refuges: Refuges? = none }
 
-pub fn cheaper(first: Plan?, second: Plan?) -> Plan? {
+fn cheaper(first: Plan?, second: Plan?) -> Plan? {
   if first is some(a) and second is some(b) and b.cost < a.cost {
     second
   } else {
@@ -71,6 +73,25 @@ pub fn Planner.choose_from_below(edit self, holes: Holes, waiter: Waiter) -> Pla
   if to_join(below(@listed(), waiter), waiter) is some(plan) { return plan }
   @list_all(holes)
   to_join(below(@listed(), waiter), waiter)
+}
+
+// A plan that evicts the waiter's neighbors, if that's cheaper than the given one.
+pub fn or_eviction(plan: Plan?, holes: Holes, directory: Directory, waiter: Waiter) -> Plan? {
+  if waiter.home.size() == 0 { return plan }
+  var best = plan
+  for is_above in [true, false] {
+    max_bytes = best?.cost else Int.max_value()
+    found = eviction(holes, directory, waiter.home, waiter.room, is_above, max_bytes) else continue
+    stays = found.cleared.end - waiter.home.start >= waiter.room
+    best = cheaper(best, Plan {
+      start: if is_above { found.cleared.end } else { found.cleared.start },
+      goal: :join,
+      cost: found.bytes + if stays { 0 } else { 2 * waiter.size },
+      refuges: Refuges { cleared: found.cleared },
+    })
+  }
+
+  best
 }
 
 fn Planner.list_around(edit self, holes: Holes, address: Int) {

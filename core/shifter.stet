@@ -4,9 +4,10 @@
 // move like any other, so a mistake here can't lose a byte.
 
 import ./directory { Directory }
+import ./eviction { Refuges }
 import ./holes { Holes, Span, nowhere }
 import ./placement { stretch_around }
-import ./plan { Goal, Planner, Waiter }
+import ./plan { Goal, Planner, Waiter, or_eviction }
 import ./queue { Queue }
 
 pub type Step =
@@ -14,10 +15,13 @@ pub type Step =
   | shift(u32, Span)
   // Gives the waiter a larger home, which has a part of what it lacks.
   | grow(Span)
+  // Nothing yet, since the plan has come to nothing and the next step will make another.
+  | start_over
 
 type Sweep {
   gap: Span,  // Where the free bytes will be once the latest shift is over.
   goal: Goal,
+  refuges: Refuges?,
   is_rising: Bool,
   shortfall: Int,            // The waiter's, when this was planned.
   is_held_up: Bool = false,  // Whether the next block couldn't be shifted yet.
@@ -103,7 +107,7 @@ fn Shifter.keep_up(edit self, slot: u32, home: Span, room: Int) {
 fn Shifter.adjust_sweep(edit self, home: Span, room: Int) {
   edit sweep = @sweep else return
   sweep.gap = leading_part(sweep.gap, sweep.goal.limit(home, room), sweep.is_rising)
-  if home.meets(sweep.gap) { @sweep = none }
+  if home.meets(sweep.fence()) { @sweep = none }
 }
 
 // `home_of` is none for a slot that has never been used.
@@ -125,33 +129,42 @@ pub fn Shifter.next_step(
   edit sweep = try @sweep
 
   is_rising = sweep.gap.end <= waiter.home.start
-  gap = leading_part(
-    stretch_around(holes, sweep.gap),
-    sweep.goal.limit(waiter.home, waiter.room),
-    is_rising,
-  )
+  limit = sweep.goal.limit(waiter.home, waiter.room)
+  gap = leading_part(stretch_around(holes, sweep.gap), limit, is_rising)
   sweep = Sweep { ..sweep, gap, is_rising, is_held_up: false }
   if gap.end == waiter.home.start or gap.start == waiter.home.end {
     @is_next_from_below = sweep.goal == :join_in_part
     @sweep = none
-    return :grow(hull(gap, waiter.home))
+    return :grow(gap.hull(waiter.home))
   }
 
-  next = try if is_rising {
-    @directory.find(:start, gap.end)
-  } else {
-    @directory.find(:end, gap.start)
-  }
-
-  if not is_settled(next.slot) {
+  next = @directory.beside(gap, is_above: is_rising)
+  if next is some(block) and is_settled(block.slot) {
+    if sweep.pass(holes, block.home, limit) is some(home) { return :shift(block.slot, home) }
+  } else if next is not none or gap.size() > 0 {
     sweep.is_held_up = true
     return none
   }
 
+  // An eviction starts with no gap. Since then, its first block has grown or has lost its refuge.
+  @sweep = none
+  :start_over
+}
+
+// Takes the gap past a block, and returns the block's new home.
+fn Sweep.pass(edit self, holes: Holes, block: Span, limit: Int) -> Span? {
+  both = @gap.hull(block)
+  if edit @refuges is some(refuges)
+      and refuges.place_for(holes, block.size()) is some(home)
+      and not home.meets(@gap) {
+    @gap = leading_part(both, limit, @is_rising)
+    return home
+  }
+
   // The block and the gap trade places.
-  both = hull(gap, next.home)
-  sweep.gap = leading_part(both, gap.size(), is_rising)
-  :shift(next.slot, leading_part(both, next.home.size(), not is_rising))
+  if @gap.size() == 0 { return none }
+  @gap = leading_part(both, @gap.size(), @is_rising)
+  leading_part(both, block.size(), not @is_rising)
 }
 
 // A waiter that has come to need less may find it nearer. A sweep only gives way to one that's
@@ -164,10 +177,13 @@ fn Shifter.replan(edit self, holes: Holes, waiter: Waiter) {
 
   @steps_left -= steps_for_a_plan
   from_below = if @is_next_from_below { @planner.choose_from_below(holes, waiter) } else { none }
-  plan = from_below else @planner.choose(holes, waiter) else return
+  plan = from_below
+    else or_eviction(@planner.choose(holes, waiter), holes, @directory, waiter)
+    else return
   fresh = Sweep {
     gap: Span.at(plan.start, 0),
     goal: plan.goal,
+    refuges: plan.refuges,
     is_rising: plan.start <= waiter.home.start,
     shortfall: waiter.shortfall(),
   }
@@ -183,8 +199,4 @@ fn Shifter.replan(edit self, holes: Holes, waiter: Waiter) {
 fn leading_part(span: Span, size: Int, is_rising: Bool) -> Span {
   kept = min(size, span.size())
   Span.at(if is_rising { span.end - kept } else { span.start }, kept)
-}
-
-fn hull(a: Span, b: Span) -> Span {
-  Span { start: min(a.start, b.start), end: max(a.end, b.end) }
 }

@@ -95,3 +95,22 @@ test "blocks that keep arriving in the gap's way don't hold it up for ever" {
 
   expect stage.heap.ready_room(a) == 130
 }
+
+test "a request is still served if a neighbor that was to be evicted grows, or loses its hole" {
+  var stage = Stage.of([-1, 9, 100, -10, 1, 699, -10, 70, -5, 45, -5, 45])
+  a = stage.blocks()[1]
+
+  // A block arrives beside the waiter in the very tick that plans to evict it.
+  visitor = stage.allocate(1)
+  stage.resize(visitor, 10)
+  stage.set_room(a, 110)
+  expect stage.tick(100) == 1
+  if each(true, false) {
+    stage.free(stage.blocks()[2])
+    stage.resize(visitor, 11)
+  } else {
+    _ = stage.allocate(10)
+  }
+
+  stage.tick_until_ready(a, 110, budget: 100)
+}

@@ -122,3 +122,16 @@ test "once a request is withdrawn, no new shift begins for it" {
   while stage.tick(10) > 0 { expect stage.moving().all(block => begun.has(block)) }
   expect stage.moving().is_empty()
 }
+
+test "neighbors go to holes that are far away, and the blocks in between stay" {
+  crowd = List.filled(20, 40)
+  sizes = [100, 10, 20].list() + crowd + [-10, 20, -10, 10, -20, 1, -10]
+  is_mirrored = each(false, true)
+  var stage = Stage.of(if is_mirrored { sizes.reversed() } else { sizes }, capacity: 1011)
+  a = stage.blocks().first_where(block => stage.heap.size_of(block) == 100) else panic("it's there")
+  stage.set_room(a, 130)
+
+  // With the neighbors below it, the block has to slide down too.
+  expect stage.settle(7) <= if is_mirrored { 30 + 2 * 130 } else { 30 }
+  expect stage.heap.ready_room(a) == 130
+}
