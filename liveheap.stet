@@ -476,6 +476,15 @@ pub fn LiveHeap.tick(edit self, budget: Size) -> ignorable Int {
     none
   })
 
+  if used < budget {
+    @shifter.note_idle()
+  } else if used > 0
+      and @shifter.is_overtaken(used, @holes.capacity)
+      and @schedule.most_urgent() is some(job)
+      and not job.has_deadline {
+    _ = @make_room()
+  }
+
   while used < budget and @shifter.take_step(has_copied: used > 0) {
     if not @make_room() { break }
     used += @carry_on(budget - used)

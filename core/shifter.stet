@@ -58,6 +58,7 @@ pub type Shifter {
   sweep: Sweep? = none,
   is_next_from_below: Bool = false,
   steps_left: Int = 0,
+  busy_for: Int = 0,  // The budget that's been used since a request last found no block moving.
 }
 
 pub fn Shifter.new(slots: Size) -> Shifter {
@@ -73,6 +74,16 @@ pub fn Shifter.first(self) -> u32? {
 pub fn Shifter.take_step(edit self, has_copied: Bool) -> Bool {
   @steps_left -= 1
   @steps_left + (if has_copied { 0 } else { extra_steps_before_copying }) >= 0
+}
+
+// A step usually waits until no block is moving, when the holes are at their best.
+pub fn Shifter.note_idle(edit self) { @busy_for = 0 }
+
+// But the shifts of new requests that are ready at once could keep some block moving for ever. No
+// moves take more than twice the capacity, so after that much a step may join the back of the line.
+pub fn Shifter.is_overtaken(edit self, used: Int, capacity: Int) -> Bool {
+  if @busy_for <= 2 * capacity { @busy_for += used }
+  @busy_for > 2 * capacity
 }
 
 // The memory that's been cleared for the first waiter, or soon will be. No other block may take it.
@@ -100,6 +111,7 @@ fn Shifter.keep_up(edit self, slot: u32, home: Span, room: Int) {
   } else {
     @queue.leave(slot)
     if is_first { (@sweep, @is_next_from_below) = (none, false) }
+    if @first() is none { @note_idle() }
   }
 }
 
@@ -125,6 +137,7 @@ pub fn Shifter.next_step(
   is_settled: fn(u32) -> Bool,
 ) -> Step? {
   if not @directory.is_complete() { return none }
+  if @sweep is some(begun) and not is_free(holes, begun.gap) { return none }
   @replan(holes, waiter)
   edit sweep = try @sweep
 
@@ -179,6 +192,8 @@ fn Shifter.replan(edit self, holes: Holes, waiter: Waiter) {
   from_below = if @is_next_from_below { @planner.choose_from_below(holes, waiter) } else { none }
   plan = from_below
     else or_eviction(@planner.choose(holes, waiter), holes, @directory, waiter)
+    // Blocks that are moving hold two places, so too few bytes may be free. Any will be a start.
+    else @planner.choose(holes, Waiter { ..waiter, room: waiter.home.size() + 1 })
     else return
   fresh = Sweep {
     gap: Span.at(plan.start, 0),
@@ -193,6 +208,10 @@ fn Shifter.replan(edit self, holes: Holes, waiter: Waiter) {
   }
 
   @sweep = fresh
+}
+
+fn is_free(holes: Holes, span: Span) -> Bool {
+  span.size() == 0 or holes.hole_at(span.start) is some(hole) and span.end <= hole.end
 }
 
 // At most `size` bytes from the end of a span that's nearer the waiter.

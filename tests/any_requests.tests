@@ -5,17 +5,19 @@ import liveheap { Block, LiveHeap, Refusal }
 import random
 import ./stage { Stage }
 
-const capacity = 200
-
 type Trial {
   stage: Stage,
+  capacity: Size,
   rng: random.Rng,
   rooms: List<(Block, Int)> = [],
   waiting: List<Block> = [],
 }
 
+// A tiny heap can stay busy for long enough that a request stops waiting for the moves to end.
 fn Trial.new(seed: u32) -> Trial {
-  Trial { stage: Stage { heap: LiveHeap.new(capacity, max_blocks: 16) }, rng: random.new(seed) }
+  var rng = random.new(seed)
+  capacity = [20, 200][rng.below(2)]
+  Trial { stage: Stage { heap: LiveHeap.new(capacity, max_blocks: 16) }, capacity, rng }
 }
 
 fn Trial.room(self, block: Block) -> Int { @rooms.last_where(set => set.0 == block)?.1 else 0 }
@@ -24,7 +26,7 @@ fn Trial.size(self, block: Block) -> Int { @stage.heap.size_of(block) }
 
 fn Trial.share(self, block: Block) -> Int { max(@size(block), @room(block)) }
 
-fn Trial.spare(self) -> Int { capacity - @stage.blocks().sum(block => @share(block)) }
+fn Trial.spare(self) -> Int { @capacity - @stage.blocks().sum(block => @share(block)) }
 
 fn Trial.is_ready(self, block: Block) -> Bool { @stage.heap.ready_room(block) == @share(block) }
 
@@ -105,9 +107,9 @@ fn Trial.tick(edit self, budget: Size) -> ignorable Int {
 
 fn Trial.take_any_step(edit self, max_budget: Int) {
   before = copy @stage
-  block = @rng.choice(before.blocks()) else return @allocate(@rng.between(0, 30))
+  block = @rng.choice(before.blocks()) else return @allocate(@rng.between(0, @capacity / 6))
   match @rng.below(16) {
-    0..=3 => @allocate(@rng.between(0, 30))
+    0..=3 => @allocate(@rng.between(0, @capacity / 6))
     4..=5 => @stage.free(block)
     6 => @resize(block, @rng.between(0, @share(block)))
     7 => @resize(block, @size(block) + @rng.between(0, 10))

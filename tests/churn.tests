@@ -114,3 +114,19 @@ test "a request is still served if a neighbor that was to be evicted grows, or l
 
   stage.tick_until_ready(a, 110, budget: 100)
 }
+
+// Each new block's room is ready at once, and its shift takes more than a tick's budget.
+test "blocks that keep being shifted for rooms of their own don't hold a request up for ever" {
+  spare = each(11, 60)
+  var stage = Stage.of([100, 20, -30, 20, 1, -spare, 1, -9], capacity: 181 + spare)
+  a = stage.blocks()[0]
+  stage.set_room(a, 130 + spare - 1)
+  for _ in 0..400 {
+    visitors = [8, 1].filter_map(size => stage.allocate(size) catch :no_room { none })
+    if visitors.first() is some(visitor) { stage.set_room(visitor, 9) }
+    stage.tick(4)
+    for visitor in visitors { stage.free(visitor) }
+  }
+
+  expect stage.heap.ready_room(a) == 130 + spare - 1
+}
