@@ -21,10 +21,20 @@ pub fn Directory.new(slots: Size) -> Directory {
 
 pub fn Directory.is_complete(self) -> Bool { @reached == @entries.size }
 
-// Fills in the next few slots. `home_of` is none for a slot if neither it nor a later one is in
-// use.
+// A directory that fits in the cache is quick enough to be filled in by one tick, as a rule.
+pub fn Directory.blocks_for_a_tick(self) -> Size {
+  if @entries.size <= 1 << 15 { 13_000 } else { 2000 }
+}
+
+// A slot with an empty home takes this many times less to fill in.
+const effort_for_a_home = 4
+
+// Fills in the slots of about `count` more blocks. `home_of` is none for a slot if neither it nor a
+// later one is in use.
 pub fn Directory.catch_up(edit self, count: Size, home_of: fn(Int) -> Span?) {
-  for slot in @reached..min(@reached + count, @entries.size) {
+  var effort = 0
+  while @reached < @entries.size and effort < count * effort_for_a_home {
+    slot = @reached
     home = home_of(slot) else {
       @reached = @entries.size
       return
@@ -32,6 +42,7 @@ pub fn Directory.catch_up(edit self, count: Size, home_of: fn(Int) -> Span?) {
 
     @reached += 1
     @note(u32(slot), home)
+    effort += if home.size() > 0 { effort_for_a_home } else { 1 }
   }
 }
 

@@ -42,37 +42,47 @@ fn cheaper(first: Plan?, second: Plan?) -> Plan? {
   }
 }
 
-// How many holes on each side of an address are looked at, before the whole heap is.
+// How many holes on each side of an address are looked at first, and how many at most. The limit
+// keeps a tick from pausing in a heap of any size.
 const nearby = 128
+const in_sight = 4096
 
 // It only has somewhere to list the holes.
 pub type Planner { spans: List<Span>, count: Int = 0 }
 
 pub fn Planner.new(max_blocks: Size) -> Planner {
-  holes = max_blocks + 1
-
   // The filler isn't all zeros, so the list's pages are touched now and not in a later call.
-  Planner { spans: List.filled(holes + min(holes, nearby), Span.at(1, 0)) }
+  Planner { spans: List.filled(2 * min(max_blocks + 1, in_sight), Span.at(1, 0)) }
 }
 
-// The cheapest plan among the holes that are near the waiter or the largest hole, or else among
-// them all. It's none if too few bytes are free.
+// The cheapest plan among the holes around the waiter or the largest hole. If those have too few
+// bytes, it's to sweep from the end of the heap. It's none if there are no holes.
 pub fn Planner.choose(edit self, holes: Holes, waiter: Waiter) -> Plan? {
   largest = try holes.roomy_fit(1, wanted: holes.capacity)
-  @list_around(holes, largest.start)
-  by_largest = to_new_home(@listed(), waiter)
-  @list_around(holes, waiter.home.start)
-  if cheaper(among(@listed(), waiter), by_largest) is some(plan) { return plan }
-  @list_all(holes)
-  among(@listed(), waiter)
+  for reach in [nearby, in_sight] {
+    @list_around(holes, largest.start, reach)
+    by_largest = to_new_home(@listed(), waiter)
+    @list_around(holes, waiter.home.start, reach)
+    if cheaper(among(@listed(), waiter), by_largest) is some(plan) { return plan }
+  }
+
+  @list_around(holes, holes.capacity, 1)
+  last = @spans[0]
+  if last.start >= waiter.home.end {
+    Plan { start: last.start, goal: :join_in_part, cost: 2 * holes.capacity }
+  } else {
+    Plan { start: (try holes.roomy_fit(1, wanted: 1)).end, goal: :join, cost: holes.capacity }
+  }
 }
 
 // The plan that follows one to `join_in_part`. It leaves alone the blocks that have been shifted.
 pub fn Planner.choose_from_below(edit self, holes: Holes, waiter: Waiter) -> Plan? {
-  @list_around(holes, waiter.home.start)
-  if to_join(below(@listed(), waiter), waiter) is some(plan) { return plan }
-  @list_all(holes)
-  to_join(below(@listed(), waiter), waiter)
+  for reach in [nearby, in_sight] {
+    @list_around(holes, waiter.home.start, reach)
+    if to_join(below(@listed(), waiter), waiter) is some(plan) { return plan }
+  }
+
+  none
 }
 
 // A plan that evicts the waiter's neighbors, if that's cheaper than the given one.
@@ -94,12 +104,10 @@ pub fn or_eviction(plan: Plan?, holes: Holes, directory: Directory, waiter: Wait
   best
 }
 
-fn Planner.list_around(edit self, holes: Holes, address: Int) {
-  few = min(2 * nearby, @spans.size)
-  @count = holes.list_around(address, edit @spans[..few])
+fn Planner.list_around(edit self, holes: Holes, address: Int, reach: Int) {
+  most = min(2 * reach, @spans.size)
+  @count = holes.list_around(address, edit @spans[..most])
 }
-
-fn Planner.list_all(edit self, holes: Holes) { @count = holes.list_around(0, edit @spans) }
 
 fn Planner.listed(self) -> [Span] { @spans[..@count] }
 

@@ -34,8 +34,14 @@ test "a waiter that's small or empty goes where holes are close together" {
   expect plan_for("...aaaa..b..cc", room: 4) == Plan { start: 9, goal: :new_home, cost: 1 }
 }
 
-test "holes that are far away are found, and there's no plan without enough of them" {
+test "holes that are far away are found" {
   text = "W" + "a.".repeat(1000)
-  expect plan_for(text, room: 1001) == Plan { start: 2000, goal: :join, cost: 2000 }
-  expect plan_for(text, room: 1002) is none and plan_for("Wa", room: 2) is none
+  expect plan_for(text, room: 901) == Plan { start: 1800, goal: :join, cost: 1800 }
+}
+
+test "if the holes in sight aren't enough, the sweep comes from the end of the heap" {
+  crowd = "a.".repeat(9000)
+  expect plan_for("W" + crowd, room: 8500)?.start == 18_000
+  expect plan_for(crowd + "W", room: 8500)?.start == 2
+  expect plan_for("Wa", room: 2) is none
 }

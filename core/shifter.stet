@@ -45,10 +45,8 @@ fn Sweep.distance_to(self, home: Span) -> Int { max(home.start - @gap.end, @gap.
 // those are quick, and a caller is likely to take a tick that uses nothing for the last.
 const steps_in_any_tick = 24
 const budget_for_a_step = 2048
-const steps_for_a_plan = 8
+const steps_for_a_plan = 16
 const extra_steps_before_copying = 1000
-
-const slots_filled_in_by_a_tick = 12_000
 
 pub type Shifter {
   queue: Queue,
@@ -125,7 +123,7 @@ fn Shifter.adjust_sweep(edit self, home: Span, room: Int) {
 // `home_of` is none for a slot that has never been used.
 pub fn Shifter.begin_tick(edit self, budget: Size, home_of: fn(Int) -> Span?) {
   @steps_left = steps_in_any_tick + budget / budget_for_a_step
-  @directory.catch_up(slots_filled_in_by_a_tick, home_of)
+  @directory.catch_up(@directory.blocks_for_a_tick(), home_of)
 }
 
 // The next step for a waiter that no resize could give its room, or none if it has to wait for
@@ -189,12 +187,12 @@ fn Shifter.replan(edit self, holes: Holes, waiter: Waiter) {
   }
 
   @steps_left -= steps_for_a_plan
-  from_below = if @is_next_from_below { @planner.choose_from_below(holes, waiter) } else { none }
-  plan = from_below
-    else or_eviction(@planner.choose(holes, waiter), holes, @directory, waiter)
-    // Blocks that are moving hold two places, so too few bytes may be free. Any will be a start.
-    else @planner.choose(holes, Waiter { ..waiter, room: waiter.home.size() + 1 })
-    else return
+  plan = if @is_next_from_below {
+    @planner.choose_from_below(holes, waiter) else @planner.choose(holes, waiter) else return
+  } else {
+    or_eviction(@planner.choose(holes, waiter), holes, @directory, waiter) else return
+  }
+
   fresh = Sweep {
     gap: Span.at(plan.start, 0),
     goal: plan.goal,

@@ -1,5 +1,6 @@
 // Making room for a request that has to wait.
 
+import liveheap { LiveHeap }
 import ./stage { Stage }
 
 // Case 1.
@@ -134,4 +135,22 @@ test "neighbors go to holes that are far away, and the blocks in between stay" {
   // With the neighbors below it, the block has to slide down too.
   expect stage.settle(7) <= if is_mirrored { 30 + 2 * 130 } else { 30 }
   expect stage.heap.ready_room(a) == 130
+}
+
+// There are more holes than a plan looks at, and more blocks than one tick puts in the directory.
+test "every spare byte of a heap with very many blocks can be gathered, by shifting each block once" {
+  count = 40_000
+  var heap = LiveHeap.new(count, max_blocks: count), used = 0
+  blocks = List.filled_by(count, _ => heap.allocate(1))
+  for at, block in blocks {
+    if at % 2 == 0 { heap.write(block, 0, [u8.wrap(at / 2)]) } else { heap.free(block) }
+  }
+
+  waiter = blocks[each(0, count / 2, count - 2)]
+  heap.set_room(waiter, count / 2 + 1)
+  for _ in 0..400 { used += heap.tick(1 << 17) }
+  expect heap.ready_room(waiter) == count / 2 + 1 and used <= count / 2 + 2
+  for at in 0..count by 2 {
+    expect heap.view(blocks[at]) is some(bytes) and bytes == [u8.wrap(at / 2)]
+  }
 }
