@@ -154,6 +154,7 @@ pub simd fn Tree.first_fit(self, size: Int) -> Position {
   proved require @is_valid()
   claim @has_position(result) and result.at >= 0 and 0 <= @index_of(result) < @holes.size
   claim @holes[@index_of(result)].end - @holes[@index_of(result)].start >= size
+  claim @are_small(0, @index_of(result), size)
 
   @first_fit_under(@root, W.from_int(size))
 }
@@ -162,18 +163,36 @@ pub simd fn Tree.first_fit(self, size: Int) -> Position {
 pub simd fn Tree.next_fit(self, hole: Position, size: Int) -> Position? {
   require 0 < size <= @largest
   proved require @is_valid() and @has_position(hole)
+  claim if result is some(next) {
+    @has_position(next)
+      and next.at >= 0
+      and @index_of(hole) < @index_of(next) < @holes.size
+      and @holes.get(@index_of(next)) is some(it)
+      and it.end - it.start >= size
+  } else {
+    @are_small(@index_of(hole) + 1, @holes.size, size)
+  }
 
   key = W.from_int(size)
   var id = hole.leaf, at = hole.at
   loop {
+    invariant @is_used(id) and -1 <= at < @headers[id].count
+    invariant @index_of(hole) < @first_under(id, at + 1)
+      and @are_small(@index_of(hole) + 1, @first_under(id, at + 1), size)
+
     if @nodes[id].next_at_least(at, key) is some(next) {
+      proof entries_are_in_order(self, id, at + 1, next)
       if @is_leaf(id) { return Position { leaf: id, at: next } }
+      proof child_is_right(self, id, next)
       return @first_fit_under(@descend(id, next), key)
     }
 
+    proof skipping_misses_nothing(self, id, at + 1, width, size)
+    proof entries_are_in_order(self, id, at + 1, width)
     if id == @root { return none }
     parent = @headers[id].parent
     at = @place_in(parent, id)
+    proof child_is_right(self, parent, at)
     id = parent
   }
 }
@@ -184,6 +203,8 @@ pub fn Tree.list_from(self, first: Position, edit out: [Span]) -> Int {
 
   var hole = first, count = 0
   loop {
+    invariant @has_position(hole)
+
     for at in max(hole.at, 0)..@count(hole.leaf) {
       if count == out.size { return count }
       node = @nodes[hole.leaf]
@@ -197,12 +218,27 @@ pub fn Tree.list_from(self, first: Position, edit out: [Span]) -> Int {
 }
 
 inline fn Tree.first_fit_under(self, top: NodeId, key: W) -> Position {
+  proved require @is_valid()
+    and @is_used(top)
+    and @nodes[top].largest() >= key
+    and key.to_number() > 0
+  claim @has_position(result) and result.at >= 0 and 0 <= @index_of(result) < @holes.size
+  claim @holes[@index_of(result)].end - @holes[@index_of(result)].start >= key.to_number()
+  claim @extents[top].from <= @index_of(result)
+    and @are_small(@extents[top].from, @index_of(result), key.to_number())
+
   var id = top
   loop {
     invariant @is_used(id) and @nodes[id].largest() >= key
+    invariant @extents[top].from <= @extents[id].from
+      and @are_small(@extents[top].from, @extents[id].from, key.to_number())
 
     at = @nodes[id].first_at_least(key)
+    proof entries_are_right(self, id)
+    proof entries_are_in_order(self, id, 0, at)
+    proof skipping_misses_nothing(self, id, 0, at, key.to_number())
     if @is_leaf(id) { return Position { leaf: id, at } }
+    proof child_is_right(self, id, at)
     id = @descend(id, at)
   }
 }
@@ -296,11 +332,19 @@ inline fn Node.count_up_to<W: Word>(self, key: W) -> Int {
 inline fn Node.first_at_least<W: Word>(self, size: W) -> Int {
   proved require any at in 0..width { @sizes[at] >= size }
   claim 0 <= result < width and @sizes[result] >= size
+  claim every at in 0..result { @sizes[at] < size }
 
   masks.bitmask_x32(lane => @sizes[lane] >= size).trailing_zeros()
 }
 
 inline fn Node.next_at_least<W: Word>(self, after: Int, size: W) -> Int? {
+  require after >= -1
+  claim if result is some(at) {
+    after < at < width and @sizes[at] >= size
+  } else {
+    every at in after + 1..width { @sizes[at] < size }
+  }
+
   for at in after + 1..width {
     if @sizes[at] >= size { return at }
   }

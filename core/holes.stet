@@ -99,6 +99,10 @@ pub spec fn Holes.has_room_for(self, size: Int) -> Bool {
 }
 
 pub spec fn Holes.has_room_outside(self, size: Int, fence: Span) -> Bool {
+  opaque
+
+  claim if result { @has_room_for(size) }
+
   any start in 0..@capacity { @has_run(start, size) and is_clear(start, size, fence) }
 }
 
@@ -164,7 +168,15 @@ pub fn Holes.roomy_fit(self, size: Int, wanted: Int) -> Span? {
 // The first hole that has `size` bytes once the fence is cut out of the holes.
 pub fn Holes.fit_outside(self, size: Int, fence: Span) -> Span? {
   require size > 0
+  claim if result is some(hole) {
+    hole.end - hole.start >= size
+      and @has_all(hole)
+      and is_clear(hole.start, hole.end - hole.start, fence)
+  } else {
+    not @has_room_outside(size, fence)
+  }
 
+  proof room_outside_is_in_one_hole(self, size, fence)
   match @tree {
     :narrow(tree) => fit_outside(tree, size, fence, @capacity)
     :wide(tree) => fit_outside(tree, size, fence, @capacity)
@@ -278,7 +290,16 @@ fn roomy_fit<W: Word>(tree: Tree<W>, size: Int, wanted: Int) -> Span? {
 
 fn fit_outside<W: Word>(tree: Tree<W>, size: Int, fence: Span, capacity: Int) -> Span? {
   proved require is_sound(tree) and size > 0 and capacity < W.beyond().to_number()
+  proved require every hole in tree.holes { hole.start <= capacity }
+  claim if result is some(part) {
+    part.end - part.start >= size
+      and is_clear(part.start, part.end - part.start, fence)
+      and any hole in tree.holes { hole.start <= part.start and part.end <= hole.end }
+  } else {
+    every hole in tree.holes { not fits_outside(hole, size, fence) }
+  }
 
+  proof largest_is_right(tree)
   if tree.largest < size { return none }
   first = span_of(tree, tree.first_fit(size))
   if not first.meets(fence) { return first }
@@ -295,6 +316,8 @@ fn list_around<W: Word>(tree: Tree<W>, address: Int, edit out: [Span]) -> Int {
 
   var first = tree.locate(address)
   for _ in 1..out.size / 2 {
+    invariant tree.has_position(first)
+
     if first.at < 0 or tree.start(first) == 0 { break }
     first = if first.at > 0 {
       Position { ..first, at: first.at - 1 }
@@ -422,6 +445,32 @@ proof fn room_is_in_one_hole(holes: Holes, size: Int) {
   if size > 0
       and range_list(0, holes.capacity).first_where(start => holes.has_run(start, size))
         is some(start) {
+    if holes.tree.spans().first_where(hole => hole.has(start)) is some(hole) {
+      prove not holes.has(hole.end)
+    }
+  }
+}
+
+spec fn fits_outside(hole: Span, size: Int, fence: Span) -> Bool {
+  hole.end - hole.start >= size
+    and (fence.end <= fence.start
+      or fence.start - hole.start >= size
+      or hole.end - fence.end >= size)
+}
+
+proof fn room_outside_is_in_one_hole(holes: Holes, size: Int, fence: Span) {
+  require size > 0
+  claim every hole in holes.tree.spans() { hole.start <= holes.capacity } by {
+    prove covers(holes.tree.spans(), hole.start)
+  }
+
+  claim if holes.has_room_outside(size, fence) {
+    any hole in holes.tree.spans() { fits_outside(hole, size, fence) }
+  }
+
+  if range_list(0, holes.capacity)
+        .first_where(start => holes.has_run(start, size) and is_clear(start, size, fence))
+      is some(start) {
     if holes.tree.spans().first_where(hole => hole.has(start)) is some(hole) {
       prove not holes.has(hole.end)
     }

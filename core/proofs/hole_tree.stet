@@ -418,6 +418,50 @@ proof fn entries_are_right<W: Word>(tree: Tree<W>, id: Int) {
   }
 }
 
+// Whether all of these holes have under `size` bytes.
+pub spec fn Tree.are_small(self, from: Int, to: Int, size: Int) -> Bool {
+  every at in max(from, 0)..min(to, @holes.size) { @holes[at].end - @holes[at].start < size }
+}
+
+// A child has just the holes that are under its entry.
+proof fn child_is_right<W: Word>(tree: Tree<W>, id: Int, at: Int) {
+  require tree.is_whole(stale: nil), tree.is_balanced(short: nil), tree.is_branch(id)
+  require 0 <= at < tree.headers[id].count
+
+  spec child = tree.children[id][at]
+  claim tree.is_used(child) and tree.nodes[id].sizes[at] == tree.nodes[child].largest()
+  claim tree.extents[child].from == tree.first_under(id, at)
+  claim tree.extents[child].to == tree.first_under(id, at + 1)
+
+  if at + 1 < tree.headers[id].count { prove tree.is_just_before(child, tree.children[id][at + 1]) }
+}
+
+proof fn entries_are_in_order<W: Word>(tree: Tree<W>, id: Int, from: Int, to: Int) {
+  require tree.is_whole(stale: nil), tree.is_balanced(short: nil), tree.is_used(id), 0 <= from <= to
+  decreases to
+  claim tree.first_under(id, from) <= tree.first_under(id, to)
+
+  entries_are_right(tree, id)
+  if from < to { entries_are_in_order(tree, id, from, to - 1) }
+}
+
+// A search that skips some entries misses no hole that's large enough.
+proof fn skipping_misses_nothing<W: Word>(tree: Tree<W>, id: Int, from: Int, to: Int, size: Int) {
+  require tree.is_whole(stale: nil), tree.is_balanced(short: nil), tree.is_used(id)
+  require 0 <= from <= to <= width
+  require every at in from..to { tree.nodes[id].sizes[at].to_number() < size }
+  decreases to
+  claim tree.are_small(tree.first_under(id, from), tree.first_under(id, to), size)
+
+  if from < to {
+    skipping_misses_nothing(tree, id, from, to - 1, size)
+    if id < tree.children.size and to <= tree.headers[id].count {
+      child_is_right(tree, id, to - 1)
+      node_is_right(tree, tree.children[id][to - 1])
+    }
+  }
+}
+
 // Whether two siblings have the entries that they had, in the same order, but shared out anew.
 spec fn Tree.has_shared(self, before: Tree<W>, lower: NodeId, upper: NodeId) -> Bool {
   require @has_shape(), before.has_shape(), @nodes.size == before.nodes.size
