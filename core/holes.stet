@@ -29,6 +29,13 @@ pub spec fn is_clear(start: Int, size: Int, fence: Span) -> Bool {
 
 // The larger of the parts that are left when the fence is cut out.
 pub fn Span.outside(self, fence: Span) -> Span {
+  claim if @start <= @end { @start <= result.start <= result.end <= @end }
+  claim every from in @start..@end {
+    every to in from..@end + 1 {
+      to - from <= result.end - result.start or not is_clear(from, to - from, fence)
+    }
+  }
+
   if not @meets(fence) { return self }
   below = Span { ..self, end: max(fence.start, @start) }
   above = Span { ..self, start: min(fence.end, @end) }
@@ -104,6 +111,14 @@ pub spec fn Holes.has_room_outside(self, size: Int, fence: Span) -> Bool {
   claim if result { @has_room_for(size) }
 
   any start in 0..@capacity { @has_run(start, size) and is_clear(start, size, fence) }
+}
+
+pub proof fn a_run_is_room(holes: Holes, start: Int, size: Int, fence: Span) {
+  claim if 0 <= start < holes.capacity
+      and holes.has_run(start, size)
+      and is_clear(start, size, fence) {
+    holes.has_room_outside(size, fence)
+  }
 }
 
 pub spec fn Holes.is_without(self, before: Holes, span: Span) -> Bool {

@@ -4,7 +4,7 @@
 
 part proofs/placement
 
-import ./holes { Holes, Span, is_clear }
+import ./holes { Holes, Span, a_run_is_room, is_clear }
 import ./layout { Layout, pieces_cover }
 import ./spread { Spread }
 
@@ -95,43 +95,46 @@ pub fn sliding_place(holes: Holes, layout: Layout, size: Size, fence: Span) -> S
   }
 
   proof pieces_cover(layout.pieces(), layout.spread, layout.spread.size())
-  var best = stretch_from(holes, layout, layout.home).outside(fence)
+  var best = stretch_from(holes, layout, layout.home, fence)
   for at, piece in layout.pieces() {
     // The best is all room, and no shorter than any stretch that has been measured.
     invariant layout.spread.has_room(holes, best.start, best.end)
-      and is_measured(layout.spread, holes, layout.home, best.end - best.start)
+      and is_measured(layout.spread, holes, layout.home, best.end - best.start, fence)
     invariant every earlier in layout.pieces()[..at] {
-      is_measured(layout.spread, holes, layout.outside_home(earlier), best.end - best.start)
+      is_measured(layout.spread, holes, layout.outside_home(earlier), best.end - best.start, fence)
     }
 
-    stretch = stretch_from(holes, layout, layout.outside_home(piece)).outside(fence)
+    stretch = stretch_from(holes, layout, layout.outside_home(piece), fence)
     if (stretch.size(), -stretch.start) > (best.size(), -best.start) { best = stretch }
   }
 
   if best.size() >= size { return Span.at(best.start, size) }
   prove every start in 0..holes.capacity {
-    holes.has_room_for(size) or not layout.spread.has_room(holes, start, start + size)
+    holes.has_room_outside(size, fence)
+      or not is_clear(start, size, fence)
+      or not layout.spread.has_room(holes, start, start + size)
   } by {
-    no_stretch_is_missed(layout, holes, best.end - best.start, start, size)
+    no_stretch_is_missed(layout, holes, best.end - best.start, fence, start, start, size)
+    a_run_is_room(holes, start, size, fence)
   }
 
   none
 }
 
 // Each stretch is measured once, from the first span that the block holds in it. From any other,
-// this is empty.
-fn stretch_from(holes: Holes, layout: Layout, held: Span) -> Span {
+// this is empty. Only its larger part outside the fence counts.
+fn stretch_from(holes: Holes, layout: Layout, held: Span, fence: Span) -> Span {
   proved require layout.is_valid()
     and layout.spread.is_reserved_in(holes)
     and held.start <= held.end
   proved require every address in held.start..held.end { layout.spread.holds(address) }
   claim result.start <= result.end and layout.spread.has_room(holes, result.start, result.end)
-  claim is_measured(layout.spread, holes, held, result.end - result.start)
+  claim is_measured(layout.spread, holes, held, result.end - result.start, fence)
 
   if held.size() == 0 { return Span.at(0, 0) }
   start = holes.hole_at(held.start - 1)?.start else held.start
   if layout.held_until(start - 1) is not none { return Span.at(0, 0) }
-  Span { start, end: held.end + room_from(holes, layout, held.end, Int.max_value()) }
+  Span { start, end: held.end + room_from(holes, layout, held.end, Int.max_value()) }.outside(fence)
 }
 
 // How much room there is in a row from an address on. It stops counting once there's enough.

@@ -80,6 +80,11 @@ pub spec fn Schedule.wait_of(self, slot: Int) -> Int {
   if @work_of(slot) > 0 { @finish[slot] - @done } else { 0 }
 }
 
+// Whether the other slots' jobs will end just when they would have.
+pub spec fn Schedule.keeps_waits(self, before: Schedule, slot: Int) -> Bool {
+  every other in 0..@by_slot.size { other == slot or @wait_of(other) == before.wait_of(other) }
+}
+
 // A job that has an earlier deadline ends before one that has a later deadline gets any work done.
 pub proof fn earlier_deadlines_end_first(schedule: Schedule) {
   claim every first, a in schedule.by_slot {
@@ -130,6 +135,11 @@ pub fn Schedule.put(edit self, job: Job) {
 
   claim @by_slot == (old @by_slot).with_item_at(job.slot, Job { ..earlier, work: job.work })
 
+  // A new job that has no deadline holds no other up.
+  claim if (old @by_slot)[job.slot] is none and not job.has_deadline {
+    @keeps_waits(old self, job.slot)
+  }
+
   if @position(job.slot) is some(at) {
     if @jobs[at].due() <= job.due() { return @set_work(at, job.work) }
     @remove_at(at)
@@ -141,6 +151,14 @@ pub fn Schedule.put(edit self, job: Job) {
 // Gives a slot's job this deadline, if it has a job and no earlier one.
 pub fn Schedule.hurry(edit self, slot: u32, deadline: Int) {
   require slot < @finish.size
+  claim if (old @by_slot)[slot] is some(was) {
+    @by_slot == (old @by_slot).with_item_at(
+      slot,
+      if was.due() <= deadline { was } else { Job { slot, deadline, work: was.work } },
+    )
+  } else {
+    identical(self, old self)
+  }
 
   at = @position(slot) else return
   @put(Job { slot, deadline, work: @jobs[at].work })
@@ -150,6 +168,7 @@ pub fn Schedule.hurry(edit self, slot: u32, deadline: Int) {
 pub fn Schedule.remove(edit self, slot: u32) {
   require slot < @finish.size
   claim @by_slot == (old @by_slot).with_item_at(slot, none)
+  claim if (old @by_slot)[slot] is none { identical(self, old self) }
 
   if @position(slot) is some(at) { @remove_at(at) }
 }
@@ -218,6 +237,7 @@ fn Schedule.set_work(edit self, at: Int, work: Int) {
 fn Schedule.insert(edit self, job: Job) {
   proved require job.work > 0 and job.slot < @finish.size and @by_slot[job.slot] is none
   claim @by_slot == (old @by_slot).with_item_at(job.slot, job)
+  claim job.has_deadline or @keeps_waits(old self, job.slot)
 
   at = @jobs[..@size].partition_point(other => other.due() > job.due())
   start = if at == @size { @done } else { @finish[@jobs[at].slot] }

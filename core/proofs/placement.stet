@@ -6,11 +6,15 @@ spec fn is_room(spread: Spread, holes: Holes, address: Int) -> Bool {
   holes.has(address) or spread.holds(address)
 }
 
-// No stretch of room in which the block's first span is this one is longer than `longest`.
-spec fn is_measured(spread: Spread, holes: Holes, held: Span, longest: Int) -> Bool {
+// No stretch of room in which the block's first span is this one has more than `longest` bytes in a
+// row outside the fence.
+spec fn is_measured(spread: Spread, holes: Holes, held: Span, longest: Int, fence: Span) -> Bool {
   held.start == held.end or every start in 0..held.start + 1 {
     if holes.has_run(start, held.start - start) and not is_room(spread, holes, start - 1) {
-      not spread.has_room(holes, start, max(start + longest, held.start) + 1)
+      every from in start..holes.capacity {
+        not is_clear(from, longest + 1, fence)
+          or not spread.has_room(holes, start, max(from + longest, held.start) + 1)
+      }
     }
   }
 }
@@ -23,11 +27,20 @@ spec fn first_in_use(holes: Holes, start: Int, end: Int) -> Int {
   if start < end and holes.has(start) { first_in_use(holes, start + 1, end) } else { start }
 }
 
-proof fn no_stretch_is_missed(layout: Layout, holes: Holes, longest: Int, start: Int, size: Int) {
-  require layout.is_valid(), layout.spread.is_reserved_in(holes), 0 <= longest < size
-  require is_measured(layout.spread, holes, layout.home, longest)
+proof fn no_stretch_is_missed(
+  layout: Layout,
+  holes: Holes,
+  longest: Int,
+  fence: Span,
+  from: Int,
+  start: Int,
+  size: Int,
+) {
+  require layout.is_valid(), layout.spread.is_reserved_in(holes), 0 <= longest
+  require start <= from, from + longest < start + size, is_clear(from, longest + 1, fence)
+  require is_measured(layout.spread, holes, layout.home, longest, fence)
   require every piece in layout.pieces() {
-    is_measured(layout.spread, holes, layout.outside_home(piece), longest)
+    is_measured(layout.spread, holes, layout.outside_home(piece), longest, fence)
   }
 
   require start >= 0, layout.spread.has_room(holes, start, start + size)
@@ -35,9 +48,10 @@ proof fn no_stretch_is_missed(layout: Layout, holes: Holes, longest: Int, start:
   claim holes.has_run(start, size)
 
   if is_room(layout.spread, holes, start - 1) {
-    no_stretch_is_missed(layout, holes, longest, start - 1, size + 1)
+    no_stretch_is_missed(layout, holes, longest, fence, from, start - 1, size + 1)
   } else if first_in_use(holes, start, start + size) < start + size {
     first = first_in_use(holes, start, start + size)
+    prove is_room(layout.spread, holes, from) and from < holes.capacity
     prove layout.spread.holds(first) and not layout.spread.holds(first - 1)
     pieces_cover(layout.pieces(), layout.spread, layout.spread.size())
     if not layout.home.has(first)
