@@ -4,7 +4,7 @@ pub module
 
 part core/proofs/liveheap
 
-import ./core/holes { Holes, Span, count_by_ends, is_clear, nowhere }
+import ./core/holes { Holes, Span, a_run_is_room, count_by_ends, is_clear, nowhere }
 import ./core/layout { Layout, max_pieces, max_spans }
 import ./core/memory { Memory, skip_the_count }
 import ./core/move { Contents, Move }
@@ -97,6 +97,13 @@ pub type LiveHeap {
     }
   }
 
+  claim every pub method except [view] {
+    if (old self).is_trim() { @is_trim() }
+  }
+  claim every pub method except [view, set_room] {
+    if (old self).has_no_promises() { @has_no_promises() }
+  }
+
 // The system hands out zeros lazily, so a tick that first touched a page would stall for as long as
 // milliseconds. Filling the memory with anything else takes those page faults up front. Samples
 // that are made of this byte are all but silent, as floats or as signed integers.
@@ -110,6 +117,7 @@ fn max_holes(max_blocks: Int) -> Int { (max_blocks + 2) * max_spans + 1 }
 pub fn LiveHeap.new(capacity: Size, max_blocks: BlockCount = 1024) -> LiveHeap {
   claim result.memory.bytes.size == capacity and result.slots.size == max_blocks
   claim every slot in 0..max_blocks { not result.is_live(slot) }
+  claim result.is_trim() and result.has_no_promises()
 
   spec vacant = range_list(0, max_blocks).map(at => u32.wrap(max_blocks - 1 - at))
   prove every slot in 0..max_blocks { vacant[max_blocks - 1 - slot] == slot }
@@ -153,6 +161,7 @@ pub fn LiveHeap.allocate(edit self, size: Size) -> Block fails Refusal {
   if size > @spare { fail :no_room }
   proof what_a_block_holds(self, slot)
   proof free_means_unused(self)
+  proof free_room_is_in_the_holes(self, size)
   home = if size == 0 {
     nowhere
   } else {
@@ -181,6 +190,15 @@ pub fn LiveHeap.allocate(edit self, size: Size) -> Block fails Refusal {
 inline fn reserve_outside(edit holes: Holes, size: Int, fence: Span) -> Span? {
   require size > 0
   proved require holes.spare() > 0
+  claim holes.has_spent(old holes, 1)
+  claim if result is some(home) {
+    home.end - home.start == size
+      and is_clear(home.start, size, fence)
+      and (old holes).has_all(home)
+      and holes.is_without(old holes, home)
+  } else {
+    identical(holes, old holes) and not holes.has_room_outside(size, fence)
+  }
 
   if fence.size() == 0 { return holes.reserve_first_fit(size) }
   home = Span.at((try holes.fit_outside(size, fence)).start, size)
@@ -302,7 +320,8 @@ pub fn LiveHeap.resize(edit self, block: Block, size: Size, deadline: Int) fails
 
   // A block can always shrink, be given an earlier deadline at the size that it has, or grow within
   // its ready room. None of those starts a move.
-  claim if (old self).has(block) and size <= before.ready() {
+  claim if (old self).has(block)
+      and (size <= before.size or size <= before.ready() and (old self).is_trim()) {
     succeeds and (before.is_moving or not @slots[block.slot].is_moving)
   }
 
@@ -354,6 +373,8 @@ pub fn LiveHeap.resize(edit self, block: Block, size: Size, deadline: Int) fails
   }
 
   slot = @slot_of(block)
+  proof what_a_block_holds(self, slot)
+  proof room_is_as_the_holes_say(self, block, size)
   entry = @slots[slot]
   if max(size, entry.room) - entry.share() > @spare { fail :no_room }
   if size > entry.ready() {
@@ -401,7 +422,21 @@ pub fn LiveHeap.set_room(edit self, block: Block, room: Size) fails Refusal {
       and min(before.ready(), now.share()) <= now.ready() <= now.share()
   }
 
+  // It's ready at once if the block is contiguous, and there's room for it anywhere.
+  claim if succeeds and not before.is_moving and (old self).has_room(room, own: block) {
+    @ready_of(block) >= room
+  }
+
+  // Asking for more changes no forecast.
+  claim if succeeds and room >= before.ready() {
+    every slot in 0..@slots.size {
+      if (old @slots)[slot].is_moving { @schedule.wait_of(slot) == (old @schedule).wait_of(slot) }
+    }
+  }
+
   slot = @slot_of(block)
+  proof what_a_block_holds(self, slot)
+  proof room_is_as_the_holes_say(self, block, room)
   entry = @slots[slot]
   share = max(entry.size, room)
   if share - entry.share() > @spare { fail :no_room }
@@ -467,30 +502,8 @@ pub fn LiveHeap.tick(edit self, budget: Size) -> ignorable Int {
 
   @warm_slots()
   @ticks += 1
-  var used = @carry_on(budget)
-  if @shifter.first() is none { return used }
-
-  @shifter.begin_tick(budget, slot => if @slots[slot].generation > 0 {
-    @slots[slot].home
-  } else {
-    none
-  })
-
-  if used < budget {
-    @shifter.note_idle()
-  } else if used > 0
-      and @shifter.is_overtaken(used, @holes.capacity)
-      and @schedule.most_urgent() is some(job)
-      and not job.has_deadline {
-    _ = @make_room()
-  }
-
-  while used < budget and @shifter.take_step(has_copied: used > 0) {
-    if not @make_room() { break }
-    used += @carry_on(budget - used)
-  }
-
-  used
+  used = @carry_on(budget)
+  if @shifter.first() is none { used } else { @serve_requests(budget, used) }
 }
 
 // Returns how many more ticks with this budget will make a block contiguous, or 0 if it is now.
@@ -510,7 +523,7 @@ pub fn LiveHeap.ticks_left(self, block: Block, budget: Size) -> Int fails Refusa
 fn LiveHeap.carry_on(edit self, budget: Size) -> Int {
   claim 0 <= result <= budget
   claim result == budget or @schedule.size == 0
-  claim is_served_in_order(old self, self)
+  claim is_served_in_order(old self, self) and @keeps_all(old self) and @has_only_worked(old self)
   claim @memory.copied() - (old @memory).copied() <= result
   claim every slot in 0..@slots.size {
     @schedule.wait_of(slot) == max((old @schedule).wait_of(slot) - budget, 0)
@@ -519,6 +532,7 @@ fn LiveHeap.carry_on(edit self, budget: Size) -> Int {
   var used = 0
   while used < budget {
     invariant @slots.size == old @slots.size and is_served_in_order(old self, self)
+    invariant @keeps_all(old self) and @has_only_worked(old self)
 
     // Each byte of budget pays for one byte's copying, and brings every job one byte nearer its
     // end.
@@ -535,31 +549,84 @@ fn LiveHeap.carry_on(edit self, budget: Size) -> Int {
   used
 }
 
+// Shifts blocks with what's left of a tick's budget, and returns how much has been used in all.
+fn LiveHeap.serve_requests(edit self, budget: Size, used_before: Int) -> Int {
+  proved require 0 <= used_before <= budget and (used_before == budget or @schedule.size == 0)
+  claim used_before <= result <= budget and (result == budget or @schedule.size == 0)
+  claim @memory.copied() - (old @memory).copied() <= result - used_before
+  claim @keeps_all(old self) and @keeps_forecasts(old self)
+  claim if (old @schedule).is_urgent_after(0) {
+    identical(self, LiveHeap { ..old self, shifter: @shifter })
+  }
+
+  @shifter.begin_tick(budget, slot => home_if_used(@slots[slot]))
+  if used_before == budget {
+    if budget > 0
+        and @shifter.is_overtaken(budget, @holes.capacity)
+        and @schedule.most_urgent() is some(job)
+        and not job.has_deadline {
+      _ = @make_room()
+    }
+
+    return budget
+  }
+
+  @shifter.note_idle()
+  var used = used_before
+  while used < budget and @shifter.take_step(has_copied: used > 0) {
+    invariant used_before <= used <= budget and (used == budget or @schedule.size == 0)
+    invariant @memory.copied() - (old @memory).copied() <= used - used_before
+    invariant @keeps_all(old self) and @keeps_forecasts(old self)
+
+    if not @make_room() { break }
+    used += @carry_on(budget - used)
+  }
+
+  used
+}
+
+// Slots are first used in order, so those after one that has never been used haven't been either.
+fn home_if_used(entry: Slot) -> Span? {
+  if entry.generation > 0 { entry.home } else { none }
+}
+
 // Takes one step for the first waiting request, and copies nothing. Returns false if there's none
 // to take in this tick.
 fn LiveHeap.make_room(edit self) -> Bool {
+  claim identical(@memory, old @memory) and @keeps_all(old self) and @keeps_forecasts(old self)
+  claim result or identical(@schedule, old @schedule)
+
   slot = @shifter.first() else return false
-  if not is_settled(@slots[slot], @ticks) { return false }
   entry = @slots[slot]
-  if not @reshape_at_rest(slot, entry.room, deadline: none) {
-    waiter = Waiter.new(entry.home, entry.size, entry.room, @holes.capacity)
-    step = @shifter.next_step(@holes, waiter, other => is_settled(@slots[other], @ticks))
-      else return false
-    match step {
-      :shift(other, home) => {
-        @start_move(other, home, deadline: none)
-        @tell_shifter(other)
-      }
-      :grow(home) => {
-        @drop_unused_room(slot)
-        @start_move(slot, home, deadline: none)
-      }
-      :start_over => {}
-    }
+  if entry.room <= entry.ready() { panic("only a block that lacks room is waiting") }
+  if not is_settled(entry, @ticks) { return false }
+  if @reshape_at_rest(slot, entry.room, deadline: none) {
+    @tell_shifter(slot)
+    return true
   }
 
-  @tell_shifter(slot)
+  waiter = Waiter.new(entry.home, entry.size, entry.room, @holes.capacity)
+  step =
+    @shifter.next_step(@holes, waiter, other => is_settled(@slots[other], @ticks)) else return false
+  match step {
+    :shift(other, home) => @shift(other, home)
+    :grow(home) => @shift(slot, home)
+    :start_over => {}
+  }
+
   true
+}
+
+// Carries out a step that the shifter has proposed. Nothing is proved of that, so it's checked
+// here.
+fn LiveHeap.shift(edit self, slot: u32, home: Span) {
+  require slot < @slots.size, is_settled(@slots[slot], @ticks)
+  require 0 < home.size(), @slots[slot].ready() <= home.size() <= @slots[slot].share()
+  claim identical(@memory, old @memory) and @keeps_all(old self) and @keeps_forecasts(old self)
+
+  if home.size() > @slots[slot].ready() { @drop_unused_room(slot) }
+  @start_move(slot, home, deadline: none)
+  @tell_shifter(slot)
 }
 
 // A block whose move has ended in this tick has to be contiguous when it returns, as was forecast.
@@ -575,8 +642,7 @@ inline fn LiveHeap.tell_shifter(edit self, slot: u32) {
 fn LiveHeap.work_on(edit self, job: Job, allowance: Int) {
   proved require @schedule.most_urgent() == job and 0 < allowance <= job.work
   claim @memory.copied() - (old @memory).copied() <= allowance
-  claim @slots.size == old @slots.size
-    and every slot in 0..@slots.size { @keeps_slot(old self, slot) }
+  claim @keeps_all(old self) and @ticks == old @ticks and identical(@shifter, old @shifter)
   claim @slots == (old @slots).with_item_at(job.slot, Slot {
     ..(old @slots)[job.slot],
     is_moving: allowance < job.work,
@@ -607,18 +673,45 @@ fn LiveHeap.warm_slots(edit self) {
 fn LiveHeap.set_share(edit self, slot: u32, size: Size, room: Size) {
   proved require @is_live(slot) and size <= @slots[slot].ready()
   proved require max(size, room) - @slots[slot].share() <= @spare
+  claim identical(self, LiveHeap { ..old self, slots: @slots, spare: @spare })
+  claim @slots == (old @slots).with_item_at(slot, Slot { ..(old @slots)[slot], size, room })
+  claim @spares_others(old self, slot)
+    and identical(@contents_of(slot), (old self).contents_of(slot))
+  spec kept = min(size, (old @slots)[slot].size)
+  claim @bytes_in(slot).size == size
+    and @bytes_in(slot)[..kept] == (old self).bytes_in(slot)[..kept]
 
   @spare -= max(size, room) - @slots[slot].share()
   @slots[slot].size = size
   @slots[slot].room = room
+  prove identical(@spreads(), (old self).spreads())
 }
 
 // Gives a block a home of this size, which is no less than the block's.
 fn LiveHeap.reshape(edit self, slot: u32, size: Size, deadline: Int?) fails Refusal {
   proved require @is_live(slot) and size >= @slots[slot].size
+  spec was = (old @slots)[slot]
+  claim if succeeds {
+    @is_reshaped(old self, slot, size, deadline)
+  } else {
+    identical(self, old self)
+  }
+
+  claim if fails {
+    size > was.ready() and (fails :no_room or fails :too_scattered and was.is_moving)
+  }
+
+  claim if fails :no_room { not (old self).fits(slot, size) }
+  claim if not was.is_moving and (old self).is_open_after(slot, size) {
+    succeeds and @has_stayed(old self, slot)
+  }
+
+  claim if (old self).spread_of(slot).stands_at(size) is some(start)
+      and (old self).fits_at(slot, start, size) {
+    succeeds and identical(@spread_of(slot), Spread.at_home(Span.at(start, size)))
+  }
 
   proof what_a_block_holds(self, slot)
-  proof free_means_unused(self)
   if @slots[slot].is_moving {
     current = @move_of(slot)
     @retarget(slot, current, @choose_move(current, size, @shifter.fence_for(slot)), deadline)
@@ -630,6 +723,14 @@ fn LiveHeap.reshape(edit self, slot: u32, size: Size, deadline: Int?) fails Refu
 // The same for a contiguous block. Returns false, and changes nothing, if there's no room.
 fn LiveHeap.reshape_at_rest(edit self, slot: u32, size: Size, deadline: Int?) -> Bool {
   proved require @is_live(slot) and not @slots[slot].is_moving and size >= @slots[slot].size
+  claim if result {
+    @is_reshaped(old self, slot, size, deadline)
+  } else {
+    identical(self, old self)
+  }
+
+  claim result or not (old self).fits(slot, size)
+  claim if (old self).is_open_after(slot, size) { result and @has_stayed(old self, slot) }
 
   proof what_a_block_holds(self, slot)
   proof free_means_unused(self)
@@ -653,6 +754,9 @@ fn LiveHeap.reshape_at_rest(edit self, slot: u32, size: Size, deadline: Int?) ->
 // A block that's about to be sent to a larger home needn't copy the bytes beyond its size.
 fn LiveHeap.drop_unused_room(edit self, slot: u32) {
   proved require @is_live(slot) and not @slots[slot].is_moving
+  claim @is_reshaped(old self, slot, @slots[slot].size, deadline: none)
+    and @has_stayed(old self, slot)
+  claim every address: Int { @holes.has(address) or not (old @holes).has(address) }
 
   size = @slots[slot].size
   if size < @slots[slot].ready() { _ = @resize_in_place(slot, size) }
@@ -660,8 +764,8 @@ fn LiveHeap.drop_unused_room(edit self, slot: u32) {
 
 // Sends a contiguous block to a home that may overlap it.
 fn LiveHeap.start_move(edit self, slot: u32, home: Span, deadline: Int?) {
-  proved require @is_live(slot)
-  require home.size() >= @slots[slot].size
+  proved require @is_live(slot) and home.end - home.start >= @slots[slot].size
+  claim @is_reshaped(old self, slot, home.end - home.start, deadline)
 
   current = @move_of(slot)
   if not has_room(@holes, current.layout, home) { panic("a block is only sent where it has room") }
@@ -726,7 +830,7 @@ fn LiveHeap.retarget(edit self, slot: u32, current: Move, move: Move, deadline: 
   proved require current.layout.spread.has_room(
     @holes, move.layout.home.start, move.layout.home.end,
   )
-  claim @is_resized(old self, slot, move.layout.spread.size(), deadline)
+  claim @is_reshaped(old self, slot, move.layout.spread.size(), deadline)
   claim identical(@spread_of(slot), move.layout.spread)
 
   proof what_a_block_holds(self, slot)
@@ -735,6 +839,7 @@ fn LiveHeap.retarget(edit self, slot: u32, current: Move, move: Move, deadline: 
   send(edit @slots[slot], move.layout.home, edit @schedule, Job.new(slot, deadline, move.work))
   proof at_rest_when_done(move.contents(), move.layout.home)
   proof one_block_trades((old self).spreads(), old @holes, @spreads(), @holes, slot)
+  proof others_keep_their_bytes(old self, self, slot)
 }
 
 // Gives up the memory that a block held, and takes what it holds now.
@@ -766,7 +871,7 @@ fn lesser(first: Move?, second: Move?) -> Move? {
 fn LiveHeap.start_direct_move(edit self, slot: u32, home: Span, deadline: Int?) {
   proved require @is_live(slot) and not @slots[slot].is_moving and @holes.has_all(home)
   proved require home.end - home.start > @slots[slot].home.end - @slots[slot].home.start
-  claim @is_resized(old self, slot, home.end - home.start, deadline)
+  claim @is_reshaped(old self, slot, home.end - home.start, deadline)
 
   proof what_a_block_holds(self, slot)
   from = @slots[slot].home
@@ -803,12 +908,13 @@ fn LiveHeap.resize_in_place(edit self, slot: u32, size: Size) -> Bool {
   spec before = (old @slots)[slot].home
   claim result == every address in before.end..before.start + size { (old self).is_unused(address) }
   claim if result {
-    @is_resized(old self, slot, size, deadline: none)
-      and identical(@schedule, old @schedule)
-      and @slots[slot].home.start == before.start
-      and not @slots[slot].is_moving
+    @is_reshaped(old self, slot, size, deadline: none) and @has_stayed(old self, slot)
   } else {
     identical(self, old self)
+  }
+
+  claim if before.start + size <= before.end {
+    every address: Int { @holes.has(address) or not (old @holes).has(address) }
   }
 
   proof what_a_block_holds(self, slot)

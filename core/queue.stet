@@ -5,26 +5,27 @@
 // waiting is linked to itself.
 type Link { before: u32, after: u32 }
 
-pub type Queue { links: List<Link> }
+pub type Queue { links: List<Link>, ends: u32 } where ends < links.size
 
 pub fn Queue.new(slots: Size) -> Queue {
-  Queue { links: List.filled_by(slots + 1, at => Link { before: u32(at), after: u32(at) }) }
+  Queue {
+    links: List.filled_by(slots + 1, at => Link { before: u32(at), after: u32(at) }),
+    ends: u32(slots),
+  }
 }
 
-fn Queue.ends(self) -> u32 { u32(@links.size - 1) }
-
 pub fn Queue.first(self) -> u32? {
-  first = @links[@ends()].after
-  if first == @ends() { none } else { first }
+  first = @links[@ends].after
+  if first == @ends { none } else { first }
 }
 
 // A slot that's already waiting keeps its turn.
 pub fn Queue.join(edit self, slot: u32) {
   if @links[slot].after != slot { return }
-  last = @links[@ends()].before
-  @links[slot] = Link { before: last, after: @ends() }
+  last = @links[@ends].before
+  @links[slot] = Link { before: last, after: @ends }
   @links[last].after = slot
-  @links[@ends()].before = slot
+  @links[@ends].before = slot
 }
 
 // Does nothing if the slot isn't waiting.

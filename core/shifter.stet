@@ -24,19 +24,12 @@ type Sweep {
   refuges: Refuges?,
   is_rising: Bool,
   shortfall: Int,            // The waiter's, when this was planned.
-  is_held_up: Bool = false,  // Whether the next block couldn't be shifted yet.
+  held_up_at: Span? = none,  // The next byte, if its block couldn't be shifted yet.
 }
 
-// If the next block holds the sweep up, the fence has its first byte too. Otherwise a new block
-// could take its place before every tick, and hold the sweep up for ever.
-fn Sweep.fence(self) -> Span {
-  extra = Int(@is_held_up)
-  if @is_rising {
-    Span { ..@gap, end: @gap.end + extra }
-  } else {
-    Span { ..@gap, start: @gap.start - extra }
-  }
-}
+// The fence has the byte that holds the sweep up too. Otherwise a new block could take that place
+// before every tick, and hold it up for ever.
+fn Sweep.fence(self) -> Span { @gap.hull(@held_up_at else @gap) }
 
 fn Sweep.distance_to(self, home: Span) -> Int { max(home.start - @gap.end, @gap.start - home.end) }
 
@@ -68,6 +61,9 @@ pub fn Shifter.first(self) -> u32? {
   if @is_in_use { @queue.first() } else { none }
 }
 
+// Whether no request has ever had to wait.
+pub spec fn Shifter.is_unused(self) -> Bool { not @is_in_use and @sweep is none }
+
 // Counts a step, and says whether this tick has time for it.
 pub fn Shifter.take_step(edit self, has_copied: Bool) -> Bool {
   @steps_left -= 1
@@ -96,6 +92,8 @@ pub fn Shifter.fence_for(self, slot: u32) -> Span {
 
 // This has to be told of each change to a slot's home or its room.
 pub inline fn Shifter.note(edit self, slot: u32, home: Span, room: Int) {
+  claim if (old self).is_unused() and room <= home.end - home.start { @is_unused() }
+
   if @is_in_use or room > home.size() { @keep_up(slot, home, room) }
 }
 
@@ -142,7 +140,7 @@ pub fn Shifter.next_step(
   is_rising = sweep.gap.end <= waiter.home.start
   limit = sweep.goal.limit(waiter.home, waiter.room)
   gap = leading_part(stretch_around(holes, sweep.gap), limit, is_rising)
-  sweep = Sweep { ..sweep, gap, is_rising, is_held_up: false }
+  sweep = Sweep { ..sweep, gap, is_rising, held_up_at: none }
   if gap.end == waiter.home.start or gap.start == waiter.home.end {
     @is_next_from_below = sweep.goal == :join_in_part
     @sweep = none
@@ -153,7 +151,7 @@ pub fn Shifter.next_step(
   if next is some(block) and is_settled(block.slot) {
     if sweep.pass(holes, block.home, limit) is some(home) { return :shift(block.slot, home) }
   } else if next is not none or gap.size() > 0 {
-    sweep.is_held_up = true
+    sweep.held_up_at = Span.at(if is_rising { gap.end } else { gap.start - 1 }, 1)
     return none
   }
 

@@ -10,6 +10,8 @@ spec fn LiveHeap.has_shape(self) -> Bool {
     and @slots.size < 1 << 32
 }
 
+spec fn Slot.length(self) -> Int { @home.end - @home.start }
+
 spec fn LiveHeap.is_live(self, slot: Int) -> Bool {
   @slots.get(slot) is some(entry) and entry.generation % 2 == 1
 }
@@ -41,7 +43,7 @@ spec fn LiveHeap.is_scheduled(self, slot: Int) -> Bool {
   work = @schedule.work_of(slot)
   @spread_of(slot).has_home(entry.home)
     and entry.generation >= 0
-    and entry.size <= entry.home.end - entry.home.start
+    and entry.size <= entry.length()
     and (@is_live(slot)
       or entry.home.start == entry.home.end and entry.room == 0 and not entry.is_moving)
     and if entry.is_moving {
@@ -85,28 +87,144 @@ spec fn LiveHeap.has_vacancies(self) -> Bool {
     }
 }
 
+// Whether a slot has the same block, with the same bytes and room, and no less of it ready.
 spec fn LiveHeap.keeps_slot(self, before: LiveHeap, slot: Int) -> Bool {
-  @slots.get(slot)?.generation == before.slots.get(slot)?.generation
+  @slots.get(slot) is some(now)
+    and before.slots.get(slot) is some(was)
+    and now.generation == was.generation
+    and now.room == was.room
+    and now.size == was.size
+    and was.length() <= now.length() <= max(was.length(), now.room)
     and @bytes_in(slot) == before.bytes_in(slot)
 }
 
-// All that `resize` has to do, whichever way it takes.
-spec fn LiveHeap.is_resized(self, before: LiveHeap, slot: u32, size: Int, deadline: Int?) -> Bool {
-  require slot < before.slots.size, before.has_shape()
+spec fn LiveHeap.keeps_all(self, before: LiveHeap) -> Bool {
+  @slots.size == before.slots.size and every slot in 0..@slots.size { @keeps_slot(before, slot) }
+}
 
-  job = before.schedule.by_slot[slot]
-  due: Due = if deadline is some(given) { given } else { whenever }
+// Whether the other slots have their blocks and their jobs as they were.
+spec fn LiveHeap.spares_others(self, before: LiveHeap, slot: Int) -> Bool {
   identical(@memory, before.memory)
+    and @ticks == before.ticks
     and @slots.size == before.slots.size
-    and @has_shape()
-    and @slots[slot].generation == before.slots[slot].generation
-    and @spread_of(slot).size() == size
-    and @contents_of(slot).has_bytes_of(@memory.bytes, before.contents_of(slot), @memory.bytes)
-    and (if @schedule.by_slot[slot] is some(now) { now.due() == min(job?.due() else due, due) })
     and every other in 0..@slots.size {
       other == slot
-        or @keeps_slot(before, other) and @schedule.by_slot[other] == before.schedule.by_slot[other]
+        or @slots[other] == before.slots[other]
+          and @bytes_in(other) == before.bytes_in(other)
+          and @schedule.by_slot.get(other) == before.schedule.by_slot.get(other)
     }
+}
+
+// All that giving a block a home of this size has to do, whichever way it takes.
+spec fn LiveHeap.is_reshaped(self, before: LiveHeap, slot: u32, size: Int, deadline: Int?) -> Bool {
+  require slot < before.slots.size, before.has_shape()
+
+  was = before.slots[slot]
+  job = before.schedule.by_slot[slot]
+  due: Due = if deadline is some(given) { given } else { whenever }
+  @spares_others(before, slot)
+    and @has_shape()
+    and identical(@shifter, before.shifter)
+    and @slots[slot] == Slot { ..was, home: @slots[slot].home, is_moving: @slots[slot].is_moving }
+    and @slots[slot].length() == size
+    and @bytes_in(slot) == before.bytes_in(slot)
+    and (if @schedule.by_slot[slot] is some(now) { now.due() == min(job?.due() else due, due) })
+    and (was.is_moving or deadline is not none or @schedule.keeps_waits(before.schedule, slot))
+}
+
+// Whether the blocks that are moving, or have been in this tick, still have the same forecasts.
+spec fn LiveHeap.keeps_forecasts(self, before: LiveHeap) -> Bool {
+  @ticks == before.ticks and @slots.size == before.slots.size and every slot in 0..@slots.size {
+    is_settled(before.slots[slot], @ticks)
+      or not is_settled(@slots[slot], @ticks)
+        and @schedule.wait_of(slot) == before.schedule.wait_of(slot)
+  }
+}
+
+// Whether the moves have only been carried on, so that no block has become settled.
+spec fn LiveHeap.has_only_worked(self, before: LiveHeap) -> Bool {
+  @ticks == before.ticks
+    and identical(@shifter, before.shifter)
+    and @slots.size == before.slots.size
+    and every slot in 0..@slots.size {
+      (is_settled(before.slots[slot], @ticks) or not is_settled(@slots[slot], @ticks))
+        and if @schedule.by_slot.get(slot) is some(some(job)) {
+          before.schedule.by_slot.get(slot) is some(some(was))
+            and job.has_deadline == was.has_deadline
+        }
+    }
+}
+
+// No block holds more than its share. That's only untrue partway through a call.
+pub spec fn LiveHeap.is_trim(self) -> Bool {
+  every entry in @slots { entry.length() <= max(entry.size, entry.room) }
+}
+
+// Whether no block has a room, and no request has ever had to wait.
+pub spec fn LiveHeap.has_no_promises(self) -> Bool {
+  @shifter.is_unused() and every entry in @slots { entry.room == 0 }
+}
+
+// These three say what `has_room` and the like do, but in terms of the holes.
+spec fn LiveHeap.fits(self, slot: u32, size: Int) -> Bool {
+  fits_anywhere(@spread_of(slot), @holes, size, @shifter.fence_for(slot))
+}
+
+spec fn LiveHeap.fits_at(self, slot: u32, start: Int, size: Int) -> Bool {
+  @spread_of(slot).has_room(@holes, start, start + size)
+    and is_clear(start, size, @shifter.fence_for(slot))
+}
+
+spec fn LiveHeap.is_open_after(self, slot: u32, size: Int) -> Bool {
+  require slot < @slots.size
+
+  home = @slots[slot].home
+  growth = home.start + size - home.end
+  @holes.has_run(home.end, growth) and is_clear(home.end, growth, @shifter.fence_for(slot))
+}
+
+proof fn room_is_as_the_holes_say(heap: LiveHeap, block: Block, size: Int) {
+  require heap.has(block)
+
+  spec home = heap.slots[block.slot].home
+  spec fence = heap.fence_for(block)
+  claim every start: Int {
+    heap.has_room_at(start, size, own: block) == heap.fits_at(block.slot, start, size)
+  }
+
+  claim if heap.has_room(size, own: block) or heap.has_room(size, own: none) {
+    heap.fits(block.slot, size)
+  }
+
+  claim if every address in home.end..home.start + size {
+    heap.is_unused(address) and not fence.has(address)
+  } {
+    heap.is_open_after(block.slot, size)
+  }
+
+  free_means_unused(heap)
+  prove fence.has(max(home.end, fence.start))
+    or is_clear(home.end, home.start + size - home.end, fence)
+}
+
+proof fn free_room_is_in_the_holes(heap: LiveHeap, size: Int) {
+  claim if heap.has_room(size, own: none) {
+    heap.holes.has_room_outside(size, heap.shifter.fence())
+  }
+
+  free_means_unused(heap)
+  if range_list(0, heap.holes.capacity)
+        .first_where(start => heap.has_room_at(start, size, own: none))
+      is some(start) {
+    a_run_is_room(heap.holes, start, size, heap.shifter.fence())
+  }
+}
+
+spec fn LiveHeap.has_stayed(self, before: LiveHeap, slot: u32) -> Bool {
+  identical(@schedule, before.schedule)
+    and @slots.get(slot) is some(now)
+    and now.home.start == before.slots.get(slot)?.home.start
+    and not now.is_moving
 }
 
 proof fn at_rest_when_done(contents: Contents, home: Span) {
@@ -152,7 +270,7 @@ spec fn LiveHeap.differs_only_in(self, before: LiveHeap, slot: Int) -> Bool {
     and before.spread_of(slot).spares_the_rest(@memory.bytes, before.memory.bytes)
     and every other in 0..@slots.size {
       other == slot
-        or @slots[other].generation == before.slots[other].generation
+        or @slots[other] == before.slots[other]
           and identical(@contents_of(other), before.contents_of(other))
     }
 }
@@ -160,7 +278,7 @@ spec fn LiveHeap.differs_only_in(self, before: LiveHeap, slot: Int) -> Bool {
 proof fn others_keep_their_bytes(before: LiveHeap, after: LiveHeap, slot: Int) {
   require 0 <= slot < before.slots.size, after.differs_only_in(before, slot)
   claim every other in 0..before.slots.size {
-    other == slot or after.keeps_slot(before, other)
+    other == slot or after.bytes_in(other) == before.bytes_in(other)
   } by {
     spread = before.spread_of(other)
     prove identical(before.spreads()[other], spread)
