@@ -2,7 +2,7 @@
 
 pub module
 
-part core/proofs/liveheap
+part core/proofs/liveheap, core/proofs/spare
 
 import ./core/holes { Holes, Span, a_run_is_room, count_by_ends, is_clear, nowhere }
 import ./core/layout { Layout, max_pieces, max_spans }
@@ -964,6 +964,10 @@ pub spec fn LiveHeap.wait_of(self, block: Block) -> Int { @schedule.wait_of(bloc
 
 pub spec fn LiveHeap.ready_of(self, block: Block) -> Int {
   if @has(block) { @slots[block.slot].ready() } else { 0 }
+}
+
+pub spec fn LiveHeap.room_of(self, block: Block) -> Int {
+  if @has(block) { @slots[block.slot].room } else { 0 }
 }
 
 // A block's bytes, wherever they are. The claims on `read` and `write` tie this to what a user

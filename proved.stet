@@ -67,6 +67,34 @@ pub fn free_and_carry_on(edit heap: LiveHeap, block: Block, calls: [Call]) fails
   }
 }
 
+// Whether a call frees this block, or sets another room for it.
+spec fn Call.gives_up_room(self, block: Block) -> Bool {
+  match self {
+    :free(other) | :set_room(other, _) => other == block
+    else => false
+  }
+}
+
+// Every heap that a user can have is trim.
+spec fn can_rely(heap: LiveHeap, block: Block, size: Int) -> Bool {
+  heap.is_trim() and heap.holds(block) and size <= min(heap.room_of(block), heap.ready_of(block))
+}
+
+// Once room is ready, growing within it is never refused, whatever calls come in between.
+pub fn rely_on_room(edit heap: LiveHeap, block: Block, size: Size, calls: [Call]) fails Refusal {
+  spec is_kept = can_rely(old heap, block, size)
+    and every call in calls { not call.gives_up_room(block) }
+  claim if is_kept { succeeds and heap.bytes_of(block).size == size }
+
+  for call in calls {
+    invariant if is_kept { can_rely(heap, block, size) }
+
+    call.make(edit heap) catch _ {}
+  }
+
+  heap.resize(block, size, deadline: 0)
+}
+
 // A block is contiguous again on the very tick that I was told, and not before.
 pub fn tick_until_contiguous(edit heap: LiveHeap, block: Block, budget: Size) -> Int fails Refusal {
   require budget > 0
