@@ -13,7 +13,7 @@ const arena = 1 << 14
 fn answers(capacity: Size) -> List<u64> {
   var heap = LiveHeap.new(capacity, max_blocks: 400), rng = random.new(1), blocks = List<Block>()
   _ = heap.allocate(capacity - arena)
-  List.filled_by(40_000, call => {
+  sums = List.filled_by(40_000, call => {
     // The blocks are small and many at times, which gives the tree of holes more than one level.
     scale = if call / 5000 % 2 == 0 { 60 } else { 2000 }
     answer = any_call(edit heap, edit blocks, edit rng, scale) catch refusal { -1 - Int(refusal) }
@@ -25,6 +25,18 @@ fn answers(capacity: Size) -> List<u64> {
 
     sum
   })
+
+  sums + blocks.map(block => gather_everything(edit heap, block))
+}
+
+// Asks for all the spare bytes, and gives them back once they're ready.
+fn gather_everything(edit heap: LiveHeap, block: Block) -> u64 {
+  room = heap.size_of(block) + heap.spare_bytes()
+  heap.set_room(block, room)
+  var used = 0
+  while heap.ready_room(block) < room or heap.view(block) is none { used += heap.tick(arena) }
+  heap.set_room(block, 0)
+  checksum(heap, block) *% 31 +% u64(used)
 }
 
 fn any_call(

@@ -31,6 +31,12 @@ fn use_everything(edit heap: LiveHeap, edit blocks: [Block]) {
   for at in 0..blocks.size by 2 { blocks[at] = heap.allocate(1) }
   for at in 0..blocks.size by 2 { heap.resize(blocks[at], 8, deadline: -at) }
   while heap.tick(1 << 16) > 0 {}
+
+  // The blocks ask for all that's spare, and many have to wait.
+  extra = heap.spare_bytes() / blocks.size
+  heap.set_room(blocks[0], 8 + extra * 1000)
+  for block in blocks[1000..] { heap.set_room(block, heap.size_of(block) + extra) }
+  for _ in 0..2000 { heap.tick(1 << 16) }
 }
 
 fn faults_in_a_new_heap(block_count: Int) -> Int {

@@ -1,5 +1,6 @@
 // A request has to be served whatever other blocks do meanwhile.
 
+import random
 import ./stage { Stage }
 
 test "memory that's been cleared for one block isn't room for another, and the rest is" {
@@ -129,4 +130,37 @@ test "blocks that keep being shifted for rooms of their own don't hold a request
   }
 
   expect stage.heap.ready_room(a) == 130 + spare - 1
+}
+
+// Without any churn, a request takes at most twice the capacity. A wide search saw under four
+// times.
+test "a request is served however blocks come and go, and however its amount changes" (seed: u32) {
+  var rng = random.new(seed)
+  sizes =
+    List.filled_by(20, at => rng.between(1, 12) * if at > 1 and rng.below(3) == 0 { -1 } else { 1 })
+  capacity = sizes.sum(size => size.abs())
+  var stage = Stage.of(sizes, capacity)
+  waiter = if rng.below(3) == 0 {
+    stage.allocate(0)
+  } else {
+    stage.blocks()[rng.below(stage.kept.size)]
+  }
+
+  room = stage.heap.size_of(waiter) + stage.heap.spare_bytes()
+  budget = rng.between(1, 20)
+  stage.set_room(waiter, room)
+  for _ in 0..10 * capacity / budget {
+    if stage.heap.ready_room(waiter) == room { break }
+    stage.tick(budget)
+
+    // Half the time it's the block that's being shifted that goes.
+    shifted = stage.moving().filter(block => block != waiter and rng.below(2) == 0)
+    others = stage.blocks().filter(block => block != waiter)
+    stage.free(shifted.first() else others[rng.below(others.size)])
+    _ = stage.allocate(rng.between(1, 12)) catch :no_room { stage.allocate(0) }
+    stage.set_room(waiter, max(room - rng.below(3), 0))
+    stage.set_room(waiter, room)
+  }
+
+  expect stage.heap.ready_room(waiter) == room
 }
