@@ -428,7 +428,7 @@ pub fn LiveHeap.set_room(edit self, block: Block, room: Size) fails Refusal {
   }
 
   // Asking for more changes no forecast.
-  claim if succeeds and room >= before.ready() {
+  claim if succeeds and max(before.size, room) >= before.ready() {
     every slot in 0..@slots.size {
       if (old @slots)[slot].is_moving { @schedule.wait_of(slot) == (old @schedule).wait_of(slot) }
     }
