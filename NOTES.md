@@ -47,4 +47,9 @@
 - A block that's moving waits for any room beyond what it has, until its move is over.
 - Ready room can rise in stages while a request waits.
 - Memory that's been cleared for a block is that block's to resize into, and no other's. Any other
-  hole can be used while a request waits.
+  hole can be used while a request waits. What's cleared is at most what the block lacks, or its whole
+  room if it's to move there, and one more byte while a block that has just moved holds it up.
+- A block that's being shifted can't grow into the memory that it's clearing, or turn back into it.
+- A resize within a block's room doesn't call its move off. Giving the room back can.
+- A waiting request takes no step while any block is moving. If blocks have kept moving for twice the
+  capacity's worth of budget, its shifts take turns with the others that have no deadline.

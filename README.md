@@ -1,7 +1,7 @@
 # liveheap
 A heap for audio and other real-time code, in which a resize never pauses to copy. A block that has
 no room to grow gets its new place at once, and is moved there a few bytes a tick. It can be read
-and written all the while.
+and written all the while. A block can also be promised its room in advance.
 
 Add it to a program with `stet add PATH/TO/THIS/FOLDER audio/liveheap`.
 
@@ -32,19 +32,22 @@ demo/main.stet is a looper whose tracks grow while they play. Build and run it w
 
 | Call | What it does |
 |-|-|
-| `LiveHeap.new(capacity, max_blocks)` | Takes all the memory that the heap will use. `max_blocks` is 1024 unless you give it, and each costs 1.2 KB on top of the capacity, or 2.2 KB in a heap of 4 GB or more. |
+| `LiveHeap.new(capacity, max_blocks)` | Takes all the memory that the heap will use. `max_blocks` is 1024 unless you give it, and each costs 1.3 KB on top of the capacity, or 2.3 KB in a heap of 4 GB or more. |
 | `allocate(size)`, `free(block)`, `size_of(block)` | Make, free and measure a block. New bytes aren't cleared, here or in `resize`. |
 | `read(block, offset, edit out)`, `write(block, offset, bytes)` | Copy bytes out or in, wherever they are now. |
 | `view(block)` | Lends the whole block as one slice that you can change, or returns none while it's moving. |
 | `resize(block, size, deadline)` | Changes the size at once, and starts or retargets a move if it has to. The deadline is a number on any clock of yours. |
-| `tick(budget)` | Copies at most `budget` bytes, earliest deadline first, and returns how much of the budget it used. |
-| `ticks_left(block, budget)` | Says exactly how many ticks of that budget (at least 1) will make the block contiguous. A later `resize` or `free` can change that. |
+| `set_room(block, room)` | Promises that the block may grow to that size. It copies nothing, and leaves the block's size alone. |
+| `ready_room(block)` | The size that the block can surely reach now, which is never less than its size. |
+| `spare_bytes()` | The capacity less, for each block, the larger of its size and its room. |
+| `tick(budget)` | Copies at most `budget` bytes, earliest deadline first and shifts last, and returns how much of the budget it used. |
+| `ticks_left(block, budget)` | Says exactly how many ticks of that budget (at least 1) will make the block contiguous. A later `resize` or `free` can change that, and giving room back can bring it forward. |
 
 A call can fail with a `Refusal`, and then it has changed nothing.
 
 | Refusal | When |
 |-|-|
-| `:no_room` | No stretch of memory that's free, or the block's own, is large enough. Other blocks are never moved to make room. |
+| `:no_room` | Too few bytes are spare. For `allocate` and `resize`, it's also when no stretch of memory that's free, or the block's own, is large enough, leaving out what's been cleared for another block. Only `set_room` has other blocks moved. |
 | `:too_many_blocks` | The heap has `max_blocks` blocks. |
 | `:too_scattered` | A move has been retargeted so often that the block would be in over 32 pieces. Let it have some ticks, and try again. |
 | `:unknown_block` | The block has been freed. |
@@ -64,13 +67,74 @@ heaps' first handles do, a call reads, overwrites or frees that block.
 A block that grows again in mid-move enlarges its new place if it can. Otherwise it's retargeted,
 and each byte goes from wherever it is to the new place, without finishing the old move first.
 
+## Arming a take
+Ask for a take's room when you arm the track, and start recording once it's ready. From then on,
+growing within it is never refused and starts no move, whatever other blocks do.
+
+```stet
+import audio/liveheap { LiveHeap }
+
+fn main() {
+  var heap = LiveHeap.new(1_000_000)
+  track = heap.allocate(300_000)
+  _ = heap.allocate(500_000)  // No hole is large enough for the track and a take.
+
+  room = 300_000 + 200 * 1000
+  heap.set_room(track, room)  // This is granted, since 200,000 bytes are spare.
+
+  for callback in 0..300 {
+    size = heap.size_of(track)
+    if heap.ready_room(track) >= room and size < room {
+      heap.resize(track, size + 1000, deadline: callback + 375)  // This can't be refused.
+      heap.write(track, size, [u8(7); 1000])
+    }
+
+    heap.tick(64 * 1024)  // The first ticks shift the other block out of the way.
+  }
+
+  heap.set_room(track, 0)  // Give back whatever the take didn't use.
+  Console.print("{heap.size_of(track)} bytes")  // It's 500000.
+}
+```
+
+A room lasts until you set another or free the block. It's granted whenever the spare bytes would
+stay at 0 or more, however cut up the heap is. If the block is contiguous and a resize to that size
+would succeed, the room is ready at once. Otherwise the request waits its turn, and ticks make the
+room in whichever of these ways looks cheapest:
+- **Gathering holes beside the block.** The blocks in between are shifted away from it, on either side.
+- **Gathering holes elsewhere,** for the block to move to.
+- **Sending its neighbors to other holes,** up to 256 of them on one side.
+
+A block that's being shifted is a moving block like any other, so `view` is none for it. Once any
+block asks for room, that can happen to every block. A shift has no deadline until its block is
+resized, and gets only what the moves with deadlines leave over.
+
+Use `ready_room` to tell when a request has been served. A tick can use less than its budget while one
+waits: it shifts at most 24 blocks and one more for each 2 KB of budget, and none whose move it has
+just ended. A few ticks may use nothing at all, if a thousand requests need no copying, or when a
+request first waits among over 13,000 blocks (2,000 if `max_blocks` is over 32,768).
+
+bench/takes.stet plays a set of 20 minutes in 400 MB, with ticks of 64 KB at 375 a second. It has
+2,000 clips that keep changing, and arms one of 16 tracks every 5 s. No take is cut short.
+
+| Of 240 requests | Seed 1 | Seeds 1 to 10 |
+|-|-|-|
+| Refused, since too few bytes were spare | 33 | 17 to 45 |
+| Ready at once | 134 | 120 to 152 |
+| Had to wait | 73 | 53 to 87 |
+| 90% of those granted were ready within | 9.2 s | 3.7 to 9.2 s |
+| The longest wait | 22.7 s | 19 to 53 s |
+
+The long waits come when the heap is nearly full. Those ticks copy 25 MB a second, and a byte costs two
+to shift up, so shifting all 400 MB takes up to 33 s. A larger budget shortens them.
+
 ## Speed
 bench/live_set.stet plays an hour's set in a heap of 1 GB, with 16 tracks and 10,000 clips. On one
 x86-64 machine that takes about 11 s, or 8 µs a callback, most of it waiting for the audio itself to
 come from memory. A `read` starts fetching the bytes that follow it, so playing blocks through is
-quicker than reading them at random places, which takes 15 µs a callback. The peak is 1,037 MB.
+quicker than reading them at random places, which takes 15 µs a callback. The peak is 1,038 MB.
 
-No resize in that set is refused. Other blocks are never moved to make room, though, so a heap can
+No resize in that set is refused. It never asks for room, though, and without that a heap can
 still be too cut up for a large block. Of ten such sets with other seeds, two had refusals: 372 and
 49, out of about 10 million resizes each.
 
@@ -88,26 +152,41 @@ go. It measured these times.
 that are waiting, up to about 20 µs among 20,000 and 120 µs among 100,000. A budget counts only bytes,
 and a tick also takes 0.1 µs for each move that it ends, so one that ends 20,000 tiny moves takes 2 ms.
 
+bench/requests.stet asks for room among 10,000 blocks and as many holes. 99% of requests take a few µs,
+and 99% of 64 KB ticks under 140 µs. The first tick for which a request waits takes 0.3 to 0.8 ms,
+since it has to index the blocks. Ten times as many blocks are little slower. From then on, each
+`allocate`, `free` and `resize` also keeps that index up to date.
+
 ## What's proved, and what's tested
 These are proved for every call that returns, in heaps of any size, and at every stage of a direct
-move, a slide or a retargeted move:
+move, a slide, a retargeted move or a shift:
 - **A read returns the latest bytes written.** A tick changes no block's bytes, a resize keeps those
   that still fit, and no call on one block changes another's. A view has the same bytes, and what's
   written through it is read back.
 - **A tick copies no more than it reports,** counting a byte each time that it's copied. It reports
-  no more than its budget, and all of it unless every block is contiguous. `allocate`, `free` and
-  `resize` change no byte of the heap's memory, and `write` copies no more than it's given.
+  no more than its budget, and all of it unless every block is contiguous. `allocate`, `free`,
+  `resize` and `set_room` change no byte of the heap's memory, and `write` copies no more than it's
+  given.
 - **A tick advances no move while one with an earlier deadline is unfinished.** A move is scheduled
-  under the earliest deadline that it has been given, until it's done.
-- **A contiguous block stays where it is** if it shrinks, or if it grows within the heap and no other
-  block is in its way. So does a moving block, if the bytes that it keeps lie in a row. Each byte is
-  either held by exactly one block or recorded as free.
-- **A block is contiguous again on the very tick that `ticks_left` said,** if the budget stays the
-  same and nothing is resized or freed meanwhile.
-- **`:no_room` is only given when there's no room.** `allocate` succeeds whenever there's room and a
-  vacant slot, and so does a contiguous block's `resize` whenever a hole is large enough. Any block
-  can shrink or keep its size. `read` and `write` succeed whenever the bytes are in the block. A
-  refused `allocate`, `free`, `write` or `resize` changes nothing.
+  under the earliest deadline that it has been given, until it's done. No shift begins or advances
+  in a tick that leaves a move with a deadline unfinished.
+- **A resize leaves a contiguous block where it is** if it shrinks, or if it grows within the heap and
+  the spare bytes, and nothing that another block holds or has had cleared is in its way. The same goes
+  for a moving block if the bytes that it keeps lie in a row, unless the new size is within a room that
+  it has ready. Each byte is either held by exactly one block or recorded as free.
+- **A block is contiguous again on the very tick that `ticks_left` said,** even while requests wait, if
+  the budget stays the same and nothing is resized or freed, or gives room back, meanwhile. Asking for
+  more room changes no moving block's forecast.
+- **Room is granted whenever the bytes add up,** and only then. The spare bytes are counted rightly,
+  and never go below 0. The room is ready at once if the block is contiguous and there's a stretch of
+  memory for it.
+- **Once room is ready, growing within it is never refused** and starts no move, whatever calls come
+  in between, unless one frees the block or sets it another room.
+- **`:no_room` is only given when there's no room,** leaving out what's promised to others, which is
+  nothing in a program that never asks. `allocate` succeeds whenever there's room and a vacant slot, and
+  so does a contiguous block's `resize` whenever a hole is large enough. Any block can shrink or keep
+  its size. `read` and `write` succeed whenever the bytes are in the block. A refused `allocate`, `free`,
+  `write`, `resize` or `set_room` changes nothing.
 - **A freed block's handle is refused for good,** even once another block has taken its slot.
 - **A block's pieces and the holes always fit** in the room that the heap set aside for them.
 - **No call but `new` allocates or frees** system memory.
@@ -118,19 +197,28 @@ aside when a budget ends in mid-swap, until that's stored again. A program that 
 proves some of the claims again, which takes about 40 s the first time.
 
 **These are only tested:**
+- **That ticks make a waiting request's room ready,** in the order asked, however blocks come and go.
+  Nothing is proved of which blocks are shifted. Each shift is checked as it begins, so a wrong one
+  would be a panic or wasted work, and couldn't lose a byte.
+- That a request shifts no block twice or for too much, that it prefers a cheap way, and that no new
+  shift begins once it's withdrawn.
+- That the memory which is kept from other blocks is just what's been cleared, and that they don't take it.
+- That giving room back delays no move.
 - Which of the places with room a block goes to, including whether one that's resized in mid-move
   carries on or turns back.
 - That moves with the same deadline go in turn, and what a `resize` or a `free` does to the other
   blocks' forecasts.
-- When a block that needs a slide, or that grows in mid-move, is refused with `:too_scattered`. The
-  claims would let every one of them be.
+- When a block that grows in mid-move, beyond its ready room, is refused with `:too_scattered`. The
+  claims would let every one of them be. That a contiguous block's slide never has too many pieces is
+  checked on every call.
 - That the last tick reports no more than it used, and which refusal a `read` or a `write` gives.
 - That a new heap has touched all of its pages, so that no later call takes a page fault.
 
-The tests run random calls beside a plain heap that has to give every answer the same, and tangled
-moves beside a version that goes byte by byte. Scripts move the 230 MB recording in five ways, check
-the answers in five minutes of the live set, count page faults, and run whole heaps of just under
-and just over 4 GB. That last one is skipped on a machine with less than 6 GB free.
+The tests run random calls beside a plain heap that has to give every answer the same, random requests
+beside a model of the rules for rooms, and tangled moves beside a version that goes byte by byte.
+Scripts move the 230 MB recording in five ways, check the answers in five minutes of the live set, play
+the set of takes, count page faults, and run whole heaps of just under and just over 4 GB. That last
+one is skipped on a machine with less than 6 GB free.
 
 **It isn't proved that every call returns.** Indexes and arithmetic are checked at run time, where a
 failure would be a panic, and some loops are only tested to end.
