@@ -4,7 +4,7 @@ pub module
 
 part core/proofs/liveheap, core/proofs/spare
 
-import ./core/holes { Holes, Span, a_run_is_room, count_by_ends, is_clear, nowhere }
+import ./core/holes { Holes, Span, count_by_ends, is_clear, nowhere }
 import ./core/layout { Layout, max_pieces, max_spans }
 import ./core/memory { Memory, skip_the_count }
 import ./core/move { Contents, Move }
@@ -574,9 +574,9 @@ fn LiveHeap.serve_requests(edit self, budget: Size, used_before: Int) -> Int {
   @shifter.note_idle()
   var used = used_before
   while used < budget and @shifter.take_step(has_copied: used > 0) {
+    // A step is only taken when no block is moving, and what it starts is paid for from the budget.
     invariant used_before <= used <= budget and (used == budget or @schedule.size == 0)
     invariant @memory.copied() - (old @memory).copied() <= used - used_before
-    invariant @keeps_all(old self) and @keeps_forecasts(old self)
 
     if not @make_room() { break }
     used += @carry_on(budget - used)
@@ -684,7 +684,6 @@ fn LiveHeap.set_share(edit self, slot: u32, size: Size, room: Size) {
   @spare -= max(size, room) - @slots[slot].share()
   @slots[slot].size = size
   @slots[slot].room = room
-  prove identical(@spreads(), (old self).spreads())
 }
 
 // Gives a block a home of this size, which is no less than the block's.
@@ -882,6 +881,7 @@ fn LiveHeap.start_direct_move(edit self, slot: u32, home: Span, deadline: Int?) 
   @moves.begin_direct(slot, from, home)
   send(edit @slots[slot], home, edit @schedule, Job.new(slot, deadline, from.size()))
   proof at_rest_when_done(@moves.contents(slot), home)
+  prove @is_scheduled(slot)  // Without this step, the proof takes a long search.
   proof one_block_trades((old self).spreads(), old @holes, @spreads(), @holes, slot)
   proof others_keep_their_bytes(old self, self, slot)
 }

@@ -176,14 +176,12 @@ pub simd fn Tree.next_fit(self, hole: Position, size: Int) -> Position? {
   key = W.from_int(size)
   var id = hole.leaf, at = hole.at
   loop {
-    invariant @is_used(id) and -1 <= at < @headers[id].count
     invariant @index_of(hole) < @first_under(id, at + 1)
       and @are_small(@index_of(hole) + 1, @first_under(id, at + 1), size)
 
     if @nodes[id].next_at_least(at, key) is some(next) {
       proof entries_are_in_order(self, id, at + 1, next)
       if @is_leaf(id) { return Position { leaf: id, at: next } }
-      proof child_is_right(self, id, next)
       return @first_fit_under(@descend(id, next), key)
     }
 
@@ -192,7 +190,6 @@ pub simd fn Tree.next_fit(self, hole: Position, size: Int) -> Position? {
     if id == @root { return none }
     parent = @headers[id].parent
     at = @place_in(parent, id)
-    proof child_is_right(self, parent, at)
     id = parent
   }
 }
@@ -203,8 +200,6 @@ pub fn Tree.list_from(self, first: Position, edit out: [Span]) -> Int {
 
   var hole = first, count = 0
   loop {
-    invariant @has_position(hole)
-
     for at in max(hole.at, 0)..@count(hole.leaf) {
       if count == out.size { return count }
       node = @nodes[hole.leaf]
@@ -229,7 +224,6 @@ inline fn Tree.first_fit_under(self, top: NodeId, key: W) -> Position {
 
   var id = top
   loop {
-    invariant @is_used(id) and @nodes[id].largest() >= key
     invariant @extents[top].from <= @extents[id].from
       and @are_small(@extents[top].from, @extents[id].from, key.to_number())
 

@@ -113,14 +113,6 @@ pub spec fn Holes.has_room_outside(self, size: Int, fence: Span) -> Bool {
   any start in 0..@capacity { @has_run(start, size) and is_clear(start, size, fence) }
 }
 
-pub proof fn a_run_is_room(holes: Holes, start: Int, size: Int, fence: Span) {
-  claim if 0 <= start < holes.capacity
-      and holes.has_run(start, size)
-      and is_clear(start, size, fence) {
-    holes.has_room_outside(size, fence)
-  }
-}
-
 pub spec fn Holes.is_without(self, before: Holes, span: Span) -> Bool {
   @capacity == before.capacity and every address: Int {
     @has(address) == (before.has(address) and not span.has(address))
@@ -331,8 +323,6 @@ fn list_around<W: Word>(tree: Tree<W>, address: Int, edit out: [Span]) -> Int {
 
   var first = tree.locate(address)
   for _ in 1..out.size / 2 {
-    invariant tree.has_position(first)
-
     if first.at < 0 or tree.start(first) == 0 { break }
     first = if first.at > 0 {
       Position { ..first, at: first.at - 1 }

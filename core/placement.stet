@@ -4,7 +4,7 @@
 
 part proofs/placement
 
-import ./holes { Holes, Span, a_run_is_room, is_clear }
+import ./holes { Holes, Span, is_clear }
 import ./layout { Layout, pieces_cover }
 import ./spread { Spread }
 
@@ -115,7 +115,6 @@ pub fn sliding_place(holes: Holes, layout: Layout, size: Size, fence: Span) -> S
       or not layout.spread.has_room(holes, start, start + size)
   } by {
     no_stretch_is_missed(layout, holes, best.end - best.start, fence, start, start, size)
-    a_run_is_room(holes, start, size, fence)
   }
 
   none

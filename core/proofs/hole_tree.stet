@@ -432,8 +432,6 @@ proof fn child_is_right<W: Word>(tree: Tree<W>, id: Int, at: Int) {
   claim tree.is_used(child) and tree.nodes[id].sizes[at] == tree.nodes[child].largest()
   claim tree.extents[child].from == tree.first_under(id, at)
   claim tree.extents[child].to == tree.first_under(id, at + 1)
-
-  if at + 1 < tree.headers[id].count { prove tree.is_just_before(child, tree.children[id][at + 1]) }
 }
 
 proof fn entries_are_in_order<W: Word>(tree: Tree<W>, id: Int, from: Int, to: Int) {
@@ -456,7 +454,6 @@ proof fn skipping_misses_nothing<W: Word>(tree: Tree<W>, id: Int, from: Int, to:
   if from < to {
     skipping_misses_nothing(tree, id, from, to - 1, size)
     if id < tree.children.size and to <= tree.headers[id].count {
-      child_is_right(tree, id, to - 1)
       node_is_right(tree, tree.children[id][to - 1])
     }
   }

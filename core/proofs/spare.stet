@@ -51,7 +51,6 @@ proof fn homes_are_apart(heap: LiveHeap, slot: Int, address: Int) {
     prove identical(heap.spreads()[other], heap.spread_of(other))
       and identical(heap.spreads()[slot], heap.spread_of(slot))
     unfold is_shared_out(heap.spreads(), heap.holes)
-    prove heap.is_scheduled(other)
   }
 }
 
