@@ -13,6 +13,8 @@ pub data Waiter { home: Span, size: Int, room: Int }
 // An empty home is in no particular place. It counts as being at the top of the heap, because
 // blocks are then shifted down, which costs half as much as up.
 pub fn Waiter.new(home: Span, size: Int, room: Int, capacity: Int) -> Waiter {
+  require room > home.size()
+
   Waiter { home: if home.size() > 0 { home } else { Span.at(capacity, 0) }, size, room }
 }
 

@@ -1,5 +1,7 @@
 // In a picture, a dot is free, the waiter is the Ws, and anything else is another block.
 fn picture(text: Str, room: Int) -> (Holes, Waiter) {
+  require room > text.count("W")
+
   var holes = Holes.new(text.size, text.size)
   for at, byte in text.bytes {
     if byte != '.' { holes.reserve(Span.at(at, 1)) }
@@ -10,6 +12,8 @@ fn picture(text: Str, room: Int) -> (Holes, Waiter) {
 }
 
 fn plan_for(text: Str, room: Int) -> Plan? {
+  require room > text.count("W")  // Only a block that lacks room waits.
+
   (holes, waiter) = picture(text, room)
   var planner = Planner.new(text.size)
   planner.choose(holes, waiter)
