@@ -13,7 +13,7 @@ import ./core/placement {
   fits_anywhere, has_room, room_around, separate_place, sliding_place, standing_place,
 }
 import ./core/plan { Waiter }
-import ./core/schedule { Due, Job, Schedule, whenever }
+import ./core/schedule { Due, Job, Schedule, due_by }
 import ./core/shifter { Shifter }
 import ./core/spread as model { Spread }
 import ./core/stream

@@ -13,6 +13,10 @@ pub fn Job.new(slot: u32, deadline: Int?, work: Int) -> Job {
   Job { slot, has_deadline: deadline is not none, deadline: deadline else 0, work }
 }
 
+pub spec fn due_by(deadline: Int?) -> Int {
+  if deadline is some(given) { given } else { whenever }
+}
+
 pub fn Job.due(self) -> Due {
   if @has_deadline { @deadline } else { whenever }
 }
