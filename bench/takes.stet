@@ -4,7 +4,6 @@
 //
 //     takes [SEED]
 
-import arrays
 import liveheap { Block, LiveHeap }
 import random
 
@@ -37,9 +36,9 @@ type LiveSet {
   copied: Int = 0,
 }
 
-// Each buffer that's recorded is different, so one that's misplaced would show.
+// Each buffer that's recorded differs from those near it, so one that's misplaced would show.
 fn take_buffer(track: Int, offset: Int) -> [u8; buffer_size] {
-  arrays.map([0; buffer_size], _ => u8.wrap(track + offset / buffer_size * 17))
+  [u8.wrap(track + offset / buffer_size * 17); buffer_size]
 }
 
 fn LiveSet.new_clip(edit self) -> Clip {
