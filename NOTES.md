@@ -1,9 +1,12 @@
 # Notes
 
 ## Open questions about the spec
-- **Does giving room back count as a change to a forecast?** It does now, as a shrink or a free
-  would. If the block is moving, its move gets shorter or is called off, so it and those behind it
-  can be contiguous sooner than I was told, and never later. Asking for more changes no forecast.
+- **May a drop set a block moving, to keep its room ready?** It does now. The ticket says that nothing
+  else about the block changes, but a room counts from the block's start, so a drop takes its end further
+  up. If that memory isn't free, the block can't both stay put and keep rule 8. So the rule wins: the
+  call still copies nothing, but it begins a shift, and until ticks end that, `view` is none and another
+  drop is "still moving". The other way would be for a drop to take its count off the room. To get
+  that today, make the room that much smaller first.
 
 ## Rules that must always hold
 1. I read back the latest bytes that I wrote, at every stage of a move, whatever other blocks do.
@@ -20,6 +23,8 @@
 10. Making room changes no block's bytes, overruns no budget, and delays no move that has a deadline.
 11. If nothing else changes, a request shifts no block twice, for at most two bytes of budget per byte
     of that block's size or room. Once it's withdrawn, no new shift begins for it.
+12. After a drop, I read back just the bytes that I kept, and no other block's bytes change.
+13. A drop copies nothing, and takes no longer for a large block than for a small one.
 
 ## Other rules
 - A block's new bytes hold whatever was in that memory, which may be a freed block's data.
@@ -38,8 +43,8 @@
   hole, so that the block before the hole can still grow. A slide goes to the very start of its hole.
 - Blocks have no alignment and no headers, so they can fill the capacity exactly. A block may be empty.
 - A tick with a budget of 0 does nothing, and a budget of 1 is enough to finish any move.
-- A size, a room or a budget that's negative or over 2^56, or a forecast for a budget of 0, is the
-  caller's bug, and panics.
+- A size, a room, a budget or a count to drop that's negative or over 2^56, or a forecast for a budget
+  of 0, is the caller's bug, and panics.
 - A shift comes after every move with a deadline, even the latest that an Int can hold. Shifts go in
   the order that they began.
 - A request that's ready at once goes ahead of those that wait. That includes one that was waiting,
@@ -51,5 +56,10 @@
   room if it's to move there, and one more byte while a block that has just moved holds it up.
 - A block that's being shifted can't grow into the memory that it's clearing, or turn back into it.
 - A resize within a block's room doesn't call its move off. Giving the room back can.
+- Giving room back may bring a forecast forward, and never puts one back.
+- A drop is refused as "unknown block", "out of range" or "still moving", in that order, even for a
+  count of 0. Dropping every byte is a shrink to 0.
+- As with a shrink, a drop leaves a block its room and what's ready of it, so only the bytes beyond the
+  room become spare.
 - A waiting request takes no step while any block is moving. If blocks have kept moving for twice the
   capacity's worth of budget, its shifts take turns with the others that have no deadline.
