@@ -26,7 +26,13 @@ pub type Block { slot: u32, generation: Int }
   claim @generation % 2 == 1  // A vacant slot's is even.
 
 // A call that's refused has changed nothing.
-pub type Refusal = no_room | too_many_blocks | unknown_block | out_of_range | too_scattered
+pub type Refusal =
+  | no_room
+  | too_many_blocks
+  | unknown_block
+  | out_of_range
+  | too_scattered
+  | still_moving
 
 pub Refusal is Shown {
   fn text(self) -> Text {
@@ -38,6 +44,7 @@ pub Refusal is Shown {
       :out_of_range => "the bytes aren't all inside the block"
       :too_scattered =>
         "the block would be in over {max_pieces} pieces, so its move has to go first"
+      :still_moving => "the block is still moving, so its move has to end first"
     }
   }
 }
@@ -388,6 +395,24 @@ pub fn LiveHeap.resize(edit self, block: Block, size: Size, deadline: Int) fails
     @schedule.hurry(slot, deadline)
   }
 
+  @tell_shifter(slot)
+}
+
+// Drops a contiguous block's first `count` bytes, so that the byte after them is at offset 0. This
+// call copies nothing, and takes no longer for a large block.
+pub fn LiveHeap.drop_start(edit self, block: Block, count: Size) fails Refusal {
+  claim never allocates
+  claim never frees
+
+  slot = @slot_of(block)
+  entry = @slots[slot]
+  if count > entry.size { fail :out_of_range }
+  if entry.is_moving { fail :still_moving }
+  if count == 0 { return }
+
+  // With no bytes to keep, it's a shrink, and the home can start where it did.
+  if count == entry.size { return @resize(block, 0, deadline: 0) }
+  @cut_start(slot, count)
   @tell_shifter(slot)
 }
 
@@ -940,6 +965,14 @@ fn LiveHeap.resize_in_place(edit self, slot: u32, size: Size) -> Bool {
   proof one_block_trades((old self).spreads(), old @holes, @spreads(), @holes, slot)
   proof others_keep_their_bytes(old self, self, slot)  // Only this slot has changed.
   true
+}
+
+// Takes its first bytes off a contiguous block and its home, and gives that memory back.
+fn LiveHeap.cut_start(edit self, slot: u32, count: Size) {
+  entry = @slots[slot]
+  @set_share(slot, entry.size - count, entry.room)
+  @holes.release(Span.at(entry.home.start, count))
+  @slots[slot].home.start += count
 }
 
 fn LiveHeap.slot_of(self, block: Block) -> u32 fails Refusal {

@@ -89,6 +89,16 @@ fn PlainHeap.resize(edit self, index: Int, size: Int, deadline: Int) -> Refusal?
   none
 }
 
+fn PlainHeap.drop_start(edit self, index: Int, count: Int) -> Refusal? {
+  edit move = @blocks[index].move
+  home = move.layout.home
+  if count > home.size() { return :out_of_range }
+  if move.work > 0 { return :still_moving }
+  start = if count == home.size() { home.start } else { home.start + count }
+  move = Move.at_rest(Span.at(start, home.size() - count))
+  none
+}
+
 fn PlainHeap.tick(edit self, budget: Int) -> Int {
   var used = 0
   for index in @blocks.sorted_indexes((a, b) => (a.deadline, a.turn) < (b.deadline, b.turn)) {
@@ -146,6 +156,16 @@ fn Pair.resize(edit self, index: Int, size: Size, deadline: Int) {
   expect expected is none
 }
 
+fn Pair.drop_start(edit self, index: Int, count: Size) {
+  expected = @plain.drop_start(index, count)
+  @fast.drop_start(@blocks[index], count) catch refusal {
+    expect expected == refusal
+    return
+  }
+
+  expect expected is none
+}
+
 fn Pair.write(edit self, index: Int) {
   size = @plain.blocks[index].size()
   offset = @rng.between(0, size)
@@ -167,19 +187,20 @@ fn Pair.compare(self) {
   }
 }
 
-fn Pair.take_any_step(edit self, scale: Int, max_budget: Int) {
+fn Pair.take_any_step(edit self, scale: Int, max_budget: Int, has_drops: Bool) {
   if @blocks.is_empty() { return @allocate(@rng.between(0, scale)) }
 
   index = @rng.below(@blocks.size)
   size = @plain.blocks[index].size()
   deadline = @rng.below(6)
-  match @rng.below(16) {
+  match @rng.below(if has_drops { 19 } else { 16 }) {
     0..=2 => @allocate(@rng.between(0, scale))
     3 => @free(index)
     4..=6 => @write(index)
     7 => @resize(index, @rng.between(0, size), deadline)
     8..=9 => @resize(index, size + @rng.between(0, scale), deadline)
     10..=12 => @resize(index, size + @rng.between(0, 3), deadline)
+    16..=18 => @drop_start(index, @rng.between(0, size + 1))
     else => @tick(@rng.between(0, max_budget))
   }
 }
@@ -190,8 +211,9 @@ test "the answers are the plain heap's, through any mix of calls" (seed: u32) {
   scale = capacity / [3, 8, 16][rng.below(3)]
   max_budget = [1, 4, 12, 200][rng.below(4)]
   var pair = Pair.new(capacity, rng.between(1, 12), seed)
+  has_drops = each(false, true)
   for _ in 0..250 {
-    pair.take_any_step(scale, max_budget)
+    pair.take_any_step(scale, max_budget, has_drops)
     pair.compare()
   }
 }

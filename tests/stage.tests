@@ -43,6 +43,13 @@ pub fn Stage.resize(edit self, block: Block, size: Size, deadline: Int = 0) {
   @check()
 }
 
+pub fn Stage.drop_start(edit self, block: Block, count: Size) {
+  @heap.drop_start(block, count)
+  edit kept = @kept.first_where(each_kept => each_kept.block == block) else panic("it's kept")
+  kept.bytes.remove_range(0, count)
+  @check()
+}
+
 pub fn Stage.set_room(edit self, block: Block, room: Size) {
   @heap.set_room(block, room)
   @check()

@@ -1,0 +1,87 @@
+// Dropping bytes from the start of a block. The stage reads every block back after each call, both
+// by `read` and through its view.
+
+import sim
+import tasks
+import ./stage { Stage }
+
+// Case 1.
+test "a drop keeps the rest of the block, and gives the dropped bytes back" {
+  var stage = Stage.of([100, 900]), out = [u8(0); 1]
+  a = stage.blocks()[0]
+  kept = copy stage.kept[0].bytes[30..]
+  stage.drop_start(a, 30)
+  expect stage.heap.size_of(a) == 70 and stage.heap.view(a) is some(view) and view == kept
+  expect stage.heap.read(a, 70, edit out) fails :out_of_range
+  expect stage.tick(16) == 0 and stage.heap.spare_bytes() == 30
+  expect stage.allocate(31) fails :no_room
+  expect stage.allocate(30) succeeds
+}
+
+// Case 2.
+test "the dropped bytes join the hole before them at once" {
+  var stage = Stage.of([-100, 400, 500])
+  expect stage.allocate(150) fails :no_room
+  stage.drop_start(stage.blocks()[0], 50)
+  expect stage.allocate(150) succeeds
+}
+
+// Case 3.
+test "a block can drop none of its bytes or all of them, and no more" {
+  var stage = Stage.of([100, 900])
+  a = stage.blocks()[0]
+  expect stage.drop_start(a, each(101, 1 << 56)) fails :out_of_range
+  stage.drop_start(a, 0)
+  expect stage.heap.size_of(a) == 100
+
+  stage.drop_start(a, 100)
+  expect stage.heap.size_of(a) == 0 and stage.heap.spare_bytes() == 100
+  stage.resize(a, 100)
+  expect stage.moving().is_empty()
+
+  stage.free(a)
+  expect stage.drop_start(a, each(0, 101)) fails :unknown_block
+}
+
+// Case 4.
+test "a block can grow back into the bytes that it dropped" {
+  var stage = Stage.of([100, 900])
+  a = stage.blocks()[0]
+  stage.drop_start(a, 40)
+  expect stage.resize(a, 101) fails :no_room
+  stage.resize(a, 100)
+  for _ in 0..stage.heap.ticks_left(a, 16) {
+    expect stage.moving() == [a]
+    stage.tick(16)
+  }
+
+  expect stage.moving().is_empty()
+}
+
+// Case 5.
+test "a moving block can't drop anything until its move is over, and others can" {
+  var stage = Stage.of([100, 100])
+  [a, b] = stage.blocks() else panic("there are two")
+  stage.resize(a, 200, deadline: 9)
+  expect stage.heap.ticks_left(a, 30) == 4
+  stage.tick(30)
+  expect stage.drop_start(a, each(10, 0)) fails :still_moving
+  expect stage.drop_start(a, 201) fails :out_of_range
+
+  stage.drop_start(b, 10)
+  expect stage.heap.size_of(b) == 90 and stage.heap.ticks_left(a, 30) == 3
+  for _ in 0..3 { stage.tick(30) }
+  stage.drop_start(a, 10)
+  expect stage.heap.size_of(a) == 190
+}
+
+fn drop_from_a_new_block(count: Int) {
+  var stage = Stage.of([100])
+  stage.heap.drop_start(stage.blocks()[0], count)
+}
+
+test "a count that isn't a size is the caller's bug, and panics" {
+  sim.allow_panics(1)
+  count = each(-1, (1 << 56) + 1)
+  expect tasks.isolated(() => drop_from_a_new_block(count)) fails tasks.StopReport { .. }
+}
