@@ -400,6 +400,9 @@ pub fn LiveHeap.resize(edit self, block: Block, size: Size, deadline: Int) fails
 
 // Drops a contiguous block's first `count` bytes, so that the byte after them is at offset 0. This
 // call copies nothing, and takes no longer for a large block.
+//
+// As with a shrink, the block keeps its room and what's ready of it. If the memory after it isn't
+// free for that, ticks shift it, and it's moving until they have.
 pub fn LiveHeap.drop_start(edit self, block: Block, count: Size) fails Refusal {
   claim never allocates
   claim never frees
@@ -412,7 +415,17 @@ pub fn LiveHeap.drop_start(edit self, block: Block, count: Size) fails Refusal {
 
   // With no bytes to keep, it's a shrink, and the home can start where it did.
   if count == entry.size { return @resize(block, 0, deadline: 0) }
+
+  // The ready room counts from the block's new start, so it may have to end further up.
+  ready = max(entry.size - count, min(entry.room, entry.ready()))
+  growth = Span { start: entry.home.end, end: entry.home.start + count + ready }
+  stays = not growth.meets(@shifter.fence_for(slot)) and @resize_in_place(slot, count + ready)
   @cut_start(slot, count)
+  if not stays {
+    @drop_unused_room(slot)
+    @start_move(slot, Span.at(entry.home.end - ready, ready), deadline: none)
+  }
+
   @tell_shifter(slot)
 }
 

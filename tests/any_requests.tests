@@ -88,6 +88,25 @@ fn Trial.set_room(edit self, block: Block, room: Size) {
   if not @is_ready(block) { @waiting.push_unique(block) }
 }
 
+fn Trial.drop_start(edit self, block: Block, count: Size) {
+  before = copy @stage.heap
+  size = @size(block)
+  if count > size {
+    expect @stage.drop_start(block, count) fails :out_of_range
+  } else if forecast(before, block) > 0 {
+    expect @stage.drop_start(block, count) fails :still_moving
+  } else {
+    @stage.drop_start(block, count)
+  }
+
+  // Only a block whose room reaches into what it dropped can be set moving.
+  for other in @stage.blocks() {
+    if other != block or count == 0 or @room(block) <= @size(block) {
+      expect forecast(@stage.heap, other) == forecast(before, other)
+    }
+  }
+}
+
 fn Trial.tick(edit self, budget: Size) -> ignorable Int {
   before = copy @stage.heap
   used = @stage.tick(budget)
@@ -105,16 +124,18 @@ fn Trial.tick(edit self, budget: Size) -> ignorable Int {
   used
 }
 
-fn Trial.take_any_step(edit self, max_budget: Int) {
+fn Trial.take_any_step(edit self, max_budget: Int, has_drops: Bool) {
   before = copy @stage
   block = @rng.choice(before.blocks()) else return @allocate(@rng.between(0, @capacity / 6))
-  match @rng.below(16) {
+  match @rng.below(if has_drops { 20 } else { 16 }) {
     0..=3 => @allocate(@rng.between(0, @capacity / 6))
     4..=5 => @stage.free(block)
     6 => @resize(block, @rng.between(0, @share(block)))
     7 => @resize(block, @size(block) + @rng.between(0, 10))
     8 => @set_room(block, @rng.between(0, @share(block)))
     9..=10 => @set_room(block, @share(block) + @rng.between(@spare() / 2, @spare() + 1))
+    16..=17 => @drop_start(block, @rng.between(0, @size(block) + 1))
+    18..=19 => @drop_start(block, 1)
     else => @tick(@rng.between(0, max_budget))
   }
 
@@ -132,7 +153,8 @@ test "rooms keep their rules through any mix of calls, and ticks then make them 
 ) {
   var trial = Trial.new(seed)
   max_budget = [1, 6, 40, 500][trial.rng.below(4)]
-  for _ in 0..200 { trial.take_any_step(max_budget) }
+  has_drops = each(false, true)
+  for _ in 0..200 { trial.take_any_step(max_budget, has_drops) }
   while trial.tick(max_budget + 6) > 0 {}
   expect trial.stage.blocks().all(block => trial.is_ready(block))
 }

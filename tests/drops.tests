@@ -85,3 +85,81 @@ test "a count that isn't a size is the caller's bug, and panics" {
   count = each(-1, (1 << 56) + 1)
   expect tasks.isolated(() => drop_from_a_new_block(count)) fails tasks.StopReport { .. }
 }
+
+test "a block with a room stays where it is, if the memory after it is free" {
+  var stage = Stage.of([100])
+  a = stage.blocks()[0]
+  stage.set_room(a, 300)
+  stage.drop_start(a, 30)
+  expect stage.heap.ready_room(a) == 300 and stage.heap.spare_bytes() == 700
+  stage.resize(a, 300)
+  expect stage.moving().is_empty() and stage.tick(16) == 0
+  expect stage.allocate(670) succeeds
+  expect stage.allocate(30) succeeds
+}
+
+// The first block has 100 bytes and its room, and the second has all the rest of the heap.
+fn hemmed_in(room: Size) -> Stage {
+  var stage = Stage.of([100])
+  stage.set_room(stage.blocks()[0], room)
+  _ = stage.allocate(stage.heap.spare_bytes())
+  stage
+}
+
+test "one that's hemmed in is shifted, and can record into all of its room meanwhile" {
+  var stage = hemmed_in(room: 300)
+  a = stage.blocks()[0]
+  stage.drop_start(a, 30)
+  expect stage.heap.ready_room(a) == 300 and stage.heap.spare_bytes() == 0
+  expect stage.drop_start(a, 1) fails :still_moving
+
+  // It's a slide, which costs up to two for each byte that the block had.
+  work = stage.heap.ticks_left(a, 1)
+  expect 70 <= work <= 200
+  for size in 71..=300 {
+    stage.resize(a, size)
+    expect stage.heap.ticks_left(a, 1) == max(work - (size - 71), 0)
+    stage.tick(1)
+  }
+}
+
+test "the dropped bytes that its room doesn't need are free at once" {
+  room = each(50, 70, 80)
+  var stage = hemmed_in(room)
+  a = stage.blocks()[0]
+  stage.drop_start(a, 30)
+  expect stage.heap.ready_room(a) == max(room, 70) and stage.moving().has(a) == (room > 70)
+  expect stage.allocate(100 - max(room, 70)) succeeds
+}
+
+test "it isn't shifted if it drops everything, or takes as much off its room first" {
+  var stage = hemmed_in(room: 300)
+  a = stage.blocks()[0]
+  (count, room) = each((0, 300), (100, 300), (30, 270))
+  stage.set_room(a, room)
+  stage.drop_start(a, count)
+  expect stage.moving().is_empty() and stage.heap.ready_room(a) == room
+}
+
+test "a drop's shift comes after a move with a deadline, and giving the room back calls it off" {
+  var stage = Stage.of([100, 20, 1])
+  [a, b, _] = stage.blocks() else panic("there are three")
+  stage.set_room(a, 100)
+  stage.resize(b, 30, deadline: Int.max_value())
+  stage.drop_start(a, 30)
+  expect stage.heap.ticks_left(b, 1) == 20 and stage.heap.ticks_left(a, 1) > 20
+  stage.set_room(a, 0)
+  expect stage.moving() == [b]
+}
+
+test "a waiting block keeps its turn, and the part of its room that's ready" {
+  var stage = Stage.of([100, 100, -30, 100, -30, 100, -30, 510])
+  [a, _, _, _, last] = stage.blocks() else panic("five are left")
+  stage.set_room(a, 140)
+  stage.set_room(last, 560)
+  stage.drop_start(a, 30)
+  expect stage.heap.ready_room(a) == 100 and stage.heap.spare_bytes() == 0
+  stage.tick_until_ready(a, 140, budget: 7)
+  expect stage.heap.ready_room(last) < 560
+  stage.tick_until_ready(last, 560, budget: 7)
+}
