@@ -61,5 +61,8 @@
   count of 0. Dropping every byte is a shrink to 0.
 - As with a shrink, a drop leaves a block its room and what's ready of it, so only the bytes beyond the
   room become spare.
+- A drop shifts a block only as far as its ready room needs, back into the dropped bytes. But if the
+  first waiting request was about to shift that block, the drop sends it there instead, so a block that
+  keeps dropping can't hold a request up. If the request is its own, its ready room rises then.
 - A waiting request takes no step while any block is moving. If blocks have kept moving for twice the
   capacity's worth of budget, its shifts take turns with the others that have no deadline.

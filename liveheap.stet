@@ -420,12 +420,7 @@ pub fn LiveHeap.drop_start(edit self, block: Block, count: Size) fails Refusal {
   ready = max(entry.size - count, min(entry.room, entry.ready()))
   growth = Span { start: entry.home.end, end: entry.home.start + count + ready }
   stays = not growth.meets(@shifter.fence_for(slot)) and @resize_in_place(slot, count + ready)
-  @cut_start(slot, count)
-  if not stays {
-    @drop_unused_room(slot)
-    @start_move(slot, Span.at(entry.home.end - ready, ready), deadline: none)
-  }
-
+  if stays { @cut_start(slot, count) } else { @cut_and_shift(slot, count, ready) }
   @tell_shifter(slot)
 }
 
@@ -599,11 +594,10 @@ fn LiveHeap.serve_requests(edit self, budget: Size, used_before: Int) -> Int {
 
   @shifter.begin_tick(budget, slot => home_if_used(@slots[slot]))
   if used_before == budget {
-    if budget > 0
-        and @shifter.is_overtaken(budget, @holes.capacity)
-        and @schedule.most_urgent() is some(job)
-        and not job.has_deadline {
-      _ = @make_room()
+    if budget > 0 and @shifter.is_overtaken(budget, @holes.capacity) {
+      next = @schedule.most_urgent()
+      may_step = if next is some(job) { not job.has_deadline } else { @shifter.is_jostled }
+      if may_step { _ = @make_room() }
     }
 
     return budget
@@ -637,15 +631,15 @@ fn LiveHeap.make_room(edit self) -> Bool {
   slot = @shifter.first() else return false
   entry = @slots[slot]
   if entry.room <= entry.ready() { panic("only a block that lacks room is waiting") }
-  if not is_settled(entry, @ticks) { return false }
-  if @reshape_at_rest(slot, entry.room, deadline: none) {
+  if not is_settled(entry, @ticks) {
+    if entry.is_moving or not @shifter.is_jostled { return false }
+  } else if @reshape_at_rest(slot, entry.room, deadline: none) {
     @tell_shifter(slot)
     return true
   }
 
-  waiter = Waiter.new(entry.home, entry.size, entry.room, @holes.capacity)
-  step =
-    @shifter.next_step(@holes, waiter, other => is_settled(@slots[other], @ticks)) else return false
+  step = @shifter.next_step(@holes, @waiter(slot), other => is_settled(@slots[other], @ticks))
+    else return false
   match step {
     :shift(other, home) => @shift(other, home)
     :grow(home) => @shift(slot, home)
@@ -653,6 +647,11 @@ fn LiveHeap.make_room(edit self) -> Bool {
   }
 
   true
+}
+
+fn LiveHeap.waiter(self, slot: u32) -> Waiter {
+  entry = @slots[slot]
+  Waiter.new(entry.home, entry.size, entry.room, @holes.capacity)
 }
 
 // Carries out a step that the shifter has proposed. Nothing is proved of that, so it's checked
@@ -986,6 +985,23 @@ fn LiveHeap.cut_start(edit self, slot: u32, count: Size) {
   @set_share(slot, entry.size - count, entry.room)
   @holes.release(Span.at(entry.home.start, count))
   @slots[slot].home.start += count
+}
+
+// The same, but it also sends the block to a home of at least `ready` bytes. The end of its old
+// home will do, unless the first waiting request has a use for the shift.
+fn LiveHeap.cut_and_shift(edit self, slot: u32, count: Size, ready: Size) {
+  var home = Span.at(@slots[slot].home.end - ready, ready)
+  if @shifter.first() is some(first) {
+    home = @shifter.redirect(@holes, @waiter(first), home) else home
+  }
+
+  if not ready <= home.size() <= @slots[slot].room {
+    panic("a shift keeps within the block's room")
+  }
+
+  @cut_start(slot, count)
+  @drop_unused_room(slot)
+  @start_move(slot, home, deadline: none)
 }
 
 fn LiveHeap.slot_of(self, block: Block) -> u32 fails Refusal {

@@ -31,6 +31,12 @@ type Sweep {
 // before every tick, and hold it up for ever.
 fn Sweep.fence(self) -> Span { @gap.hull(@held_up_at else @gap) }
 
+fn Sweep.touches(self, home: Span) -> Bool { @gap.end == home.start or @gap.start == home.end }
+
+fn Sweep.has_arrived(self, waiter: Waiter) -> Bool {
+  @touches(waiter.home) or @gap.size() >= waiter.room
+}
+
 fn Sweep.distance_to(self, home: Span) -> Int { max(home.start - @gap.end, @gap.start - home.end) }
 
 // A budget counts only bytes, and a step takes time however few it copies. So a tick also stops at
@@ -50,6 +56,10 @@ pub type Shifter {
   is_next_from_below: Bool = false,
   steps_left: Int = 0,
   busy_for: Int = 0,  // The budget that's been used since a request last found no block moving.
+
+  // Whether a drop has begun a shift while the first request has been first. Drops can do that
+  // before every tick, so the request can no longer count on a tick in which all is settled.
+  pub readonly is_jostled: Bool = false,
 }
 
 pub fn Shifter.new(slots: Size) -> Shifter {
@@ -106,7 +116,10 @@ fn Shifter.keep_up(edit self, slot: u32, home: Span, room: Int) {
     if is_first { @adjust_sweep(home, room) }
   } else {
     @queue.leave(slot)
-    if is_first { (@sweep, @is_next_from_below) = (none, false) }
+    if is_first {
+      (@sweep, @is_next_from_below, @is_jostled) = (none, false, false)
+    }
+
     if @first() is none { @note_idle() }
   }
 }
@@ -124,8 +137,8 @@ pub fn Shifter.begin_tick(edit self, budget: Size, home_of: fn(Int) -> Span?) {
   @directory.catch_up(@directory.blocks_for_a_tick(), home_of)
 }
 
-// The next step for a waiter that no resize could give its room, or none if it has to wait for
-// another tick. Only a block that `is_settled` is shifted.
+// The next step for the first waiter, or none if it has to wait for another tick. Only a block that
+// `is_settled` is shifted. If the waiter is settled, no resize may be able to give it its room.
 pub fn Shifter.next_step(
   edit self,
   holes: Holes,
@@ -134,6 +147,7 @@ pub fn Shifter.next_step(
 ) -> Step? {
   if not @directory.is_complete() { return none }
   if @sweep is some(begun) and not is_free(holes, begun.gap) { return none }
+  is_waiter_settled = is_settled(try @first())
   @replan(holes, waiter)
   edit sweep = try @sweep
 
@@ -141,7 +155,8 @@ pub fn Shifter.next_step(
   limit = sweep.goal.limit(waiter.home, waiter.room)
   gap = leading_part(stretch_around(holes, sweep.gap), limit, is_rising)
   sweep = Sweep { ..sweep, gap, is_rising, held_up_at: none }
-  if gap.end == waiter.home.start or gap.start == waiter.home.end {
+  if sweep.has_arrived(waiter) and not is_waiter_settled { return none }
+  if sweep.touches(waiter.home) {
     @is_next_from_below = sweep.goal == :join_in_part
     @sweep = none
     return :grow(gap.hull(waiter.home))
@@ -158,6 +173,29 @@ pub fn Shifter.next_step(
   // An eviction starts with no gap. Since then, its first block has grown or has lost its refuge.
   @sweep = none
   :start_over
+}
+
+// A drop is about to shift a block to `home`, which the block holds already. If it did that before
+// every tick, no tick could shift it. So if the sweep is waiting for that block, this takes the
+// step now, and returns the home that the block should go to instead.
+pub fn Shifter.redirect(edit self, holes: Holes, waiter: Waiter, home: Span) -> Span? {
+  @is_jostled = true
+  edit sweep = try @sweep
+  if not is_free(holes, sweep.gap) { return none }
+  if home == waiter.home and sweep.has_arrived(waiter) {
+    stretch = if sweep.touches(home) { sweep.gap.hull(home) } else { sweep.gap }
+    grown = leading_part(stretch, waiter.room, sweep.is_rising)
+    (@sweep, @is_next_from_below) = (none, sweep.goal == :join_in_part)
+    return grown
+  }
+
+  if not home.meets(try sweep.held_up_at) { return none }
+  sweep.held_up_at = none
+  passed = sweep.pass(holes, home, sweep.goal.limit(waiter.home, waiter.room))
+
+  // The block has lost its refuge, and could before each drop. A plan from below evicts nobody.
+  if passed is none { (@sweep, @is_next_from_below) = (none, true) }
+  passed
 }
 
 // Takes the gap past a block, and returns the block's new home.
