@@ -12,6 +12,7 @@ const budget = 64 * 1024
 const pattern_size = 65_521
 
 data Corrupted { offset: Int }
+data TooSlow { micros: Int }
 
 fn micros_since(start: Int) -> Int { Clock.monotonic_micros() - start }
 
@@ -31,12 +32,26 @@ fn record(edit heap: LiveHeap, block: Block, pattern: [u8], offset: Int) {
   }
 }
 
-fn check(bytes: [u8], pattern: [u8]) {
+// The bytes were recorded from the offset `dropped` on.
+fn check(bytes: [u8], pattern: [u8], dropped: Int = 0) {
+  turned = pattern[dropped % pattern_size..] + pattern[..dropped % pattern_size]
   for offset in 0..bytes.size by pattern_size {
-    if not pattern.starts_with(bytes[offset..].first_items(pattern_size)) {
+    if not turned.starts_with(bytes[offset..].first_items(pattern_size)) {
       fail Corrupted { offset }
     }
   }
+}
+
+// Returns how long each tick took.
+fn tick_as_forecast(edit heap: LiveHeap, block: Block) -> List<Int> {
+  var times = List<Int>()
+  for _ in 0..heap.ticks_left(block, budget) {
+    tick_start = Clock.monotonic_micros()
+    heap.tick(budget)
+    times.push(micros_since(tick_start))
+  }
+
+  times
 }
 
 // The heap has a hole, the recording, one byte that's in use, and then the spare memory.
@@ -54,15 +69,49 @@ fn time_move(title: Str, hole_size: Size, growth: Size, spare: Size) {
   resize_time = micros_since(start)
   record(edit heap, block, pattern, recording_size)
 
-  var times = List<Int>()
-  for _ in 0..heap.ticks_left(block, budget) {
-    tick_start = Clock.monotonic_micros()
-    heap.tick(budget)
-    times.push(micros_since(tick_start))
-  }
-
+  times = tick_as_forecast(edit heap, block)
   check(heap.view(block) else panic("the forecast is exact"), pattern)
   Console.print("{title}: resize {resize_time} us, {times.size} ticks, {summary(times)}")
+}
+
+// Drops nearly half of a block that fills its heap, a little at a time and with no ticks.
+fn time_drops() {
+  var rng = random.new(5), heap = LiveHeap.new(230_000_000)
+  pattern = rng.bytes(pattern_size)
+  block = heap.allocate(230_000_000)
+  record(edit heap, block, pattern, 0)
+
+  start = Clock.monotonic_micros()
+  for _ in 0..100_000 {
+    heap.drop_start(block, 1024)
+    if heap.view(block) is none { panic("a block that has no room stays contiguous") }
+  }
+
+  micros = micros_since(start)
+  if micros > 500_000 { fail TooSlow { micros } }
+  if heap.size_of(block) != 127_600_000 { panic("each drop takes its count off the size") }
+  rest = heap.allocate(102_400_000)
+  record(edit heap, rest, pattern, 0)
+  check(heap.view(block) else panic("it's still contiguous"), pattern, dropped: 102_400_000)
+  Console.print("drop 1024 bytes of a recording: {micros / 100} ns")
+}
+
+// The recording's room fills the heap, so the drop has to begin a shift.
+fn time_drop_with_room(count: Size) {
+  var rng = random.new(6), heap = LiveHeap.new(recording_size + one_second)
+  pattern = rng.bytes(pattern_size)
+  block = heap.allocate(recording_size)
+  heap.set_room(block, recording_size + one_second)
+  record(edit heap, block, pattern, 0)
+
+  start = Clock.monotonic_micros()
+  heap.drop_start(block, count)
+  drop_time = micros_since(start)
+  times = tick_as_forecast(edit heap, block)
+  check(heap.view(block) else panic("the forecast is exact"), pattern, dropped: count)
+  Console.print(
+    "drop {count} bytes and keep a room: {drop_time} us, {times.size} ticks, {summary(times)}"
+  )
 }
 
 // What a plain realloc would do in one call.
@@ -153,6 +202,8 @@ fn main() {
   time_move("slide with no byte to spare", one_second + 1, one_second + 1, spare: 0)
   time_move("slide by 4099 bytes", 4099, 4099, spare: 0)
   time_move("slide by 1 byte", 1, 1, spare: 0)
+  time_drops()
+  for count in [1, 4 * one_second] { time_drop_with_room(count) }
   time_tangled_resizes()
   time_turnover(1000)
   time_turnover(100_000)

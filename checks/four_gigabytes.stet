@@ -52,11 +52,12 @@ fn any_call(
 
   at = rng.below(blocks.size)
   size = heap.size_of(blocks[at])
-  match rng.below(10) {
+  match rng.below(11) {
     0..=1 => heap.free(blocks.swap_remove(at))
     2..=3 => heap.write(blocks[at], 0, rng.bytes(size))
     4 => heap.resize(blocks[at], rng.between(1, size), deadline: rng.below(9))
     5..=7 => heap.resize(blocks[at], size + rng.below(scale), deadline: rng.below(9))
+    8 => heap.drop_start(blocks[at], rng.below(size))
     else => return heap.tick(rng.below(scale))
   }
 
