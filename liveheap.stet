@@ -406,21 +406,63 @@ pub fn LiveHeap.resize(edit self, block: Block, size: Size, deadline: Int) fails
 pub fn LiveHeap.drop_start(edit self, block: Block, count: Size) fails Refusal {
   claim never allocates
   claim never frees
+  claim identical(@memory, old @memory)
+  claim if fails or count == 0 { identical(self, old self) }
+  claim @keeps_others(old self, block) and @keeps_other_jobs(old self, block)
+  claim @schedule.keeps_waits(old @schedule, block.slot)
+  claim if not (old self).has(block) {
+    fails :unknown_block
+  } else if count > (old self).bytes_of(block).size {
+    fails :out_of_range
+  } else if (old self).wait_of(block) > 0 {
+    fails :still_moving
+  } else {
+    succeeds
+  }
+
+  claim if succeeds {
+    @has(block) and @bytes_of(block) == (old self).bytes_of(block)[count..]
+  }
+
+  // It gives up none of its room.
+  spec before = old @slots[block.slot]
+  spec kept_room = min(before.room, before.ready())
+  claim if succeeds {
+    @room_of(block) == before.room and @ready_of(block) >= kept_room
+  }
+
+  // It stays contiguous, unless its room needs memory that another block holds or has had cleared.
+  claim if succeeds and every address in before.home.end..before.home.start + count + kept_room {
+    (old self).is_unused(address) and not (old self).fence_for(block).has(address)
+  } {
+    @wait_of(block) == 0
+  }
+
+  // If its room doesn't need them, the dropped bytes are free at once.
+  claim if succeeds and kept_room <= before.size - count {
+    every address in before.home.start..before.home.start + count { @is_unused(address) }
+  }
 
   slot = @slot_of(block)
+  proof what_a_block_holds(self, slot)
   entry = @slots[slot]
   if count > entry.size { fail :out_of_range }
   if entry.is_moving { fail :still_moving }
   if count == 0 { return }
 
-  // With no bytes to keep, it's a shrink, and the home can start where it did.
-  if count == entry.size { return @resize(block, 0, deadline: 0) }
-
-  // The ready room counts from the block's new start, so it may have to end further up.
   ready = max(entry.size - count, min(entry.room, entry.ready()))
-  growth = Span { start: entry.home.end, end: entry.home.start + count + ready }
-  stays = not growth.meets(@shifter.fence_for(slot)) and @resize_in_place(slot, count + ready)
-  if stays { @cut_start(slot, count) } else { @cut_and_shift(slot, count, ready) }
+  if count == entry.size {
+    // With no bytes to keep, it's a shrink, and the home can start where it did.
+    @set_share(slot, 0, entry.room)
+    _ = @resize_in_place(slot, ready)
+  } else {
+    // The ready room counts from the block's new start, so it may have to end further up.
+    growth = Span { start: entry.home.end, end: entry.home.start + count + ready }
+    proof room_is_as_the_holes_say(self, block, count + ready)
+    stays = not growth.meets(@shifter.fence_for(slot)) and @resize_in_place(slot, count + ready)
+    if stays { @cut_start(slot, count) } else { @cut_and_shift(slot, count, ready) }
+  }
+
   @tell_shifter(slot)
 }
 
@@ -954,6 +996,8 @@ fn LiveHeap.resize_in_place(edit self, slot: u32, size: Size) -> Bool {
     every address: Int { @holes.has(address) or not (old @holes).has(address) }
   }
 
+  claim every address in before.start + size..before.end { @is_unused(address) }
+
   proof what_a_block_holds(self, slot)
   proof free_means_unused(self)
   home = @slots[slot].home
@@ -976,20 +1020,37 @@ fn LiveHeap.resize_in_place(edit self, slot: u32, size: Size) -> Bool {
   prove end <= home.end or (old @holes).has(home.end) and (old @holes).has(end - 1)
   proof one_block_trades((old self).spreads(), old @holes, @spreads(), @holes, slot)
   proof others_keep_their_bytes(old self, self, slot)  // Only this slot has changed.
+  proof free_means_unused(self)
   true
 }
 
 // Takes its first bytes off a contiguous block and its home, and gives that memory back.
 fn LiveHeap.cut_start(edit self, slot: u32, count: Size) {
+  spec was = (old @slots)[slot]
+  proved require @is_live(slot) and not @slots[slot].is_moving and count <= @slots[slot].size
+  claim @has_dropped(old self, slot, count) and identical(@schedule, old @schedule)
+  claim identical(@shifter, old @shifter) and not @slots[slot].is_moving
+  claim @slots[slot].home == Span { ..was.home, start: was.home.start + count }
+  claim every address in was.home.start..was.home.start + count { @is_unused(address) }
+
   entry = @slots[slot]
   @set_share(slot, entry.size - count, entry.room)
+  proof what_a_block_holds(self, slot)
   @holes.release(Span.at(entry.home.start, count))
   @slots[slot].home.start += count
+  proof one_block_trades((old self).spreads(), old @holes, @spreads(), @holes, slot)
+  proof others_keep_their_bytes(old self, self, slot)
+  proof free_means_unused(self)
 }
 
 // The same, but it also sends the block to a home of at least `ready` bytes. The end of its old
 // home will do, unless the first waiting request has a use for the shift.
 fn LiveHeap.cut_and_shift(edit self, slot: u32, count: Size, ready: Size) {
+  proved require @is_live(slot) and not @slots[slot].is_moving and count <= @slots[slot].size
+  proved require ready >= @slots[slot].size - count
+  claim @has_dropped(old self, slot, count) and @schedule.keeps_waits(old @schedule, slot)
+  claim ready <= @slots[slot].ready() <= @slots[slot].room
+
   var home = Span.at(@slots[slot].home.end - ready, ready)
   if @shifter.first() is some(first) {
     home = @shifter.redirect(@holes, @waiter(first), home) else home

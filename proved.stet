@@ -8,6 +8,7 @@ pub type Call =
   | free(Block)
   | write(Block, Int, List<u8>)
   | resize(Block, Size, Int)
+  | drop_start(Block, Size)
   | set_room(Block, Size)
   | tick(Size)
 
@@ -17,17 +18,19 @@ fn Call.make(self, edit heap: LiveHeap) fails Refusal {
     :free(block) => heap.free(block)
     :write(block, offset, bytes) => heap.write(block, offset, bytes)
     :resize(block, size, deadline) => heap.resize(block, size, deadline)
+    :drop_start(block, count) => heap.drop_start(block, count)
     :set_room(block, room) => heap.set_room(block, room)
     :tick(budget) => heap.tick(budget)
   }
 }
 
-// Whether a call frees this byte, overwrites it or cuts it off.
+// Whether a call frees this byte, overwrites it, cuts it off or gives it another offset.
 spec fn Call.discards(self, block: Block, offset: Int) -> Bool {
   match self {
     :free(freed) => freed == block
     :write(written, from, bytes) => written == block and from <= offset < from + bytes.size
     :resize(resized, size, _) => resized == block and size <= offset
+    :drop_start(cut, count) => cut == block and count > 0
     else => false
   }
 }
@@ -46,6 +49,33 @@ pub fn write_and_read_later(
   heap.write(block, offset, [byte])
   for call in calls {
     invariant if is_kept { heap.bytes_of(block).get(offset) == byte }
+
+    call.make(edit heap) catch _ {}
+  }
+
+  var out = [u8(0)]
+  heap.read(block, offset, edit out)
+  out[0]
+}
+
+// After a drop, each byte that I kept is there to read, that much nearer the start, after any
+// calls.
+pub fn drop_and_read_later(
+  edit heap: LiveHeap,
+  block: Block,
+  count: Size,
+  offset: Size,
+  calls: [Call],
+) -> u8 fails Refusal {
+  spec was = (old heap).bytes_of(block)
+  spec is_kept = (old heap).has_range(block, count + offset, 1)
+    and (old heap).wait_of(block) == 0
+    and every call in calls { not call.discards(block, offset) }
+  claim if is_kept { succeeds and result == was[count + offset] }
+
+  heap.drop_start(block, count)
+  for call in calls {
+    invariant if is_kept { heap.bytes_of(block).get(offset) == was[count + offset] }
 
     call.make(edit heap) catch _ {}
   }

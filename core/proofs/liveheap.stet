@@ -132,6 +132,18 @@ spec fn LiveHeap.is_reshaped(self, before: LiveHeap, slot: u32, size: Int, deadl
     and (was.is_moving or deadline is not none or @schedule.keeps_waits(before.schedule, slot))
 }
 
+// Whether a block has lost its first bytes, and nothing else but its place.
+spec fn LiveHeap.has_dropped(self, before: LiveHeap, slot: u32, count: Int) -> Bool {
+  require slot < before.slots.size, 0 <= count <= before.bytes_in(slot).size
+
+  was = before.slots[slot]
+  @spares_others(before, slot)
+    and @slots[slot].generation == was.generation
+    and @slots[slot].room == was.room
+    and @slots[slot].size == was.size - count
+    and @bytes_in(slot) == before.bytes_in(slot)[count..]
+}
+
 // Whether the blocks that are moving, or have been in this tick, still have the same forecasts.
 spec fn LiveHeap.keeps_forecasts(self, before: LiveHeap) -> Bool {
   @ticks == before.ticks and @slots.size == before.slots.size and every slot in 0..@slots.size {
