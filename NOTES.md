@@ -6,7 +6,7 @@
   up. If that memory isn't free, the block can't both stay put and keep rule 8. So the rule wins: the
   call still copies nothing, but it begins a shift, and until ticks end that, `view` is none and another
   drop is "still moving". The other way would be for a drop to take its count off the room. To get
-  that today, make the room that much smaller first.
+  that today for a room that's ready, make it that much smaller first.
 
 ## Rules that must always hold
 1. I read back the latest bytes that I wrote, at every stage of a move, whatever other blocks do.

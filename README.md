@@ -37,6 +37,7 @@ demo/main.stet is a looper whose tracks grow while they play. Build and run it w
 | `read(block, offset, edit out)`, `write(block, offset, bytes)` | Copy bytes out or in, wherever they are now. |
 | `view(block)` | Lends the whole block as one slice that you can change, or returns none while it's moving. |
 | `resize(block, size, deadline)` | Changes the size at once, and starts or retargets a move if it has to. The deadline is a number on any clock of yours. |
+| `drop_start(block, count)` | Drops a contiguous block's first bytes at once, so that the next is at offset 0. It copies nothing. |
 | `set_room(block, room)` | Promises that the block may grow to that size. It copies nothing, and leaves the block's size alone. |
 | `ready_room(block)` | The size that the block can surely reach now, which is never less than its size. |
 | `spare_bytes()` | The capacity less, for each block, the larger of its size and its room. |
@@ -51,7 +52,8 @@ A call can fail with a `Refusal`, and then it has changed nothing.
 | `:too_many_blocks` | The heap has `max_blocks` blocks. |
 | `:too_scattered` | A move has been retargeted so often that the block would be in over 32 pieces. Let it have some ticks, and try again. |
 | `:unknown_block` | The block has been freed. |
-| `:out_of_range` | A read or a write isn't all inside the block. |
+| `:out_of_range` | A read, a write or a drop isn't all inside the block. |
+| `:still_moving` | A drop, even of 0 bytes, is from a block that's moving. Try again when `ticks_left` says. |
 
 **A handle from another heap isn't detected.** If it matches one of this heap's blocks, as any two
 heaps' first handles do, a call reads, overwrites or frees that block.
@@ -128,6 +130,16 @@ bench/takes.stet plays a set of 20 minutes in 400 MB, with ticks of 64 KB at 375
 The long waits come when the heap is nearly full. Those ticks copy 25 MB a second, and a byte costs two
 to shift up, so shifting all 400 MB takes up to 33 s. A larger budget shortens them.
 
+## Dropping a count-in
+`heap.drop_start(track, count)` cuts the start off a recording, and leaves the rest where it is. The
+dropped bytes are given back as a shrink's are, so a block with no room frees them at once and stays
+contiguous.
+
+A block with a room keeps all of it, and all that's ready. That counts from the block's new start, so
+the block takes the memory after it. **If that isn't free, the drop begins a shift,** for up to two
+bytes of budget per byte that the block had. You can read, write and record meanwhile, but `view` is
+none and another drop is refused. To avoid that, give the room back before you drop.
+
 ## Speed
 bench/live_set.stet plays an hour's set in a heap of 1 GB, with 16 tracks and 10,000 clips. On one
 x86-64 machine that takes about 11 s, or 8 µs a callback, most of it waiting for the audio itself to
@@ -144,6 +156,7 @@ go. It measured these times.
 | Call | Time |
 |-|-|
 | A `resize` that starts a move or a slide | 3 to 30 µs, and 50 µs for a tangled retarget, though a wider search found one of 260 µs |
+| A `drop_start` | 30 ns, or 10 µs if it begins a shift |
 | A `tick` of 64 KB | 2 to 5 µs typically, and under 40 µs for 99% of ticks |
 | A `read` of 512 cached bytes | 8 ns, or 13 ns in mid-move |
 | A `free` and an `allocate` | 0.1 µs among 1,000 blocks, and 0.2 to 0.4 µs among 100,000 |
@@ -163,10 +176,14 @@ move, a slide, a retargeted move or a shift:
 - **A read returns the latest bytes written.** A tick changes no block's bytes, a resize keeps those
   that still fit, and no call on one block changes another's. A view has the same bytes, and what's
   written through it is read back.
+- **A drop keeps just the bytes after those dropped,** and the block's room and all of it that was ready.
+  It changes no other block's bytes or forecast, and is refused only for its three reasons, in order.
+  The block stays contiguous unless its ready room needs memory that isn't free to it. If what's left
+  is no less than the room, the dropped bytes are free at once. Dropping 0 changes nothing.
 - **A tick copies no more than it reports,** counting a byte each time that it's copied. It reports
   no more than its budget, and all of it unless every block is contiguous. `allocate`, `free`,
-  `resize` and `set_room` change no byte of the heap's memory, and `write` copies no more than it's
-  given.
+  `resize`, `drop_start` and `set_room` change no byte of the heap's memory, and `write` copies no more
+  than it's given.
 - **A tick advances no move while one with an earlier deadline is unfinished.** A move is scheduled
   under the earliest deadline that it has been given, until it's done. No shift begins or advances
   in a tick that leaves a move with a deadline unfinished.
@@ -186,7 +203,7 @@ move, a slide, a retargeted move or a shift:
   nothing in a program that never asks. `allocate` succeeds whenever there's room and a vacant slot, and
   so does a contiguous block's `resize` whenever a hole is large enough. Any block can shrink or keep
   its size. `read` and `write` succeed whenever the bytes are in the block. A refused `allocate`, `free`,
-  `write`, `resize` or `set_room` changes nothing.
+  `write`, `resize`, `drop_start` or `set_room` changes nothing.
 - **A freed block's handle is refused for good,** even once another block has taken its slot.
 - **A block's pieces and the holes always fit** in the room that the heap set aside for them.
 - **No call but `new` allocates or frees** system memory.
@@ -197,13 +214,15 @@ aside when a budget ends in mid-swap, until that's stored again. A program that 
 proves some of the claims again, which takes about 40 s the first time.
 
 **These are only tested:**
-- **That ticks make a waiting request's room ready,** in the order asked, however blocks come and go.
+- **That ticks make a waiting request's room ready,** in the order asked, however blocks come, go and drop.
   Nothing is proved of which blocks are shifted. Each shift is checked as it begins, so a wrong one
   would be a panic or wasted work, and couldn't lose a byte.
 - That a request shifts no block twice or for too much, that it prefers a cheap way, and that no new
   shift begins once it's withdrawn.
 - That the memory which is kept from other blocks is just what's been cleared, and that they don't take it.
 - That giving room back delays no move.
+- That a drop takes no longer for a large block, and where its shift goes and what that costs. That the
+  shift's new home has all of the ready room is checked on every call.
 - Which of the places with room a block goes to, including whether one that's resized in mid-move
   carries on or turns back.
 - That moves with the same deadline go in turn, and what a `resize` or a `free` does to the other
@@ -216,9 +235,9 @@ proves some of the claims again, which takes about 40 s the first time.
 
 The tests run random calls beside a plain heap that has to give every answer the same, random requests
 beside a model of the rules for rooms, and tangled moves beside a version that goes byte by byte.
-Scripts move the 230 MB recording in five ways, check the answers in five minutes of the live set, play
-the set of takes, count page faults, and run whole heaps of just under and just over 4 GB. That last
-one is skipped on a machine with less than 6 GB free.
+Scripts move the 230 MB recording in five ways and drop its start, check the answers in five minutes of
+the live set, play the set of takes, count page faults, and run whole heaps of just under and just over
+4 GB. That last one is skipped on a machine with less than 6 GB free.
 
 **It isn't proved that every call returns.** Indexes and arithmetic are checked at run time, where a
 failure would be a panic, and some loops are only tested to end.

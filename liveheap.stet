@@ -1039,7 +1039,7 @@ fn LiveHeap.cut_start(edit self, slot: u32, count: Size) {
   @holes.release(Span.at(entry.home.start, count))
   @slots[slot].home.start += count
   proof one_block_trades((old self).spreads(), old @holes, @spreads(), @holes, slot)
-  proof others_keep_their_bytes(old self, self, slot)
+  proof others_keep_their_bytes(old self, self, slot)  // Only this slot has changed.
   proof free_means_unused(self)
 }
 
