@@ -73,9 +73,13 @@ fn PlainHeap.new_home(self, index: Int, size: Int) -> Span? {
 
 fn PlainHeap.resize(edit self, index: Int, size: Int, deadline: Int) -> Refusal? {
   before = copy @blocks[index].move
-  current = if before.work == 0 { Move.at_rest(before.layout.home) } else { before }
+  var current = if before.work == 0 { Move.at_rest(before.layout.home) } else { copy before }
   var homes = near_homes(current, size).filter(home => has_room(@holes(index), home))
-  if standing_home(current, size) is some(home) and has_room(@holes(index), home) { homes = [home] }
+  if standing_home(current, size) is some(home) and has_room(@holes(index), home) {
+    homes = [home]
+    current.origin = home.start  // It has now stood here, even if a swap is half done.
+  }
+
   if homes.is_empty() { homes.push(@new_home(index, size) else return :no_room) }
 
   moves = homes.filter_map(home => current.retargeted(home))
@@ -251,4 +255,18 @@ test "so are they in a small live set" {
     pair.tick(128)
     if callback % 20 == 0 { pair.compare() }
   }
+}
+
+test "so are they for a block that turns back to where a move was called off in mid-swap" {
+  var pair = Pair.new(40, 4, 1)
+  for size in [1, 2, 1, 36] { pair.allocate(size) }
+  pair.free(0)
+  pair.resize(0, 3, deadline: 0)
+  pair.tick(3)
+  pair.resize(0, 3, deadline: 0)
+  pair.free(2)
+  pair.resize(0, 4, deadline: 0)
+  pair.free(1)
+  pair.resize(0, 5, deadline: 0)
+  pair.compare()
 }
