@@ -172,40 +172,44 @@ since it has to index the blocks. Ten times as many blocks are little slower. Fr
 
 ## What's proved, and what's tested
 These are proved for every call that returns, in heaps of any size, and at every stage of a direct
-move, a slide, a retargeted move or a shift:
+move, a slide, a retargeted move or a shift. *Free memory* here leaves out what the heap has cleared for
+another block's request. That's proved to be nothing in a program that never asks for room. In one that
+does, it's only tested that the heap keeps back no more than it should.
 - **A read returns the latest bytes written.** A tick changes no block's bytes, a resize keeps those
   that still fit, and no call on one block changes another's. A view has the same bytes, and what's
   written through it is read back.
 - **A drop keeps just the bytes after those dropped,** and the block's room and all of it that was ready.
-  It changes no other block's bytes or forecast, and is refused only for its three reasons, in order.
-  The block stays contiguous unless its ready room needs memory that isn't free to it. If what's left
-  is no less than the room, the dropped bytes are free at once. Dropping 0 changes nothing.
+  It changes no other block's bytes or forecast. It's refused only as `:unknown_block`, `:out_of_range`
+  or `:still_moving`, in that order. The block stays contiguous unless there's too little free memory
+  after it for its ready room. If what's left is no less than the room, the dropped bytes are given back
+  at once. Dropping 0 changes nothing.
 - **A tick copies no more than it reports,** counting a byte each time that it's copied. It reports
   no more than its budget, and all of it unless every block is contiguous. `allocate`, `free`,
   `resize`, `drop_start` and `set_room` change no byte of the heap's memory, and `write` copies no more
   than it's given.
 - **A tick advances no move while one with an earlier deadline is unfinished.** A move is scheduled
   under the earliest deadline that it has been given, until it's done. No shift begins or advances
-  in a tick that leaves a move with a deadline unfinished.
-- **A resize leaves a contiguous block where it is** if it shrinks, or if it grows within the heap and
-  the spare bytes, and nothing that another block holds or has had cleared is in its way. The same goes
-  for a moving block if the bytes that it keeps lie in a row, unless the new size is within a room that
-  it has ready. Each byte is either held by exactly one block or recorded as free.
+  in a tick that leaves a move with a deadline unfinished. But any `resize` of a block that's being
+  shifted, even within its room, turns the shift into a move with that deadline.
+- **A resize leaves a contiguous block where it is** if it shrinks, or if there's free memory after it
+  to grow into and enough bytes are spare. The same goes for a moving block if the bytes that it keeps
+  lie in a row, unless the new size is within a room that it has ready.
+- **No memory is lost or shared.** Each byte is either held by exactly one block or recorded as free.
 - **A block is contiguous again on the very tick that `ticks_left` said,** even while requests wait, if
   the budget stays the same and nothing is resized or freed, or gives room back, meanwhile. Asking for
   more room changes no moving block's forecast.
 - **Room is granted whenever the bytes add up,** and only then. The spare bytes are counted rightly,
-  and never go below 0. The room is ready at once if the block is contiguous and there's a stretch of
-  memory for it.
+  and never go below 0. The room is ready at once if the block is contiguous and a large enough
+  stretch is free memory or its own. Otherwise the request waits, and it isn't proved that it's ever served.
 - **Once room is ready, growing within it is never refused** and starts no move, whatever calls come
   in between, unless one frees the block or sets it another room.
-- **`:no_room` is only given when there's no room,** leaving out what's promised to others, which is
-  nothing in a program that never asks. `allocate` succeeds whenever there's room and a vacant slot, and
-  so does a contiguous block's `resize` whenever a hole is large enough. Any block can shrink or keep
-  its size. `read` and `write` succeed whenever the bytes are in the block. A refused `allocate`, `free`,
-  `write`, `resize`, `drop_start` or `set_room` changes nothing.
-- **A freed block's handle is refused for good,** even once another block has taken its slot.
-- **A block's pieces and the holes always fit** in the room that the heap set aside for them.
+- **`:no_room` is only given when there's no room:** too few bytes are spare, or no large enough stretch
+  is free memory or the block's own. With enough spare bytes and free memory in a row, a contiguous
+  block's `resize` succeeds, and so does `allocate` until there are `max_blocks` blocks. Any block can
+  shrink or keep its size. `read` and `write` succeed whenever the bytes are in the block.
+- **A refused call changes nothing in the heap.**
+- **A freed block's handle is refused for good,** whatever blocks are allocated later.
+- **The heap's records of moves and holes never overflow,** however cut up it gets.
 - **No call but `new` allocates or frees** system memory.
 
 The claims are on the calls in liveheap.stet, and proved.stet has those about several calls or a
@@ -215,11 +219,13 @@ proves some of the claims again, which takes about 40 s the first time.
 
 **These are only tested:**
 - **That ticks make a waiting request's room ready,** in the order asked, however blocks come, go and drop.
-  Nothing is proved of which blocks are shifted. Each shift is checked as it begins, so a wrong one
-  would be a panic or wasted work, and couldn't lose a byte.
+  **Today that can fail if other moves keep using all of every tick,** as when two tracks with rooms keep
+  recording and dropping their starts. REVIEWS.md has the cases.
+- Which blocks are shifted. Each shift is checked as it begins, so a wrong one would be a panic or
+  wasted work, and couldn't lose a byte.
 - That a request shifts no block twice or for too much, that it prefers a cheap way, and that no new
   shift begins once it's withdrawn.
-- That the memory which is kept from other blocks is just what's been cleared, and that they don't take it.
+- That other blocks don't take the memory that's been cleared for a request.
 - That giving room back delays no move.
 - That a drop takes no longer for a large block, and where its shift goes and what that costs. That the
   shift's new home has all of the ready room is checked on every call.
