@@ -1,21 +1,33 @@
-// A heap whose blocks are filled with bytes of their own, and are read back after every call.
+// A heap whose blocks are filled with bytes of their own, and are read back after every call. That
+// would take too long in a large heap, so its test has to call `read_back` now and then.
 
 import liveheap { Block, LiveHeap }
 import random
 
 pub data Kept { block: Block, bytes: List<u8> }
 
-pub data Stage { heap: LiveHeap, kept: List<Kept> = [], rng: random.Rng = random.new(1) }
+pub data Stage {
+  heap: LiveHeap,
+  kept: List<Kept> = [],
+  rng: random.Rng = random.new(1),
+  is_large: Bool = false,
+}
 
 // Allocates blocks of these sizes in order, and then frees those whose size is given as negative.
 pub fn Stage.of(sizes: [Int], capacity: Size = 1000) -> Stage {
-  var stage = Stage { heap: LiveHeap.new(capacity, max_blocks: sizes.size + 8) }
+  heap = LiveHeap.new(capacity, max_blocks: sizes.size + 8)
+  var stage = Stage { heap, is_large: capacity > 100_000 }
   blocks = sizes.map(size => stage.allocate(size.abs()))
   for at, size in sizes {
     if size < 0 { stage.free(blocks[at]) }
   }
 
   stage
+}
+
+// The same, in a heap that those blocks fill.
+pub fn Stage.filled_by(sizes: [Int]) -> Stage {
+  Stage.of(sizes, capacity: sizes.sum(size => size.abs()))
 }
 
 pub fn Stage.allocate(edit self, size: Size) -> Block {
@@ -38,9 +50,14 @@ pub fn Stage.resize(edit self, block: Block, size: Size, deadline: Int = 0) {
   @heap.resize(block, size, deadline)
   edit kept = @kept.first_where(each_kept => each_kept.block == block) else panic("it's kept")
   from = min(size, kept.bytes.size)
-  kept.bytes = kept.bytes[..from] + @rng.bytes(size - from)
+  kept.bytes.truncate(from)
+  kept.bytes.append(@rng.bytes(size - from))
   @heap.write(block, from, kept.bytes[from..])
   @check()
+}
+
+pub fn Stage.grow(edit self, block: Block, count: Size, deadline: Int = 0) {
+  @resize(block, @heap.size_of(block) + count, deadline)
 }
 
 pub fn Stage.drop_start(edit self, block: Block, count: Size) {
@@ -85,6 +102,10 @@ pub fn Stage.blocks(self) -> List<Block> { @kept.map(kept => kept.block) }
 pub fn Stage.moving(self) -> List<Block> { @blocks().filter(block => @heap.view(block) is none) }
 
 fn Stage.check(self) {
+  if not @is_large { @read_back() }
+}
+
+pub fn Stage.read_back(self) {
   for kept in @kept {
     var bytes = List.filled(@heap.size_of(kept.block), u8(0))
     @heap.read(kept.block, 0, edit bytes)
