@@ -1,6 +1,7 @@
 // A recording that slides because it grew, and goes on growing while it slides.
 
 import liveheap { Block }
+import random
 import ./stage { Stage }
 
 fn tick_as_forecast(edit stage: Stage, block: Block, budget: Size) {
@@ -37,4 +38,48 @@ test "so can one of 16 MB, whether the hole was freed or dropped" {
 
   expect stage.heap.spare_bytes() == 0
   tick_as_forecast(edit stage, a, budget: 65_536)
+}
+
+// Grows a block in each callback until the heap is full, by steady amounts or by ones that vary,
+// and then lets its move end. Returns the budget that it used.
+fn record_to_the_end(edit stage: Stage, block: Block, edit rng: random.Rng) -> ignorable Int {
+  growth = rng.between(1, [1, 3, 30][rng.below(3)])
+  budget = rng.between(0, growth * [4, 12, 60][rng.below(3)])
+  is_steady = rng.below(2) == 0
+  var used = 0
+  while stage.heap.spare_bytes() > 0 {
+    count = if is_steady { growth } else { rng.between(0, 2 * growth) }
+    expect stage.grow(block, min(count, stage.heap.spare_bytes())) succeeds
+    used += stage.tick(if is_steady { budget } else { rng.between(0, 2 * budget) })
+  }
+
+  used += stage.heap.ticks_left(block, 1)
+  tick_as_forecast(edit stage, block, budget: budget + 50)
+  used
+}
+
+test "a slide can always grow, and costs at most two for each byte of the block" (seed: u32) {
+  var rng = random.new(seed)
+  for _ in 0..10 {
+    size = rng.between(1, 1500)
+    var stage = Stage.filled_by([-rng.between(1, size + 20), size])
+    block = stage.blocks()[0]
+    expect record_to_the_end(edit stage, block, edit rng) <= 2 * stage.heap.size_of(block)
+  }
+}
+
+// The block is on its way to the last hole when the wall goes, and slides once it outgrows that.
+test "so can one that begins in the middle of another move" (seed: u32) {
+  var rng = random.new(seed)
+  for _ in 0..10 {
+    size = rng.between(2, 700)
+    sizes = [-rng.between(1, size), size, rng.between(1, size), -(size + rng.between(1, 20))]
+    is_mirrored = rng.below(2) == 0
+    var stage = Stage.filled_by(if is_mirrored { sizes.reversed() } else { sizes.list() })
+    (block, wall) = (stage.blocks()[Int(is_mirrored)], stage.blocks()[Int(not is_mirrored)])
+    stage.grow(block, 1)
+    stage.tick(rng.below(size))
+    stage.free(wall)
+    record_to_the_end(edit stage, block, edit rng)
+  }
 }
