@@ -1,12 +1,9 @@
 # Notes
 
 ## Open questions about the spec
-- **May a drop set a block moving, to keep its room ready?** It does now. The ticket says that nothing
-  else about the block changes, but a room counts from the block's start, so a drop takes its end further
-  up. If that memory isn't free, the block can't both stay put and keep rule 8. So the rule wins: the
-  call still copies nothing, but it begins a shift, and until ticks end that, `view` is none and another
-  drop is "still moving". The other way would be for a drop to take its count off the room. To get
-  that today for a room that's ready, make it that much smaller first.
+- **Does rule 14 cover a block that was retargeted again and again before its slide?** It doesn't now.
+  Such a block may be near its 32 pieces already, and no resize may copy a byte to tidy it. So I took
+  the rule to be about a slide that begins from rest, or from a move to a separate hole.
 
 ## Rules that must always hold
 1. I read back the latest bytes that I wrote, at every stage of a move, whatever other blocks do.
@@ -25,6 +22,7 @@
     of that block's size or room. Once it's withdrawn, no new shift begins for it.
 12. After a drop, I read back just the bytes that I kept, and no other block's bytes change.
 13. A drop copies nothing, and takes no longer for a large block than for a small one.
+14. A recording that slides to grow, and then only enlarges its new place, is never "too scattered".
 
 ## Other rules
 - A block's new bytes hold whatever was in that memory, which may be a freed block's data.
@@ -61,6 +59,7 @@
   count of 0. Dropping every byte is a shrink to 0.
 - As with a shrink, a drop leaves a block its room and what's ready of it, so only the bytes beyond the
   room become spare.
+- A drop may begin a shift to keep its block's ready room.
 - A drop shifts a block only as far as its ready room needs, back into the dropped bytes. But if the
   first waiting request was about to shift that block, the drop sends it there instead, so a block that
   keeps dropping can't hold a request up. If the request is its own, its ready room rises then.

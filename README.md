@@ -64,10 +64,11 @@ heaps' first handles do, a call reads, overwrites or frees that block.
    enough. The move costs one byte of budget for each old byte.
 3. **By sliding** into the hole before it, even with no byte to spare. The new bytes wait in the hole,
    and are swapped along as the old ones come down. A swap copies two bytes, so a slide costs up to
-   two for each byte of the block.
+   two for each byte that the block had.
 
 A block that grows again in mid-move enlarges its new place if it can. Otherwise it's retargeted,
-and each byte goes from wherever it is to the new place, without finishing the old move first.
+and each byte goes from wherever it is to the new place, without finishing the old move first. A block
+that slides once, and then only enlarges its new place, is never `:too_scattered`.
 
 ## Arming a take
 Ask for a take's room when you arm the track, and start recording once it's ready. From then on,

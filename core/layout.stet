@@ -441,12 +441,19 @@ pub fn Layout.retargeted(self, home: Span) -> Layout? {
       return layout
     }
 
-    piece = layout.next_new_piece(size, shelter)
+    piece = layout.next_new_piece(size, shelter, @is_simple(home))
     layout.append(piece)
     size += piece.size
   }
 
   none
+}
+
+// Whether the block can afford to have new bytes wait where the swaps will take them home. That
+// keeps its pieces few however long it grows, but can first double them at each retarget. A direct
+// move has at most three.
+fn Layout.is_simple(self, home: Span) -> Bool {
+  @count <= if home.start == @home.start { max_pieces / 2 } else { 3 }
 }
 
 fn Layout.append(edit self, piece: Piece) {
@@ -471,8 +478,8 @@ fn Layout.append(edit self, piece: Piece) {
 
 // New bytes start out at home if they can. In a slide, old bytes may still be in their places. But
 // each of those leaves a vacancy in the shelter, which is the old bytes' own part of the home.
-fn Layout.next_new_piece(self, offset: Int, shelter: Span) -> Piece {
-  proved require @is_described() and 0 <= offset < @home.end - @home.start
+fn Layout.next_new_piece(self, offset: Int, shelter: Span, is_simple: Bool) -> Piece {
+  proved require @is_described() and @spread.size() == offset < @home.end - @home.start
   proved require shelter.start == @home.start and shelter.end <= @home.end
   claim result.offset == offset and 0 < result.size <= @home.end - @home.start - offset
   claim @home.start <= result.address <= @home.end - result.size
@@ -485,12 +492,56 @@ fn Layout.next_new_piece(self, offset: Int, shelter: Span) -> Piece {
   blocker = @piece_from(place)
     else return Piece { offset, address: place, size: @vacancy_from(place) }
 
-  // Going on from the last piece keeps a block that grows on every tick from being scattered.
+  size = min(blocker.size, @home.end - place)
+  if is_simple and @waiting_place(Span.at(place, size)) is some(vacancy) {
+    return Piece { offset, address: vacancy.start, size: vacancy.size() }
+  }
+
+  // Going on from the last piece adds the fewest for now.
   last_end = @slots[@count - 1].addresses().end
   onward = Span { ..shelter, start: max(last_end, shelter.start) }
   vacancy = @first_vacancy(onward) else @first_vacancy(shelter) else panic("the home has room")
-  size = min(min(blocker.size, vacancy.size()), @home.end - place)
-  Piece { offset, address: vacancy.start, size }
+  Piece { offset, address: vacancy.start, size: min(size, vacancy.size()) }
+}
+
+// Where the first of the bytes that belong at `places` should wait, so that the swaps take them
+// home. From anywhere else they'd have to be sorted out afterward, which cuts up those that follow.
+//
+// The byte that's in a place trades with whatever is in its own, so this goes from one place to the
+// next until it finds one that's vacant. In a plain slide that takes one hop, and the new bytes
+// make a ring in the hole, so they're in at most two pieces. It's none if it would take very many
+// hops.
+fn Layout.waiting_place(self, places: Span) -> Span? {
+  proved require @is_described() and @spread.size() <= @home.end - @home.start
+  proved require @home.start <= places.start < places.end <= @home.end
+  claim if result is some(vacancy) {
+    @home.start <= vacancy.start < vacancy.end <= @home.end
+      and vacancy.end - vacancy.start <= places.end - places.start
+      and every at in vacancy.start..vacancy.end { not @spread.has(at) }
+  }
+
+  proof pieces_cover(@pieces(), @spread, @spread.size())
+  var at = places.start, size = places.size()
+  for _ in 0..piece_capacity {
+    invariant @home.start <= at < @home.end and 0 < size <= places.end - places.start
+
+    piece = @pieces().first_where(piece => piece.address <= at < piece.addresses().end)
+      else return Span.at(at, min(size, @vacancy_from(at)))
+
+    // A hop may land in the same piece many times over, so this goes straight to the last of those.
+    lap = @home_of(piece) - piece.address
+    end = piece.addresses().end
+    last = if lap < 0 {
+      piece.address + (at - piece.address) % -lap
+    } else {
+      end - 1 - (end - 1 - at) % lap
+    }
+
+    size = min(size, end - max(at, last))
+    at = last + lap
+  }
+
+  none
 }
 
 // The first run of vacant addresses in a part of the home.

@@ -41,6 +41,8 @@ test "in a slide, new bytes wait in the hole until the old ones are out of their
   var memory = Memory.new(copy "........".bytes)
   layout = try Layout.contiguous(span(2, 7)).retargeted(span(0, 8))
   layout.write(edit memory, 0, "abcdeXYZ")
-  expect memory.bytes.utf8_lossy() == "XYabcdeZ"
+
+  // Each swap takes a new byte up by two, so X goes from 1 to 5 and Y from 0 to 6.
+  expect memory.bytes.utf8_lossy() == "YXabcdeZ"
   expect held_spans(layout) == [span(0, 8)]
 }

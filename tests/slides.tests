@@ -58,13 +58,12 @@ fn record_to_the_end(edit stage: Stage, block: Block, edit rng: random.Rng) -> i
   used
 }
 
-test "a slide can always grow, and costs at most two for each byte of the block" (seed: u32) {
+test "a slide can always grow, and costs at most two for each byte that the block had" (seed: u32) {
   var rng = random.new(seed)
   for _ in 0..10 {
     size = rng.between(1, 1500)
     var stage = Stage.filled_by([-rng.between(1, size + 20), size])
-    block = stage.blocks()[0]
-    expect record_to_the_end(edit stage, block, edit rng) <= 2 * stage.heap.size_of(block)
+    expect record_to_the_end(edit stage, stage.blocks()[0], edit rng) <= 2 * size
   }
 }
 
