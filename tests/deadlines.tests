@@ -1,0 +1,37 @@
+// Making room mustn't delay a move that has a deadline.
+
+import ./stage { Stage }
+
+test "a track that records within its room while it's shifted doesn't hold up another's move" {
+  var stage = Stage.filled_by([1_000_000, 60_000_000, -500_000, 100_000, 1, -200_000])
+  [t, a, c, _] = stage.blocks() else panic("four are left")
+  stage.set_room(a, 60_000_000)
+  stage.resize(a, 1_000_000)
+  stage.set_room(t, 1_500_000)
+  for callback in 0..10 {
+    stage.grow(a, 1024, deadline: callback + 375)
+    stage.tick(65_536)
+  }
+
+  stage.resize(c, 150_000, deadline: 385)
+  expect stage.heap.ticks_left(c, 65_536) == 2
+  for _ in 0..2 { stage.tick(65_536) }
+  expect stage.moving() == [a]
+  stage.read_back()
+  stage.tick_until_ready(t, 1_500_000, budget: 65_536)
+  stage.read_back()
+}
+
+test "only a resize beyond its ready room gives a block's shift a deadline" {
+  var stage = Stage.of([100, 100, 100])
+  [a, b, _] = stage.blocks() else panic("there are three")
+  stage.set_room(a, 300)
+  expect stage.heap.ready_room(a) == 300 and stage.heap.ticks_left(a, 50) == 2
+
+  stage.resize(a, 110, deadline: 1)
+  stage.resize(b, 150, deadline: 9)
+  expect stage.heap.ticks_left(b, 50) == 2 and stage.heap.ticks_left(a, 50) == 4
+
+  stage.resize(a, 301, deadline: 1)
+  expect stage.heap.ticks_left(a, 50) == 2 and stage.heap.ticks_left(b, 50) == 4
+}
