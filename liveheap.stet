@@ -350,10 +350,16 @@ pub fn LiveHeap.resize(edit self, block: Block, size: Size, deadline: Int) fails
       and @bytes_of(block)[..min(size, was.size)] == was[..min(size, was.size)]
   }
 
-  // Its move has this deadline, unless it already had an earlier one.
+  // Its move has this deadline, unless it already had an earlier one, or it's a shift and the size
+  // is within the ready room.
+  spec stays_a_shift = (old @schedule).is_shift(block.slot) and size <= before.ready()
   claim if succeeds and @deadline_of(block) is some(due) {
-    due == min((old self).deadline_of(block) else deadline, deadline)
+    was = (old self).deadline_of(block) else deadline
+    due == if stays_a_shift { was } else { min(was, deadline) }
   }
+
+  // So recording into a room that's still being made delays no move that has a deadline.
+  claim if stays_a_shift { @schedule.keeps_urgent_waits(old @schedule) }
 
   // A contiguous block that shrinks, or that no other block is in the way of, stays where it
   // stands.

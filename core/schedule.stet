@@ -89,6 +89,18 @@ pub spec fn Schedule.keeps_waits(self, before: Schedule, slot: Int) -> Bool {
   every other in 0..@by_slot.size { other == slot or @wait_of(other) == before.wait_of(other) }
 }
 
+// Whether the jobs that have deadlines will end just when they would have.
+pub spec fn Schedule.keeps_urgent_waits(self, before: Schedule) -> Bool {
+  every slot, entry in before.by_slot {
+    if entry is some(job) and job.has_deadline { @wait_of(slot) == before.wait_of(slot) }
+  }
+}
+
+// Whether a slot has a job with no deadline.
+pub spec fn Schedule.is_shift(self, slot: Int) -> Bool {
+  @by_slot.get(slot) is some(some(job)) and not job.has_deadline
+}
+
 // A job that has an earlier deadline ends before one that has a later deadline gets any work done.
 pub proof fn earlier_deadlines_end_first(schedule: Schedule) {
   claim every first, a in schedule.by_slot {

@@ -1,5 +1,5 @@
 // Makes random calls, and checks each answer against the rules for rooms. The model knows each
-// block's room and who is waiting, and nothing about where any block is.
+// block's room, who is waiting and which moves have deadlines, but not where any block is.
 
 import liveheap { Block, LiveHeap, Refusal }
 import random
@@ -11,6 +11,7 @@ type Trial {
   rng: random.Rng,
   rooms: List<(Block, Int)> = [],
   waiting: List<Block> = [],
+  urgent: List<Block> = [],
 }
 
 // A tiny heap can stay busy for long enough that a request stops waiting for the moves to end.
@@ -45,8 +46,13 @@ fn Trial.resize(edit self, block: Block, size: Size) {
   } else if size <= before.heap.ready_room(block) {
     expect @stage.resize(block, size, deadline: @rng.below(4)) succeeds
     expect @stage.moving().all(moving => before.moving().has(moving))
+
+    // A shift keeps its place in line.
+    line = before.line().filter(moving => @stage.moving().has(moving))
+    expect @urgent.has(block) or @stage.line() == line
   } else {
-    @stage.resize(block, size, deadline: @rng.below(4)) catch :no_room {}
+    @stage.resize(block, size, deadline: @rng.below(4)) catch :no_room { return }
+    @urgent.push_unique(block)
   }
 }
 
@@ -140,6 +146,8 @@ fn Trial.take_any_step(edit self, max_budget: Int, has_drops: Bool) {
   }
 
   @waiting = @waiting.filter(waiter => @stage.blocks().has(waiter) and not @is_ready(waiter))
+  @urgent = @urgent.filter(moving => @stage.moving().has(moving))
+  expect @stage.line()[..@urgent.size].all(moving => @urgent.has(moving))
   expect @stage.heap.spare_bytes() == @spare() >= 0
   for kept in before.blocks().filter(other => @stage.blocks().has(other)) {
     expect min(before.heap.ready_room(kept), @share(kept))

@@ -101,6 +101,9 @@ pub fn Stage.blocks(self) -> List<Block> { @kept.map(kept => kept.block) }
 
 pub fn Stage.moving(self) -> List<Block> { @blocks().filter(block => @heap.view(block) is none) }
 
+// The moving blocks, in the order that they're forecast to be contiguous.
+pub fn Stage.line(self) -> List<Block> { @moving().sorted_by(block => @heap.ticks_left(block, 1)) }
+
 fn Stage.check(self) {
   if not @is_large { @read_back() }
 }
