@@ -17,7 +17,8 @@
 8. Once room is ready, growing within it is never refused and starts no move, whatever other blocks do.
 9. Room is granted whenever the bytes add up, and ticks then make it ready, in the order asked, however
    other blocks come and go. The spare bytes never go below 0.
-10. Making room changes no block's bytes, overruns no budget, and delays no move that has a deadline.
+10. Making room changes no block's bytes, overruns no budget, and delays no move that has a deadline,
+    even while a shifted block records within its ready room.
 11. If nothing else changes, a request shifts no block twice, for at most two bytes of budget per byte
     of that block's size or room. Once it's withdrawn, no new shift begins for it.
 12. After a drop, I read back just the bytes that I kept, and no other block's bytes change.
@@ -32,7 +33,8 @@
 - A deadline only orders the moves. One that can't be met isn't refused.
 - A budget counts only bytes, and doesn't limit how many moves a tick ends.
 - Moves with the same deadline go in the order that they were given it.
-- A block that's resized in mid-move keeps the earlier of its two deadlines.
+- A move that has a deadline keeps the earlier of the two when its block is resized. A shift only gets
+  one from a resize beyond the block's ready room. Any other, a shrink included, leaves it its place in line.
 - A block that's resized in mid-move stays where its bytes are, if those that it keeps are in one
   piece and it has room there. So shrinking a block can call its move off. Otherwise it goes back to
   where it stood, if there's room there now and either that's less work or its new place can't grow.

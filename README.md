@@ -109,8 +109,9 @@ room in whichever of these ways looks cheapest:
 - **Sending its neighbors to other holes,** up to 256 of them on one side.
 
 A block that's being shifted is a moving block like any other, so `view` is none for it. Once any
-block asks for room, that can happen to every block. A shift has no deadline until its block is
-resized, and gets only what the moves with deadlines leave over.
+block asks for room, that can happen to every block. A shift has no deadline, and gets only what
+the moves with deadlines leave over. Recording within the ready room doesn't change that, and nor does
+a shrink. A resize beyond it turns the shift into a move with that deadline.
 
 Use `ready_room` to tell when a request has been served. A tick can use less than its budget while one
 waits: it shifts at most 24 blocks and one more for each 2 KB of budget, and none whose move it has
@@ -190,8 +191,9 @@ does, it's only tested that the heap keeps back no more than it should.
   than it's given.
 - **A tick advances no move while one with an earlier deadline is unfinished.** A move is scheduled
   under the earliest deadline that it has been given, until it's done. No shift begins or advances
-  in a tick that leaves a move with a deadline unfinished. But any `resize` of a block that's being
-  shifted, even within its room, turns the shift into a move with that deadline.
+  in a tick that leaves a move with a deadline unfinished. A `resize` of a block that's being shifted
+  gives it a deadline only if it's beyond the ready room, and otherwise changes the forecast of no move
+  that has one.
 - **A resize leaves a contiguous block where it is** if it shrinks, or if there's free memory after it
   to grow into and enough bytes are spare. The same goes for a moving block if the bytes that it keeps
   lie in a row, unless the new size is within a room that it has ready.

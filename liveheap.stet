@@ -311,7 +311,7 @@ pub fn LiveHeap.view(self, block: Block) -> edit [u8]? fails Refusal {
 // it stands, later ticks move it, ahead of any move with a later deadline. The deadline can be on
 // any clock, such as a count of ticks or of samples, as long as all the heap's are on the same one.
 // A block that's already moving keeps the earlier of its two deadlines. A size within the block's
-// ready room is never refused, and starts no move.
+// ready room is never refused, starts no move, and gives no deadline to a shift.
 pub fn LiveHeap.resize(edit self, block: Block, size: Size, deadline: Int) fails Refusal {
   claim never allocates
   claim never frees
@@ -393,12 +393,10 @@ pub fn LiveHeap.resize(edit self, block: Block, size: Size, deadline: Int) fails
   if size > entry.ready() {
     @reshape(slot, size, deadline)
     @set_share(slot, size, entry.room)
-  } else if entry.ready() > entry.room {
-    @set_share(slot, size, entry.room)
-    @reshape(slot, max(size, entry.room), deadline)
   } else {
     @set_share(slot, size, entry.room)
-    @schedule.hurry(slot, deadline)
+    if entry.ready() > entry.room { @reshape(slot, max(size, entry.room), deadline: none) }
+    if entry.is_moving { @schedule.hurry(slot, deadline) }
   }
 
   @tell_shifter(slot)

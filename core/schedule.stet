@@ -164,20 +164,17 @@ pub fn Schedule.put(edit self, job: Job) {
   @insert(job)
 }
 
-// Gives a slot's job this deadline, if it has a job and no earlier one.
+// Gives a slot's job this deadline, if it has a later one. A job that has none stays as it is.
 pub fn Schedule.hurry(edit self, slot: u32, deadline: Int) {
   require slot < @finish.size
-  claim if (old @by_slot)[slot] is some(was) {
-    @by_slot == (old @by_slot).with_item_at(
-      slot,
-      if was.due() <= deadline { was } else { Job { slot, deadline, work: was.work } },
-    )
+  claim if (old @by_slot)[slot] is some(was) and was.has_deadline and deadline < was.deadline {
+    @by_slot == (old @by_slot).with_item_at(slot, Job { ..was, deadline })
   } else {
     identical(self, old self)
   }
 
-  at = @position(slot) else return
-  @put(Job { slot, deadline, work: @jobs[at].work })
+  job = @jobs[@position(slot) else return]
+  if job.has_deadline and deadline < job.deadline { @put(Job { ..job, deadline }) }
 }
 
 // Drops a slot's job, if it has one.

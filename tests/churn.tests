@@ -46,7 +46,7 @@ test "a waiter can resize into the memory that's been cleared for it" {
   stage.tick_until_ready(a, 60, budget: 7)
 }
 
-test "resizing a block gives its shift a deadline, and doesn't call it off" {
+test "resizing a block within its ready room leaves its shift where it is in line" {
   var stage = Stage.of([100, 100, -40, 20, 1, -30, 709])
   [a, b, e, _, _] = stage.blocks() else panic("five are left")
   stage.set_room(a, 140)
@@ -56,7 +56,9 @@ test "resizing a block gives its shift a deadline, and doesn't call it off" {
   stage.resize(e, 21, deadline: 9)
   expect stage.heap.ticks_left(b, 1) == 179
   stage.resize(b, 100, deadline: 3)
-  expect stage.heap.ticks_left(b, 1) == 159 and stage.heap.ticks_left(e, 1) == 179
+  expect stage.heap.ticks_left(b, 1) == 179 and stage.heap.ticks_left(e, 1) == 20
+  stage.resize(b, 90, deadline: 3)
+  expect stage.line() == [e, b]
 }
 
 test "a block that grows and shrinks on every tick can't take the gap that it's crossing" {

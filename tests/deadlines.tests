@@ -35,3 +35,15 @@ test "only a resize beyond its ready room gives a block's shift a deadline" {
   stage.resize(a, 301, deadline: 1)
   expect stage.heap.ticks_left(a, 50) == 2 and stage.heap.ticks_left(b, 50) == 4
 }
+
+test "a move that has a deadline keeps the earlier one, even within its ready room" {
+  var stage = Stage.of([100, 100, 100])
+  [a, b, _] = stage.blocks() else panic("there are three")
+  stage.set_room(a, 120)
+  stage.resize(a, 130, deadline: 9)
+  stage.resize(b, 110, deadline: 5)
+  stage.resize(a, 110, deadline: 99)
+  expect stage.line() == [b, a]
+  stage.resize(a, 115, deadline: 1)
+  expect stage.line() == [a, b]
+}

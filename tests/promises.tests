@@ -42,9 +42,9 @@ test "a block that's hemmed in has its room at once, and is shifted after any mo
   stage.resize(b, 40, deadline: Int.max_value())
   expect stage.heap.ticks_left(b, 1) == 30 and stage.heap.ticks_left(a, 1) == 130
 
-  // Growing in mid-move adds no work, and gives the shift a deadline.
+  // Growing within the room adds no work, and gives the shift no deadline.
   stage.resize(a, 200, deadline: 5)
-  expect stage.heap.ticks_left(a, 1) == 100 and stage.heap.ticks_left(b, 1) == 130
+  expect stage.heap.ticks_left(b, 1) == 30 and stage.heap.ticks_left(a, 1) == 130
 }
 
 test "a block that outgrows its room copies only its own bytes" {
