@@ -13,7 +13,7 @@ import ./core/placement {
   fits_anywhere, has_room, room_around, separate_place, sliding_place, standing_place,
 }
 import ./core/plan { Waiter }
-import ./core/schedule { Due, Job, Schedule, due_by }
+import ./core/schedule { Due, Job, Schedule }
 import ./core/shifter { Shifter }
 import ./core/spread as model { Spread }
 import ./core/stream
@@ -527,6 +527,7 @@ pub fn LiveHeap.set_room(edit self, block: Block, room: Size) fails Refusal {
   }
 
   @tell_shifter(slot)
+  if room > @slots[slot].ready() { @shifter.ask(slot, @schedule.take_turn()) }
 }
 
 // The size that a block can surely reach now, which is never less than its size.
@@ -918,7 +919,8 @@ fn LiveHeap.retarget(edit self, slot: u32, current: Move, move: Move, deadline: 
   proof what_a_block_holds(self, slot)
   trade_memory(edit @holes, current.layout, move.layout)
   @moves.put(slot, move)
-  send(edit @slots[slot], move.layout.home, edit @schedule, Job.new(slot, deadline, move.work))
+  job = @schedule.new_job(slot, deadline, move.work)
+  send(edit @slots[slot], move.layout.home, edit @schedule, job)
   proof at_rest_when_done(move.contents(), move.layout.home)
   proof one_block_trades((old self).spreads(), old @holes, @spreads(), @holes, slot)
   proof others_keep_their_bytes(old self, self, slot)
@@ -962,7 +964,8 @@ fn LiveHeap.start_direct_move(edit self, slot: u32, home: Span, deadline: Int?) 
     or not home.has(max(from.start, home.start))
   @holes.reserve(home)
   @moves.begin_direct(slot, from, home)
-  send(edit @slots[slot], home, edit @schedule, Job.new(slot, deadline, from.size()))
+  job = @schedule.new_job(slot, deadline, from.size())
+  send(edit @slots[slot], home, edit @schedule, job)
   proof at_rest_when_done(@moves.contents(slot), home)
   prove @is_scheduled(slot)  // Without this step, the proof takes a long search.
   proof one_block_trades((old self).spreads(), old @holes, @spreads(), @holes, slot)

@@ -3,7 +3,7 @@
 
 // The links make a ring, through one more link that stands for both of its ends. A slot that isn't
 // waiting is linked to itself.
-type Link { before: u32, after: u32 }
+type Link { before: u32, after: u32, turn: Int = 0 }
 
 pub type Queue { links: List<Link>, ends: u32 } where ends < links.size
 
@@ -19,11 +19,14 @@ pub fn Queue.first(self) -> u32? {
   if first == @ends { none } else { first }
 }
 
+// The turn that a waiting slot joined with.
+pub fn Queue.turn_of(self, slot: u32) -> Int { @links[slot].turn }
+
 // A slot that's already waiting keeps its turn.
-pub fn Queue.join(edit self, slot: u32) {
+pub fn Queue.join(edit self, slot: u32, turn: Int) {
   if @links[slot].after != slot { return }
   last = @links[@ends].before
-  @links[slot] = Link { before: last, after: @ends }
+  @links[slot] = Link { before: last, after: @ends, turn }
   @links[last].after = slot
   @links[@ends].before = slot
 }

@@ -1,9 +1,10 @@
 test "slots come up in the order that they joined, whichever leave" (steps: List<(Bool, u8)>) {
-  var queue = Queue.new(5), plain = List<u32>()
-  for (joins, number) in steps {
+  var queue = Queue.new(5), plain = List<u32>(), turns = [0; 5]
+  for turn, (joins, number) in steps {
     slot = u32(number % 5)
     if joins {
-      queue.join(slot)
+      queue.join(slot, turn)
+      if not plain.has(slot) { turns[slot] = turn }
       plain.push_unique(slot)
     } else {
       queue.leave(slot)
@@ -14,7 +15,7 @@ test "slots come up in the order that they joined, whichever leave" (steps: List
   }
 
   for slot in plain {
-    expect queue.first() == slot
+    expect queue.first() == slot and queue.turn_of(slot) == turns[slot]
     queue.leave(slot)
   }
 

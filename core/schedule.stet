@@ -1,31 +1,27 @@
 // The order in which moves are carried out, and how much copying each has left.
 
-// The move of the block in one of the heap's slots. Its work is counted in bytes of budget.
+// The move of the block in one of the heap's slots. Its work is counted in bytes of budget. A shift
+// has no deadline, and has its *turn* in place of one.
 pub data Job { slot: u32, has_deadline: Bool = true, deadline: Int, work: Int }
 
 // When a job is due. An i128 in each job would be simpler, but would make the schedule slower.
 pub type Due = i128
 
 // A job that has no deadline comes after all those that have one.
-pub const whenever: Due = 1 << 63
-
-pub fn Job.new(slot: u32, deadline: Int?, work: Int) -> Job {
-  Job { slot, has_deadline: deadline is not none, deadline: deadline else 0, work }
-}
-
-pub spec fn due_by(deadline: Int?) -> Int {
-  if deadline is some(given) { given } else { whenever }
-}
+const whenever: Due = 1 << 64
 
 pub fn Job.due(self) -> Due {
-  if @has_deadline { @deadline } else { whenever }
+  if @has_deadline { @deadline } else { whenever + @deadline }
 }
+
+pub fn Job.is_later_than(self, turn: Int) -> Bool { not @has_deadline and @deadline > turn }
 
 // Only the first `size` jobs are in use. The most urgent is the last of them, so that finishing it
 // doesn't shift the others.
 pub type Schedule {
   jobs: List<Job>,
   pub readonly size: Size,
+  turn: Int = 0,  // The turn of a shift that begins now.
   done: Int = 0,  // The work that's been done since the schedule was last empty.
   finish: List<Int>,  // For each slot, what `done` will be when its job ends, or else `no_job`.
   pub readonly by_slot: ProofOnly<List<Job?>>,  // Each slot's job, for claims.
@@ -37,6 +33,8 @@ pub type Schedule {
     job = @jobs[at]
     job.slot < @finish.size and job.work > 0 and @by_slot[job.slot] == job
   }
+
+  claim every at in 0..@size { not @jobs[at].is_later_than(@turn) }
 
   claim every slot in 0..@finish.size {
     if @by_slot[slot] is none { @finish[slot] == no_job } else { has_job(@jobs[..@size], slot) }
@@ -72,6 +70,21 @@ pub fn Schedule.new(max_jobs: Size) -> Schedule {
     finish: List.filled(max_jobs, no_job),
     by_slot: proof_only(range_list(0, max_jobs).map(_ => none)),
   }
+}
+
+// With no deadline, it's a shift that goes behind all the jobs that there are.
+pub fn Schedule.new_job(self, slot: u32, deadline: Int?, work: Int) -> Job {
+  Job { slot, has_deadline: deadline is not none, deadline: deadline else @turn, work }
+}
+
+pub spec fn Schedule.due_by(self, deadline: Int?) -> Int {
+  if deadline is some(given) { given } else { whenever + @turn }
+}
+
+// Returns a turn that no job is later than, and that every shift which begins from now on will be.
+pub fn Schedule.take_turn(edit self) -> Int {
+  @turn += 1
+  @turn - 1
 }
 
 // The work that a slot's job has left, or 0 if it has no job.
@@ -112,7 +125,7 @@ pub proof fn earlier_deadlines_end_first(schedule: Schedule) {
   }
 }
 
-pub spec fn Schedule.pending(self) -> [Job] { @jobs[..@size] }
+pub fn Schedule.pending(self) -> [Job] { @jobs[..@size] }
 
 // Whether a job that has a deadline will still be unfinished after this much work.
 pub spec fn Schedule.is_urgent_after(self, work: Int) -> Bool {
@@ -142,7 +155,7 @@ pub fn Schedule.most_urgent(self) -> Job? {
 // Adds a job, or replaces the work of the one that its slot already has. A job keeps the earlier
 // of its deadlines, or a block that grew on every tick could put its own move off forever.
 pub fn Schedule.put(edit self, job: Job) {
-  require job.work > 0, job.slot < @finish.size
+  require job.work > 0, job.slot < @finish.size, not job.is_later_than(@turn)
   spec earlier = if (old @by_slot)[job.slot] is some(was) and was.due() <= job.due() {
     was
   } else {
@@ -151,8 +164,8 @@ pub fn Schedule.put(edit self, job: Job) {
 
   claim @by_slot == (old @by_slot).with_item_at(job.slot, Job { ..earlier, work: job.work })
 
-  // A new job that has no deadline holds no other up.
-  claim if (old @by_slot)[job.slot] is none and not job.has_deadline {
+  // A new shift holds no other job up.
+  claim if (old @by_slot)[job.slot] is none and job.due() == @due_by(none) {
     @keeps_waits(old self, job.slot)
   }
 
@@ -175,6 +188,19 @@ pub fn Schedule.hurry(edit self, slot: u32, deadline: Int) {
 
   job = @jobs[@position(slot) else return]
   if job.has_deadline and deadline < job.deadline { @put(Job { ..job, deadline }) }
+}
+
+// Gives a slot's shift this turn, if it has a later one.
+pub fn Schedule.bring_forward(edit self, slot: u32, turn: Int) {
+  require slot < @finish.size
+  claim if (old @by_slot)[slot] is some(was) and was.is_later_than(turn) {
+    @by_slot == (old @by_slot).with_item_at(slot, Job { ..was, deadline: turn })
+  } else {
+    identical(self, old self)
+  }
+
+  job = @jobs[@position(slot) else return]
+  if job.is_later_than(turn) { @put(Job { ..job, deadline: turn }) }
 }
 
 // Drops a slot's job, if it has one.
@@ -226,6 +252,16 @@ pub fn Schedule.work_through(self, slot: u32) -> Int {
   if @finish[slot] == no_job { 0 } else { @finish[slot] - @done }
 }
 
+// The work of all the jobs that aren't later than a turn.
+pub fn Schedule.work_until(self, turn: Int) -> Int {
+  claim result >= 0 and every slot, entry in @by_slot {
+    if entry is some(job) and not job.is_later_than(turn) { @wait_of(slot) <= result }
+  }
+
+  at = @pending().partition_point(job => job.is_later_than(turn))
+  if at == @size { 0 } else { @work_through(@jobs[at].slot) }
+}
+
 // Every job has some work, so no two finish together.
 fn Schedule.position(self, slot: u32) -> Int? {
   require slot < @finish.size
@@ -249,8 +285,9 @@ fn Schedule.set_work(edit self, at: Int, work: Int) {
 
 fn Schedule.insert(edit self, job: Job) {
   proved require job.work > 0 and job.slot < @finish.size and @by_slot[job.slot] is none
+  proved require not job.is_later_than(@turn)
   claim @by_slot == (old @by_slot).with_item_at(job.slot, job)
-  claim job.has_deadline or @keeps_waits(old self, job.slot)
+  claim if job.due() == @due_by(none) { @keeps_waits(old self, job.slot) }
 
   at = @jobs[..@size].partition_point(other => other.due() > job.due())
   start = if at == @size { @done } else { @finish[@jobs[at].slot] }

@@ -32,12 +32,31 @@ test "a job's deadline can be brought forward, but not put off" {
 
 test "jobs with no deadline come last, in turn, until they're given one" {
   var schedule = Schedule.new(5)
-  for slot in 0..3 { schedule.put(Job.new(u32(slot), deadline: none, work: 10)) }
-  schedule.put(Job.new(3, deadline: Int.max_value(), work: 10))
-  schedule.put(Job.new(4, deadline: 5, work: 10))
-  schedule.put(Job.new(4, deadline: none, work: 10))
-  schedule.put(Job.new(2, deadline: 7, work: 10))
+  for slot in 0..3 {
+    schedule.put(schedule.new_job(u32(slot), deadline: none, work: 10))
+  }
+
+  schedule.put(schedule.new_job(3, deadline: Int.max_value(), work: 10))
+  schedule.put(schedule.new_job(4, deadline: 5, work: 10))
+  schedule.put(schedule.new_job(4, deadline: none, work: 10))
+  schedule.put(schedule.new_job(2, deadline: 7, work: 10))
   expect schedule.drain() == [4, 2, 3, 0, 1]
+}
+
+test "a shift that's brought forward goes behind those of its new turn, and ahead of later ones" {
+  var schedule = Schedule.new(5)
+  schedule.put(schedule.new_job(0, deadline: none, work: 1))
+  turn = schedule.take_turn()
+  for slot in 1..4 {
+    schedule.put(schedule.new_job(u32(slot), deadline: none, work: 10))
+  }
+
+  schedule.put(schedule.new_job(4, deadline: Int.max_value(), work: 100))
+  expect schedule.work_until(turn) == 101
+
+  for slot in [3, 0, 4] { schedule.bring_forward(u32(slot), turn) }
+  expect schedule.work_until(turn) == 111
+  expect schedule.drain() == [4, 0, 3, 1, 2]
 }
 
 test "a job waits only for the work that's left ahead of it" {

@@ -71,6 +71,12 @@ pub fn Shifter.first(self) -> u32? {
   if @is_in_use { @queue.first() } else { none }
 }
 
+// The schedule's turn when that request was asked.
+pub fn Shifter.turn(self) -> Int? { @queue.turn_of(try @first()) }
+
+// Has a request wait, after `note` has been told of its room.
+pub fn Shifter.ask(edit self, slot: u32, turn: Int) { @queue.join(slot, turn) }
+
 // Whether no request has ever had to wait.
 pub spec fn Shifter.is_unused(self) -> Bool { not @is_in_use and @sweep is none }
 
@@ -112,7 +118,6 @@ fn Shifter.keep_up(edit self, slot: u32, home: Span, room: Int) {
   @directory.note(slot, home)
   is_first = @first() == slot
   if room > home.size() {
-    @queue.join(slot)
     if is_first { @adjust_sweep(home, room) }
   } else {
     @queue.leave(slot)

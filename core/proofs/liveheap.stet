@@ -121,7 +121,7 @@ spec fn LiveHeap.is_reshaped(self, before: LiveHeap, slot: u32, size: Int, deadl
 
   was = before.slots[slot]
   job = before.schedule.by_slot[slot]
-  due = due_by(deadline)
+  due = before.schedule.due_by(deadline)
   @spares_others(before, slot)
     and @has_shape()
     and identical(@shifter, before.shifter)
