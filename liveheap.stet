@@ -4,6 +4,7 @@ pub module
 
 part core/proofs/liveheap, core/proofs/spare
 
+import ./core/directory { Resident }
 import ./core/holes { Holes, Span, count_by_ends, is_clear, nowhere }
 import ./core/layout { Layout, max_pieces, max_spans }
 import ./core/memory { Memory, skip_the_count }
@@ -551,7 +552,7 @@ pub fn LiveHeap.spare_bytes(self) -> Int {
   @spare
 }
 
-// Carries the moves on, the most urgent first, and then shifts blocks for the waiting requests. It
+// Carries the moves on, the most urgent first, and shifts blocks for the waiting requests. It
 // copies at most `budget` bytes. Returns how much of the budget it used, which is all of it unless
 // every block is now contiguous.
 pub fn LiveHeap.tick(edit self, budget: Size) -> ignorable Int {
@@ -572,22 +573,27 @@ pub fn LiveHeap.tick(edit self, budget: Size) -> ignorable Int {
     if (old self).has(block) { @keeps(old self, block) }
   }
 
-  // Every forecast comes down by just this budget. Only a request can set a contiguous block
-  // moving.
+  // Every forecast comes down by just this budget, unless it's for a shift that began after the
+  // first waiting request was asked. Only a request can set a contiguous block moving.
   claim every slot in 0..@slots.size {
-    if (old @slots)[slot].is_moving or (old @shifter).first() is none {
+    if (old @slots)[slot].is_moving and not (old self).is_later(slot)
+        or (old @shifter).first() is none {
       @schedule.wait_of(slot) == max((old @schedule).wait_of(slot) - budget, 0)
     }
   }
 
   @warm_slots()
   @ticks += 1
-  used = @carry_on(budget)
-  if @shifter.first() is none { used } else { @serve_requests(budget, used) }
+  turn = @shifter.turn() else return @carry_on(budget)
+  @shifter.begin_tick(budget, slot => home_if_used(@slots[slot]))
+  used = @carry_on(min(budget, @schedule.work_until(turn)))
+  if used == budget { used } else { @serve_requests(budget, used) }
 }
 
 // Returns how many more ticks with this budget will make a block contiguous, or 0 if it is now.
 // That's exact, until a resize, a free or a smaller room changes the block's move or those ahead.
+// But a shift that a drop or a room began while a request was waiting may have to give way to that
+// request, so its forecast is only an estimate until the request is served or withdrawn.
 pub fn LiveHeap.ticks_left(self, block: Block, budget: Size) -> Int fails Refusal {
   require budget > 0
   claim never allocates
@@ -629,39 +635,30 @@ fn LiveHeap.carry_on(edit self, budget: Size) -> Int {
   used
 }
 
-// Shifts blocks with what's left of a tick's budget, and returns how much has been used in all.
+// Shifts blocks with what's left of a tick's budget, once the moves that began before the first
+// request was asked are over. Returns how much has been used in all.
 fn LiveHeap.serve_requests(edit self, budget: Size, used_before: Int) -> Int {
-  proved require 0 <= used_before <= budget and (used_before == budget or @schedule.size == 0)
+  proved require 0 <= used_before <= budget
   claim used_before <= result <= budget and (result == budget or @schedule.size == 0)
   claim @memory.copied() - (old @memory).copied() <= result - used_before
-  claim @keeps_all(old self) and @keeps_forecasts(old self)
-  claim if (old @schedule).is_urgent_after(0) {
-    identical(self, LiveHeap { ..old self, shifter: @shifter })
-  }
+  claim @keeps_all(old self) and @spares_the_finished(old self)
 
-  @shifter.begin_tick(budget, slot => home_if_used(@slots[slot]))
-  if used_before == budget {
-    if budget > 0 and @shifter.is_overtaken(budget, @holes.capacity) {
-      next = @schedule.most_urgent()
-      may_step = if next is some(job) { not job.has_deadline } else { @shifter.is_jostled }
-      if may_step { _ = @make_room() }
-    }
-
-    return budget
-  }
-
-  @shifter.note_idle()
   var used = used_before
-  while used < budget and @shifter.take_step(has_copied: used > 0) {
-    // A step is only taken when no block is moving, and what it starts is paid for from the budget.
-    invariant used_before <= used <= budget and (used == budget or @schedule.size == 0)
+  while used < budget and @shifter.turn() is some(turn) {
+    invariant used_before <= used <= budget
     invariant @memory.copied() - (old @memory).copied() <= used - used_before
+    invariant @keeps_all(old self) and @spares_the_finished(old self)
 
-    if not @make_room() { break }
-    used += @carry_on(budget - used)
+    if @schedule.most_urgent() is some(job) and not job.is_later_than(turn) {
+      used += @carry_on(min(job.work, budget - used))
+    } else if @shifter.take_step(has_copied: used > 0) {
+      used += @make_room(budget - used) else break
+    } else {
+      break
+    }
   }
 
-  used
+  used + @carry_on(budget - used)
 }
 
 // Slots are first used in order, so those after one that has never been used haven't been either.
@@ -669,31 +666,74 @@ fn home_if_used(entry: Slot) -> Span? {
   if entry.generation > 0 { entry.home } else { none }
 }
 
-// Takes one step for the first waiting request, and copies nothing. Returns false if there's none
-// to take in this tick.
-fn LiveHeap.make_room(edit self) -> Bool {
-  claim identical(@memory, old @memory) and @keeps_all(old self) and @keeps_forecasts(old self)
-  claim result or identical(@schedule, old @schedule)
+// Takes one step for the first waiting request. Returns how much of the budget that took, or none
+// if there's no step to take in this tick.
+fn LiveHeap.make_room(edit self, budget: Size) -> Int? {
+  claim 0 <= (result else 0) <= budget
+  claim @memory.copied() - (old @memory).copied() <= (result else 0)
+  claim @keeps_all(old self) and @spares_the_finished(old self)
 
-  slot = @shifter.first() else return false
+  slot = try @shifter.first()
   entry = @slots[slot]
   if entry.room <= entry.ready() { panic("only a block that lacks room is waiting") }
   if not is_settled(entry, @ticks) {
-    if entry.is_moving or not @shifter.is_jostled { return false }
+    if not entry.is_moving and not @shifter.is_jostled { return none }
   } else if @reshape_at_rest(slot, entry.room, deadline: none) {
     @tell_shifter(slot)
-    return true
+    @bring_forward(slot)
+    return 0
   }
 
-  step = @shifter.next_step(@holes, @waiter(slot), other => is_settled(@slots[other], @ticks))
-    else return false
+  step = try @shifter.next_step(
+    @holes,
+    @waiter(slot),
+    other => is_settled(@slots[other], @ticks),
+    span => stray_in(span, @schedule.pending(), @slots, @moves),
+  )
   match step {
     :shift(other, home) => @shift(other, home)
     :grow(home) => @shift(slot, home)
+    :wait_for(other) => return @finish_early(other, budget)
     :start_over => {}
   }
 
-  true
+  0
+}
+
+// Puts a shift ahead of any that began after the first waiting request was asked. No request will
+// then overtake it.
+fn LiveHeap.bring_forward(edit self, slot: u32) {
+  require slot < @slots.size
+  claim @spares_others(old self, slot) and @keeps_all(old self) and @slots == old @slots
+
+  if @shifter.turn() is some(turn) { @schedule.bring_forward(slot, turn) }
+}
+
+// Works on a later shift that holds the request up, ahead of the others. Returns how much of the
+// budget that took, or none if the block's move is over already.
+fn LiveHeap.finish_early(edit self, slot: u32, budget: Size) -> Int? {
+  require slot < @slots.size
+  claim 0 <= (result else 0) <= budget
+  claim @memory.copied() - (old @memory).copied() <= (result else 0)
+  claim @keeps_all(old self) and @spares_the_finished(old self)
+
+  if not @slots[slot].is_moving { return none }
+  @bring_forward(slot)
+  used = @carry_on(min(@schedule.work_through(slot), budget))
+
+  // No exact forecast has been given for it, so it can be shifted in this very tick.
+  @slots[slot].last_worked_on = 0
+  used
+}
+
+// Some memory in a span that a moving block holds outside its home, if there is any.
+fn stray_in(span: Span, jobs: [Job], slots: [Slot], moves: Moves) -> Resident? {
+  for job in reverse jobs {
+    stray = moves.stray_in(job.slot, slots[job.slot].home, span) else continue
+    return Resident { slot: job.slot, home: stray }
+  }
+
+  none
 }
 
 fn LiveHeap.waiter(self, slot: u32) -> Waiter {
@@ -706,11 +746,13 @@ fn LiveHeap.waiter(self, slot: u32) -> Waiter {
 fn LiveHeap.shift(edit self, slot: u32, home: Span) {
   require slot < @slots.size, is_settled(@slots[slot], @ticks)
   require 0 < home.size(), @slots[slot].ready() <= home.size() <= @slots[slot].share()
-  claim identical(@memory, old @memory) and @keeps_all(old self) and @keeps_forecasts(old self)
+  claim identical(@memory, old @memory) and @keeps_all(old self)
+  claim @spares_the_finished(old self)
 
   if home.size() > @slots[slot].ready() { @drop_unused_room(slot) }
   @start_move(slot, home, deadline: none)
   @tell_shifter(slot)
+  @bring_forward(slot)
 }
 
 // A block whose move has ended in this tick has to be contiguous when it returns, as was forecast.
@@ -1091,6 +1133,9 @@ pub spec fn LiveHeap.has_freed(self, block: Block) -> Bool {
 
 // How much budget the ticks have to use before a block is contiguous.
 pub spec fn LiveHeap.wait_of(self, block: Block) -> Int { @schedule.wait_of(block.slot) }
+
+// Whether a block is on a shift that began after the first waiting request was asked.
+pub spec fn LiveHeap.may_give_way(self, block: Block) -> Bool { @is_later(block.slot) }
 
 pub spec fn LiveHeap.ready_of(self, block: Block) -> Int {
   if @has(block) { @slots[block.slot].ready() } else { 0 }

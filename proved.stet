@@ -125,15 +125,21 @@ pub fn rely_on_room(edit heap: LiveHeap, block: Block, size: Size, calls: [Call]
   heap.resize(block, size, deadline: 0)
 }
 
-// A block is contiguous again on the very tick that I was told, and not before.
+// A block is contiguous again on the very tick that I was told, and not before, unless it's on a
+// shift that began after a request which still waits.
 pub fn tick_until_contiguous(edit heap: LiveHeap, block: Block, budget: Size) -> Int fails Refusal {
   require budget > 0
-  claim if (old heap).holds(block) { succeeds and result == (old heap).ticks_left(block, budget) }
+  spec is_exact = (old heap).holds(block) and not (old heap).may_give_way(block)
+  claim if is_exact { succeeds and result == (old heap).ticks_left(block, budget) }
 
   spec told = heap.wait_of(block).ceil_div(budget)
   var ticks = 0
   while heap.view(block) is none {
-    invariant if heap.holds(block) { ticks + heap.wait_of(block).ceil_div(budget) == told }
+    invariant if is_exact {
+      heap.holds(block)
+        and not heap.may_give_way(block)
+        and ticks + heap.wait_of(block).ceil_div(budget) == told
+    }
 
     proof one_tick_fewer(heap.wait_of(block), budget)
     heap.tick(budget)

@@ -194,6 +194,17 @@ pub fn Moves.write(
   }
 }
 
+// A piece of the block that's outside its home and has some of these addresses, if there is one.
+pub fn Moves.stray_in(self, slot: u32, home: Span, addresses: Span) -> Span? {
+  var found: Span? = none
+  @each_piece(slot, home, (_, piece) => {
+    stray = piece.addresses().outside(home)
+    if stray.meets(addresses) { found = stray }
+  })
+
+  found
+}
+
 // Does exactly this much of a move's work, and releases the memory that the block leaves behind.
 pub fn Moves.advance(
   edit self,

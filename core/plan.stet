@@ -106,6 +106,13 @@ pub fn or_eviction(plan: Plan?, holes: Holes, directory: Directory, waiter: Wait
   best
 }
 
+// With no holes, all that the waiter lacks is held by blocks that are moving out of it. New blocks
+// could take that again before every tick, so the sweep has to set off before there's a gap.
+pub fn from_stray(stray: Span, waiter: Waiter, capacity: Int) -> Plan {
+  start = if stray.end <= waiter.home.start { stray.start } else { stray.end }
+  Plan { start, goal: :join, cost: 2 * capacity }
+}
+
 fn Planner.list_around(edit self, holes: Holes, address: Int, reach: Int) {
   most = min(2 * reach, @spans.size)
   @count = holes.list_around(address, edit @spans[..most])

@@ -3,11 +3,11 @@
 // It only proposes each step. The heap checks that there's room for it, and carries it out as a
 // move like any other, so a mistake here can't lose a byte.
 
-import ./directory { Directory }
+import ./directory { Directory, Resident }
 import ./eviction { Refuges }
 import ./holes { Holes, Span, nowhere }
 import ./placement { stretch_around }
-import ./plan { Goal, Planner, Waiter, or_eviction }
+import ./plan { Goal, Plan, Planner, Waiter, from_stray, or_eviction }
 import ./queue { Queue }
 
 pub type Step =
@@ -15,6 +15,8 @@ pub type Step =
   | shift(u32, Span)
   // Gives the waiter a larger home, which has a part of what it lacks.
   | grow(Span)
+  // Nothing yet, since this block is moving, or its move has only just ended.
+  | wait_for(u32)
   // Nothing yet, since the plan has come to nothing and the next step will make another.
   | start_over
 
@@ -55,7 +57,6 @@ pub type Shifter {
   sweep: Sweep? = none,
   is_next_from_below: Bool = false,
   steps_left: Int = 0,
-  busy_for: Int = 0,  // The budget that's been used since a request last found no block moving.
 
   // Whether a drop has begun a shift while the first request has been first. Drops can do that
   // before every tick, so the request can no longer count on a tick in which all is settled.
@@ -86,16 +87,6 @@ pub fn Shifter.take_step(edit self, has_copied: Bool) -> Bool {
   @steps_left + (if has_copied { 0 } else { extra_steps_before_copying }) >= 0
 }
 
-// A step usually waits until no block is moving, when the holes are at their best.
-pub fn Shifter.note_idle(edit self) { @busy_for = 0 }
-
-// But the shifts of new requests that are ready at once could keep some block moving for ever. No
-// moves take more than twice the capacity, so after that much a step may join the back of the line.
-pub fn Shifter.is_overtaken(edit self, used: Int, capacity: Int) -> Bool {
-  if @busy_for <= 2 * capacity { @busy_for += used }
-  @busy_for > 2 * capacity
-}
-
 // The memory that's been cleared for the first waiter, or soon will be. No other block may take it.
 // It stays in the record of holes, so that it needn't be reserved bit by bit as a shift vacates it.
 pub fn Shifter.fence(self) -> Span {
@@ -124,8 +115,6 @@ fn Shifter.keep_up(edit self, slot: u32, home: Span, room: Int) {
     if is_first {
       (@sweep, @is_next_from_below, @is_jostled) = (none, false, false)
     }
-
-    if @first() is none { @note_idle() }
   }
 }
 
@@ -144,35 +133,42 @@ pub fn Shifter.begin_tick(edit self, budget: Size, home_of: fn(Int) -> Span?) {
 
 // The next step for the first waiter, or none if it has to wait for another tick. Only a block that
 // `is_settled` is shifted. If the waiter is settled, no resize may be able to give it its room.
+// `stray_in` finds some memory in a span that a moving block holds outside its home.
 pub fn Shifter.next_step(
   edit self,
   holes: Holes,
   waiter: Waiter,
   is_settled: fn(u32) -> Bool,
+  stray_in: fn(Span) -> Resident?,
 ) -> Step? {
   if not @directory.is_complete() { return none }
-  if @sweep is some(begun) and not is_free(holes, begun.gap) { return none }
-  is_waiter_settled = is_settled(try @first())
-  @replan(holes, waiter)
+  if @sweep is some(begun) and not is_free(holes, begun.gap) {
+    return :wait_for((try stray_in(begun.gap)).slot)
+  }
+
+  first = try @first()
+  @replan(holes, waiter, stray_in)
   edit sweep = try @sweep
 
   is_rising = sweep.gap.end <= waiter.home.start
   limit = sweep.goal.limit(waiter.home, waiter.room)
   gap = leading_part(stretch_around(holes, sweep.gap), limit, is_rising)
   sweep = Sweep { ..sweep, gap, is_rising, held_up_at: none }
-  if sweep.has_arrived(waiter) and not is_waiter_settled { return none }
+  if sweep.has_arrived(waiter) and not is_settled(first) { return :wait_for(first) }
   if sweep.touches(waiter.home) {
     @is_next_from_below = sweep.goal == :join_in_part
     @sweep = none
     return :grow(gap.hull(waiter.home))
   }
 
-  next = @directory.beside(gap, is_above: is_rising)
-  if next is some(block) and is_settled(block.slot) {
+  ahead = Span.at(if is_rising { gap.end } else { gap.start - 1 }, 1)
+  if (@directory.beside(gap, is_above: is_rising) else stray_in(ahead)) is some(block) {
+    if not is_settled(block.slot) {
+      sweep.held_up_at = ahead
+      return :wait_for(block.slot)
+    }
+
     if sweep.pass(holes, block.home, limit) is some(home) { return :shift(block.slot, home) }
-  } else if next is not none or gap.size() > 0 {
-    sweep.held_up_at = Span.at(if is_rising { gap.end } else { gap.start - 1 }, 1)
-    return none
   }
 
   // An eviction starts with no gap. Since then, its first block has grown or has lost its refuge.
@@ -221,19 +217,13 @@ fn Sweep.pass(edit self, holes: Holes, block: Span, limit: Int) -> Span? {
 
 // A waiter that has come to need less may find it nearer. A sweep only gives way to one that's
 // nearer, so that it gets there however often the amount changes.
-fn Shifter.replan(edit self, holes: Holes, waiter: Waiter) {
+fn Shifter.replan(edit self, holes: Holes, waiter: Waiter, stray_in: fn(Span) -> Resident?) {
   if edit @sweep is some(sweep)
       and replace(edit sweep.shortfall, waiter.shortfall()) <= waiter.shortfall() {
     return
   }
 
-  @steps_left -= steps_for_a_plan
-  plan = if @is_next_from_below {
-    @planner.choose_from_below(holes, waiter) else @planner.choose(holes, waiter) else return
-  } else {
-    or_eviction(@planner.choose(holes, waiter), holes, @directory, waiter) else return
-  }
-
+  plan = @plan(holes, waiter, stray_in) else return
   fresh = Sweep {
     gap: Span.at(plan.start, 0),
     goal: plan.goal,
@@ -247,6 +237,17 @@ fn Shifter.replan(edit self, holes: Holes, waiter: Waiter) {
   }
 
   @sweep = fresh
+}
+
+fn Shifter.plan(edit self, holes: Holes, waiter: Waiter, stray_in: fn(Span) -> Resident?) -> Plan? {
+  @steps_left -= steps_for_a_plan
+  plan = if @is_next_from_below {
+    @planner.choose_from_below(holes, waiter) else @planner.choose(holes, waiter)
+  } else {
+    or_eviction(@planner.choose(holes, waiter), holes, @directory, waiter)
+  }
+
+  plan else from_stray((try stray_in(Span.at(0, holes.capacity))).home, waiter, holes.capacity)
 }
 
 fn is_free(holes: Holes, span: Span) -> Bool {

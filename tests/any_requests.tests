@@ -12,6 +12,8 @@ type Trial {
   rooms: List<(Block, Int)> = [],
   waiting: List<Block> = [],
   urgent: List<Block> = [],
+  // A block that's being shifted, and a waiter that asked before.
+  later: List<(Block, Block)> = [],
 }
 
 // A tiny heap can stay busy for long enough that a request stops waiting for the moves to end.
@@ -32,6 +34,15 @@ fn Trial.spare(self) -> Int { @capacity - @stage.blocks().sum(block => @share(bl
 fn Trial.is_ready(self, block: Block) -> Bool { @stage.heap.ready_room(block) == @share(block) }
 
 fn forecast(heap: LiveHeap, block: Block) -> Int { heap.ticks_left(block, 1) }
+
+// Notes a shift that a drop or a room has just begun, if there is one.
+fn Trial.note_shift(edit self, block: Block, before: LiveHeap) {
+  if forecast(before, block) == 0 { @later.append(@waiting.map(waiter => (block, waiter))) }
+}
+
+fn Trial.may_give_way(self, block: Block) -> Bool {
+  not @urgent.has(block) and @later.any(pair => pair.0 == block)
+}
 
 fn Trial.allocate(edit self, size: Size) {
   if @stage.blocks().size == 16 { return }
@@ -91,6 +102,7 @@ fn Trial.set_room(edit self, block: Block, room: Size) {
     expect (forecast(heap, block) > 0) == (forecast(resized, block) > 0)
   }
 
+  @note_shift(block, before)
   if not @is_ready(block) { @waiting.push_unique(block) }
 }
 
@@ -103,6 +115,7 @@ fn Trial.drop_start(edit self, block: Block, count: Size) {
     expect @stage.drop_start(block, count) fails :still_moving
   } else {
     @stage.drop_start(block, count)
+    @note_shift(block, before)
   }
 
   // Only a block whose room reaches into what it dropped can be set moving.
@@ -117,7 +130,8 @@ fn Trial.tick(edit self, budget: Size) -> ignorable Int {
   before = copy @stage.heap
   used = @stage.tick(budget)
   for block in @stage.blocks() {
-    if forecast(before, block) > 0 or @waiting.is_empty() or budget == 0 {
+    is_exact = forecast(before, block) > 0 and not @may_give_way(block)
+    if is_exact or @waiting.is_empty() or budget == 0 {
       expect forecast(@stage.heap, block) == max(forecast(before, block) - budget, 0)
     }
   }
@@ -147,6 +161,9 @@ fn Trial.take_any_step(edit self, max_budget: Int, has_drops: Bool) {
 
   @waiting = @waiting.filter(waiter => @stage.blocks().has(waiter) and not @is_ready(waiter))
   @urgent = @urgent.filter(moving => @stage.moving().has(moving))
+  @later =
+    @later.filter(((shifted, waiter)) => { @stage.moving().has(shifted) and @waiting.has(waiter) })
+
   expect @stage.line()[..@urgent.size].all(moving => @urgent.has(moving))
   expect @stage.heap.spare_bytes() == @spare() >= 0
   for kept in before.blocks().filter(other => @stage.blocks().has(other)) {

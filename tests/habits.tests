@@ -99,19 +99,23 @@ test "a request is served whatever habits the blocks have, if any budget is left
   for _ in 0..100 { play_until_served(edit rng) }
 }
 
-// Makes the same request twice, and has some of the blocks roll in the second run. It's their place
-// in line that's tested, so they stay where they are. Each may have to end a slide before it's
-// shifted, which costs twice as much, and other shifts may take as long as the request does.
+// Makes the same request twice, and has some of the blocks roll in the second run. Each may have to
+// end a slide before it's shifted, which costs twice as much, and other shifts may take as long as
+// the request does. The blocks of 1 don't roll, since one that dropped its start just below the
+// hole would move into it with no shift, and then the two requests would have different jobs to do.
 test "blocks that keep dropping add no more than a few times a request's own wait" (seed: u32) {
   var rng = random.new(seed)
   clips = List.filled_by(rng.between(1, 40), _ => rng.between(2, 20))
-  sizes = [rng.between(2, 3000), 10, 30].list() + clips + [-20, rng.between(2, 3000)]
-  var stage = Stage.filled_by(if rng.below(2) == 0 { sizes.reversed() } else { sizes })
+  sizes = [rng.between(2, 3000), 10, 30].list() + clips + [1, -20, 1, rng.between(2, 3000)]
+  is_mirrored = rng.below(2) == 0
+  var stage = Stage.filled_by(if is_mirrored { sizes.reversed() } else { sizes })
   stage.is_large = true
-  waiter =
-    stage.blocks().first_where(block => stage.heap.size_of(block) == 10) else panic("it's there")
+  waiter = stage.blocks()[if is_mirrored { stage.kept.size - 2 } else { 1 }]
   share = rng.between(1, 5)
-  rolling = stage.blocks().filter(block => block != waiter and rng.below(5) < share)
+  rolling = stage.blocks().filter(block => {
+    block != waiter and stage.heap.size_of(block) > 1 and rng.below(5) < share
+  })
+
   for block in rolling { stage.set_room(block, stage.heap.size_of(block)) }
   stage.set_room(waiter, 30)
 

@@ -102,3 +102,51 @@ test "nor does a block that keeps asking again, while the waiter keeps dropping"
 
   expect stage.heap.ready_room(w) == 20
 }
+
+// The first block waits for the second to be shifted, and the last has just dropped its start.
+fn with_a_later_shift(size: Size) -> Stage {
+  var stage = Stage.filled_by([40, 100, -30, 1, 50, size])
+  [waiter, _, _, _, rolling] = stage.blocks() else panic("five are left")
+  stage.set_room(rolling, size)
+  stage.set_room(waiter, 60)
+  stage.drop_start(rolling, 1)
+  stage
+}
+
+test "a long shift gives way to a request that was asked before it, and to no other" {
+  var stage = with_a_later_shift(size: 400)
+  [first, _, _, second, rolling] = stage.blocks() else panic("five are left")
+  stage.set_room(second, 60)
+  stage.tick_until_ready(first, 60, budget: 7)
+  expect stage.heap.ticks_left(rolling, 1) > 700
+
+  // Its forecast is exact from here on, though another request is waiting.
+  for _ in 0..stage.heap.ticks_left(rolling, 7) {
+    expect stage.moving() == [rolling] and stage.heap.ready_room(second) == 50
+    stage.tick(7)
+  }
+
+  expect not stage.moving().has(rolling)
+  stage.tick_until_ready(second, 60, budget: 7)
+}
+
+test "a request goes on even if moving blocks hold all the memory that it lacks" {
+  // Each visitor slides down by two to grow by one, so it holds the last byte until it's done.
+  var stage = Stage.filled_by([50, 13, -12])
+  a = stage.blocks()[0]
+  stage.set_room(a, 51)
+  for _ in 0..100 {
+    hole = stage.allocate(2)
+    visitor = stage.allocate(9) catch :no_room { stage.allocate(0) }
+    stage.free(hole)
+    stage.resize(visitor, 10) catch :no_room {}
+
+    // Its deadline would take the tick.
+    if stage.moving().has(visitor) { stage.resize(visitor, 0) }
+    stage.set_room(visitor, 11)
+    stage.tick(1)
+    stage.free(visitor)
+  }
+
+  expect stage.heap.ready_room(a) == 51
+}
