@@ -70,4 +70,5 @@
   first waiting request was about to shift that block, the drop sends it there instead, so a block that
   keeps dropping can't hold a request up. If the request is its own, its ready room rises then.
 - A waiting request takes no step while a move has a deadline, or a shift that began before it was
-  asked is unfinished.
+  asked is unfinished. It lets later shifts go first too, until the next of them would bring their total
+  to more than its own likely cost.

@@ -649,16 +649,28 @@ fn LiveHeap.serve_requests(edit self, budget: Size, used_before: Int) -> Int {
     invariant @memory.copied() - (old @memory).copied() <= used - used_before
     invariant @keeps_all(old self) and @spares_the_finished(old self)
 
-    if @schedule.most_urgent() is some(job) and not job.is_later_than(turn) {
-      used += @carry_on(min(job.work, budget - used))
-    } else if @shifter.take_step(has_copied: used > 0) {
-      used += @make_room(budget - used) else break
-    } else {
-      break
+    if @schedule.most_urgent() is some(job) {
+      allowance = min(job.work, budget - used)
+      if not job.is_later_than(turn) or @lets_go_first(job, allowance) {
+        used += @carry_on(allowance)
+        continue
+      }
     }
+
+    if not @shifter.take_step(has_copied: used > 0) { break }
+    used += @make_room(budget - used) else break
   }
 
   used + @carry_on(budget - used)
+}
+
+fn LiveHeap.lets_go_first(edit self, job: Job, allowance: Int) -> Bool {
+  claim identical(self, LiveHeap { ..old self, shifter: @shifter })
+
+  waiter = @waiter(@shifter.first() else panic("a request is waiting"))
+  @shifter.lets_go_first(@holes, waiter, job.work, allowance, span => {
+    stray_in(span, @schedule.pending(), @slots, @moves)
+  })
 }
 
 // Slots are first used in order, so those after one that has never been used haven't been either.

@@ -36,6 +36,11 @@ pub fn Goal.limit(self, home: Span, room: Int) -> Int {
 // The cost is roughly the budget that it will take. With refuges, the blocks in the way go there.
 pub data Plan { start: Int, goal: Goal, cost: Int, refuges: Refuges? = none }
 
+// The cost can be far too high, as for a sweep from the end of the heap. This errs the other way.
+pub fn Plan.least_cost(self, waiter: Waiter) -> Int {
+  min(@cost, max(waiter.home.start - @start, @start - waiter.home.end) + waiter.size)
+}
+
 fn cheaper(first: Plan?, second: Plan?) -> Plan? {
   if first is some(a) and second is some(b) and b.cost < a.cost {
     second

@@ -57,6 +57,8 @@ pub type Shifter {
   sweep: Sweep? = none,
   is_next_from_below: Bool = false,
   steps_left: Int = 0,
+  // How much more budget the first request will let later shifts have first.
+  patience: Int? = none,
 
   // Whether a drop has begun a shift while the first request has been first. Drops can do that
   // before every tick, so the request can no longer count on a tick in which all is settled.
@@ -113,7 +115,7 @@ fn Shifter.keep_up(edit self, slot: u32, home: Span, room: Int) {
   } else {
     @queue.leave(slot)
     if is_first {
-      (@sweep, @is_next_from_below, @is_jostled) = (none, false, false)
+      (@sweep, @is_next_from_below, @is_jostled, @patience) = (none, false, false, none)
     }
   }
 }
@@ -129,6 +131,24 @@ fn Shifter.adjust_sweep(edit self, home: Span, room: Int) {
 pub fn Shifter.begin_tick(edit self, budget: Size, home_of: fn(Int) -> Span?) {
   @steps_left = steps_in_any_tick + budget / budget_for_a_step
   @directory.catch_up(@directory.blocks_for_a_tick(), home_of)
+}
+
+// Whether a shift that began after the first request was asked may go before it all the same, which
+// keeps its forecast true. In all, such shifts may take about as long as the request would alone.
+// If it may, this counts the `allowance` that it's about to have.
+pub fn Shifter.lets_go_first(
+  edit self,
+  holes: Holes,
+  waiter: Waiter,
+  work: Int,
+  allowance: Int,
+  stray_in: fn(Span) -> Resident?,
+) -> Bool {
+  if @patience is none { _ = @plan(holes, waiter, stray_in) }
+  edit patience = @patience else return false
+  if work > patience { return false }
+  patience -= allowance
+  true
 }
 
 // The next step for the first waiter, or none if it has to wait for another tick. Only a block that
@@ -241,13 +261,16 @@ fn Shifter.replan(edit self, holes: Holes, waiter: Waiter, stray_in: fn(Span) ->
 
 fn Shifter.plan(edit self, holes: Holes, waiter: Waiter, stray_in: fn(Span) -> Resident?) -> Plan? {
   @steps_left -= steps_for_a_plan
-  plan = if @is_next_from_below {
+  among_holes = if @is_next_from_below {
     @planner.choose_from_below(holes, waiter) else @planner.choose(holes, waiter)
   } else {
     or_eviction(@planner.choose(holes, waiter), holes, @directory, waiter)
   }
 
-  plan else from_stray((try stray_in(Span.at(0, holes.capacity))).home, waiter, holes.capacity)
+  plan = among_holes
+    else from_stray((try stray_in(Span.at(0, holes.capacity))).home, waiter, holes.capacity)
+  @patience = min(@patience else Int.max_value(), plan.least_cost(waiter))
+  plan
 }
 
 fn is_free(holes: Holes, span: Span) -> Bool {

@@ -130,6 +130,28 @@ test "a long shift gives way to a request that was asked before it, and to no ot
   stage.tick_until_ready(second, 60, budget: 7)
 }
 
+test "a short one needn't give way, and ends on the tick that was forecast" {
+  var stage = with_a_later_shift(size: 40)
+  [first, _, _, _, rolling] = stage.blocks() else panic("five are left")
+  for _ in 0..stage.heap.ticks_left(rolling, 7) {
+    expect stage.moving() == [rolling]
+    stage.tick(7)
+  }
+
+  expect not stage.moving().has(rolling)
+  stage.tick_until_ready(first, 60, budget: 7)
+}
+
+test "a request isn't sent far away for memory that a short shift is about to give back" {
+  var stage = Stage.filled_by([-20, 1, 50, 30, 10, 800, -1])
+  [_, waiter, _, visitor, _] = stage.blocks() else panic("five are left")
+  stage.set_room(waiter, 60)
+
+  // Its room takes the first hole, and its old place is then the nearest memory to the waiter.
+  stage.set_room(visitor, 20)
+  expect stage.settle(7) <= 10 + 2 * 30 and stage.heap.ready_room(waiter) == 60
+}
+
 test "a request goes on even if moving blocks hold all the memory that it lacks" {
   // Each visitor slides down by two to grow by one, so it holds the last byte until it's done.
   var stage = Stage.filled_by([50, 13, -12])
