@@ -5,7 +5,8 @@ import liveheap { Block }
 import random
 import ./stage { Stage }
 
-type Habit = replace(Size) | resize(Size) | set_room(Size) | drop_start(Size)
+// The last has the waiter ask for this much less than it first did, if that leaves it waiting.
+type Habit = replace(Size) | resize(Size) | set_room(Size) | drop_start(Size) | ask_less(Size)
 
 // The first block is the waiter.
 type Band {
@@ -13,6 +14,8 @@ type Band {
   blocks: List<Block>,
   habits: List<(Int, Habit)>,
   urgent: List<Block> = [],
+  room: Size = 0,
+  latest_room: Size = 0,
 }
 
 fn Band.new(edit rng: random.Rng) -> Band {
@@ -41,6 +44,12 @@ fn Band.new(edit rng: random.Rng) -> Band {
     habits.append(calls.map(habit => (at, habit)))
   }
 
+  if rng.below(3) == 0 {
+    for less in [rng.between(1, 3), 0] {
+      habits.insert(rng.between(0, habits.size), (0, :ask_less(less)))
+    }
+  }
+
   if rng.below(3) == 0 { rng.shuffle(edit habits) }
   Band { stage, blocks, habits }
 }
@@ -59,6 +68,11 @@ fn Band.act(edit self, at: Int, habit: Habit) {
     }
     :set_room(room) => @stage.set_room(block, room)
     :drop_start(count) => @stage.drop_start(block, count)
+    :ask_less(less) => {
+      if @room - less <= @stage.heap.ready_room(block) { return }
+      @stage.set_room(block, @room - less)
+      @latest_room = @room - less
+    }
   }
 }
 
@@ -85,10 +99,11 @@ fn play_until_served(edit rng: random.Rng) {
   spare = band.stage.heap.spare_bytes()
   room = band.stage.heap.size_of(waiter) + rng.between(spare / 3, spare)
   band.stage.set_room(waiter, room)
+  (band.room, band.latest_room) = (room, room)
   capacity = 8 * 12
   var chances = 0
   for _ in 0..20 * capacity {
-    if band.stage.heap.ready_room(waiter) >= room { return }
+    if band.stage.heap.ready_room(waiter) >= band.latest_room { return }
     chances += Int(band.play(budget))
     expect chances <= 10 * capacity
   }

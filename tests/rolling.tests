@@ -44,6 +44,20 @@ test "a rolling block's own request is served, by a gap that joins it or is its 
   expect stage.heap.ready_room(blocks[0]) == 110
 }
 
+test "it's served even if it asks for less and then for more again before each drop" {
+  var stage = Stage.filled_by([-5, 4, 8, -9, 4, -7, 4, 10])
+  a = stage.blocks()[each(0, 3)]
+  stage.set_room(a, 16)
+  for _ in 0..200 {
+    roll(edit stage, a, 4)
+    if stage.heap.ready_room(a) < 15 { stage.set_room(a, 15) }
+    stage.set_room(a, 16)
+    stage.tick(1)
+  }
+
+  expect stage.heap.ready_room(a) == 16
+}
+
 test "so is any request, if a rolling block's shift takes just the whole of each tick" {
   var stage = Stage.of([100, 20, -10, 5, 20, 5], capacity: 160)
   [a, _, _, rolling, _] = stage.blocks() else panic("five are left")
