@@ -27,6 +27,8 @@ type Sweep {
   is_rising: Bool,
   shortfall: Int,            // The waiter's, when this was planned.
   held_up_at: Span? = none,  // The next byte, if its block couldn't be shifted yet.
+  // Whether it had by the latest step, even if the room has changed since.
+  had_arrived: Bool = false,
 }
 
 // The fence has the byte that holds the sweep up too. Otherwise a new block could take that place
@@ -174,7 +176,8 @@ pub fn Shifter.next_step(
   limit = sweep.goal.limit(waiter.home, waiter.room)
   gap = leading_part(stretch_around(holes, sweep.gap), limit, is_rising)
   sweep = Sweep { ..sweep, gap, is_rising, held_up_at: none }
-  if sweep.has_arrived(waiter) and not is_settled(first) { return :wait_for(first) }
+  sweep.had_arrived = sweep.has_arrived(waiter)
+  if sweep.had_arrived and not is_settled(first) { return :wait_for(first) }
   if sweep.touches(waiter.home) {
     @is_next_from_below = sweep.goal == :join_in_part
     @sweep = none
@@ -203,7 +206,10 @@ pub fn Shifter.redirect(edit self, holes: Holes, waiter: Waiter, home: Span) -> 
   @is_jostled = true
   edit sweep = try @sweep
   if not is_free(holes, sweep.gap) { return none }
-  if home == waiter.home and sweep.has_arrived(waiter) {
+
+  // The room could change before each drop too. Then a part of it is better than none.
+  is_larger = sweep.had_arrived and sweep.gap.size() > home.size()
+  if home == waiter.home and (sweep.has_arrived(waiter) or is_larger) {
     stretch = if sweep.touches(home) { sweep.gap.hull(home) } else { sweep.gap }
     grown = leading_part(stretch, waiter.room, sweep.is_rising)
     (@sweep, @is_next_from_below) = (none, sweep.goal == :join_in_part)
