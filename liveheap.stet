@@ -657,7 +657,7 @@ fn LiveHeap.serve_requests(edit self, budget: Size, used_before: Int) -> Int {
       }
     }
 
-    if not @shifter.take_step(has_copied: used > 0) { break }
+    if not @shifter.take_step(has_copied: used > 0, later_shifts: @schedule.size) { break }
     used += @make_room(budget - used) else break
   }
 

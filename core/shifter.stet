@@ -51,6 +51,9 @@ const budget_for_a_step = 2048
 const steps_for_a_plan = 16
 const extra_steps_before_copying = 1000
 
+// A step also takes time for each later shift that it overtakes.
+const shifts_for_a_step = 4096
+
 pub type Shifter {
   queue: Queue,
   directory: Directory,
@@ -86,9 +89,10 @@ pub fn Shifter.ask(edit self, slot: u32, turn: Int) { @queue.join(slot, turn) }
 pub spec fn Shifter.is_unused(self) -> Bool { not @is_in_use and @sweep is none }
 
 // Counts a step, and says whether this tick has time for it.
-pub fn Shifter.take_step(edit self, has_copied: Bool) -> Bool {
-  @steps_left -= 1
-  @steps_left + (if has_copied { 0 } else { extra_steps_before_copying }) >= 0
+pub fn Shifter.take_step(edit self, has_copied: Bool, later_shifts: Size) -> Bool {
+  has_time = @steps_left + (if has_copied { 0 } else { extra_steps_before_copying }) > 0
+  @steps_left -= 1 + later_shifts / shifts_for_a_step
+  has_time
 }
 
 // The memory that's been cleared for the first waiter, or soon will be. No other block may take it.
