@@ -61,6 +61,7 @@ pub type Shifter {
   is_in_use: Bool = false,  // Whether any request has ever had to wait.
   sweep: Sweep? = none,
   is_next_from_below: Bool = false,
+  has_started_over: Bool = false,
   steps_left: Int = 0,
   // How much more budget the first request will let later shifts have first.
   patience: Int? = none,
@@ -121,7 +122,8 @@ fn Shifter.keep_up(edit self, slot: u32, home: Span, room: Int) {
   } else {
     @queue.leave(slot)
     if is_first {
-      (@sweep, @is_next_from_below, @is_jostled, @patience) = (none, false, false, none)
+      (@sweep, @patience) = (none, none)
+      (@is_next_from_below, @has_started_over, @is_jostled) = (false, false, false)
     }
   }
 }
@@ -199,7 +201,9 @@ pub fn Shifter.next_step(
   }
 
   // An eviction starts with no gap. Since then, its first block has grown or has lost its refuge.
+  // That could happen to every eviction, so there's only one more try.
   @sweep = none
+  @is_next_from_below = replace(edit @has_started_over, true)
   :start_over
 }
 
