@@ -579,6 +579,7 @@ pub fn LiveHeap.tick(edit self, budget: Size) -> ignorable Int {
     if (old @slots)[slot].is_moving and not (old self).is_later(slot)
         or (old @shifter).first() is none {
       @schedule.wait_of(slot) == max((old @schedule).wait_of(slot) - budget, 0)
+        and not @is_later(slot)
     }
   }
 
@@ -587,7 +588,18 @@ pub fn LiveHeap.tick(edit self, budget: Size) -> ignorable Int {
   turn = @shifter.turn() else return @carry_on(budget)
   @shifter.begin_tick(budget, slot => home_if_used(@slots[slot]))
   used = @carry_on(min(budget, @schedule.work_until(turn)))
-  if used == budget { used } else { @serve_requests(budget, used) }
+  if used == budget { return used }
+
+  // So all the moves that aren't later have ended in this tick.
+  prove every slot in 0..@slots.size {
+    if (old @slots)[slot].is_moving and not (old self).is_later(slot) {
+      (old @schedule).wait_of(slot) <= budget
+        and not @slots[slot].is_moving
+        and @slots[slot].last_worked_on == @ticks
+    }
+  }
+
+  @serve_requests(budget, used)
 }
 
 // Returns how many more ticks with this budget will make a block contiguous, or 0 if it is now.

@@ -530,6 +530,7 @@ fn Layout.waiting_place(self, places: Span) -> Span? {
 
     // A hop may land in the same piece many times over, so this goes straight to the last of those.
     lap = @home_of(piece) - piece.address
+    if lap == 0 { panic("a piece that's at home is in no other's place") }
     end = piece.addresses().end
     last = if lap < 0 {
       piece.address + (at - piece.address) % -lap

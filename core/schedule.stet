@@ -169,6 +169,10 @@ pub fn Schedule.put(edit self, job: Job) {
     @keeps_waits(old self, job.slot)
   }
 
+  claim if (old self).is_shift(job.slot) and job.due() == @due_by(none) {
+    @keeps_urgent_waits(old self)
+  }
+
   if @position(job.slot) is some(at) {
     if @jobs[at].due() <= job.due() { return @set_work(at, job.work) }
     @remove_at(at)
@@ -208,6 +212,7 @@ pub fn Schedule.remove(edit self, slot: u32) {
   require slot < @finish.size
   claim @by_slot == (old @by_slot).with_item_at(slot, none)
   claim if (old @by_slot)[slot] is none { identical(self, old self) }
+  claim if (old self).is_shift(slot) { @keeps_urgent_waits(old self) }
 
   if @position(slot) is some(at) { @remove_at(at) }
 }
@@ -277,6 +282,7 @@ fn Schedule.set_work(edit self, at: Int, work: Int) {
   proved require 0 <= at < @size and work > 0
   spec job = (old @jobs)[at]
   claim @by_slot == (old @by_slot).with_item_at(job.slot, Job { ..job, work })
+  claim job.has_deadline or @keeps_urgent_waits(old self)
 
   delay(edit @finish, @jobs[..at + 1], work - @jobs[at].work)
   @jobs[at].work = work
@@ -302,6 +308,7 @@ fn Schedule.insert(edit self, job: Job) {
 fn Schedule.remove_at(edit self, at: Int) {
   proved require 0 <= at < @size
   claim @by_slot == (old @by_slot).with_item_at((old @jobs)[at].slot, none)
+  claim (old @jobs)[at].has_deadline or @keeps_urgent_waits(old self)
 
   job = @jobs[at]
   @finish[job.slot] = no_job
