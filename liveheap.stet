@@ -629,6 +629,7 @@ fn LiveHeap.carry_on(edit self, budget: Size) -> Int {
 
   var used = 0
   while used < budget {
+    // The jobs are worked on in order, and nothing else changes.
     invariant @slots.size == old @slots.size and is_served_in_order(old self, self)
     invariant @keeps_all(old self) and @has_only_worked(old self)
 
@@ -881,7 +882,6 @@ fn LiveHeap.reshape_at_rest(edit self, slot: u32, size: Size, deadline: Int?) ->
   claim result or not (old self).fits(slot, size)
   claim if (old self).is_open_after(slot, size) { result and @has_stayed(old self, slot) }
 
-  proof what_a_block_holds(self, slot)
   proof free_means_unused(self)
   fence = @shifter.fence_for(slot)
   stood = @slots[slot].home

@@ -228,7 +228,6 @@ inline fn Tree.first_fit_under(self, top: NodeId, key: W) -> Position {
       and @are_small(@extents[top].from, @extents[id].from, key.to_number())
 
     at = @nodes[id].first_at_least(key)
-    proof entries_are_right(self, id)
     proof entries_are_in_order(self, id, 0, at)
     proof skipping_misses_nothing(self, id, 0, at, key.to_number())
     if @is_leaf(id) { return Position { leaf: id, at } }
