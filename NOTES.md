@@ -65,10 +65,9 @@
   count of 0. Dropping every byte is a shrink to 0.
 - As with a shrink, a drop leaves a block its room and what's ready of it, so only the bytes beyond the
   room become spare.
-- A drop may begin a shift to keep its block's ready room.
-- A drop shifts a block only as far as its ready room needs, back into the dropped bytes. But if the
-  first waiting request was about to shift that block, the drop sends it there instead, so a block that
-  keeps dropping can't hold a request up. If the request is its own, its ready room rises then.
+- A drop may begin a shift to keep its block's ready room. That only goes as far as the room needs, back
+  into the dropped bytes. But if the first waiting request was about to shift that block, the drop sends
+  it there instead, so a block that keeps dropping can't hold a request up. If the request is its own,
+  its ready room rises then.
 - A waiting request takes no step while a move has a deadline, or a shift that began before it was
-  asked is unfinished. It lets later shifts go first too, until the next of them would bring their total
-  to more than its own likely cost.
+  asked is unfinished. One whose amount changes counts as asked when it first had to wait.

@@ -42,7 +42,7 @@ demo/main.stet is a looper whose tracks grow while they play. Build and run it w
 | `ready_room(block)` | The size that the block can surely reach now, which is never less than its size. |
 | `spare_bytes()` | The capacity less, for each block, the larger of its size and its room. |
 | `tick(budget)` | Copies at most `budget` bytes, earliest deadline first and shifts last, and returns how much of the budget it used. |
-| `ticks_left(block, budget)` | Says exactly how many ticks of that budget (at least 1) will make the block contiguous. A later `resize` or `free` can change that, and giving room back can bring it forward. |
+| `ticks_left(block, budget)` | Says exactly how many ticks of that budget (at least 1) will make the block contiguous. A later `resize` or `free` can change that, and giving room back can bring it forward. It's only an estimate for a [later shift](#later-shifts). |
 
 A call can fail with a `Refusal`, and then it has changed nothing.
 
@@ -68,7 +68,8 @@ heaps' first handles do, a call reads, overwrites or frees that block.
 
 A block that grows again in mid-move enlarges its new place if it can. Otherwise it's retargeted,
 and each byte goes from wherever it is to the new place, without finishing the old move first. A block
-that slides once, and then only enlarges its new place, is never `:too_scattered`.
+that slides once, and then only enlarges its new place, is never `:too_scattered`. That refusal is for
+one that has been retargeted several times before its move could end.
 
 ## Arming a take
 Ask for a take's room when you arm the track, and start recording once it's ready. From then on,
@@ -113,9 +114,13 @@ block asks for room, that can happen to every block. A shift has no deadline, an
 the moves with deadlines leave over. Recording within the ready room doesn't change that, and nor does
 a shrink. A resize beyond it turns the shift into a move with that deadline.
 
+Ticks make every granted room ready, in the order asked, with any budget of 1 or more, so long as the
+moves with deadlines keep leaving some of it over. That holds however blocks come, go, record, drop or
+ask again.
+
 Use `ready_room` to tell when a request has been served. A tick can use less than its budget while one
 waits: it shifts at most 24 blocks and one more for each 2 KB of budget, and none whose move it has
-just ended. A few ticks may use nothing at all, if a thousand requests need no copying, or when a
+just ended, unless that was a later shift (see below). A few ticks may use nothing at all, if a thousand requests need no copying, or when a
 request first waits among over 13,000 blocks (2,000 if `max_blocks` is over 32,768).
 
 bench/takes.stet plays a set of 20 minutes in 400 MB, with ticks of 64 KB at 375 a second. It has
@@ -123,11 +128,11 @@ bench/takes.stet plays a set of 20 minutes in 400 MB, with ticks of 64 KB at 375
 
 | Of 240 requests | Seed 1 | Seeds 1 to 10 |
 |-|-|-|
-| Refused, since too few bytes were spare | 33 | 17 to 45 |
-| Ready at once | 134 | 120 to 152 |
-| Had to wait | 73 | 53 to 87 |
-| 90% of those granted were ready within | 9.2 s | 3.7 to 9.2 s |
-| The longest wait | 22.7 s | 19 to 53 s |
+| Refused, since too few bytes were spare | 33 | 19 to 41 |
+| Ready at once | 135 | 120 to 154 |
+| Had to wait | 72 | 63 to 79 |
+| 90% of those granted were ready within | 9.2 s | 2.8 to 10.0 s |
+| The longest wait | 22.7 s | 19 to 45 s |
 
 The long waits come when the heap is nearly full. Those ticks copy 25 MB a second, and a byte costs two
 to shift up, so shifting all 400 MB takes up to 33 s. A larger budget shortens them.
@@ -141,6 +146,28 @@ A block with a room keeps all of it, and all that's ready. That counts from the 
 the block takes the memory after it. **If that isn't free, the drop begins a shift,** for up to two
 bytes of budget per byte that the block had. You can read, write and record meanwhile, but `view` is
 none and another drop is refused. To avoid that, give the room back before you drop.
+
+## Later shifts
+A drop, or a room that's ready at once, can begin a shift while a request is waiting. That's a *later*
+shift, until every request that was waiting when it began has been served or withdrawn.
+
+- **The call is the same.** The drop succeeds at once, or the room is ready at once, and you can read,
+  write and record within it.
+- **Its forecast is only an estimate.** It ends later than you were told if a request goes ahead of it,
+  and may end sooner if it's in that request's way. The request may then shift the block again before
+  you've seen it contiguous. So ask `view` or `ticks_left` each time, and don't count ticks.
+- **It doesn't wait for ever.** It never gives way to a request that was asked after it began. Once it's
+  no longer a later shift, `ticks_left` is exact again.
+- **It only gives way if it has to.** A request lets later shifts go first, in order, while their total
+  is within its own likely cost. It goes ahead of the first that would be too much, and those behind that.
+- **Every other forecast is exact:** a move with a deadline, a shift that began while no request was
+  waiting, and a shift that a tick began for a request.
+- **A request's wait isn't multiplied by them.** Those that aren't in its way add at most about its
+  own cost. A block that it has to shift, its own included, may have to end one of them first. With every
+  block in its way dropping all the time, a request took two to five times as long as it did alone.
+
+A track that keeps dropping its start can't drop while its shift waits, so leave it enough room to go on
+recording for as long as a request may take.
 
 ## Speed
 bench/live_set.stet plays an hour's set in a heap of 1 GB, with 16 tracks and 10,000 clips. On one
@@ -170,7 +197,9 @@ and a tick also takes 0.1 µs for each move that it ends, so one that ends 20,00
 bench/requests.stet asks for room among 10,000 blocks and as many holes. 99% of requests take a few µs,
 and 99% of 64 KB ticks under 140 µs. The first tick for which a request waits takes 0.3 to 0.8 ms,
 since it has to index the blocks. Ten times as many blocks are little slower. From then on, each
-`allocate`, `free` and `resize` also keeps that index up to date.
+`allocate`, `free` and `resize` also keeps that index up to date. Overtaking later shifts takes time
+in proportion to them: a tick took 0.3 ms among 2,000. Among 20,000 it took 1 ms, and shifted fewer
+blocks to keep to that, so the request took ten times as long as it did alone.
 
 ## What's proved, and what's tested
 These are proved for every call that returns, in heaps of any size, and at every stage of a direct
@@ -200,7 +229,8 @@ does, it's only tested that the heap keeps back no more than it should.
 - **No memory is lost or shared.** Each byte is either held by exactly one block or recorded as free.
 - **A block is contiguous again on the very tick that `ticks_left` said,** even while requests wait, if
   the budget stays the same and nothing is resized or freed, or gives room back, meanwhile. Asking for
-  more room changes no moving block's forecast.
+  more room changes no moving block's forecast. This leaves out the shifts that the heap counts as later.
+  It's proved that a move with a deadline never is one, and nor is any while no request waits.
 - **Room is granted whenever the bytes add up,** and only then. The spare bytes are counted rightly,
   and never go below 0. The room is ready at once if the block is contiguous and a large enough
   stretch is free memory or its own. Otherwise the request waits, and it isn't proved that it's ever served.
@@ -221,9 +251,11 @@ aside when a budget ends in mid-swap, until that's stored again. A program that 
 proves some of the claims again, which takes about 40 s the first time.
 
 **These are only tested:**
-- **That ticks make a waiting request's room ready,** in the order asked, however blocks come, go and drop.
-  **Today that can fail if other moves keep using all of every tick,** as when two tracks with rooms keep
-  recording and dropping their starts. REVIEWS.md has the cases.
+- **That ticks make a waiting request's room ready,** in the order asked, however blocks come, go, record,
+  drop or ask again.
+- That the shifts which the heap counts as later are just those described above, that they don't multiply a
+  request's wait, and that they don't wait for ever.
+- That a shift keeps its place among the other shifts when its block is resized within its ready room.
 - Which blocks are shifted. Each shift is checked as it begins, so a wrong one would be a panic or
   wasted work, and couldn't lose a byte.
 - That a request shifts no block twice or for too much, that it prefers a cheap way, and that no new
@@ -236,14 +268,16 @@ proves some of the claims again, which takes about 40 s the first time.
   carries on or turns back.
 - That moves with the same deadline go in turn, and what a `resize` or a `free` does to the other
   blocks' forecasts.
-- When a block that grows in mid-move, beyond its ready room, is refused with `:too_scattered`. The
-  claims would let every one of them be. That a contiguous block's slide never has too many pieces is
-  checked on every call.
+- When a block that grows in mid-move, beyond its ready room, is refused with `:too_scattered`, and so
+  that one which slides once and then only enlarges its new place never is. The claims would let every
+  one of them be. That a contiguous block's slide never begins with too many pieces is checked on every call.
+- What a slide costs.
 - That the last tick reports no more than it used, and which refusal a `read` or a `write` gives.
 - That a new heap has touched all of its pages, so that no later call takes a page fault.
 
 The tests run random calls beside a plain heap that has to give every answer the same, random requests
-beside a model of the rules for rooms, and tangled moves beside a version that goes byte by byte.
+beside a model of the rules for rooms, requests among blocks that repeat the same calls before every tick,
+and tangled moves beside a version that goes byte by byte.
 Scripts move the 230 MB recording in five ways and drop its start, check the answers in five minutes of
 the live set, play the set of takes, count page faults, and run whole heaps of just under and just over
 4 GB. That last one is skipped on a machine with less than 6 GB free.

@@ -1,4 +1,6 @@
 # Reviews
+These are records of what was found at the time. Still open are bugs 3 and 4 of the second look, and
+the points for the owner, apart from the first of each review.
 
 ## 2027-01-09, after `drop_start` (at 9b48380)
 Four bugs. In three, a room that was granted never becomes ready. No byte was lost, and nothing panicked.

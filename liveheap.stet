@@ -311,7 +311,7 @@ pub fn LiveHeap.view(self, block: Block) -> edit [u8]? fails Refusal {
 // The block has its new size at once, and this call copies nothing. If the block can't grow where
 // it stands, later ticks move it, ahead of any move with a later deadline. The deadline can be on
 // any clock, such as a count of ticks or of samples, as long as all the heap's are on the same one.
-// A block that's already moving keeps the earlier of its two deadlines. A size within the block's
+// A move that already has a deadline keeps the earlier of the two. A size within the block's
 // ready room is never refused, starts no move, and gives no deadline to a shift.
 pub fn LiveHeap.resize(edit self, block: Block, size: Size, deadline: Int) fails Refusal {
   claim never allocates

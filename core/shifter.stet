@@ -2,6 +2,9 @@
 //
 // It only proposes each step. The heap checks that there's room for it, and carries it out as a
 // move like any other, so a mistake here can't lose a byte.
+//
+// A *later* shift is one that a drop, or a room that's ready at once, began after the request was
+// asked. There may always be some, so the request can't wait for a time when no block is moving.
 
 import ./directory { Directory, Resident }
 import ./eviction { Refuges }
@@ -25,10 +28,9 @@ type Sweep {
   goal: Goal,
   refuges: Refuges?,
   is_rising: Bool,
-  shortfall: Int,            // The waiter's, when this was planned.
-  held_up_at: Span? = none,  // The next byte, if its block couldn't be shifted yet.
-  // Whether it had by the latest step, even if the room has changed since.
-  had_arrived: Bool = false,
+  shortfall: Int,             // The waiter's, when this was planned.
+  held_up_at: Span? = none,   // The next byte, if its block couldn't be shifted yet.
+  had_arrived: Bool = false,  // As of the latest step, even if the room has changed since.
 }
 
 // The fence has the byte that holds the sweep up too. Otherwise a new block could take that place
@@ -63,8 +65,7 @@ pub type Shifter {
   is_next_from_below: Bool = false,
   has_started_over: Bool = false,
   steps_left: Int = 0,
-  // How much more budget the first request will let later shifts have first.
-  patience: Int? = none,
+  patience: Int? = none,  // How much more budget later shifts may have ahead of the first request.
 
   // Whether a drop has begun a shift while the first request has been first. Drops can do that
   // before every tick, so the request can no longer count on a tick in which all is settled.
@@ -141,9 +142,9 @@ pub fn Shifter.begin_tick(edit self, budget: Size, home_of: fn(Int) -> Span?) {
   @directory.catch_up(@directory.blocks_for_a_tick(), home_of)
 }
 
-// Whether a shift that began after the first request was asked may go before it all the same, which
-// keeps its forecast true. In all, such shifts may take about as long as the request would alone.
-// If it may, this counts the `allowance` that it's about to have.
+// Whether a later shift may go before the first request, which keeps its forecast true. In all,
+// they may take about as long as the request would alone. If it may, this counts the `allowance`
+// that it's about to have.
 pub fn Shifter.lets_go_first(
   edit self,
   holes: Holes,
@@ -273,6 +274,7 @@ fn Shifter.replan(edit self, holes: Holes, waiter: Waiter, stray_in: fn(Span) ->
   @sweep = fresh
 }
 
+// Each plan also limits how long the request will wait for later shifts.
 fn Shifter.plan(edit self, holes: Holes, waiter: Waiter, stray_in: fn(Span) -> Resident?) -> Plan? {
   @steps_left -= steps_for_a_plan
   among_holes = if @is_next_from_below {

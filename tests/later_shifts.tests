@@ -61,6 +61,7 @@ test "new blocks' shifts don't hold a request up, even if they take just the who
   for _ in 0..500 {
     visitors = [stage.allocate(20), stage.allocate(20)]
     stage.set_room(visitors[0], 25)
+    expect stage.heap.ready_room(visitors[0]) == 25
     stage.tick(budget)
     for visitor in visitors { stage.free(visitor) }
   }

@@ -6,7 +6,6 @@ import liveheap { Block }
 import random
 import ./stage { Stage }
 
-// It records before it drops, so that its shift has no deadline.
 fn roll(edit stage: Stage, block: Block, size: Size) {
   if stage.moving().has(block) { return }
   stage.resize(block, size)
