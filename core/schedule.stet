@@ -303,6 +303,11 @@ fn Schedule.insert(edit self, job: Job) {
   @jobs[at] = job
   @size += 1
   @by_slot = proof_only(@by_slot.with_item_at(job.slot, job))
+
+  // Each job is still there. Without this step, the proof takes a longer search than a program that
+  // imports the package gives it.
+  prove @jobs[at] == job
+    and every index in 0..old @size { @jobs[index + Int(index >= at)] == (old @jobs)[index] }
 }
 
 fn Schedule.remove_at(edit self, at: Int) {
