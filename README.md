@@ -169,6 +169,13 @@ shift, until every request that was waiting when it began has been served or wit
 A track that keeps dropping its start can't drop while its shift waits, so leave it enough room to go on
 recording for as long as a request may take.
 
+## Limits
+- **Requests are planned one at a time.** With ticks of 64 KB, arming 16 packed tracks of 23 MB at once
+  takes 16 s from first to last, and 232 s from last to first.
+- **The way that's chosen to make a room isn't always the cheapest.** An empty block sends no neighbors
+  away, they go from one side only, and holes that would fit them can be missed. So a request can shift a
+  recording of 230 MB, for 9 to 19 s, where one tick would do.
+
 ## Speed
 bench/live_set.stet plays an hour's set in a heap of 1 GB, with 16 tracks and 10,000 clips. On one
 x86-64 machine that takes about 11 s, or 8 µs a callback, most of it waiting for the audio itself to
