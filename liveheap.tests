@@ -28,6 +28,16 @@ test "blocks keep their own bytes, and can fill the heap exactly" {
   expect heap.text(heap.allocate(0)) == ""
 }
 
+test "a new block's bytes aren't cleared" {
+  var heap = LiveHeap.new(4), out = [u8(0); 4]
+  first = heap.allocate(4)
+  heap.write(first, 0, [1, 2, 3, 4])
+  heap.free(first)
+  second = heap.allocate(4)
+  heap.read(second, 0, edit out)
+  expect out == [1, 2, 3, 4]
+}
+
 test "a view changes the block in place" {
   var heap = LiveHeap.new(8)
   block = heap.store("bass")

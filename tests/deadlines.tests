@@ -47,3 +47,15 @@ test "a move that has a deadline keeps the earlier one, even within its ready ro
   stage.resize(a, 115, deadline: 1)
   expect stage.line() == [a, b]
 }
+
+test "moves with the same deadline keep their order through a resize and a tick of 0" {
+  var stage = Stage.of([10, 1, 20, 1], capacity: 200)
+  [a, _, b, _] = stage.blocks() else panic("there are four")
+  stage.resize(b, 30, deadline: 5)
+  stage.resize(a, 15, deadline: 5)
+  expect stage.heap.ticks_left(b, 10) == 2 and stage.heap.ticks_left(a, 10) == 3
+
+  stage.resize(b, 31, deadline: 5)
+  expect stage.tick(0) == 0
+  expect stage.heap.ticks_left(b, 10) == 2 and stage.heap.ticks_left(a, 10) == 3
+}

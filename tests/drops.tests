@@ -163,3 +163,15 @@ test "a waiting block keeps its turn, and the part of its room that's ready" {
   expect stage.heap.ready_room(last) < 560
   stage.tick_until_ready(last, 560, budget: 7)
 }
+
+test "a waiting block that drops its start goes into the gap that has been cleared for it" {
+  var stage = Stage.filled_by([-60, 10, 100, 830])
+  w = stage.blocks()[1]
+  stage.set_room(w, 160)
+  stage.tick(10)
+  expect not stage.moving().has(w) and stage.heap.ready_room(w) == 100
+
+  stage.drop_start(w, 1)
+  expect stage.heap.ready_room(w) == 160 and stage.heap.ticks_left(w, 1) == 198
+  stage.tick_as_forecast(w, budget: 1)
+}

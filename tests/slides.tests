@@ -4,16 +4,6 @@ import liveheap { Block }
 import random
 import ./stage { Stage }
 
-fn tick_as_forecast(edit stage: Stage, block: Block, budget: Size) {
-  for _ in 0..stage.heap.ticks_left(block, budget) {
-    expect stage.heap.view(block) is none
-    stage.tick(budget)
-  }
-
-  expect stage.heap.view(block) is not none
-  stage.read_back()
-}
-
 test "a lone recording can grow on every tick of its slide, until it fills the heap" {
   var stage = Stage.filled_by([-194, 378])
   a = stage.blocks()[0]
@@ -22,7 +12,7 @@ test "a lone recording can grow on every tick of its slide, until it fills the h
     stage.tick(4)
   }
 
-  tick_as_forecast(edit stage, a, budget: 4)
+  stage.tick_as_forecast(a, budget: 4)
 }
 
 test "so can one of 16 MB, whether the hole was freed or dropped" {
@@ -37,7 +27,7 @@ test "so can one of 16 MB, whether the hole was freed or dropped" {
   }
 
   expect stage.heap.spare_bytes() == 0
-  tick_as_forecast(edit stage, a, budget: 65_536)
+  stage.tick_as_forecast(a, budget: 65_536)
 }
 
 // Grows a block in each callback until the heap is full, by steady amounts or by ones that vary,
@@ -54,7 +44,7 @@ fn record_to_the_end(edit stage: Stage, block: Block, edit rng: random.Rng) -> i
   }
 
   used += stage.heap.ticks_left(block, 1)
-  tick_as_forecast(edit stage, block, budget: budget + 50)
+  stage.tick_as_forecast(block, budget: budget + 50)
   used
 }
 

@@ -89,6 +89,17 @@ pub fn Stage.settle(edit self, budget: Size) -> ignorable Int {
   }
 }
 
+// Expects a block to be contiguous on the tick that's forecast for it, and not before.
+pub fn Stage.tick_as_forecast(edit self, block: Block, budget: Size) {
+  for _ in 0..@heap.ticks_left(block, budget) {
+    expect @heap.view(block) is none
+    @tick(budget)
+  }
+
+  expect @heap.view(block) is not none
+  @read_back()
+}
+
 // The last tick may use nothing, if all that's left is to hand the room over.
 pub fn Stage.tick_until_ready(edit self, block: Block, room: Size, budget: Size) {
   while @heap.ready_room(block) < room {
