@@ -3,7 +3,7 @@
 
 import liveheap { Block, LiveHeap, Refusal }
 import random
-import ./stage { Stage }
+import ./stage { Stage, sizes_with_holes }
 
 type Trial {
   stage: Stage,
@@ -11,7 +11,6 @@ type Trial {
   rng: random.Rng,
   rooms: List<(Block, Int)> = [],
   waiting: List<Block> = [],
-  urgent: List<Block> = [],
   // A block that's being shifted, and a waiter that asked before.
   later: List<(Block, Block)> = [],
 }
@@ -41,7 +40,13 @@ fn Trial.note_shift(edit self, block: Block, before: LiveHeap) {
 }
 
 fn Trial.may_give_way(self, block: Block) -> Bool {
-  not @urgent.has(block) and @later.any(pair => pair.0 == block)
+  not @stage.urgent.has(block) and @later.any(pair => pair.0 == block)
+}
+
+fn Trial.forget_what_is_over(edit self) {
+  @waiting = @waiting.filter(waiter => @stage.blocks().has(waiter) and not @is_ready(waiter))
+  @later =
+    @later.filter(((shifted, waiter)) => { @stage.moving().has(shifted) and @waiting.has(waiter) })
 }
 
 fn Trial.allocate(edit self, size: Size) {
@@ -60,10 +65,9 @@ fn Trial.resize(edit self, block: Block, size: Size) {
 
     // A shift keeps its place in line.
     line = before.line().filter(moving => @stage.moving().has(moving))
-    expect @urgent.has(block) or @stage.line() == line
+    expect before.urgent.has(block) or @stage.line() == line
   } else {
     @stage.resize(block, size, deadline: @rng.below(4)) catch :no_room { return }
-    @urgent.push_unique(block)
   }
 }
 
@@ -128,10 +132,10 @@ fn Trial.drop_start(edit self, block: Block, count: Size) {
 
 fn Trial.tick(edit self, budget: Size) -> ignorable Int {
   before = copy @stage.heap
+  exact = @stage.moving().filter(block => not @may_give_way(block))
   used = @stage.tick(budget)
   for block in @stage.blocks() {
-    is_exact = forecast(before, block) > 0 and not @may_give_way(block)
-    if is_exact or @waiting.is_empty() or budget == 0 {
+    if exact.has(block) or @waiting.is_empty() or budget == 0 {
       expect forecast(@stage.heap, block) == max(forecast(before, block) - budget, 0)
     }
   }
@@ -159,12 +163,8 @@ fn Trial.take_any_step(edit self, max_budget: Int, has_drops: Bool) {
     else => @tick(@rng.between(0, max_budget))
   }
 
-  @waiting = @waiting.filter(waiter => @stage.blocks().has(waiter) and not @is_ready(waiter))
-  @urgent = @urgent.filter(moving => @stage.moving().has(moving))
-  @later =
-    @later.filter(((shifted, waiter)) => { @stage.moving().has(shifted) and @waiting.has(waiter) })
-
-  expect @stage.line()[..@urgent.size].all(moving => @urgent.has(moving))
+  @forget_what_is_over()
+  expect @stage.line()[..@stage.urgent.size].all(moving => @stage.urgent.has(moving))
   expect @stage.heap.spare_bytes() == @spare() >= 0
   for kept in before.blocks().filter(other => @stage.blocks().has(other)) {
     expect min(before.heap.ready_room(kept), @share(kept))
@@ -180,7 +180,7 @@ test "rooms keep their rules through any mix of calls, and ticks then make them 
   max_budget = [1, 6, 40, 500][trial.rng.below(4)]
   has_drops = each(false, true)
   for _ in 0..200 { trial.take_any_step(max_budget, has_drops) }
-  while trial.tick(max_budget + 6) > 0 {}
+  while trial.tick(max_budget + 6) > 0 { trial.forget_what_is_over() }
   expect trial.stage.blocks().all(block => trial.is_ready(block))
 }
 
@@ -188,11 +188,9 @@ test "rooms keep their rules through any mix of calls, and ticks then make them 
 test "if nothing else changes, a request shifts no block twice, or for too much" (seed: u32) {
   var rng = random.new(seed)
   largest = [4, 12, 40][rng.below(3)]
-  sizes = List.filled_by(rng.between(2, 14), at => {
-    if at > 0 and rng.below(5) < 2 { -rng.between(1, largest) } else { rng.between(2, largest) }
-  })
-
-  var stage = Stage.of(sizes, capacity: sizes.sum(size => size.abs())), shifted = List<Block>()
+  count = rng.between(2, 14)
+  sizes = sizes_with_holes(edit rng, count, largest, percent_holes: 40, smallest: 2, sure_blocks: 1)
+  var stage = Stage.filled_by(sizes), shifted = List<Block>()
   _ = stage.allocate(0)
   waiter = rng.choice(stage.blocks()) else panic("there's a block")
   room = stage.heap.size_of(waiter) + rng.between(0, stage.heap.spare_bytes())

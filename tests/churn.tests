@@ -1,7 +1,7 @@
 // A request has to be served whatever other blocks do meanwhile.
 
 import random
-import ./stage { Stage }
+import ./stage { Stage, sizes_with_holes }
 
 test "memory that's been cleared for one block isn't room for another, and the rest is" {
   // The gap takes 40 of the last hole's bytes, and is on its way down to the first block.
@@ -62,10 +62,8 @@ test "resizing a block within its ready room leaves its shift where it is in lin
 }
 
 test "a block that grows and shrinks on every tick can't take the gap that it's crossing" {
-  sizes = [-30, 100, 100, 1, -5, 764]
-  is_mirrored = each(false, true)
-  var stage = Stage.of(if is_mirrored { sizes.reversed() } else { sizes.list() })
-  a = stage.blocks()[if is_mirrored { 2 } else { 1 }]
+  var stage = Stage.of([-30, 100, 100, 1, -5, 764], is_mirrored: each(false, true))
+  a = stage.blocks()[1]
   stage.set_room(a, 130)
   for _ in 0..200 {
     stage.tick(3)
@@ -138,8 +136,7 @@ test "blocks that keep being shifted for rooms of their own don't hold a request
 // times.
 test "a request is served however blocks come and go, and however its amount changes" (seed: u32) {
   var rng = random.new(seed)
-  sizes =
-    List.filled_by(20, at => rng.between(1, 12) * if at > 1 and rng.below(3) == 0 { -1 } else { 1 })
+  sizes = sizes_with_holes(edit rng, count: 20, largest: 12, percent_holes: 33)
   capacity = sizes.sum(size => size.abs())
   var stage = Stage.of(sizes, capacity)
   waiter = if rng.below(3) == 0 {

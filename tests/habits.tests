@@ -3,7 +3,7 @@
 
 import liveheap { Block }
 import random
-import ./stage { Stage }
+import ./stage { Stage, sizes_with_holes }
 
 // The last has the waiter ask for this much less than it first did, if that leaves it waiting.
 type Habit = replace(Size) | resize(Size) | set_room(Size) | drop_start(Size) | ask_less(Size)
@@ -13,17 +13,14 @@ type Band {
   stage: Stage,
   blocks: List<Block>,
   habits: List<(Int, Habit)>,
-  urgent: List<Block> = [],
   room: Size = 0,
   latest_room: Size = 0,
 }
 
 fn Band.new(edit rng: random.Rng) -> Band {
-  sizes = List.filled_by(rng.between(3, 8), at => {
-    rng.between(1, 12) * if at > 1 and rng.below(5) < 2 { -1 } else { 1 }
-  })
-
-  stage = Stage.filled_by(if rng.below(2) == 0 { sizes.reversed() } else { sizes })
+  count = rng.between(3, 8)
+  sizes = sizes_with_holes(edit rng, count, largest: 12, percent_holes: 40)
+  stage = Stage.filled_by(sizes, is_mirrored: rng.below(2) == 0)
   var blocks = stage.blocks(), habits = List<(Int, Habit)>()
   rng.shuffle(edit blocks)
   for _ in 0..rng.between(1, 4) {
@@ -61,11 +58,7 @@ fn Band.act(edit self, at: Int, habit: Habit) {
       @stage.free(block)
       @blocks[at] = @stage.allocate(size) catch :no_room { @stage.allocate(0) }
     }
-    :resize(size) => {
-      is_beyond = size > @stage.heap.ready_room(block)
-      @stage.resize(block, size)
-      if is_beyond { @urgent.push_unique(block) }
-    }
+    :resize(size) => @stage.resize(block, size)
     :set_room(room) => @stage.set_room(block, room)
     :drop_start(count) => @stage.drop_start(block, count)
     :ask_less(less) => {
@@ -80,12 +73,10 @@ fn Band.act(edit self, at: Int, habit: Habit) {
 fn Band.play(edit self, budget: Size) -> Bool {
   for (at, habit) in copy @habits {
     @act(at, habit) catch _ {}
-    @urgent = @urgent.filter(block => @stage.moving().has(block))
   }
 
-  has_some_over = @urgent.all(block => @stage.heap.ticks_left(block, 1) < budget)
+  has_some_over = @stage.urgent.all(block => @stage.heap.ticks_left(block, 1) < budget)
   @stage.tick(budget)
-  @urgent = @urgent.filter(block => @stage.moving().has(block))
   has_some_over
 }
 
@@ -122,10 +113,9 @@ test "blocks that keep dropping add no more than a few times a request's own wai
   var rng = random.new(seed)
   clips = List.filled_by(rng.between(1, 40), _ => rng.between(2, 20))
   sizes = [rng.between(2, 3000), 10, 30].list() + clips + [1, -20, 1, rng.between(2, 3000)]
-  is_mirrored = rng.below(2) == 0
-  var stage = Stage.filled_by(if is_mirrored { sizes.reversed() } else { sizes })
+  var stage = Stage.filled_by(sizes, is_mirrored: rng.below(2) == 0)
   stage.is_large = true
-  waiter = stage.blocks()[if is_mirrored { stage.kept.size - 2 } else { 1 }]
+  waiter = stage.blocks()[1]
   share = rng.between(1, 5)
   rolling = stage.blocks().filter(block => {
     block != waiter and stage.heap.size_of(block) > 1 and rng.below(5) < share

@@ -1,14 +1,7 @@
 // A *later* shift is one that a drop, or a room that's ready at once, begins after a request was
 // asked. However many there are, they mustn't starve the request or multiply its wait.
 
-import liveheap { Block }
 import ./stage { Stage }
-
-// If the block is contiguous, drops all but its latest bytes.
-fn keep_latest(edit stage: Stage, block: Block, size: Size) {
-  if stage.heap.view(block) is none { return }
-  stage.drop_start(block, stage.heap.size_of(block) - size)
-}
 
 test "two tracks that keep only their latest audio don't stop a room from becoming ready" {
   var stage = Stage.filled_by([1_200_000, 1_200_000, 100_000, 100_000, -50_000])
@@ -22,7 +15,7 @@ test "two tracks that keep only their latest audio don't stop a room from becomi
     if callback == 100 { stage.set_room(t, 150_000) }
     for track in [a, b] {
       stage.grow(track, 1024, deadline: callback + 375)
-      keep_latest(edit stage, track, 1_000_000)
+      stage.roll(track, keeping: 1_000_000)
     }
 
     stage.tick(65_536)
@@ -45,7 +38,7 @@ test "one such track doesn't multiply a wait of 490 ticks" {
       stage.grow(a, 1024, deadline: callback + 375)
     }
 
-    keep_latest(edit stage, a, 23_040_000)
+    stage.roll(a, keeping: 23_040_000)
     stage.tick(65_536)
     if callback % 200 == 0 { stage.read_back() }
   }

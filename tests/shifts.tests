@@ -128,8 +128,8 @@ test "neighbors go to holes that are far away, and the blocks in between stay" {
   crowd = List.filled(20, 40)
   sizes = [100, 10, 20].list() + crowd + [-10, 20, -10, 10, -20, 1, -10]
   is_mirrored = each(false, true)
-  var stage = Stage.of(if is_mirrored { sizes.reversed() } else { sizes }, capacity: 1011)
-  a = stage.blocks().first_where(block => stage.heap.size_of(block) == 100) else panic("it's there")
+  var stage = Stage.filled_by(sizes, is_mirrored)
+  a = stage.blocks()[0]
   stage.set_room(a, 130)
 
   // With the neighbors below it, the block has to slide down too.

@@ -63,9 +63,8 @@ test "so can one that begins in the middle of another move" (seed: u32) {
   for _ in 0..10 {
     size = rng.between(2, 700)
     sizes = [-rng.between(1, size), size, rng.between(1, size), -(size + rng.between(1, 20))]
-    is_mirrored = rng.below(2) == 0
-    var stage = Stage.filled_by(if is_mirrored { sizes.reversed() } else { sizes.list() })
-    (block, wall) = (stage.blocks()[Int(is_mirrored)], stage.blocks()[Int(not is_mirrored)])
+    var stage = Stage.filled_by(sizes, is_mirrored: rng.below(2) == 0)
+    [block, wall] = stage.blocks() else panic("two are left")
     stage.grow(block, 1)
     stage.tick(rng.below(size))
     stage.free(wall)
