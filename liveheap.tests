@@ -254,7 +254,7 @@ test "a retargeted block that's cut down to its first piece stays there, and gro
   expect heap.address(block) == address and heap.text(block).starts_with("guit")
 }
 
-test "so does one whose last swap is half done, once that byte is stored" {
+test "a block that's cut down during its last swap stays where it is, once that byte is stored" {
   var heap = LiveHeap.new(12)
   hole = heap.allocate(1)
   block = heap.store("ab")
@@ -511,4 +511,6 @@ fn wide_heap(capacity: Size) -> LiveHeap {
   LiveHeap { ..LiveHeap.new(capacity, max_blocks: 6), holes, moves: Moves.new(1 << 40, 6) }
 }
 
-test "so does a heap with wide records" (seed: u32) { try_any_mix(seed, wide_heap) }
+test "a heap with wide records keeps its rules through any mix of calls" (seed: u32) {
+  try_any_mix(seed, wide_heap)
+}

@@ -84,11 +84,11 @@ test "a tangled move keeps its bytes, and costs what it would byte by byte" (see
   tangle(seed, capacity: 300, rounds: 80, max_allowance: 600)
 }
 
-test "so does one whose laps may be too long for the stash" {
+test "a tangled move keeps its bytes and its cost when its laps are too long for the stash" {
   tangle(each(1, 2, 3), capacity: 16 * stash_size, rounds: 16, max_allowance: 32 * stash_size)
 }
 
-test "so does one that's given so little that it reaches the limit on pieces" {
+test "a tangled move keeps its bytes and its cost when it reaches the limit on pieces" {
   expect tangle(u32(each(0..12)), capacity: 1000, rounds: 300, max_allowance: 3) >= max_pieces
 }
 

@@ -24,7 +24,7 @@ test "the sweep comes from whichever side costs less" {
   expect plan_for("..aWWbbbbbb..", room: 4) == Plan { start: 2, goal: :join, cost: 5 }
 }
 
-test "it comes from both sides if it has to, or if that costs less" {
+test "the sweep comes from both sides if it has to, or if that costs less" {
   expect plan_for(".aWWb.", room: 4) == Plan { start: 5, goal: :join_in_part, cost: 7 }
   expect plan_for(".aWWb.cccccc.", room: 4)?.goal == :join_in_part
 

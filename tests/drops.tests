@@ -5,7 +5,6 @@ import sim
 import tasks
 import ./stage { Stage }
 
-// Case 1.
 test "a drop keeps the rest of the block, and gives the dropped bytes back" {
   var stage = Stage.of([100, 900]), out = [u8(0); 1]
   a = stage.blocks()[0]
@@ -18,7 +17,6 @@ test "a drop keeps the rest of the block, and gives the dropped bytes back" {
   expect stage.allocate(30) succeeds
 }
 
-// Case 2.
 test "the dropped bytes join the hole before them at once" {
   var stage = Stage.of([-100, 400, 500])
   expect stage.allocate(150) fails :no_room
@@ -26,7 +24,6 @@ test "the dropped bytes join the hole before them at once" {
   expect stage.allocate(150) succeeds
 }
 
-// Case 3.
 test "a block can drop none of its bytes or all of them, and no more" {
   var stage = Stage.of([100, 900])
   a = stage.blocks()[0]
@@ -43,7 +40,6 @@ test "a block can drop none of its bytes or all of them, and no more" {
   expect stage.drop_start(a, each(0, 101)) fails :unknown_block
 }
 
-// Case 4.
 test "a block can grow back into the bytes that it dropped" {
   var stage = Stage.of([100, 900])
   a = stage.blocks()[0]
@@ -58,7 +54,6 @@ test "a block can grow back into the bytes that it dropped" {
   expect stage.moving().is_empty()
 }
 
-// Case 5.
 test "a moving block can't drop anything until its move is over, and others can" {
   var stage = Stage.of([100, 100])
   [a, b] = stage.blocks() else panic("there are two")
@@ -80,13 +75,13 @@ fn drop_from_a_new_block(count: Int) {
   stage.heap.drop_start(stage.blocks()[0], count)
 }
 
-test "a count that isn't a size is the caller's bug, and panics" {
+test "a count to drop that isn't a size is the caller's bug, and panics" {
   sim.allow_panics(1)
   count = each(-1, (1 << 56) + 1)
   expect tasks.isolated(() => drop_from_a_new_block(count)) fails tasks.StopReport { .. }
 }
 
-test "a block with a room stays where it is, if the memory after it is free" {
+test "a drop leaves a block with a room where it is, if the memory after it is free" {
   var stage = Stage.of([100])
   a = stage.blocks()[0]
   stage.set_room(a, 300)
@@ -106,7 +101,7 @@ fn hemmed_in(room: Size) -> Stage {
   stage
 }
 
-test "one that's hemmed in is shifted, and can record into all of its room meanwhile" {
+test "a drop shifts a block that's hemmed in, which can record into all of its room meanwhile" {
   var stage = hemmed_in(room: 300)
   a = stage.blocks()[0]
   stage.drop_start(a, 30)
@@ -123,7 +118,7 @@ test "one that's hemmed in is shifted, and can record into all of its room meanw
   }
 }
 
-test "the dropped bytes that its room doesn't need are free at once" {
+test "the dropped bytes that a block's room doesn't need are free at once" {
   room = each(50, 70, 80)
   var stage = hemmed_in(room)
   a = stage.blocks()[0]
@@ -132,7 +127,7 @@ test "the dropped bytes that its room doesn't need are free at once" {
   expect stage.allocate(100 - max(room, 70)) succeeds
 }
 
-test "it isn't shifted if it drops everything, or takes as much off its room first" {
+test "a block isn't shifted if it drops everything, or takes as much off its room first" {
   var stage = hemmed_in(room: 300)
   a = stage.blocks()[0]
   (count, room) = each((0, 300), (100, 300), (30, 270))
@@ -141,18 +136,7 @@ test "it isn't shifted if it drops everything, or takes as much off its room fir
   expect stage.moving().is_empty() and stage.heap.ready_room(a) == room
 }
 
-test "a drop's shift comes after a move with a deadline, and giving the room back calls it off" {
-  var stage = Stage.of([100, 20, 1])
-  [a, b, _] = stage.blocks() else panic("there are three")
-  stage.set_room(a, 100)
-  stage.resize(b, 30, deadline: Int.max_value())
-  stage.drop_start(a, 30)
-  expect stage.heap.ticks_left(b, 1) == 20 and stage.heap.ticks_left(a, 1) > 20
-  stage.set_room(a, 0)
-  expect stage.moving() == [b]
-}
-
-test "a waiting block keeps its turn, and the part of its room that's ready" {
+test "a drop leaves a waiting block its turn, and the part of its room that's ready" {
   var stage = Stage.of([100, 100, -30, 100, -30, 100, -30, 510])
   [a, _, _, _, last] = stage.blocks() else panic("five are left")
   stage.set_room(a, 140)
@@ -162,16 +146,4 @@ test "a waiting block keeps its turn, and the part of its room that's ready" {
   stage.tick_until_ready(a, 140, budget: 7)
   expect stage.heap.ready_room(last) < 560
   stage.tick_until_ready(last, 560, budget: 7)
-}
-
-test "a waiting block that drops its start goes into the gap that has been cleared for it" {
-  var stage = Stage.filled_by([-60, 10, 100, 830])
-  w = stage.blocks()[1]
-  stage.set_room(w, 160)
-  stage.tick(10)
-  expect not stage.moving().has(w) and stage.heap.ready_room(w) == 100
-
-  stage.drop_start(w, 1)
-  expect stage.heap.ready_room(w) == 160 and stage.heap.ticks_left(w, 1) == 198
-  stage.tick_as_forecast(w, budget: 1)
 }

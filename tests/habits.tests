@@ -1,15 +1,15 @@
 // Blocks with *habits* make the same few calls before every tick, which is how a request gets
-// starved: random calls soon leave it an opening. Any habits are drawn here.
+// starved: random calls soon leave it an opening. This draws any habits, for starvation.tests.
 
 import liveheap { Block }
 import random
 import ./stage { Stage, sizes_with_holes }
 
 // The last has the waiter ask for this much less than it first did, if that leaves it waiting.
-type Habit = replace(Size) | resize(Size) | set_room(Size) | drop_start(Size) | ask_less(Size)
+pub type Habit = replace(Size) | resize(Size) | set_room(Size) | drop_start(Size) | ask_less(Size)
 
 // The first block is the waiter.
-type Band {
+pub data Band {
   stage: Stage,
   blocks: List<Block>,
   habits: List<(Int, Habit)>,
@@ -17,7 +17,7 @@ type Band {
   latest_room: Size = 0,
 }
 
-fn Band.new(edit rng: random.Rng) -> Band {
+pub fn Band.new(edit rng: random.Rng) -> Band {
   count = rng.between(3, 8)
   sizes = sizes_with_holes(edit rng, count, largest: 12, percent_holes: 40)
   stage = Stage.filled_by(sizes, is_mirrored: rng.below(2) == 0)
@@ -70,7 +70,7 @@ fn Band.act(edit self, at: Int, habit: Habit) {
 }
 
 // Returns whether the moves with deadlines left some of the budget over.
-fn Band.play(edit self, budget: Size) -> Bool {
+pub fn Band.play(edit self, budget: Size) -> Bool {
   for (at, habit) in copy @habits {
     @act(at, habit) catch _ {}
   }
@@ -78,68 +78,4 @@ fn Band.play(edit self, budget: Size) -> Bool {
   has_some_over = @stage.urgent.all(block => @stage.heap.ticks_left(block, 1) < budget)
   @stage.tick(budget)
   has_some_over
-}
-
-// Alone, a request takes at most twice the capacity, even if each tick has only one byte for it.
-fn play_until_served(edit rng: random.Rng) {
-  var band = Band.new(edit rng)
-  budget = rng.between(1, [4, 30][rng.below(2)])
-  for _ in 0..rng.below(3) { _ = band.play(budget) }
-
-  waiter = band.blocks[0]
-  spare = band.stage.heap.spare_bytes()
-  room = band.stage.heap.size_of(waiter) + rng.between(spare / 3, spare)
-  band.stage.set_room(waiter, room)
-  (band.room, band.latest_room) = (room, room)
-  capacity = 8 * 12
-  var chances = 0
-  for _ in 0..20 * capacity {
-    if band.stage.heap.ready_room(waiter) >= band.latest_room { return }
-    chances += Int(band.play(budget))
-    expect chances <= 10 * capacity
-  }
-}
-
-test "a request is served whatever habits the blocks have, if any budget is left over" (seed: u32) {
-  var rng = random.new(seed)
-  for _ in 0..100 { play_until_served(edit rng) }
-}
-
-// Makes the same request twice, and has some of the blocks roll in the second run. Each may have to
-// end a slide before it's shifted, which costs twice as much, and other shifts may take as long as
-// the request does. The blocks of 1 don't roll, since one that dropped its start just below the
-// hole would move into it with no shift, and then the two requests would have different jobs to do.
-test "blocks that keep dropping add no more than a few times a request's own wait" (seed: u32) {
-  var rng = random.new(seed)
-  clips = List.filled_by(rng.between(1, 40), _ => rng.between(2, 20))
-  sizes = [rng.between(2, 3000), 10, 30].list() + clips + [1, -20, 1, rng.between(2, 3000)]
-  var stage = Stage.filled_by(sizes, is_mirrored: rng.below(2) == 0)
-  stage.is_large = true
-  waiter = stage.blocks()[1]
-  share = rng.between(1, 5)
-  rolling = stage.blocks().filter(block => {
-    block != waiter and stage.heap.size_of(block) > 1 and rng.below(5) < share
-  })
-
-  for block in rolling { stage.set_room(block, stage.heap.size_of(block)) }
-  stage.set_room(waiter, 30)
-
-  budget = rng.between(1, 100)
-  var alone = copy stage, wait = 0
-  while alone.heap.ready_room(waiter) < 30 {
-    alone.tick(budget)
-    wait += 1
-  }
-
-  for _ in 0..5 * wait + 5 {
-    for block in rolling {
-      stage.resize(block, stage.heap.ready_room(block))
-      stage.drop_start(block, 1) catch :still_moving {}
-    }
-
-    stage.tick(budget)
-  }
-
-  expect stage.heap.ready_room(waiter) == 30
-  stage.read_back()
 }

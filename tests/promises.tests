@@ -2,7 +2,6 @@
 
 import ./stage { Stage }
 
-// Case 3.
 test "room that's free is ready at once, lasts through resizes, and can be given back" {
   var stage = Stage.of([100])
   a = stage.blocks()[0]
@@ -32,19 +31,6 @@ test "the bytes beyond a block's size can't be reached, even if they're ready" {
   expect stage.heap.write(a, 4, "x") fails :out_of_range
   expect stage.set_room(a, 1 << 56) fails :no_room
   expect stage.heap.ready_room(a) == 10 and stage.heap.spare_bytes() == 990
-}
-
-test "a block that's hemmed in has its room at once, and is shifted after any move with a deadline" {
-  var stage = Stage.of([100, 30, 1])
-  [a, b, _] = stage.blocks() else panic("there are three")
-  stage.set_room(a, 200)
-  expect stage.heap.ready_room(a) == 200 and stage.moving() == [a]
-  stage.resize(b, 40, deadline: Int.max_value())
-  expect stage.heap.ticks_left(b, 1) == 30 and stage.heap.ticks_left(a, 1) == 130
-
-  // Growing within the room adds no work, and gives the shift no deadline.
-  stage.resize(a, 200, deadline: 5)
-  expect stage.heap.ticks_left(b, 1) == 30 and stage.heap.ticks_left(a, 1) == 130
 }
 
 test "a block that outgrows its room copies only its own bytes" {

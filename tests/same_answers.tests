@@ -222,7 +222,9 @@ test "the answers are the plain heap's, through any mix of calls" (seed: u32) {
   }
 }
 
-test "so are they for a block that grows in a crowded heap until it's too scattered" (seed: u32) {
+test "the answers are the plain heap's for a block that grows until it's too scattered" (
+  seed: u32,
+) {
   var pair = Pair.new(2000, 61, seed)
   for _ in 0..60 { pair.allocate(10) }
   pair.allocate(1400)
@@ -239,7 +241,7 @@ test "so are they for a block that grows in a crowded heap until it's too scatte
   }
 }
 
-test "so are they in a small live set" {
+test "the answers are the plain heap's in a small live set" {
   var pair = Pair.new(30_000, 104, each(1, 2))
   for _ in 0..104 { pair.allocate(pair.rng.between(2, 64)) }
   for callback in 0..600 {
@@ -257,7 +259,7 @@ test "so are they in a small live set" {
   }
 }
 
-test "so are they for a block that turns back to where a move was called off in mid-swap" {
+test "the answers are the plain heap's when a block turns back to a move called off in mid-swap" {
   var pair = Pair.new(40, 4, 1)
   for size in [1, 2, 1, 36] { pair.allocate(size) }
   pair.free(0)

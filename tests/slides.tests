@@ -15,7 +15,7 @@ test "a lone recording can grow on every tick of its slide, until it fills the h
   stage.tick_as_forecast(a, budget: 4)
 }
 
-test "so can one of 16 MB, whether the hole was freed or dropped" {
+test "a recording of 16 MB can grow all through its slide, whether the hole was freed or dropped" {
   has_dropped = each(false, true)
   var stage = Stage.filled_by(if has_dropped { [24_236_032] } else { [-8_108_032, 16_128_000] })
   a = stage.blocks()[0]
@@ -58,7 +58,7 @@ test "a slide can always grow, and costs at most two for each byte that the bloc
 }
 
 // The block is on its way to the last hole when the wall goes, and slides once it outgrows that.
-test "so can one that begins in the middle of another move" (seed: u32) {
+test "a slide that begins in the middle of another move can always grow" (seed: u32) {
   var rng = random.new(seed)
   for _ in 0..10 {
     size = rng.between(2, 700)

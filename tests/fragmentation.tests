@@ -1,4 +1,4 @@
-// The room that a recording needs mustn't be used up by small blocks that come, go and move.
+// The space that a recording needs mustn't be used up by small blocks that come, go and move.
 
 import liveheap { Block, LiveHeap }
 import random

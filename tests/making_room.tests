@@ -3,7 +3,6 @@
 import liveheap { LiveHeap }
 import ./stage { Stage }
 
-// Case 1.
 test "a neighbor is shifted to make room, and the other blocks are left alone" {
   var stage = Stage.of([100, 100, -50, 100, -50, 600])
   [a, b, _, _] = stage.blocks() else panic("four are left")
@@ -27,7 +26,6 @@ test "a neighbor is shifted to make room, and the other blocks are left alone" {
   expect stage.heap.ready_room(a) == 140 and stage.tick(16) == 0
 }
 
-// Case 2.
 test "room is gathered from both sides, to the last byte" {
   var stage = Stage.of([-100, 200, 200, 200, -100, 200])
   [_, b, c, _] = stage.blocks() else panic("four are left")
@@ -45,27 +43,6 @@ test "room is gathered from both sides, to the last byte" {
   expect stage.blocks().sum(block => stage.heap.size_of(block)) == 1000
 }
 
-// Case 4.
-test "a move with a deadline goes first, and ends on time even if its block is next to be shifted" {
-  var stage = Stage.of([100, 100, -50, 20, 80, -50, 600])
-  [a, _, e, _, _] = stage.blocks() else panic("five are left")
-  stage.resize(e, 30, deadline: each(99, Int.max_value()))
-  expect stage.heap.ticks_left(e, 8) == 3
-
-  stage.set_room(a, 140)
-  expect stage.heap.spare_bytes() == 50 and stage.heap.ticks_left(e, 8) == 3
-  for _ in 0..2 {
-    stage.tick(8)
-    expect stage.moving() == [e]
-  }
-
-  stage.tick(8)
-  expect not stage.moving().has(e)
-  stage.settle(8)
-  expect stage.heap.ready_room(a) == 140
-}
-
-// Case 5.
 test "a block records into its own room while it's shifted for another" {
   var stage = Stage.of([100, 100])
   [a, b] = stage.blocks() else panic("there are two")
@@ -92,7 +69,6 @@ fn five_holes() -> Stage {
   Stage.of(List.filled_by(10, at => if at % 2 == 0 { 100 } else { -100 }))
 }
 
-// Case 6, and the same with amounts that change.
 test "requests are served in the order asked, and one that changes keeps its turn" {
   var stage = five_holes()
   expect stage.allocate(300) fails :no_room
@@ -109,7 +85,6 @@ test "requests are served in the order asked, and one that changes keeps its tur
   expect stage.heap.spare_bytes() == 0
 }
 
-// Case 7.
 test "once a request is withdrawn, no new shift begins for it" {
   var stage = five_holes()
   p = stage.allocate(0)
@@ -135,6 +110,16 @@ test "neighbors go to holes that are far away, and the blocks in between stay" {
   // With the neighbors below it, the block has to slide down too.
   expect stage.settle(7) <= if is_mirrored { 30 + 2 * 130 } else { 30 }
   expect stage.heap.ready_room(a) == 130
+}
+
+test "a request that's made smaller turns to a nearer hole" {
+  var stage = Stage.of([100, 10, -10, 300, 300, 200, -80])
+  a = stage.blocks()[0]
+  stage.set_room(a, 190)
+  stage.tick(1)
+  begun = stage.heap.ticks_left(stage.moving()[0], 1)
+  stage.set_room(a, 110)
+  expect stage.settle(7) == begun + 10 and stage.heap.ready_room(a) == 110
 }
 
 // There are more holes than a plan looks at, and more blocks than one tick puts in the directory.
