@@ -3,6 +3,7 @@
 
 import liveheap { Block, LiveHeap }
 import random
+import ./timing { summary }
 
 const recording_size = 10 * 60 * 48_000 * 8
 const one_second = 48_000 * 8
@@ -15,12 +16,6 @@ data Corrupted { offset: Int }
 data TooSlow { micros: Int }
 
 fn micros_since(start: Int) -> Int { Clock.monotonic_micros() - start }
-
-fn summary(take times: List<Int>) -> Text {
-  times.sort()
-  median = times[times.size / 2]
-  "median {median} us, 99% {times[times.size * 99 / 100]} us, worst {times[times.size - 1]} us"
-}
 
 // Writes the pattern from an offset to the block's end.
 fn record(edit heap: LiveHeap, block: Block, pattern: [u8], offset: Int) {

@@ -4,13 +4,9 @@
 
 import liveheap { Block, LiveHeap }
 import random
+import ./timing { summary }
 
 const budget = 64 * 1024
-
-fn summary(take times: List<Int>) -> Text {
-  times.sort()
-  "{times.size}, median {times[times.size / 2]} us, 99% {times[times.size * 99 / 100]} us, worst {times[times.size - 1]} us"
-}
 
 // Fills a heap, and then frees every other block.
 fn cut_up(count: Int, max_size: Int, edit rng: random.Rng) -> (LiveHeap, List<Block>) {
@@ -53,8 +49,8 @@ fn time_requests(count: Int, max_size: Int, holes: Int, at_once: Int) {
   }
 
   Console.print("blocks of up to {max_size} bytes, {at_once} asking for up to {holes} holes")
-  Console.print("  requests: {summary(requests)}")
-  Console.print("  ticks: {summary(ticks)}")
+  Console.print("  requests: {requests.size}, {summary(requests)}")
+  Console.print("  ticks: {ticks.size}, {summary(ticks)}")
 }
 
 fn main() {
