@@ -11,7 +11,7 @@ import ./core/memory { Memory, skip_the_count }
 import ./core/move { Contents, Move }
 import ./core/moves { Moves, contents_are_valid }
 import ./core/placement {
-  fits_anywhere, has_room, room_around, separate_place, sliding_place, standing_place,
+  fits_anywhere, has_space, space_around, separate_place, sliding_place, standing_place,
 }
 import ./core/plan { Waiter }
 import ./core/schedule { Due, Job, Schedule }
@@ -117,7 +117,7 @@ pub type LiveHeap {
 // that are made of this byte are all but silent, as floats or as signed integers.
 const unwritten: u8 = 1
 
-// Each hole but the last ends where a block's span starts. The rest is room for the holes that come
+// Each hole but the last ends where a block's span starts. The rest is for the holes that come
 // and go while one block gives up its spans and takes others.
 fn max_holes(max_blocks: Int) -> Int { (max_blocks + 2) * max_spans + 1 }
 
@@ -150,7 +150,7 @@ pub fn LiveHeap.allocate(edit self, size: Size) -> Block fails Refusal {
   claim if fails { identical(self, old self) }
   claim if (old self).is_full() {
     fails :too_many_blocks
-  } else if size > old @spare or size > 0 and not (old self).has_room(size, own: none) {
+  } else if size > old @spare or size > 0 and not (old self).has_space(size, own: none) {
     fails :no_room
   } else {
     succeeds
@@ -169,7 +169,7 @@ pub fn LiveHeap.allocate(edit self, size: Size) -> Block fails Refusal {
   if size > @spare { fail :no_room }
   proof what_a_block_holds(self, slot)
   proof free_means_unused(self)
-  proof free_room_is_in_the_holes(self, size)
+  proof free_space_is_in_the_holes(self, size)
   home = if size == 0 {
     nowhere
   } else {
@@ -180,7 +180,7 @@ pub fn LiveHeap.allocate(edit self, size: Size) -> Block fails Refusal {
     (old @holes).has(home.start) and (old @holes).has(home.end - 1)
   }
 
-  prove if size > 0 { (old self).has_room_at(home.start, size, own: none) }
+  prove if size > 0 { (old self).has_space_at(home.start, size, own: none) }
 
   edit entry = @slots[slot]
   entry.generation += 1
@@ -205,7 +205,7 @@ inline fn reserve_outside(edit holes: Holes, size: Int, fence: Span) -> Span? {
       and (old holes).has_all(home)
       and holes.is_without(old holes, home)
   } else {
-    identical(holes, old holes) and not holes.has_room_outside(size, fence)
+    identical(holes, old holes) and not holes.has_space_outside(size, fence)
   }
 
   if fence.size() == 0 { return holes.reserve_first_fit(size) }
@@ -323,7 +323,7 @@ pub fn LiveHeap.resize(edit self, block: Block, size: Size, deadline: Int) fails
   spec before = old @slots[block.slot]
   spec adds_up = max(size, before.room) - before.share() <= old @spare
   claim (fails :unknown_block) == not (old self).has(block)
-  claim if fails :no_room { not adds_up or not (old self).has_room(size, own: block) }
+  claim if fails :no_room { not adds_up or not (old self).has_space(size, own: block) }
   claim if succeeds { @slots[block.slot].room == before.room }
 
   // A block can always shrink, be given an earlier deadline at the size that it has, or grow within
@@ -340,7 +340,7 @@ pub fn LiveHeap.resize(edit self, block: Block, size: Size, deadline: Int) fails
 
   // A contiguous block is never refused if there's that much free memory in a row.
   claim if (old self).has(block) and (old self).wait_of(block) == 0 and adds_up {
-    succeeds or not (old self).has_room(size, own: none)
+    succeeds or not (old self).has_space(size, own: none)
   }
 
   // The block keeps the bytes that still fit.
@@ -381,14 +381,14 @@ pub fn LiveHeap.resize(edit self, block: Block, size: Size, deadline: Int) fails
       and adds_up
       and size > min(before.room, before.ready())
       and (old self).spread_of(block.slot).stands_at(size) is some(start) {
-    if (old self).has_room_at(start, size, own: block) {
+    if (old self).has_space_at(start, size, own: block) {
       succeeds and identical(@spread_of(block.slot), Spread.at_home(Span.at(start, size)))
     }
   }
 
   slot = @slot_of(block)
   proof what_a_block_holds(self, slot)
-  proof room_is_as_the_holes_say(self, block, size)
+  proof space_is_as_the_holes_say(self, block, size)
   entry = @slots[slot]
   if max(size, entry.room) - entry.share() > @spare { fail :no_room }
   if size > entry.ready() {
@@ -463,7 +463,7 @@ pub fn LiveHeap.drop_start(edit self, block: Block, count: Size) fails Refusal {
   } else {
     // The ready room counts from the block's new start, so it may have to end further up.
     growth = Span { start: entry.home.end, end: entry.home.start + count + ready }
-    proof room_is_as_the_holes_say(self, block, count + ready)
+    proof space_is_as_the_holes_say(self, block, count + ready)
     stays = not growth.meets(@shifter.fence_for(slot)) and @resize_in_place(slot, count + ready)
     if stays { @cut_start(slot, count) } else { @cut_and_shift(slot, count, ready) }
   }
@@ -502,8 +502,8 @@ pub fn LiveHeap.set_room(edit self, block: Block, room: Size) fails Refusal {
       and min(before.ready(), now.share()) <= now.ready() <= now.share()
   }
 
-  // It's ready at once if the block is contiguous, and there's room for it anywhere.
-  claim if succeeds and not before.is_moving and (old self).has_room(room, own: block) {
+  // It's ready at once if the block is contiguous, and there's space for it anywhere.
+  claim if succeeds and not before.is_moving and (old self).has_space(room, own: block) {
     @ready_of(block) >= room
   }
 
@@ -516,7 +516,7 @@ pub fn LiveHeap.set_room(edit self, block: Block, room: Size) fails Refusal {
 
   slot = @slot_of(block)
   proof what_a_block_holds(self, slot)
-  proof room_is_as_the_holes_say(self, block, room)
+  proof space_is_as_the_holes_say(self, block, room)
   entry = @slots[slot]
   share = max(entry.size, room)
   if share - entry.share() > @spare { fail :no_room }
@@ -870,7 +870,7 @@ fn LiveHeap.reshape(edit self, slot: u32, size: Size, deadline: Int?) fails Refu
   }
 }
 
-// The same for a contiguous block. Returns false, and changes nothing, if there's no room.
+// The same for a contiguous block. Returns false, and changes nothing, if there's no space.
 fn LiveHeap.reshape_at_rest(edit self, slot: u32, size: Size, deadline: Int?) -> Bool {
   proved require @is_live(slot) and not @slots[slot].is_moving and size >= @slots[slot].size
   claim if result {
@@ -893,7 +893,7 @@ fn LiveHeap.reshape_at_rest(edit self, slot: u32, size: Size, deadline: Int?) ->
     return true
   }
 
-  if room_around(@holes, stood) < size { return false }
+  if space_around(@holes, stood) < size { return false }
   home = sliding_place(@holes, Layout.contiguous(stood), size, fence) else return false
   @drop_unused_room(slot)
   @start_move(slot, home, deadline)
@@ -917,7 +917,10 @@ fn LiveHeap.start_move(edit self, slot: u32, home: Span, deadline: Int?) {
   claim @is_reshaped(old self, slot, home.end - home.start, deadline)
 
   current = @move_of(slot)
-  if not has_room(@holes, current.layout, home) { panic("a block is only sent where it has room") }
+  if not has_space(@holes, current.layout, home) {
+    panic("a block is only sent where it has space")
+  }
+
   move = current.retargeted(home) else panic("a block's first move has only a few pieces")
   @retarget(slot, current, move, deadline)
 }
@@ -935,11 +938,11 @@ fn LiveHeap.choose_move(self, current: Move, size: Size, fence: Span) -> Move fa
     result.is_valid()
       and result.continues(current)
       and home.end - home.start == size
-      and current.layout.spread.has_room(@holes, home.start, home.end)
+      and current.layout.spread.has_space(@holes, home.start, home.end)
   }
 
   claim if current.layout.spread.stands_at(size) is some(start)
-      and current.layout.spread.has_room(@holes, start, start + size)
+      and current.layout.spread.has_space(@holes, start, start + size)
       and is_clear(start, size, fence) {
     succeeds and identical(result.layout.spread, Spread.at_home(Span.at(start, size)))
   }
@@ -947,12 +950,12 @@ fn LiveHeap.choose_move(self, current: Move, size: Size, fence: Span) -> Move fa
   layout = current.layout
   if standing_place(@holes, layout, size, fence) is some(home) { return current.called_off(home) }
 
-  // A block that's moving carries on or turns back, if there's room, whichever is less work.
+  // A block that's moving carries on or turns back, if there's space, whichever is less work.
   onward = Span.at(layout.home.start, size)
   back = Span.at(current.origin, size)
   growth = Span { start: layout.home.end, end: onward.end }
-  can_go_on = not growth.meets(fence) and has_room(@holes, layout, onward)
-  can_turn_back = back != onward and not back.meets(fence) and has_room(@holes, layout, back)
+  can_go_on = not growth.meets(fence) and has_space(@holes, layout, onward)
+  can_turn_back = back != onward and not back.meets(fence) and has_space(@holes, layout, back)
   move = match (can_go_on, can_turn_back) {
     (true, true) => lesser(current.retargeted(onward), current.retargeted(back))
     (true, false) => current.retargeted(onward)
@@ -976,7 +979,7 @@ fn LiveHeap.retarget(edit self, slot: u32, current: Move, move: Move, deadline: 
     and identical(current.contents(), @contents_of(slot))
   proved require move.is_valid() and move.continues(current)
   proved require move.layout.spread.size() >= @slots[slot].size
-  proved require current.layout.spread.has_room(
+  proved require current.layout.spread.has_space(
     @holes, move.layout.home.start, move.layout.home.end,
   )
   claim @is_reshaped(old self, slot, move.layout.spread.size(), deadline)
@@ -996,7 +999,7 @@ fn LiveHeap.retarget(edit self, slot: u32, current: Move, move: Move, deadline: 
 fn trade_memory(edit holes: Holes, before: Layout, after: Layout) {
   proved require before.is_valid() and before.spread.is_reserved_in(holes)
   proved require after.is_valid() and after.spread.continues(before.spread)
-  proved require before.spread.has_room(holes, after.home.start, after.home.end)
+  proved require before.spread.has_space(holes, after.home.start, after.home.end)
   proved require holes.spare() >= 2 * max_spans
   claim after.spread.has_traded(before.spread, holes, old holes)
 
@@ -1210,11 +1213,11 @@ spec fn LiveHeap.is_full(self) -> Bool {
 
 // Whether this many bytes in a row are unused, or else held by the block `own`, and haven't been
 // cleared for another block.
-spec fn LiveHeap.has_room(self, size: Int, own: Block?) -> Bool {
-  any start in 0..@memory.bytes.size { @has_room_at(start, size, own) }
+spec fn LiveHeap.has_space(self, size: Int, own: Block?) -> Bool {
+  any start in 0..@memory.bytes.size { @has_space_at(start, size, own) }
 }
 
-spec fn LiveHeap.has_room_at(self, start: Int, size: Int, own: Block?) -> Bool {
+spec fn LiveHeap.has_space_at(self, start: Int, size: Int, own: Block?) -> Bool {
   is_clear(start, size, @fence_for(own)) and every address in start..start + size {
     @is_unused(address) or own is some(block) and @spread_of(block.slot).holds(address)
   }

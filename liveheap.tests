@@ -414,8 +414,8 @@ fn Trial.resize(edit self, index: Int, size: Size, deadline: Int) {
     expect @heap.address(block) == address and not @is_moving(block)
   }
 
-  // A block that's left in one piece stays there if it has room. Otherwise one that has room at its
-  // new home stays bound for it, unless it turns back.
+  // A block that's left in one piece stays there if it has space. Otherwise one that has space at
+  // its new home stays bound for it, unless it turns back.
   if kept_pieces is [piece] and fits_at(is_usable, piece.address, size) {
     expect @heap.address(block) == piece.address
   } else if fits_in_place {

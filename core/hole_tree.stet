@@ -376,7 +376,7 @@ simd fn Tree.refresh(edit self, changed: NodeId) {
   @largest = @nodes[id].largest().to_number()
 }
 
-// The leaf has to have room.
+// The leaf mustn't be full.
 inline fn Tree.add_hole(edit self, leaf: NodeId, at: Int, start: Int, end: Int) {
   proved require @is_whole(stale: nil)
     and @is_balanced(short: nil)
@@ -408,8 +408,8 @@ inline fn Tree.drop_hole(edit self, hole: Position) {
   proof recount(old @headers, @headers, hole.leaf, nil, nil, @children.size)
 }
 
-// Moves the upper half of a full node to a new one, and returns that. It makes room above first, so
-// that the tree is whole between one level's split and the next.
+// Moves the upper half of a full node to a new one, and returns that. It makes a place above first,
+// so that the tree is whole between one level's split and the next.
 fn Tree.split(edit self, id: NodeId) -> NodeId {
   proved require @holes.size < @max_holes
   proved require @is_whole(stale: nil) and @is_balanced(short: nil)
@@ -464,7 +464,7 @@ fn Tree.drop_root(edit self) {
   proof recount(old @headers, @headers, id, nil, nil, @children.size)
 }
 
-// Splits a node whose parent has room.
+// Splits a node whose parent isn't full.
 fn Tree.halve(edit self, id: NodeId) -> NodeId {
   proved require @holes.size < @max_holes
   proved require @is_whole(stale: nil) and @is_used(id) and id != @root and @count(id) == width

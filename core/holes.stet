@@ -99,16 +99,16 @@ pub spec fn Holes.has_run(self, start: Int, size: Int) -> Bool {
 }
 
 // Whether this many free bytes lie in a row anywhere.
-pub spec fn Holes.has_room_for(self, size: Int) -> Bool {
+pub spec fn Holes.has_space_for(self, size: Int) -> Bool {
   opaque
 
   any start in 0..@capacity { @has_run(start, size) }
 }
 
-pub spec fn Holes.has_room_outside(self, size: Int, fence: Span) -> Bool {
+pub spec fn Holes.has_space_outside(self, size: Int, fence: Span) -> Bool {
   opaque
 
-  claim if result { @has_room_for(size) }
+  claim if result { @has_space_for(size) }
 
   any start in 0..@capacity { @has_run(start, size) and is_clear(start, size, fence) }
 }
@@ -119,14 +119,14 @@ pub spec fn Holes.is_without(self, before: Holes, span: Span) -> Bool {
   }
 }
 
-// How many more holes there's room for. A call that changes the holes needs room for one.
+// How many more holes can be recorded. A call that changes the holes needs one record to be left.
 pub spec fn Holes.spare(self) -> Int {
   opaque
 
   @max_holes - @tree.spans().size
 }
 
-// Whether the holes have used up room for this many more at most.
+// Whether the holes have used up this many more records at most.
 pub spec fn Holes.has_spent(self, before: Holes, count: Int) -> Bool {
   @max_holes == before.max_holes and @spare() >= before.spare() - count
 }
@@ -138,8 +138,8 @@ pub fn Holes.new(capacity: Size, max_holes: Size) -> Holes {
   claim result.capacity == capacity and result.has_all(Span { start: 0, end: capacity })
 
   // There's a byte in use between each hole and the next.
-  room = min(max_holes, capacity / 2 + 2)
-  tree: AnyTree = if is_narrow(capacity) { :narrow(Tree.new(room)) } else { :wide(Tree.new(room)) }
+  most = min(max_holes, capacity / 2 + 2)
+  tree: AnyTree = if is_narrow(capacity) { :narrow(Tree.new(most)) } else { :wide(Tree.new(most)) }
   var holes = Holes { tree, capacity, max_holes: proof_only(max_holes) }
   holes.release(Span { start: 0, end: capacity })
   holes
@@ -162,10 +162,10 @@ pub fn Holes.hole_at(self, address: Int) -> Span? {
 // The first hole that has `wanted` bytes, or else the first of the largest, if that has `size`.
 pub fn Holes.roomy_fit(self, size: Int, wanted: Int) -> Span? {
   proved require wanted >= size
-  claim if result is none and size > 0 { not @has_room_for(size) }
+  claim if result is none and size > 0 { not @has_space_for(size) }
   claim if result is some(hole) { hole.end - hole.start >= max(size, 1) and @has_all(hole) }
 
-  proof room_is_in_one_hole(self, size)
+  proof space_is_in_one_hole(self, size)
   match @tree {
     :narrow(tree) => roomy_fit(tree, size, wanted)
     :wide(tree) => roomy_fit(tree, size, wanted)
@@ -180,10 +180,10 @@ pub fn Holes.fit_outside(self, size: Int, fence: Span) -> Span? {
       and @has_all(hole)
       and is_clear(hole.start, hole.end - hole.start, fence)
   } else {
-    not @has_room_outside(size, fence)
+    not @has_space_outside(size, fence)
   }
 
-  proof room_outside_is_in_one_hole(self, size, fence)
+  proof space_outside_is_in_one_hole(self, size, fence)
   match @tree {
     :narrow(tree) => fit_outside(tree, size, fence, @capacity)
     :wide(tree) => fit_outside(tree, size, fence, @capacity)
@@ -205,7 +205,7 @@ pub fn Holes.reserve_first_fit(edit self, size: Int) -> Span? {
   require size > 0
   proved require @spare() > 0
   claim @has_spent(old self, 1)
-  claim if result is none { not (old self).has_room_for(size) }
+  claim if result is none { not (old self).has_space_for(size) }
 
   claim if result is some(span) {
     span.end - span.start == size and (old self).has_all(span) and @is_without(old self, span)
@@ -213,8 +213,8 @@ pub fn Holes.reserve_first_fit(edit self, size: Int) -> Span? {
     identical(self, old self)
   }
 
-  proof room_is_in_one_hole(self, size)
-  proof the_tree_has_room(self)
+  proof space_is_in_one_hole(self, size)
+  proof the_tree_is_not_full(self)
   match edit @tree {
     :narrow(tree) => reserve_first_fit(edit tree, size)
     :wide(tree) => reserve_first_fit(edit tree, size)
@@ -230,7 +230,7 @@ pub fn Holes.reserve_if_free(edit self, span: Span) -> Bool {
   claim if result { @is_without(old self, span) } else { identical(self, old self) }
 
   if span.size() == 0 { return true }
-  proof the_tree_has_room(self)
+  proof the_tree_is_not_full(self)
   span.start < @capacity and match edit @tree {
     :narrow(tree) => reserve_if_free(edit tree, span)
     :wide(tree) => reserve_if_free(edit tree, span)
@@ -259,7 +259,7 @@ pub fn Holes.release(edit self, span: Span) {
   }
 
   if span.size() == 0 { return }
-  proof the_tree_has_room(self)
+  proof the_tree_is_not_full(self)
   match edit @tree {
     :narrow(tree) => release(edit tree, span)
     :wide(tree) => release(edit tree, span)
@@ -442,8 +442,8 @@ spec fn is_carved<W: Word>(tree: Tree<W>, before: Tree<W>, span: Span) -> Bool {
   }
 }
 
-proof fn room_is_in_one_hole(holes: Holes, size: Int) {
-  claim if size > 0 and holes.has_room_for(size) {
+proof fn space_is_in_one_hole(holes: Holes, size: Int) {
+  claim if size > 0 and holes.has_space_for(size) {
     any hole in holes.tree.spans() { hole.end - hole.start >= size }
   }
 
@@ -463,13 +463,13 @@ spec fn fits_outside(hole: Span, size: Int, fence: Span) -> Bool {
       or hole.end - fence.end >= size)
 }
 
-proof fn room_outside_is_in_one_hole(holes: Holes, size: Int, fence: Span) {
+proof fn space_outside_is_in_one_hole(holes: Holes, size: Int, fence: Span) {
   require size > 0
   claim every hole in holes.tree.spans() { hole.start <= holes.capacity } by {
     prove covers(holes.tree.spans(), hole.start)
   }
 
-  claim if holes.has_room_outside(size, fence) {
+  claim if holes.has_space_outside(size, fence) {
     any hole in holes.tree.spans() { fits_outside(hole, size, fence) }
   }
 
@@ -487,7 +487,7 @@ spec fn has_grown_by_one_at_most<W: Word>(tree: Tree<W>, before: Tree<W>) -> Boo
 }
 
 // There's a byte in use between each hole and the next, so a small memory needs a smaller tree.
-proof fn the_tree_has_room(holes: Holes) {
+proof fn the_tree_is_not_full(holes: Holes) {
   require holes.spare() > 0
   claim holes.tree.spans().size < holes.tree.max_holes()
 

@@ -15,7 +15,7 @@ import ./stream
 pub const max_pieces = 32
 
 // Carrying a move out adds at most three: what's done so far, a piece that's cut where the home
-// starts, and one that's partly swapped. The rest is room for cuts that are about to be joined.
+// starts, and one that's partly swapped. The rest is for cuts that are about to be joined.
 pub const piece_capacity = max_pieces + 8
 
 // The most separate spans of memory that a block can hold.
@@ -393,7 +393,7 @@ pub fn Layout.reorder(edit self, part: Piece, offset: Int) {
 }
 
 // Whether a home is the same one or a longer one, with none of the block's bytes in the new part.
-pub spec fn Layout.has_room_to_grow(self, home: Span) -> Bool {
+pub spec fn Layout.has_space_to_grow(self, home: Span) -> Bool {
   home.start == @home.start
     and home.end >= @home.end
     and every address in @home.end..home.end { not @spread.has(address) }
@@ -407,13 +407,13 @@ pub fn Layout.retargeted(self, home: Span) -> Layout? {
     layout.is_valid() and layout.home == home and layout.spread.continues(@spread)
   }
 
-  claim if result is some(layout) and @has_room_to_grow(home) {
+  claim if result is some(layout) and @has_space_to_grow(home) {
     layout.spread.has_run(@spread.size(), @home.end, home.end - @home.end)
   }
 
   claim if home.start == @home.start and home.end <= @home.end { result is not none }
 
-  proof a_layout_has_room(self)
+  proof a_layout_has_few_pieces(self)
   var layout = Layout { ..self, home }, size = min(@home.size(), home.size())
   layout.count = layout.cut(size)
   layout.spread = proof_only(Spread { ..@spread.first(size), start: home.start })
@@ -429,7 +429,7 @@ pub fn Layout.retargeted(self, home: Span) -> Layout? {
     }
 
     invariant if home.end - home.start <= @spread.size() { layout.count <= @count }
-    invariant if @has_room_to_grow(home) {
+    invariant if @has_space_to_grow(home) {
       size == @spread.size()
         or size == home.end - home.start
           and layout.spread.has_run(@spread.size(), @home.end, home.end - @home.end)
@@ -500,7 +500,7 @@ fn Layout.next_new_piece(self, offset: Int, shelter: Span, is_simple: Bool) -> P
   // Going on from the last piece adds the fewest for now.
   last_end = @slots[@count - 1].addresses().end
   onward = Span { ..shelter, start: max(last_end, shelter.start) }
-  vacancy = @first_vacancy(onward) else @first_vacancy(shelter) else panic("the home has room")
+  vacancy = @first_vacancy(onward) else @first_vacancy(shelter) else panic("the home has a vacancy")
   Piece { offset, address: vacancy.start, size: min(size, vacancy.size()) }
 }
 

@@ -1,7 +1,7 @@
 // A block on its way to a new home.
 
 import ./holes { Holes, Span }
-import ./layout { Layout, Piece, a_layout_has_room, max_spans }
+import ./layout { Layout, Piece, a_layout_has_few_pieces, max_spans }
 import ./memory { Memory }
 import ./spread as model { Spread, byte_at }
 import ./step { next_step, runs_that_move, stash_size, what_a_step_gives_up, work_to_finish }
@@ -226,8 +226,8 @@ pub fn Move.advance(edit self, edit memory: Memory, allowance: Int, edit holes: 
       @begin_swap(edit memory, piece, blocker)
       left = 0
     } else {
-      proof a_layout_has_room(old @layout)
-      proof a_layout_has_room(@layout)
+      proof a_layout_has_few_pieces(old @layout)
+      proof a_layout_has_few_pieces(@layout)
       proof model.a_trade_makes_few_holes(before.spread, old holes, @layout.spread, holes)
       step.carry_out(@layout, edit memory, edit holes)
       left -= step.cost()

@@ -1,4 +1,4 @@
-// Finds where a block could go. Its *room* is the memory that's free or that it holds itself.
+// Finds where a block could go. Its *space* is the memory that's free or that it holds itself.
 //
 // The *fence* is memory that's kept for another block. A new home mustn't meet it.
 
@@ -8,25 +8,25 @@ import ./holes { Holes, Span, is_clear }
 import ./layout { Layout, pieces_cover }
 import ./spread { Spread }
 
-// Whether the block has this much room in a row, anywhere outside the fence.
+// Whether the block has this much space in a row, anywhere outside the fence.
 pub spec fn fits_anywhere(spread: Spread, holes: Holes, size: Int, fence: Span) -> Bool {
   any start in 0..holes.capacity {
-    spread.has_room(holes, start, start + size) and is_clear(start, size, fence)
+    spread.has_space(holes, start, start + size) and is_clear(start, size, fence)
   }
 }
 
-pub fn has_room(holes: Holes, layout: Layout, home: Span) -> Bool {
+pub fn has_space(holes: Holes, layout: Layout, home: Span) -> Bool {
   proved require layout.is_valid()
-  claim result == layout.spread.has_room(holes, home.start, home.end)
+  claim result == layout.spread.has_space(holes, home.start, home.end)
 
-  room_from(holes, layout, home.start, home.size()) >= home.size()
+  space_from(holes, layout, home.start, home.size()) >= home.size()
 }
 
-// How much room a contiguous block has, counting the holes on both sides of it.
-pub fn room_around(holes: Holes, home: Span) -> Int {
+// How much space a contiguous block has, counting the holes on both sides of it.
+pub fn space_around(holes: Holes, home: Span) -> Int {
   claim every from: Int {
     every size: Size {
-      if size > result and Spread.at_home(home).has_room(holes, from, from + size) {
+      if size > result and Spread.at_home(home).has_space(holes, from, from + size) {
         holes.has_run(from, size)
       }
     }
@@ -42,12 +42,12 @@ pub fn stretch_around(holes: Holes, span: Span) -> Span {
   Span { start, end }
 }
 
-// Where the block stands, if the bytes that it keeps are all in one piece and it has room there.
+// Where the block stands, if the bytes that it keeps are all in one piece and it has space there.
 pub fn standing_place(holes: Holes, layout: Layout, size: Size, fence: Span) -> Span? {
   proved require layout.is_valid()
   claim (result is not none)
     == (layout.spread.stands_at(size) is some(start)
-      and layout.spread.has_room(holes, start, start + size)
+      and layout.spread.has_space(holes, start, start + size)
       and is_clear(start, size, fence))
   claim if result is some(home) {
     layout.spread.stands_at(size) == home.start and home.end - home.start == size
@@ -57,7 +57,7 @@ pub fn standing_place(holes: Holes, layout: Layout, size: Size, fence: Span) -> 
   home = Span.at(first.address, size)
   if 0 < min(size, layout.home.size()) <= first.size
       and not home.meets(fence)
-      and has_room(holes, layout, home) {
+      and has_space(holes, layout, home) {
     home
   } else {
     none
@@ -69,10 +69,10 @@ pub fn standing_place(holes: Holes, layout: Layout, size: Size, fence: Span) -> 
 //
 // A block that has grown is likely to grow again, and so is the one before the hole, which may have
 // just moved there. If they were side by side, two tracks that record at once would drive each
-// other out on every tick. So this leaves a gap, but keeps at least as much room after the block.
+// other out on every tick. So this leaves a gap, but keeps at least as much space after the block.
 pub fn separate_place(holes: Holes, size: Size, fence: Span) -> Span? {
   claim if result is some(home) { home.end - home.start == size and holes.has_all(home) }
-  claim if result is none and size > 0 { not holes.has_room_outside(size, fence) }
+  claim if result is none and size > 0 { not holes.has_space_outside(size, fence) }
 
   var hole = try holes.roomy_fit(size, wanted: 2 * size)
   if size > 0 and hole.meets(fence) {
@@ -83,22 +83,22 @@ pub fn separate_place(holes: Holes, size: Size, fence: Span) -> Span? {
   Span.at(hole.start + gap, size)
 }
 
-// The start of the largest stretch of room that has some of the block, if that's large enough.
+// The start of the largest stretch of space that has some of the block, if that's large enough.
 pub fn sliding_place(holes: Holes, layout: Layout, size: Size, fence: Span) -> Span? {
   proved require layout.is_valid() and layout.spread.is_reserved_in(holes)
   claim if result is some(home) {
-    home.end - home.start == size and layout.spread.has_room(holes, home.start, home.end)
+    home.end - home.start == size and layout.spread.has_space(holes, home.start, home.end)
   }
 
-  claim if result is none and not holes.has_room_outside(size, fence) {
+  claim if result is none and not holes.has_space_outside(size, fence) {
     not fits_anywhere(layout.spread, holes, size, fence)
   }
 
   proof pieces_cover(layout.pieces(), layout.spread, layout.spread.size())
   var best = stretch_from(holes, layout, layout.home, fence)
   for at, piece in layout.pieces() {
-    // The best is all room, and no shorter than any stretch that has been measured.
-    invariant layout.spread.has_room(holes, best.start, best.end)
+    // The best is all space, and no shorter than any stretch that has been measured.
+    invariant layout.spread.has_space(holes, best.start, best.end)
       and is_measured(layout.spread, holes, layout.home, best.end - best.start, fence)
     invariant every earlier in layout.pieces()[..at] {
       is_measured(layout.spread, holes, layout.outside_home(earlier), best.end - best.start, fence)
@@ -110,9 +110,9 @@ pub fn sliding_place(holes: Holes, layout: Layout, size: Size, fence: Span) -> S
 
   if best.size() >= size { return Span.at(best.start, size) }
   prove every start in 0..holes.capacity {
-    holes.has_room_outside(size, fence)
+    holes.has_space_outside(size, fence)
       or not is_clear(start, size, fence)
-      or not layout.spread.has_room(holes, start, start + size)
+      or not layout.spread.has_space(holes, start, start + size)
   } by {
     no_stretch_is_missed(layout, holes, best.end - best.start, fence, start, start, size)
   }
@@ -127,19 +127,21 @@ fn stretch_from(holes: Holes, layout: Layout, held: Span, fence: Span) -> Span {
     and layout.spread.is_reserved_in(holes)
     and held.start <= held.end
   proved require every address in held.start..held.end { layout.spread.holds(address) }
-  claim result.start <= result.end and layout.spread.has_room(holes, result.start, result.end)
+  claim result.start <= result.end and layout.spread.has_space(holes, result.start, result.end)
   claim is_measured(layout.spread, holes, held, result.end - result.start, fence)
 
   if held.size() == 0 { return Span.at(0, 0) }
   start = holes.hole_at(held.start - 1)?.start else held.start
   if layout.held_until(start - 1) is not none { return Span.at(0, 0) }
-  Span { start, end: held.end + room_from(holes, layout, held.end, Int.max_value()) }.outside(fence)
+  Span { start, end: held.end + space_from(holes, layout, held.end, Int.max_value()) }.outside(
+    fence
+  )
 }
 
-// How much room there is in a row from an address on. It stops counting once there's enough.
-fn room_from(holes: Holes, layout: Layout, start: Int, enough: Int) -> Int {
+// How much space there is in a row from an address on. It stops counting once there's enough.
+fn space_from(holes: Holes, layout: Layout, start: Int, enough: Int) -> Int {
   proved require layout.is_valid()
-  claim result >= 0 and layout.spread.has_room(holes, start, start + result)
+  claim result >= 0 and layout.spread.has_space(holes, start, start + result)
   claim result >= enough
     or not holes.has(start + result) and not layout.spread.holds(start + result)
 

@@ -263,8 +263,8 @@ pub spec fn Spread.is_reserved_in(self, holes: Holes) -> Bool {
     and every address in 0..holes.capacity { not (@holds(address) and holes.has(address)) }
 }
 
-// The block's *room* is the memory that's free or that it holds itself.
-pub spec fn Spread.has_room(self, holes: Holes, start: Int, end: Int) -> Bool {
+// The block's *space* is the memory that's free or that it holds itself.
+pub spec fn Spread.has_space(self, holes: Holes, start: Int, end: Int) -> Bool {
   every address in start..end { holes.has(address) or @holds(address) }
 }
 

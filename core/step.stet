@@ -10,7 +10,9 @@
 part proofs/step
 
 import ./holes { Holes, Span }
-import ./layout { Layout, Piece, a_layout_has_room, bytes_before, piece_occupies, pieces_cover }
+import ./layout {
+  Layout, Piece, a_layout_has_few_pieces, bytes_before, piece_occupies, pieces_cover,
+}
 import ./memory { Memory }
 import ./spread as model { Spread, byte_at }
 
@@ -141,7 +143,7 @@ pub fn Step.record(self, edit layout: Layout) {
 
   proof a_step_follows_the_model(self, layout.spread)
   proof runs_that_move(self, layout.spread)
-  proof a_layout_has_room(layout)
+  proof a_layout_has_few_pieces(layout)
   match self {
     :fetch(piece) => layout.relocate(piece, layout.home_of(piece))
     :swap(piece, blocker) => {

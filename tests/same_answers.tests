@@ -36,7 +36,7 @@ fn widest_fit(holes: [Span], size: Int) -> Span? {
   holes.filter(hole => hole.size() >= size).min_by(hole => -hole.size())
 }
 
-fn has_room(holes: [Span], span: Span) -> Bool {
+fn has_space(holes: [Span], span: Span) -> Bool {
   span.size() == 0 or holes.any(hole => hole.start <= span.start and span.end <= hole.end)
 }
 
@@ -74,8 +74,8 @@ fn PlainHeap.new_home(self, index: Int, size: Int) -> Span? {
 fn PlainHeap.resize(edit self, index: Int, size: Int, deadline: Int) -> Refusal? {
   before = copy @blocks[index].move
   var current = if before.work == 0 { Move.at_rest(before.layout.home) } else { copy before }
-  var homes = near_homes(current, size).filter(home => has_room(@holes(index), home))
-  if standing_home(current, size) is some(home) and has_room(@holes(index), home) {
+  var homes = near_homes(current, size).filter(home => has_space(@holes(index), home))
+  if standing_home(current, size) is some(home) and has_space(@holes(index), home) {
     homes = [home]
     current.origin = home.start  // It has now stood here, even if a swap is half done.
   }

@@ -108,7 +108,7 @@ pub proof fn pieces_are_runs(pieces: [Piece], spread: Spread, end: Int) {
 }
 
 // Between steps, a block is in at most three pieces more than the limit.
-pub proof fn a_layout_has_room(layout: Layout) {
+pub proof fn a_layout_has_few_pieces(layout: Layout) {
   require layout.is_valid()
   claim layout.pieces().size == layout.spread.runs() <= max_pieces + 3
 

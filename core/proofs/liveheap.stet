@@ -186,13 +186,13 @@ pub spec fn LiveHeap.has_no_promises(self) -> Bool {
   @shifter.is_unused() and every entry in @slots { entry.room == 0 }
 }
 
-// These three say what `has_room` and the like do, but in terms of the holes.
+// These three say what `has_space` and the like do, but in terms of the holes.
 spec fn LiveHeap.fits(self, slot: u32, size: Int) -> Bool {
   fits_anywhere(@spread_of(slot), @holes, size, @shifter.fence_for(slot))
 }
 
 spec fn LiveHeap.fits_at(self, slot: u32, start: Int, size: Int) -> Bool {
-  @spread_of(slot).has_room(@holes, start, start + size)
+  @spread_of(slot).has_space(@holes, start, start + size)
     and is_clear(start, size, @shifter.fence_for(slot))
 }
 
@@ -204,16 +204,16 @@ spec fn LiveHeap.is_open_after(self, slot: u32, size: Int) -> Bool {
   @holes.has_run(home.end, growth) and is_clear(home.end, growth, @shifter.fence_for(slot))
 }
 
-proof fn room_is_as_the_holes_say(heap: LiveHeap, block: Block, size: Int) {
+proof fn space_is_as_the_holes_say(heap: LiveHeap, block: Block, size: Int) {
   require heap.has(block)
 
   spec home = heap.slots[block.slot].home
   spec fence = heap.fence_for(block)
   claim every start: Int {
-    heap.has_room_at(start, size, own: block) == heap.fits_at(block.slot, start, size)
+    heap.has_space_at(start, size, own: block) == heap.fits_at(block.slot, start, size)
   }
 
-  claim if heap.has_room(size, own: block) or heap.has_room(size, own: none) {
+  claim if heap.has_space(size, own: block) or heap.has_space(size, own: none) {
     heap.fits(block.slot, size)
   }
 
@@ -228,9 +228,9 @@ proof fn room_is_as_the_holes_say(heap: LiveHeap, block: Block, size: Int) {
     or is_clear(home.end, home.start + size - home.end, fence)
 }
 
-proof fn free_room_is_in_the_holes(heap: LiveHeap, size: Int) {
-  claim if heap.has_room(size, own: none) {
-    heap.holes.has_room_outside(size, heap.shifter.fence())
+proof fn free_space_is_in_the_holes(heap: LiveHeap, size: Int) {
+  claim if heap.has_space(size, own: none) {
+    heap.holes.has_space_outside(size, heap.shifter.fence())
   }
 }
 

@@ -1,19 +1,19 @@
-// Why a slide is found if there's room for one.
+// Why a slide is found if there's space for one.
 
 part of placement
 
-spec fn is_room(spread: Spread, holes: Holes, address: Int) -> Bool {
+spec fn is_space(spread: Spread, holes: Holes, address: Int) -> Bool {
   holes.has(address) or spread.holds(address)
 }
 
-// No stretch of room in which the block's first span is this one has more than `longest` bytes in a
-// row outside the fence.
+// No stretch of space in which the block's first span is this one has more than `longest` bytes in
+// a row outside the fence.
 spec fn is_measured(spread: Spread, holes: Holes, held: Span, longest: Int, fence: Span) -> Bool {
   held.start == held.end or every start in 0..held.start + 1 {
-    if holes.has_run(start, held.start - start) and not is_room(spread, holes, start - 1) {
+    if holes.has_run(start, held.start - start) and not is_space(spread, holes, start - 1) {
       every from in start..holes.capacity {
         not is_clear(from, longest + 1, fence)
-          or not spread.has_room(holes, start, max(from + longest, held.start) + 1)
+          or not spread.has_space(holes, start, max(from + longest, held.start) + 1)
       }
     }
   }
@@ -43,15 +43,15 @@ proof fn no_stretch_is_missed(
     is_measured(layout.spread, holes, layout.outside_home(piece), longest, fence)
   }
 
-  require start >= 0, layout.spread.has_room(holes, start, start + size)
+  require start >= 0, layout.spread.has_space(holes, start, start + size)
   decreases start
   claim holes.has_run(start, size)
 
-  if is_room(layout.spread, holes, start - 1) {
+  if is_space(layout.spread, holes, start - 1) {
     no_stretch_is_missed(layout, holes, longest, fence, from, start - 1, size + 1)
   } else if first_in_use(holes, start, start + size) < start + size {
     first = first_in_use(holes, start, start + size)
-    prove is_room(layout.spread, holes, from) and from < holes.capacity
+    prove is_space(layout.spread, holes, from) and from < holes.capacity
     prove layout.spread.holds(first) and not layout.spread.holds(first - 1)
     pieces_cover(layout.pieces(), layout.spread, layout.spread.size())
     if not layout.home.has(first)

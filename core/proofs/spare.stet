@@ -2,20 +2,20 @@
 
 part of liveheap
 
-// Wherever such a program has room for a size, enough bytes are spare and none is fenced off. So
+// Wherever such a program has space for a size, enough bytes are spare and none is fenced off. So
 // the claims on `allocate` and `resize` say as much as they would if there were no rooms.
-pub proof fn only_promises_refuse_room(heap: LiveHeap, start: Int, size: Size, own: Block?) {
+pub proof fn only_promises_refuse_space(heap: LiveHeap, start: Int, size: Size, own: Block?) {
   require heap.has_no_promises(), if own is some(block) { heap.has(block) }
 
   spec slot = slot_or_none(own)
   claim heap.fence_for(own) == nowhere
-  claim if heap.has_room_at(start, size, own) {
+  claim if heap.has_space_at(start, size, own) {
     size - (heap.slots.get(slot)?.size else 0) <= heap.spare
   }
 
-  if size > 0 and heap.has_room_at(start, size, own) {
-    others_are_not_in_room(heap, start, size, own)
-    room_is_left_over(heap, slot, start, size, heap.holes.capacity)
+  if size > 0 and heap.has_space_at(start, size, own) {
+    others_are_not_in_space(heap, start, size, own)
+    space_is_left_over(heap, slot, start, size, heap.holes.capacity)
     homes_have_the_shares(heap, slot, heap.slots.size)
   }
 }
@@ -54,8 +54,8 @@ proof fn homes_are_apart(heap: LiveHeap, slot: Int, address: Int) {
   }
 }
 
-proof fn others_are_not_in_room(heap: LiveHeap, start: Int, size: Int, own: Block?) {
-  require heap.has_room_at(start, size, own), if own is some(block) { heap.has(block) }
+proof fn others_are_not_in_space(heap: LiveHeap, start: Int, size: Int, own: Block?) {
+  require heap.has_space_at(start, size, own), if own is some(block) { heap.has(block) }
 
   spec slot = slot_or_none(own)
   claim every address in start..start + size {
@@ -80,7 +80,7 @@ proof fn an_address_counts_once(heap: LiveHeap, count: Int, own: Int, address: I
   }
 }
 
-proof fn room_is_left_over(heap: LiveHeap, own: Int, start: Int, size: Int, end: Int) {
+proof fn space_is_left_over(heap: LiveHeap, own: Int, start: Int, size: Int, end: Int) {
   require start >= 0, end >= 0
   require every address in start..start + size {
     not is_in_a_home(heap.slots, heap.slots.size, own, address)
@@ -91,7 +91,7 @@ proof fn room_is_left_over(heap: LiveHeap, own: Int, start: Int, size: Int, end:
     <= end
 
   an_address_counts_once(heap, heap.slots.size, own, max(end - 1, 0))
-  if end > 0 { room_is_left_over(heap, own, start, size, end - 1) }
+  if end > 0 { space_is_left_over(heap, own, start, size, end - 1) }
 }
 
 proof fn homes_have_the_shares(heap: LiveHeap, own: Int, count: Int) {
