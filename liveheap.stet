@@ -197,7 +197,7 @@ pub fn LiveHeap.allocate(edit self, size: Size) -> Block fails Refusal {
 
 inline fn reserve_outside(edit holes: Holes, size: Int, fence: Span) -> Span? {
   require size > 0
-  proved require holes.spare() > 0
+  proved require holes.records_left() > 0
   claim holes.has_spent(old holes, 1)
   claim if result is some(home) {
     home.end - home.start == size
@@ -670,7 +670,7 @@ fn LiveHeap.serve_requests(edit self, budget: Size, used_before: Int) -> Int {
       }
     }
 
-    if not @shifter.take_step(has_copied: used > 0, later_shifts: @schedule.size) { break }
+    if not @shifter.take_action(has_copied: used > 0, later_shifts: @schedule.size) { break }
     used += @make_room(budget - used) else break
   }
 
@@ -691,8 +691,8 @@ fn home_if_used(entry: Slot) -> Span? {
   if entry.generation > 0 { entry.home } else { none }
 }
 
-// Takes one step for the first waiting request. Returns how much of the budget that took, or none
-// if there's no step to take in this tick.
+// Takes one action for the first waiting request. Returns how much of the budget that took, or none
+// if there's no action to take in this tick.
 fn LiveHeap.make_room(edit self, budget: Size) -> Int? {
   claim 0 <= (result else 0) <= budget
   claim @memory.copied() - (old @memory).copied() <= (result else 0)
@@ -709,13 +709,13 @@ fn LiveHeap.make_room(edit self, budget: Size) -> Int? {
     return 0
   }
 
-  step = try @shifter.next_step(
+  action = try @shifter.next_action(
     @holes,
     @waiter(slot),
     other => is_settled(@slots[other], @ticks),
     span => stray_in(span, @schedule.pending(), @slots, @moves),
   )
-  match step {
+  match action {
     :shift(other, home) => @shift(other, home)
     :grow(home) => @shift(slot, home)
     :wait_for(other) => return @finish_early(other, budget)
@@ -766,7 +766,7 @@ fn LiveHeap.waiter(self, slot: u32) -> Waiter {
   Waiter.new(entry.home, entry.size, entry.room, @holes.capacity)
 }
 
-// Carries out a step that the shifter has proposed. Nothing is proved of that, so it's checked
+// Carries out an action that the shifter has proposed. Nothing is proved of that, so it's checked
 // here.
 fn LiveHeap.shift(edit self, slot: u32, home: Span) {
   require slot < @slots.size, is_settled(@slots[slot], @ticks)
@@ -1000,7 +1000,7 @@ fn trade_memory(edit holes: Holes, before: Layout, after: Layout) {
   proved require before.is_valid() and before.spread.is_reserved_in(holes)
   proved require after.is_valid() and after.spread.continues(before.spread)
   proved require before.spread.has_space(holes, after.home.start, after.home.end)
-  proved require holes.spare() >= 2 * max_spans
+  proved require holes.records_left() >= 2 * max_spans
   claim after.spread.has_traded(before.spread, holes, old holes)
 
   // If its home has only grown, and into free memory, then it still holds all the rest.

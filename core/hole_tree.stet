@@ -390,7 +390,7 @@ inline fn Tree.add_hole(edit self, leaf: NodeId, at: Int, start: Int, end: Int) 
   @nodes[leaf].starts[at] = W.from_int(start)
   @nodes[leaf].sizes[at] = W.from_int(end - start)
   @holes = proof_only(@holes[..index] + [Span { start, end }] + @holes[index..])
-  @extents = proof_only(shifted(@extents, leaf, 1))
+  @extents = proof_only(renumbered(@extents, leaf, 1))
   proof recount(old @headers, @headers, leaf, nil, nil, @children.size)
 }
 
@@ -404,7 +404,7 @@ inline fn Tree.drop_hole(edit self, hole: Position) {
 
   @close_gap(hole.leaf, hole.at, 1)
   @holes = proof_only(@holes.without(@index_of(hole)))
-  @extents = proof_only(shifted(@extents, hole.leaf, -1))
+  @extents = proof_only(renumbered(@extents, hole.leaf, -1))
   proof recount(old @headers, @headers, hole.leaf, nil, nil, @children.size)
 }
 
@@ -659,7 +659,7 @@ inline fn Tree.open_gap(edit self, id: NodeId, at: Int, size: Int) {
   claim every place in 0..at { @has_entry(id, place, old self, id, place) }
   claim every place in at + size..@count(id) { @has_entry(id, place, old self, id, place - size) }
 
-  @shift(id, at, at + size)
+  @move_entries(id, at, at + size)
   @headers[id].count += u32(size)
 }
 
@@ -671,7 +671,7 @@ inline fn Tree.close_gap(edit self, id: NodeId, at: Int, size: Int) {
     @has_entry(id, place, old self, id, if place < at { place } else { place + size })
   }
 
-  @shift(id, at + size, at)
+  @move_entries(id, at + size, at)
   @headers[id].count -= u32(size)
   for unused in @count(id)..@count(id) + size {
     @nodes[id].starts[unused] = W.beyond()
@@ -681,7 +681,7 @@ inline fn Tree.close_gap(edit self, id: NodeId, at: Int, size: Int) {
 }
 
 // Moves a node's entries from some place on, so that they start at another.
-inline fn Tree.shift(edit self, id: NodeId, from: Int, to: Int) {
+inline fn Tree.move_entries(edit self, id: NodeId, from: Int, to: Int) {
   count = @count(id) - from
   @nodes[id].starts.copy_items(from, to, count)
   @nodes[id].sizes.copy_items(from, to, count)

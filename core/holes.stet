@@ -120,7 +120,7 @@ pub spec fn Holes.is_without(self, before: Holes, span: Span) -> Bool {
 }
 
 // How many more holes can be recorded. A call that changes the holes needs one record to be left.
-pub spec fn Holes.spare(self) -> Int {
+pub spec fn Holes.records_left(self) -> Int {
   opaque
 
   @max_holes - @tree.spans().size
@@ -128,7 +128,7 @@ pub spec fn Holes.spare(self) -> Int {
 
 // Whether the holes have used up this many more records at most.
 pub spec fn Holes.has_spent(self, before: Holes, count: Int) -> Bool {
-  @max_holes == before.max_holes and @spare() >= before.spare() - count
+  @max_holes == before.max_holes and @records_left() >= before.records_left() - count
 }
 
 // Starts with all the memory free.
@@ -203,7 +203,7 @@ pub fn Holes.list_around(self, address: Int, edit out: [Span]) -> Int {
 // Reserves the start of the first hole that has at least `size` bytes, if there is one.
 pub fn Holes.reserve_first_fit(edit self, size: Int) -> Span? {
   require size > 0
-  proved require @spare() > 0
+  proved require @records_left() > 0
   claim @has_spent(old self, 1)
   claim if result is none { not (old self).has_space_for(size) }
 
@@ -224,7 +224,7 @@ pub fn Holes.reserve_first_fit(edit self, size: Int) -> Span? {
 // Marks a span as used if all of it is free, and says whether it was.
 pub fn Holes.reserve_if_free(edit self, span: Span) -> Bool {
   proved require span.start <= span.end
-  proved require @spare() > 0
+  proved require @records_left() > 0
   claim @has_spent(old self, 1)
   claim result == (old self).has_all(span)
   claim if result { @is_without(old self, span) } else { identical(self, old self) }
@@ -240,7 +240,7 @@ pub fn Holes.reserve_if_free(edit self, span: Span) -> Bool {
 // Marks a span as used. All of it has to be free.
 pub fn Holes.reserve(edit self, span: Span) {
   proved require span.start <= span.end and @has_all(span)
-  proved require @spare() > 0
+  proved require @records_left() > 0
   claim @has_spent(old self, 1)
   claim @is_without(old self, span)
 
@@ -251,7 +251,7 @@ pub fn Holes.reserve(edit self, span: Span) {
 pub fn Holes.release(edit self, span: Span) {
   proved require span.start == span.end or 0 <= span.start < span.end <= @capacity
   proved require every address in span.start..span.end { not @has(address) }
-  proved require @spare() > 0
+  proved require @records_left() > 0
   claim @has_spent(old self, 1)
   claim @capacity == old @capacity
   claim every address: Int {
@@ -488,7 +488,7 @@ spec fn has_grown_by_one_at_most<W: Word>(tree: Tree<W>, before: Tree<W>) -> Boo
 
 // There's a byte in use between each hole and the next, so a small memory needs a smaller tree.
 proof fn the_tree_is_not_full(holes: Holes) {
-  require holes.spare() > 0
+  require holes.records_left() > 0
   claim holes.tree.spans().size < holes.tree.max_holes()
 
   spans = holes.tree.spans()
@@ -504,7 +504,7 @@ pub spec fn Holes.ends_at(self, address: Int) -> Bool { @has(address - 1) and no
 pub spec fn Holes.ends(self) -> List<Int> {
   opaque
 
-  claim result.size == @max_holes - @spare()
+  claim result.size == @max_holes - @records_left()
   claim every address: Int {
     if @ends_at(address) { result.has(address) }
   }
@@ -518,7 +518,7 @@ pub proof fn count_by_ends(holes: Holes, places: [Int]) {
     if holes.ends_at(address) { places.has(address) }
   }
 
-  claim holes.spare() >= holes.max_holes - places.size
+  claim holes.records_left() >= holes.max_holes - places.size
 
   spans = holes.tree.spans()
   prove every hole in spans { places.has(hole.end) } by { prove holes.ends_at(hole.end) }

@@ -158,7 +158,7 @@ pub fn Layout.write(self, edit memory: Memory, offset: Int, bytes: [u8]) {
 // Gives up all the memory that the block holds, which is its home and the pieces outside it.
 pub fn Layout.release_from(self, edit holes: Holes) {
   proved require @is_valid() and @spread.is_reserved_in(holes)
-  proved require holes.spare() >= max_spans
+  proved require holes.records_left() >= max_spans
   claim holes.capacity == old holes.capacity and holes.has_spent(old holes, max_spans)
   claim every address: Int {
     holes.has(address) == ((old holes).has(address) or @spread.holds(address))
@@ -183,7 +183,7 @@ pub fn Layout.reserve_in(self, edit holes: Holes) {
   proved require @is_valid()
     and holes.has_all(@home)
     and every address in @spread.addresses { holes.has(address) }
-  proved require holes.spare() >= max_spans
+  proved require holes.records_left() >= max_spans
   claim holes.capacity == old holes.capacity and holes.has_spent(old holes, max_spans)
   claim every address: Int {
     holes.has(address) == ((old holes).has(address) and not @spread.holds(address))
@@ -308,7 +308,7 @@ pub fn Layout.relocate(edit self, part: Piece, address: Int) {
 }
 
 // Records that the bytes at some addresses are now further up. No piece may cross the span's end.
-pub fn Layout.shift(edit self, addresses: Span, distance: Int) {
+pub fn Layout.raise(edit self, addresses: Span, distance: Int) {
   proved require @is_valid() and addresses.start < addresses.end
   proved require every offset, address in @spread.addresses {
     address != addresses.end or @spread.starts_a_run(offset)
@@ -316,7 +316,7 @@ pub fn Layout.shift(edit self, addresses: Span, distance: Int) {
 
   proved require @pieces().size + 1 <= piece_capacity
   claim @pieces().size <= (old self).pieces().size + 1
-  claim @is_tidy() and identical(@spread, (old @spread).shifted(addresses, distance))
+  claim @is_tidy() and identical(@spread, (old @spread).raised(addresses, distance))
 
   if @piece_from(addresses.start) is some(part) { _ = @cut(part.offset) }
   spec before = @pieces()
@@ -341,16 +341,16 @@ pub fn Layout.shift(edit self, addresses: Span, distance: Int) {
 
   for at, edit piece in @slots[..@count] {
     invariant every index, was in before {
-      is_shifted = index < at and addresses.has(was.address)
+      is_raised = index < at and addresses.has(was.address)
       @slots[index].offset == was.offset
         and @slots[index].size == was.size
-        and @slots[index].address == was.address + if is_shifted { distance } else { 0 }
+        and @slots[index].address == was.address + if is_raised { distance } else { 0 }
     }
 
     if addresses.start <= piece.address < addresses.end { piece.address += distance }
   }
 
-  @spread = proof_only(@spread.shifted(addresses, distance))
+  @spread = proof_only(@spread.raised(addresses, distance))
   @join_pieces()
 }
 
@@ -441,7 +441,7 @@ pub fn Layout.retargeted(self, home: Span) -> Layout? {
       return layout
     }
 
-    piece = layout.next_new_piece(size, shelter, @is_simple(home))
+    piece = layout.next_new_piece(size, shelter, @can_afford_waiting_places(home))
     layout.append(piece)
     size += piece.size
   }
@@ -452,7 +452,7 @@ pub fn Layout.retargeted(self, home: Span) -> Layout? {
 // Whether the block can afford to have new bytes wait where the swaps will take them home. That
 // keeps its pieces few however long it grows, but can first double them at each retarget. A direct
 // move has at most three.
-fn Layout.is_simple(self, home: Span) -> Bool {
+fn Layout.can_afford_waiting_places(self, home: Span) -> Bool {
   @count <= if home.start == @home.start { max_pieces / 2 } else { 3 }
 }
 
@@ -478,7 +478,7 @@ fn Layout.append(edit self, piece: Piece) {
 
 // New bytes start out at home if they can. In a slide, old bytes may still be in their places. But
 // each of those leaves a vacancy in the shelter, which is the old bytes' own part of the home.
-fn Layout.next_new_piece(self, offset: Int, shelter: Span, is_simple: Bool) -> Piece {
+fn Layout.next_new_piece(self, offset: Int, shelter: Span, uses_waiting_place: Bool) -> Piece {
   proved require @is_described() and @spread.size() == offset < @home.end - @home.start
   proved require shelter.start == @home.start and shelter.end <= @home.end
   claim result.offset == offset and 0 < result.size <= @home.end - @home.start - offset
@@ -493,7 +493,7 @@ fn Layout.next_new_piece(self, offset: Int, shelter: Span, is_simple: Bool) -> P
     else return Piece { offset, address: place, size: @vacancy_from(place) }
 
   size = min(blocker.size, @home.end - place)
-  if is_simple and @waiting_place(Span.at(place, size)) is some(vacancy) {
+  if uses_waiting_place and @waiting_place(Span.at(place, size)) is some(vacancy) {
     return Piece { offset, address: vacancy.start, size: vacancy.size() }
   }
 

@@ -200,7 +200,7 @@ pub fn Move.advance(edit self, edit memory: Memory, allowance: Int, edit holes: 
   proved require @is_valid()
     and @layout.spread.is_reserved_in(holes)
     and holes.capacity == memory.bytes.size
-  proved require holes.spare() >= 2 * max_spans
+  proved require holes.records_left() >= 2 * max_spans
   spec before = (old self).contents()
   claim @is_valid() and @contents().has_advanced(memory, before, old memory, allowance)
   claim @layout.spread.has_traded(before.spread, holes, old holes)

@@ -31,10 +31,10 @@ type Shelf<W> = [StoredPiece<W>; piece_capacity]
 type Shelves = narrow(List<Shelf<u32>>) | wide(List<Shelf<Int>>)
 
 // A slot's move only means something while its block is moving. The heap keeps the block's home.
-pub type Moves { records: List<Record>, shelves: Shelves, plans: ProofOnly<List<Plan>> }
-  claim @plans.size == @records.size
+pub type Moves { records: List<Record>, shelves: Shelves, meanings: ProofOnly<List<Meaning>> }
+  claim @meanings.size == @records.size
   claim every slot in 0..@records.size {
-    is_stored(@plans[slot], @records[slot].route, @shelves, slot)
+    is_stored(@meanings[slot], @records[slot].route, @shelves, slot)
   }
 
 pub spec fn Moves.size(self) -> Int { @records.size }
@@ -43,7 +43,7 @@ pub spec fn Moves.contents(self, slot: Int) -> Contents {
   require 0 <= slot < @size()
 
   carried = if @records[slot].route is :tangled(tangle) { tangle.carried } else { none }
-  Contents { spread: @plans[slot].spread, carried }
+  Contents { spread: @meanings[slot].spread, carried }
 }
 
 pub spec fn Moves.is_moving_to(self, slot: Int, home: Span) -> Bool {
@@ -62,8 +62,8 @@ pub fn Moves.new(capacity: Size, slots: Size) -> Moves {
     } else {
       :wide(new_shelves(slots))
     },
-    plans: proof_only(
-      range_list(0, slots).map(_ => Plan { spread: Spread { start: 0, addresses: [] } })
+    meanings: proof_only(
+      range_list(0, slots).map(_ => Meaning { spread: Spread { start: 0, addresses: [] } })
     ),
   }
 }
@@ -85,7 +85,7 @@ pub fn Moves.begin_direct(edit self, slot: u32, from: Span, home: Span) {
 
   stray = Piece { offset: 0, address: from.start, size: from.size() }
   @records[slot] = Record { origin: from.start, route: :direct(stray) }
-  @plans = proof_only(@plans.with_item_at(slot, Plan { spread }))
+  @meanings = proof_only(@meanings.with_item_at(slot, Meaning { spread }))
   proof a_direct_move_costs_its_size(spread, stray)
   proof only_a_run_has_its_addresses(spread, stray)
 }
@@ -96,7 +96,7 @@ pub fn Moves.get(self, slot: u32, home: Span) -> Move {
     and result.layout.home == home
     and identical(result.contents(), @contents(slot))
 
-  var layout = Layout.without_pieces(home, proof_only(@plans[slot].spread))
+  var layout = Layout.without_pieces(home, proof_only(@meanings[slot].spread))
   proof contents_are_valid(self, slot)
   proof model.tangle_is_near_runs(layout.spread)  // So all of the pieces fit in a layout.
   @each_piece(slot, home, (done, piece) => {
@@ -119,17 +119,17 @@ pub fn Moves.put(edit self, slot: u32, move: Move) {
   proved require slot < @size() and move.is_valid()
   claim @differs_only_in(old self, slot) and identical(@contents(slot), move.contents())
 
-  spec plan = Plan { spread: move.layout.spread, pieces: move.layout.pieces() }
+  spec meaning = Meaning { spread: move.layout.spread, pieces: move.layout.pieces() }
   if move.direct_stray() is some(stray) {
     @records[slot] = Record { origin: move.origin, route: :direct(stray) }
-    @plans = proof_only(@plans.with_item_at(slot, plan))
+    @meanings = proof_only(@meanings.with_item_at(slot, meaning))
     return
   }
 
   pieces = move.layout.pieces()
   tangle = Tangle { count: u8(pieces.size), work: move.work, carried: move.carried }
   @records[slot] = Record { origin: move.origin, route: :tangled(tangle) }
-  @plans = proof_only(@plans.with_item_at(slot, plan))
+  @meanings = proof_only(@meanings.with_item_at(slot, meaning))
   match edit @shelves {
     :narrow(shelves) => shelve(edit shelves[slot], pieces)
     :wide(shelves) => shelve(edit shelves[slot], pieces)
@@ -149,7 +149,7 @@ pub fn Moves.read(self, slot: u32, home: Span, memory: [u8], offset: Int, edit o
   proved require 0 <= offset <= home.end - home.start - out.size
   claim every at in 0..out.size { out[at] == @contents(slot).byte(memory, offset + at) }
 
-  spec spread = @plans[slot].spread
+  spec spread = @meanings[slot].spread
   @each_piece(slot, home, (done, piece) => {
     invariant every at in 0..min(out.size, done - offset) {
       memory.get(spread.addresses[offset + at]) == out[at]
@@ -217,7 +217,7 @@ pub fn Moves.advance(
   proved require @is_moving_to(slot, home) and allowance > 0
   proved require @contents(slot).spread.is_reserved_in(holes)
     and holes.capacity == memory.bytes.size
-  proved require holes.spare() >= 2 * max_spans
+  proved require holes.records_left() >= 2 * max_spans
   spec before = (old self).contents(slot)
   claim @differs_only_in(old self, slot)
   claim @contents(slot).has_advanced(memory, before, old memory, allowance)
@@ -233,7 +233,7 @@ pub fn Moves.advance(
       allowance,
       edit holes,
     )
-    @plans = proof_only(@plans.with_item_at(slot, Plan { spread }))
+    @meanings = proof_only(@meanings.with_item_at(slot, Meaning { spread }))
   } else {
     var move = @get(slot, home)
     move.advance(edit memory, allowance, edit holes)
@@ -252,7 +252,7 @@ inline fn advance_directly(
   require 0 < allowance <= stray.size
   proved require is_direct(before, stray) and before.has_home(home)
   proved require before.is_reserved_in(holes) and holes.capacity == memory.bytes.size
-  proved require holes.spare() > 0
+  proved require holes.records_left() > 0
   spec spread = before.with_run(old stray.offset, home.start + old stray.offset, allowance)
   claim is_direct(spread, stray) and spread.has_traded(before, holes, old holes)
   claim Contents { spread }.has_advanced(memory, Contents { spread: before }, old memory, allowance)
@@ -297,9 +297,9 @@ inline fn Moves.each_piece(self, slot: u32, home: Span, visit: fn(Int, Piece)) {
     }
     :tangled(tangle) => match @shelves {
       :narrow(shelves) =>
-        each_stored(shelves[slot][..tangle.count], proof_only(@plans[slot].pieces), visit)
+        each_stored(shelves[slot][..tangle.count], proof_only(@meanings[slot].pieces), visit)
       :wide(shelves) =>
-        each_stored(shelves[slot][..tangle.count], proof_only(@plans[slot].pieces), visit)
+        each_stored(shelves[slot][..tangle.count], proof_only(@meanings[slot].pieces), visit)
     }
   }
 }

@@ -1,6 +1,6 @@
 // Serves the waiting requests in turn, by sweeping a gap toward the first of them.
 //
-// It only proposes each step. The heap checks that there's room for it, and carries it out as a
+// It only proposes each action. The heap checks that there's room for it, and carries it out as a
 // move like any other, so a mistake here can't lose a byte.
 //
 // A *later* shift is one that a drop, or a room that's ready at once, began after the request was
@@ -13,14 +13,14 @@ import ./placement { stretch_around }
 import ./plan { Goal, Plan, Planner, Waiter, from_stray, or_eviction }
 import ./queue { Queue }
 
-pub type Step =
+pub type Action =
   // Shifts another block to a home of the same size.
   | shift(u32, Span)
   // Gives the waiter a larger home, which has a part of what it lacks.
   | grow(Span)
   // Nothing yet, since this block is moving, or its move has only just ended.
   | wait_for(u32)
-  // Nothing yet, since the plan has come to nothing and the next step will make another.
+  // Nothing yet, since the plan has come to nothing and the next action will make another.
   | start_over
 
 type Sweep {
@@ -30,7 +30,7 @@ type Sweep {
   is_rising: Bool,
   shortfall: Int,             // The waiter's, when this was planned.
   held_up_at: Span? = none,   // The next byte, if its block couldn't be shifted yet.
-  had_arrived: Bool = false,  // As of the latest step, even if the room has changed since.
+  had_arrived: Bool = false,  // As of the latest action, even if the room has changed since.
 }
 
 // The fence has the byte that holds the sweep up too. Otherwise a new block could take that place
@@ -45,16 +45,16 @@ fn Sweep.has_arrived(self, waiter: Waiter) -> Bool {
 
 fn Sweep.distance_to(self, home: Span) -> Int { max(home.start - @gap.end, @gap.start - home.end) }
 
-// A budget counts only bytes, and a step takes time however few it copies. So a tick also stops at
-// a number of steps, which goes by its budget. It gets more while it has copied nothing, since
+// A budget counts only bytes, and an action takes time however few it copies. So a tick also stops
+// at a number of actions, which goes by its budget. It gets more while it has copied nothing, since
 // those are quick, and a caller is likely to take a tick that uses nothing for the last.
-const steps_in_any_tick = 24
-const budget_for_a_step = 2048
-const steps_for_a_plan = 16
-const extra_steps_before_copying = 1000
+const actions_in_any_tick = 24
+const budget_for_an_action = 2048
+const actions_for_a_plan = 16
+const extra_actions_before_copying = 1000
 
-// A step also takes time for each later shift that it overtakes.
-const shifts_for_a_step = 4096
+// An action also takes time for each later shift that it overtakes.
+const shifts_for_an_action = 4096
 
 pub type Shifter {
   queue: Queue,
@@ -64,7 +64,7 @@ pub type Shifter {
   sweep: Sweep? = none,
   is_next_from_below: Bool = false,
   has_started_over: Bool = false,
-  steps_left: Int = 0,
+  actions_left: Int = 0,
   patience: Int? = none,  // How much more budget later shifts may have ahead of the first request.
 
   // Whether a drop has begun a shift while the first request has been first. Drops can do that
@@ -90,10 +90,10 @@ pub fn Shifter.ask(edit self, slot: u32, turn: Int) { @queue.join(slot, turn) }
 // Whether no request has ever had to wait.
 pub spec fn Shifter.is_unused(self) -> Bool { not @is_in_use and @sweep is none }
 
-// Counts a step, and says whether this tick has time for it.
-pub fn Shifter.take_step(edit self, has_copied: Bool, later_shifts: Size) -> Bool {
-  has_time = @steps_left + (if has_copied { 0 } else { extra_steps_before_copying }) > 0
-  @steps_left -= 1 + later_shifts / shifts_for_a_step
+// Counts an action, and says whether this tick has time for it.
+pub fn Shifter.take_action(edit self, has_copied: Bool, later_shifts: Size) -> Bool {
+  has_time = @actions_left + (if has_copied { 0 } else { extra_actions_before_copying }) > 0
+  @actions_left -= 1 + later_shifts / shifts_for_an_action
   has_time
 }
 
@@ -138,7 +138,7 @@ fn Shifter.adjust_sweep(edit self, home: Span, room: Int) {
 
 // `home_of` is none for a slot that has never been used.
 pub fn Shifter.begin_tick(edit self, budget: Size, home_of: fn(Int) -> Span?) {
-  @steps_left = steps_in_any_tick + budget / budget_for_a_step
+  @actions_left = actions_in_any_tick + budget / budget_for_an_action
   @directory.catch_up(@directory.blocks_for_a_tick(), home_of)
 }
 
@@ -160,16 +160,16 @@ pub fn Shifter.lets_go_first(
   true
 }
 
-// The next step for the first waiter, or none if it has to wait for another tick. Only a block that
-// `is_settled` is shifted. If the waiter is settled, no resize may be able to give it its room.
-// `stray_in` finds some memory in a span that a moving block holds outside its home.
-pub fn Shifter.next_step(
+// The next action for the first waiter, or none if it has to wait for another tick. Only a block
+// that `is_settled` is shifted. If the waiter is settled, no resize may be able to give it its
+// room. `stray_in` finds some memory in a span that a moving block holds outside its home.
+pub fn Shifter.next_action(
   edit self,
   holes: Holes,
   waiter: Waiter,
   is_settled: fn(u32) -> Bool,
   stray_in: fn(Span) -> Resident?,
-) -> Step? {
+) -> Action? {
   if not @directory.is_complete() { return none }
   if @sweep is some(begun) and not is_free(holes, begun.gap) {
     return :wait_for((try stray_in(begun.gap)).slot)
@@ -210,7 +210,7 @@ pub fn Shifter.next_step(
 
 // A drop is about to shift a block to `home`, which the block holds already. If it did that before
 // every tick, no tick could shift it. So if the sweep is waiting for that block, this takes the
-// step now, and returns the home that the block should go to instead.
+// action now, and returns the home that the block should go to instead.
 pub fn Shifter.redirect(edit self, holes: Holes, waiter: Waiter, home: Span) -> Span? {
   @is_jostled = true
   edit sweep = try @sweep
@@ -276,7 +276,7 @@ fn Shifter.replan(edit self, holes: Holes, waiter: Waiter, stray_in: fn(Span) ->
 
 // Each plan also limits how long the request will wait for later shifts.
 fn Shifter.plan(edit self, holes: Holes, waiter: Waiter, stray_in: fn(Span) -> Resident?) -> Plan? {
-  @steps_left -= steps_for_a_plan
+  @actions_left -= actions_for_a_plan
   among_holes = if @is_next_from_below {
     @planner.choose_from_below(holes, waiter) else @planner.choose(holes, waiter)
   } else {

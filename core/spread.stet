@@ -94,7 +94,7 @@ pub spec fn Spread.with_run(self, first: Int, address: Int, size: Int) -> Spread
 }
 
 // The same, but with the bytes at some addresses further up.
-pub spec fn Spread.shifted(self, span: Span, distance: Int) -> Spread {
+pub spec fn Spread.raised(self, span: Span, distance: Int) -> Spread {
   Spread { ..self, addresses: @addresses.map(at => if span.has(at) { at + distance } else { at }) }
 }
 

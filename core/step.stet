@@ -115,7 +115,7 @@ fn laps_within(piece: Piece, length: Int, lap_cost: Int, allowance: Int) -> Laps
 // Moves the step's bytes, and releases what they vacate. The layout is the one before the step.
 pub fn Step.carry_out(self, layout: Layout, edit memory: Memory, edit holes: Holes) {
   proved require layout.is_valid() and @fits(layout.spread) and layout.spread.is_reserved_in(holes)
-  proved require holes.spare() > 0
+  proved require holes.records_left() > 0
   spec outcome = @outcome(layout.spread)
   claim outcome.has_bytes_of(memory.bytes, layout.spread, old memory.bytes)
   claim layout.spread.spares_the_rest(memory.bytes, old memory.bytes)
@@ -151,7 +151,7 @@ pub fn Step.record(self, edit layout: Layout) {
       layout.relocate(blocker, piece.address)
     }
     :roll_down(Laps { piece, length, .. }) => {
-      layout.shift(Span.at(layout.home_of(piece), length), piece.size)
+      layout.raise(Span.at(layout.home_of(piece), length), piece.size)
       layout.relocate(piece, layout.home_of(piece))
     }
     :roll_up(Laps { piece, length, .. }) => layout.reorder(piece, piece.offset - length)

@@ -236,7 +236,7 @@ spec fn Tree.is_whole(self, stale: NodeId) -> Bool {
 }
 
 // The extents after a hole is added or dropped in the leaf that ends at `end`.
-spec fn shifted(extents: [Extent], leaf: Int, change: Int) -> List<Extent> {
+spec fn renumbered(extents: [Extent], leaf: Int, change: Int) -> List<Extent> {
   require 0 <= leaf < extents.size
 
   end = extents[leaf].to

@@ -254,7 +254,7 @@ proof fn at_rest_when_done(contents: Contents, home: Span) {
 proof fn what_a_block_holds(heap: LiveHeap, slot: Int) {
   require 0 <= slot < heap.slots.size
   claim heap.spread_of(slot).is_reserved_in(heap.holes) and heap.is_scheduled(slot)
-  claim heap.holes.spare() >= 2 * max_spans
+  claim heap.holes.records_left() >= 2 * max_spans
 
   the_holes_fit(heap)
   prove heap.spreads()[slot].is_reserved_in(heap.holes)
@@ -346,7 +346,7 @@ proof fn is_in_few_pieces(heap: LiveHeap, slot: Int) {
 }
 
 proof fn the_holes_fit(heap: LiveHeap) {
-  claim heap.holes.spare() >= 2 * max_spans
+  claim heap.holes.records_left() >= 2 * max_spans
 
   spreads = heap.spreads()
   prove every slot, spread in spreads { spread.runs() < max_spans } by {

@@ -3,22 +3,22 @@
 part of moves
 
 // Only a tangled move has a use for the pieces.
-spec data Plan { spread: Spread, pieces: List<Piece> = [] }
+spec data Meaning { spread: Spread, pieces: List<Piece> = [] }
 
-spec fn is_stored(plan: Plan, route: Route, shelves: Shelves, slot: Int) -> Bool {
+spec fn is_stored(meaning: Meaning, route: Route, shelves: Shelves, slot: Int) -> Bool {
   match route {
-    :direct(stray) => is_direct(plan.spread, stray)
+    :direct(stray) => is_direct(meaning.spread, stray)
     :tangled(Tangle { count, work, carried }) => {
-      contents = Contents { spread: plan.spread, carried }
+      contents = Contents { spread: meaning.spread, carried }
       contents.is_valid()
         and work == contents.work()
-        and plan.spread.tangle() <= max_pieces
-        and count == plan.pieces.size
-        and describes(plan.pieces, plan.spread, plan.spread.size())
-        and is_joined(plan.pieces, plan.spread)
+        and meaning.spread.tangle() <= max_pieces
+        and count == meaning.pieces.size
+        and describes(meaning.pieces, meaning.spread, meaning.spread.size())
+        and is_joined(meaning.pieces, meaning.spread)
         and match shelves {
-          :narrow(list) => list.get(slot) is some(shelf) and has_pieces(shelf, plan.pieces)
-          :wide(list) => list.get(slot) is some(shelf) and has_pieces(shelf, plan.pieces)
+          :narrow(list) => list.get(slot) is some(shelf) and has_pieces(shelf, meaning.pieces)
+          :wide(list) => list.get(slot) is some(shelf) and has_pieces(shelf, meaning.pieces)
         }
     }
   }
@@ -36,6 +36,6 @@ pub proof fn contents_are_valid(moves: Moves, slot: Int) {
   claim if moves.records[slot].route is :direct(stray) { moves.contents(slot).work() == stray.size }
 
   if moves.records[slot].route is :direct(stray) {
-    a_direct_move_costs_its_size(moves.plans[slot].spread, stray)
+    a_direct_move_costs_its_size(moves.meanings[slot].spread, stray)
   }
 }
