@@ -354,9 +354,9 @@ pub fn LiveHeap.resize(edit self, block: Block, size: Size, deadline: Int) fails
   // Its move has this deadline, unless it already had an earlier one, or it's a shift and the size
   // is within the ready room.
   spec stays_a_shift = (old @schedule).is_shift(block.slot) and size <= before.ready()
-  claim if succeeds and @deadline_of(block) is some(due) {
-    was = (old self).deadline_of(block) else deadline
-    due == if stays_a_shift { was } else { min(was, deadline) }
+  claim if succeeds and @due_of(block) is some(due) {
+    was = (old self).due_of(block) else Due.by(deadline)
+    due == if stays_a_shift { was } else { min(was, Due.by(deadline)) }
   }
 
   // So recording into a room that's still being made delays no move that has a deadline.
@@ -397,7 +397,7 @@ pub fn LiveHeap.resize(edit self, block: Block, size: Size, deadline: Int) fails
   } else {
     @set_share(slot, size, entry.room)
     if entry.ready() > entry.room { @reshape(slot, max(size, entry.room), deadline: none) }
-    if entry.is_moving { @schedule.hurry(slot, deadline) }
+    if entry.is_moving { @schedule.bring_forward(slot, Due.by(deadline)) }
   }
 
   @tell_shifter(slot)
@@ -575,11 +575,12 @@ pub fn LiveHeap.tick(edit self, budget: Size) -> ignorable Int {
 
   // Every forecast comes down by just this budget, unless it's for a shift that began after the
   // first waiting request was asked. Only a request can set a contiguous block moving.
+  spec turn_asked = (old @shifter).turn()
   claim every slot in 0..@slots.size {
-    if (old @slots)[slot].is_moving and not (old self).is_later(slot)
+    if (old @slots)[slot].is_moving and not (old @schedule).is_later(slot, turn_asked)
         or (old @shifter).first() is none {
       @schedule.wait_of(slot) == max((old @schedule).wait_of(slot) - budget, 0)
-        and not @is_later(slot)
+        and not @schedule.is_later(slot, @shifter.turn())
     }
   }
 
@@ -592,7 +593,7 @@ pub fn LiveHeap.tick(edit self, budget: Size) -> ignorable Int {
 
   // So all the moves that aren't later have ended in this tick.
   prove every slot in 0..@slots.size {
-    if (old @slots)[slot].is_moving and not (old self).is_later(slot) {
+    if (old @slots)[slot].is_moving and not (old @schedule).is_later(slot, turn_asked) {
       (old @schedule).wait_of(slot) <= budget
         and not @slots[slot].is_moving
         and @slots[slot].last_worked_on == @ticks
@@ -664,7 +665,7 @@ fn LiveHeap.serve_requests(edit self, budget: Size, used_before: Int) -> Int {
 
     if @schedule.most_urgent() is some(job) {
       allowance = min(job.work, budget - used)
-      if not job.is_later_than(turn) or @lets_go_first(job, allowance) {
+      if not job.is_later(turn) or @lets_go_first(job, allowance) {
         used += @carry_on(allowance)
         continue
       }
@@ -731,7 +732,7 @@ fn LiveHeap.bring_forward(edit self, slot: u32) {
   require slot < @slots.size
   claim @spares_others(old self, slot) and @keeps_all(old self) and @slots == old @slots
 
-  if @shifter.turn() is some(turn) { @schedule.bring_forward(slot, turn) }
+  if @shifter.turn() is some(turn) { @schedule.bring_forward(slot, Due.in_turn(turn)) }
 }
 
 // Works on a later shift that holds the request up, ahead of the others. Returns how much of the
@@ -988,7 +989,7 @@ fn LiveHeap.retarget(edit self, slot: u32, current: Move, move: Move, deadline: 
   proof what_a_block_holds(self, slot)
   trade_memory(edit @holes, current.layout, move.layout)
   @moves.put(slot, move)
-  job = @schedule.new_job(slot, deadline, move.work)
+  job = Job.new(slot, @schedule.due_for(deadline), move.work)
   send(edit @slots[slot], move.layout.home, edit @schedule, job)
   proof at_rest_when_done(move.contents(), move.layout.home)
   proof one_block_trades((old self).spreads(), old @holes, @spreads(), @holes, slot)
@@ -1033,7 +1034,7 @@ fn LiveHeap.start_direct_move(edit self, slot: u32, home: Span, deadline: Int?) 
     or not home.has(max(from.start, home.start))
   @holes.reserve(home)
   @moves.begin_direct(slot, from, home)
-  job = @schedule.new_job(slot, deadline, from.size())
+  job = Job.new(slot, @schedule.due_for(deadline), from.size())
   send(edit @slots[slot], home, edit @schedule, job)
   proof at_rest_when_done(@moves.contents(slot), home)
   prove @is_scheduled(slot)  // Without this step, the proof takes a long search.
@@ -1162,7 +1163,9 @@ pub spec fn LiveHeap.has_freed(self, block: Block) -> Bool {
 pub spec fn LiveHeap.wait_of(self, block: Block) -> Int { @schedule.wait_of(block.slot) }
 
 // Whether a block is on a shift that began after the first waiting request was asked.
-pub spec fn LiveHeap.may_give_way(self, block: Block) -> Bool { @is_later(block.slot) }
+pub spec fn LiveHeap.is_later(self, block: Block) -> Bool {
+  @schedule.is_later(block.slot, @shifter.turn())
+}
 
 pub spec fn LiveHeap.ready_of(self, block: Block) -> Int {
   if @has(block) { @slots[block.slot].ready() } else { 0 }
@@ -1203,7 +1206,7 @@ spec fn LiveHeap.keeps_other_jobs(self, before: LiveHeap, block: Block) -> Bool 
   }
 }
 
-spec fn LiveHeap.deadline_of(self, block: Block) -> Due? {
+spec fn LiveHeap.due_of(self, block: Block) -> Due? {
   if @schedule.by_slot.get(block.slot) is some(some(job)) { job.due() } else { none }
 }
 

@@ -129,7 +129,7 @@ pub fn rely_on_room(edit heap: LiveHeap, block: Block, size: Size, calls: [Call]
 // shift that began after a request which still waits.
 pub fn tick_until_contiguous(edit heap: LiveHeap, block: Block, budget: Size) -> Int fails Refusal {
   require budget > 0
-  spec is_exact = (old heap).holds(block) and not (old heap).may_give_way(block)
+  spec is_exact = (old heap).holds(block) and not (old heap).is_later(block)
   claim if is_exact { succeeds and result == (old heap).ticks_left(block, budget) }
 
   spec told = heap.wait_of(block).ceil_div(budget)
@@ -137,7 +137,7 @@ pub fn tick_until_contiguous(edit heap: LiveHeap, block: Block, budget: Size) ->
   while heap.view(block) is none {
     invariant if is_exact {
       heap.holds(block)
-        and not heap.may_give_way(block)
+        and not heap.is_later(block)
         and ticks + heap.wait_of(block).ceil_div(budget) == told
     }
 

@@ -1,20 +1,28 @@
 // The order in which moves are carried out, and how much copying each has left.
 
-// The move of the block in one of the heap's slots. Its work is counted in bytes of budget. A shift
-// has no deadline, and has its *turn* in place of one.
-pub data Job { slot: u32, has_deadline: Bool = true, deadline: Int, work: Int }
+// Where a move stands in line. It's ranked by its deadline, or if it's a shift, by its *turn*,
+// which goes up whenever a request is asked. The order of the fields puts every shift after every
+// deadline.
+pub data Due { is_shift: Bool, rank: Int }
 
-// When a job is due. An i128 in each job would be simpler, but would make the schedule slower.
-pub type Due = i128
+Due is Ordered
 
-// A job that has no deadline comes after all those that have one.
-const whenever: Due = 1 << 64
+pub fn Due.by(deadline: Int) -> Due { Due { is_shift: false, rank: deadline } }
 
-pub fn Job.due(self) -> Due {
-  if @has_deadline { @deadline } else { whenever + @deadline }
+pub fn Due.in_turn(turn: Int) -> Due { Due { is_shift: true, rank: turn } }
+
+// The move of the block in one of the heap's slots. Its work is counted in bytes of budget. It has
+// the fields of a Due, since a whole one would make it a third larger, and the schedule slower.
+pub data Job { slot: u32, is_shift: Bool, rank: Int, work: Int }
+
+pub fn Job.new(slot: u32, due: Due, work: Int) -> Job {
+  Job { slot, is_shift: due.is_shift, rank: due.rank, work }
 }
 
-pub fn Job.is_later_than(self, turn: Int) -> Bool { not @has_deadline and @deadline > turn }
+pub fn Job.due(self) -> Due { Due { is_shift: @is_shift, rank: @rank } }
+
+// Whether it's a *later* shift for the request that was asked in this turn.
+pub fn Job.is_later(self, turn: Int) -> Bool { @is_shift and @rank > turn }
 
 // Only the first `size` jobs are in use. The most urgent is the last of them, so that finishing it
 // doesn't shift the others.
@@ -34,7 +42,7 @@ pub type Schedule {
     job.slot < @finish.size and job.work > 0 and @by_slot[job.slot] == job
   }
 
-  claim every at in 0..@size { not @jobs[at].is_later_than(@turn) }
+  claim every at in 0..@size { not @jobs[at].is_later(@turn) }
 
   claim every slot in 0..@finish.size {
     if @by_slot[slot] is none { @finish[slot] == no_job } else { has_job(@jobs[..@size], slot) }
@@ -63,7 +71,7 @@ pub fn Schedule.new(max_jobs: Size) -> Schedule {
   claim result.by_slot.size == max_jobs and every job in result.by_slot { job is none }
 
   // The fillers aren't all zeros, so the lists' pages are touched now and not in a later call.
-  filler = Job { slot: 0, deadline: Int.max_value(), work: 0 }
+  filler = Job.new(slot: 0, Due.by(Int.max_value()), work: 0)
   Schedule {
     jobs: List.filled(max_jobs, filler),
     size: 0,
@@ -72,13 +80,9 @@ pub fn Schedule.new(max_jobs: Size) -> Schedule {
   }
 }
 
-// With no deadline, it's a shift that goes behind all the jobs that there are.
-pub fn Schedule.new_job(self, slot: u32, deadline: Int?, work: Int) -> Job {
-  Job { slot, has_deadline: deadline is not none, deadline: deadline else @turn, work }
-}
-
-pub spec fn Schedule.due_by(self, deadline: Int?) -> Int {
-  if deadline is some(given) { given } else { whenever + @turn }
+// When a move that begins now is due. With no deadline, it's a shift that goes behind every job.
+pub fn Schedule.due_for(self, deadline: Int?) -> Due {
+  if deadline is some(given) { Due.by(given) } else { Due.in_turn(@turn) }
 }
 
 // Returns a turn that no job is later than, and that every shift which begins from now on will be.
@@ -105,13 +109,17 @@ pub spec fn Schedule.keeps_waits(self, before: Schedule, slot: Int) -> Bool {
 // Whether the jobs that have deadlines will end just when they would have.
 pub spec fn Schedule.keeps_urgent_waits(self, before: Schedule) -> Bool {
   every slot, entry in before.by_slot {
-    if entry is some(job) and job.has_deadline { @wait_of(slot) == before.wait_of(slot) }
+    if entry is some(job) and not job.is_shift { @wait_of(slot) == before.wait_of(slot) }
   }
+}
+
+pub spec fn Schedule.is_later(self, slot: Int, turn: Int?) -> Bool {
+  turn is some(asked) and @by_slot.get(slot) is some(some(job)) and job.is_later(asked)
 }
 
 // Whether a slot has a job with no deadline.
 pub spec fn Schedule.is_shift(self, slot: Int) -> Bool {
-  @by_slot.get(slot) is some(some(job)) and not job.has_deadline
+  @by_slot.get(slot) is some(some(job)) and job.is_shift
 }
 
 // A job that has an earlier deadline ends before one that has a later deadline gets any work done.
@@ -130,7 +138,7 @@ pub fn Schedule.pending(self) -> [Job] { @jobs[..@size] }
 // Whether a job that has a deadline will still be unfinished after this much work.
 pub spec fn Schedule.is_urgent_after(self, work: Int) -> Bool {
   any slot, entry in @by_slot {
-    entry is some(job) and job.has_deadline and @wait_of(slot) > work
+    entry is some(job) and not job.is_shift and @wait_of(slot) > work
   }
 }
 
@@ -155,7 +163,7 @@ pub fn Schedule.most_urgent(self) -> Job? {
 // Adds a job, or replaces the work of the one that its slot already has. A job keeps the earlier
 // of its deadlines, or a block that grew on every tick could put its own move off forever.
 pub fn Schedule.put(edit self, job: Job) {
-  require job.work > 0, job.slot < @finish.size, not job.is_later_than(@turn)
+  require job.work > 0, job.slot < @finish.size, not job.is_later(@turn)
   spec earlier = if (old @by_slot)[job.slot] is some(was) and was.due() <= job.due() {
     was
   } else {
@@ -165,11 +173,11 @@ pub fn Schedule.put(edit self, job: Job) {
   claim @by_slot == (old @by_slot).with_item_at(job.slot, Job { ..earlier, work: job.work })
 
   // A new shift holds no other job up.
-  claim if (old @by_slot)[job.slot] is none and job.due() == @due_by(none) {
+  claim if (old @by_slot)[job.slot] is none and job.due() == @due_for(none) {
     @keeps_waits(old self, job.slot)
   }
 
-  claim if (old self).is_shift(job.slot) and job.due() == @due_by(none) {
+  claim if (old self).is_shift(job.slot) and job.due() == @due_for(none) {
     @keeps_urgent_waits(old self)
   }
 
@@ -181,30 +189,18 @@ pub fn Schedule.put(edit self, job: Job) {
   @insert(job)
 }
 
-// Gives a slot's job this deadline, if it has a later one. A job that has none stays as it is.
-pub fn Schedule.hurry(edit self, slot: u32, deadline: Int) {
+// Gives a slot's move an earlier deadline, or its shift an earlier turn. Any other `due` changes
+// nothing, so a shift stays a shift.
+pub fn Schedule.bring_forward(edit self, slot: u32, due: Due) {
   require slot < @finish.size
-  claim if (old @by_slot)[slot] is some(was) and was.has_deadline and deadline < was.deadline {
-    @by_slot == (old @by_slot).with_item_at(slot, Job { ..was, deadline })
+  claim if (old @by_slot)[slot] is some(was) and was.is_shift == due.is_shift and due < was.due() {
+    @by_slot == (old @by_slot).with_item_at(slot, Job.new(slot, due, was.work))
   } else {
     identical(self, old self)
   }
 
   job = @jobs[@position(slot) else return]
-  if job.has_deadline and deadline < job.deadline { @put(Job { ..job, deadline }) }
-}
-
-// Gives a slot's shift this turn, if it has a later one.
-pub fn Schedule.bring_forward(edit self, slot: u32, turn: Int) {
-  require slot < @finish.size
-  claim if (old @by_slot)[slot] is some(was) and was.is_later_than(turn) {
-    @by_slot == (old @by_slot).with_item_at(slot, Job { ..was, deadline: turn })
-  } else {
-    identical(self, old self)
-  }
-
-  job = @jobs[@position(slot) else return]
-  if job.is_later_than(turn) { @put(Job { ..job, deadline: turn }) }
+  if job.is_shift == due.is_shift and due < job.due() { @put(Job.new(slot, due, job.work)) }
 }
 
 // Drops a slot's job, if it has one.
@@ -260,10 +256,10 @@ pub fn Schedule.work_through(self, slot: u32) -> Int {
 // The work of all the jobs that aren't later than a turn.
 pub fn Schedule.work_until(self, turn: Int) -> Int {
   claim result >= 0 and every slot, entry in @by_slot {
-    if entry is some(job) and not job.is_later_than(turn) { @wait_of(slot) <= result }
+    if entry is some(job) and not job.is_later(turn) { @wait_of(slot) <= result }
   }
 
-  at = @pending().partition_point(job => job.is_later_than(turn))
+  at = @pending().partition_point(job => job.is_later(turn))
   if at == @size { 0 } else { @work_through(@jobs[at].slot) }
 }
 
@@ -282,7 +278,7 @@ fn Schedule.set_work(edit self, at: Int, work: Int) {
   proved require 0 <= at < @size and work > 0
   spec job = (old @jobs)[at]
   claim @by_slot == (old @by_slot).with_item_at(job.slot, Job { ..job, work })
-  claim job.has_deadline or @keeps_urgent_waits(old self)
+  claim not job.is_shift or @keeps_urgent_waits(old self)
 
   delay(edit @finish, @jobs[..at + 1], work - @jobs[at].work)
   @jobs[at].work = work
@@ -291,9 +287,9 @@ fn Schedule.set_work(edit self, at: Int, work: Int) {
 
 fn Schedule.insert(edit self, job: Job) {
   proved require job.work > 0 and job.slot < @finish.size and @by_slot[job.slot] is none
-  proved require not job.is_later_than(@turn)
+  proved require not job.is_later(@turn)
   claim @by_slot == (old @by_slot).with_item_at(job.slot, job)
-  claim if job.due() == @due_by(none) { @keeps_waits(old self, job.slot) }
+  claim if job.due() == @due_for(none) { @keeps_waits(old self, job.slot) }
 
   at = @jobs[..@size].partition_point(other => other.due() > job.due())
   start = if at == @size { @done } else { @finish[@jobs[at].slot] }
@@ -313,7 +309,7 @@ fn Schedule.insert(edit self, job: Job) {
 fn Schedule.remove_at(edit self, at: Int) {
   proved require 0 <= at < @size
   claim @by_slot == (old @by_slot).with_item_at((old @jobs)[at].slot, none)
-  claim (old @jobs)[at].has_deadline or @keeps_urgent_waits(old self)
+  claim not (old @jobs)[at].is_shift or @keeps_urgent_waits(old self)
 
   job = @jobs[at]
   @finish[job.slot] = no_job

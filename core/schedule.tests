@@ -12,7 +12,7 @@ fn Schedule.drain(edit self) -> List<u32> {
 
 fn with_deadlines(deadlines: [Int]) -> Schedule {
   var schedule = Schedule.new(deadlines.size)
-  for slot, deadline in deadlines { schedule.put(Job { slot: u32(slot), deadline, work: 10 }) }
+  for slot, deadline in deadlines { schedule.put(Job.new(u32(slot), Due.by(deadline), work: 10)) }
   schedule
 }
 
@@ -24,8 +24,8 @@ test "jobs come up by deadline, and ties in the order that they were added" (dea
 
 test "a job's deadline can be brought forward, but not put off" {
   var schedule = with_deadlines([5, 5, 7, 9])
-  schedule.put(Job { slot: 0, deadline: Int.max_value(), work: 1 })
-  schedule.put(Job { slot: 3, deadline: Int.min_value(), work: 2 })
+  schedule.put(Job.new(0, Due.by(Int.max_value()), work: 1))
+  schedule.put(Job.new(3, Due.by(Int.min_value()), work: 2))
   expect schedule.work_through(0) == 3
   expect schedule.drain() == [3, 0, 1, 2]
 }
@@ -33,28 +33,28 @@ test "a job's deadline can be brought forward, but not put off" {
 test "jobs with no deadline come last, in turn, until they're given one" {
   var schedule = Schedule.new(5)
   for slot in 0..3 {
-    schedule.put(schedule.new_job(u32(slot), deadline: none, work: 10))
+    schedule.put(Job.new(u32(slot), schedule.due_for(deadline: none), work: 10))
   }
 
-  schedule.put(schedule.new_job(3, deadline: Int.max_value(), work: 10))
-  schedule.put(schedule.new_job(4, deadline: 5, work: 10))
-  schedule.put(schedule.new_job(4, deadline: none, work: 10))
-  schedule.put(schedule.new_job(2, deadline: 7, work: 10))
+  schedule.put(Job.new(3, schedule.due_for(deadline: Int.max_value()), work: 10))
+  schedule.put(Job.new(4, schedule.due_for(deadline: 5), work: 10))
+  schedule.put(Job.new(4, schedule.due_for(deadline: none), work: 10))
+  schedule.put(Job.new(2, schedule.due_for(deadline: 7), work: 10))
   expect schedule.drain() == [4, 2, 3, 0, 1]
 }
 
 test "a shift that's brought forward goes behind those of its new turn, and ahead of later ones" {
   var schedule = Schedule.new(5)
-  schedule.put(schedule.new_job(0, deadline: none, work: 1))
+  schedule.put(Job.new(0, schedule.due_for(deadline: none), work: 1))
   turn = schedule.take_turn()
   for slot in 1..4 {
-    schedule.put(schedule.new_job(u32(slot), deadline: none, work: 10))
+    schedule.put(Job.new(u32(slot), schedule.due_for(deadline: none), work: 10))
   }
 
-  schedule.put(schedule.new_job(4, deadline: Int.max_value(), work: 100))
+  schedule.put(Job.new(4, schedule.due_for(deadline: Int.max_value()), work: 100))
   expect schedule.work_until(turn) == 101
 
-  for slot in [3, 0, 4] { schedule.bring_forward(u32(slot), turn) }
+  for slot in [3, 0, 4] { schedule.bring_forward(u32(slot), Due.in_turn(turn)) }
   expect schedule.work_until(turn) == 111
   expect schedule.drain() == [4, 0, 3, 1, 2]
 }
@@ -75,7 +75,7 @@ test "each forecast is the sum of the work up to its job, through any changes" (
     match rng.below(4) {
       0 => schedule.remove(slot)
       1 => if schedule.most_urgent() is some(job) { schedule.record_work(rng.between(1, job.work)) }
-      else => schedule.put(Job { slot, deadline: rng.below(5), work: rng.between(1, 4) })
+      else => schedule.put(Job.new(slot, Due.by(rng.below(5)), work: rng.between(1, 4)))
     }
 
     var expected = List.filled(12, 0), total = 0

@@ -39,7 +39,7 @@ fn Trial.note_shift(edit self, block: Block, before: LiveHeap) {
   if forecast(before, block) == 0 { @later.append(@waiting.map(waiter => (block, waiter))) }
 }
 
-fn Trial.may_give_way(self, block: Block) -> Bool {
+fn Trial.is_later(self, block: Block) -> Bool {
   not @stage.urgent.has(block) and @later.any(pair => pair.0 == block)
 }
 
@@ -132,7 +132,7 @@ fn Trial.drop_start(edit self, block: Block, count: Size) {
 
 fn Trial.tick(edit self, budget: Size) -> ignorable Int {
   before = copy @stage.heap
-  exact = @stage.moving().filter(block => not @may_give_way(block))
+  exact = @stage.moving().filter(block => not @is_later(block))
   used = @stage.tick(budget)
   for block in @stage.blocks() {
     if exact.has(block) or @waiting.is_empty() or budget == 0 {

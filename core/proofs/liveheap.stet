@@ -121,7 +121,7 @@ spec fn LiveHeap.is_reshaped(self, before: LiveHeap, slot: u32, size: Int, deadl
 
   was = before.slots[slot]
   job = before.schedule.by_slot[slot]
-  due = before.schedule.due_by(deadline)
+  due = before.schedule.due_for(deadline)
   @spares_others(before, slot)
     and @has_shape()
     and identical(@shifter, before.shifter)
@@ -155,13 +155,6 @@ spec fn LiveHeap.spares_the_finished(self, before: LiveHeap) -> Bool {
   }
 }
 
-// Whether a slot has a shift that began after the first waiting request was asked.
-spec fn LiveHeap.is_later(self, slot: Int) -> Bool {
-  @shifter.turn() is some(turn)
-    and @schedule.by_slot.get(slot) is some(some(job))
-    and job.is_later_than(turn)
-}
-
 // Whether the moves have only been carried on, so that no block has become settled.
 spec fn LiveHeap.has_only_worked(self, before: LiveHeap) -> Bool {
   @ticks == before.ticks
@@ -170,8 +163,7 @@ spec fn LiveHeap.has_only_worked(self, before: LiveHeap) -> Bool {
     and every slot in 0..@slots.size {
       (is_settled(before.slots[slot], @ticks) or not is_settled(@slots[slot], @ticks))
         and if @schedule.by_slot.get(slot) is some(some(job)) {
-          before.schedule.by_slot.get(slot) is some(some(was))
-            and job.has_deadline == was.has_deadline
+          before.schedule.by_slot.get(slot) is some(some(was)) and job.is_shift == was.is_shift
         }
     }
 }
