@@ -2,6 +2,7 @@
 
 pub module
 
+part core/heap/state, core/heap/placing, core/heap/copying, core/heap/serving
 part core/proofs/liveheap, core/proofs/spare
 
 import ./core/directory { Resident }
@@ -49,77 +50,6 @@ pub Refusal is Shown {
     }
   }
 }
-
-// The generation goes up when a slot is taken and again when it's freed, so no handle matches a
-// vacant slot.
-//
-// A block's home is as long as its ready room, and only the first `size` bytes of it are in use. A
-// move doesn't know that, and takes them all along.
-type Slot {
-  generation: Int = 0,
-  home: Span = nowhere,
-  size: Size = 0,
-  room: Size = 0,
-  is_moving: Bool = false,
-  last_worked_on: Int = 0,  // The number of the tick.
-  next_vacant: u32,
-}
-
-fn Slot.ready(self) -> Int { @home.size() }
-
-// What a block takes from the spare bytes.
-fn Slot.share(self) -> Int { max(@size, @room) }
-
-const slots_warmed_by_a_tick = 64
-
-pub type LiveHeap {
-  memory: Memory,
-  holes: Holes,
-  slots: List<Slot>,
-  first_vacant: u32,  // This is slots.size if there's no vacant slot.
-  moves: Moves,
-  schedule: Schedule,
-  shifter: Shifter,
-  spare: Size,
-  ticks: Int = 0,
-  next_to_warm: Size = 0,
-  vacant: ProofOnly<List<u32>>,  // The vacant slots, with `first_vacant` last.
-}
-  claim @has_shape()
-
-  // A moving block is in the schedule, with just the work that its move has left. No other is.
-  claim every slot in 0..@slots.size { @is_scheduled(slot) }
-
-  // Each byte of memory is either recorded as free, or is held by exactly one block.
-  claim is_shared_out(@spreads(), @holes)
-
-  claim @has_vacancies()
-
-  // No byte is promised twice.
-  claim @spare == @memory.bytes.size - shares(@slots)
-
-  // No call brings a freed block's handle back into use.
-  claim every pub method except [view] {
-    every block: Block {
-      if (old self).has_freed(block) { @has_freed(block) }
-    }
-  }
-
-  claim every pub method except [view] {
-    if (old self).is_trim() { @is_trim() }
-  }
-  claim every pub method except [view, set_room] {
-    if (old self).has_no_promises() { @has_no_promises() }
-  }
-
-// The system hands out zeros lazily, so a tick that first touched a page would stall for as long as
-// milliseconds. Filling the memory with anything else takes those page faults up front. Samples
-// that are made of this byte are all but silent, as floats or as signed integers.
-const unwritten: u8 = 1
-
-// Each hole but the last ends where a block's span starts. The rest is for the holes that come
-// and go while one block gives up its spans and takes others.
-fn max_holes(max_blocks: Int) -> Int { (max_blocks + 2) * max_spans + 1 }
 
 // Makes a heap with `capacity` bytes for its blocks. This is the only call that allocates.
 pub fn LiveHeap.new(capacity: Size, max_blocks: BlockCount = 1024) -> LiveHeap {
@@ -193,25 +123,6 @@ pub fn LiveHeap.allocate(edit self, size: Size) -> Block fails Refusal {
   proof one_block_trades((old self).spreads(), old @holes, @spreads(), @holes, slot)
   proof others_keep_their_bytes(old self, self, slot)
   Block { slot, generation: entry.generation }
-}
-
-inline fn reserve_outside(edit holes: Holes, size: Int, fence: Span) -> Span? {
-  require size > 0
-  proved require holes.records_left() > 0
-  claim holes.has_spent(old holes, 1)
-  claim if result is some(home) {
-    home.end - home.start == size
-      and is_clear(home.start, size, fence)
-      and (old holes).has_all(home)
-      and holes.is_without(old holes, home)
-  } else {
-    identical(holes, old holes) and not holes.has_space_outside(size, fence)
-  }
-
-  if fence.size() == 0 { return holes.reserve_first_fit(size) }
-  home = Span.at((try holes.fit_outside(size, fence)).start, size)
-  holes.reserve(home)
-  home
 }
 
 // Gives a block's memory and its room back, and drops its move if it has one.
@@ -616,539 +527,6 @@ pub fn LiveHeap.ticks_left(self, block: Block, budget: Size) -> Int fails Refusa
 
   slot = @slot_of(block)
   if @slots[slot].is_moving { @schedule.work_through(slot).ceil_div(budget) } else { 0 }
-}
-
-// Works on the moves that have begun, and returns how much of the budget that took.
-fn LiveHeap.carry_on(edit self, budget: Size) -> Int {
-  claim 0 <= result <= budget
-  claim result == budget or @schedule.size == 0
-  claim is_served_in_order(old self, self) and @keeps_all(old self) and @has_only_worked(old self)
-  claim @memory.copied() - (old @memory).copied() <= result
-  claim every slot in 0..@slots.size {
-    @schedule.wait_of(slot) == max((old @schedule).wait_of(slot) - budget, 0)
-  }
-
-  var used = 0
-  while used < budget {
-    // The jobs are worked on in order, and nothing else changes.
-    invariant @slots.size == old @slots.size and is_served_in_order(old self, self)
-    invariant @keeps_all(old self) and @has_only_worked(old self)
-
-    // Each byte of budget pays for one byte's copying, and brings every job one byte nearer its
-    // end.
-    invariant @memory.copied() - (old @memory).copied() <= used and every slot in 0..@slots.size {
-      @schedule.wait_of(slot) == max((old @schedule).wait_of(slot) - used, 0)
-    }
-
-    job = @schedule.most_urgent() else break
-    allowance = min(job.work, budget - used)
-    @work_on(job, allowance)
-    used += allowance
-  }
-
-  used
-}
-
-// Shifts blocks with what's left of a tick's budget, once the moves that began before the first
-// request was asked are over. Returns how much has been used in all.
-fn LiveHeap.serve_requests(edit self, budget: Size, used_before: Int) -> Int {
-  proved require 0 <= used_before <= budget
-  claim used_before <= result <= budget and (result == budget or @schedule.size == 0)
-  claim @memory.copied() - (old @memory).copied() <= result - used_before
-  claim @keeps_all(old self) and @spares_the_finished(old self)
-
-  var used = used_before
-  while used < budget and @shifter.turn() is some(turn) {
-    invariant used_before <= used <= budget
-    invariant @memory.copied() - (old @memory).copied() <= used - used_before
-    invariant @keeps_all(old self) and @spares_the_finished(old self)
-
-    if @schedule.most_urgent() is some(job) {
-      allowance = min(job.work, budget - used)
-      if not job.is_later(turn) or @lets_go_first(job, allowance) {
-        used += @carry_on(allowance)
-        continue
-      }
-    }
-
-    if not @shifter.take_action(has_copied: used > 0, later_shifts: @schedule.size) { break }
-    used += @make_room(budget - used) else break
-  }
-
-  used + @carry_on(budget - used)
-}
-
-fn LiveHeap.lets_go_first(edit self, job: Job, allowance: Int) -> Bool {
-  claim identical(self, LiveHeap { ..old self, shifter: @shifter })
-
-  waiter = @waiter(@shifter.first() else panic("a request is waiting"))
-  @shifter.lets_go_first(@holes, waiter, job.work, allowance, span => {
-    stray_in(span, @schedule.pending(), @slots, @moves)
-  })
-}
-
-// Slots are first used in order, so those after one that has never been used haven't been either.
-fn home_if_used(entry: Slot) -> Span? {
-  if entry.generation > 0 { entry.home } else { none }
-}
-
-// Takes one action for the first waiting request. Returns how much of the budget that took, or none
-// if there's no action to take in this tick.
-fn LiveHeap.make_room(edit self, budget: Size) -> Int? {
-  claim 0 <= (result else 0) <= budget
-  claim @memory.copied() - (old @memory).copied() <= (result else 0)
-  claim @keeps_all(old self) and @spares_the_finished(old self)
-
-  slot = try @shifter.first()
-  entry = @slots[slot]
-  if entry.room <= entry.ready() { panic("only a block that lacks room is waiting") }
-  if not is_settled(entry, @ticks) {
-    if not entry.is_moving and not @shifter.is_jostled { return none }
-  } else if @reshape_at_rest(slot, entry.room, deadline: none) {
-    @tell_shifter(slot)
-    @bring_forward(slot)
-    return 0
-  }
-
-  action = try @shifter.next_action(
-    @holes,
-    @waiter(slot),
-    other => is_settled(@slots[other], @ticks),
-    span => stray_in(span, @schedule.pending(), @slots, @moves),
-  )
-  match action {
-    :shift(other, home) => @shift(other, home)
-    :grow(home) => @shift(slot, home)
-    :wait_for(other) => return @finish_early(other, budget)
-    :start_over => {}
-  }
-
-  0
-}
-
-// Puts a shift ahead of any that began after the first waiting request was asked. No request will
-// then overtake it.
-fn LiveHeap.bring_forward(edit self, slot: u32) {
-  require slot < @slots.size
-  claim @spares_others(old self, slot) and @keeps_all(old self) and @slots == old @slots
-
-  if @shifter.turn() is some(turn) { @schedule.bring_forward(slot, Due.in_turn(turn)) }
-}
-
-// Works on a later shift that holds the request up, ahead of the others. Returns how much of the
-// budget that took, or none if the block's move is over already.
-fn LiveHeap.finish_early(edit self, slot: u32, budget: Size) -> Int? {
-  require slot < @slots.size
-  claim 0 <= (result else 0) <= budget
-  claim @memory.copied() - (old @memory).copied() <= (result else 0)
-  claim @keeps_all(old self) and @spares_the_finished(old self)
-
-  if not @slots[slot].is_moving { return none }
-  @bring_forward(slot)
-  used = @carry_on(min(@schedule.work_through(slot), budget))
-
-  // No exact forecast has been given for it, so it can be shifted in this very tick.
-  @slots[slot].last_worked_on = 0
-  used
-}
-
-// Some memory in a span that a moving block holds outside its home, if there is any.
-fn stray_in(span: Span, jobs: [Job], slots: [Slot], moves: Moves) -> Resident? {
-  for job in reverse jobs {
-    stray = moves.stray_in(job.slot, slots[job.slot].home, span) else continue
-    return Resident { slot: job.slot, home: stray }
-  }
-
-  none
-}
-
-fn LiveHeap.waiter(self, slot: u32) -> Waiter {
-  entry = @slots[slot]
-  Waiter.new(entry.home, entry.size, entry.room, @holes.capacity)
-}
-
-// Carries out an action that the shifter has proposed. Nothing is proved of that, so it's checked
-// here.
-fn LiveHeap.shift(edit self, slot: u32, home: Span) {
-  require slot < @slots.size, is_settled(@slots[slot], @ticks)
-  require 0 < home.size(), @slots[slot].ready() <= home.size() <= @slots[slot].share()
-  claim identical(@memory, old @memory) and @keeps_all(old self)
-  claim @spares_the_finished(old self)
-
-  if home.size() > @slots[slot].ready() { @drop_unused_room(slot) }
-  @start_move(slot, home, deadline: none)
-  @tell_shifter(slot)
-  @bring_forward(slot)
-}
-
-// A block whose move has ended in this tick has to be contiguous when it returns, as was forecast.
-fn is_settled(entry: Slot, tick: Int) -> Bool {
-  not entry.is_moving and entry.last_worked_on != tick
-}
-
-inline fn LiveHeap.tell_shifter(edit self, slot: u32) {
-  @shifter.note(slot, @slots[slot].home, @slots[slot].room)
-}
-
-// Does some or all of the most urgent job.
-fn LiveHeap.work_on(edit self, job: Job, allowance: Int) {
-  proved require @schedule.most_urgent() == job and 0 < allowance <= job.work
-  claim @memory.copied() - (old @memory).copied() <= allowance
-  claim @keeps_all(old self) and @ticks == old @ticks and identical(@shifter, old @shifter)
-  claim @slots == (old @slots).with_item_at(job.slot, Slot {
-    ..(old @slots)[job.slot],
-    is_moving: allowance < job.work,
-    last_worked_on: @ticks,
-  })
-
-  claim @moves.differs_only_in(old @moves, job.slot)
-  claim @schedule.has_worked(old @schedule, allowance)
-
-  proof what_a_block_holds(self, job.slot)
-  @moves.advance(job.slot, @slots[job.slot].home, edit @memory, allowance, edit @holes)
-  @schedule.record_work(allowance)
-  @slots[job.slot].is_moving = allowance < job.work
-  @slots[job.slot].last_worked_on = @ticks
-  proof at_rest_when_done(@moves.contents(job.slot), @slots[job.slot].home)
-  proof one_block_trades((old self).spreads(), old @holes, @spreads(), @holes, job.slot)
-  proof others_keep_their_bytes(old self, self, job.slot)
-}
-
-// The audio that streams through the cache pushes the slots out of it, and then a call on a block
-// has to wait for memory before it can even begin. So each tick touches the next few, in turn.
-fn LiveHeap.warm_slots(edit self) {
-  end = min(@next_to_warm + slots_warmed_by_a_tick, @slots.size)
-  for slot in @next_to_warm..end { @slots.prefetch(slot) }
-  @next_to_warm = if end == @slots.size { 0 } else { end }
-}
-
-fn LiveHeap.set_share(edit self, slot: u32, size: Size, room: Size) {
-  proved require @is_live(slot) and size <= @slots[slot].ready()
-  proved require max(size, room) - @slots[slot].share() <= @spare
-  claim identical(self, LiveHeap { ..old self, slots: @slots, spare: @spare })
-  claim @slots == (old @slots).with_item_at(slot, Slot { ..(old @slots)[slot], size, room })
-  claim @spares_others(old self, slot)
-    and identical(@contents_of(slot), (old self).contents_of(slot))
-  spec kept = min(size, (old @slots)[slot].size)
-  claim @bytes_in(slot).size == size
-    and @bytes_in(slot)[..kept] == (old self).bytes_in(slot)[..kept]
-
-  @spare -= max(size, room) - @slots[slot].share()
-  @slots[slot].size = size
-  @slots[slot].room = room
-}
-
-// Gives a block a home of this size, which is no less than the block's.
-fn LiveHeap.reshape(edit self, slot: u32, size: Size, deadline: Int?) fails Refusal {
-  proved require @is_live(slot) and size >= @slots[slot].size
-  spec was = (old @slots)[slot]
-  claim if succeeds {
-    @is_reshaped(old self, slot, size, deadline)
-  } else {
-    identical(self, old self)
-  }
-
-  claim if fails {
-    size > was.ready() and (fails :no_room or fails :too_scattered and was.is_moving)
-  }
-
-  claim if fails :no_room { not (old self).fits(slot, size) }
-  claim if not was.is_moving and (old self).is_open_after(slot, size) {
-    succeeds and @has_stayed(old self, slot)
-  }
-
-  claim if (old self).spread_of(slot).stands_at(size) is some(start)
-      and (old self).fits_at(slot, start, size) {
-    succeeds and identical(@spread_of(slot), Spread.at_home(Span.at(start, size)))
-  }
-
-  proof what_a_block_holds(self, slot)
-  if @slots[slot].is_moving {
-    current = @move_of(slot)
-    @retarget(slot, current, @choose_move(current, size, @shifter.fence_for(slot)), deadline)
-  } else if not @reshape_at_rest(slot, size, deadline) {
-    fail :no_room
-  }
-}
-
-// The same for a contiguous block. Returns false, and changes nothing, if there's no space.
-fn LiveHeap.reshape_at_rest(edit self, slot: u32, size: Size, deadline: Int?) -> Bool {
-  proved require @is_live(slot) and not @slots[slot].is_moving and size >= @slots[slot].size
-  claim if result {
-    @is_reshaped(old self, slot, size, deadline)
-  } else {
-    identical(self, old self)
-  }
-
-  claim result or not (old self).fits(slot, size)
-  claim if (old self).is_open_after(slot, size) { result and @has_stayed(old self, slot) }
-
-  proof free_means_unused(self)
-  fence = @shifter.fence_for(slot)
-  stood = @slots[slot].home
-  growth = Span { start: stood.end, end: stood.start + size }
-  if not growth.meets(fence) and @resize_in_place(slot, size) { return true }
-  if separate_place(@holes, size, fence) is some(home) {
-    @drop_unused_room(slot)
-    @start_direct_move(slot, home, deadline)
-    return true
-  }
-
-  if space_around(@holes, stood) < size { return false }
-  home = sliding_place(@holes, Layout.contiguous(stood), size, fence) else return false
-  @drop_unused_room(slot)
-  @start_move(slot, home, deadline)
-  true
-}
-
-// A block that's about to be sent to a larger home needn't copy the bytes beyond its size.
-fn LiveHeap.drop_unused_room(edit self, slot: u32) {
-  proved require @is_live(slot) and not @slots[slot].is_moving
-  claim @is_reshaped(old self, slot, @slots[slot].size, deadline: none)
-    and @has_stayed(old self, slot)
-  claim every address: Int { @holes.has(address) or not (old @holes).has(address) }
-
-  size = @slots[slot].size
-  if size < @slots[slot].ready() { _ = @resize_in_place(slot, size) }
-}
-
-// Sends a contiguous block to a home that may overlap it.
-fn LiveHeap.start_move(edit self, slot: u32, home: Span, deadline: Int?) {
-  proved require @is_live(slot) and home.end - home.start >= @slots[slot].size
-  claim @is_reshaped(old self, slot, home.end - home.start, deadline)
-
-  current = @move_of(slot)
-  if not has_space(@holes, current.layout, home) {
-    panic("a block is only sent where it has space")
-  }
-
-  move = current.retargeted(home) else panic("a block's first move has only a few pieces")
-  @retarget(slot, current, move, deadline)
-}
-
-fn LiveHeap.choose_move(self, current: Move, size: Size, fence: Span) -> Move fails Refusal {
-  proved require current.is_valid() and current.layout.spread.is_reserved_in(@holes)
-  claim if fails :no_room {
-    size > 0 and not fits_anywhere(current.layout.spread, @holes, size, fence)
-  }
-
-  claim if fails { fails :no_room or fails :too_scattered }
-  claim if size <= current.layout.spread.size() { succeeds }
-  claim if succeeds {
-    home = result.layout.home
-    result.is_valid()
-      and result.continues(current)
-      and home.end - home.start == size
-      and current.layout.spread.has_space(@holes, home.start, home.end)
-  }
-
-  claim if current.layout.spread.stands_at(size) is some(start)
-      and current.layout.spread.has_space(@holes, start, start + size)
-      and is_clear(start, size, fence) {
-    succeeds and identical(result.layout.spread, Spread.at_home(Span.at(start, size)))
-  }
-
-  layout = current.layout
-  if standing_place(@holes, layout, size, fence) is some(home) { return current.called_off(home) }
-
-  // A block that's moving carries on or turns back, if there's space, whichever is less work.
-  onward = Span.at(layout.home.start, size)
-  back = Span.at(current.origin, size)
-  growth = Span { start: layout.home.end, end: onward.end }
-  can_go_on = not growth.meets(fence) and has_space(@holes, layout, onward)
-  can_turn_back = back != onward and not back.meets(fence) and has_space(@holes, layout, back)
-  move = match (can_go_on, can_turn_back) {
-    (true, true) => lesser(current.retargeted(onward), current.retargeted(back))
-    (true, false) => current.retargeted(onward)
-    (false, true) => current.retargeted(back)
-    (false, false) => {
-      // A hole that's separate from the block is better than a slide, which has to swap bytes.
-      home = separate_place(@holes, size, fence)
-        else sliding_place(@holes, layout, size, fence)
-        else fail :no_room
-      current.retargeted(home)
-    }
-  }
-
-  move else fail :too_scattered
-}
-
-// Replaces the move that a block is on, which is one with no work if the block is contiguous.
-fn LiveHeap.retarget(edit self, slot: u32, current: Move, move: Move, deadline: Int?) {
-  proved require @is_live(slot)
-    and current.is_valid()
-    and identical(current.contents(), @contents_of(slot))
-  proved require move.is_valid() and move.continues(current)
-  proved require move.layout.spread.size() >= @slots[slot].size
-  proved require current.layout.spread.has_space(
-    @holes, move.layout.home.start, move.layout.home.end,
-  )
-  claim @is_reshaped(old self, slot, move.layout.spread.size(), deadline)
-  claim identical(@spread_of(slot), move.layout.spread)
-
-  proof what_a_block_holds(self, slot)
-  trade_memory(edit @holes, current.layout, move.layout)
-  @moves.put(slot, move)
-  job = Job.new(slot, @schedule.due_for(deadline), move.work)
-  send(edit @slots[slot], move.layout.home, edit @schedule, job)
-  proof at_rest_when_done(move.contents(), move.layout.home)
-  proof one_block_trades((old self).spreads(), old @holes, @spreads(), @holes, slot)
-  proof others_keep_their_bytes(old self, self, slot)
-}
-
-// Gives up the memory that a block held, and takes what it holds now.
-fn trade_memory(edit holes: Holes, before: Layout, after: Layout) {
-  proved require before.is_valid() and before.spread.is_reserved_in(holes)
-  proved require after.is_valid() and after.spread.continues(before.spread)
-  proved require before.spread.has_space(holes, after.home.start, after.home.end)
-  proved require holes.records_left() >= 2 * max_spans
-  claim after.spread.has_traded(before.spread, holes, old holes)
-
-  // If its home has only grown, and into free memory, then it still holds all the rest.
-  growth = Span { start: before.home.end, end: after.home.end }
-  has_grown = after.home.start == before.home.start and growth.size() >= 0
-  if has_grown and holes.reserve_if_free(growth) { return }
-
-  before.release_from(edit holes)
-  after.reserve_in(edit holes)
-}
-
-fn lesser(first: Move?, second: Move?) -> Move? {
-  if first is some(a) and second is some(b) and b.work < a.work {
-    second
-  } else {
-    first else second
-  }
-}
-
-// Sends a contiguous block to a larger home that's all free.
-fn LiveHeap.start_direct_move(edit self, slot: u32, home: Span, deadline: Int?) {
-  proved require @is_live(slot) and not @slots[slot].is_moving and @holes.has_all(home)
-  proved require home.end - home.start > @slots[slot].home.end - @slots[slot].home.start
-  claim @is_reshaped(old self, slot, home.end - home.start, deadline)
-
-  proof what_a_block_holds(self, slot)
-  from = @slots[slot].home
-  prove from.start == from.end
-    or not from.has(max(from.start, home.start))
-    or not home.has(max(from.start, home.start))
-  @holes.reserve(home)
-  @moves.begin_direct(slot, from, home)
-  job = Job.new(slot, @schedule.due_for(deadline), from.size())
-  send(edit @slots[slot], home, edit @schedule, job)
-  proof at_rest_when_done(@moves.contents(slot), home)
-  prove @is_scheduled(slot)  // Without this step, the proof takes a long search.
-  proof one_block_trades((old self).spreads(), old @holes, @spreads(), @holes, slot)
-  proof others_keep_their_bytes(old self, self, slot)
-}
-
-// The move has to be stored, and its memory reserved. A move with no work is over at once.
-fn send(edit entry: Slot, home: Span, edit schedule: Schedule, job: Job) {
-  entry.home = home
-  entry.is_moving = job.work > 0
-  if entry.is_moving { schedule.put(job) } else { schedule.remove(job.slot) }
-}
-
-fn LiveHeap.move_of(self, slot: u32) -> Move {
-  require slot < @slots.size
-  claim result.is_valid() and identical(result.contents(), @contents_of(slot))
-  claim result.layout.home == @slots[slot].home
-
-  entry = @slots[slot]
-  if entry.is_moving { @moves.get(slot, entry.home) } else { Move.at_rest(entry.home) }
-}
-
-// Returns false, and changes nothing, if the block would run into memory that isn't free.
-fn LiveHeap.resize_in_place(edit self, slot: u32, size: Size) -> Bool {
-  proved require @is_live(slot) and not @slots[slot].is_moving and size >= @slots[slot].size
-  spec before = (old @slots)[slot].home
-  claim result == every address in before.end..before.start + size { (old self).is_unused(address) }
-  claim if result {
-    @is_reshaped(old self, slot, size, deadline: none) and @has_stayed(old self, slot)
-  } else {
-    identical(self, old self)
-  }
-
-  claim if before.start + size <= before.end {
-    every address: Int { @holes.has(address) or not (old @holes).has(address) }
-  }
-
-  claim every address in before.start + size..before.end { @is_unused(address) }
-
-  proof what_a_block_holds(self, slot)
-  proof free_means_unused(self)
-  home = @slots[slot].home
-  end = home.start + size
-  if end <= home.end {
-    @holes.release(Span { start: end, end: home.end })
-  } else if not @holes.reserve_if_free(Span { start: home.end, end }) {
-    return false
-  }
-
-  @slots[slot].home.end = end
-
-  // The block holds just its home, before and after, and that's inside the memory.
-  prove every address: Int {
-    (old self).spread_of(slot).holds(address) == home.has(address)
-      and @spread_of(slot).holds(address) == (home.start <= address < end)
-  }
-
-  // Its first and last bytes show that.
-  prove end <= home.end or (old @holes).has(home.end) and (old @holes).has(end - 1)
-  proof one_block_trades((old self).spreads(), old @holes, @spreads(), @holes, slot)
-  proof others_keep_their_bytes(old self, self, slot)  // Only this slot has changed.
-  proof free_means_unused(self)
-  true
-}
-
-// Takes its first bytes off a contiguous block and its home, and gives that memory back.
-fn LiveHeap.cut_start(edit self, slot: u32, count: Size) {
-  spec was = (old @slots)[slot]
-  proved require @is_live(slot) and not @slots[slot].is_moving and count <= @slots[slot].size
-  claim @has_dropped(old self, slot, count) and identical(@schedule, old @schedule)
-  claim identical(@shifter, old @shifter) and not @slots[slot].is_moving
-  claim @slots[slot].home == Span { ..was.home, start: was.home.start + count }
-  claim every address in was.home.start..was.home.start + count { @is_unused(address) }
-
-  entry = @slots[slot]
-  @set_share(slot, entry.size - count, entry.room)
-  proof what_a_block_holds(self, slot)
-  @holes.release(Span.at(entry.home.start, count))
-  @slots[slot].home.start += count
-  proof one_block_trades((old self).spreads(), old @holes, @spreads(), @holes, slot)
-  proof others_keep_their_bytes(old self, self, slot)  // Only this slot has changed.
-  proof free_means_unused(self)
-}
-
-// The same, but it also sends the block to a home of at least `ready` bytes. The end of its old
-// home will do, unless the first waiting request has a use for the shift.
-fn LiveHeap.cut_and_shift(edit self, slot: u32, count: Size, ready: Size) {
-  proved require @is_live(slot) and not @slots[slot].is_moving and count <= @slots[slot].size
-  proved require ready >= @slots[slot].size - count
-  claim @has_dropped(old self, slot, count) and @schedule.keeps_waits(old @schedule, slot)
-  claim ready <= @slots[slot].ready() <= @slots[slot].room
-
-  var home = Span.at(@slots[slot].home.end - ready, ready)
-  if @shifter.first() is some(first) {
-    home = @shifter.redirect(@holes, @waiter(first), home) else home
-  }
-
-  if not ready <= home.size() <= @slots[slot].room {
-    panic("a shift keeps within the block's room")
-  }
-
-  @cut_start(slot, count)
-  @drop_unused_room(slot)
-  @start_move(slot, home, deadline: none)
-}
-
-fn LiveHeap.slot_of(self, block: Block) -> u32 fails Refusal {
-  if not @has(block) { fail :unknown_block }
-  block.slot
-}
-
-fn LiveHeap.has(self, block: Block) -> Bool {
-  @slots.get(block.slot)?.generation == block.generation
 }
 
 // Whether a block has been allocated, and not yet freed.
