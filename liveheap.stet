@@ -1,9 +1,12 @@
 // A heap that moves a growing block a few bytes at a time, while it stays readable and writable.
+//
+// This file has the public calls and their claims. core/heap/terms.stet defines the terms that the
+// claims use, and the other files there do the work.
 
 pub module
 
 part core/heap/state, core/heap/placing, core/heap/copying, core/heap/serving
-part core/proofs/liveheap, core/proofs/spare
+part core/heap/terms, core/proofs/liveheap, core/proofs/spare
 
 import ./core/directory { Resident }
 import ./core/holes { Holes, Span, count_by_ends, is_clear, nowhere }
@@ -527,105 +530,4 @@ pub fn LiveHeap.ticks_left(self, block: Block, budget: Size) -> Int fails Refusa
 
   slot = @slot_of(block)
   if @slots[slot].is_moving { @schedule.work_through(slot).ceil_div(budget) } else { 0 }
-}
-
-// Whether a block has been allocated, and not yet freed.
-pub spec fn LiveHeap.holds(self, block: Block) -> Bool { @has(block) }
-
-// Whether a block has been allocated, and then freed.
-pub spec fn LiveHeap.has_freed(self, block: Block) -> Bool {
-  @slots.get(block.slot) is some(entry) and entry.generation > block.generation
-}
-
-// How much budget the ticks have to use before a block is contiguous.
-pub spec fn LiveHeap.wait_of(self, block: Block) -> Int { @schedule.wait_of(block.slot) }
-
-// Whether a block is on a shift that began after the first waiting request was asked.
-pub spec fn LiveHeap.is_later(self, block: Block) -> Bool {
-  @schedule.is_later(block.slot, @shifter.turn())
-}
-
-pub spec fn LiveHeap.ready_of(self, block: Block) -> Int {
-  if @has(block) { @slots[block.slot].ready() } else { 0 }
-}
-
-pub spec fn LiveHeap.room_of(self, block: Block) -> Int {
-  if @has(block) { @slots[block.slot].room } else { 0 }
-}
-
-// A block's bytes, wherever they are. The claims on `read` and `write` tie this to what a user
-// sees.
-pub spec fn LiveHeap.bytes_of(self, block: Block) -> List<u8> {
-  if @has(block) { @bytes_in(block.slot) } else { [] }
-}
-
-pub spec fn LiveHeap.has_range(self, block: Block, offset: Int, size: Int) -> Bool {
-  @has(block) and 0 <= offset <= @bytes_of(block).size - size
-}
-
-// Whether a block is still there, with the same bytes and the same room, and no less of it ready.
-pub spec fn LiveHeap.keeps(self, before: LiveHeap, block: Block) -> Bool {
-  @has(block)
-    and @bytes_of(block) == before.bytes_of(block)
-    and @slots[block.slot].room == before.slots.get(block.slot)?.room
-    and @ready_of(block) >= before.ready_of(block)
-}
-
-pub spec fn LiveHeap.keeps_others(self, before: LiveHeap, block: Block) -> Bool {
-  every other: Block {
-    if other != block and before.has(other) { @keeps(before, other) }
-  }
-}
-
-// Whether the other blocks' moves have the deadlines and the work that they had.
-spec fn LiveHeap.keeps_other_jobs(self, before: LiveHeap, block: Block) -> Bool {
-  every slot, job in before.schedule.by_slot {
-    slot == block.slot or @schedule.by_slot.get(slot) == some(job)
-  }
-}
-
-spec fn LiveHeap.due_of(self, block: Block) -> Due? {
-  if @schedule.by_slot.get(block.slot) is some(some(job)) { job.due() } else { none }
-}
-
-spec fn LiveHeap.is_full(self) -> Bool {
-  every slot in 0..@slots.size { @is_live(slot) }
-}
-
-// Whether this many bytes in a row are unused, or else held by the block `own`, and haven't been
-// cleared for another block.
-spec fn LiveHeap.has_space(self, size: Int, own: Block?) -> Bool {
-  any start in 0..@memory.bytes.size { @has_space_at(start, size, own) }
-}
-
-spec fn LiveHeap.has_space_at(self, start: Int, size: Int, own: Block?) -> Bool {
-  is_clear(start, size, @fence_for(own)) and every address in start..start + size {
-    @is_unused(address) or own is some(block) and @spread_of(block.slot).holds(address)
-  }
-}
-
-// It's empty unless another block's request is waiting.
-spec fn LiveHeap.fence_for(self, own: Block?) -> Span {
-  if own is some(block) { @shifter.fence_for(block.slot) } else { @shifter.fence() }
-}
-
-// Whether an address is inside the memory, and no block holds it.
-spec fn LiveHeap.is_unused(self, address: Int) -> Bool {
-  0 <= address < @memory.bytes.size and not @is_held(address)
-}
-
-// Only the most urgent jobs have ended, and a slot or its move has only changed if it's one of
-// those or the next in line. So no move has got anywhere while one with an earlier deadline still
-// waits.
-spec fn is_served_in_order(before: LiveHeap, after: LiveHeap) -> Bool {
-  jobs = before.schedule.pending()
-  waiting = after.schedule.pending()
-  waiting.size <= jobs.size
-    and (every at, job in waiting { job.slot == jobs[at].slot and job.due() == jobs[at].due() })
-    and every slot in 0..before.slots.size {
-      after.slots.get(slot) == before.slots[slot] and after.moves.is_unchanged(before.moves, slot)
-        or any job in jobs {
-          job.slot == slot and every other in waiting { job.due() <= other.due() }
-        }
-    }
 }
