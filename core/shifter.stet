@@ -7,43 +7,54 @@
 // asked. There may always be some, so the request can't wait for a time when no block is moving.
 
 import ./directory { Directory, Resident }
-import ./eviction { Refuges }
 import ./holes { Holes, Span, nowhere }
-import ./placement { stretch_around }
-import ./plan { Goal, Plan, Planner, Waiter, from_stray, or_eviction }
+import ./plan { Plan, Planner, Waiter, from_stray, or_eviction }
 import ./queue { Queue }
+import ./sweep { Sweep }
 
 pub type Action =
-  // Shifts another block to a home of the same size.
+  // Shifts a block. That's to a home of the same size, or for the waiter, to a larger one.
   | shift(u32, Span)
-  // Gives the waiter a larger home, which has a part of what it lacks.
-  | grow(Span)
   // Nothing yet, since this block is moving, or its move has only just ended.
   | wait_for(u32)
   // Nothing yet, since the plan has come to nothing and the next action will make another.
   | start_over
 
-type Sweep {
-  gap: Span,  // Where the free bytes will be once the latest shift is over.
-  goal: Goal,
-  refuges: Refuges?,
-  is_rising: Bool,
-  shortfall: Int,             // The waiter's, when this was planned.
-  held_up_at: Span? = none,   // The next byte, if its block couldn't be shifted yet.
-  had_arrived: Bool = false,  // As of the latest action, even if the room has changed since.
+// How the next plan is chosen. One from below evicts nobody, and leaves alone the blocks above.
+type NextPlan = cheapest | from_below
+
+// How far the first request has got. Each request starts with a new one.
+type Progress {
+  sweep: Sweep? = none,
+  next_plan: NextPlan = :cheapest,
+  has_started_over: Bool = false,
+  patience: Int? = none,     // How much more budget later shifts may have. The first plan sets it.
+  is_jostled: Bool = false,  // Whether a drop has begun a shift.
 }
 
-// The fence has the byte that holds the sweep up too. Otherwise a new block could take that place
-// before every tick, and hold it up for ever.
-fn Sweep.fence(self) -> Span { @gap.hull(@held_up_at else @gap) }
+fn Progress.end_sweep(edit self, next_plan: NextPlan) { (@sweep, @next_plan) = (none, next_plan) }
 
-fn Sweep.touches(self, home: Span) -> Bool { @gap.end == home.start or @gap.start == home.end }
-
-fn Sweep.has_arrived(self, waiter: Waiter) -> Bool {
-  @touches(waiter.home) or @gap.size() >= waiter.room
+// Ends the sweep, and returns the home that it has made for the waiter.
+fn Progress.arrive(edit self, waiter: Waiter) -> Span {
+  sweep = @sweep else panic("only a sweep can arrive")
+  home = sweep.home_for(waiter)
+  @end_sweep(if sweep.goal == :join_in_part { :from_below } else { :cheapest })
+  home
 }
 
-fn Sweep.distance_to(self, home: Span) -> Int { max(home.start - @gap.end, @gap.start - home.end) }
+// An eviction's first block has grown since it was planned, or has lost its refuge. That could
+// happen to every eviction, so there's only one more try.
+fn Progress.start_over(edit self) {
+  @end_sweep(if @has_started_over { :from_below } else { :cheapest })
+  @has_started_over = true
+}
+
+// The waiter may have resized into the gap, or may now need less of it.
+fn Progress.follow_waiter(edit self, home: Span, room: Int) {
+  edit sweep = @sweep else return
+  sweep.trim(home, room)
+  if home.meets(sweep.fence()) { @sweep = none }
+}
 
 // A budget counts only bytes, and an action takes time however few it copies. So a tick also stops
 // at a number of actions, which goes by its budget. It gets more while it has copied nothing, since
@@ -61,16 +72,11 @@ pub type Shifter {
   directory: Directory,
   planner: Planner,
   is_in_use: Bool = false,  // Whether any request has ever had to wait.
-  sweep: Sweep? = none,
-  is_next_from_below: Bool = false,
-  has_started_over: Bool = false,
-  actions_left: Int = 0,
-  patience: Int? = none,  // How much more budget later shifts may have ahead of the first request.
-
-  // Whether a drop has begun a shift while the first request has been first. Drops can do that
-  // before every tick, so the request can no longer count on a tick in which all is settled.
-  pub readonly is_jostled: Bool = false,
+  progress: Progress = Progress {},
+  actions_left: Int = 0,  // In this tick.
 }
+
+pub fn Shifter.is_jostled(self) -> Bool { @progress.is_jostled }
 
 pub fn Shifter.new(slots: Size) -> Shifter {
   Shifter { queue: Queue.new(slots), directory: Directory.new(slots), planner: Planner.new(slots) }
@@ -88,7 +94,7 @@ pub fn Shifter.turn(self) -> Int? { @queue.turn_of(try @first()) }
 pub fn Shifter.ask(edit self, slot: u32, turn: Int) { @queue.join(slot, turn) }
 
 // Whether no request has ever had to wait.
-pub spec fn Shifter.is_unused(self) -> Bool { not @is_in_use and @sweep is none }
+pub spec fn Shifter.is_unused(self) -> Bool { not @is_in_use and @progress.sweep is none }
 
 // Counts an action, and says whether this tick has time for it.
 pub fn Shifter.take_action(edit self, has_copied: Bool, later_shifts: Size) -> Bool {
@@ -100,7 +106,7 @@ pub fn Shifter.take_action(edit self, has_copied: Bool, later_shifts: Size) -> B
 // The memory that's been cleared for the first waiter, or soon will be. No other block may take it.
 // It stays in the record of holes, so that it needn't be reserved bit by bit as a shift vacates it.
 pub fn Shifter.fence(self) -> Span {
-  if @sweep is some(sweep) { sweep.fence() } else { nowhere }
+  if @progress.sweep is some(sweep) { sweep.fence() } else { nowhere }
 }
 
 pub fn Shifter.fence_for(self, slot: u32) -> Span {
@@ -119,21 +125,11 @@ fn Shifter.keep_up(edit self, slot: u32, home: Span, room: Int) {
   @directory.note(slot, home)
   is_first = @first() == slot
   if room > home.size() {
-    if is_first { @adjust_sweep(home, room) }
+    if is_first { @progress.follow_waiter(home, room) }
   } else {
     @queue.leave(slot)
-    if is_first {
-      (@sweep, @patience) = (none, none)
-      (@is_next_from_below, @has_started_over, @is_jostled) = (false, false, false)
-    }
+    if is_first { @progress = Progress {} }
   }
-}
-
-// The waiter may have resized into the gap, or may now need less of it.
-fn Shifter.adjust_sweep(edit self, home: Span, room: Int) {
-  edit sweep = @sweep else return
-  sweep.gap = leading_part(sweep.gap, sweep.goal.limit(home, room), sweep.is_rising)
-  if home.meets(sweep.fence()) { @sweep = none }
 }
 
 // `home_of` is none for a slot that has never been used.
@@ -153,8 +149,8 @@ pub fn Shifter.lets_go_first(
   allowance: Int,
   stray_in: fn(Span) -> Resident?,
 ) -> Bool {
-  if @patience is none { _ = @plan(holes, waiter, stray_in) }
-  edit patience = @patience else return false
+  if @progress.patience is none { _ = @make_plan(holes, waiter, stray_in) }
+  edit patience = @progress.patience else return false
   if work > patience { return false }
   patience -= allowance
   true
@@ -171,40 +167,30 @@ pub fn Shifter.next_action(
   stray_in: fn(Span) -> Resident?,
 ) -> Action? {
   if not @directory.is_complete() { return none }
-  if @sweep is some(begun) and not is_free(holes, begun.gap) {
+  if @progress.sweep is some(begun) and not begun.is_free(holes) {
     return :wait_for((try stray_in(begun.gap)).slot)
   }
 
   first = try @first()
   @replan(holes, waiter, stray_in)
-  edit sweep = try @sweep
-
-  is_rising = sweep.gap.end <= waiter.home.start
-  limit = sweep.goal.limit(waiter.home, waiter.room)
-  gap = leading_part(stretch_around(holes, sweep.gap), limit, is_rising)
-  sweep = Sweep { ..sweep, gap, is_rising, held_up_at: none }
-  sweep.had_arrived = sweep.has_arrived(waiter)
-  if sweep.had_arrived and not is_settled(first) { return :wait_for(first) }
-  if sweep.touches(waiter.home) {
-    @is_next_from_below = sweep.goal == :join_in_part
-    @sweep = none
-    return :grow(gap.hull(waiter.home))
+  edit sweep = try @progress.sweep
+  sweep.gather(holes, waiter)
+  if sweep.has_arrived(waiter) {
+    if not is_settled(first) { return :wait_for(first) }
+    return :shift(first, @progress.arrive(waiter))
   }
 
-  ahead = Span.at(if is_rising { gap.end } else { gap.start - 1 }, 1)
-  if (@directory.beside(gap, is_above: is_rising) else stray_in(ahead)) is some(block) {
+  ahead = @directory.beside(sweep.gap, is_above: sweep.is_rising) else stray_in(sweep.ahead())
+  if ahead is some(block) {
     if not is_settled(block.slot) {
-      sweep.held_up_at = ahead
+      sweep.hold_up()
       return :wait_for(block.slot)
     }
 
-    if sweep.pass(holes, block.home, limit) is some(home) { return :shift(block.slot, home) }
+    if sweep.pass(holes, block.home, waiter) is some(home) { return :shift(block.slot, home) }
   }
 
-  // An eviction starts with no gap. Since then, its first block has grown or has lost its refuge.
-  // That could happen to every eviction, so there's only one more try.
-  @sweep = none
-  @is_next_from_below = replace(edit @has_started_over, true)
+  @progress.start_over()
   :start_over
 }
 
@@ -212,89 +198,49 @@ pub fn Shifter.next_action(
 // every tick, no tick could shift it. So if the sweep is waiting for that block, this takes the
 // action now, and returns the home that the block should go to instead.
 pub fn Shifter.redirect(edit self, holes: Holes, waiter: Waiter, home: Span) -> Span? {
-  @is_jostled = true
-  edit sweep = try @sweep
-  if not is_free(holes, sweep.gap) { return none }
+  @progress.is_jostled = true
+  edit sweep = try @progress.sweep
+  if not sweep.is_free(holes) { return none }
+  if home == waiter.home and sweep.is_worth_entering(waiter) { return @progress.arrive(waiter) }
+  if not sweep.is_held_up_by(home) { return none }
+  if sweep.pass(holes, home, waiter) is some(passed) { return passed }
 
-  // The room could change before each drop too. Then a part of it is better than none.
-  is_larger = sweep.had_arrived and sweep.gap.size() > home.size()
-  if home == waiter.home and (sweep.has_arrived(waiter) or is_larger) {
-    stretch = if sweep.touches(home) { sweep.gap.hull(home) } else { sweep.gap }
-    grown = leading_part(stretch, waiter.room, sweep.is_rising)
-    (@sweep, @is_next_from_below) = (none, sweep.goal == :join_in_part)
-    return grown
-  }
-
-  if not home.meets(try sweep.held_up_at) { return none }
-  sweep.held_up_at = none
-  passed = sweep.pass(holes, home, sweep.goal.limit(waiter.home, waiter.room))
-
-  // The block has lost its refuge, and could before each drop. A plan from below evicts nobody.
-  if passed is none { (@sweep, @is_next_from_below) = (none, true) }
-  passed
+  // The block has lost its refuge, and could before each drop, so there's no second try.
+  @progress.end_sweep(:from_below)
+  none
 }
 
-// Takes the gap past a block, and returns the block's new home.
-fn Sweep.pass(edit self, holes: Holes, block: Span, limit: Int) -> Span? {
-  both = @gap.hull(block)
-  if edit @refuges is some(refuges)
-      and refuges.place_for(holes, block.size()) is some(home)
-      and not home.meets(@gap) {
-    @gap = leading_part(both, limit, @is_rising)
-    return home
-  }
-
-  // The block and the gap trade places.
-  if @gap.size() == 0 { return none }
-  @gap = leading_part(both, @gap.size(), @is_rising)
-  leading_part(both, block.size(), not @is_rising)
-}
-
-// A waiter that has come to need less may find it nearer. A sweep only gives way to one that's
-// nearer, so that it gets there however often the amount changes.
+// Plans a sweep if there's none, or if the waiter has come to need less and so may find it nearer.
+// A sweep only gives way to one that's nearer, so that it gets there however often the amount
+// changes.
 fn Shifter.replan(edit self, holes: Holes, waiter: Waiter, stray_in: fn(Span) -> Resident?) {
-  if edit @sweep is some(sweep)
-      and replace(edit sweep.shortfall, waiter.shortfall()) <= waiter.shortfall() {
-    return
+  if edit @progress.sweep is some(sweep) {
+    needs_less = waiter.shortfall() < sweep.shortfall
+    sweep.shortfall = waiter.shortfall()
+    if not needs_less { return }
   }
 
-  plan = @plan(holes, waiter, stray_in) else return
-  fresh = Sweep {
-    gap: Span.at(plan.start, 0),
-    goal: plan.goal,
-    refuges: plan.refuges,
-    is_rising: plan.start <= waiter.home.start,
-    shortfall: waiter.shortfall(),
-  }
-
-  if @sweep is some(begun) and begun.distance_to(waiter.home) <= fresh.distance_to(waiter.home) {
-    return
-  }
-
-  @sweep = fresh
+  plan = @make_plan(holes, waiter, stray_in) else return
+  fresh = Sweep.new(plan, waiter)
+  distance = @progress.sweep?.distance_to(waiter.home) else Int.max_value()
+  if fresh.distance_to(waiter.home) < distance { @progress.sweep = fresh }
 }
 
 // Each plan also limits how long the request will wait for later shifts.
-fn Shifter.plan(edit self, holes: Holes, waiter: Waiter, stray_in: fn(Span) -> Resident?) -> Plan? {
+fn Shifter.make_plan(
+  edit self,
+  holes: Holes,
+  waiter: Waiter,
+  stray_in: fn(Span) -> Resident?,
+) -> Plan? {
   @actions_left -= actions_for_a_plan
-  among_holes = if @is_next_from_below {
-    @planner.choose_from_below(holes, waiter) else @planner.choose(holes, waiter)
-  } else {
-    or_eviction(@planner.choose(holes, waiter), holes, @directory, waiter)
+  among_holes = match @progress.next_plan {
+    :cheapest => or_eviction(@planner.choose(holes, waiter), holes, @directory, waiter)
+    :from_below => @planner.choose_from_below(holes, waiter) else @planner.choose(holes, waiter)
   }
 
   plan = among_holes
     else from_stray((try stray_in(Span.at(0, holes.capacity))).home, waiter, holes.capacity)
-  @patience = min(@patience else Int.max_value(), plan.least_cost(waiter))
+  @progress.patience = min(@progress.patience else Int.max_value(), plan.least_cost(waiter))
   plan
-}
-
-fn is_free(holes: Holes, span: Span) -> Bool {
-  span.size() == 0 or holes.hole_at(span.start) is some(hole) and span.end <= hole.end
-}
-
-// At most `size` bytes from the end of a span that's nearer the waiter.
-fn leading_part(span: Span, size: Int, is_rising: Bool) -> Span {
-  kept = min(size, span.size())
-  Span.at(if is_rising { span.end - kept } else { span.start }, kept)
 }

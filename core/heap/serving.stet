@@ -56,7 +56,7 @@ fn LiveHeap.make_room(edit self, budget: Size) -> Int? {
   entry = @slots[slot]
   if entry.room <= entry.ready() { panic("only a block that lacks room is waiting") }
   if not is_settled(entry, @ticks) {
-    if not entry.is_moving and not @shifter.is_jostled { return none }
+    if not entry.is_moving and not @shifter.is_jostled() { return none }
   } else if @reshape_at_rest(slot, entry.room, deadline: none) {
     @tell_shifter(slot)
     @bring_forward(slot)
@@ -71,7 +71,6 @@ fn LiveHeap.make_room(edit self, budget: Size) -> Int? {
   )
   match action {
     :shift(other, home) => @shift(other, home)
-    :grow(home) => @shift(slot, home)
     :wait_for(other) => return @finish_early(other, budget)
     :start_over => {}
   }
