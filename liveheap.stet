@@ -19,7 +19,7 @@ import ./core/placement {
 }
 import ./core/plan { Waiter }
 import ./core/schedule { Due, Job, Schedule }
-import ./core/shifter { Shifter }
+import ./core/shifter { Shifter, Status }
 import ./core/spread as model { Spread }
 import ./core/stream
 
@@ -508,9 +508,7 @@ pub fn LiveHeap.tick(edit self, budget: Size) -> ignorable Int {
   // So all the moves that aren't later have ended in this tick.
   prove every slot in 0..@slots.size {
     if (old @slots)[slot].is_moving and not (old @schedule).is_later(slot, turn_asked) {
-      (old @schedule).wait_of(slot) <= budget
-        and not @slots[slot].is_moving
-        and @slots[slot].last_worked_on == @ticks
+      (old @schedule).wait_of(slot) <= budget and @slots[slot].status(@ticks) == :pinned
     }
   }
 

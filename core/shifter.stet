@@ -1,10 +1,33 @@
-// Serves the waiting requests in turn, by sweeping a gap toward the first of them.
+// Serves the waiting requests in turn, by sweeping a gap toward the first of them, the *waiter*.
 //
-// It only proposes each action. The heap checks that there's room for it, and carries it out as a
-// move like any other, so a mistake here can't lose a byte.
+// It only proposes each action. core/heap/serving.stet checks that there's space for it, and
+// carries it out as a move like any other, so a mistake here can't lose a byte.
 //
-// A *later* shift is one that a drop, or a room that's ready at once, began after the request was
-// asked. There may always be some, so the request can't wait for a time when no block is moving.
+// A request goes through these stages:
+// 1. It waits for the requests that were asked before it, for the moves that have deadlines, and
+//    for the shifts that had begun when it was asked.
+// 2. It lets *later* shifts go first while its patience lasts. Those are the shifts that a drop, or
+//    a room that's ready at once, began after it was asked.
+// 3. It's given a plan, which says where a gap sets off.
+// 4. The gap passes one block at a time, by shifting it, and gathers the holes that it meets.
+// 5. The gap arrives, and the waiter is shifted into it. If it still lacks some, it's back at
+//    stage 3.
+//
+// It's served as soon as the waiter is settled and a plain resize would give it its room.
+//
+// The caller can make the same calls before every tick, so no stage may count on a quiet one. This
+// is why none lasts for ever, given that the moves with deadlines leave some budget over:
+// - No new request or shift joins those that stage 1 waits for.
+// - Patience is about what the request would cost alone, and it's never topped up.
+// - The gap is fenced off, so no other block takes what has been gathered. If there are no holes
+//   yet, it sets off from memory that a moving block is leaving.
+// - A later shift that's in the way is finished ahead of the others, and its block can be shifted
+//   in the same tick. The fence keeps a new block from taking its place.
+// - A block that keeps dropping is never settled, so its drop takes the sweep's action: see
+//   `redirect`.
+// - A change of amount only replaces a sweep by one that's nearer.
+// - Once evictions have come to nothing twice, or once for a drop, the next plan evicts nobody.
+// tests/starvation.tests tries these.
 
 import ./directory { Directory, Resident }
 import ./holes { Holes, Span, nowhere }
@@ -12,11 +35,15 @@ import ./plan { Plan, Planner, Waiter, from_stray, or_eviction }
 import ./queue { Queue }
 import ./sweep { Sweep }
 
+// Only a settled block may be shifted. One that's pinned has just ended a move, and has to be
+// contiguous when this tick returns, as was forecast.
+pub type Status = settled | moving | pinned
+
 pub type Action =
   // Shifts a block. That's to a home of the same size, or for the waiter, to a larger one.
   | shift(u32, Span)
-  // Nothing yet, since this block is moving, or its move has only just ended.
-  | wait_for(u32)
+  // Works on this block's later shift, which holds the request up.
+  | finish(u32)
   // Nothing yet, since the plan has come to nothing and the next action will make another.
   | start_over
 
@@ -33,6 +60,12 @@ type Progress {
 }
 
 fn Progress.end_sweep(edit self, next_plan: NextPlan) { (@sweep, @next_plan) = (none, next_plan) }
+
+// A waiter that's pinned will be settled in the next tick, when a plain resize may serve it. That's
+// worth waiting for until a drop has begun a shift, which could then happen before every tick.
+fn Progress.waits_for_next_tick(self, waiter: Status) -> Bool {
+  waiter == :pinned and not @is_jostled
+}
 
 // Ends the sweep, and returns the home that it has made for the waiter.
 fn Progress.arrive(edit self, waiter: Waiter) -> Span {
@@ -76,8 +109,6 @@ pub type Shifter {
   actions_left: Int = 0,  // In this tick.
 }
 
-pub fn Shifter.is_jostled(self) -> Bool { @progress.is_jostled }
-
 pub fn Shifter.new(slots: Size) -> Shifter {
   Shifter { queue: Queue.new(slots), directory: Directory.new(slots), planner: Planner.new(slots) }
 }
@@ -96,11 +127,12 @@ pub fn Shifter.ask(edit self, slot: u32, turn: Int) { @queue.join(slot, turn) }
 // Whether no request has ever had to wait.
 pub spec fn Shifter.is_unused(self) -> Bool { not @is_in_use and @progress.sweep is none }
 
-// Counts an action, and says whether this tick has time for it.
-pub fn Shifter.take_action(edit self, has_copied: Bool, later_shifts: Size) -> Bool {
-  has_time = @actions_left + (if has_copied { 0 } else { extra_actions_before_copying }) > 0
+pub fn Shifter.has_time_to_act(self, has_copied: Bool) -> Bool {
+  @actions_left + (if has_copied { 0 } else { extra_actions_before_copying }) > 0
+}
+
+pub fn Shifter.count_action(edit self, later_shifts: Size) {
   @actions_left -= 1 + later_shifts / shifts_for_an_action
-  has_time
 }
 
 // The memory that's been cleared for the first waiter, or soon will be. No other block may take it.
@@ -138,53 +170,57 @@ pub fn Shifter.begin_tick(edit self, budget: Size, home_of: fn(Int) -> Span?) {
   @directory.catch_up(@directory.blocks_for_a_tick(), home_of)
 }
 
-// Whether a later shift may go before the first request, which keeps its forecast true. In all,
-// they may take about as long as the request would alone. If it may, this counts the `allowance`
-// that it's about to have.
-pub fn Shifter.lets_go_first(
+// Gives the first request its patience, if no plan has yet, by making one just for its cost.
+pub fn Shifter.measure_patience(
   edit self,
   holes: Holes,
   waiter: Waiter,
-  work: Int,
-  allowance: Int,
   stray_in: fn(Span) -> Resident?,
-) -> Bool {
+) {
   if @progress.patience is none { _ = @make_plan(holes, waiter, stray_in) }
-  edit patience = @progress.patience else return false
-  if work > patience { return false }
-  patience -= allowance
-  true
 }
 
-// The next action for the first waiter, or none if it has to wait for another tick. Only a block
-// that `is_settled` is shifted. If the waiter is settled, no resize may be able to give it its
-// room. `stray_in` finds some memory in a span that a moving block holds outside its home.
+// Whether a later shift with this much work left may go before the first request, which keeps its
+// forecast true.
+pub fn Shifter.has_patience_for(self, work: Int) -> Bool {
+  @progress.patience is some(patience) and work <= patience
+}
+
+pub fn Shifter.spend_patience(edit self, work: Int) {
+  if edit @progress.patience is some(patience) { patience -= work }
+}
+
+// The next action for the first request, or none if it has to wait for another tick. If the waiter
+// is settled, a plain resize has to have been tried. `stray_in` finds some memory in a span that a
+// moving block holds outside its home.
 pub fn Shifter.next_action(
   edit self,
   holes: Holes,
   waiter: Waiter,
-  is_settled: fn(u32) -> Bool,
+  status_of: fn(u32) -> Status,
   stray_in: fn(Span) -> Resident?,
 ) -> Action? {
-  if not @directory.is_complete() { return none }
+  first = try @first()
+  if not @directory.is_complete() or @progress.waits_for_next_tick(status_of(first)) { return none }
   if @progress.sweep is some(begun) and not begun.is_free(holes) {
-    return :wait_for((try stray_in(begun.gap)).slot)
+    return :finish((try stray_in(begun.gap)).slot)
   }
 
-  first = try @first()
   @replan(holes, waiter, stray_in)
   edit sweep = try @progress.sweep
   sweep.gather(holes, waiter)
   if sweep.has_arrived(waiter) {
-    if not is_settled(first) { return :wait_for(first) }
+    status = status_of(first)
+    if status != :settled { return wait_for(first, status) }
     return :shift(first, @progress.arrive(waiter))
   }
 
   ahead = @directory.beside(sweep.gap, is_above: sweep.is_rising) else stray_in(sweep.ahead())
   if ahead is some(block) {
-    if not is_settled(block.slot) {
+    status = status_of(block.slot)
+    if status != :settled {
       sweep.hold_up()
-      return :wait_for(block.slot)
+      return wait_for(block.slot, status)
     }
 
     if sweep.pass(holes, block.home, waiter) is some(home) { return :shift(block.slot, home) }
@@ -192,6 +228,11 @@ pub fn Shifter.next_action(
 
   @progress.start_over()
   :start_over
+}
+
+// A block that's moving can be hurried, but only the next tick settles one that's pinned.
+fn wait_for(slot: u32, status: Status) -> Action? {
+  if status == :moving { :finish(slot) } else { none }
 }
 
 // A drop is about to shift a block to `home`, which the block holds already. If it did that before

@@ -27,10 +27,20 @@ fn LiveHeap.carry_on(edit self, budget: Size) -> Int {
     job = @schedule.most_urgent() else break
     allowance = min(job.work, budget - used)
     @work_on(job, allowance)
+    if allowance == job.work { @pin(job.slot) }
     used += allowance
   }
 
   used
+}
+
+// Keeps a block from being shifted in the rest of this tick, in which its move was forecast to end.
+fn LiveHeap.pin(edit self, slot: u32) {
+  proved require slot < @slots.size
+  claim identical(self, LiveHeap { ..old self, slots: @slots }) and @keeps_all(old self)
+  claim @slots == (old @slots).with_item_at(slot, Slot { ..(old @slots)[slot], pinned_in: @ticks })
+
+  @slots[slot].pinned_in = @ticks
 }
 
 // Does some or all of the most urgent job.
@@ -41,7 +51,6 @@ fn LiveHeap.work_on(edit self, job: Job, allowance: Int) {
   claim @slots == (old @slots).with_item_at(job.slot, Slot {
     ..(old @slots)[job.slot],
     is_moving: allowance < job.work,
-    last_worked_on: @ticks,
   })
 
   claim @moves.differs_only_in(old @moves, job.slot)
@@ -51,7 +60,6 @@ fn LiveHeap.work_on(edit self, job: Job, allowance: Int) {
   @moves.advance(job.slot, @slots[job.slot].home, edit @memory, allowance, edit @holes)
   @schedule.record_work(allowance)
   @slots[job.slot].is_moving = allowance < job.work
-  @slots[job.slot].last_worked_on = @ticks
   proof at_rest_when_done(@moves.contents(job.slot), @slots[job.slot].home)
   proof one_block_trades((old self).spreads(), old @holes, @spreads(), @holes, job.slot)
   proof others_keep_their_bytes(old self, self, job.slot)

@@ -1,4 +1,5 @@
-// Serves the waiting requests, by carrying out what core/shifter.stet proposes.
+// Serves the waiting requests, by carrying out what core/shifter.stet proposes. The top of that
+// file tells the stages of a request, and why it can't starve.
 
 part of liveheap
 
@@ -8,56 +9,61 @@ fn LiveHeap.serve_requests(edit self, budget: Size, used_before: Int) -> Int {
   proved require 0 <= used_before <= budget
   claim used_before <= result <= budget and (result == budget or @schedule.size == 0)
   claim @memory.copied() - (old @memory).copied() <= result - used_before
-  claim @keeps_all(old self) and @spares_the_finished(old self)
+  claim @keeps_all(old self) and @leaves_the_pinned(old self)
 
   var used = used_before
   while used < budget and @shifter.turn() is some(turn) {
     invariant used_before <= used <= budget
     invariant @memory.copied() - (old @memory).copied() <= used - used_before
-    invariant @keeps_all(old self) and @spares_the_finished(old self)
+    invariant @keeps_all(old self) and @leaves_the_pinned(old self)
 
-    if @schedule.most_urgent() is some(job) {
-      allowance = min(job.work, budget - used)
-      if not job.is_later(turn) or @lets_go_first(job, allowance) {
-        used += @carry_on(allowance)
-        continue
-      }
+    if @work_ahead_of_request(turn, budget - used) is some(work) {
+      used += work
+    } else {
+      if not @shifter.has_time_to_act(has_copied: used > 0) { break }
+      @shifter.count_action(later_shifts: @schedule.size)
+      used += @make_room(budget - used) else break
     }
-
-    if not @shifter.take_action(has_copied: used > 0, later_shifts: @schedule.size) { break }
-    used += @make_room(budget - used) else break
   }
 
   used + @carry_on(budget - used)
 }
 
-fn LiveHeap.lets_go_first(edit self, job: Job, allowance: Int) -> Bool {
-  claim identical(self, LiveHeap { ..old self, shifter: @shifter })
+// Works on the next move, unless it's a later shift that the first request has no patience for.
+// Returns how much of the budget that took, or none if it's for the request to act.
+fn LiveHeap.work_ahead_of_request(edit self, turn: Int, budget: Size) -> Int? {
+  claim 0 <= (result else 0) <= budget
+  claim @memory.copied() - (old @memory).copied() <= (result else 0)
+  claim @keeps_all(old self) and @leaves_the_pinned(old self)
 
-  waiter = @waiter(@shifter.first() else panic("a request is waiting"))
-  @shifter.lets_go_first(@holes, waiter, job.work, allowance, span => {
-    stray_in(span, @schedule.pending(), @slots, @moves)
-  })
-}
+  job = try @schedule.most_urgent()
+  allowance = min(job.work, budget)
+  if job.is_later(turn) {
+    waiter = @waiter(@shifter.first() else panic("a request is waiting"))
+    @shifter.measure_patience(
+      @holes,
+      waiter,
+      span => stray_in(span, @schedule.pending(), @slots, @moves),
+    )
+    if not @shifter.has_patience_for(job.work) { return none }
+    @shifter.spend_patience(allowance)
+  }
 
-// Slots are first used in order, so those after one that has never been used haven't been either.
-fn home_if_used(entry: Slot) -> Span? {
-  if entry.generation > 0 { entry.home } else { none }
+  @carry_on(allowance)
 }
 
 // Takes one action for the first waiting request. Returns how much of the budget that took, or none
 // if there's no action to take in this tick.
 fn LiveHeap.make_room(edit self, budget: Size) -> Int? {
+  proved require budget > 0
   claim 0 <= (result else 0) <= budget
   claim @memory.copied() - (old @memory).copied() <= (result else 0)
-  claim @keeps_all(old self) and @spares_the_finished(old self)
+  claim @keeps_all(old self) and @leaves_the_pinned(old self)
 
   slot = try @shifter.first()
   entry = @slots[slot]
   if entry.room <= entry.ready() { panic("only a block that lacks room is waiting") }
-  if not is_settled(entry, @ticks) {
-    if not entry.is_moving and not @shifter.is_jostled() { return none }
-  } else if @reshape_at_rest(slot, entry.room, deadline: none) {
+  if entry.status(@ticks) == :settled and @reshape_at_rest(slot, entry.room, deadline: none) {
     @tell_shifter(slot)
     @bring_forward(slot)
     return 0
@@ -66,16 +72,30 @@ fn LiveHeap.make_room(edit self, budget: Size) -> Int? {
   action = try @shifter.next_action(
     @holes,
     @waiter(slot),
-    other => is_settled(@slots[other], @ticks),
+    other => @slots[other].status(@ticks),
     span => stray_in(span, @schedule.pending(), @slots, @moves),
   )
   match action {
     :shift(other, home) => @shift(other, home)
-    :wait_for(other) => return @finish_early(other, budget)
+    :finish(other) => return @finish_early(other, budget)
     :start_over => {}
   }
 
   0
+}
+
+// Begins a shift that the shifter has proposed. Nothing is proved of that, so it's checked
+// here.
+fn LiveHeap.shift(edit self, slot: u32, home: Span) {
+  require slot < @slots.size, @slots[slot].status(@ticks) == :settled
+  require 0 < home.size(), @slots[slot].ready() <= home.size() <= @slots[slot].share()
+  claim identical(@memory, old @memory) and @keeps_all(old self)
+  claim @leaves_the_pinned(old self)
+
+  if home.size() > @slots[slot].ready() { @drop_unused_room(slot) }
+  @start_move(slot, home, deadline: none)
+  @tell_shifter(slot)
+  @bring_forward(slot)
 }
 
 // Puts a shift ahead of any that began after the first waiting request was asked. No request will
@@ -87,21 +107,21 @@ fn LiveHeap.bring_forward(edit self, slot: u32) {
   if @shifter.turn() is some(turn) { @schedule.bring_forward(slot, Due.in_turn(turn)) }
 }
 
-// Works on a later shift that holds the request up, ahead of the others. Returns how much of the
-// budget that took, or none if the block's move is over already.
-fn LiveHeap.finish_early(edit self, slot: u32, budget: Size) -> Int? {
+// Works on a later shift that holds the request up, and returns how much of the budget that took.
+// No exact forecast has been given for it, so its block isn't pinned when it ends.
+fn LiveHeap.finish_early(edit self, slot: u32, budget: Size) -> Int {
   require slot < @slots.size
-  claim 0 <= (result else 0) <= budget
-  claim @memory.copied() - (old @memory).copied() <= (result else 0)
-  claim @keeps_all(old self) and @spares_the_finished(old self)
+  proved require budget > 0
+  claim 0 <= result <= budget
+  claim @memory.copied() - (old @memory).copied() <= result
+  claim @keeps_all(old self) and @leaves_the_pinned(old self)
 
-  if not @slots[slot].is_moving { return none }
+  // A request only acts when every move is a later shift, so this puts the block's first in line.
   @bring_forward(slot)
-  used = @carry_on(min(@schedule.work_through(slot), budget))
-
-  // No exact forecast has been given for it, so it can be shifted in this very tick.
-  @slots[slot].last_worked_on = 0
-  used
+  job = @schedule.most_urgent() else panic("the block is moving")
+  allowance = min(job.work, budget)
+  @work_on(job, allowance)
+  allowance
 }
 
 // Some memory in a span that a moving block holds outside its home, if there is any.
@@ -119,21 +139,7 @@ fn LiveHeap.waiter(self, slot: u32) -> Waiter {
   Waiter.new(entry.home, entry.size, entry.room, @holes.capacity)
 }
 
-// Carries out an action that the shifter has proposed. Nothing is proved of that, so it's checked
-// here.
-fn LiveHeap.shift(edit self, slot: u32, home: Span) {
-  require slot < @slots.size, is_settled(@slots[slot], @ticks)
-  require 0 < home.size(), @slots[slot].ready() <= home.size() <= @slots[slot].share()
-  claim identical(@memory, old @memory) and @keeps_all(old self)
-  claim @spares_the_finished(old self)
-
-  if home.size() > @slots[slot].ready() { @drop_unused_room(slot) }
-  @start_move(slot, home, deadline: none)
-  @tell_shifter(slot)
-  @bring_forward(slot)
-}
-
-// A block whose move has ended in this tick has to be contiguous when it returns, as was forecast.
-fn is_settled(entry: Slot, tick: Int) -> Bool {
-  not entry.is_moving and entry.last_worked_on != tick
+// Slots are first used in order, so those after one that has never been used haven't been either.
+fn home_if_used(entry: Slot) -> Span? {
+  if entry.generation > 0 { entry.home } else { none }
 }

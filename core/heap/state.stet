@@ -13,11 +13,15 @@ type Slot {
   size: Size = 0,
   room: Size = 0,
   is_moving: Bool = false,
-  last_worked_on: Int = 0,  // The number of the tick.
+  pinned_in: Int = 0,  // The number of the last tick that ended its move on time.
   next_vacant: u32,
 }
 
 fn Slot.ready(self) -> Int { @home.size() }
+
+fn Slot.status(self, tick: Int) -> Status {
+  if @is_moving { :moving } else if @pinned_in == tick { :pinned } else { :settled }
+}
 
 // What a block takes from the spare bytes.
 fn Slot.share(self) -> Int { max(@size, @room) }

@@ -262,11 +262,10 @@ spec fn LiveHeap.has_dropped(self, before: LiveHeap, slot: u32, count: Int) -> B
     and @bytes_in(slot) == before.bytes_in(slot)[count..]
 }
 
-// Whether the blocks whose moves had ended in this tick are still contiguous.
-spec fn LiveHeap.spares_the_finished(self, before: LiveHeap) -> Bool {
+// Whether the blocks that were pinned in this tick are just as they were.
+spec fn LiveHeap.leaves_the_pinned(self, before: LiveHeap) -> Bool {
   @ticks == before.ticks and @slots.size == before.slots.size and every slot in 0..@slots.size {
-    was = before.slots[slot]
-    was.is_moving or was.last_worked_on != @ticks or @slots[slot] == was
+    before.slots[slot].status(@ticks) != :pinned or @slots[slot] == before.slots[slot]
   }
 }
 
@@ -276,7 +275,7 @@ spec fn LiveHeap.has_only_worked(self, before: LiveHeap) -> Bool {
     and identical(@shifter, before.shifter)
     and @slots.size == before.slots.size
     and every slot in 0..@slots.size {
-      (is_settled(before.slots[slot], @ticks) or not is_settled(@slots[slot], @ticks))
+      (before.slots[slot].status(@ticks) == :settled or @slots[slot].status(@ticks) != :settled)
         and if @schedule.by_slot.get(slot) is some(some(job)) {
           before.schedule.by_slot.get(slot) is some(some(was)) and job.is_shift == was.is_shift
         }
