@@ -97,35 +97,9 @@ pub fn LiveHeap.allocate(edit self, size: Size) -> Block fails Refusal {
     @keeps_others(old self, result) and identical(@schedule, old @schedule)
   }
 
-  slot = @first_vacant
-  if slot == @slots.size { fail :too_many_blocks }
+  if @first_vacant == @slots.size { fail :too_many_blocks }
   if size > @spare { fail :no_room }
-  proof what_a_block_holds(self, slot)
-  proof free_means_unused(self)
-  proof free_space_is_in_the_holes(self, size)
-  home = if size == 0 {
-    nowhere
-  } else {
-    reserve_outside(edit @holes, size, @shifter.fence()) else fail :no_room
-  }
-
-  prove if size > 0 {
-    (old @holes).has(home.start) and (old @holes).has(home.end - 1)
-  }
-
-  prove if size > 0 { (old self).has_space_at(home.start, size, own: none) }
-
-  edit entry = @slots[slot]
-  entry.generation += 1
-  entry.home = home
-  entry.size = size
-  @spare -= size
-  @first_vacant = entry.next_vacant
-  @vacant = proof_only(@vacant[..@vacant.size - 1])
-  @shifter.note(slot, home, room: 0)
-  proof one_block_trades((old self).spreads(), old @holes, @spreads(), @holes, slot)
-  proof others_keep_their_bytes(old self, self, slot)
-  Block { slot, generation: entry.generation }
+  @add_block(size)
 }
 
 // Gives a block's memory and its room back, and drops its move if it has one.
@@ -138,22 +112,7 @@ pub fn LiveHeap.free(edit self, block: Block) fails Refusal {
   claim if succeeds { @has_freed(block) }
   claim not @has(block) and @keeps_others(old self, block) and @keeps_other_jobs(old self, block)
 
-  slot = @slot_of(block)
-  proof what_a_block_holds(self, slot)
-  if @slots[slot].is_moving {
-    @move_of(slot).layout.release_from(edit @holes)
-    @schedule.remove(slot)
-  } else {
-    @holes.release(@slots[slot].home)
-  }
-
-  @spare += @slots[slot].share()
-  @slots[slot] = Slot { generation: block.generation + 1, next_vacant: @first_vacant }
-  @first_vacant = slot
-  @vacant = proof_only(@vacant + [slot])
-  @shifter.note(slot, nowhere, room: 0)
-  proof one_block_trades((old self).spreads(), old @holes, @spreads(), @holes, slot)
-  proof others_keep_their_bytes(old self, self, slot)  // Only this slot has changed.
+  @remove_block(@slot_of(block))
 }
 
 pub fn LiveHeap.size_of(self, block: Block) -> Int fails Refusal {
@@ -364,24 +323,10 @@ pub fn LiveHeap.drop_start(edit self, block: Block, count: Size) fails Refusal {
 
   slot = @slot_of(block)
   proof what_a_block_holds(self, slot)
-  entry = @slots[slot]
-  if count > entry.size { fail :out_of_range }
-  if entry.is_moving { fail :still_moving }
+  if count > @slots[slot].size { fail :out_of_range }
+  if @slots[slot].is_moving { fail :still_moving }
   if count == 0 { return }
-
-  ready = max(entry.size - count, min(entry.room, entry.ready()))
-  if count == entry.size {
-    // With no bytes to keep, it's a shrink, and the home can start where it did.
-    @set_share(slot, 0, entry.room)
-    _ = @resize_in_place(slot, ready)
-  } else {
-    // The ready room counts from the block's new start, so it may have to end further up.
-    growth = Span { start: entry.home.end, end: entry.home.start + count + ready }
-    proof space_is_as_the_holes_say(self, block, count + ready)
-    stays = not growth.meets(@shifter.fence_for(slot)) and @resize_in_place(slot, count + ready)
-    if stays { @cut_start(slot, count) } else { @cut_and_shift(slot, count, ready) }
-  }
-
+  @drop_first_bytes(block, count)
   @tell_shifter(slot)
 }
 
@@ -501,18 +446,7 @@ pub fn LiveHeap.tick(edit self, budget: Size) -> ignorable Int {
   @warm_slots()
   @ticks += 1
   turn = @shifter.turn() else return @carry_on(budget)
-  @shifter.begin_tick(budget, slot => home_if_used(@slots[slot]))
-  used = @carry_on(min(budget, @schedule.work_until(turn)))
-  if used == budget { return used }
-
-  // So all the moves that aren't later have ended in this tick.
-  prove every slot in 0..@slots.size {
-    if (old @slots)[slot].is_moving and not (old @schedule).is_later(slot, turn_asked) {
-      (old @schedule).wait_of(slot) <= budget and @slots[slot].status(@ticks) == :pinned
-    }
-  }
-
-  @serve_requests(budget, used)
+  @tick_with_requests(turn, budget)
 }
 
 // Returns how many more ticks with this budget will make a block contiguous, or 0 if it is now.

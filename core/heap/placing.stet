@@ -2,6 +2,59 @@
 
 part of liveheap
 
+// Makes a block in the first vacant slot.
+inline fn LiveHeap.add_block(edit self, size: Size) -> Block fails Refusal {
+  proved require @first_vacant < @slots.size and size <= @spare
+
+  slot = @first_vacant
+  proof what_a_block_holds(self, slot)
+  proof free_means_unused(self)
+  proof free_space_is_in_the_holes(self, size)
+  home = if size == 0 {
+    nowhere
+  } else {
+    reserve_outside(edit @holes, size, @shifter.fence()) else fail :no_room
+  }
+
+  prove if size > 0 {
+    (old @holes).has(home.start) and (old @holes).has(home.end - 1)
+  }
+
+  prove if size > 0 { (old self).has_space_at(home.start, size, own: none) }
+
+  edit entry = @slots[slot]
+  entry.generation += 1
+  entry.home = home
+  entry.size = size
+  @spare -= size
+  @first_vacant = entry.next_vacant
+  @vacant = proof_only(@vacant[..@vacant.size - 1])
+  @shifter.note(slot, home, room: 0)
+  proof one_block_trades((old self).spreads(), old @holes, @spreads(), @holes, slot)
+  proof others_keep_their_bytes(old self, self, slot)
+  Block { slot, generation: entry.generation }
+}
+
+inline fn LiveHeap.remove_block(edit self, slot: u32) {
+  proved require @is_live(slot)
+
+  proof what_a_block_holds(self, slot)
+  if @slots[slot].is_moving {
+    @move_of(slot).layout.release_from(edit @holes)
+    @schedule.remove(slot)
+  } else {
+    @holes.release(@slots[slot].home)
+  }
+
+  @spare += @slots[slot].share()
+  @slots[slot] = Slot { generation: @slots[slot].generation + 1, next_vacant: @first_vacant }
+  @first_vacant = slot
+  @vacant = proof_only(@vacant + [slot])
+  @shifter.note(slot, nowhere, room: 0)
+  proof one_block_trades((old self).spreads(), old @holes, @spreads(), @holes, slot)
+  proof others_keep_their_bytes(old self, self, slot)  // Only this slot has changed.
+}
+
 inline fn reserve_outside(edit holes: Holes, size: Int, fence: Span) -> Span? {
   require size > 0
   proved require holes.records_left() > 0
@@ -273,6 +326,28 @@ fn LiveHeap.resize_in_place(edit self, slot: u32, size: Size) -> Bool {
   proof others_keep_their_bytes(old self, self, slot)  // Only this slot has changed.
   proof free_means_unused(self)
   true
+}
+
+// Drops some of a contiguous block's bytes, and keeps its ready room.
+inline fn LiveHeap.drop_first_bytes(edit self, block: Block, count: Size) {
+  proved require @has(block)
+    and not @slots[block.slot].is_moving
+    and count <= @slots[block.slot].size
+
+  slot = block.slot
+  entry = @slots[slot]
+  ready = max(entry.size - count, min(entry.room, entry.ready()))
+  if count == entry.size {
+    // With no bytes to keep, it's a shrink, and the home can start where it did.
+    @set_share(slot, 0, entry.room)
+    _ = @resize_in_place(slot, ready)
+  } else {
+    // The ready room counts from the block's new start, so it may have to end further up.
+    growth = Span { start: entry.home.end, end: entry.home.start + count + ready }
+    proof space_is_as_the_holes_say(self, block, count + ready)
+    stays = not growth.meets(@shifter.fence_for(slot)) and @resize_in_place(slot, count + ready)
+    if stays { @cut_start(slot, count) } else { @cut_and_shift(slot, count, ready) }
+  }
 }
 
 // Takes its first bytes off a contiguous block and its home, and gives that memory back.

@@ -3,6 +3,22 @@
 
 part of liveheap
 
+// Spends a tick's budget while a request that was asked in this turn is the first that waits.
+inline fn LiveHeap.tick_with_requests(edit self, turn: Int, budget: Size) -> Int {
+  @shifter.begin_tick(budget, slot => home_if_used(@slots[slot]))
+  used = @carry_on(min(budget, @schedule.work_until(turn)))
+  if used == budget { return used }
+
+  // So all the moves that aren't later have ended in this tick.
+  prove every slot in 0..@slots.size {
+    if (old @slots)[slot].is_moving and not (old @schedule).is_later(slot, turn) {
+      (old @schedule).wait_of(slot) <= budget and @slots[slot].status(@ticks) == :pinned
+    }
+  }
+
+  @serve_requests(budget, used)
+}
+
 // Shifts blocks with what's left of a tick's budget, once the moves that began before the first
 // request was asked are over. Returns how much has been used in all.
 fn LiveHeap.serve_requests(edit self, budget: Size, used_before: Int) -> Int {
