@@ -432,6 +432,9 @@ pub fn LiveHeap.tick(edit self, budget: Size) -> ignorable Int {
     if (old self).has(block) { @keeps(old self, block) }
   }
 
+  // A shift that a tick begins isn't a later one.
+  claim @has_no_new_later_shift(old self)
+
   // Every forecast comes down by just this budget, unless it's for a shift that began after the
   // first waiting request was asked. Only a request can set a contiguous block moving.
   spec turn_asked = (old @shifter).turn()

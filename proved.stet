@@ -125,9 +125,44 @@ pub fn rely_on_room(edit heap: LiveHeap, block: Block, size: Size, calls: [Call]
   heap.resize(block, size, deadline: 0)
 }
 
+// Whether a call is one of those that may change a forecast, which are a resize, a free and giving
+// room back.
+fn Call.may_change_forecasts(self, heap: LiveHeap) -> Bool fails Refusal {
+  match self {
+    :resize(_, _, _) | :free(_) => true
+    :set_room(block, room) => max(heap.size_of(block), room) < heap.ready_room(block)
+    else => false
+  }
+}
+
+// Makes the calls that aren't ticks, and that leave a moving block's forecast alone.
+fn make_between_ticks(edit heap: LiveHeap, block: Block, calls: [Call]) {
+  spec is_exact =
+    (old heap).holds(block) and (old heap).wait_of(block) > 0 and not (old heap).is_later(block)
+  claim if is_exact { has_same_forecast(heap, old heap, block) }
+
+  for call in calls {
+    invariant if is_exact { has_same_forecast(heap, old heap, block) }
+
+    is_left_out = call is :tick(_) or (call.may_change_forecasts(heap) catch _ { true })
+    if not is_left_out {
+      call.make(edit heap) catch _ {}
+    }
+  }
+}
+
+spec fn has_same_forecast(heap: LiveHeap, before: LiveHeap, block: Block) -> Bool {
+  heap.holds(block) and not heap.is_later(block) and heap.wait_of(block) == before.wait_of(block)
+}
+
 // A block is contiguous again on the very tick that I was told, and not before, unless it's on a
-// shift that began after a request which still waits.
-pub fn tick_until_contiguous(edit heap: LiveHeap, block: Block, budget: Size) -> Int fails Refusal {
+// later shift. That's so whatever is allocated, written, dropped or asked for before each tick.
+pub fn tick_until_contiguous(
+  edit heap: LiveHeap,
+  block: Block,
+  budget: Size,
+  rounds: [List<Call>],
+) -> Int fails Refusal {
   require budget > 0
   spec is_exact = (old heap).holds(block) and not (old heap).is_later(block)
   claim if is_exact { succeeds and result == (old heap).ticks_left(block, budget) }
@@ -141,12 +176,34 @@ pub fn tick_until_contiguous(edit heap: LiveHeap, block: Block, budget: Size) ->
         and ticks + heap.wait_of(block).ceil_div(budget) == told
     }
 
+    if rounds.get(ticks) is some(calls) { make_between_ticks(edit heap, block, calls) }
     proof one_tick_fewer(heap.wait_of(block), budget)
     heap.tick(budget)
     ticks += 1
   }
 
   ticks
+}
+
+// A shift that began while no request waited, or that a tick began, ends on the tick that I was
+// told, whatever is asked for afterward. Returns that forecast, and the ticks that it really took.
+pub fn begin_and_end_a_shift(
+  edit heap: LiveHeap,
+  beginning: Call,
+  block: Block,
+  budget: Size,
+  rounds: [List<Call>],
+) -> (Int, Int) fails Refusal {
+  require budget > 0
+  spec is_exact =
+    not (old heap).has_a_waiter() or beginning is :tick(_) and not (old heap).is_later(block)
+  claim if is_exact and (old heap).holds(block) and beginning != :free(block) {
+    succeeds and result.0 == result.1
+  }
+
+  beginning.make(edit heap) catch _ {}
+  told = heap.ticks_left(block, budget)
+  (told, tick_until_contiguous(edit heap, block, budget, rounds))
 }
 
 proof fn one_tick_fewer(wait: Int, budget: Int) {

@@ -15,7 +15,7 @@ test "slots come up in the order that they joined, whichever leave" (steps: List
   }
 
   for slot in plain {
-    expect queue.first() == slot and queue.turn_of(slot) == turns[slot]
+    expect queue.first() == slot and queue.first_turn() == turns[slot]
     queue.leave(slot)
   }
 

@@ -29,7 +29,7 @@ pub fn Job.is_later(self, turn: Int) -> Bool { @is_shift and @rank > turn }
 pub type Schedule {
   jobs: List<Job>,
   pub readonly size: Size,
-  turn: Int = 0,  // The turn of a shift that begins now.
+  pub readonly turn: Int = 0,  // The turn of a shift that begins now.
   done: Int = 0,  // The work that's been done since the schedule was last empty.
   finish: List<Int>,  // For each slot, what `done` will be when its job ends, or else `no_job`.
   pub readonly by_slot: ProofOnly<List<Job?>>,  // Each slot's job, for claims.
@@ -68,6 +68,7 @@ spec fn has_job(jobs: [Job], slot: Int) -> Bool {
 }
 
 pub fn Schedule.new(max_jobs: Size) -> Schedule {
+  claim result.turn == 0
   claim result.by_slot.size == max_jobs and every job in result.by_slot { job is none }
 
   // The fillers aren't all zeros, so the lists' pages are touched now and not in a later call.

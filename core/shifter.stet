@@ -32,7 +32,7 @@
 import ./directory { Directory, Resident }
 import ./holes { Holes, Span, nowhere }
 import ./plan { Plan, Planner, Waiter, from_stray, or_eviction }
-import ./queue { Queue }
+import ./queue { Queue, has_moved_on }
 import ./sweep { Sweep }
 
 // Only a settled block may be shifted. One that's pinned has just ended a move, and has to be
@@ -108,6 +108,7 @@ pub type Shifter {
   progress: Progress = Progress {},
   actions_left: Int = 0,  // In this tick.
 }
+  claim @is_in_use or @queue.first_turn() is none
 
 pub fn Shifter.new(slots: Size) -> Shifter {
   Shifter { queue: Queue.new(slots), directory: Directory.new(slots), planner: Planner.new(slots) }
@@ -119,10 +120,20 @@ pub fn Shifter.first(self) -> u32? {
 }
 
 // The schedule's turn when that request was asked.
-pub fn Shifter.turn(self) -> Int? { @queue.turn_of(try @first()) }
+pub fn Shifter.turn(self) -> Int? {
+  if @is_in_use { @queue.first_turn() } else { none }
+}
+
+// No request has been asked in a later turn than this.
+pub spec fn Shifter.latest_turn(self) -> Int { @queue.latest_turn }
 
 // Has a request wait, after `note` has been told of its room.
-pub fn Shifter.ask(edit self, slot: u32, turn: Int) { @queue.join(slot, turn) }
+pub fn Shifter.ask(edit self, slot: u32, turn: Int) {
+  require @is_in_use
+  proved require turn >= @latest_turn()
+
+  @queue.join(slot, turn)
+}
 
 // Whether no request has ever had to wait.
 pub spec fn Shifter.is_unused(self) -> Bool { not @is_in_use and @progress.sweep is none }
@@ -148,6 +159,7 @@ pub fn Shifter.fence_for(self, slot: u32) -> Span {
 // This has to be told of each change to a slot's home or its room.
 pub inline fn Shifter.note(edit self, slot: u32, home: Span, room: Int) {
   claim if (old self).is_unused() and room <= home.end - home.start { @is_unused() }
+  claim has_moved_on((old self).turn(), @turn()) and @latest_turn() == (old self).latest_turn()
 
   if @is_in_use or room > home.size() { @keep_up(slot, home, room) }
 }

@@ -52,6 +52,13 @@ pub type LiveHeap {
   // No byte is promised twice.
   claim @spare == @memory.bytes.size - shares(@slots)
 
+  // A request that's asked now goes behind all those that wait.
+  claim @shifter.latest_turn() <= @schedule.turn
+
+  // No call makes a later shift of a move that wasn't one, or of one that it begins while no
+  // request waits.
+  claim every pub method except [view] { @makes_none_later(old self) }
+
   // No call brings a freed block's handle back into use.
   claim every pub method except [view] {
     every block: Block {

@@ -13,6 +13,8 @@ pub spec fn LiveHeap.has_freed(self, block: Block) -> Bool {
 // How much budget the ticks have to use before a block is contiguous.
 pub spec fn LiveHeap.wait_of(self, block: Block) -> Int { @schedule.wait_of(block.slot) }
 
+pub spec fn LiveHeap.has_a_waiter(self) -> Bool { @shifter.turn() is not none }
+
 // Whether a block is on a shift that began after the first waiting request was asked.
 pub spec fn LiveHeap.is_later(self, block: Block) -> Bool {
   @schedule.is_later(block.slot, @shifter.turn())
@@ -47,6 +49,16 @@ pub spec fn LiveHeap.keeps(self, before: LiveHeap, block: Block) -> Bool {
 pub spec fn LiveHeap.keeps_others(self, before: LiveHeap, block: Block) -> Bool {
   every other: Block {
     if other != block and before.has(other) { @keeps(before, other) }
+  }
+}
+
+// Whether each later shift was one before, unless its block was contiguous while a request waited.
+pub spec fn LiveHeap.makes_none_later(self, before: LiveHeap) -> Bool {
+  every slot in 0..before.slots.size {
+    if @schedule.is_later(slot, @shifter.turn()) {
+      before.schedule.is_later(slot, before.shifter.turn())
+        or not before.slots[slot].is_moving and before.shifter.turn() is not none
+    }
   }
 }
 
@@ -269,6 +281,14 @@ spec fn LiveHeap.leaves_the_pinned(self, before: LiveHeap) -> Bool {
   }
 }
 
+// Whether each later shift was one before, so that no shift which has begun since is one.
+spec fn LiveHeap.has_no_new_later_shift(self, before: LiveHeap) -> Bool {
+  every slot in 0..@slots.size {
+    not @schedule.is_later(slot, @shifter.turn())
+      or before.schedule.is_later(slot, before.shifter.turn())
+  }
+}
+
 // Whether the moves have only been carried on, so that no block has become settled.
 spec fn LiveHeap.has_only_worked(self, before: LiveHeap) -> Bool {
   @ticks == before.ticks
@@ -277,7 +297,7 @@ spec fn LiveHeap.has_only_worked(self, before: LiveHeap) -> Bool {
     and every slot in 0..@slots.size {
       (before.slots[slot].status(@ticks) == :settled or @slots[slot].status(@ticks) != :settled)
         and if @schedule.by_slot.get(slot) is some(some(job)) {
-          before.schedule.by_slot.get(slot) is some(some(was)) and job.is_shift == was.is_shift
+          before.schedule.by_slot.get(slot) is some(some(was)) and job.due() == was.due()
         }
     }
 }
