@@ -58,7 +58,7 @@ pub Refusal is Shown {
 pub fn LiveHeap.new(capacity: Size, max_blocks: BlockCount = 1024) -> LiveHeap {
   claim result.memory.bytes.size == capacity and result.slots.size == max_blocks
   claim every slot in 0..max_blocks { not result.is_live(slot) }
-  claim result.is_trim() and result.has_no_promises()
+  claim result.is_trim() and result.has_no_stale_request() and result.has_no_promises()
 
   spec vacant = range_list(0, max_blocks).map(at => u32.wrap(max_blocks - 1 - at))
   prove every slot in 0..max_blocks { vacant[max_blocks - 1 - slot] == slot }

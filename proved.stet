@@ -185,6 +185,11 @@ pub fn tick_until_contiguous(
   ticks
 }
 
+// No heap that a user can have has a stale request.
+spec fn has_no_waiter(heap: LiveHeap) -> Bool {
+  heap.has_no_stale_request() and heap.has_every_room_ready()
+}
+
 // A shift that began while no request waited, or that a tick began, ends on the tick that I was
 // told, whatever is asked for afterward. Returns that forecast, and the ticks that it really took.
 pub fn begin_and_end_a_shift(
@@ -196,7 +201,7 @@ pub fn begin_and_end_a_shift(
 ) -> (Int, Int) fails Refusal {
   require budget > 0
   spec is_exact =
-    not (old heap).has_a_waiter() or beginning is :tick(_) and not (old heap).is_later(block)
+    has_no_waiter(old heap) or beginning is :tick(_) and not (old heap).is_later(block)
   claim if is_exact and (old heap).holds(block) and beginning != :free(block) {
     succeeds and result.0 == result.1
   }

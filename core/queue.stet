@@ -21,7 +21,7 @@ pub type Queue {
   }
 
 pub fn Queue.new(slots: Size) -> Queue {
-  claim result.first_turn() is none and result.latest_turn == 0
+  claim result.latest_turn == 0 and every slot: Int { not result.has(slot) }
 
   Queue {
     links: List.filled_by(slots + 1, at => Link { before: u32(at), after: u32(at) }),
@@ -29,7 +29,13 @@ pub fn Queue.new(slots: Size) -> Queue {
   }
 }
 
+pub spec fn Queue.has(self, slot: Int) -> Bool {
+  @links.get(slot) is some(link) and link.after != slot and slot != @ends
+}
+
 pub fn Queue.first(self) -> u32? {
+  claim if result is some(slot) { @has(slot) }
+
   first = @links[@ends].after
   if first == @ends { none } else { first }
 }
@@ -42,6 +48,7 @@ pub fn Queue.join(edit self, slot: u32, turn: Int) {
   require slot < @ends
   proved require turn >= @latest_turn
   claim @latest_turn <= turn
+  claim every other: Int { @has(other) == (other == slot or (old self).has(other)) }
   claim if @first_turn() is some(first) { first == ((old self).first_turn() else turn) }
 
   if @links[slot].after != slot { return }
@@ -56,6 +63,9 @@ pub fn Queue.join(edit self, slot: u32, turn: Int) {
 pub fn Queue.leave(edit self, slot: u32) {
   require slot < @ends
   claim has_moved_on((old self).first_turn(), @first_turn()) and @latest_turn == old @latest_turn
+  claim every other: Int {
+    if @has(other) { other != slot and (old self).has(other) }
+  }
 
   link = @links[slot]
   @links[link.before].after = link.after

@@ -108,7 +108,7 @@ pub type Shifter {
   progress: Progress = Progress {},
   actions_left: Int = 0,  // In this tick.
 }
-  claim @is_in_use or @queue.first_turn() is none
+  claim @is_in_use or every slot: Int { not @queue.has(slot) }
 
 pub fn Shifter.new(slots: Size) -> Shifter {
   Shifter { queue: Queue.new(slots), directory: Directory.new(slots), planner: Planner.new(slots) }
@@ -123,6 +123,8 @@ pub fn Shifter.first(self) -> u32? {
 pub fn Shifter.turn(self) -> Int? {
   if @is_in_use { @queue.first_turn() } else { none }
 }
+
+pub spec fn Shifter.is_waiting(self, slot: Int) -> Bool { @queue.has(slot) }
 
 // No request has been asked in a later turn than this.
 pub spec fn Shifter.latest_turn(self) -> Int { @queue.latest_turn }
@@ -160,6 +162,11 @@ pub fn Shifter.fence_for(self, slot: u32) -> Span {
 pub inline fn Shifter.note(edit self, slot: u32, home: Span, room: Int) {
   claim if (old self).is_unused() and room <= home.end - home.start { @is_unused() }
   claim has_moved_on((old self).turn(), @turn()) and @latest_turn() == (old self).latest_turn()
+  claim every other: Int {
+    if @is_waiting(other) {
+      (old self).is_waiting(other) and (other != slot or room > home.end - home.start)
+    }
+  }
 
   if @is_in_use or room > home.size() { @keep_up(slot, home, room) }
 }

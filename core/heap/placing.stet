@@ -333,6 +333,7 @@ inline fn LiveHeap.drop_first_bytes(edit self, block: Block, count: Size) {
   proved require @has(block)
     and not @slots[block.slot].is_moving
     and count <= @slots[block.slot].size
+  claim @has_dropped(old self, block.slot, count)
 
   slot = block.slot
   entry = @slots[slot]

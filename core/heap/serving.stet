@@ -25,15 +25,13 @@ fn LiveHeap.serve_requests(edit self, budget: Size, used_before: Int) -> Int {
   proved require 0 <= used_before <= budget
   claim used_before <= result <= budget and (result == budget or @schedule.size == 0)
   claim @memory.copied() - (old @memory).copied() <= result - used_before
-  claim @keeps_all(old self) and @leaves_the_pinned(old self) and @has_no_new_later_shift(old self)
+  claim @has_only_served(old self)
 
   var used = used_before
   while used < budget and @shifter.turn() is some(turn) {
     invariant used_before <= used <= budget
     invariant @memory.copied() - (old @memory).copied() <= used - used_before
-    invariant @keeps_all(old self)
-      and @leaves_the_pinned(old self)
-      and @has_no_new_later_shift(old self)
+    invariant @has_only_served(old self)
 
     if @work_ahead_of_request(turn, budget - used) is some(work) {
       used += work
@@ -52,7 +50,7 @@ fn LiveHeap.serve_requests(edit self, budget: Size, used_before: Int) -> Int {
 fn LiveHeap.work_ahead_of_request(edit self, turn: Int, budget: Size) -> Int? {
   claim 0 <= (result else 0) <= budget
   claim @memory.copied() - (old @memory).copied() <= (result else 0)
-  claim @keeps_all(old self) and @leaves_the_pinned(old self) and @has_no_new_later_shift(old self)
+  claim @has_only_served(old self)
 
   job = try @schedule.most_urgent()
   allowance = min(job.work, budget)
@@ -76,7 +74,7 @@ fn LiveHeap.make_room(edit self, budget: Size) -> Int? {
   proved require budget > 0
   claim 0 <= (result else 0) <= budget
   claim @memory.copied() - (old @memory).copied() <= (result else 0)
-  claim @keeps_all(old self) and @leaves_the_pinned(old self) and @has_no_new_later_shift(old self)
+  claim @has_only_served(old self)
 
   slot = try @shifter.first()
   entry = @slots[slot]
@@ -107,8 +105,7 @@ fn LiveHeap.make_room(edit self, budget: Size) -> Int? {
 fn LiveHeap.shift(edit self, slot: u32, home: Span) {
   require slot < @slots.size, @slots[slot].status(@ticks) == :settled
   require 0 < home.size(), @slots[slot].ready() <= home.size() <= @slots[slot].share()
-  claim identical(@memory, old @memory) and @keeps_all(old self)
-  claim @leaves_the_pinned(old self) and @has_no_new_later_shift(old self)
+  claim identical(@memory, old @memory) and @has_only_served(old self)
 
   if home.size() > @slots[slot].ready() { @drop_unused_room(slot) }
   @start_move(slot, home, deadline: none)
@@ -132,7 +129,7 @@ fn LiveHeap.finish_early(edit self, slot: u32, budget: Size) -> Int {
   proved require budget > 0
   claim 0 <= result <= budget
   claim @memory.copied() - (old @memory).copied() <= result
-  claim @keeps_all(old self) and @leaves_the_pinned(old self) and @has_no_new_later_shift(old self)
+  claim @has_only_served(old self)
 
   // A request only acts when every move is a later shift, so this puts the block's first in line.
   @bring_forward(slot)

@@ -69,6 +69,9 @@ pub type LiveHeap {
   claim every pub method except [view] {
     if (old self).is_trim() { @is_trim() }
   }
+  claim every pub method except [view] {
+    if (old self).has_no_stale_request() { @has_no_stale_request() }
+  }
   claim every pub method except [view, set_room] {
     if (old self).has_no_promises() { @has_no_promises() }
   }

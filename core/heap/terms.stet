@@ -13,7 +13,9 @@ pub spec fn LiveHeap.has_freed(self, block: Block) -> Bool {
 // How much budget the ticks have to use before a block is contiguous.
 pub spec fn LiveHeap.wait_of(self, block: Block) -> Int { @schedule.wait_of(block.slot) }
 
-pub spec fn LiveHeap.has_a_waiter(self) -> Bool { @shifter.turn() is not none }
+pub spec fn LiveHeap.has_every_room_ready(self) -> Bool {
+  every entry in @slots { entry.room <= entry.length() }
+}
 
 // Whether a block is on a shift that began after the first waiting request was asked.
 pub spec fn LiveHeap.is_later(self, block: Block) -> Bool {
@@ -118,6 +120,16 @@ spec fn is_served_in_order(before: LiveHeap, after: LiveHeap) -> Bool {
 // No block holds more than its share. That's only untrue partway through a call.
 pub spec fn LiveHeap.is_trim(self) -> Bool {
   every entry in @slots { entry.length() <= max(entry.size, entry.room) }
+}
+
+// Only a block that lacks room has a request waiting. That too is only untrue partway through a
+// call.
+pub spec fn LiveHeap.has_no_stale_request(self) -> Bool {
+  every slot: Int {
+    if @shifter.is_waiting(slot) {
+      @slots.get(slot) is some(entry) and entry.room > entry.length()
+    }
+  }
 }
 
 // Whether no block has a room, and no request has ever had to wait.
@@ -289,13 +301,23 @@ spec fn LiveHeap.has_no_new_later_shift(self, before: LiveHeap) -> Bool {
   }
 }
 
+// All that each part of serving a request has to keep to.
+spec fn LiveHeap.has_only_served(self, before: LiveHeap) -> Bool {
+  @keeps_all(before)
+    and @leaves_the_pinned(before)
+    and @has_no_new_later_shift(before)
+    and if before.has_no_stale_request() { @has_no_stale_request() }
+}
+
 // Whether the moves have only been carried on, so that no block has become settled.
 spec fn LiveHeap.has_only_worked(self, before: LiveHeap) -> Bool {
   @ticks == before.ticks
     and identical(@shifter, before.shifter)
     and @slots.size == before.slots.size
     and every slot in 0..@slots.size {
-      (before.slots[slot].status(@ticks) == :settled or @slots[slot].status(@ticks) != :settled)
+      @slots[slot].home == before.slots[slot].home
+        and (before.slots[slot].status(@ticks) == :settled
+          or @slots[slot].status(@ticks) != :settled)
         and if @schedule.by_slot.get(slot) is some(some(job)) {
           before.schedule.by_slot.get(slot) is some(some(was)) and job.due() == was.due()
         }
