@@ -9,7 +9,6 @@ inline fn LiveHeap.add_block(edit self, size: Size) -> Block fails Refusal {
   slot = @first_vacant
   proof what_a_block_holds(self, slot)
   proof free_means_unused(self)
-  proof free_space_is_in_the_holes(self, size)
   home = if size == 0 {
     nowhere
   } else {
@@ -31,7 +30,7 @@ inline fn LiveHeap.add_block(edit self, size: Size) -> Block fails Refusal {
   @vacant = proof_only(@vacant[..@vacant.size - 1])
   @shifter.note(slot, home, room: 0)
   proof one_block_trades((old self).spreads(), old @holes, @spreads(), @holes, slot)
-  proof others_keep_their_bytes(old self, self, slot)
+  proof others_keep_their_bytes(old self, self, slot)  // Only this slot has changed.
   Block { slot, generation: entry.generation }
 }
 
@@ -265,9 +264,6 @@ fn LiveHeap.start_direct_move(edit self, slot: u32, home: Span, deadline: Int?) 
 
   proof what_a_block_holds(self, slot)
   from = @slots[slot].home
-  prove from.start == from.end
-    or not from.has(max(from.start, home.start))
-    or not home.has(max(from.start, home.start))
   @holes.reserve(home)
   @moves.begin_direct(slot, from, home)
   job = Job.new(slot, @schedule.due_for(deadline), from.size())
@@ -275,7 +271,7 @@ fn LiveHeap.start_direct_move(edit self, slot: u32, home: Span, deadline: Int?) 
   proof at_rest_when_done(@moves.contents(slot), home)
   prove @is_scheduled(slot)  // Without this step, the proof takes a long search.
   proof one_block_trades((old self).spreads(), old @holes, @spreads(), @holes, slot)
-  proof others_keep_their_bytes(old self, self, slot)
+  proof others_keep_their_bytes(old self, self, slot)  // Only this slot has changed.
 }
 
 // The move has to be stored, and its memory reserved. A move with no work is over at once.

@@ -29,6 +29,7 @@ fn LiveHeap.serve_requests(edit self, budget: Size, used_before: Int) -> Int {
 
   var used = used_before
   while used < budget and @shifter.turn() is some(turn) {
+    // Each pass pays for what it copies, and leaves the exact forecasts true.
     invariant used_before <= used <= budget
     invariant @memory.copied() - (old @memory).copied() <= used - used_before
     invariant @has_only_served(old self)

@@ -26,12 +26,6 @@ proof fn space_is_as_the_holes_say(heap: LiveHeap, block: Block, size: Int) {
     or is_clear(home.end, home.start + size - home.end, fence)
 }
 
-proof fn free_space_is_in_the_holes(heap: LiveHeap, size: Int) {
-  claim if heap.has_space(size, own: none) {
-    heap.holes.has_space_outside(size, heap.shifter.fence())
-  }
-}
-
 proof fn at_rest_when_done(contents: Contents, home: Span) {
   require contents.spread.has_home(home)
   claim if contents.work() == 0 {

@@ -61,8 +61,6 @@ proof fn others_are_not_in_space(heap: LiveHeap, start: Int, size: Int, own: Blo
   claim every address in start..start + size {
     0 <= address < heap.holes.capacity
       and not is_in_a_home(heap.slots, heap.slots.size, slot, address)
-  } by {
-    if not heap.is_unused(address) { homes_are_apart(heap, slot, address) }
   }
 }
 
