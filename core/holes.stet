@@ -160,15 +160,15 @@ pub fn Holes.hole_at(self, address: Int) -> Span? {
 }
 
 // The first hole that has `wanted` bytes, or else the first of the largest, if that has `size`.
-pub fn Holes.roomy_fit(self, size: Int, wanted: Int) -> Span? {
+pub fn Holes.ample_fit(self, size: Int, wanted: Int) -> Span? {
   proved require wanted >= size
   claim if result is none and size > 0 { not @has_space_for(size) }
   claim if result is some(hole) { hole.end - hole.start >= max(size, 1) and @has_all(hole) }
 
   proof space_is_in_one_hole(self, size)
   match @tree {
-    :narrow(tree) => roomy_fit(tree, size, wanted)
-    :wide(tree) => roomy_fit(tree, size, wanted)
+    :narrow(tree) => ample_fit(tree, size, wanted)
+    :wide(tree) => ample_fit(tree, size, wanted)
   }
 }
 
@@ -279,7 +279,7 @@ fn hole_at<W: Word>(tree: Tree<W>, address: Int) -> Span? {
   span_of(tree, hole)
 }
 
-fn roomy_fit<W: Word>(tree: Tree<W>, size: Int, wanted: Int) -> Span? {
+fn ample_fit<W: Word>(tree: Tree<W>, size: Int, wanted: Int) -> Span? {
   claim if result is none {
     every hole in tree.holes { hole.end - hole.start < max(size, 1) }
   }

@@ -71,9 +71,9 @@ test "the tree agrees with a flag for each byte, in words of either width" (seed
     size = rng.between(1, 20)
     fits = runs.filter(run => run.size() >= size)
     widest = fits.min_by(run => -run.size())
-    expect holes.roomy_fit(size, wanted: 1 << 56) == widest
+    expect holes.ample_fit(size, wanted: 1 << 56) == widest
     wanted = rng.between(size, 40)
-    expect holes.roomy_fit(size, wanted)
+    expect holes.ample_fit(size, wanted)
       == (fits.first_where(run => run.size() >= wanted) else widest)
 
     fence = Span { start: base + start, end: base + rng.between(start, 200) }
@@ -116,12 +116,12 @@ test "the first fit beyond a fence is found, however far up the tree the search 
 
 test "memory of no size has no holes" {
   holes = Holes.new(0, 1)
-  expect holes.roomy_fit(0, wanted: 0) is none and holes.roomy_fit(1, wanted: 2) is none
+  expect holes.ample_fit(0, wanted: 0) is none and holes.ample_fit(1, wanted: 2) is none
 }
 
 test "a size that's too large for a narrow word is just not free" {
   var holes = Holes.new(100, 1)
   expect not holes.is_free(Span.at(0, 1 << 40)) and not holes.reserve_if_free(Span.at(5, 1 << 40))
-  expect holes.roomy_fit(1 << 40, wanted: 1 << 41) is none
+  expect holes.ample_fit(1 << 40, wanted: 1 << 41) is none
   expect holes.reserve_first_fit(1 << 40) is none
 }

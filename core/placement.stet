@@ -74,7 +74,7 @@ pub fn separate_place(holes: Holes, size: Size, fence: Span) -> Span? {
   claim if result is some(home) { home.end - home.start == size and holes.has_all(home) }
   claim if result is none and size > 0 { not holes.has_space_outside(size, fence) }
 
-  var hole = try holes.roomy_fit(size, wanted: 2 * size)
+  var hole = try holes.ample_fit(size, wanted: 2 * size)
   if size > 0 and hole.meets(fence) {
     hole = try (holes.fit_outside(2 * size, fence) else holes.fit_outside(size, fence))
   }

@@ -65,7 +65,7 @@ pub fn Planner.new(max_blocks: Size) -> Planner {
 // The cheapest plan among the holes around the waiter or the largest hole. If those have too few
 // bytes, it's to sweep from the end of the heap. It's none if there are no holes.
 pub fn Planner.choose(edit self, holes: Holes, waiter: Waiter) -> Plan? {
-  largest = try holes.roomy_fit(1, wanted: Int.max_value())
+  largest = try holes.ample_fit(1, wanted: Int.max_value())
   for reach in [nearby, in_sight] {
     @list_around(holes, largest.start, reach)
     by_largest = to_new_home(@listed(), waiter)
@@ -78,7 +78,7 @@ pub fn Planner.choose(edit self, holes: Holes, waiter: Waiter) -> Plan? {
   if last.start >= waiter.home.end {
     Plan { start: last.start, goal: :join_in_part, cost: 2 * holes.capacity }
   } else {
-    Plan { start: (try holes.roomy_fit(1, wanted: 1)).end, goal: :join, cost: holes.capacity }
+    Plan { start: (try holes.ample_fit(1, wanted: 1)).end, goal: :join, cost: holes.capacity }
   }
 }
 
