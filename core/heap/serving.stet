@@ -101,8 +101,7 @@ fn LiveHeap.make_room(edit self, budget: Size) -> Int? {
   0
 }
 
-// Begins a shift that the shifter has proposed. Nothing is proved of that, so it's checked
-// here.
+// Begins a shift that the shifter has proposed. Nothing is proved of that, so it's checked here.
 fn LiveHeap.shift(edit self, slot: u32, home: Span) {
   require slot < @slots.size, @slots[slot].status(@ticks) == :settled
   require 0 < home.size(), @slots[slot].ready() <= home.size() <= @slots[slot].share()
