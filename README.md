@@ -187,7 +187,8 @@ These are only tested:
 - `:too_scattered` is only given as described. The proofs would allow it for any block that grows in mid-move
   beyond its ready room.
 - A drop takes no longer for a large block, and the last tick of a move reports no more than it used.
-- `read` and `write` give the right refusal, and no call after `new` takes a page fault.
+- `read` and `write` give the right refusal, and a new heap has touched all of its pages, so that using
+  them takes no page fault.
 
 **It isn't proved that every call returns.** Indexes and arithmetic are checked at run time, where a
 failure would be a panic, and some loops are only tested to end. A program that adds this package proves some of

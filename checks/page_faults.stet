@@ -47,8 +47,21 @@ fn faults_in_a_new_heap(block_count: Int) -> Int {
   page_faults() - before
 }
 
+// Writes to this many pages of the stack. Each page is read after the call below it, by an index
+// that the optimizer can't know, so that it has to be there.
+// allow(may-not-terminate): `pages` counts down to 0.
+fn touch_the_stack(pages: Size) -> Int {
+  if pages == 0 { return 0 }
+  var page = [u8(1); 4096]
+  page[page_faults() % page.size] = 0
+  below = touch_the_stack(pages - 1)
+  below + page[page_faults() % page.size]
+}
+
 fn main() {
-  // The first run brings in the code and the stack, which aren't the heap's to touch.
+  // The stack and the code aren't the heap's to touch. A first run brings in the code, but being
+  // small, it doesn't go as deep into the stack as the second.
+  _ = touch_the_stack(pages: 16)
   _ = faults_in_a_new_heap(2000)
   pages = faults_in_a_new_heap(50_000)
   if pages > 0 { fail Faulted { pages } }
